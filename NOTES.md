@@ -1,0 +1,21 @@
+# Notes
+
+## Open questions about the spec
+- **Does a gesture fire before it's finished, if it's the only one left?** We say no, since a single
+  puff would then set off a double puff. `press puff` is a gesture that's finished as it begins.
+- **What if another switch goes down in the middle of a tap or a hold,** and no combination asks for
+  it? Nobody can tell yet whether the first was to be a tap or a hold, so we don't guess: it fires
+  nothing, and the replay says so. The new switch is read as usual.
+- **Do a 400 ms hold and a 1 s hold of one switch match the same timings?** We say yes, since a 2 s
+  sip is both, and refuse the pair. The shorter one can be written `sip 400ms..1s`.
+- **Who reads the table?** The spec names no device, so it's printed as text, and a `tap` of a
+  button is one action, whose length is left to the device.
+
+## Rules that must always hold
+1. My gesture fires as soon as it's finished and no other binding could still match, and no sooner.
+2. Nothing fires that I didn't do, and a gesture isn't lost because a longer one fell through.
+3. Changing modes lets go of every button that the old mode was holding.
+4. No button sticks: one that I hold with a switch comes up when I let go.
+5. Two bindings that match the same timings in one mode are refused, with an example that really
+   matches both. Bindings that can be told apart are accepted.
+6. I never wait longer than the list of waits says, and every wait on it can really happen.
