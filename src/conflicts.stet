@@ -1,0 +1,79 @@
+// Refuses bindings that can't be told apart.
+import ./gesture { Stroke, matches, shared_timings }
+import ./profile { Binding, Profile }
+import ./source { Problem, Refused }
+
+data Conflict { earlier: Binding, later: Binding, example: List<Stroke> }
+
+spec fn both_match(a: Binding, b: Binding, strokes: [Stroke]) -> Bool {
+  a.mode == b.mode and matches(a.gesture, strokes) and matches(b.gesture, strokes)
+}
+
+spec fn are_distinct(a: Binding, b: Binding) -> Bool {
+  every strokes: List<Stroke> { not both_match(a, b, strokes) }
+}
+
+spec fn all_distinct(bindings: [Binding]) -> Bool {
+  every later in 0..bindings.size {
+    every earlier in bindings[..later] { are_distinct(earlier, bindings[later]) }
+  }
+}
+
+fn first_conflict(before: [Binding], later: Binding) -> Conflict? {
+  claim if result is some(found) {
+    before.has(found.earlier)
+      and found.later == later
+      and both_match(found.earlier, later, found.example)
+  }
+
+  claim (result is none) == every earlier in before { are_distinct(earlier, later) }
+
+  for earlier in before {
+    if earlier.mode != later.mode { continue }
+    if shared_timings(earlier.gesture, later.gesture) is some(example) {
+      return Conflict { earlier, later, example }
+    }
+  }
+
+  none
+}
+
+// Returns one conflict for each binding that has any with those above it.
+fn find_conflicts(bindings: [Binding]) -> List<Conflict> {
+  claim result.is_empty() == all_distinct(bindings)
+  claim every found in result { both_match(found.earlier, found.later, found.example) }
+
+  var conflicts = List<Conflict>()
+  for at, binding in bindings {
+    invariant conflicts.is_empty() == all_distinct(bindings[..at])
+
+    if first_conflict(bindings[..at], binding) is some(conflict) { conflicts.push(conflict) }
+  }
+
+  conflicts
+}
+
+fn Conflict.problem(self) -> Problem {
+  example = @example.map(stroke => "{stroke.switches.join("+")} for {stroke.length} ms")
+  Problem {
+    line: @later.line,
+    message: "in mode {@later.mode}, '{@later.written}' and '{@earlier.written}' "
+      + "(line {@earlier.line}) both match {example.join(", then ")}",
+  }
+}
+
+// A profile in which no timings match two bindings of one mode. Only these are compiled.
+pub type Unambiguous { pub readonly profile: Profile }
+  claim all_distinct(@profile.bindings)
+
+pub fn check(take profile: Profile) -> Unambiguous {
+  claim succeeds == all_distinct(old profile.bindings)
+  claim if succeeds { identical(result.profile, old profile) }
+
+  conflicts = find_conflicts(profile.bindings)
+  if not conflicts.is_empty() {
+    fail Refused { problems: conflicts.map(each => each.problem()) }
+  }
+
+  Unambiguous { profile }
+}
