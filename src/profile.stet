@@ -30,3 +30,8 @@ pub fn Action.written(self) -> Text {
 }
 
 pub fn Binding.summary(self) -> Text { "{@written} -> {@action.written()}" }
+
+// The mode that play is in once this binding has fired.
+pub fn Binding.mode_after(self) -> Str {
+  if @action is :mode(name) { name } else { @mode }
+}

@@ -1,0 +1,184 @@
+// How far a player has got with his gestures, and what each input does to that.
+//
+// Strokes are read as a lexer reads letters: the longest gesture wins, and what's left over is read
+// again. A table can't go back over its input, so a Reading also follows each of those second
+// readings as it goes, in case it's needed.
+import ./gesture { Millis, Step, Stroke, Switches }
+import ./profile { BindingId, Profile }
+
+// What becomes of the oldest strokes that are undecided.
+pub type Outcome =
+  | fired(BindingId)
+  | fired_while_down(BindingId)  // The switches of its last stroke haven't come up yet.
+  | unmatched                    // One stroke belongs to no gesture.
+
+// A try at reading the latest few strokes as the start of one gesture.
+data Attempt {
+  strokes: Size,
+  candidates: List<BindingId>,  // These match the strokes, and have more to come.
+  fallback: List<Outcome>,  // If none is completed, this covers the strokes up to the next attempt.
+}
+
+// A stroke whose switches are still down. `elapsed` is the last threshold that it has passed.
+pub data OpenStroke { switches: Switches, elapsed: Millis }
+
+pub type Reading {
+  attempts: List<Attempt>,  // Each one only counts once those before it have failed.
+  fallback_mode: Text,      // The mode that play is in if they all fail.
+  pub readonly open: OpenStroke?,
+}
+
+pub data Advance { outcomes: List<Outcome>, next: Reading }
+
+pub fn at_rest(mode: Str) -> Reading { Reading { attempts: [], fallback_mode: mode, open: none } }
+
+pub fn Reading.is_at_rest(self) -> Bool { @attempts.is_empty() and @open is none }
+
+// The attempt that begins with the next stroke to end.
+fn Reading.fresh_attempt(self, profile: Profile) -> Attempt {
+  Attempt { strokes: 0, candidates: profile.modes[@fallback_mode], fallback: [:unmatched] }
+}
+
+fn Reading.front(self, profile: Profile) -> Attempt {
+  if @attempts.is_empty() { @fresh_attempt(profile) } else { @attempts[0] }
+}
+
+fn Attempt.next_step(self, profile: Profile, id: BindingId) -> read Step {
+  profile.bindings[id].gesture[@strokes]
+}
+
+fn Attempt.is_on_last_step(self, profile: Profile, id: BindingId) -> Bool {
+  profile.bindings[id].gesture.size == @strokes + 1
+}
+
+fn Attempt.is_finished_by(self, profile: Profile, id: BindingId, open: OpenStroke) -> Bool {
+  @is_on_last_step(profile, id) and open.completes_hold(@next_step(profile, id))
+}
+
+pub fn OpenStroke.completes_hold(self, step: Step) -> Bool {
+  step.is_hold() and step.matches(Stroke { switches: @switches, length: @elapsed })
+}
+
+// Whether the step needs more switches, and there's still time for them to go down.
+fn OpenStroke.could_grow_into(self, step: Step, together: Millis) -> Bool {
+  @elapsed < together
+    and @switches.size < step.switches.size
+    and @switches.all(name => step.switches.has(name))
+}
+
+fn OpenStroke.could_match(self, step: Step, together: Millis) -> Bool {
+  is_too_long = step.limit is some(limit) and @elapsed >= limit
+  (@switches == step.switches and not is_too_long) or @could_grow_into(step, together)
+}
+
+// The unfinished bindings that could still match all of the undecided strokes.
+pub fn Reading.awaited(self, profile: Profile) -> List<BindingId> {
+  if @is_at_rest() { return [] }
+  front = @front(profile)
+  open = @open else return front.candidates
+  front.candidates.filter(id => {
+    open.could_match(front.next_step(profile, id), profile.timing.together)
+      and not front.is_finished_by(profile, id, open)
+  })
+}
+
+// Stops waiting for the front attempt, and returns what that decides.
+fn Reading.give_up(edit self, profile: Profile) -> List<Outcome> {
+  front = @front(profile)
+  if @open is some(open)
+      and front.candidates.first_where(id => front.is_finished_by(profile, id, open)) is some(id) {
+    self = at_rest(profile.bindings[id].mode_after())
+    return [:fired_while_down(id)]
+  }
+
+  if @attempts.is_empty() { @open = none } else { _ = @attempts.remove(0) }
+  front.fallback
+}
+
+// Decides everything that no longer has a binding to wait for.
+fn Reading.settle(take self, profile: Profile, take outcomes: List<Outcome>) -> Advance {
+  claim result.next.is_at_rest() or not result.next.awaited(profile).is_empty()
+
+  while not @is_at_rest() and @awaited(profile).is_empty() { outcomes += @give_up(profile) }
+  Advance { outcomes, next: self }
+}
+
+fn Reading.can_join(self, profile: Profile, open: OpenStroke, name: Str) -> Bool {
+  front = @front(profile)
+  front.candidates.any(id => {
+    step = front.next_step(profile, id)
+    open.could_grow_into(step, profile.timing.together) and step.switches.has(name)
+  })
+}
+
+// A switch goes down. It joins the open stroke if a combination asks for it, and the Bool says so.
+// Otherwise it cuts that stroke short, and begins the next.
+pub fn Reading.after_down(take self, profile: Profile, name: Str) -> (Advance, Bool) {
+  var outcomes = List<Outcome>()
+  while @open is some(open) and not @can_join(profile, open, name) { outcomes += @give_up(profile) }
+
+  joins = @open is not none
+  var switches: Switches = [name]
+  if @open is some(open) { switches += open.switches }
+  @open = OpenStroke { switches: switches.sorted(), elapsed: 0 }
+  (@settle(profile, outcomes), joins)
+}
+
+// One of the open stroke's switches comes up, which ends the stroke.
+pub fn Reading.after_up(self, profile: Profile) -> Advance {
+  open = @open else panic("only an open stroke can end")
+  stroke = Stroke { switches: open.switches, length: open.elapsed }
+  var next = at_rest(@fallback_mode), outcomes = List<Outcome>()
+  for attempt in @attempts + [@fresh_attempt(profile)] {
+    matching = attempt.candidates.filter(id => attempt.next_step(profile, id).matches(stroke))
+    finished = matching.first_where(id => attempt.is_on_last_step(profile, id))
+    candidates = matching.filter(id => not attempt.is_on_last_step(profile, id))
+    fallback: List<Outcome> = if finished is some(id) { [:fired(id)] } else { attempt.fallback }
+
+    if not candidates.is_empty() {
+      next.attempts.push(Attempt { strokes: attempt.strokes + 1, candidates, fallback })
+    } else if next.attempts.is_empty() {
+      outcomes += fallback
+    } else {
+      next.attempts[next.attempts.size - 1].fallback += fallback
+    }
+
+    // A finished gesture takes all of this attempt's strokes, which leaves none for later ones.
+    if finished is some(id) {
+      next.fallback_mode = profile.bindings[id].mode_after()
+      break
+    }
+  }
+
+  next.settle(profile, outcomes)
+}
+
+// The next length of the open stroke at which some attempt would read it differently.
+fn Reading.next_threshold(self, profile: Profile, open: OpenStroke) -> Millis? {
+  together = profile.timing.together
+  var thresholds = List<Millis>()
+  for attempt in @attempts + [@fresh_attempt(profile)] {
+    for id in attempt.candidates {
+      step = attempt.next_step(profile, id)
+      if open.could_grow_into(step, together) { thresholds.push(together) }
+      if step.switches != open.switches { continue }
+      thresholds.push(step.shortest)
+      if step.limit is some(limit) { thresholds.push(limit) }
+    }
+  }
+
+  thresholds.filter(threshold => threshold > open.elapsed).min()
+}
+
+// If time alone changes this reading, returns how long that takes and what happens then.
+pub fn Reading.after_timeout(take self, profile: Profile) -> (Millis, Advance)? {
+  if @is_at_rest() { return none }
+  open = @open else {
+    outcomes = @attempts.flat_map(attempt => attempt.fallback)
+    return (profile.timing.gap, Advance { outcomes, next: at_rest(@fallback_mode) })
+  }
+
+  threshold = try @next_threshold(profile, open)
+  @open = OpenStroke { switches: open.switches, elapsed: threshold }
+  (threshold - open.elapsed, @settle(profile, []))
+}

@@ -1,0 +1,73 @@
+import ./profile_file
+
+// Feeds inputs to a reading: "+sip" is a switch going down, "-" ends the stroke, and "." waits for
+// the next timeout. Returns the inputs, each followed by what it decided.
+fn story(bindings: Str, inputs: Str) -> Text {
+  profile = profile_file.parse("switches sip puff left\nmode walk\n{bindings}")
+  var reading = at_rest("walk"), told = List<Text>()
+  for input in inputs.words() {
+    advance = if input.strip_prefix("+") is some(name) {
+      told.push(input)
+      reading.after_down(profile, name).0
+    } else if input == "-" {
+      told.push(input)
+      reading.after_up(profile)
+    } else {
+      (after, timed_out) = reading.after_timeout(profile) else panic("there's no timeout")
+      told.push("{after}ms")
+      timed_out
+    }
+
+    for outcome in advance.outcomes {
+      told.push(match outcome {
+        :fired(id) => "[{profile.bindings[id].action.written()}]"
+        :fired_while_down(id) => "[{profile.bindings[id].action.written()}, down]"
+        :unmatched => "[nothing]"
+      })
+    }
+
+    reading = advance.next
+  }
+
+  told.join(" ")
+}
+
+test "a gesture with no rival fires as it's finished" {
+  expect story("puff -> tap a", "+puff -") == "+puff - [tap a]"
+  expect story("hold puff -> tap a", "+puff .") == "+puff 400ms [tap a, down]"
+  expect story("press puff -> tap a", "+puff") == "+puff [tap a, down]"
+}
+
+test "a single puff waits until a double puff is ruled out" {
+  bindings = "puff -> tap a\npuff, puff -> tap b"
+  expect story(bindings, "+puff - +puff -") == "+puff - +puff - [tap b]"
+  expect story(bindings, "+puff - .") == "+puff - 250ms [tap a]"
+  expect story(bindings, "+puff - +sip") == "+puff - +sip [tap a] [nothing]"
+  expect story(bindings, "+puff - +puff .") == "+puff - +puff 400ms [tap a] [nothing]"
+}
+
+test "strokes that are left over are read again" {
+  expect story("puff -> tap a\npuff, puff, puff -> tap b", "+puff - +puff - .")
+    == "+puff - +puff - 250ms [tap a] [tap a]"
+  expect story("puff, sip -> tap a\nhold sip -> hold b", "+puff - +sip .")
+    == "+puff - +sip 400ms [nothing] [hold b, down]"
+}
+
+test "strokes after a change of mode are read in the new mode" {
+  bindings = "left -> mode menu\nleft, sip, sip -> tap a\nsip -> tap b\nmode menu\nsip -> tap c"
+  expect story(bindings, "+left - +sip - .") == "+left - +sip - 250ms [mode menu] [tap c]"
+}
+
+test "a switch waits for its combination, which goes down in either order" {
+  bindings = "press left -> hold a\nleft+puff -> tap b"
+  expect story(bindings, "+left .") == "+left 60ms [hold a, down]"
+  expect story(bindings, "+left -") == "+left - [hold a]"
+  expect story(bindings, "+left +puff -") == "+left +puff - [tap b]"
+  expect story(bindings, "+puff +left -") == "+puff +left - [tap b]"
+  expect story(bindings, "+left +puff .") == "+left +puff 400ms [nothing]"
+}
+
+test "a stroke that's cut short isn't guessed at" {
+  expect story("sip -> tap a\nhold sip -> tap b\nleft -> tap c", "+sip +left -")
+    == "+sip +left [nothing] - [tap c]"
+}
