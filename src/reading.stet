@@ -182,3 +182,20 @@ pub fn Reading.after_timeout(take self, profile: Profile) -> (Millis, Advance)? 
   @open = OpenStroke { switches: open.switches, elapsed: threshold }
   (threshold - open.elapsed, @settle(profile, []))
 }
+
+// Says where the player is, as in "mode walk, after puff, with sip down for 400 ms".
+pub fn Reading.description(self, profile: Profile) -> Text {
+  if @is_at_rest() { return "mode {@fallback_mode}, at rest" }
+
+  front = @front(profile)
+  example = profile.bindings[front.candidates[0]]
+  var text = "mode {example.mode}"
+  ended = example.gesture[..front.strokes].map(step => step.switches.join("+"))
+  if not ended.is_empty() { text += ", after {ended.join(", ")}" }
+  if @open is some(open) {
+    text += ", with {open.switches.join("+")} down"
+    if open.elapsed > 0 { text += " for {open.elapsed} ms" }
+  }
+
+  text
+}
