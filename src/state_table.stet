@@ -67,22 +67,22 @@ fn Builder.transition(edit self, profile: Profile, advance: Advance) -> Transiti
   Transition { effects, next: @state_for(advance.next) }
 }
 
-fn Builder.fill(edit self, profile: Profile, take state: State) -> State {
+fn Builder.fill(edit self, profile: Profile, number: Int) {
+  from = copy @built.states[number].reading
   for name in profile.switches {
-    if state.reading.open is some(open) and open.switches.has(name) { continue }
-    (advance, joins) = state.reading.after_down(profile, name)
-    state.on_down[name] = Down { joins, transition: @transition(profile, advance) }
+    if from.open is some(open) and open.switches.has(name) { continue }
+    (advance, joins) = (copy from).after_down(profile, name)
+    down = Down { joins, transition: @transition(profile, advance) }
+    @built.states[number].on_down[name] = down
   }
 
-  if state.reading.open is not none {
-    state.on_up = @transition(profile, state.reading.after_up(profile))
+  if from.open is not none {
+    @built.states[number].on_up = @transition(profile, from.after_up(profile))
   }
 
-  if state.reading.after_timeout(profile) is some((after, advance)) {
-    state.timeout = Timeout { after, transition: @transition(profile, advance) }
+  if from.after_timeout(profile) is some((after, advance)) {
+    @built.states[number].timeout = Timeout { after, transition: @transition(profile, advance) }
   }
-
-  state
 }
 
 pub fn compile(checked: Unambiguous) -> StateTable {
@@ -90,7 +90,7 @@ pub fn compile(checked: Unambiguous) -> StateTable {
   var builder = Builder { built: StateTable { profile, states: [] } }, done = 0
   for mode, _ in profile.modes { _ = builder.state_for(reading.at_rest(mode)) }
   while done < builder.built.states.size {
-    builder.built.states[done] = builder.fill(profile, builder.built.states[done])
+    builder.fill(profile, done)
     done += 1
   }
 
