@@ -4,8 +4,9 @@
 - **Does a gesture fire before it's finished, if it's the only one left?** We say no, since a single
   puff would then set off a double puff. `press puff` is a gesture that's finished as it begins.
 - **What if another switch goes down in the middle of a tap or a hold,** and no combination asks for
-  it? Nobody can tell yet whether the first was to be a tap or a hold, so we don't guess: it fires
-  nothing, and the replay says so. The new switch is read as usual.
+  it? If the mode only ever taps the first switch, that tap ends there and counts. Otherwise nobody
+  can tell yet what it was to be, so we don't guess: it fires nothing, and the replay says so. The
+  new switch is read as usual.
 - **Do a 400 ms hold and a 1 s hold of one switch match the same timings?** We say yes, since a 2 s
   sip is both, and refuse the pair. The shorter one can be written `sip 400ms..1s`.
 - **Who reads the table?** The spec names no device, so it's printed as text, and a `tap` of a

@@ -16,6 +16,7 @@ pub data Step { switches: Switches, shortest: Millis, limit: Millis? }
 pub type Gesture = List<Step> where it.size > 0
 
 pub fn Step.is_hold(self) -> Bool { @limit is none }
+pub fn Step.is_tap(self) -> Bool { @shortest == 0 and not @is_hold() }
 
 pub fn Step.matches(self, stroke: Stroke) -> Bool {
   stroke.switches == @switches

@@ -111,17 +111,44 @@ fn Reading.can_join(self, profile: Profile, open: OpenStroke, name: Str) -> Bool
   })
 }
 
-// A switch goes down. It joins the open stroke if a combination asks for it, and the Bool says so.
-// Otherwise it cuts that stroke short, and begins the next.
-pub fn Reading.after_down(take self, profile: Profile, name: Str) -> (Advance, Bool) {
+// Gives up attempts until one lets the switch join the open stroke, or that stroke is decided.
+fn Reading.interrupt(edit self, profile: Profile, name: Str) -> List<Outcome> {
   var outcomes = List<Outcome>()
   while @open is some(open) and not @can_join(profile, open, name) { outcomes += @give_up(profile) }
+  outcomes
+}
 
-  joins = @open is not none
+// Whether the mode in force gives no meaning to keeping the open stroke's switches down.
+fn Reading.can_only_be_a_tap(self, profile: Profile) -> Bool {
+  open = @open else return false
+  mode = if @attempts.is_empty() {
+    @fallback_mode
+  } else {
+    profile.bindings[@attempts[0].candidates[0]].mode
+  }
+
+  profile.modes[mode].all(id => {
+    profile.bindings[id].gesture.all(step => step.switches != open.switches or step.is_tap())
+  })
+}
+
+// A switch goes down. It joins the open stroke if a combination asks for it, and the Bool says so.
+// Otherwise it cuts that stroke short, and begins the next.
+pub fn Reading.after_down(self, profile: Profile, name: Str) -> (Advance, Bool) {
+  var next = self, outcomes = next.interrupt(profile, name)
+
+  // A stroke that would be lost ends here instead, if there's no doubt about what it was.
+  if next.open is none and outcomes.last() is some(:unmatched) and @can_only_be_a_tap(profile) {
+    ended = @after_up(profile)
+    next = ended.next
+    outcomes = ended.outcomes
+  }
+
+  joins = next.open is not none
   var switches: Switches = [name]
-  if @open is some(open) { switches += open.switches }
-  @open = OpenStroke { switches: switches.sorted(), elapsed: 0 }
-  (@settle(profile, outcomes), joins)
+  if next.open is some(open) { switches += open.switches }
+  next.open = OpenStroke { switches: switches.sorted(), elapsed: 0 }
+  (next.settle(profile, outcomes), joins)
 }
 
 // One of the open stroke's switches comes up, which ends the stroke.

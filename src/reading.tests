@@ -67,7 +67,19 @@ test "a switch waits for its combination, which goes down in either order" {
   expect story(bindings, "+left +puff .") == "+left +puff 400ms [nothing]"
 }
 
-test "a stroke that's cut short isn't guessed at" {
+test "a stroke that can only be a tap survives an overlap" {
+  bindings = "puff -> tap a\npuff, puff -> tap b\npress left -> hold c"
+  expect story(bindings, "+puff +left") == "+puff +left [tap a] [hold c, down]"
+  expect story(bindings, "+puff - +puff +left") == "+puff - +puff +left [tap b] [hold c, down]"
+  expect story("puff, left -> tap a", "+puff +left -") == "+puff +left - [tap a]"
+}
+
+test "a combination isn't mistaken for an overlap" {
+  bindings = "puff -> tap a\npuff, left -> tap b\nleft+sip -> tap c"
+  expect story(bindings, "+puff - +left +sip -") == "+puff - +left +sip [tap a] - [tap c]"
+}
+
+test "a stroke that might have become a hold isn't guessed at" {
   expect story("sip -> tap a\nhold sip -> tap b\nleft -> tap c", "+sip +left -")
     == "+sip +left [nothing] - [tap c]"
 }

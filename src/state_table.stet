@@ -71,7 +71,7 @@ fn Builder.fill(edit self, profile: Profile, number: Int) {
   from = copy @built.states[number].reading
   for name in profile.switches {
     if from.open is some(open) and open.switches.has(name) { continue }
-    (advance, joins) = (copy from).after_down(profile, name)
+    (advance, joins) = from.after_down(profile, name)
     down = Down { joins, transition: @transition(profile, advance) }
     @built.states[number].on_down[name] = down
   }
