@@ -34,6 +34,12 @@ pub fn at_rest(mode: Str) -> Reading { Reading { attempts: [], fallback_mode: mo
 
 pub fn Reading.is_at_rest(self) -> Bool { @attempts.is_empty() and @open is none }
 
+// The mode in force.
+pub fn Reading.mode(self, profile: Profile) -> Text {
+  front = @attempts.first() else return @fallback_mode
+  profile.bindings[front.candidates[0]].mode
+}
+
 // The attempt that begins with the next stroke to end.
 fn Reading.fresh_attempt(self, profile: Profile) -> Attempt {
   Attempt { strokes: 0, candidates: profile.modes[@fallback_mode], fallback: [:unmatched] }
@@ -121,13 +127,7 @@ fn Reading.interrupt(edit self, profile: Profile, name: Str) -> List<Outcome> {
 // Whether the mode in force gives no meaning to keeping the open stroke's switches down.
 fn Reading.can_only_be_a_tap(self, profile: Profile) -> Bool {
   open = @open else return false
-  mode = if @attempts.is_empty() {
-    @fallback_mode
-  } else {
-    profile.bindings[@attempts[0].candidates[0]].mode
-  }
-
-  profile.modes[mode].all(id => {
+  profile.modes[@mode(profile)].all(id => {
     profile.bindings[id].gesture.all(step => step.switches != open.switches or step.is_tap())
   })
 }

@@ -19,8 +19,8 @@ pub data Down { joins: Bool, transition: Transition }
 
 pub data State {
   reading: Reading,
-  on_down: Map<Text, Down>,  // This has every switch that isn't in the open stroke.
-  on_up: Transition?,        // This is for the open stroke's switches. The table ignores any other.
+  on_down: Map<Text, Down>,      // This has every switch that isn't in the open stroke.
+  on_up: Map<Text, Transition>,  // This has the open stroke's switches. The others are ignored.
   timeout: Timeout?,
 }
 
@@ -56,7 +56,7 @@ type Builder { built: StateTable, ids: Map<Reading, StateId> = Map() }
 // Returns the reading's state. A new one has no transitions until `fill` reaches it.
 fn Builder.state_for(edit self, reading: Reading) -> StateId {
   if @ids.get(reading) is some(known) { return known }
-  @built.states.push(State { reading, on_down: Map(), on_up: none, timeout: none })
+  @built.states.push(State { reading, on_down: Map(), on_up: Map(), timeout: none })
   id = StateId.at(@built.states, @built.states.size - 1)
   @ids[reading] = id
   id
@@ -76,8 +76,9 @@ fn Builder.fill(edit self, profile: Profile, number: Int) {
     @built.states[number].on_down[name] = down
   }
 
-  if from.open is not none {
-    @built.states[number].on_up = @transition(profile, from.after_up(profile))
+  if from.open is some(open) {
+    ended = @transition(profile, from.after_up(profile))
+    @built.states[number].on_up = Map.of(open.switches, name => (name, ended))
   }
 
   if from.after_timeout(profile) is some((after, advance)) {

@@ -1,0 +1,65 @@
+import ./helpers
+import ./recording
+
+const bindings = """
+  switches sip puff left
+  mode walk
+    puff            -> tap attack
+    puff, puff      -> tap jump
+    sip             -> tap run
+    hold sip        -> toggle run
+    press left      -> hold turn
+    hold left+puff  -> mode menu
+  mode menu
+    hold sip        -> mode walk
+  """
+
+// The events are separated by commas.
+fn replayed(events: Str) -> List<Text> {
+  compiled = helpers.compiled(bindings)
+  played = replay.run(compiled, recording.parse(events.replace(",", "\n"), ["sip", "puff", "left"]))
+  render(compiled.profile, played).lines().map(line => line.words().list().join(" "))
+}
+
+test "a timeout comes before an event in the same millisecond" {
+  expect replayed("0 puff down, 100 puff up, 349 puff down, 400 puff up")
+    == ["400 puff, puff tap jump", "ends in mode walk, with no buttons down"]
+  expect replayed("0 puff down, 100 puff up, 350 puff down, 400 puff up")[..2]
+    == ["350 puff tap attack waited 250 ms", "650 puff tap attack waited 250 ms"]
+  expect replayed("0 sip down, 399 sip up")[0] == "399 sip tap run"
+  expect replayed("0 sip down, 400 sip up")[0] == "400 hold sip run down"
+}
+
+test "he can jump while he steers" {
+  expect replayed(
+    "0 left down, 100 puff down, 150 puff up, 200 puff down, 230 left up, 250 puff up"
+  )
+    == [
+      "60 press left turn down waited 60 ms",
+      "230 (left up) turn up",
+      "250 puff, puff tap jump",
+      "ends in mode walk, with no buttons down",
+    ]
+}
+
+test "changing modes releases what the old mode held, and coming back doesn't press it" {
+  expect replayed("0 sip down, 500 sip up, 1000 puff down, 1020 left down, 2000 sip down") == [
+    "400 hold sip run down",
+    "1420 hold left+puff run up; mode menu",
+    "2400 hold sip mode walk",
+    "ends in mode walk, with no buttons down",
+  ]
+}
+
+test "a stroke or a tap that does nothing is explained" {
+  expect replayed("0 sip down, 500 sip up, 600 sip down, 700 sip up, 800 puff down") == [
+    "400 hold sip run down",
+    "700 sip run stays down",
+    "1200 (puff at 800) no match",
+    "ends in mode walk, with run down",
+  ]
+}
+
+test "the latest time that a recording can have" {
+  expect replayed("999999999999999 sip down")[0] == "1000000000000399 hold sip run down"
+}
