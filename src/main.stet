@@ -5,6 +5,9 @@ import io
 import system
 import ./conflicts
 import ./profile_file
+import ./recording { Event }
+import ./replay
+import ./replay_text
 import ./source { Refused }
 import ./state_table { StateTable }
 import ./table_text
@@ -12,6 +15,7 @@ import ./table_text
 // Compiles taps, holds and combinations on a few switches into a timed state table.
 type Command =
   | compile(bindings: cli.File)  // print the table of states, timeouts and button actions
+  | replay(bindings: cli.File, recording: cli.FileOrDash)  // run switch timings through the table
 
 Command is cli.Cli
 
@@ -37,9 +41,20 @@ fn load(file: cli.File) -> StateTable {
   state_table.compile(checked)
 }
 
+fn load_recording(file: cli.FileOrDash, switches: [Text]) -> List<Event> {
+  bytes = io.reader_or_stdin(file.path()).read_all() catch e { fail stop(2, "{e}") }
+  text = bytes.utf8() else fail stop(2, "{file.text()} isn't UTF-8 text")
+  recording.parse(text, switches) catch e { fail refuse(file.text(), e) }
+}
+
 fn run(command: Command) {
   output = match command {
     :compile(bindings) => table_text.render(load(bindings))
+    :replay(bindings, timings) => {
+      compiled = load(bindings)
+      events = load_recording(timings, compiled.profile.switches)
+      replay_text.render(compiled.profile, replay.run(compiled, events))
+    }
   }
 
   io.with_stdout(print => print(output)) catch e { fail stop(3, "the output is incomplete: {e}") }

@@ -34,3 +34,26 @@ test "a missing file or a wrong command line exits with 2" with scenarios {
     expect run_command("--help").stdout.contains("compile")
   })
 }
+
+test "replay reads a file or standard input" with scenarios {
+  with_bindings("switches puff\nmode walk\npuff -> tap jump", () => {
+    timings = "0 puff down\n90 puff up\n"
+    stdout = "90  puff  tap jump\nends in mode walk, with no buttons down\n"
+    scenarios.write_file("timings", timings)
+    expect run_command("replay game timings") == CommandResult { stdout }
+    expect run_command("replay game -", input: timings) == CommandResult { stdout }
+    expect run_command("replay game -", input: "")
+      == CommandResult { stdout: "ends in mode walk, with no buttons down\n" }
+  })
+}
+
+test "a damaged recording isn't replayed at all" with scenarios {
+  with_bindings("switches puff\nmode walk\npress puff -> tap jump", () => {
+    scenarios.write_file("twice", "0 puff down\n5 puff down\n")
+    expect run_command("replay game twice")
+      == CommandResult { exit_code: 1, stderr: "twice:2: puff is already down\n" }
+    scenarios.write_file("binary", [0xff])
+    expect run_command("replay game binary")
+      == CommandResult { exit_code: 2, stderr: "sippuff: binary isn't UTF-8 text\n" }
+  })
+}
