@@ -1,0 +1,141 @@
+import random { Rng }
+import ./helpers
+import ./model { Decision, Model }
+import ./profile { Profile }
+
+// What a player would notice: when, what he did, how late it was, and what the game saw.
+data Seen { time: Int, what: Text, waited: Int, changes: Set<Change> }
+
+fn seen(profile: Profile, entry: Entry) -> Seen {
+  (what, waited): (Text, Int) = match entry.cause {
+    :fired(id, late) => ("line {profile.bindings[id].line}", late)
+    :discarded(switches, began) => ("{switches} at {began}", 0)
+    :switch_up(name) => ("{name} up", 0)
+  }
+
+  Seen { time: entry.time, what, waited, changes: Set.of(entry.changes) }
+}
+
+// The model's buttons.
+type Game { toggled: Set<Text> = Set(), held: List<(Text, List<Text>)> = [], log: List<Seen> = [] }
+
+fn Game.down(self) -> Set<Text> { @toggled.union(Set.of(@held.map(each => each.0))) }
+
+fn Game.changes_since(self, before: Set<Text>) -> Set<Change> {
+  var changes = Set<Change>()
+  for button in @down().difference(before) { changes.add(:down(button)) }
+  for button in before.difference(@down()) { changes.add(:up(button)) }
+  changes
+}
+
+fn Game.act(edit self, time: Int, decision: Decision) {
+  last = decision.last
+  binding = decision.binding else {
+    what = "{last.switches} at {time - last.length - (last.pause else 0)}"
+    return @log.push(Seen { time, what, waited: 0, changes: Set() })
+  }
+
+  before = @down()
+  var taps = Set<Change>()
+  match binding.action {
+    :hold(button) if last.pause is none => @held.push((button, last.switches))
+    :hold(button) | :tap(button) => if not before.has(button) { taps.add(:tap(button)) }
+    :toggle(button) => if @toggled.has(button) {
+      _ = @toggled.swap_remove(button)
+    } else {
+      @toggled.add(button)
+    }
+    :mode(_) => self = Game { log: @log }
+  }
+
+  changes = @changes_since(before).union(taps)
+  @log.push(Seen { time, what: "line {binding.line}", waited: decision.waited, changes })
+}
+
+fn Game.let_go(edit self, time: Int, name: Text) {
+  before = @down()
+  @held.retain(each => not each.1.has(name))
+  changes = @changes_since(before)
+  if not changes.is_empty() {
+    @log.push(Seen { time, what: "{name} up", waited: 0, changes })
+  }
+}
+
+fn modeled(profile: Profile, events: [Event]) -> (Game, Text) {
+  var player = Model { mode: "one" }, game = Game {}
+  for time in 0..(events.last()?.time else 0) + 20 {
+    var decisions = player.tick(profile)
+    for decision in decisions { game.act(time, decision) }
+    for event in events.filter(each => each.time == time) {
+      if event.direction is :up {
+        game.let_go(time, event.switch)
+        decisions = player.up(profile, event.switch)
+      } else {
+        decisions = player.down(profile, event.switch)
+      }
+
+      for decision in decisions { game.act(time, decision) }
+    }
+  }
+
+  (game, player.mode)
+}
+
+// Mostly one switch at a time, with some overlaps. Every switch ends up released.
+fn random_events(edit rng: Rng) -> List<Event> {
+  var events = List<Event>(), down = List<Text>(), time = 0
+  while events.size < 120 or not down.is_empty() {
+    time += [0, 0, 1, 1, 1, 2, 2, 3, 4, 6][rng.below(10)]
+    switch = helpers.pick(edit rng, ["a", "a", "a", "b", "b", "c"])
+    if down.is_empty() or (not down.has(switch) and rng.chance(0.4)) {
+      down.push(switch)
+      events.push(Event { time, switch, direction: :down })
+    } else {
+      events.push(Event { time, switch: down.remove(rng.below(down.size)), direction: :up })
+    }
+  }
+
+  events
+}
+
+test "the table does what the model does, to the millisecond" {
+  set_time_limit(120s)
+  for seed in 0..1500 {
+    var rng = random.new(u64(seed))
+    compiled =
+      helpers.compiled(helpers.random_bindings(edit rng, tries: 2 + seed % 10, max_strokes: 4))
+    events = random_events(edit rng)
+    played = run(compiled, events)
+    (game, mode) = modeled(compiled.profile, events)
+    expect (seed, played.entries.map(entry => seen(compiled.profile, entry))) == (seed, game.log)
+    expect played.last_mode == mode
+    expect Set.of(played.still_down) == game.toggled  // Nothing else outlasts the switches.
+  }
+}
+
+test "the game never sees a button that's left down by a change of mode, or pressed twice" {
+  set_time_limit(120s)
+  for seed in 0..300 {
+    var rng = random.new(u64(seed)), down = Set<Text>()
+    compiled = helpers.compiled(helpers.random_bindings(edit rng, tries: 8, max_strokes: 2))
+    for entry in run(compiled, random_events(edit rng)).entries {
+      for change in entry.changes {
+        match change {
+          :down(button) => {
+            expect not down.has(button)
+            down.add(button)
+          }
+          :up(button) => {
+            expect down.has(button)
+            _ = down.swap_remove(button)
+          }
+          :tap(button) => expect not down.has(button)
+        }
+      }
+
+      if entry.cause is :fired(id, _) and compiled.profile.bindings[id].action is :mode(_) {
+        expect down.is_empty()
+      }
+    }
+  }
+}
