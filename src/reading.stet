@@ -34,6 +34,10 @@ pub fn at_rest(mode: Str) -> Reading { Reading { attempts: [], fallback_mode: mo
 
 pub fn Reading.is_at_rest(self) -> Bool { @attempts.is_empty() and @open is none }
 
+pub fn Reading.undecided_strokes(self) -> Int {
+  (@attempts.first()?.strokes else 0) + if @open is none { 0 } else { 1 }
+}
+
 // The mode in force.
 pub fn Reading.mode(self, profile: Profile) -> Text {
   front = @attempts.first() else return @fallback_mode

@@ -1,0 +1,130 @@
+// Works out how long a finished gesture can wait before it fires, and for which bindings.
+//
+// These are longest paths through the state table, so they cover all that it does, such as a
+// gesture that's held up in the middle of a longer one.
+import ./profile { BindingId, Profile }
+import ./state_table { State, StateId, StateTable, Transition }
+
+// A wait has no limit if it lasts for as long as a switch is held.
+pub type Wait = ms(Int) | no_limit
+
+fn Wait.plus(self, other: Wait) -> Wait {
+  if (self, other) is (:ms(a), :ms(b)) { :ms(a + b) } else { :no_limit }
+}
+
+fn longer(first: Wait, second: Wait) -> Wait {
+  if (first, second) is (:ms(a), :ms(b)) { :ms(max(a, b)) } else { :no_limit }
+}
+
+// The longest wait of one binding, and the longest that each rival can be the reason for it.
+pub data Delay { total: Wait = :ms(0), by_cause: Map<BindingId, Wait> = Map() }
+
+// The delay of each binding that can fire.
+pub type Delays = Map<BindingId, Delay>
+
+fn Delay.cover(edit self, other: Delay) {
+  @total = longer(@total, other.total)
+  for cause, wait in other.by_cause {
+    edit longest = @by_cause.get_or_insert(cause, wait)
+    longest = longer(longest, wait)
+  }
+}
+
+fn Delay.extend(edit self, wait: Wait, causes: [BindingId]) {
+  @total = @total.plus(wait)
+  for cause in causes {
+    edit so_far = @by_cause.get_or_insert(cause, :ms(0))
+    so_far = so_far.plus(wait)
+  }
+}
+
+// `alone` has a gesture made by itself, with no switch going down after it. `worst` has any input.
+pub type Company = alone | worst
+
+// A way to leave a state, and the longest that play can stay there first.
+data Exit { stay: Wait, transition: read Transition }
+
+fn exits(state: State, company: Company) -> List<Exit> {
+  var found = List<Exit>(), stay = Wait.no_limit
+  if state.timeout is some(timeout) {
+    found.push(Exit { stay: :ms(timeout.after), transition: timeout.transition })
+    stay = :ms(timeout.after - 1)  // An event has to beat the timeout.
+  }
+
+  for _, transition in state.on_up { found.push(Exit { stay, transition }) }
+  if company is :worst {
+    for _, down in state.on_down { found.push(Exit { stay, transition: down.transition }) }
+  }
+
+  found
+}
+
+type Search { company: Company, known: Map<(StateId, Int), Delays> = Map() }
+
+// Follows one undecided stroke, whose position counts from the oldest, through a transition.
+fn Search.across(edit self, compiled: StateTable, transition: Transition, position: Int) -> Delays {
+  var used = 0
+  for effect in transition.effects {
+    used += if effect is :fire(id, _) { compiled.profile.bindings[id].gesture.size } else { 1 }
+    if effect is :fire(id, _) and used == position + 1 { return Map.of_pairs([(id, Delay {})]) }
+    if used > position { return Map() }
+  }
+
+  @from(compiled, transition.next, position - used)
+}
+
+// Returns the delays, from the moment of entering a state, of the bindings that could fire with the
+// stroke at `position` as their last. The search ends, since each transition either moves an
+// attempt along or uses up strokes.
+fn Search.from(edit self, compiled: StateTable, id: StateId, position: Int) -> Delays {
+  if @known.get((id, position)) is some(delays) { return delays }
+
+  state = compiled.states[id]
+  awaited = state.reading.awaited(compiled.profile)
+  var delays: Delays = Map()
+  for exit in exits(state, @company) {
+    var later = @across(compiled, exit.transition, position)
+    for binding, edit delay in later {
+      delay.extend(exit.stay, awaited)
+      delays.get_or_insert(binding, Delay {}).cover(delay)
+    }
+  }
+
+  @known[(id, position)] = delays
+  delays
+}
+
+// Whether a binding whose last stroke is at `position` is finished, and waiting, in this state.
+fn is_waiting(
+  profile: Profile,
+  state: State,
+  position: Int,
+  id: BindingId,
+  company: Company,
+) -> Bool {
+  steps = profile.bindings[id].gesture
+  undecided = state.reading.undecided_strokes()
+  is_newest = position == undecided - 1
+  if company is :alone and not (is_newest and steps.size == undecided) { return false }
+  if is_newest and state.reading.open is some(open) {
+    open.completes_hold(steps[steps.size - 1])
+  } else {
+    true
+  }
+}
+
+// A binding that never waits may be left out.
+pub fn find(compiled: StateTable, company: Company) -> Delays {
+  var search = Search { company }, delays: Delays = Map()
+  for id: StateId, state in compiled.states {
+    for position in 0..state.reading.undecided_strokes() {
+      for binding, delay in search.from(compiled, id, position) {
+        if is_waiting(compiled.profile, state, position, binding, company) {
+          delays.get_or_insert(binding, Delay {}).cover(delay)
+        }
+      }
+    }
+  }
+
+  delays
+}
