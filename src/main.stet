@@ -11,10 +11,12 @@ import ./replay_text
 import ./source { Refused }
 import ./state_table { StateTable }
 import ./table_text
+import ./waits_text
 
 // Compiles taps, holds and combinations on a few switches into a timed state table.
 type Command =
   | compile(bindings: cli.File)  // print the table of states, timeouts and button actions
+  | waits(bindings: cli.File)  // list how long each gesture waits, and which binding causes it
   | replay(bindings: cli.File, recording: cli.FileOrDash)  // run switch timings through the table
 
 Command is cli.Cli
@@ -50,6 +52,7 @@ fn load_recording(file: cli.FileOrDash, switches: [Text]) -> List<Event> {
 fn run(command: Command) {
   output = match command {
     :compile(bindings) => table_text.render(load(bindings))
+    :waits(bindings) => waits_text.render(load(bindings))
     :replay(bindings, timings) => {
       compiled = load(bindings)
       events = load_recording(timings, compiled.profile.switches)

@@ -57,3 +57,43 @@ test "a damaged recording isn't replayed at all" with scenarios {
       == CommandResult { exit_code: 2, stderr: "sippuff: binary isn't UTF-8 text\n" }
   })
 }
+
+test "waits lists each binding's wait, and the delays that it causes" with scenarios {
+  bindings = """
+    switches sip puff
+    mode walk
+      puff -> tap attack
+      puff, puff -> tap jump
+      puff, sip, sip -> mode menu
+      sip -> tap use
+    mode menu
+      hold sip -> mode walk
+      hold sip, puff -> tap quit
+    """
+  stdout = """
+    line  mode walk                     alone  at worst
+       3  puff -> tap attack           250 ms   1297 ms
+       4  puff, puff -> tap jump            -         -
+            delays 'puff' (line 3)     250 ms    649 ms
+       5  puff, sip, sip -> mode menu       -         -
+            delays 'puff' (line 3)     250 ms   1297 ms
+            delays 'sip' (line 6)           -    649 ms
+       6  sip -> tap use                    -    649 ms
+
+    line  mode menu                        alone  at worst
+       8  hold sip -> mode walk         no limit  no limit
+       9  hold sip, puff -> tap quit           -         -
+            delays 'hold sip' (line 8)  no limit  no limit
+
+    """
+  with_bindings(bindings, () => { expect run_command("waits game") == CommandResult { stdout } })
+}
+
+test "every command refuses bindings that conflict" with scenarios {
+  with_bindings("switches sip\nmode walk\nsip -> tap a\nsip -> tap b", () => {
+    for command in ["compile game", "waits game", "replay game -"] {
+      outcome = run_command(command)
+      expect outcome.exit_code == 1 and outcome.stdout.is_empty()
+    }
+  })
+}
