@@ -97,3 +97,24 @@ test "every command refuses bindings that conflict" with scenarios {
     }
   })
 }
+
+const example_bindings: [u8] = embed "../examples/adventure.bindings"
+const example_timings: [u8] = embed "../examples/adventure.timings"
+
+// Changes one byte, or cuts the file short there.
+fn damaged(file: [u8], position: u16, new_byte: u8?) -> Text {
+  var bytes = copy file
+  at = Int(position) % bytes.size
+  if new_byte is some(byte) { bytes[at] = byte } else { bytes.truncate(at) }
+  bytes.utf8_lossy()
+}
+
+test "a damaged file is refused or works, and never crashes" (position: u16, new_byte: u8?) {
+  profile = profile_file.parse(damaged(example_bindings, position, new_byte)) catch _ { return }
+  compiled = state_table.compile(conflicts.check(profile) catch _ { return })
+  expect table_text.render(compiled).starts_with("state 0")
+  expect waits_text.render(compiled).contains("at worst")
+  timings = damaged(example_timings, position, new_byte)
+  events = recording.parse(timings, profile.switches) catch _ { return }
+  expect replay_text.render(profile, replay.run(compiled, events)).contains("ends in mode")
+}

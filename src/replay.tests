@@ -139,3 +139,36 @@ test "the game never sees a button that's left down by a change of mode, or pres
     }
   }
 }
+
+// Makes a gesture with any timings that its steps allow, and the switches in any order.
+fn performance(edit rng: Rng, profile: Profile, id: BindingId) -> List<Event> {
+  var events = List<Event>(), time = 0
+  for step in profile.bindings[id].gesture {
+    var switches = copy step.switches
+    rng.shuffle(edit switches)
+    for at, switch in switches {
+      if at > 0 { time += rng.below(profile.timing.together) }
+      events.push(Event { time, switch, direction: :down })
+    }
+
+    time += rng.between(step.shortest, (step.limit else 10) - 1)
+    rng.shuffle(edit switches)
+    events += switches.map(switch => Event { time, switch, direction: :up })
+    time += rng.below(profile.timing.gap)
+  }
+
+  events
+}
+
+test "a gesture that's made by itself fires once, whatever else is bound, and nothing else does" {
+  set_time_limit(120s)
+  for seed in 0..300 {
+    var rng = random.new(u64(seed))
+    compiled = helpers.compiled(helpers.random_bindings(edit rng, tries: 12, max_strokes: 4))
+    for id in compiled.profile.modes["one"] {
+      entries = run(compiled, performance(edit rng, compiled.profile, id)).entries
+      decided = entries.filter(entry => entry.cause is not :switch_up(_))
+      expect decided.size == 1 and decided[0].cause is :fired(fired, _) and fired == id
+    }
+  }
+}
