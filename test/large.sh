@@ -1,0 +1,45 @@
+#!/bin/sh
+# Runs the built program, $PROGRAM, on far more bindings and timings than a player would have.
+set -eu
+
+expect() {
+  [ "$2" = "$3" ] || { echo "$1: expected '$2', but got '$3'"; exit 1; }
+}
+
+# Every gesture of one to four taps on four switches: 340 bindings, most of which begin others.
+{
+  echo 'switches sip puff left right'
+  echo 'mode walk'
+  for a in sip puff left right; do
+    echo "$a -> tap one"
+    for b in sip puff left right; do
+      echo "$a, $b -> tap two"
+      for c in sip puff left right; do
+        echo "$a, $b, $c -> tap three"
+        for d in sip puff left right; do echo "$a, $b, $c, $d -> tap four"; done
+      done
+    done
+  done
+} > bindings
+
+# One state at rest, one for each of the 340 strokes, and one for each of the 84 pauses.
+"$PROGRAM" compile bindings > table
+expect states 425 "$(grep -c '^state ' table)"
+
+# A gesture is delayed by every longer one that begins with it: 4 * 84 + 16 * 20 + 64 * 4.
+"$PROGRAM" waits bindings > waits
+expect delays 912 "$(grep -c ' delays ' waits)"
+
+# 200,001 quick puffs, through a pipe.
+awk 'BEGIN { for (i = 0; i <= 200000; i++) print i * 200, "puff down\n" i * 200 + 90, "puff up" }' \
+  | "$PROGRAM" replay bindings - > replayed
+expect fours 50000 "$(grep -c 'tap four$' replayed)"
+expect 'the last puff' 1 "$(grep -c '^40000340  puff  *tap one  *waited 250 ms$' replayed)"
+
+echo 'press sip -> tap five' >> bindings
+code=0
+"$PROGRAM" compile bindings > table 2> errors || code=$?
+expect 'exit code' 1 "$code"
+expect refusal \
+  "bindings:343: in mode walk, 'press sip' and 'sip' (line 3) both match sip for 200 ms" \
+  "$(cat errors)"
