@@ -20,3 +20,23 @@
 5. Two bindings that match the same timings in one mode are refused, with an example that really
    matches both. Bindings that can be told apart are accepted.
 6. I never wait longer than the list of waits says, and every wait on it can really happen.
+
+## Other rules
+- A timeout comes before an event in the same millisecond. So a stroke of exactly the hold time is a
+  hold, and a pause of exactly the gap ends a gesture.
+- Each switch of a combination has to go down less than the `together` time after the one before.
+- Switches only join up if a binding that could still match asks for it. Once they have, they're one
+  stroke, and aren't read as their parts even if the combination falls through.
+- A switch that fits none of the awaited bindings ends the wait, even one that the mode doesn't bind.
+- A switch that's still down after its stroke was decided gets in nothing's way, so he can jump while
+  he steers. It doesn't count toward a combination, or in a new mode, until it goes down again.
+- Strokes that are left over after a change of mode are read in the new mode.
+- Changing to the mode that's already in force releases every button too.
+- If a gesture had to wait past the end of its last stroke, its `hold` action is a tap.
+- A button that's down for several reasons comes up when the last one ends. Tapping it does nothing.
+- A recording starts with every switch up. It's refused whole if its times go back, or a switch goes
+  down or up twice in a row. After its last line, the switches stay as they are and timeouts run out.
+- Names are letters, digits, `_` and `-`, and case matters. No switch can be named `hold` or `press`.
+- `switches` and `set` lines come before the first mode, and a setting is at least 1 ms.
+- So that sums can't overflow, a time in a bindings file has at most 9 digits of milliseconds, and one
+  in a recording at most 15.

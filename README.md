@@ -1,4 +1,115 @@
 # Sip and Puff Bindings
 
-`sippuff` compiles taps, holds and combinations on a few accessible switches into a timed state
-table. SPEC.md describes it.
+`sippuff` compiles taps, holds and combinations on a few accessible switches into a table of states,
+timeouts and button actions. It lists the delay that each binding causes, and replays recorded
+switch timings through the table.
+
+    stet release -o out/sippuff
+    out/sippuff compile examples/adventure.bindings
+    out/sippuff waits examples/adventure.bindings
+    out/sippuff replay examples/adventure.bindings examples/adventure.timings
+
+It exits with 1 if it refuses what a file says, with 2 if a file can't be read or the command line
+is wrong, and with 3 if its output was lost.
+
+## Bindings
+
+    switches sip puff left right
+    set hold 400ms      # a stroke this long is a hold, and a shorter one is a tap
+    set gap 250ms       # a pause this long ends a gesture
+    set together 60ms   # a combination's switches go down within this time
+
+    mode walk
+      puff             -> tap attack
+      puff, puff       -> tap jump
+      hold sip         -> toggle run
+      press right      -> hold turn_right
+      hold right+puff  -> mode menu
+
+    mode menu
+      hold sip 1s      -> mode walk
+
+The `set` lines are optional, and those are their defaults. Play starts in the first mode. A gesture
+is one or more strokes, with commas between them.
+
+| Stroke | Matches | Is finished |
+|-|-|-|
+| `sip` | a tap, shorter than the hold time | when he lets go |
+| `sip 400ms..1s` | at least 400 ms, and under 1 s | when he lets go |
+| `hold sip`, `hold sip 2s` | at least the hold time, or 2 s | as that time is reached |
+| `press sip` | any length | as the switch goes down |
+
+Any stroke can be a combination, such as `right+puff`. Its switches go down in any order, and it's
+timed from the last one down to the first one up. A `hold` or `press` that has another stroke after
+it lasts until he lets go.
+
+| Action | Does |
+|-|-|
+| `tap jump` | presses the button and lets go |
+| `hold aim` | keeps it down until he lets go, after a gesture that ends in `hold` or `press` |
+| `toggle run` | keeps it down until it's toggled again |
+| `mode menu` | releases every button, and changes mode |
+
+A finished gesture fires as soon as no other binding could still match. The longest gesture wins. If
+a longer one falls through, the shorter one fires, and the strokes after it are read again. Two
+bindings that match the same timings in one mode are refused, as `sip` and `sip 300ms..1s` are here:
+
+    game:4: in mode walk, 'sip 300ms..1s' and 'sip' (line 3) both match sip for 350 ms
+
+NOTES.md has the finer rules, such as what happens when two strokes overlap.
+
+## The table
+`compile` prints each state with its rows: an input, the next state, and any actions. Following a row
+restarts the clock. An input with no row is ignored, apart from ending a button's hold.
+
+    state 8: mode walk, after puff
+      sip down      -> 2   tap attack
+      puff down     -> 10
+      left down     -> 0   tap attack; hold turn_left until left is up
+      right down    -> 4   tap attack
+      after 250 ms  -> 0   tap attack
+
+The table has to remember strokes that may be read again. So if short gestures tell apart two lengths
+that a long one doesn't, it doubles with each stroke of the long one: 14 strokes take about 400 MB.
+
+## Waits
+`waits` gives the longest time from finishing each gesture to its firing, and below each binding, the
+delays that it causes. "Alone" is for a gesture made by itself, and "at worst" is for any input. "No
+limit" means for as long as a switch is held.
+
+    line  mode walk                          alone  at worst
+       9  puff -> tap attack                250 ms    649 ms
+      10  puff, puff -> tap jump                 -         -
+            delays 'puff' (line 9)          250 ms    649 ms
+
+Here an attack waits out the gap. At worst a second puff begins after 249 ms, and takes 400 ms to turn
+out too long for a jump.
+
+## Replay
+A recording has lines such as `1000 sip down` and `1600 sip up`, with times in milliseconds. Name `-`
+to read standard input. `replay` prints when each gesture fired, and what the game saw.
+
+     370  puff             tap attack         waited 250 ms
+    1400  hold sip         run down
+    2000  press left       turn_left down
+    2510  puff, puff       tap jump
+    2800  (left up)        turn_left up
+    3930  hold right+puff  run up; mode menu
+    5400  (puff at 5000)   no match
+    ends in mode menu, with no buttons down
+
+## What's proved, and what's tested
+Proved, for every input:
+- Once they've been read, bindings are refused as conflicting exactly when some strokes match two of
+  them in one mode, and the example that's found matches both.
+- A change of mode is compiled to "release all", which leaves no button down.
+- A switch coming up ends just those holds that were waiting for it.
+- Each action reports a button as going down or up exactly when it does.
+
+Only tested:
+- When gestures fire, and that a replay carries out the table's actions. Both are compared with a
+  plain model that goes a millisecond at a time, on 1,500 generated sets of bindings.
+- That a gesture made by itself fires once, and nothing else does.
+- That each listed wait is exactly the longest there can be. The model tries every input on 120 small
+  sets of bindings.
+- Reading the files, and all that's printed.
