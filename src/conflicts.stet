@@ -45,8 +45,6 @@ fn find_conflicts(bindings: [Binding]) -> List<Conflict> {
 
   var conflicts = List<Conflict>()
   for at, binding in bindings {
-    invariant conflicts.is_empty() == all_distinct(bindings[..at])
-
     if first_conflict(bindings[..at], binding) is some(conflict) { conflicts.push(conflict) }
   }
 

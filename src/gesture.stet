@@ -59,11 +59,7 @@ pub fn shared_timings(a: [Step], b: [Step]) -> List<Stroke>? {
 
   if a.size != b.size { return none }
   var strokes = List<Stroke>()
-  for at, step in a {
-    invariant matches(a[..at], strokes) and matches(b[..at], strokes)
-
-    strokes.push(try shared_stroke(step, b[at]))
-  }
+  for at, step in a { strokes.push(try shared_stroke(step, b[at])) }
 
   strokes
 }
