@@ -1,6 +1,8 @@
 import random { Rng }
 import ./conflicts
+import ./profile { Profile }
 import ./profile_file
+import ./recording { Event }
 import ./state_table { StateTable }
 
 pub fn compiled(text: Str) -> StateTable {
@@ -9,22 +11,48 @@ pub fn compiled(text: Str) -> StateTable {
 
 pub fn pick(edit rng: Rng, choices: [Str]) -> Text { choices[rng.below(choices.size)] }
 
-// There are few switches and the times are tiny, so that gestures often begin alike and tie.
-fn random_stroke(edit rng: Rng) -> Text {
+// Tiny times make ties common. Real ones are like a player's, and have wide spaces between them.
+pub type Pace = tiny | real
+
+// `strokes` has four times in rising order, of which the third is the hold time.
+data Times { strokes: List<Int>, gap: Int, together: Int }
+
+fn random_times(edit rng: Rng, pace: Pace) -> Times {
+  if pace is :tiny {
+    return Times { strokes: [1, 2, 3, 4], gap: rng.between(1, 3), together: rng.between(1, 3) }
+  }
+
+  choices = [30, 60, 61, 250, 256, 399, 400, 1000, 1500]
+  Times {
+    strokes: rng.sample(choices, 4).sorted(),
+    gap: choices[rng.below(choices.size)],
+    together: choices[rng.below(4)],
+  }
+}
+
+// There are few switches and times, so that gestures often begin alike.
+fn random_stroke(edit rng: Rng, times: Times) -> Text {
   switches = pick(edit rng, ["a", "a", "a", "a", "b", "b", "b", "c", "a+b", "b+c", "a+b+c"])
-  forms: List<Str> = [
-    "_", "_", "_", "_", "hold _", "hold _ 1ms", "press _", "_ 0ms..2ms", "_ 2ms..4ms",
-  ]
-  pick(edit rng, forms).replace("_", switches)
+  [short, middle, _, long] = times.strokes else panic("there are four times")
+  match rng.below(9) {
+    4 => "hold {switches}"
+    5 => "hold {switches} {short}ms"
+    6 => "press {switches}"
+    7 => "{switches} 0ms..{middle}ms"
+    8 => "{switches} {middle}ms..{long}ms"
+    else => switches
+  }
 }
 
 // Returns a bindings file that compiles, with up to `tries` bindings in each of two modes.
-pub fn random_bindings(edit rng: Rng, tries: Int, max_strokes: Int) -> Text {
-  timing = "set hold 3ms\nset gap {rng.between(1, 3)}ms\nset together {rng.between(1, 3)}ms"
+pub fn random_bindings(edit rng: Rng, tries: Int, max_strokes: Int, pace: Pace = :tiny) -> Text {
+  times = random_times(edit rng, pace)
+  timing = "set hold {times.strokes[2]}ms\nset gap {times.gap}ms\nset together {times.together}ms"
   var text = "switches a b c\n{timing}\nmode one\n#one\nmode two\n#two\n"
   for mark in ["#one", "#two"] {
     for _ in 0..tries {
-      gesture = List.filled_by(rng.between(1, max_strokes), _ => random_stroke(edit rng)).join(", ")
+      gesture =
+        List.filled_by(rng.between(1, max_strokes), _ => random_stroke(edit rng, times)).join(", ")
       action = pick(edit rng, [
         "tap x", "hold x", "hold y", "toggle x", "toggle y", "mode one", "mode two",
       ])
@@ -35,4 +63,40 @@ pub fn random_bindings(edit rng: Rng, tries: Int, max_strokes: Int) -> Text {
   }
 
   text
+}
+
+// Every length of a stroke that a profile mentions, in rising order.
+pub fn stroke_times(profile: Profile) -> List<Int> {
+  var times = Set<Int>()
+  times.add(profile.timing.together)
+  for step in profile.bindings.flat_map(binding => binding.gesture) {
+    if step.shortest > 0 { times.add(step.shortest) }
+    if step.limit is some(limit) { times.add(limit) }
+  }
+
+  times.keys().sorted()
+}
+
+// A real pause is short, or else within a millisecond of a time that matters.
+fn random_pause(edit rng: Rng, profile: Profile, pace: Pace) -> Int {
+  if pace is :tiny { return [0, 0, 1, 1, 1, 2, 2, 3, 4, 6][rng.below(10)] }
+  times = stroke_times(profile) + [Int(profile.timing.gap)]
+  if rng.chance(0.5) { rng.below(60) } else { times[rng.below(times.size)] + rng.between(-1, 1) }
+}
+
+// Mostly one switch at a time, with some overlaps. Every switch ends up released.
+pub fn random_events(edit rng: Rng, profile: Profile, pace: Pace = :tiny) -> List<Event> {
+  var events = List<Event>(), down = List<Text>(), time = 0
+  while events.size < 120 or not down.is_empty() {
+    time += random_pause(edit rng, profile, pace)
+    switch = pick(edit rng, ["a", "a", "a", "b", "b", "c"])
+    if down.is_empty() or (not down.has(switch) and rng.chance(0.4)) {
+      down.push(switch)
+      events.push(Event { time, switch, direction: :down })
+    } else {
+      events.push(Event { time, switch: down.remove(rng.below(down.size)), direction: :up })
+    }
+  }
+
+  events
 }

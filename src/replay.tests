@@ -1,5 +1,5 @@
 import random { Rng }
-import ./helpers
+import ./helpers { Pace }
 import ./model { Decision, Model }
 import ./profile { Profile }
 
@@ -63,10 +63,12 @@ fn Game.let_go(edit self, time: Int, name: Text) {
 
 fn modeled(profile: Profile, events: [Event]) -> (Game, Text) {
   var player = Model { mode: "one" }, game = Game {}
-  for time in 0..(events.last()?.time else 0) + 20 {
+  by_time = events.group_by(event => event.time)
+  for time in 0..(events.last()?.time else 0) + profile.timing.gap + 20 {
     var decisions = player.tick(profile)
     for decision in decisions { game.act(time, decision) }
-    for event in events.filter(each => each.time == time) {
+    simultaneous = by_time.get(time) else continue
+    for event in simultaneous {
       if event.direction is :up {
         game.let_go(time, event.switch)
         decisions = player.up(profile, event.switch)
@@ -81,36 +83,26 @@ fn modeled(profile: Profile, events: [Event]) -> (Game, Text) {
   (game, player.mode)
 }
 
-// Mostly one switch at a time, with some overlaps. Every switch ends up released.
-fn random_events(edit rng: Rng) -> List<Event> {
-  var events = List<Event>(), down = List<Text>(), time = 0
-  while events.size < 120 or not down.is_empty() {
-    time += [0, 0, 1, 1, 1, 2, 2, 3, 4, 6][rng.below(10)]
-    switch = helpers.pick(edit rng, ["a", "a", "a", "b", "b", "c"])
-    if down.is_empty() or (not down.has(switch) and rng.chance(0.4)) {
-      down.push(switch)
-      events.push(Event { time, switch, direction: :down })
-    } else {
-      events.push(Event { time, switch: down.remove(rng.below(down.size)), direction: :up })
-    }
-  }
-
-  events
+fn compare_with_model(seed: Int, pace: Pace) {
+  var rng = random.new(u64(seed))
+  bindings = helpers.random_bindings(edit rng, tries: 2 + seed % 10, max_strokes: 4, pace: pace)
+  compiled = helpers.compiled(bindings)
+  events = helpers.random_events(edit rng, compiled.profile, pace)
+  played = run(compiled, events)
+  (game, mode) = modeled(compiled.profile, events)
+  expect (seed, played.entries.map(entry => seen(compiled.profile, entry))) == (seed, game.log)
+  expect played.last_mode == mode
+  expect Set.of(played.still_down) == game.toggled  // Nothing else outlasts the switches.
 }
 
 test "the table does what the model does, to the millisecond" {
   set_time_limit(120s)
-  for seed in 0..1500 {
-    var rng = random.new(u64(seed))
-    compiled =
-      helpers.compiled(helpers.random_bindings(edit rng, tries: 2 + seed % 10, max_strokes: 4))
-    events = random_events(edit rng)
-    played = run(compiled, events)
-    (game, mode) = modeled(compiled.profile, events)
-    expect (seed, played.entries.map(entry => seen(compiled.profile, entry))) == (seed, game.log)
-    expect played.last_mode == mode
-    expect Set.of(played.still_down) == game.toggled  // Nothing else outlasts the switches.
-  }
+  for seed in 0..1500 { compare_with_model(seed, :tiny) }
+}
+
+test "the table does what the model does, at a player's pace" {
+  set_time_limit(120s)
+  for seed in 0..200 { compare_with_model(seed, :real) }
 }
 
 test "the game never sees a button that's left down by a change of mode, or pressed twice" {
@@ -118,7 +110,7 @@ test "the game never sees a button that's left down by a change of mode, or pres
   for seed in 0..300 {
     var rng = random.new(u64(seed)), down = Set<Text>()
     compiled = helpers.compiled(helpers.random_bindings(edit rng, tries: 8, max_strokes: 2))
-    for entry in run(compiled, random_events(edit rng)).entries {
+    for entry in run(compiled, helpers.random_events(edit rng, compiled.profile)).entries {
       for change in entry.changes {
         match change {
           :down(button) => {
