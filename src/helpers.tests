@@ -100,3 +100,8 @@ pub fn random_events(edit rng: Rng, profile: Profile, pace: Pace = :tiny) -> Lis
 
   events
 }
+
+// The cells of a printed row, which have two or more spaces between them.
+pub fn cells(line: Str) -> List<Text> {
+  line.split_text("  ").map(cell => "{cell.trim()}").filter(cell => not cell.is_empty())
+}

@@ -1,4 +1,8 @@
-import ./helpers { compiled }
+import random
+import ./device { Device, Told }
+import ./helpers { Pace, compiled }
+import ./replay
+import ./replay_text
 
 test "a tap, a double tap and a hold of one switch" {
   bindings = """
@@ -59,4 +63,42 @@ test "a combination that changes to a mode with no bindings" {
       after 1000 ms  -> 1  release all; mode off
 
     """
+}
+
+// What a printed replay says that the game was told.
+fn told_in(rows: [Str]) -> List<Told> {
+  var log = List<Told>()
+  for line in rows {
+    [time, _, results, ..] = helpers.cells(line) else panic("'{line}' isn't a row")
+    if results.ends_with(" stays down") { continue }
+    log.push(Told {
+      time: time.to_int() else panic("'{time}' isn't a time"),
+      results: results.split_text("; ").map(each => "{each}").sorted(),
+    })
+  }
+
+  log
+}
+
+test "a device that follows the printed table does what the printed replay says" {
+  set_time_limit(120s)
+  pace = each(Pace.all)
+  for seed in 0..400 {
+    var rng = random.new(u64(seed))
+    machine =
+      compiled(helpers.random_bindings(edit rng, tries: 2 + seed % 10, max_strokes: 4, pace: pace))
+    events = helpers.random_events(edit rng, machine.profile, pace)
+    events_so_far = events[..events.size - rng.below(20)]  // Some switches may be left down.
+
+    var gadget = Device(render(machine))
+    gadget.play(events_so_far)
+    printed = replay_text.render(machine.profile, replay.run(machine, events_so_far))
+    lines = printed.lines()
+    expect (seed, gadget.log) == (seed, told_in(lines[..lines.size - 1]))
+
+    ending = lines[lines.size - 1].trim_prefix("ends in mode {gadget.mode()}, with ")
+    buttons = ending.trim_suffix(" down").split_text(", ").map(each => "{each}")
+    down = gadget.buttons_down().keys().sorted()
+    expect buttons.sorted() == if down.is_empty() { ["no buttons"] } else { down }
+  }
 }
