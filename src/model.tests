@@ -77,9 +77,10 @@ pub fn Model.open(self) -> Made? {
   if last.pause is none { last } else { none }
 }
 
-pub fn Model.tick(edit self, profile: Profile) -> List<Decision> {
+// A tick of more than a millisecond mustn't pass any of the profile's times.
+pub fn Model.tick(edit self, profile: Profile, ms: Int = 1) -> List<Decision> {
   for edit made in @strokes {
-    if made.pause is some(pause) { made.pause = pause + 1 } else { made.length += 1 }
+    if made.pause is some(pause) { made.pause = pause + ms } else { made.length += ms }
   }
 
   @settle(profile)

@@ -1,6 +1,8 @@
 import random
-import ./helpers
+import ./helpers { Pace }
 import ./model { Decision, Model }
+import ./replay
+import ./waits_text
 
 // The waits of the first gesture, alone and at worst.
 fn first_waits(gestures: [Str]) -> List<Wait> {
@@ -34,16 +36,43 @@ test "a hold that begins another gesture can wait without limit" {
   expect first_waits(["puff", "puff, hold sip, puff"]) == [:ms(250), :no_limit]
 }
 
-// The generated bindings have no time over 4 ms, so a stroke that's this long has no more to do.
-const longest_time = 4
-
 // To stand for a switch that's held without limit. No other wait comes close.
-const ages = 40
+const ages = 1_000_000
 
-// A model, with the lines that it was waiting for in each of the latest milliseconds.
+// The lengths of a stroke, and of a pause, at which the search tries each input.
+data Stops { strokes: List<Int>, pauses: List<Int> }
+
+// At a tiny pace that's every millisecond. At a real one it's the last before each time that
+// matters, where an input has made a gesture wait the longest.
+fn stops_for(profile: Profile, pace: Pace) -> Stops {
+  match pace {
+    :tiny => Stops { strokes: [1, 2, 3, 4], pauses: [1, 2, 3] }
+    :real => Stops {
+      strokes: helpers.stroke_times(profile).map(time => time - 1),
+      pauses: [profile.timing.gap - 1],
+    }
+  }
+}
+
+// Some time in which a model was waiting for these lines.
+data Span { ms: Int, lines: List<Int> }
+
+// The latest `ms` of the spans.
+fn latest(spans: [Span], ms: Int) -> List<Span> {
+  var kept = List<Span>(), left = ms
+  for span in reverse spans {
+    if left <= 0 { break }
+    kept.push(Span { ms: min(span.ms, left), lines: span.lines })
+    left -= span.ms
+  }
+
+  kept.reversed()
+}
+
+// A model, with what it has lately been waiting for.
 data Play {
   player: Model,
-  awaited: List<List<Int>> = [],
+  awaited: List<Span> = [],
   has_leftovers: Bool = false,  // The undecided strokes were made in the shadow of earlier ones.
 }
 
@@ -55,8 +84,8 @@ fn Play.note(edit self, edit observed: Observed, decisions: [Decision], is_alone
   for decision in decisions {
     binding = decision.binding else continue
     var waits = Map.of_pairs([(0, decision.waited)])
-    for lines in @awaited[@awaited.size - decision.waited..] {
-      for line in lines { waits.increment(line) }
+    for span in latest(@awaited, decision.waited) {
+      for line in span.lines { waits.get_or_insert(line, 0) += span.ms }
     }
 
     for company in Company.all {
@@ -77,20 +106,37 @@ fn Play.step(edit self, edit observed: Observed, move: fn(edit Model) -> List<De
   @note(edit observed, decisions, is_alone: takes_all and not @has_leftovers)
 }
 
-fn Play.tick(edit self, edit observed: Observed, profile: Profile) {
+fn Play.tick(edit self, edit observed: Observed, profile: Profile, ms: Int) {
   rivals = profile.bindings.filter(binding => @player.could_still_match(profile, binding))
-  @awaited.push(rivals.map(binding => binding.line))
-  @step(edit observed, (edit player) => player.tick(profile))
+  lines = rivals.map(binding => binding.line)
+  if @awaited.last()?.lines == lines {
+    @awaited[@awaited.size - 1].ms += ms
+  } else {
+    @awaited.push(Span { ms, lines })
+  }
+
+  @step(edit observed, (edit player) => player.tick(profile, ms))
+}
+
+// The time until the next stop, or none if a switch has been held for ages already.
+fn Play.time_to_stop(self, stops: Stops) -> Int? {
+  last = try @player.strokes.last()
+  if last.pause is some(pause) {
+    return (stops.pauses.first_where(stop => stop > pause) else pause + 1) - pause
+  }
+
+  if last.length >= ages { return none }
+  (stops.strokes.first_where(stop => stop > last.length) else (2 * ages)) - last.length
 }
 
 // Forgets the time before the oldest stroke, so that there are only so many plays.
 fn Play.trimmed(self) -> Play {
   strokes = @player.strokes
   age = if strokes.first() is some(oldest) { oldest.length + (oldest.pause else 0) } else { 0 }
-  Play { ..self, awaited: @awaited.last_items(age) }
+  Play { ..self, awaited: latest(@awaited, age) }
 }
 
-fn Play.successors(self, edit observed: Observed, profile: Profile) -> List<Play> {
+fn Play.successors(self, edit observed: Observed, profile: Profile, stops: Stops) -> List<Play> {
   var found = List<Play>()
   open = @player.open()
   for name in profile.switches {
@@ -105,26 +151,23 @@ fn Play.successors(self, edit observed: Observed, profile: Profile) -> List<Play
     found.push(next)
   }
 
-  length = open?.length else 0
-  if length <= longest_time {
+  if @time_to_stop(stops) is some(ms) {
     var next = self
-    for _ in 0..(if length == longest_time { ages } else { 1 }) {
-      next.tick(edit observed, profile)
-    }
-
+    next.tick(edit observed, profile, 1)  // Only this millisecond can reach a time that matters.
+    if ms > 1 { next.tick(edit observed, profile, ms - 1) }
     found.push(next)
   }
 
   found
 }
 
-// Tries every input, to the millisecond.
-fn observe(profile: Profile) -> Observed {
+// Tries every input at every stop.
+fn observe(profile: Profile, stops: Stops) -> Observed {
   var observed: Observed = Map()
   var pending = profile.modes.map((mode, _) => Play { player: Model { mode } })
   var seen = Set.of(pending)
   while pending.pop() is some(play) {
-    for next in play.successors(edit observed, profile) {
+    for next in play.successors(edit observed, profile, stops) {
       trimmed = next.trimmed()
       if seen.has(trimmed) { continue }
       seen.add(trimmed)
@@ -136,29 +179,76 @@ fn observe(profile: Profile) -> Observed {
   observed
 }
 
-fn reported(compiled: StateTable) -> Observed {
-  profile = compiled.profile
-  var waits: Observed = Map()
-  for company in Company.all {
-    for id, delay in find(compiled, company) {
-      causes = delay.by_cause.map((cause, wait) => (profile.bindings[cause].line, wait))
-        + [(0, delay.total)]
-      for (line, wait) in causes {
-        waits[(company, profile.bindings[id].line, line)] = if wait is :ms(ms) { ms } else { ages }
+fn read_wait(cell: Str) -> Int {
+  match cell {
+    "-" => 0
+    "no limit" => ages
+    else => cell.trim_suffix(" ms").to_int() else panic("'{cell}' isn't a wait")
+  }
+}
+
+// Reads the waits from the printed list, and checks how it names each binding.
+fn listed(compiled: StateTable) -> Observed {
+  bindings = compiled.profile.bindings
+  var waits: Observed = Map(), mode = "", rows = 0
+  for row in waits_text.render(compiled).lines() {
+    cells = helpers.cells(row)
+    (line, cause) = match cells {
+      [] => continue
+      ["line", heading, "alone", "at worst"] => {
+        mode = heading
+        continue
       }
+      [label, _, _] => {
+        delayed = bindings.first_where(
+          each => label == "delays '{each.written}' (line {each.line})"
+        ) else panic("'{label}' names no binding")
+        (delayed.line, bindings[rows - 1].line)
+      }
+      [number, summary, _, _] => {
+        binding = bindings[rows]
+        expect (mode, number) == ("mode {binding.mode}", "{binding.line}")
+        expect summary == "{binding.written} -> {binding.action.written()}"
+        rows += 1
+        (binding.line, 0)
+      }
+      else => panic("'{row}' isn't a row")
     }
+
+    expect waits.put((:alone, line, cause), read_wait(cells[cells.size - 2])) is none
+    waits[(:worst, line, cause)] = read_wait(cells[cells.size - 1])
   }
 
-  waits.retain((_, wait) => wait > 0)
+  expect rows == bindings.size
+  waits.retain((_, wait) => wait != 0)
   waits
 }
 
-test "each wait is the longest that any input can cause in the model" {
+test "each printed wait is the longest that any input can cause in the model" {
   set_time_limit(120s)
+  pace = each(Pace.all)
   for seed in 0..120 {
     var rng = random.new(u64(seed))
-    bindings = helpers.random_bindings(edit rng, tries: 3 + seed % 5, max_strokes: 3)
+    bindings = helpers.random_bindings(edit rng, tries: 3 + seed % 5, max_strokes: 3, pace: pace)
     compiled = helpers.compiled(bindings)
-    expect (bindings, reported(compiled)) == (bindings, observe(compiled.profile))
+    observed = observe(compiled.profile, stops_for(compiled.profile, pace))
+    expect (bindings, listed(compiled)) == (bindings, observed)
+  }
+}
+
+test "no gesture in a replay waits longer than the printed list says" {
+  set_time_limit(120s)
+  for seed in 0..400 {
+    var rng = random.new(u64(seed))
+    bindings = helpers.random_bindings(edit rng, tries: 12, max_strokes: 4, pace: :real)
+    compiled = helpers.compiled(bindings)
+    waits = listed(compiled)
+    for entry in replay.run(
+      compiled,
+      helpers.random_events(edit rng, compiled.profile, :real),
+    ).entries {
+      :fired(id, waited) = entry.cause else continue
+      expect 0 <= waited <= (waits.get((:worst, compiled.profile.bindings[id].line, 0)) else 0)
+    }
   }
 }
