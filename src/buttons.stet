@@ -12,7 +12,7 @@ pub type Command =
 pub type Change = down(Text) | up(Text) | tap(Text)
 
 // One reason for a button to be down. No switch ends a toggle's grip.
-pub data Grip { button: Text, until: Switches }
+pub data Grip { button: Text, until: List<Text> }
 
 // A button is down for as long as it has any grip.
 pub type Pad { pub readonly grips: List<Grip> = [] }

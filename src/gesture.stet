@@ -3,8 +3,17 @@
 // A length of time in a bindings file, in milliseconds. The bound, over 11 days, keeps sums exact.
 pub type Millis = Int where 0 <= it <= 999_999_999
 
-// The names of switches that are down together, sorted and without repeats.
-pub type Switches = List<Text>
+// The names of switches that are down together. They're sorted, so that `==` ignores their order.
+pub type Switches = List<Text> where it.size > 0 and every at in 1..it.size { it[at - 1] < it[at] }
+
+pub fn joined(switches: Switches, name: Str) -> Switches {
+  require not switches.has(name)
+  claim every other: Text { result.has(other) == (switches.has(other) or other == name) }
+
+  var names: List<Text> = copy switches
+  names.push(name)
+  names.sorted()
+}
 
 // Something that the player did: these switches were down together for this many milliseconds.
 pub data Stroke { switches: Switches, length: Int }
@@ -22,6 +31,20 @@ pub fn Step.matches(self, stroke: Stroke) -> Bool {
   stroke.switches == @switches
     and stroke.length >= @shortest
     and (if @limit is some(limit) { stroke.length < limit } else { true })
+}
+
+// A step asks for just its switches, in whatever order they were written or went down.
+pub proof fn what_a_step_matches(step: Step, stroke: Stroke) {
+  claim step.matches(stroke)
+    == (step.switches.all(name => stroke.switches.has(name))
+      and stroke.switches.all(name => step.switches.has(name))
+      and stroke.length >= step.shortest
+      and not (step.limit is some(limit) and stroke.length >= limit))
+
+  if step.switches.all(name => stroke.switches.has(name))
+      and stroke.switches.all(name => step.switches.has(name)) {
+    same_members_sorted(step.switches, stroke.switches, (a, b) => a < b)
+  }
 }
 
 pub spec fn matches(steps: [Step], strokes: [Stroke]) -> Bool {

@@ -25,3 +25,8 @@ test "gestures that only touch, or only begin alike, share none" {
   expect shared_timings([tap], [tap, tap]) is none
   expect shared_timings([tap, tap], [tap, hold]) is none
 }
+
+test "switches are kept in one order, without repeats" {
+  expect joined(["left", "sip"], "puff") == ["left", "puff", "sip"]
+  expect Switches.of(each([], ["sip", "left"], ["sip", "sip"])) is none
+}

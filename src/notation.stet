@@ -26,7 +26,7 @@ pub fn parse_time(word: Str) -> Millis {
 
 // Reads a switch, or a combination such as "left+puff".
 fn parse_switches(word: Str, declared: [Text]) -> Switches {
-  var switches: Switches = []
+  var switches = List<Text>()
   for name in word.split('+') {
     if name.is_empty() { fail Mistake("a + needs a switch on each side") }
     if not declared.has(name) { fail Mistake("'{name}' isn't on the switches line") }

@@ -3,7 +3,7 @@
 // Strokes are read as a lexer reads letters: the longest gesture wins, and what's left over is read
 // again. A table can't go back over its input, so a Reading also follows each of those second
 // readings as it goes, in case it's needed.
-import ./gesture { Millis, Step, Stroke, Switches }
+import ./gesture { Millis, Step, Stroke, Switches, joined }
 import ./profile { BindingId, Profile }
 
 // What becomes of the oldest strokes that are undecided.
@@ -149,9 +149,8 @@ pub fn Reading.after_down(self, profile: Profile, name: Str) -> (Advance, Bool) 
   }
 
   joins = next.open is not none
-  var switches: Switches = [name]
-  if next.open is some(open) { switches += open.switches }
-  next.open = OpenStroke { switches: switches.sorted(), elapsed: 0 }
+  switches: Switches = if next.open is some(open) { joined(open.switches, name) } else { [name] }
+  next.open = OpenStroke { switches, elapsed: 0 }
   (next.settle(profile, outcomes), joins)
 }
 

@@ -1,6 +1,6 @@
 // Runs recorded switch timings through a state table.
 import ./buttons { Change, Pad }
-import ./gesture { Switches }
+import ./gesture { Switches, joined }
 import ./profile { BindingId }
 import ./recording { Event }
 import ./state_table { Effect, State, StateTable, Transition }
@@ -72,8 +72,7 @@ fn Machine.switch_down(edit self, state: State, name: Text, time: Int) {
   down = state.on_down.get(name) else panic("a recording never has a switch go down twice")
   if down.joins {
     edit stroke = @strokes[@strokes.size - 1]
-    stroke.switches.push(name)
-    stroke.switches.sort()
+    stroke.switches = joined(stroke.switches, name)
     stroke.began = time
   } else {
     if state.reading.open is not none { @end_stroke(time) }
