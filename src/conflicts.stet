@@ -1,6 +1,6 @@
 // Refuses bindings that can't be told apart.
 import ./gesture { Stroke, matches, shared_timings }
-import ./profile { Binding, Profile }
+import ./profile { Binding, BindingId, Profile }
 import ./source { Problem, Refused }
 
 data Conflict { earlier: Binding, later: Binding, example: List<Stroke> }
@@ -63,6 +63,21 @@ fn Conflict.problem(self) -> Problem {
 // A profile in which no timings match two bindings of one mode. Only these are compiled.
 pub type Unambiguous { pub readonly profile: Profile }
   claim all_distinct(@profile.bindings)
+
+// The table finds a mode's bindings through `Profile.modes`, and no timings match two of those.
+pub proof fn no_mode_is_ambiguous(
+  checked: Unambiguous,
+  mode: Text,
+  a: BindingId,
+  b: BindingId,
+  strokes: List<Stroke>,
+) {
+  require checked.profile.modes.get(mode) is some(ids) and ids.has(a) and ids.has(b)
+  require matches(checked.profile.bindings[a].gesture, strokes)
+  require matches(checked.profile.bindings[b].gesture, strokes)
+
+  claim a == b
+}
 
 pub fn check(take profile: Profile) -> Unambiguous {
   claim succeeds == all_distinct(old profile.bindings)

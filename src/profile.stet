@@ -13,11 +13,34 @@ pub data Binding { line: Int, mode: Text, written: Text, gesture: Gesture, actio
 
 pub type BindingId = index of Profile.bindings
 
-pub data Profile {
-  switches: List<Text> = [],
-  timing: Timing = Timing {},
-  modes: Map<Text, List<BindingId>> = Map(),  // Play starts in the first one.
-  bindings: List<Binding> = [],
+pub type Profile {
+  pub switches: List<Text> = [],
+  pub timing: Timing = Timing {},
+  pub readonly modes: Map<Text, List<BindingId>> = Map(),  // Play starts in the first one.
+  pub readonly bindings: List<Binding> = [],
+}
+  // A mode lists just the bindings that name it as theirs.
+  claim every mode, ids in @modes {
+    every id in ids { Int(id) < @bindings.size and @bindings[id].mode == mode }
+  }
+  claim every id: BindingId, binding in @bindings {
+    @modes.get(binding.mode) is some(ids) and ids.has(id)
+  }
+
+pub fn Profile.new() -> Profile { Profile {} }
+
+pub fn Profile.add_mode(edit self, name: Text) {
+  require not @modes.has(name)
+
+  @modes[name] = []
+}
+
+pub fn Profile.add_binding(edit self, take binding: Binding) {
+  require @modes.has(binding.mode)
+
+  mode = copy binding.mode
+  @bindings.push(binding)
+  @modes[mode].push(BindingId.at(@bindings, @bindings.size - 1))
 }
 
 pub fn Action.written(self) -> Text {

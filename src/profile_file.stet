@@ -1,12 +1,12 @@
 // Reads a bindings file.
 import ./gesture { Gesture }
 import ./notation { parse_gesture, parse_name, parse_time }
-import ./profile { Action, Binding, BindingId, Profile }
+import ./profile { Action, Binding, Profile }
 import ./source { Mistake, Problem, Refused }
 
 type Setting = hold | gap | together
 
-type Parser { profile: Profile = Profile {}, mode: Text? = none, settings: List<Setting> = [] }
+type Parser { profile: Profile = Profile(), mode: Text? = none, settings: List<Setting> = [] }
 
 fn Parser.add_switch(edit self, word: Str) {
   if word is "hold" | "press" {
@@ -35,7 +35,7 @@ fn Parser.set(edit self, name: Str, word: Str) {
 fn Parser.start_mode(edit self, word: Str) {
   name = parse_name(word)
   if @profile.modes.has(name) { fail Mistake("there's already a mode named '{name}'") }
-  @profile.modes[name] = []
+  @profile.add_mode(name)
   @mode = name
 }
 
@@ -55,15 +55,8 @@ fn Parser.add_binding(edit self, line: Int, gesture_text: Str, action_text: Str)
   mode = @mode else fail Mistake("a binding has to come after a line such as 'mode walk'")
   gesture = parse_gesture(gesture_text, @profile.switches, @profile.timing.hold)
   action = parse_action(action_text, gesture)
-  @profile.bindings.push(Binding {
-    line,
-    mode,
-    written: notation.tidy(gesture_text),
-    gesture,
-    action,
-  })
-
-  @profile.modes[mode].push(BindingId.at(@profile.bindings, @profile.bindings.size - 1))
+  written = notation.tidy(gesture_text)
+  @profile.add_binding(Binding { line, mode, written, gesture, action })
 }
 
 fn Parser.read_line(edit self, line: Int, text: Str) {
