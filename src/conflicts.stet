@@ -19,6 +19,11 @@ spec fn all_distinct(bindings: [Binding]) -> Bool {
   }
 }
 
+spec fn Conflict.is_among(self, bindings: [Binding]) -> Bool {
+  both_match(@earlier, @later, @example)
+    and any at in 0..bindings.size { bindings[at] == @later and bindings[..at].has(@earlier) }
+}
+
 fn first_conflict(before: [Binding], later: Binding) -> Conflict? {
   claim if result is some(found) {
     before.has(found.earlier)
@@ -41,7 +46,7 @@ fn first_conflict(before: [Binding], later: Binding) -> Conflict? {
 // Returns one conflict for each binding that has any with those above it.
 fn find_conflicts(bindings: [Binding]) -> List<Conflict> {
   claim result.is_empty() == all_distinct(bindings)
-  claim every found in result { both_match(found.earlier, found.later, found.example) }
+  claim every found in result { found.is_among(bindings) }
 
   var conflicts = List<Conflict>()
   for at, binding in bindings {
@@ -51,12 +56,15 @@ fn find_conflicts(bindings: [Binding]) -> List<Conflict> {
   conflicts
 }
 
+fn timings_text(strokes: [Stroke]) -> Text {
+  strokes.map(stroke => "{stroke.switches.join("+")} for {stroke.length} ms").join(", then ")
+}
+
 fn Conflict.problem(self) -> Problem {
-  example = @example.map(stroke => "{stroke.switches.join("+")} for {stroke.length} ms")
   Problem {
     line: @later.line,
     message: "in mode {@later.mode}, '{@later.written}' and '{@earlier.written}' "
-      + "(line {@earlier.line}) both match {example.join(", then ")}",
+      + "(line {@earlier.line}) both match {timings_text(@example)}",
   }
 }
 
@@ -82,6 +90,17 @@ pub proof fn no_mode_is_ambiguous(
 pub fn check(take profile: Profile) -> Unambiguous {
   claim succeeds == all_distinct(old profile.bindings)
   claim if succeeds { identical(result.profile, old profile) }
+
+  // Each message is on the line of a binding that conflicts, and ends with timings that show it.
+  claim if fails Refused { problems } {
+    problems.size > 0 and every problem in problems {
+      any found: Conflict {
+        found.is_among(old profile.bindings)
+          and problem.line == found.later.line
+          and problem.message.ends_with(timings_text(found.example))
+      }
+    }
+  }
 
   conflicts = find_conflicts(profile.bindings)
   if not conflicts.is_empty() {

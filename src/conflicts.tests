@@ -1,4 +1,8 @@
+import random
+import ./helpers { Pace }
 import ./profile_file
+import ./recording { Event }
+import ./replay
 
 // The gestures start on line 3.
 fn refusals(gestures: [Str]) -> List<Text> {
@@ -29,4 +33,39 @@ test "bindings that can be told apart are accepted" {
 
 test "two modes can bind the same gesture" {
   _ = check(profile_file.parse("switches sip\nmode a\nsip -> mode b\nmode b\nsip -> mode a"))
+}
+
+// Does what an example such as "a+b for 350 ms, then c for 200 ms" says.
+fn performed(example: Str) -> List<Event> {
+  var events = List<Event>(), time = 0
+  for stroke in example.split_text(", then ") {
+    [names, "for", length, "ms"] = stroke.words().list() else panic("'{stroke}' isn't a stroke")
+    events += names.split('+').map(switch => Event { time, switch, direction: :down })
+    time += length.to_int() else panic("'{length}' isn't a length")
+    events += names.split('+').map(switch => Event { time, switch, direction: :up })
+  }
+
+  events
+}
+
+test "a printed example fires either binding, once the other is taken out" {
+  pace = each(Pace.all)
+  var rng = random.new(1), refused = 0
+  for _ in 0..10_000 {
+    times = helpers.random_times(edit rng, pace)
+    start = "switches a b c\nset hold {times.strokes[2]}ms\nmode one\n"
+    pair = List.filled_by(2, _ => "{helpers.random_gesture(edit rng, times, 3)} -> tap x\n")
+    _ = check(profile_file.parse(start + pair.join(""))) catch e {
+      refused += 1
+      example = e.problems[0].message.cut_text(" both match ").1 else panic("there's no example")
+      for line in pair {
+        entries = replay.run(helpers.compiled(start + line), performed(example)).entries
+        expect entries.size == 1 and entries[0].cause is :fired(_, _)
+      }
+
+      continue
+    }
+  }
+
+  expect refused > 100
 }

@@ -15,9 +15,9 @@ pub fn pick(edit rng: Rng, choices: [Str]) -> Text { choices[rng.below(choices.s
 pub type Pace = tiny | real
 
 // `strokes` has four times in rising order, of which the third is the hold time.
-data Times { strokes: List<Int>, gap: Int, together: Int }
+pub data Times { strokes: List<Int>, gap: Int, together: Int }
 
-fn random_times(edit rng: Rng, pace: Pace) -> Times {
+pub fn random_times(edit rng: Rng, pace: Pace) -> Times {
   if pace is :tiny {
     return Times { strokes: [1, 2, 3, 4], gap: rng.between(1, 3), together: rng.between(1, 3) }
   }
@@ -44,6 +44,10 @@ fn random_stroke(edit rng: Rng, times: Times) -> Text {
   }
 }
 
+pub fn random_gesture(edit rng: Rng, times: Times, max_strokes: Int) -> Text {
+  List.filled_by(rng.between(1, max_strokes), _ => random_stroke(edit rng, times)).join(", ")
+}
+
 // Returns a bindings file that compiles, with up to `tries` bindings in each of two modes.
 pub fn random_bindings(edit rng: Rng, tries: Int, max_strokes: Int, pace: Pace = :tiny) -> Text {
   times = random_times(edit rng, pace)
@@ -51,8 +55,7 @@ pub fn random_bindings(edit rng: Rng, tries: Int, max_strokes: Int, pace: Pace =
   var text = "switches a b c\n{timing}\nmode one\n#one\nmode two\n#two\n"
   for mark in ["#one", "#two"] {
     for _ in 0..tries {
-      gesture =
-        List.filled_by(rng.between(1, max_strokes), _ => random_stroke(edit rng, times)).join(", ")
+      gesture = random_gesture(edit rng, times, max_strokes)
       action = pick(edit rng, [
         "tap x", "hold x", "hold y", "toggle x", "toggle y", "mode one", "mode two",
       ])
