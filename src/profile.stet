@@ -1,5 +1,5 @@
 // A player's bindings, as a bindings file gives them.
-import ./gesture { Gesture, Millis }
+import ./gesture { Gesture, Millis, Step }
 
 pub data Timing {
   hold: Millis = 400,     // A stroke that lasts this long is a hold, and a shorter one is a tap.
@@ -51,6 +51,8 @@ pub fn Action.written(self) -> Text {
     :mode(name) => "mode {name}"
   }
 }
+
+pub fn Binding.last_step(self) -> read Step { @gesture[@gesture.size - 1] }
 
 pub fn Binding.summary(self) -> Text { "{@written} -> {@action.written()}" }
 

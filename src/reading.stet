@@ -34,6 +34,9 @@ pub fn at_rest(mode: Str) -> Reading { Reading { attempts: [], fallback_mode: mo
 
 pub fn Reading.is_at_rest(self) -> Bool { @attempts.is_empty() and @open is none }
 
+// Whether the switch is part of the open stroke.
+pub fn Reading.is_open(self, name: Str) -> Bool { @open is some(open) and open.switches.has(name) }
+
 pub fn Reading.undecided_strokes(self) -> Int {
   (@attempts.first()?.strokes else 0) + if @open is none { 0 } else { 1 }
 }

@@ -25,7 +25,91 @@ pub data State {
 }
 
 // The states begin with one at rest for each mode, and play starts in the first.
-pub data StateTable { profile: Profile, states: List<State> }
+pub type StateTable { pub readonly profile: Profile, pub readonly states: List<State> }
+  claim every state in @states { state.is_complete(@profile, @states) }
+  claim if @states.first() is some(start) { start.reading.is_at_rest() }
+
+// The command is the binding's own action. A hold lasts for the switches of its last stroke, and is
+// a tap if those are up again.
+pub spec fn carries_out(command: Command, binding: Binding, is_still_down: Bool) -> Bool {
+  match binding.action {
+    :tap(button) => command == :tap(button)
+    :toggle(button) => command == :toggle(button)
+    :mode(_) => command is :release_all
+    :hold(button) if is_still_down => command == :hold(button, binding.last_step().switches)
+    :hold(button) => command == :tap(button)
+  }
+}
+
+pub spec fn Effect.stands_for(self, outcome: Outcome, profile: Profile) -> Bool {
+  :fire(id, command) = self else return outcome is :unmatched
+  is_still_down = outcome == :fired_while_down(id)
+  (is_still_down or outcome == :fired(id))
+    and Int(id) < profile.bindings.size
+    and carries_out(command, profile.bindings[id], is_still_down)
+}
+
+pub spec fn Transition.makes(self, advance: Advance, profile: Profile, states: [State]) -> Bool {
+  Int(@next) < states.size
+    and states[Int(@next)].reading == advance.next
+    and @effects.size == advance.outcomes.size
+    and every at, effect in @effects { effect.stands_for(advance.outcomes[at], profile) }
+}
+
+// The state has a row for just the inputs that its reading takes, and each does what that says.
+pub spec fn State.is_complete(self, profile: Profile, states: [State]) -> Bool {
+  are_down_rows(@on_down, @reading, profile, states)
+    and are_up_rows(@on_up, @reading, profile, states)
+    and is_timeout_row(@timeout, @reading, profile, states)
+}
+
+pub spec fn Down.is_row_for(
+  self,
+  name: Text,
+  from: Reading,
+  profile: Profile,
+  states: [State],
+) -> Bool {
+  (from.after_down(profile, name) returns _)
+    and @joins == from.after_down(profile, name).1
+    and @transition.makes(from.after_down(profile, name).0, profile, states)
+}
+
+pub spec fn are_down_rows(
+  rows: Map<Text, Down>,
+  from: Reading,
+  profile: Profile,
+  states: [State],
+) -> Bool {
+  (every name: Text {
+    rows.has(name) == (profile.switches.has(name) and not from.is_open(name))
+  }) and every name, down in rows { down.is_row_for(name, from, profile, states) }
+}
+
+pub spec fn are_up_rows(
+  rows: Map<Text, Transition>,
+  from: Reading,
+  profile: Profile,
+  states: [State],
+) -> Bool {
+  (every name: Text { rows.has(name) == from.is_open(name) }) and every _, transition in rows {
+    (from.after_up(profile) returns _) and transition.makes(from.after_up(profile), profile, states)
+  }
+}
+
+pub spec fn is_timeout_row(
+  row: Timeout?,
+  from: Reading,
+  profile: Profile,
+  states: [State],
+) -> Bool {
+  (from.after_timeout(profile) returns _) and match (row, from.after_timeout(profile)) {
+    (some(timeout), some((after, advance))) =>
+      timeout.after == after and timeout.transition.makes(advance, profile, states)
+    (none, none) => true
+    else => false
+  }
+}
 
 // A hold that had to wait until its switches were up again is a tap, since nothing would end it.
 fn command_for(binding: Binding, is_still_down: Bool) -> Command {
@@ -35,8 +119,7 @@ fn command_for(binding: Binding, is_still_down: Bool) -> Command {
   }
 
   match binding.action {
-    :hold(button) if is_still_down =>
-      :hold(button, binding.gesture[binding.gesture.size - 1].switches)
+    :hold(button) if is_still_down => :hold(button, binding.last_step().switches)
     :hold(button) | :tap(button) => :tap(button)
     :toggle(button) => :toggle(button)
     :mode(_) => :release_all
@@ -51,49 +134,97 @@ fn effect_of(profile: Profile, outcome: Outcome) -> Effect {
   }
 }
 
-type Builder { built: StateTable, ids: Map<Reading, StateId> = Map() }
+type Builder { states: List<State> = [], ids: Map<Reading, StateId> = Map() }
+  claim every reading, id in @ids {
+    Int(id) < @states.size and @states[Int(id)].reading == reading
+  }
 
-// Returns the reading's state. A new one has no transitions until `fill` reaches it.
+// Returns the reading's state. A new one has no transitions until `compile` reaches it.
 fn Builder.state_for(edit self, reading: Reading) -> StateId {
+  claim Int(result) < @states.size and @states[Int(result)].reading == reading
+  claim extends(@states, old @states)
+
   if @ids.get(reading) is some(known) { return known }
-  @built.states.push(State { reading, on_down: Map(), on_up: Map(), timeout: none })
-  id = StateId.at(@built.states, @built.states.size - 1)
+  @states.push(State { reading, on_down: Map(), on_up: Map(), timeout: none })
+  id = StateId(@states.size - 1)
   @ids[reading] = id
   id
 }
 
+spec fn extends(states: [State], earlier: [State]) -> Bool {
+  states.size >= earlier.size and every at, state in earlier { identical(states[at], state) }
+}
+
 fn Builder.transition(edit self, profile: Profile, advance: Advance) -> Transition {
+  claim result.makes(advance, profile, @states)
+  claim extends(@states, old @states)
+
   effects = advance.outcomes.map(outcome => effect_of(profile, outcome))
   Transition { effects, next: @state_for(advance.next) }
 }
 
-fn Builder.fill(edit self, profile: Profile, number: Int) {
-  from = copy @built.states[number].reading
-  for name in profile.switches {
-    if from.open is some(open) and open.switches.has(name) { continue }
+fn Builder.down_rows(edit self, profile: Profile, from: Reading) -> Map<Text, Down> {
+  claim are_down_rows(result, from, profile, @states)
+  claim extends(@states, old @states)
+
+  var rows = Map<Text, Down>()
+  for at, name in profile.switches {
+    invariant extends(@states, old @states)
+    invariant every other: Text {
+      rows.has(other) == (profile.switches[..at].has(other) and not from.is_open(other))
+    }
+
+    invariant every other, down in rows { down.is_row_for(other, from, profile, @states) }
+
+    if from.is_open(name) { continue }
     (advance, joins) = from.after_down(profile, name)
-    down = Down { joins, transition: @transition(profile, advance) }
-    @built.states[number].on_down[name] = down
+    rows[name] = Down { joins, transition: @transition(profile, advance) }
   }
 
-  if from.open is some(open) {
-    ended = @transition(profile, from.after_up(profile))
-    @built.states[number].on_up = Map.of(open.switches, name => (name, ended))
-  }
+  rows
+}
 
-  if from.after_timeout(profile) is some((after, advance)) {
-    @built.states[number].timeout = Timeout { after, transition: @transition(profile, advance) }
-  }
+fn Builder.up_rows(edit self, profile: Profile, from: Reading) -> Map<Text, Transition> {
+  claim are_up_rows(result, from, profile, @states)
+  claim extends(@states, old @states)
+
+  open = from.open else return Map()
+  ended = @transition(profile, from.after_up(profile))
+  Map.of(open.switches, name => (name, ended))
+}
+
+fn Builder.timeout_row(edit self, profile: Profile, from: Reading) -> Timeout? {
+  claim is_timeout_row(result, from, profile, @states)
+  claim extends(@states, old @states)
+
+  (after, advance) = try from.after_timeout(profile)
+  Timeout { after, transition: @transition(profile, advance) }
+}
+
+fn Builder.complete_state(edit self, profile: Profile, from: Reading) -> State {
+  claim result.reading == from and result.is_complete(profile, @states)
+  claim extends(@states, old @states)
+
+  on_down = @down_rows(profile, from)
+  on_up = @up_rows(profile, from)
+  State { reading: from, on_down, on_up, timeout: @timeout_row(profile, from) }
 }
 
 pub fn compile(checked: Unambiguous) -> StateTable {
+  claim identical(result.profile, checked.profile)
+
   profile = checked.profile
-  var builder = Builder { built: StateTable { profile, states: [] } }, done = 0
+  var builder = Builder {}, done = 0
   for mode, _ in profile.modes { _ = builder.state_for(reading.at_rest(mode)) }
-  while done < builder.built.states.size {
-    builder.fill(profile, done)
+  while done < builder.states.size {
+    invariant 0 <= done <= builder.states.size
+    invariant every at in 0..done { builder.states[at].is_complete(profile, builder.states) }
+    invariant if builder.states.first() is some(start) { start.reading.is_at_rest() }
+
+    state = builder.complete_state(profile, builder.states[done].reading)
+    builder.states[done] = state
     done += 1
   }
 
-  builder.built
+  StateTable { profile, states: builder.states }
 }
