@@ -13,11 +13,12 @@ pub type Outcome =
   | unmatched                    // One stroke belongs to no gesture.
 
 // A try at reading the latest few strokes as the start of one gesture.
-data Attempt {
+type Attempt {
   strokes: Size,
   candidates: List<BindingId>,  // These match the strokes, and have more to come.
   fallback: List<Outcome>,  // If none is completed, this covers the strokes up to the next attempt.
 }
+  claim every outcome in @fallback { outcome is not :fired_while_down(_) }
 
 // A stroke whose switches are still down. `elapsed` is the last threshold that it has passed.
 pub data OpenStroke { switches: Switches, elapsed: Millis }
@@ -29,6 +30,19 @@ pub type Reading {
 }
 
 pub data Advance { outcomes: List<Outcome>, next: Reading }
+
+// Whether one of the outcomes takes this switch to be down still.
+pub spec fn takes_as_down(outcomes: [Outcome], profile: Profile, name: Text) -> Bool {
+  any outcome in outcomes {
+    outcome is :fired_while_down(id)
+      and Int(id) < profile.bindings.size
+      and profile.bindings[id].last_step().switches.has(name)
+  }
+}
+
+pub spec fn Advance.needs_down(self, profile: Profile, name: Text) -> Bool {
+  @next.is_open(name) or takes_as_down(@outcomes, profile, name)
+}
 
 pub fn at_rest(mode: Str) -> Reading { Reading { attempts: [], fallback_mode: mode, open: none } }
 
@@ -97,6 +111,11 @@ pub fn Reading.awaited(self, profile: Profile) -> List<BindingId> {
 
 // Stops waiting for the front attempt, and returns what that decides.
 fn Reading.give_up(edit self, profile: Profile) -> List<Outcome> {
+  claim @open is none or @open == old @open
+  claim every name: Text {
+    if takes_as_down(result, profile, name) { (old self).is_open(name) }
+  }
+
   front = @front(profile)
   if @open is some(open)
       and front.candidates.first_where(id => front.is_finished_by(profile, id, open)) is some(id) {
@@ -111,6 +130,11 @@ fn Reading.give_up(edit self, profile: Profile) -> List<Outcome> {
 // Decides everything that no longer has a binding to wait for.
 fn Reading.settle(take self, profile: Profile, take outcomes: List<Outcome>) -> Advance {
   claim result.next.is_at_rest() or not result.next.awaited(profile).is_empty()
+  claim every name: Text {
+    if result.needs_down(profile, name) {
+      (old self).is_open(name) or takes_as_down(old outcomes, profile, name)
+    }
+  }
 
   while not @is_at_rest() and @awaited(profile).is_empty() { outcomes += @give_up(profile) }
   Advance { outcomes, next: self }
@@ -126,6 +150,11 @@ fn Reading.can_join(self, profile: Profile, open: OpenStroke, name: Str) -> Bool
 
 // Gives up attempts until one lets the switch join the open stroke, or that stroke is decided.
 fn Reading.interrupt(edit self, profile: Profile, name: Str) -> List<Outcome> {
+  claim @open is none or @open == old @open
+  claim every other: Text {
+    if takes_as_down(result, profile, other) { (old self).is_open(other) }
+  }
+
   var outcomes = List<Outcome>()
   while @open is some(open) and not @can_join(profile, open, name) { outcomes += @give_up(profile) }
   outcomes
@@ -142,6 +171,10 @@ fn Reading.can_only_be_a_tap(self, profile: Profile) -> Bool {
 // A switch goes down. It joins the open stroke if a combination asks for it, and the Bool says so.
 // Otherwise it cuts that stroke short, and begins the next.
 pub fn Reading.after_down(self, profile: Profile, name: Str) -> (Advance, Bool) {
+  claim every other: Text {
+    if result.0.needs_down(profile, other) { other == name or @is_open(other) }
+  }
+
   var next = self, outcomes = next.interrupt(profile, name)
 
   // A stroke that would be lost ends here instead, if there's no doubt about what it was.
@@ -159,6 +192,8 @@ pub fn Reading.after_down(self, profile: Profile, name: Str) -> (Advance, Bool) 
 
 // One of the open stroke's switches comes up, which ends the stroke.
 pub fn Reading.after_up(self, profile: Profile) -> Advance {
+  claim every name: Text { not result.needs_down(profile, name) }
+
   open = @open else panic("only an open stroke can end")
   stroke = Stroke { switches: open.switches, length: open.elapsed }
   var next = at_rest(@fallback_mode), outcomes = List<Outcome>()
@@ -205,6 +240,12 @@ fn Reading.next_threshold(self, profile: Profile, open: OpenStroke) -> Millis? {
 
 // If time alone changes this reading, returns how long that takes and what happens then.
 pub fn Reading.after_timeout(take self, profile: Profile) -> (Millis, Advance)? {
+  claim if result is some((_, advance)) {
+    every name: Text {
+      if advance.needs_down(profile, name) { (old self).is_open(name) }
+    }
+  }
+
   if @is_at_rest() { return none }
   open = @open else {
     outcomes = @attempts.flat_map(attempt => attempt.fallback)
