@@ -111,6 +111,37 @@ pub spec fn is_timeout_row(
   }
 }
 
+pub spec fn Effect.is_bound(self, profile: Profile) -> Bool {
+  :fire(id, command) = self else return true
+  profile.bindings.get(Int(id)) is some(binding)
+    and (carries_out(command, binding, true) or carries_out(command, binding, false))
+}
+
+pub spec fn Effect.holds_for(self, name: Text) -> Bool {
+  self is :fire(_, :hold(_, until)) and until.has(name)
+}
+
+pub spec fn Transition.needs_down(self, states: [State], name: Text) -> Bool {
+  (any effect in @effects { effect.holds_for(name) })
+    or (states.get(Int(@next)) is some(state) and state.reading.is_open(name))
+}
+
+pub proof fn Transition.needs_what_it_makes(
+  self,
+  advance: Advance,
+  profile: Profile,
+  states: [State],
+) {
+  about @makes(advance, profile, states)
+
+  require @makes(advance, profile, states)
+
+  claim every effect in @effects { effect.is_bound(profile) }
+  claim every name: Text {
+    if @needs_down(states, name) { advance.needs_down(profile, name) }
+  }
+}
+
 // A hold that had to wait until its switches were up again is a tap, since nothing would end it.
 fn command_for(binding: Binding, is_still_down: Bool) -> Command {
   claim (result is :release_all) == (binding.action is :mode(_))

@@ -1,0 +1,25 @@
+// Why no button sticks: whatever a machine takes to be down is down.
+part of replay
+
+spec fn is_bound(grip: Grip, profile: Profile) -> Bool {
+  any binding in profile.bindings {
+    binding.action == :hold(grip.button) and binding.last_step().switches == grip.until
+  }
+}
+
+spec fn Machine.holds_for(self, name: Text) -> Bool {
+  any grip in @pad.grips { grip.until.has(name) }
+}
+
+// Whether a button is held for this switch, or the table takes it to be part of the open stroke.
+spec fn Machine.needs_down(self, name: Text) -> Bool {
+  @holds_for(name) or (@compiled.states.get(@state) is some(state) and state.reading.is_open(name))
+}
+
+proof fn Machine.sticks_no_button(self, events: [Event]) {
+  require every name: Text {
+    if @needs_down(name) { is_switch_down(events, name) }
+  }
+
+  claim no_button_sticks(@entries, events, @compiled.profile)
+}
