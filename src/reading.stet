@@ -109,35 +109,35 @@ pub fn Reading.awaited(self, profile: Profile) -> List<BindingId> {
   })
 }
 
-// Stops waiting for the front attempt, and returns what that decides.
-fn Reading.give_up(edit self, profile: Profile) -> List<Outcome> {
-  claim @open is none or @open == old @open
+// Stops waiting for the front attempt, and adds what that decides.
+fn Advance.give_up(take self, profile: Profile) -> Advance {
+  claim result.next.open is none or result.next.open == old @next.open
   claim every name: Text {
-    if takes_as_down(result, profile, name) { (old self).is_open(name) }
+    if result.needs_down(profile, name) { (old self).needs_down(profile, name) }
   }
 
-  front = @front(profile)
-  if @open is some(open)
+  front = @next.front(profile)
+  if @next.open is some(open)
       and front.candidates.first_where(id => front.is_finished_by(profile, id, open)) is some(id) {
-    self = at_rest(profile.bindings[id].mode_after())
-    return [:fired_while_down(id)]
+    @outcomes.push(:fired_while_down(id))
+    @next = at_rest(profile.bindings[id].mode_after())
+    return self
   }
 
-  if @attempts.is_empty() { @open = none } else { _ = @attempts.remove(0) }
-  front.fallback
+  @outcomes += front.fallback
+  if @next.attempts.is_empty() { @next.open = none } else { _ = @next.attempts.remove(0) }
+  self
 }
 
 // Decides everything that no longer has a binding to wait for.
-fn Reading.settle(take self, profile: Profile, take outcomes: List<Outcome>) -> Advance {
+fn Advance.settle(take self, profile: Profile) -> Advance {
   claim result.next.is_at_rest() or not result.next.awaited(profile).is_empty()
   claim every name: Text {
-    if result.needs_down(profile, name) {
-      (old self).is_open(name) or takes_as_down(old outcomes, profile, name)
-    }
+    if result.needs_down(profile, name) { (old self).needs_down(profile, name) }
   }
 
-  while not @is_at_rest() and @awaited(profile).is_empty() { outcomes += @give_up(profile) }
-  Advance { outcomes, next: self }
+  while not @next.is_at_rest() and @next.awaited(profile).is_empty() { self = @give_up(profile) }
+  self
 }
 
 fn Reading.can_join(self, profile: Profile, open: OpenStroke, name: Str) -> Bool {
@@ -149,15 +149,18 @@ fn Reading.can_join(self, profile: Profile, open: OpenStroke, name: Str) -> Bool
 }
 
 // Gives up attempts until one lets the switch join the open stroke, or that stroke is decided.
-fn Reading.interrupt(edit self, profile: Profile, name: Str) -> List<Outcome> {
-  claim @open is none or @open == old @open
+fn Reading.interrupt(self, profile: Profile, name: Str) -> Advance {
+  claim result.next.open is none or result.next.open == @open
   claim every other: Text {
-    if takes_as_down(result, profile, other) { (old self).is_open(other) }
+    if result.needs_down(profile, other) { @is_open(other) }
   }
 
-  var outcomes = List<Outcome>()
-  while @open is some(open) and not @can_join(profile, open, name) { outcomes += @give_up(profile) }
-  outcomes
+  var advance = Advance { outcomes: [], next: self }
+  while advance.next.open is some(open) and not advance.next.can_join(profile, open, name) {
+    advance = advance.give_up(profile)
+  }
+
+  advance
 }
 
 // Whether the mode in force gives no meaning to keeping the open stroke's switches down.
@@ -175,19 +178,46 @@ pub fn Reading.after_down(self, profile: Profile, name: Str) -> (Advance, Bool) 
     if result.0.needs_down(profile, other) { other == name or @is_open(other) }
   }
 
-  var next = self, outcomes = next.interrupt(profile, name)
+  var advance = @interrupt(profile, name)
 
   // A stroke that would be lost ends here instead, if there's no doubt about what it was.
-  if next.open is none and outcomes.last() is some(:unmatched) and @can_only_be_a_tap(profile) {
-    ended = @after_up(profile)
-    next = ended.next
-    outcomes = ended.outcomes
+  if advance.next.open is none
+      and advance.outcomes.last() is some(:unmatched)
+      and @can_only_be_a_tap(profile) {
+    advance = @after_up(profile)
   }
 
-  joins = next.open is not none
-  switches: Switches = if next.open is some(open) { joined(open.switches, name) } else { [name] }
-  next.open = OpenStroke { switches, elapsed: 0 }
-  (next.settle(profile, outcomes), joins)
+  joins = advance.next.open is not none
+  switches: Switches = if advance.next.open is some(open) {
+    joined(open.switches, name)
+  } else {
+    [name]
+  }
+
+  advance.next.open = OpenStroke { switches, elapsed: 0 }
+  (advance.settle(profile), joins)
+}
+
+// Returns the attempt with one more stroke, and the binding that this finishes.
+fn Attempt.after(self, profile: Profile, stroke: Stroke) -> (Attempt, BindingId?) {
+  matching = @candidates.filter(id => @next_step(profile, id).matches(stroke))
+  finished = matching.first_where(id => @is_on_last_step(profile, id))
+  candidates = matching.filter(id => not @is_on_last_step(profile, id))
+  fallback: List<Outcome> = if finished is some(id) { [:fired(id)] } else { @fallback }
+  (Attempt { strokes: @strokes + 1, candidates, fallback }, finished)
+}
+
+// Puts an attempt behind the others. If it has failed, only its fallback is kept.
+fn Advance.followed_by(take self, take attempt: Attempt) -> Advance {
+  if not attempt.candidates.is_empty() {
+    @next.attempts.push(attempt)
+  } else if @next.attempts.is_empty() {
+    @outcomes += attempt.fallback
+  } else {
+    @next.attempts[@next.attempts.size - 1].fallback += attempt.fallback
+  }
+
+  self
 }
 
 // One of the open stroke's switches comes up, which ends the stroke.
@@ -196,29 +226,19 @@ pub fn Reading.after_up(self, profile: Profile) -> Advance {
 
   open = @open else panic("only an open stroke can end")
   stroke = Stroke { switches: open.switches, length: open.elapsed }
-  var next = at_rest(@fallback_mode), outcomes = List<Outcome>()
+  var advance = Advance { outcomes: [], next: at_rest(@fallback_mode) }
   for attempt in @attempts + [@fresh_attempt(profile)] {
-    matching = attempt.candidates.filter(id => attempt.next_step(profile, id).matches(stroke))
-    finished = matching.first_where(id => attempt.is_on_last_step(profile, id))
-    candidates = matching.filter(id => not attempt.is_on_last_step(profile, id))
-    fallback: List<Outcome> = if finished is some(id) { [:fired(id)] } else { attempt.fallback }
-
-    if not candidates.is_empty() {
-      next.attempts.push(Attempt { strokes: attempt.strokes + 1, candidates, fallback })
-    } else if next.attempts.is_empty() {
-      outcomes += fallback
-    } else {
-      next.attempts[next.attempts.size - 1].fallback += fallback
-    }
+    (longer, finished) = attempt.after(profile, stroke)
+    advance = advance.followed_by(longer)
 
     // A finished gesture takes all of this attempt's strokes, which leaves none for later ones.
     if finished is some(id) {
-      next.fallback_mode = profile.bindings[id].mode_after()
+      advance.next.fallback_mode = profile.bindings[id].mode_after()
       break
     }
   }
 
-  next.settle(profile, outcomes)
+  advance.settle(profile)
 }
 
 // The next length of the open stroke at which some attempt would read it differently.
@@ -254,7 +274,7 @@ pub fn Reading.after_timeout(take self, profile: Profile) -> (Millis, Advance)? 
 
   threshold = try @next_threshold(profile, open)
   @open = OpenStroke { switches: open.switches, elapsed: threshold }
-  (threshold - open.elapsed, @settle(profile, []))
+  (threshold - open.elapsed, Advance { outcomes: [], next: self }.settle(profile))
 }
 
 // Says where the player is, as in "mode walk, after puff, with sip down for 400 ms".
