@@ -21,6 +21,7 @@ pub data Stroke { switches: Switches, length: Int }
 // What a gesture asks of one stroke: it lasts at least `shortest`, and less than `limit`.
 // A step with no limit is a hold.
 pub data Step { switches: Switches, shortest: Millis, limit: Millis? }
+  where not (limit is some(end) and end <= shortest)
 
 pub type Gesture = List<Step> where it.size > 0
 

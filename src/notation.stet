@@ -1,6 +1,7 @@
 // Reads the written form of names, times and gestures.
 import unicode
 import ./gesture { Gesture, Millis, Step, Switches }
+import ./profile { Interval }
 import ./source { Mistake }
 
 type Seconds = Decimal(3)
@@ -48,7 +49,7 @@ fn parse_range(word: Str) -> (Millis, Millis) {
   (shortest, limit)
 }
 
-fn parse_step(text: Str, declared: [Text], hold_time: Millis) -> Step {
+fn parse_step(text: Str, declared: [Text], hold_time: Interval) -> Step {
   (name, shortest, limit): (Str, Millis, Millis?) = match text.words().list() {
     ["hold" | "press"] | [] => fail Mistake("a switch is missing from the gesture")
     ["press", name] => (name, 0, none)
@@ -72,7 +73,7 @@ pub fn tidy(text: Str) -> Text {
     .join(", ")
 }
 
-pub fn parse_gesture(text: Str, declared: [Text], hold_time: Millis) -> Gesture {
+pub fn parse_gesture(text: Str, declared: [Text], hold_time: Interval) -> Gesture {
   tidied = tidy(text)
   tidied.split(',').map(step => parse_step(step.trim(), declared, hold_time))
 }

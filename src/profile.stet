@@ -1,10 +1,12 @@
 // A player's bindings, as a bindings file gives them.
 import ./gesture { Gesture, Millis, Step }
 
+pub type Interval = Millis where it >= 1
+
 pub data Timing {
-  hold: Millis = 400,     // A stroke that lasts this long is a hold, and a shorter one is a tap.
-  gap: Millis = 250,      // A pause that lasts this long ends a gesture.
-  together: Millis = 60,  // The switches of a combination go down less than this far apart.
+  hold: Interval = 400,     // A stroke that lasts this long is a hold, and a shorter one is a tap.
+  gap: Interval = 250,      // A pause that lasts this long ends a gesture.
+  together: Interval = 60,  // The switches of a combination go down less than this far apart.
 }
 
 pub type Action = tap(Text) | hold(Text) | toggle(Text) | mode(Text)
@@ -19,6 +21,7 @@ pub type Profile {
   pub readonly modes: Map<Text, List<BindingId>> = Map(),  // Play starts in the first one.
   pub readonly bindings: List<Binding> = [],
 }
+  claim @bindings.size <= 1 << 32  // So each has an id.
   // A mode lists just the bindings that name it as theirs.
   claim every mode, ids in @modes {
     every id in ids { Int(id) < @bindings.size and @bindings[id].mode == mode }

@@ -1,7 +1,7 @@
 // Reads a bindings file.
 import ./gesture { Gesture }
 import ./notation { parse_gesture, parse_name, parse_time }
-import ./profile { Action, Binding, Profile }
+import ./profile { Action, Binding, Interval, Profile }
 import ./source { Mistake, Problem, Refused }
 
 type Setting = hold | gap | together
@@ -21,8 +21,7 @@ fn Parser.set(edit self, name: Str, word: Str) {
   setting = Setting.from_name(name)
     else fail Mistake("'{name}' isn't a setting: there are hold, gap and together")
   if @settings.has(setting) { fail Mistake("{name} is already set") }
-  time = parse_time(word)
-  if time == 0 { fail Mistake("{name} has to be at least 1ms") }
+  time = Interval.of(parse_time(word)) else fail Mistake("{name} has to be at least 1ms")
 
   @settings.push(setting)
   match setting {

@@ -3,7 +3,13 @@
 // Strokes are read as a lexer reads letters: the longest gesture wins, and what's left over is read
 // again. A table can't go back over its input, so a Reading also follows each of those second
 // readings as it goes, in case it's needed.
+part reading_meaning, proofs/reading
+
 import ./gesture { Millis, Step, Stroke, Switches, joined }
+import ./gesture_rules {
+  Place, Play, agrees, can_grow, could_still_match, decides, has_ended, is_due, is_held, is_longest,
+  must_wait, step_to_come,
+}
 import ./profile { BindingId, Profile }
 
 // What becomes of the oldest strokes that are undecided.
@@ -98,15 +104,37 @@ fn OpenStroke.could_match(self, step: Step, together: Millis) -> Bool {
   (@switches == step.switches and not is_too_long) or @could_grow_into(step, together)
 }
 
+fn Attempt.awaits(self, profile: Profile, id: BindingId, open: OpenStroke) -> Bool {
+  open.could_match(@next_step(profile, id), profile.timing.together)
+    and not @is_finished_by(profile, id, open)
+}
+
 // The unfinished bindings that could still match all of the undecided strokes.
 pub fn Reading.awaited(self, profile: Profile) -> List<BindingId> {
+  claim every play: Play {
+    if @stands_for(play, profile) and not @is_at_rest() and play.now is not :interrupted(_, _) {
+      every id: BindingId {
+        result.has(id)
+          == (profile.bindings.get(Int(id)) is some(binding)
+            and could_still_match(binding, @place(play, profile), play, profile))
+      }
+    }
+  } by {
+    @front_is_right(play, profile)
+    if @open is some(open) {
+      prove every id in @front(profile).candidates {
+        @front(profile).awaits(profile, id, open)
+          == could_still_match(profile.bindings[id], @place(play, profile), play, profile)
+      } by {
+        @front(profile).awaits_what_could_match(id, open, @place(play, profile), play, profile)
+      }
+    }
+  }
+
   if @is_at_rest() { return [] }
   front = @front(profile)
   open = @open else return front.candidates
-  front.candidates.filter(id => {
-    open.could_match(front.next_step(profile, id), profile.timing.together)
-      and not front.is_finished_by(profile, id, open)
-  })
+  front.candidates.filter(id => front.awaits(profile, id, open))
 }
 
 // Stops waiting for the front attempt, and adds what that decides.
@@ -132,11 +160,23 @@ fn Advance.give_up(take self, profile: Profile) -> Advance {
 // Decides everything that no longer has a binding to wait for.
 fn Advance.settle(take self, profile: Profile) -> Advance {
   claim result.next.is_at_rest() or not result.next.awaited(profile).is_empty()
+  claim result.settles(old self, profile)
   claim every name: Text {
     if result.needs_down(profile, name) { (old self).needs_down(profile, name) }
   }
 
-  while not @next.is_at_rest() and @next.awaited(profile).is_empty() { self = @give_up(profile) }
+  while not @next.is_at_rest() and @next.awaited(profile).is_empty() {
+    invariant @next.open is none or @next.open == old @next.open
+    invariant @carries_on(old self, profile)
+
+    proof @giving_up_carries_on(profile)
+    self = @give_up(profile)
+  }
+
+  prove @next.is_at_rest() or @next.has_cause_to_wait(profile) by {
+    if not @next.is_at_rest() { @next.waits_for_what_it_awaits(profile) }
+  }
+
   self
 }
 
@@ -241,25 +281,68 @@ pub fn Reading.after_up(self, profile: Profile) -> Advance {
   advance.settle(profile)
 }
 
-// The next length of the open stroke at which some attempt would read it differently.
-fn Reading.next_threshold(self, profile: Profile, open: OpenStroke) -> Millis? {
+// The next length at which the step would read this stroke differently.
+fn OpenStroke.next_threshold(self, step: Step, profile: Profile) -> Millis? {
+  claim if result is some(threshold) { threshold > @elapsed }
+  claim every length: Int {
+    if not (result is some(threshold) and length >= threshold) { @is_like(length, step, profile) }
+  }
+
   together = profile.timing.together
-  var thresholds = List<Millis>()
-  for attempt in @attempts + [@fresh_attempt(profile)] {
-    for id in attempt.candidates {
-      step = attempt.next_step(profile, id)
-      if open.could_grow_into(step, together) { thresholds.push(together) }
-      if step.switches != open.switches { continue }
-      thresholds.push(step.shortest)
-      if step.limit is some(limit) { thresholds.push(limit) }
+  if @could_grow_into(step, together) { return together }
+  if step.switches != @switches { return none }
+  if step.shortest > @elapsed { return step.shortest }
+  if step.limit is some(limit) and limit > @elapsed { limit } else { none }
+}
+
+fn Attempt.next_threshold(self, profile: Profile, open: OpenStroke) -> Millis? {
+  claim if result is some(threshold) { threshold > open.elapsed }
+  claim every length: Int {
+    if not (result is some(threshold) and length >= threshold) {
+      @is_blind_to(open, length, profile)
     }
   }
 
-  thresholds.filter(threshold => threshold > open.elapsed).min()
+  var soonest: Millis? = none
+  for id in @candidates {
+    threshold = open.next_threshold(@next_step(profile, id), profile) else continue
+    soonest = min(threshold, soonest else threshold)
+  }
+
+  soonest
+}
+
+// The next length of the open stroke at which some attempt would read it differently.
+fn Reading.next_threshold(self, profile: Profile, open: OpenStroke) -> Millis? {
+  claim if result is some(threshold) { threshold > open.elapsed }
+  claim every length: Int {
+    if not (result is some(threshold) and length >= threshold) {
+      every attempt in @attempts + [@fresh_attempt(profile)] {
+        attempt.is_blind_to(open, length, profile)
+      }
+    }
+  }
+
+  attempts = @attempts + [@fresh_attempt(profile)]
+  attempts.filter_map(attempt => attempt.next_threshold(profile, open)).min()
 }
 
 // If time alone changes this reading, returns how long that takes and what happens then.
 pub fn Reading.after_timeout(take self, profile: Profile) -> (Millis, Advance)? {
+  // The reading lasts until the timeout, and then decides what has come due.
+  claim if result is some((after, _)) { after > 0 }
+  claim every play: Play {
+    if (old self).follows(play, profile)
+        and (old self).clock(play) >= 0
+        and play.now is not :interrupted(_, _) {
+      match result {
+        some((after, advance)) if (old self).clock(play) >= after => (old self).clock(play) > after
+          or advance.is_right((old self).place(play, profile), play, profile)
+        else => (old self).stands_for(play, profile)
+      }
+    }
+  }
+
   claim if result is some((_, advance)) {
     every name: Text {
       if advance.needs_down(profile, name) { (old self).is_open(name) }
@@ -269,9 +352,11 @@ pub fn Reading.after_timeout(take self, profile: Profile) -> (Millis, Advance)? 
   if @is_at_rest() { return none }
   open = @open else {
     outcomes = @attempts.flat_map(attempt => attempt.fallback)
+    proof @gap_decides_all(profile)
     return (profile.timing.gap, Advance { outcomes, next: at_rest(@fallback_mode) })
   }
 
+  proof @lasts_until_threshold(open, profile)
   threshold = try @next_threshold(profile, open)
   @open = OpenStroke { switches: open.switches, elapsed: threshold }
   (threshold - open.elapsed, Advance { outcomes: [], next: self }.settle(profile))

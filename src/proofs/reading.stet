@@ -1,0 +1,288 @@
+// Why a Reading keeps rules 1 and 2.
+part of reading
+
+proof fn decides_in_turn(
+  first: [Outcome],
+  second: [Outcome],
+  from: Place,
+  middle: Place,
+  to: Place,
+  play: Play,
+  profile: Profile,
+) {
+  require decides(first, from, middle, play, profile), decides(second, middle, to, play, profile)
+  claim decides(first + second, from, to, play, profile)
+
+  if first.first() is some(outcome) {
+    decides_in_turn(first[1..], second, from.after(outcome, profile), middle, to, play, profile)
+  }
+}
+
+// Once no binding is under way at a place, later strokes change nothing there.
+proof fn stays_due(outcome: Outcome, place: Place, ended: [Stroke], later: Play, profile: Profile) {
+  require is_due(outcome, place, just_ended(ended), profile), ended.is_prefix_of(later.ended)
+  claim is_due(outcome, place, later, profile)
+
+  prove every binding in profile.bindings {
+    step_to_come(binding, place, later.ended) is none
+      and has_ended(binding, place, later.ended) == has_ended(binding, place, ended)
+  } by {
+    prove not could_still_match(binding, place, just_ended(ended), profile)
+    prove if agrees(binding, place, later.ended) { agrees(binding, place, ended) }
+  }
+}
+
+proof fn stays_decided(
+  outcomes: [Outcome],
+  from: Place,
+  to: Place,
+  ended: [Stroke],
+  later: Play,
+  profile: Profile,
+) {
+  require decides(outcomes, from, to, just_ended(ended), profile), ended.is_prefix_of(later.ended)
+  claim decides(outcomes, from, to, later, profile)
+
+  if outcomes.first() is some(first) {
+    stays_due(first, from, ended, later, profile)
+    stays_decided(outcomes[1..], from.after(first, profile), to, ended, later, profile)
+  }
+}
+
+proof fn Attempt.fallback_is_due(self, from: Place, to: Place, play: Play, profile: Profile) {
+  require @spans(from, to, play.ended, profile), not must_wait(from, play, profile)
+  require every binding in profile.bindings { not is_held(binding, from, play) }
+  claim decides(@fallback, from, to, play, profile)
+
+  stays_decided(@fallback[1..], from.after(@fallback[0], profile), to, play.ended, play, profile)
+}
+
+// The front attempt reads the open stroke as the rules read the real one.
+proof fn Reading.front_is_right(self, play: Play, profile: Profile) {
+  require @stands_for(play, profile), not @is_at_rest(), @front(profile) returns _
+  claim @front(profile).begins_at(@place(play, profile), play.ended, profile)
+  claim if @open is some(open) and play.open() is some(stroke) {
+    open.is_like_at(stroke.length, @place(play, profile), play.ended, profile)
+  }
+}
+
+proof fn Attempt.awaits_what_could_match(
+  self,
+  id: BindingId,
+  open: OpenStroke,
+  place: Place,
+  play: Play,
+  profile: Profile,
+) {
+  require @begins_at(place, play.ended, profile), @candidates.has(id)
+  require play.now is :down(stroke)
+    and stroke.switches == open.switches
+    and stroke.length >= open.elapsed
+    and open.is_like_at(stroke.length, place, play.ended, profile)
+  claim @awaits(profile, id, open) returns _
+  claim @awaits(profile, id, open) == could_still_match(profile.bindings[id], place, play, profile)
+}
+
+proof fn Advance.giving_up_is_due(self, from: Place, play: Play, profile: Profile) {
+  require @is_due(from, play, profile), @next.open is not none
+  require not must_wait(@next.place(play, profile), play, profile)
+  require @give_up(profile) returns _
+  claim @give_up(profile).is_due(from, play, profile)
+
+  place = @next.place(play, profile)
+  after = @give_up(profile)
+  to = after.next.place(play, profile)
+  front = @next.front(profile)
+  @next.front_is_right(play, profile)
+  added = after.outcomes[@outcomes.size..]
+  prove after.outcomes == @outcomes + added
+  if @next.open is some(open)
+      and front.candidates.first_where(id => front.is_finished_by(profile, id, open)) is some(id) {
+    prove is_held(profile.bindings[id], place, play)
+    prove is_due(:fired_while_down(id), place, play, profile)
+    prove decides(added, place, to, play, profile)
+  } else {
+    prove every at, binding in profile.bindings { not is_held(binding, place, play) } by {
+      prove if is_held(binding, place, play) { front.candidates.has(BindingId(at)) }
+    }
+
+    if not @next.attempts.is_empty() {
+      front.fallback_is_due(place, to, play, profile)
+      prove after.next.follows(play, profile)
+      prove after.next.stands_for(play, profile)
+    } else {
+      prove is_due(:unmatched, place, play, profile)
+    }
+
+    prove decides(added, place, to, play, profile)
+  }
+
+  decides_in_turn(@outcomes, added, from, place, to, play, profile)
+}
+
+proof fn gap_ends_all(attempts: [Attempt], end: Place, play: Play, profile: Profile) {
+  require lead_to(attempts, end, play.ended, profile), play.now == :paused(profile.timing.gap)
+  claim decides(
+    attempts.flat_map(attempt => attempt.fallback),
+    place_of(attempts, 0, end, play.ended, profile),
+    end,
+    play,
+    profile,
+  )
+
+  if attempts.first() is some(first) {
+    from = first.place(play.ended, profile)
+    middle = place_of(attempts, 1, end, play.ended, profile)
+    first.fallback_is_due(from, middle, play, profile)
+    gap_ends_all(attempts[1..], end, play, profile)
+    decides_in_turn(
+      first.fallback,
+      attempts[1..].flat_map(attempt => attempt.fallback),
+      from,
+      middle,
+      end,
+      play,
+      profile,
+    )
+  }
+}
+
+// The attempt can't tell the open stroke from one of this length.
+spec fn Attempt.is_blind_to(self, open: OpenStroke, length: Int, profile: Profile) -> Bool {
+  every id in @candidates {
+    if profile.bindings.get(Int(id)) is some(binding)
+        and binding.gesture.get(@strokes) is some(step) {
+      open.is_like(length, step, profile)
+    }
+  }
+}
+
+proof fn Attempt.is_blind_at(
+  self,
+  place: Place,
+  ended: [Stroke],
+  open: OpenStroke,
+  length: Int,
+  profile: Profile,
+) {
+  require @begins_at(place, ended, profile), @is_blind_to(open, length, profile)
+  claim open.is_like_at(length, place, ended, profile)
+
+  prove every at, binding in profile.bindings {
+    if step_to_come(binding, place, ended) is some(step) { open.is_like(length, step, profile) }
+  } by {
+    prove @candidates.has(BindingId(at))
+  }
+}
+
+proof fn Reading.lasts(self, play: Play, profile: Profile) {
+  require @follows(play, profile), @clock(play) >= 0, @fresh_attempt(profile) returns _
+  require @open is some(open)
+    and play.open() is some(stroke)
+    and every attempt in @attempts + [@fresh_attempt(profile)] {
+      attempt.is_blind_to(open, stroke.length, profile)
+    }
+
+  claim @stands_for(play, profile)
+
+  if @open is some(open) and play.open() is some(stroke) {
+    all = @attempts + [@fresh_attempt(profile)]
+    prove every at in 0..=@attempts.size {
+      open.is_like_at(
+        stroke.length,
+        place_of(@attempts, at, @end(play.ended), play.ended, profile),
+        play.ended,
+        profile,
+      )
+    } by {
+      all[at].is_blind_at(
+        place_of(@attempts, at, @end(play.ended), play.ended, profile),
+        play.ended,
+        open,
+        stroke.length,
+        profile,
+      )
+    }
+  }
+}
+
+// Whatever play the earlier advance was right about, so is this one.
+spec fn Advance.carries_on(self, earlier: Advance, profile: Profile) -> Bool {
+  every from: Place {
+    every play: Play {
+      if earlier.is_due(from, play, profile) and play.now is not :interrupted(_, _) {
+        @is_due(from, play, profile)
+      }
+    }
+  }
+}
+
+spec fn Advance.settles(self, earlier: Advance, profile: Profile) -> Bool {
+  @carries_on(earlier, profile)
+    and (@next.is_at_rest()
+      or (@next.open == earlier.next.open and @next.has_cause_to_wait(profile)))
+}
+
+proof fn Advance.giving_up_carries_on(self, profile: Profile) {
+  require not @next.is_at_rest(),
+    @next.awaited(profile) returns _,
+    @next.awaited(profile).is_empty()
+  claim if @give_up(profile) returns after { after.carries_on(self, profile) }
+
+  if @give_up(profile) returns after {
+    prove every from: Place {
+      every play: Play {
+        if @is_due(from, play, profile) and play.now is not :interrupted(_, _) {
+          after.is_due(from, play, profile)
+        }
+      }
+    } by {
+      prove every at, binding in profile.bindings {
+        not could_still_match(binding, @next.place(play, profile), play, profile)
+      } by {
+        prove not @next.awaited(profile).has(BindingId(at))
+      }
+
+      @giving_up_is_due(from, play, profile)
+    }
+  }
+}
+
+proof fn Reading.waits_for_what_it_awaits(self, profile: Profile) {
+  require not @is_at_rest(), @awaited(profile) returns _, not @awaited(profile).is_empty()
+  claim @has_cause_to_wait(profile)
+
+  prove @awaited(profile).has(@awaited(profile)[0])
+}
+
+proof fn Reading.gap_decides_all(self, profile: Profile) {
+  require @open is none, not @is_at_rest()
+  claim every play: Play {
+    if @follows(play, profile) and @clock(play) == profile.timing.gap {
+      decides(
+        @attempts.flat_map(attempt => attempt.fallback),
+        @place(play, profile),
+        @end(play.ended),
+        play,
+        profile,
+      )
+    }
+  } by {
+    gap_ends_all(@attempts, @end(play.ended), play, profile)
+  }
+}
+
+proof fn Reading.lasts_until_threshold(self, open: OpenStroke, profile: Profile) {
+  require @open == open
+  claim every play: Play {
+    if @follows(play, profile)
+        and @clock(play) >= 0
+        and play.open() is some(stroke)
+        and (@next_threshold(profile, open) returns _)
+        and not (@next_threshold(profile, open) is some(threshold) and stroke.length >= threshold) {
+      @stands_for(play, profile)
+    }
+  } by {
+    @lasts(play, profile)
+  }
+}
