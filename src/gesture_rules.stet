@@ -26,6 +26,11 @@ pub spec fn Play.strokes(self) -> Int {
   @ended.size + if @now is :paused(_) { 0 } else { 1 }
 }
 
+// The moment at which the open stroke ends.
+pub spec fn Play.let_go(self) -> Play {
+  Play { ended: if @open() is some(stroke) { @ended + [stroke] } else { @ended }, now: :paused(0) }
+}
+
 // The binding is in the mode in force, and agrees with the ended strokes for as far as both go.
 pub spec fn agrees(binding: Binding, place: Place, ended: [Stroke]) -> Bool {
   binding.mode == place.mode

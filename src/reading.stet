@@ -10,7 +10,7 @@ import ./gesture_rules {
   Place, Play, agrees, can_grow, could_still_match, decides, has_ended, is_due, is_held, is_longest,
   must_wait, step_to_come,
 }
-import ./profile { BindingId, Profile }
+import ./profile { Binding, BindingId, Profile }
 
 // What becomes of the oldest strokes that are undecided.
 pub type Outcome =
@@ -240,9 +240,29 @@ pub fn Reading.after_down(self, profile: Profile, name: Str) -> (Advance, Bool) 
 
 // Returns the attempt with one more stroke, and the binding that this finishes.
 fn Attempt.after(self, profile: Profile, stroke: Stroke) -> (Attempt, BindingId?) {
-  matching = @candidates.filter(id => @next_step(profile, id).matches(stroke))
-  finished = matching.first_where(id => @is_on_last_step(profile, id))
-  candidates = matching.filter(id => not @is_on_last_step(profile, id))
+  claim result.0.strokes == @strokes + 1
+  claim if result.1 is some(id) {
+    result.0.fallback == [:fired(id)]
+  } else {
+    result.0.fallback == @fallback
+  }
+
+  claim every id: BindingId {
+    result.0.candidates.has(id) == (@steps_left(id, stroke, profile) is some(left) and left > 0)
+  }
+
+  claim if result.1 is some(id) {
+    @steps_left(id, stroke, profile) == 0
+  } else {
+    every id: BindingId { @steps_left(id, stroke, profile) != 0 }
+  }
+
+  var candidates = List<BindingId>(), finished: BindingId? = none
+  for id in @candidates {
+    if not @next_step(profile, id).matches(stroke) { continue }
+    if @is_on_last_step(profile, id) { finished = id } else { candidates.push(id) }
+  }
+
   fallback: List<Outcome> = if finished is some(id) { [:fired(id)] } else { @fallback }
   (Attempt { strokes: @strokes + 1, candidates, fallback }, finished)
 }
@@ -262,12 +282,22 @@ fn Advance.followed_by(take self, take attempt: Attempt) -> Advance {
 
 // One of the open stroke's switches comes up, which ends the stroke.
 pub fn Reading.after_up(self, profile: Profile) -> Advance {
+  claim every play: Play {
+    if @stands_for(play, profile) and play.now is :down(_) {
+      result.is_right(@place(play, profile), play.let_go(), profile)
+    }
+  }
+
   claim every name: Text { not result.needs_down(profile, name) }
 
   open = @open else panic("only an open stroke can end")
   stroke = Stroke { switches: open.switches, length: open.elapsed }
   var advance = Advance { outcomes: [], next: at_rest(@fallback_mode) }
-  for attempt in @attempts + [@fresh_attempt(profile)] {
+  for at, attempt in @attempts + [@fresh_attempt(profile)] {
+    invariant advance.next.open is none and advance.next.fallback_mode == @fallback_mode
+    invariant advance.covers_first(at, self, profile)
+
+    proof advance.covers_one_more(at, attempt, stroke, self, profile)
     (longer, finished) = attempt.after(profile, stroke)
     advance = advance.followed_by(longer)
 
@@ -275,6 +305,23 @@ pub fn Reading.after_up(self, profile: Profile) -> Advance {
     if finished is some(id) {
       advance.next.fallback_mode = profile.bindings[id].mode_after()
       break
+    }
+  }
+
+  prove every play: Play {
+    if @stands_for(play, profile) and play.now is :down(_) {
+      advance.covers(
+        @place(play, profile),
+        advance.next.end(play.let_go().ended),
+        play.let_go().ended,
+        profile,
+      )
+    }
+  }
+
+  prove every play: Play {
+    if @stands_for(play, profile) and play.now is :down(_) {
+      advance.is_due(@place(play, profile), play.let_go(), profile)
     }
   }
 

@@ -286,3 +286,227 @@ proof fn Reading.lasts_until_threshold(self, open: OpenStroke, profile: Profile)
     @lasts(play, profile)
   }
 }
+
+// The outcomes and then the attempts account for the strokes between two places.
+spec fn Advance.covers(self, from: Place, to: Place, ended: [Stroke], profile: Profile) -> Bool {
+  opaque
+  lead_to(@next.attempts, to, ended, profile)
+    and decides(
+      @outcomes,
+      from,
+      place_of(@next.attempts, 0, to, ended, profile),
+      just_ended(ended),
+      profile,
+    )
+}
+
+// Where an attempt begins, counting the fresh one. Past that, the open stroke is used up too.
+spec fn Reading.start_of(self, at: Int, ended: [Stroke], profile: Profile) -> Place {
+  if at > @attempts.size { return Place { mode: @fallback_mode, at: ended.size + 1 } }
+  place_of(@attempts, at, @end(ended), ended, profile)
+}
+
+// The advance accounts for the reading's first few attempts, now that its open stroke has ended.
+spec fn Advance.covers_first(self, count: Int, reading: Reading, profile: Profile) -> Bool {
+  every play: Play {
+    if reading.stands_for(play, profile) and play.now is :down(_) {
+      @covers(
+        reading.place(play, profile),
+        reading.start_of(count, play.ended, profile),
+        play.let_go().ended,
+        profile,
+      )
+    }
+  }
+}
+
+proof fn one_more_stroke(binding: Binding, place: Place, ended: [Stroke], stroke: Stroke) {
+  require 0 <= place.at <= ended.size
+
+  spec goes_on = step_to_come(binding, place, ended) is some(step) and step.matches(stroke)
+  spec is_last = place.at + binding.gesture.size == ended.size + 1
+  claim (step_to_come(binding, place, ended + [stroke]) is not none) == (goes_on and not is_last)
+  claim has_ended(binding, place, ended + [stroke])
+    == (has_ended(binding, place, ended) or (goes_on and is_last))
+}
+
+// Where a fallback leads, once a stroke may have finished a binding.
+spec fn end_after(
+  finished: BindingId?,
+  otherwise: Place,
+  ended: [Stroke],
+  profile: Profile,
+) -> Place {
+  if finished is some(id) and profile.bindings.get(Int(id)) is some(binding) {
+    Place { mode: binding.mode_after(), at: ended.size + 1 }
+  } else {
+    otherwise
+  }
+}
+
+// How many steps a candidate has to go after this stroke, or none if the stroke doesn't match.
+spec fn Attempt.steps_left(self, id: BindingId, stroke: Stroke, profile: Profile) -> Int? {
+  binding = try profile.bindings.get(Int(id))
+  step = try binding.gesture.get(@strokes)
+  if @candidates.has(id) and step.matches(stroke) {
+    binding.gesture.size - @strokes - 1
+  } else {
+    none
+  }
+}
+
+proof fn Attempt.goes_on(
+  self,
+  from: Place,
+  to: Place,
+  ended: [Stroke],
+  open: OpenStroke,
+  stroke: Stroke,
+  profile: Profile,
+) {
+  spec noted = Stroke { switches: open.switches, length: open.elapsed }
+
+  require @begins_at(from, ended, profile), @after(profile, noted) returns _
+  require @falls_back(from, to, ended, profile)
+    or (@strokes == 0
+      and @fallback == [:unmatched]
+      and to == Place { mode: from.mode, at: ended.size + 1 })
+  require stroke.switches == open.switches, stroke.length >= open.elapsed
+  require open.is_like_at(stroke.length, from, ended, profile)
+
+  claim @after(profile, noted).0
+    .spans(from, end_after(@after(profile, noted).1, to, ended, profile), ended + [stroke], profile)
+
+  (longer, finished) = @after(profile, noted)
+  now = just_ended(ended + [stroke])
+  prove every binding in profile.bindings {
+    if step_to_come(binding, from, ended) is some(step) {
+      step.matches(stroke) == step.matches(noted)
+    }
+  }
+
+  prove every id: BindingId {
+    longer.candidates.has(id)
+      == (profile.bindings.get(Int(id)) is some(binding)
+        and step_to_come(binding, from, now.ended) is not none)
+  } by {
+    if profile.bindings.get(Int(id)) is some(binding) {
+      one_more_stroke(binding, from, ended, stroke)
+    }
+  }
+
+  prove longer.begins_at(from, now.ended, profile)
+  if finished is some(id) {
+    one_more_stroke(profile.bindings[id], from, ended, stroke)
+    prove is_longest(:fired(id), from, now, profile)
+  } else {
+    prove every at, binding in profile.bindings {
+      has_ended(binding, from, now.ended) == has_ended(binding, from, ended)
+    } by {
+      one_more_stroke(binding, from, ended, stroke)
+      prove if step_to_come(binding, from, ended) is not none { @candidates.has(BindingId(at)) }
+      prove @steps_left(BindingId(at), noted, profile) != 0
+    }
+
+    prove is_longest(@fallback[0], from, now, profile)
+    if @falls_back(from, to, ended, profile) {
+      stays_decided(@fallback[1..], from.after(@fallback[0], profile), to, ended, now, profile)
+    }
+  }
+}
+
+proof fn Advance.covers_what_follows(
+  self,
+  attempt: Attempt,
+  from: Place,
+  middle: Place,
+  to: Place,
+  ended: [Stroke],
+  profile: Profile,
+) {
+  require @covers(from, middle, ended, profile), attempt.spans(middle, to, ended, profile)
+  require @followed_by(attempt) returns _
+  claim @followed_by(attempt).covers(from, to, ended, profile)
+
+  now = just_ended(ended)
+  after = @followed_by(attempt)
+  if attempt.candidates.is_empty() {
+    prove every at, binding in profile.bindings {
+      step_to_come(binding, middle, ended) is none
+    } by {
+      prove not attempt.candidates.has(BindingId(at))
+    }
+
+    attempt.fallback_is_due(middle, to, now, profile)
+    if @next.attempts.last() is some(last) {
+      start = last.place(ended, profile)
+      prove last.spans(start, middle, ended, profile)
+      decides_in_turn(
+        last.fallback[1..],
+        attempt.fallback,
+        start.after(last.fallback[0], profile),
+        middle,
+        to,
+        now,
+        profile,
+      )
+      merged = after.next.attempts[@next.attempts.size - 1]
+      prove merged.fallback[1..] == last.fallback[1..] + attempt.fallback
+      prove merged.spans(start, to, ended, profile)
+      prove lead_to(after.next.attempts, to, ended, profile)
+    } else {
+      decides_in_turn(@outcomes, attempt.fallback, from, middle, to, now, profile)
+    }
+  } else {
+    prove attempt.candidates.has(attempt.candidates[0])
+    prove attempt.place(ended, profile) == middle
+    prove lead_to(after.next.attempts, to, ended, profile)
+  }
+}
+
+proof fn Advance.covers_one_more(
+  self,
+  at: Int,
+  attempt: Attempt,
+  noted: Stroke,
+  reading: Reading,
+  profile: Profile,
+) {
+  require @covers_first(at, reading, profile), reading.fresh_attempt(profile) returns _
+  require (reading.attempts + [reading.fresh_attempt(profile)]).get(at) == attempt
+  require reading.open is some(open)
+    and noted == Stroke { switches: open.switches, length: open.elapsed }
+  claim every play: Play {
+    if reading.stands_for(play, profile)
+        and play.now is :down(_)
+        and (attempt.after(profile, noted) returns _)
+        and (@followed_by(attempt.after(profile, noted).0) returns _) {
+      @followed_by(attempt.after(profile, noted).0).covers(
+        reading.place(play, profile),
+        end_after(
+          attempt.after(profile, noted).1,
+          reading.start_of(at + 1, play.ended, profile),
+          play.ended,
+          profile,
+        ),
+        play.let_go().ended,
+        profile,
+      )
+    }
+  } by {
+    if reading.open is some(open) and play.now is :down(stroke) {
+      (longer, finished) = attempt.after(profile, noted)
+      middle = reading.start_of(at, play.ended, profile)
+      to = reading.start_of(at + 1, play.ended, profile)
+      attempt.goes_on(middle, to, play.ended, open, stroke, profile)
+      @covers_what_follows(
+        longer,
+        reading.place(play, profile),
+        middle,
+        end_after(finished, to, play.ended, profile),
+        play.ended + [stroke],
+        profile,
+      )
+    }
+  }
+}
