@@ -1,6 +1,6 @@
 // Rules 1 and 2 of NOTES.md, in terms of the strokes that a player really made. Only claims use
 // these, and they know nothing of how a Reading keeps track.
-import ./gesture { Step, Stroke }
+import ./gesture { Step, Stroke, Switches }
 import ./profile { Binding, Profile }
 import ./reading { Outcome }
 
@@ -29,6 +29,22 @@ pub spec fn Play.strokes(self) -> Int {
 // The moment at which the open stroke ends.
 pub spec fn Play.let_go(self) -> Play {
   Play { ended: if @open() is some(stroke) { @ended + [stroke] } else { @ended }, now: :paused(0) }
+}
+
+pub spec fn Play.interrupted_by(self, name: Text) -> Play {
+  if @open() is some(stroke) {
+    Play { ended: @ended, now: :interrupted(stroke, name) }
+  } else {
+    self
+  }
+}
+
+// The moment at which these switches are all down. They replace the open stroke, or come after it.
+pub spec fn Play.pressed(self, switches: Switches, joins: Bool) -> Play {
+  Play {
+    ended: if joins { @ended } else { @let_go().ended },
+    now: :down(Stroke { switches, length: 0 }),
+  }
 }
 
 // The binding is in the mode in force, and agrees with the ended strokes for as far as both go.
@@ -139,4 +155,45 @@ pub spec fn decides(
   first = outcomes.first() else return from == to
   is_due(first, from, play, profile)
     and decides(outcomes[1..], from.after(first, profile), to, play, profile)
+}
+
+// What's decided as a switch goes down, before its own stroke is read, and that stroke's switches.
+pub spec data Interruption { outcomes: List<Outcome>, to: Place, switches: Switches }
+
+// Strokes are decided until some binding asks for the switch to join the open one, or none are
+// left.
+pub spec fn Interruption.is_due(
+  self,
+  name: Text,
+  joins: Bool,
+  from: Place,
+  play: Play,
+  profile: Profile,
+) -> Bool {
+  stroke = play.open()
+    else return not joins and @outcomes.is_empty() and @to == from and @switches == [name]
+  decides(@outcomes, from, @to, play.interrupted_by(name), profile)
+    and if joins {
+      must_wait(@to, play.interrupted_by(name), profile) and every other: Text {
+        @switches.has(other) == (stroke.switches.has(other) or other == name)
+      }
+    } else {
+      @to.at == play.strokes() and @switches == [name]
+    }
+}
+
+pub spec fn only_taps(mode: Text, switches: Switches, profile: Profile) -> Bool {
+  every binding in profile.bindings {
+    binding.mode != mode or every step in binding.gesture {
+      step.switches != switches or (step.shortest == 0 and step.limit is not none)
+    }
+  }
+}
+
+// It would discard the open stroke, though the mode only ever taps those switches.
+pub spec fn Interruption.loses_a_tap(self, from: Place, play: Play, profile: Profile) -> Bool {
+  @to.at == play.strokes()
+    and @outcomes.last() is some(:unmatched)
+    and play.open() is some(stroke)
+    and only_taps(from.mode, stroke.switches, profile)
 }

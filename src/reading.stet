@@ -7,8 +7,8 @@ part reading_meaning, proofs/reading
 
 import ./gesture { Millis, Step, Stroke, Switches, joined }
 import ./gesture_rules {
-  Place, Play, agrees, can_grow, could_still_match, decides, has_ended, is_due, is_held, is_longest,
-  must_wait, step_to_come,
+  Interruption, Place, Play, only_taps, agrees, can_grow, could_still_match, decides, has_ended,
+  is_due, is_held, is_longest, must_wait, step_to_come,
 }
 import ./profile { Binding, BindingId, Profile }
 
@@ -180,7 +180,30 @@ fn Advance.settle(take self, profile: Profile) -> Advance {
   self
 }
 
+// Goes on to read a stroke that has just begun or grown.
+fn Advance.pressing(self, switches: Switches, profile: Profile) -> Advance {
+  claim result.presses(switches, self, profile)
+  claim every name: Text {
+    if result.needs_down(profile, name) { switches.has(name) or @needs_down(profile, name) }
+  }
+
+  next = Reading { ..@next, open: OpenStroke { switches, elapsed: 0 } }
+  rest = Advance { outcomes: [], next }.settle(profile)
+  Advance { outcomes: @outcomes + rest.outcomes, next: rest.next }
+}
+
 fn Reading.can_join(self, profile: Profile, open: OpenStroke, name: Str) -> Bool {
+  claim every play: Play {
+    if @stands_for(play, profile)
+        and @open == open
+        and play.now is :interrupted(_, by)
+        and by == name {
+      result == must_wait(@place(play, profile), play, profile)
+    }
+  } by {
+    @joins_if_it_could_match(open, name, play, profile)
+  }
+
   front = @front(profile)
   front.candidates.any(id => {
     step = front.next_step(profile, id)
@@ -190,6 +213,9 @@ fn Reading.can_join(self, profile: Profile, open: OpenStroke, name: Str) -> Bool
 
 // Gives up attempts until one lets the switch join the open stroke, or that stroke is decided.
 fn Reading.interrupt(self, profile: Profile, name: Str) -> Advance {
+  claim result.makes_way(self, name, profile)
+  claim if result.next.open is some(open) { result.next.can_join(profile, open, name) }
+  claim if @open is none { result == Advance { outcomes: [], next: self } }
   claim result.next.open is none or result.next.open == @open
   claim every other: Text {
     if result.needs_down(profile, other) { @is_open(other) }
@@ -197,6 +223,9 @@ fn Reading.interrupt(self, profile: Profile, name: Str) -> Advance {
 
   var advance = Advance { outcomes: [], next: self }
   while advance.next.open is some(open) and not advance.next.can_join(profile, open, name) {
+    invariant advance.makes_way(self, name, profile)
+
+    proof advance.giving_up_makes_way(self, name, profile)
     advance = advance.give_up(profile)
   }
 
@@ -205,6 +234,8 @@ fn Reading.interrupt(self, profile: Profile, name: Str) -> Advance {
 
 // Whether the mode in force gives no meaning to keeping the open stroke's switches down.
 fn Reading.can_only_be_a_tap(self, profile: Profile) -> Bool {
+  claim result == (@open is some(open) and only_taps(@mode(profile), open.switches, profile))
+
   open = @open else return false
   profile.modes[@mode(profile)].all(id => {
     profile.bindings[id].gesture.all(step => step.switches != open.switches or step.is_tap())
@@ -214,11 +245,18 @@ fn Reading.can_only_be_a_tap(self, profile: Profile) -> Bool {
 // A switch goes down. It joins the open stroke if a combination asks for it, and the Bool says so.
 // Otherwise it cuts that stroke short, and begins the next.
 pub fn Reading.after_down(self, profile: Profile, name: Str) -> (Advance, Bool) {
+  claim every play: Play {
+    if @stands_for(play, profile) and play.now is not :interrupted(_, _) {
+      result.0.is_right_for_down(name, result.1, @place(play, profile), play, profile)
+    }
+  }
+
   claim every other: Text {
     if result.0.needs_down(profile, other) { other == name or @is_open(other) }
   }
 
   var advance = @interrupt(profile, name)
+  spec cut = advance
 
   // A stroke that would be lost ends here instead, if there's no doubt about what it was.
   if advance.next.open is none
@@ -234,8 +272,16 @@ pub fn Reading.after_down(self, profile: Profile, name: Str) -> (Advance, Bool) 
     [name]
   }
 
-  advance.next.open = OpenStroke { switches, elapsed: 0 }
-  (advance.settle(profile), joins)
+  pressed = advance.pressing(switches, profile)
+  prove every play: Play {
+    if @stands_for(play, profile) and play.now is not :interrupted(_, _) {
+      pressed.is_right_for_down(name, joins, @place(play, profile), play, profile)
+    }
+  } by {
+    @going_down_is_right(name, cut, advance, switches, pressed, play, profile)
+  }
+
+  (pressed, joins)
 }
 
 // Returns the attempt with one more stroke, and the binding that this finishes.

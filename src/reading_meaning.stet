@@ -142,7 +142,43 @@ pub spec fn Reading.has_cause_to_wait(self, profile: Profile) -> Bool {
 }
 
 // All that's due has been decided, and the clock starts again.
+pub spec fn Reading.is_ready(self, play: Play, profile: Profile) -> Bool {
+  @is_at_rest()
+    or (@stands_for(play, profile) and @clock(play) == 0 and @has_cause_to_wait(profile))
+}
+
 pub spec fn Advance.is_right(self, from: Place, play: Play, profile: Profile) -> Bool {
-  @is_due(from, play, profile)
-    and (@next.is_at_rest() or (@next.clock(play) == 0 and @next.has_cause_to_wait(profile)))
+  decides(@outcomes, from, @next.place(play, profile), play, profile)
+    and @next.is_ready(play, profile)
+}
+
+// The advance makes the interruption's decisions, and then reads the new stroke. But if that would
+// lose a tap, the tap ends here and counts.
+pub spec fn Advance.is_right_after(
+  self,
+  cut: Interruption,
+  joins: Bool,
+  from: Place,
+  play: Play,
+  profile: Profile,
+) -> Bool {
+  now = play.pressed(cut.switches, joins)
+  if cut.loses_a_tap(from, play, profile) { return @is_right(from, now, profile) }
+  cut.outcomes.is_prefix_of(@outcomes)
+    and decides(@outcomes[cut.outcomes.size..], cut.to, @next.place(now, profile), now, profile)
+    and @next.is_ready(now, profile)
+}
+
+pub spec fn Advance.is_right_for_down(
+  self,
+  name: Text,
+  joins: Bool,
+  from: Place,
+  play: Play,
+  profile: Profile,
+) -> Bool {
+  any cut: Interruption {
+    cut.is_due(name, joins, from, play, profile)
+      and @is_right_after(cut, joins, from, play, profile)
+  }
 }

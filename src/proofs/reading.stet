@@ -510,3 +510,151 @@ proof fn Advance.covers_one_more(
     }
   }
 }
+
+// The candidate asks for this switch to join the open stroke.
+spec fn Attempt.wants(self, id: BindingId, open: OpenStroke, name: Text, profile: Profile) -> Bool {
+  profile.bindings.get(Int(id)) is some(binding)
+    and binding.gesture.get(@strokes) is some(step)
+    and can_grow(Stroke { switches: open.switches, length: open.elapsed }, step, profile)
+    and step.switches.has(name)
+}
+
+proof fn Reading.joins_if_it_could_match(
+  self,
+  open: OpenStroke,
+  name: Text,
+  play: Play,
+  profile: Profile,
+) {
+  require @stands_for(play, profile), @open == open, play.now is :interrupted(_, by) and by == name
+  require @front(profile) returns _
+  claim must_wait(@place(play, profile), play, profile)
+    == any id in @front(profile).candidates { @front(profile).wants(id, open, name, profile) }
+
+  @front_is_right(play, profile)
+  front = @front(profile)
+  prove every id in front.candidates {
+    front.wants(id, open, name, profile)
+      == could_still_match(profile.bindings[id], @place(play, profile), play, profile)
+  }
+
+  prove every at, binding in profile.bindings {
+    if could_still_match(binding, @place(play, profile), play, profile) {
+      front.candidates.has(BindingId(at))
+    }
+  }
+}
+
+// The advance is due for the reading's plays, as this switch interrupts them.
+spec fn Advance.makes_way(self, reading: Reading, name: Text, profile: Profile) -> Bool {
+  every play: Play {
+    if reading.stands_for(play, profile) and play.now is :down(_) {
+      @is_due(reading.place(play, profile), play.interrupted_by(name), profile)
+    }
+  }
+}
+
+proof fn Advance.giving_up_makes_way(self, reading: Reading, name: Text, profile: Profile) {
+  require @makes_way(reading, name, profile)
+  require @next.open is some(open)
+    and (@next.can_join(profile, open, name) returns _)
+    and not @next.can_join(profile, open, name)
+  claim if @give_up(profile) returns after { after.makes_way(reading, name, profile) }
+
+  if (@give_up(profile) returns after) and @next.open is some(open) {
+    prove every play: Play {
+      if reading.stands_for(play, profile) and play.now is :down(_) {
+        after.is_due(reading.place(play, profile), play.interrupted_by(name), profile)
+      }
+    } by {
+      @giving_up_is_due(reading.place(play, profile), play.interrupted_by(name), profile)
+    }
+  }
+}
+
+// The advance has the earlier one's outcomes, and then what these switches settle.
+spec fn Advance.presses(self, switches: Switches, earlier: Advance, profile: Profile) -> Bool {
+  opened = Reading { ..earlier.next, open: OpenStroke { switches, elapsed: 0 } }
+  earlier.outcomes.is_prefix_of(@outcomes)
+    and Advance { outcomes: @outcomes[earlier.outcomes.size..], next: @next }.settles(
+      Advance { outcomes: [], next: opened },
+      profile,
+    )
+}
+
+// `cut` is the interruption, and `first` is that or else the end of a tap.
+proof fn Reading.going_down_is_right(
+  self,
+  name: Text,
+  cut: Advance,
+  first: Advance,
+  switches: Switches,
+  whole: Advance,
+  play: Play,
+  profile: Profile,
+) {
+  spec from = @place(play, profile)
+  spec joins = first.next.open is not none
+  spec is_tap = cut.next.open is none
+    and cut.outcomes.last() is some(:unmatched)
+    and @open is some(open)
+    and only_taps(from.mode, open.switches, profile)
+  spec opened = Advance {
+    outcomes: [],
+    next: Reading { ..first.next, open: OpenStroke { switches, elapsed: 0 } },
+  }
+
+  require @stands_for(play, profile), play.now is not :interrupted(_, _)
+  require cut.makes_way(self, name, profile), cut.next.open is none or cut.next.open == @open
+  require if cut.next.open is some(open) {
+    (cut.next.can_join(profile, open, name) returns _) and cut.next.can_join(profile, open, name)
+  }
+
+  require if @open is none { cut == Advance { outcomes: [], next: self } }
+  require if is_tap {
+    first.is_right(from, play.let_go(), profile) and not joins
+  } else {
+    first == cut
+  }
+
+  require if first.next.open is some(open) {
+    every other: Text {
+      switches.has(other) == (open.switches.has(other) or other == name)
+    }
+  } else {
+    switches == [name]
+  }
+
+  require whole.presses(switches, first, profile)
+
+  claim whole.is_right_for_down(name, joins, from, play, profile)
+
+  now = play.pressed(switches, joins)
+  rest = Advance { outcomes: whole.outcomes[first.outcomes.size..], next: whole.next }
+  prove whole.outcomes == first.outcomes + rest.outcomes
+  found = Interruption { outcomes: cut.outcomes, to: cut.next.place(play, profile), switches }
+  prove found.is_due(name, joins, from, play, profile)
+  prove found.loses_a_tap(from, play, profile) == is_tap
+
+  middle = opened.next.place(now, profile)
+  prove opened.next.stands_for(now, profile)
+  prove opened.is_due(middle, now, profile)
+  prove rest.is_right(middle, now, profile)
+  if is_tap {
+    stays_decided(first.outcomes, from, middle, now.ended, now, profile)
+    decides_in_turn(
+      first.outcomes,
+      rest.outcomes,
+      from,
+      middle,
+      rest.next.place(now, profile),
+      now,
+      profile,
+    )
+  } else {
+    prove middle == found.to
+    prove whole.outcomes[cut.outcomes.size..] == rest.outcomes
+  }
+
+  prove whole.is_right_after(found, joins, from, play, profile)
+}
