@@ -52,6 +52,14 @@ pub spec fn Advance.needs_down(self, profile: Profile, name: Text) -> Bool {
 
 pub fn at_rest(mode: Str) -> Reading { Reading { attempts: [], fallback_mode: mode, open: none } }
 
+// Every chain of inputs starts here. A reading at rest stands for any play in which all is decided.
+pub proof fn rest_follows_anything(mode: Text, play: Play, profile: Profile) {
+  require play.now is :paused(pause) and pause >= 0
+
+  claim at_rest(mode).stands_for(play, profile)
+  claim at_rest(mode).place(play, profile) == Place { mode, at: play.ended.size }
+}
+
 pub fn Reading.is_at_rest(self) -> Bool { @attempts.is_empty() and @open is none }
 
 // Whether the switch is part of the open stroke.
@@ -63,6 +71,8 @@ pub fn Reading.undecided_strokes(self) -> Int {
 
 // The mode in force.
 pub fn Reading.mode(self, profile: Profile) -> Text {
+  claim every play: Play { result == @place(play, profile).mode }
+
   front = @attempts.first() else return @fallback_mode
   profile.bindings[front.candidates[0]].mode
 }

@@ -28,6 +28,9 @@ pub data State {
 pub type StateTable { pub readonly profile: Profile, pub readonly states: List<State> }
   claim every state in @states { state.is_complete(@profile, @states) }
   claim if @states.first() is some(start) { start.reading.is_at_rest() }
+  claim if @profile.modes.keys().first() is some(mode) {
+    @states.first() is some(start) and start.reading == reading.at_rest(mode)
+  }
 
 // The command is the binding's own action. A hold lasts for the switches of its last stroke, and is
 // a tap if those are up again.
@@ -246,11 +249,19 @@ pub fn compile(checked: Unambiguous) -> StateTable {
 
   profile = checked.profile
   var builder = Builder {}, done = 0
-  for mode, _ in profile.modes { _ = builder.state_for(reading.at_rest(mode)) }
+  modes = profile.modes.keys()
+  for at, mode in modes {
+    invariant builder.states.first()?.reading
+      == if at > 0 { reading.at_rest(modes[0]) } else { none }
+
+    _ = builder.state_for(reading.at_rest(mode))
+  }
+
   while done < builder.states.size {
     invariant 0 <= done <= builder.states.size
     invariant every at in 0..done { builder.states[at].is_complete(profile, builder.states) }
-    invariant if builder.states.first() is some(start) { start.reading.is_at_rest() }
+    invariant builder.states.first()?.reading
+      == if modes.size > 0 { reading.at_rest(modes[0]) } else { none }
 
     state = builder.complete_state(profile, builder.states[done].reading)
     builder.states[done] = state
