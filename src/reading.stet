@@ -3,12 +3,15 @@
 // Strokes are read as a lexer reads letters: the longest gesture wins, and what's left over is read
 // again. A table can't go back over its input, so a Reading also follows each of those second
 // readings as it goes, in case it's needed.
+//
+// The claims on after_down, after_up and after_timeout say that each keeps the rules in
+// gesture_rules.stet, for every play that the reading stands for.
 part reading_meaning, proofs/reading
 
 import ./gesture { Millis, Step, Stroke, Switches, joined }
 import ./gesture_rules {
-  Interruption, Place, Play, only_taps, agrees, can_grow, could_still_match, decides, has_ended,
-  is_due, is_held, is_longest, must_wait, step_to_come,
+  Interruption, Place, Play, can_grow, could_still_match, decides, has_ended, is_held, is_longest,
+  must_wait, only_taps, step_to_come,
 }
 import ./profile { Binding, BindingId, Profile }
 
@@ -233,8 +236,6 @@ fn Reading.interrupt(self, profile: Profile, name: Str) -> Advance {
 
   var advance = Advance { outcomes: [], next: self }
   while advance.next.open is some(open) and not advance.next.can_join(profile, open, name) {
-    invariant advance.makes_way(self, name, profile)
-
     proof advance.giving_up_makes_way(self, name, profile)
     advance = advance.give_up(profile)
   }
@@ -361,23 +362,6 @@ pub fn Reading.after_up(self, profile: Profile) -> Advance {
     if finished is some(id) {
       advance.next.fallback_mode = profile.bindings[id].mode_after()
       break
-    }
-  }
-
-  prove every play: Play {
-    if @stands_for(play, profile) and play.now is :down(_) {
-      advance.covers(
-        @place(play, profile),
-        advance.next.end(play.let_go().ended),
-        play.let_go().ended,
-        profile,
-      )
-    }
-  }
-
-  prove every play: Play {
-    if @stands_for(play, profile) and play.now is :down(_) {
-      advance.is_due(@place(play, profile), play.let_go(), profile)
     }
   }
 

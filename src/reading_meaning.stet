@@ -147,6 +147,7 @@ pub spec fn Reading.is_ready(self, play: Play, profile: Profile) -> Bool {
     or (@stands_for(play, profile) and @clock(play) == 0 and @has_cause_to_wait(profile))
 }
 
+// What an input has to do: decide all that is due and nothing else, and keep the other strokes.
 pub spec fn Advance.is_right(self, from: Place, play: Play, profile: Profile) -> Bool {
   decides(@outcomes, from, @next.place(play, profile), play, profile)
     and @next.is_ready(play, profile)

@@ -93,7 +93,6 @@ fn Builder.down_rows(edit self, profile: Profile, from: Reading) -> Map<Text, Do
 
   var rows = Map<Text, Down>()
   for at, name in profile.switches {
-    invariant extends(@states, old @states)
     invariant every other: Text {
       rows.has(other) == (profile.switches[..at].has(other) and not from.is_open(other))
     }
@@ -148,10 +147,7 @@ pub fn compile(checked: Unambiguous) -> StateTable {
   }
 
   while done < builder.states.size {
-    invariant 0 <= done <= builder.states.size
     invariant every at in 0..done { builder.states[at].is_complete(profile, builder.states) }
-    invariant builder.states.first()?.reading
-      == if modes.size > 0 { reading.at_rest(modes[0]) } else { none }
 
     state = builder.complete_state(profile, builder.states[done].reading)
     builder.states[done] = state

@@ -18,20 +18,7 @@ proof fn decides_in_turn(
   }
 }
 
-// Once no binding is under way at a place, later strokes change nothing there.
-proof fn stays_due(outcome: Outcome, place: Place, ended: [Stroke], later: Play, profile: Profile) {
-  require is_due(outcome, place, just_ended(ended), profile), ended.is_prefix_of(later.ended)
-  claim is_due(outcome, place, later, profile)
-
-  prove every binding in profile.bindings {
-    step_to_come(binding, place, later.ended) is none
-      and has_ended(binding, place, later.ended) == has_ended(binding, place, ended)
-  } by {
-    prove not could_still_match(binding, place, just_ended(ended), profile)
-    prove if agrees(binding, place, later.ended) { agrees(binding, place, ended) }
-  }
-}
-
+// Where no binding is under way, later strokes change nothing.
 proof fn stays_decided(
   outcomes: [Outcome],
   from: Place,
@@ -44,11 +31,11 @@ proof fn stays_decided(
   claim decides(outcomes, from, to, later, profile)
 
   if outcomes.first() is some(first) {
-    stays_due(first, from, ended, later, profile)
     stays_decided(outcomes[1..], from.after(first, profile), to, ended, later, profile)
   }
 }
 
+// Once an attempt has nothing to wait for, its fallback is just what the rules decide.
 proof fn Attempt.fallback_is_due(self, from: Place, to: Place, play: Play, profile: Profile) {
   require @spans(from, to, play.ended, profile), not must_wait(from, play, profile)
   require every binding in profile.bindings { not is_held(binding, from, play) }
@@ -66,6 +53,7 @@ proof fn Reading.front_is_right(self, play: Play, profile: Profile) {
   }
 }
 
+// The code's test on a threshold agrees with the rule's test on the real length.
 proof fn Attempt.awaits_what_could_match(
   self,
   id: BindingId,
@@ -97,11 +85,7 @@ proof fn Advance.giving_up_is_due(self, from: Place, play: Play, profile: Profil
   added = after.outcomes[@outcomes.size..]
   prove after.outcomes == @outcomes + added
   if @next.open is some(open)
-      and front.candidates.first_where(id => front.is_finished_by(profile, id, open)) is some(id) {
-    prove is_held(profile.bindings[id], place, play)
-    prove is_due(:fired_while_down(id), place, play, profile)
-    prove decides(added, place, to, play, profile)
-  } else {
+      and front.candidates.first_where(id => front.is_finished_by(profile, id, open)) is none {
     prove every at, binding in profile.bindings { not is_held(binding, place, play) } by {
       prove if is_held(binding, place, play) { front.candidates.has(BindingId(at)) }
     }
@@ -110,16 +94,13 @@ proof fn Advance.giving_up_is_due(self, from: Place, play: Play, profile: Profil
       front.fallback_is_due(place, to, play, profile)
       prove after.next.follows(play, profile)
       prove after.next.stands_for(play, profile)
-    } else {
-      prove is_due(:unmatched, place, play, profile)
     }
-
-    prove decides(added, place, to, play, profile)
   }
 
   decides_in_turn(@outcomes, added, from, place, to, play, profile)
 }
 
+// At the end of the gap, every attempt falls back in turn.
 proof fn gap_ends_all(attempts: [Attempt], end: Place, play: Play, profile: Profile) {
   require lead_to(attempts, end, play.ended, profile), play.now == :paused(profile.timing.gap)
   claim decides(
@@ -157,24 +138,6 @@ spec fn Attempt.is_blind_to(self, open: OpenStroke, length: Int, profile: Profil
   }
 }
 
-proof fn Attempt.is_blind_at(
-  self,
-  place: Place,
-  ended: [Stroke],
-  open: OpenStroke,
-  length: Int,
-  profile: Profile,
-) {
-  require @begins_at(place, ended, profile), @is_blind_to(open, length, profile)
-  claim open.is_like_at(length, place, ended, profile)
-
-  prove every at, binding in profile.bindings {
-    if step_to_come(binding, place, ended) is some(step) { open.is_like(length, step, profile) }
-  } by {
-    prove @candidates.has(BindingId(at))
-  }
-}
-
 proof fn Reading.lasts(self, play: Play, profile: Profile) {
   require @follows(play, profile), @clock(play) >= 0, @fresh_attempt(profile) returns _
   require @open is some(open)
@@ -184,26 +147,6 @@ proof fn Reading.lasts(self, play: Play, profile: Profile) {
     }
 
   claim @stands_for(play, profile)
-
-  if @open is some(open) and play.open() is some(stroke) {
-    all = @attempts + [@fresh_attempt(profile)]
-    prove every at in 0..=@attempts.size {
-      open.is_like_at(
-        stroke.length,
-        place_of(@attempts, at, @end(play.ended), play.ended, profile),
-        play.ended,
-        profile,
-      )
-    } by {
-      all[at].is_blind_at(
-        place_of(@attempts, at, @end(play.ended), play.ended, profile),
-        play.ended,
-        open,
-        stroke.length,
-        profile,
-      )
-    }
-  }
 }
 
 // Whatever play the earlier advance was right about, so is this one.
@@ -217,6 +160,7 @@ spec fn Advance.carries_on(self, earlier: Advance, profile: Profile) -> Bool {
   }
 }
 
+// It carries on from the earlier advance, and leaves nothing that is due.
 spec fn Advance.settles(self, earlier: Advance, profile: Profile) -> Bool {
   @carries_on(earlier, profile)
     and (@next.is_at_rest()
@@ -237,12 +181,6 @@ proof fn Advance.giving_up_carries_on(self, profile: Profile) {
         }
       }
     } by {
-      prove every at, binding in profile.bindings {
-        not could_still_match(binding, @next.place(play, profile), play, profile)
-      } by {
-        prove not @next.awaited(profile).has(BindingId(at))
-      }
-
       @giving_up_is_due(from, play, profile)
     }
   }
@@ -251,8 +189,6 @@ proof fn Advance.giving_up_carries_on(self, profile: Profile) {
 proof fn Reading.waits_for_what_it_awaits(self, profile: Profile) {
   require not @is_at_rest(), @awaited(profile) returns _, not @awaited(profile).is_empty()
   claim @has_cause_to_wait(profile)
-
-  prove @awaited(profile).has(@awaited(profile)[0])
 }
 
 proof fn Reading.gap_decides_all(self, profile: Profile) {
@@ -355,6 +291,7 @@ spec fn Attempt.steps_left(self, id: BindingId, stroke: Stroke, profile: Profile
   }
 }
 
+// An attempt is still right with one more stroke, though it only knows its last threshold.
 proof fn Attempt.goes_on(
   self,
   from: Place,
@@ -379,11 +316,6 @@ proof fn Attempt.goes_on(
 
   (longer, finished) = @after(profile, noted)
   now = just_ended(ended + [stroke])
-  prove every binding in profile.bindings {
-    if step_to_come(binding, from, ended) is some(step) {
-      step.matches(stroke) == step.matches(noted)
-    }
-  }
 
   prove every id: BindingId {
     longer.candidates.has(id)
@@ -395,23 +327,8 @@ proof fn Attempt.goes_on(
     }
   }
 
-  prove longer.begins_at(from, now.ended, profile)
-  if finished is some(id) {
-    one_more_stroke(profile.bindings[id], from, ended, stroke)
-    prove is_longest(:fired(id), from, now, profile)
-  } else {
-    prove every at, binding in profile.bindings {
-      has_ended(binding, from, now.ended) == has_ended(binding, from, ended)
-    } by {
-      one_more_stroke(binding, from, ended, stroke)
-      prove if step_to_come(binding, from, ended) is not none { @candidates.has(BindingId(at)) }
-      prove @steps_left(BindingId(at), noted, profile) != 0
-    }
-
-    prove is_longest(@fallback[0], from, now, profile)
-    if @falls_back(from, to, ended, profile) {
-      stays_decided(@fallback[1..], from.after(@fallback[0], profile), to, ended, now, profile)
-    }
+  if finished is none and @falls_back(from, to, ended, profile) {
+    stays_decided(@fallback[1..], from.after(@fallback[0], profile), to, ended, now, profile)
   }
 }
 
@@ -431,13 +348,6 @@ proof fn Advance.covers_what_follows(
   now = just_ended(ended)
   after = @followed_by(attempt)
   if attempt.candidates.is_empty() {
-    prove every at, binding in profile.bindings {
-      step_to_come(binding, middle, ended) is none
-    } by {
-      prove not attempt.candidates.has(BindingId(at))
-    }
-
-    attempt.fallback_is_due(middle, to, now, profile)
     if @next.attempts.last() is some(last) {
       start = last.place(ended, profile)
       prove last.spans(start, middle, ended, profile)
@@ -450,20 +360,14 @@ proof fn Advance.covers_what_follows(
         now,
         profile,
       )
-      merged = after.next.attempts[@next.attempts.size - 1]
-      prove merged.fallback[1..] == last.fallback[1..] + attempt.fallback
-      prove merged.spans(start, to, ended, profile)
       prove lead_to(after.next.attempts, to, ended, profile)
     } else {
       decides_in_turn(@outcomes, attempt.fallback, from, middle, to, now, profile)
     }
-  } else {
-    prove attempt.candidates.has(attempt.candidates[0])
-    prove attempt.place(ended, profile) == middle
-    prove lead_to(after.next.attempts, to, ended, profile)
   }
 }
 
+// One turn of the loop in `after_up`.
 proof fn Advance.covers_one_more(
   self,
   at: Int,
@@ -532,17 +436,6 @@ proof fn Reading.joins_if_it_could_match(
     == any id in @front(profile).candidates { @front(profile).wants(id, open, name, profile) }
 
   @front_is_right(play, profile)
-  front = @front(profile)
-  prove every id in front.candidates {
-    front.wants(id, open, name, profile)
-      == could_still_match(profile.bindings[id], @place(play, profile), play, profile)
-  }
-
-  prove every at, binding in profile.bindings {
-    if could_still_match(binding, @place(play, profile), play, profile) {
-      front.candidates.has(BindingId(at))
-    }
-  }
 }
 
 // The advance is due for the reading's plays, as this switch interrupts them.
@@ -631,15 +524,12 @@ proof fn Reading.going_down_is_right(
 
   now = play.pressed(switches, joins)
   rest = Advance { outcomes: whole.outcomes[first.outcomes.size..], next: whole.next }
-  prove whole.outcomes == first.outcomes + rest.outcomes
   found = Interruption { outcomes: cut.outcomes, to: cut.next.place(play, profile), switches }
   prove found.is_due(name, joins, from, play, profile)
   prove found.loses_a_tap(from, play, profile) == is_tap
 
   middle = opened.next.place(now, profile)
-  prove opened.next.stands_for(now, profile)
   prove opened.is_due(middle, now, profile)
-  prove rest.is_right(middle, now, profile)
   if is_tap {
     stays_decided(first.outcomes, from, middle, now.ended, now, profile)
     decides_in_turn(
@@ -651,10 +541,5 @@ proof fn Reading.going_down_is_right(
       now,
       profile,
     )
-  } else {
-    prove middle == found.to
-    prove whole.outcomes[cut.outcomes.size..] == rest.outcomes
   }
-
-  prove whole.is_right_after(found, joins, from, play, profile)
 }
