@@ -7,6 +7,10 @@
   it? If the mode only ever taps the first switch, that tap ends there and counts. Otherwise nobody
   can tell yet what it was to be, so we don't guess: it fires nothing, and the replay says so. The
   new switch is read as usual.
+- **Which mode judges that overlap, if a change of mode is still waiting?** We go by the mode in
+  force, though the stroke may then be read in the new one. Say that walk has `left -> mode menu` and
+  `left, sip, sip`, and menu has `sip` and `hold sip`. After a left, a sip that a puff overlaps fires
+  menu's `sip`, although it might have become the hold.
 - **Do a 400 ms hold and a 1 s hold of one switch match the same timings?** We say yes, since a 2 s
   sip is both, and refuse the pair. The shorter one can be written `sip 400ms..1s`.
 - **Who reads the table?** The spec names no device, so it's printed as text, and a `tap` of a

@@ -83,3 +83,12 @@ test "a stroke that might have become a hold isn't guessed at" {
   expect story("sip -> tap a\nhold sip -> tap b\nleft -> tap c", "+sip +left -")
     == "+sip +left [nothing] - [tap c]"
 }
+
+// NOTES.md asks the owner about this.
+test "the mode in force judges an overlapped tap, even one that's then read in the next mode" {
+  walk = "left -> mode menu\nleft, sip, sip -> tap a"
+  expect story("{walk}\nmode menu\nsip -> tap b\nhold sip -> tap c", "+left - +sip +puff")
+    == "+left - +sip +puff [mode menu] [tap b] [nothing]"
+  expect story("{walk}\nhold sip -> tap c\nmode menu\nsip -> tap b", "+left - +sip +puff")
+    == "+left - +sip +puff [mode menu] [nothing] [nothing]"
+}

@@ -36,6 +36,12 @@ test "a hold that begins another gesture can wait without limit" {
   expect first_waits(["puff", "puff, hold sip, puff"]) == [:ms(250), :no_limit]
 }
 
+test "the longest times that a file can have add up exactly" {
+  long = "puff 0ms..999999999ms"
+  expect first_waits(["sip", "sip, {long}, {long}, {long}, {long}, {long}"])
+    == [:ms(250), :ms(5 * 249 + 4 * 999_999_998 + 999_999_999)]
+}
+
 // To stand for a switch that's held without limit. No other wait comes close.
 const ages = 1_000_000
 
