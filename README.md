@@ -99,17 +99,51 @@ to read standard input. `replay` prints when each gesture fired, and what the ga
     ends in mode menu, with no buttons down
 
 ## What's proved, and what's tested
-Proved, for every input:
-- Once they've been read, bindings are refused as conflicting exactly when some strokes match two of
-  them in one mode, and the example that's found matches both.
-- A change of mode is compiled to "release all", which leaves no button down.
+The numbers are those of the rules in NOTES.md. Every proof starts from the bindings and the recording
+as they were read, and stops short of the printed text. None rules out a crash or a compile that
+doesn't end.
+
+Proved of every row of every table, for strokes of any length:
+- Nothing is decided while a binding could still match, and the table never waits unless one could (1).
+- What fires is the longest gesture that he has finished, in the mode in force. Each stroke is used
+  once and in order, and is only discarded if no finished gesture begins with it (2).
+- Switches join up, and an overlapped stroke ends, as NOTES.md says. So the switches of a combination
+  that falls through aren't read as gestures of their own.
+- Each action is that of the binding that fired. Play starts in the first mode, and only a `mode`
+  action changes it.
+
+src/gesture_rules.stet says exactly what "finished" and "could still match" mean. These proofs take it
+that whoever follows the table picks the right row at the right time. That a replay does is only tested.
+
+Proved of every replay:
+- Just after a change of mode, the game has no button down (3).
+- After each event, and at the end, a button is down if it's toggled on. Otherwise it's only down if
+  a binding holds it, and all the switches of that binding's last stroke are down in the recording (4).
+- Each action of a row that's followed is reported once, and in order.
+
+Proved of each step by itself, and only tested of a whole replay:
+- A hold puts its button down, and a tap taps one that's up.
 - A switch coming up ends just those holds that were waiting for it.
 - Each action reports a button as going down or up exactly when it does.
 
-Only tested:
-- When gestures fire, and that a replay carries out the table's actions. Both are compared with a
-  plain model that goes a millisecond at a time, on 1,500 generated sets of bindings.
-- That a gesture made by itself fires once, and nothing else does.
-- That each listed wait is exactly the longest there can be. The model tries every input on 120 small
-  sets of bindings.
-- Reading the files, and all that's printed.
+Proved of conflicts (5):
+- Bindings are refused exactly when some strokes match two of them in one mode, in whatever order a
+  combination is written. The table is built from those same modes.
+- Each message is for the line of such a binding, and ends with timings that match both. How those are
+  put into words is only tested.
+
+Checked as the program runs, wherever the compiler can't show it: a combination's switches are sorted
+and have no repeats, and no range of lengths is empty.
+
+Only tested, on generated bindings with times of up to 4 ms, and with a player's times of up to 1.5 s:
+- That a replay follows the right rows at the right times, and says how long each gesture waited. It's
+  compared with a plain model that goes a millisecond at a time, on 1,700 sets of bindings.
+- That a device which follows the printed table does what the printed replay says, on 800 sets.
+- That each printed wait is exactly the longest there can be (6), on 240 small sets. With tiny times the
+  model tries every input in every millisecond, and with a player's, just before each time that
+  matters. No replay on 400 larger sets waits longer than the list says.
+- That performing a printed example fires either of the two bindings by itself.
+- That a gesture made by itself fires once, and nothing else does. This has only the tiny times.
+
+Reading the files, the messages about their mistakes and the exit codes are tested on examples, and on
+damaged copies of the files in examples/.
