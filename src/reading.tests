@@ -84,11 +84,26 @@ test "a stroke that might have become a hold isn't guessed at" {
     == "+sip +left [nothing] - [tap c]"
 }
 
-// NOTES.md asks the owner about this.
-test "the mode in force judges an overlapped tap, even one that's then read in the next mode" {
+test "an overlapped tap finishes its gesture, whatever the next mode would make of it" {
+  walk = "left -> mode menu\nleft, sip -> tap a"
+  expect story("{walk}\nmode menu\npress sip -> tap b", "+left - +sip +puff")
+    == "+left - +sip +puff [tap a] [nothing]"
+}
+
+test "an overlapped stroke that's left over is judged by the mode that reads it" {
   walk = "left -> mode menu\nleft, sip, sip -> tap a"
   expect story("{walk}\nmode menu\nsip -> tap b\nhold sip -> tap c", "+left - +sip +puff")
-    == "+left - +sip +puff [mode menu] [tap b] [nothing]"
-  expect story("{walk}\nhold sip -> tap c\nmode menu\nsip -> tap b", "+left - +sip +puff")
     == "+left - +sip +puff [mode menu] [nothing] [nothing]"
+  expect story("{walk}\nhold sip -> tap c\nmode menu\nsip -> tap b", "+left - +sip +puff")
+    == "+left - +sip +puff [mode menu] [tap b] [nothing]"
+  expect story("{walk}\nmode menu\npress sip -> hold b", "+left - +sip +puff")
+    == "+left - +sip +puff [mode menu] [hold b, down] [nothing]"
+}
+
+test "an overlapped stroke stays in doubt for the next mode, while the old one takes it as a tap" {
+  walk = "left -> mode menu\nleft, sip, puff -> tap a"
+  bindings = "{walk}\nmode menu\nsip -> tap b\nhold sip -> tap c"
+  expect story(bindings, "+left - +sip +puff -") == "+left - +sip +puff - [tap a]"
+  expect story(bindings, "+left - +sip +puff .")
+    == "+left - +sip +puff 400ms [mode menu] [nothing] [nothing]"
 }
