@@ -4,8 +4,9 @@
 import ./gesture { Step }
 import ./profile { Binding, Profile }
 
-// `pause` is the time since it ended, and none while its switches are down.
-pub data Made { switches: List<Text>, length: Int, pause: Int? }
+// `pause` is the time since it ended, and none while its switches are down. A stroke that was
+// overlapped ended as another switch went down.
+pub data Made { switches: List<Text>, length: Int, pause: Int?, was_overlapped: Bool = false }
 
 // With no binding, a stroke was discarded. `last` is the last stroke that it used up.
 pub data Decision { binding: Binding?, last: Made, waited: Int }
@@ -30,26 +31,44 @@ fn Model.begins_with(self, steps: [Step]) -> Bool {
   steps.size <= @strokes.size and every at in 0..steps.size { fits(steps[at], @strokes[at]) }
 }
 
-fn Model.has_finished(self, binding: Binding) -> Bool {
+fn Model.only_taps(self, profile: Profile, switches: [Text]) -> Bool {
+  steps = profile.bindings.filter(each => each.mode == @mode).flat_map(each => each.gesture)
+  not steps.any(step => step.switches == switches and (step.limit is none or step.shortest > 0))
+}
+
+// Whether the binding would have to guess at how long an overlapped stroke was going to be.
+fn Model.guesses(self, profile: Profile, binding: Binding) -> Bool {
+  for at, made in @strokes.first_items(binding.gesture.size) {
+    is_last_hold = at == binding.gesture.size - 1 and binding.gesture[at].limit is none
+    if made.was_overlapped and not is_last_hold and not @only_taps(profile, made.switches) {
+      return true
+    }
+  }
+
+  false
+}
+
+fn Model.has_finished(self, profile: Profile, binding: Binding) -> Bool {
   last = binding.gesture.size - 1
   binding.mode == @mode
     and @begins_with(binding.gesture)
     and (@strokes[last].pause is not none or binding.gesture[last].limit is none)
+    and not @guesses(profile, binding)
 }
 
 pub fn Model.could_still_match(self, profile: Profile, binding: Binding) -> Bool {
   made = @strokes.last() else return false
   at = @strokes.size - 1
   step = binding.gesture.get(at) else return false
-  if binding.mode != @mode or @has_finished(binding) { return false }
-  if not @begins_with(binding.gesture[..at]) { return false }
+  if binding.mode != @mode or @has_finished(profile, binding) { return false }
+  if not @begins_with(binding.gesture[..at]) or @guesses(profile, binding) { return false }
   if made.pause is some(pause) { return fits(step, made) and pause < profile.timing.gap }
   (step.switches == made.switches and is_short_enough(step, made)) or can_grow(profile, step, made)
 }
 
 // Fires the longest finished gesture, or else discards the oldest stroke.
 fn Model.decide(edit self, profile: Profile) -> Decision {
-  finished = profile.bindings.filter(binding => @has_finished(binding))
+  finished = profile.bindings.filter(binding => @has_finished(profile, binding))
   binding = finished.max_by(each => each.gesture.size)
     else return Decision { binding: none, last: @strokes.remove(0), waited: 0 }
 
@@ -62,12 +81,14 @@ fn Model.decide(edit self, profile: Profile) -> Decision {
   Decision { binding, last, waited }
 }
 
+fn Model.has_something_due(self, profile: Profile) -> Bool {
+  not @strokes.is_empty()
+    and not profile.bindings.any(binding => @could_still_match(profile, binding))
+}
+
 fn Model.settle(edit self, profile: Profile) -> List<Decision> {
   var decisions = List<Decision>()
-  while not @strokes.is_empty()
-      and not profile.bindings.any(binding => @could_still_match(profile, binding)) {
-    decisions.push(@decide(profile))
-  }
+  while @has_something_due(profile) { decisions.push(@decide(profile)) }
 
   decisions
 }
@@ -99,30 +120,35 @@ fn Model.wants(self, profile: Profile, open: Made, name: Str) -> Bool {
   })
 }
 
-fn Model.only_taps(self, profile: Profile, switches: [Text]) -> Bool {
-  steps = profile.bindings.filter(each => each.mode == @mode).flat_map(each => each.gesture)
-  not steps.any(step => step.switches == switches and (step.limit is none or step.shortest > 0))
-}
-
 pub fn Model.down(edit self, profile: Profile, name: Text) -> List<Decision> {
-  before = self
-  var decisions = List<Decision>()
-  while @open() is some(open) and not @wants(profile, open, name) {
-    decisions.push(@decide(profile))
+  var joining = self, decisions = List<Decision>()
+  while joining.open() is some(open) and not joining.wants(profile, open, name) {
+    decisions.push(joining.decide(profile))
   }
 
-  var switches: List<Text> = [name]
+  if joining.open() is some(open) {
+    joining.strokes[joining.strokes.size - 1] = Made {
+      switches: (open.switches + [name]).sorted(),
+      length: 0,
+      pause: none,
+    }
+
+    self = joining
+    return decisions + @settle(profile)
+  }
+
+  overlaps = @open() is not none
   if @open() is some(open) {
-    switches += open.switches
-    _ = @strokes.pop()
-  } else if decisions.last() is some(cut)
-      and cut.binding is none
-      and before.only_taps(profile, cut.last.switches) {
-    tapped = copy cut.last.switches[0]
-    self = before
-    decisions = @up(profile, tapped)
+    @strokes[@strokes.size - 1] = Made { ..open, pause: 0, was_overlapped: true }
   }
 
-  @strokes.push(Made { switches: switches.sorted(), length: 0, pause: none })
-  decisions + @settle(profile)
+  @strokes.push(Made { switches: [name], length: 0, pause: none })
+  var settled = List<Decision>()
+  while @has_something_due(profile) {
+    var decision = @decide(profile)
+    if overlaps and @strokes.size == 1 { decision.last.pause = none }  // He hasn't let go of it.
+    settled.push(decision)
+  }
+
+  settled
 }

@@ -1,6 +1,7 @@
 import random { Rng }
 import ./helpers { Pace }
 import ./model { Decision, Model }
+import ./overlaps
 import ./profile { Profile }
 
 // What a player would notice: when, what he did, how late it was, and what the game saw.
@@ -83,11 +84,7 @@ fn modeled(profile: Profile, events: [Event]) -> (Game, Text) {
   (game, player.mode)
 }
 
-fn compare_with_model(seed: Int, pace: Pace) {
-  var rng = random.new(u64(seed))
-  bindings = helpers.random_bindings(edit rng, tries: 2 + seed % 10, max_strokes: 4, pace: pace)
-  compiled = helpers.compiled(bindings)
-  events = helpers.random_events(edit rng, compiled.profile, pace)
+fn compare_with_model(seed: Int, compiled: StateTable, events: [Event]) {
   played = run(compiled, events)
   (game, mode) = modeled(compiled.profile, events)
   expect (seed, played.entries.map(entry => seen(compiled.profile, entry))) == (seed, game.log)
@@ -95,14 +92,32 @@ fn compare_with_model(seed: Int, pace: Pace) {
   expect Set.of(played.still_down) == game.toggled  // Nothing else outlasts the switches.
 }
 
+fn compare_at_pace(seed: Int, pace: Pace) {
+  var rng = random.new(u64(seed))
+  bindings = helpers.random_bindings(edit rng, tries: 2 + seed % 10, max_strokes: 4, pace: pace)
+  compiled = helpers.compiled(bindings)
+  compare_with_model(seed, compiled, helpers.random_events(edit rng, compiled.profile, pace))
+}
+
 test "the table does what the model does, to the millisecond" {
   set_time_limit(120s)
-  for seed in 0..1500 { compare_with_model(seed, :tiny) }
+  for seed in 0..1500 { compare_at_pace(seed, :tiny) }
 }
 
 test "the table does what the model does, at a player's pace" {
   set_time_limit(120s)
-  for seed in 0..200 { compare_with_model(seed, :real) }
+  for seed in 0..200 { compare_at_pace(seed, :real) }
+}
+
+test "the table does what the model does, as strokes overlap and a change of mode waits" {
+  set_time_limit(120s)
+  for seed in 0..300 {
+    var rng = random.new(u64(seed))
+    compiled = helpers.compiled(overlaps.random_bindings(edit rng))
+    for _ in 0..20 {
+      compare_with_model(seed, compiled, overlaps.random_events(edit rng))
+    }
+  }
 }
 
 test "the game never sees a button that's left down by a change of mode, or pressed twice" {
