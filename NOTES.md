@@ -7,10 +7,6 @@
   it? If the mode only ever taps the first switch, that tap ends there and counts. Otherwise nobody
   can tell yet what it was to be, so we don't guess: it fires nothing, and the replay says so. The
   new switch is read as usual.
-- **Which mode judges that overlap, if a change of mode is still waiting?** We go by the mode in
-  force, though the stroke may then be read in the new one. Say that walk has `left -> mode menu` and
-  `left, sip, sip`, and menu has `sip` and `hold sip`. After a left, a sip that a puff overlaps fires
-  menu's `sip`, although it might have become the hold.
 - **Do a 400 ms hold and a 1 s hold of one switch match the same timings?** We say yes, since a 2 s
   sip is both, and refuse the pair. The shorter one can be written `sip 400ms..1s`.
 - **Who reads the table?** The spec names no device, so it's printed as text, and a `tap` of a
@@ -34,7 +30,9 @@
 - A switch that fits none of the awaited bindings ends the wait, even one that the mode doesn't bind.
 - A switch that's still down after its stroke was decided gets in nothing's way, so he can jump while
   he steers. It doesn't count toward a combination, or in a new mode, until it goes down again.
-- Strokes that are left over after a change of mode are read in the new mode.
+- Strokes that are left over after a change of mode are read in the new mode. Each mode judges for
+  itself whether an overlapped stroke was a tap. But while the change waits, a combination in either
+  mode can join switches, for both.
 - Changing to the mode that's already in force releases every button too.
 - If a gesture had to wait past the end of its last stroke, its `hold` action is a tap.
 - A button that's down for several reasons comes up when the last one ends. Tapping it does nothing.

@@ -137,7 +137,9 @@ and have no repeats, and no range of lengths is empty.
 
 Only tested, on generated bindings with times of up to 4 ms, and with a player's times of up to 1.5 s:
 - That a replay follows the right rows at the right times, and says how long each gesture waited. It's
-  compared with a plain model that goes a millisecond at a time, on 1,700 sets of bindings.
+  compared with a plain model that goes a millisecond at a time, on 2,000 sets of bindings.
+- That overlapping strokes are read in each mode as if the other one's gestures weren't there, while a
+  change of mode waits, on 600 sets. This has only the tiny times.
 - That a device which follows the printed table does what the printed replay says, on 800 sets.
 - That each printed wait is exactly the longest there can be (6), on 240 small sets. With tiny times the
   model tries every input in every millisecond, and with a player's, just before each time that

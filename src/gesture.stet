@@ -16,7 +16,8 @@ pub fn joined(switches: Switches, name: Str) -> Switches {
 }
 
 // Something that the player did: these switches were down together for this many milliseconds.
-pub data Stroke { switches: Switches, length: Int }
+// It was cut short if another switch went down before he had let go.
+pub data Stroke { switches: Switches, length: Int, is_cut_short: Bool = false }
 
 // What a gesture asks of one stroke: it lasts at least `shortest`, and less than `limit`.
 // A step with no limit is a hold.

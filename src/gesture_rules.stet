@@ -2,12 +2,12 @@
 // these, and they know nothing of how a Reading keeps track.
 import ./gesture { Step, Stroke, Switches }
 import ./profile { Binding, Profile }
-import ./reading { Outcome }
+import ./reading { Outcome, Overlap }
 
 pub spec type Now =
-  | paused(Int)                    // The last stroke ended this many milliseconds ago.
-  | down(Stroke)                   // The stroke's length is how long it has lasted so far.
-  | interrupted(Stroke, by: Text)  // Another switch is going down during the stroke.
+  | paused(Int)                       // The last stroke ended this many milliseconds ago.
+  | down(Stroke)                      // The stroke's length is how long it has lasted so far.
+  | interrupted(Stroke, by: Overlap)  // Another switch is going down during the stroke.
 
 // What the player has done, and what he's doing.
 pub spec data Play { ended: List<Stroke>, now: Now }
@@ -27,47 +27,75 @@ pub spec fn Play.strokes(self) -> Int {
 }
 
 // The moment at which the open stroke ends.
-pub spec fn Play.let_go(self) -> Play {
-  Play { ended: if @open() is some(stroke) { @ended + [stroke] } else { @ended }, now: :paused(0) }
+pub spec fn Play.stroke_ends(self, is_cut_short: Bool) -> Play {
+  stroke = @open() else return Play { ended: @ended, now: :paused(0) }
+  Play { ended: @ended + [Stroke { ..stroke, is_cut_short }], now: :paused(0) }
 }
 
-pub spec fn Play.interrupted_by(self, name: Text) -> Play {
+pub spec fn Play.interrupted_by(self, overlap: Overlap) -> Play {
   if @open() is some(stroke) {
-    Play { ended: @ended, now: :interrupted(stroke, name) }
+    Play { ended: @ended, now: :interrupted(stroke, overlap) }
   } else {
     self
   }
 }
 
-// The moment at which these switches are all down. They replace the open stroke, or come after it.
+// The moment at which these switches are all down. They replace the open stroke, or cut it short.
 pub spec fn Play.pressed(self, switches: Switches, joins: Bool) -> Play {
   Play {
-    ended: if joins { @ended } else { @let_go().ended },
+    ended: if joins { @ended } else { @stroke_ends(is_cut_short: true).ended },
     now: :down(Stroke { switches, length: 0 }),
   }
 }
 
+pub spec fn only_taps(mode: Text, switches: Switches, profile: Profile) -> Bool {
+  every binding in profile.bindings {
+    binding.mode != mode or every step in binding.gesture {
+      step.switches != switches or (step.shortest == 0 and step.limit is not none)
+    }
+  }
+}
+
+// Nobody can tell how long a stroke that was cut short would have been. So it only counts as a hold
+// that finishes the gesture, or if the binding's own mode only ever taps those switches.
+pub spec fn fits(binding: Binding, at: Int, stroke: Stroke, profile: Profile) -> Bool {
+  step = binding.gesture.get(at) else return false
+  step.matches(stroke)
+    and (not stroke.is_cut_short
+      or (at == binding.gesture.size - 1 and step.limit is none)
+      or only_taps(binding.mode, stroke.switches, profile))
+}
+
 // The binding is in the mode in force, and agrees with the ended strokes for as far as both go.
-pub spec fn agrees(binding: Binding, place: Place, ended: [Stroke]) -> Bool {
+pub spec fn agrees(binding: Binding, place: Place, ended: [Stroke], profile: Profile) -> Bool {
   binding.mode == place.mode
     and 0 <= place.at <= ended.size
     and every at in 0..min(binding.gesture.size, ended.size - place.at) {
-      binding.gesture[at].matches(ended[place.at + at])
+      fits(binding, at, ended[place.at + at], profile)
     }
 }
 
 // The step that the binding asks for next, if all of the ended strokes were the start of it.
-pub spec fn step_to_come(binding: Binding, place: Place, ended: [Stroke]) -> Step? {
-  if agrees(binding, place, ended) { binding.gesture.get(ended.size - place.at) } else { none }
+pub spec fn step_to_come(
+  binding: Binding,
+  place: Place,
+  ended: [Stroke],
+  profile: Profile,
+) -> Step? {
+  if agrees(binding, place, ended, profile) {
+    binding.gesture.get(ended.size - place.at)
+  } else {
+    none
+  }
 }
 
-pub spec fn has_ended(binding: Binding, place: Place, ended: [Stroke]) -> Bool {
-  agrees(binding, place, ended) and place.at + binding.gesture.size <= ended.size
+pub spec fn has_ended(binding: Binding, place: Place, ended: [Stroke], profile: Profile) -> Bool {
+  agrees(binding, place, ended, profile) and place.at + binding.gesture.size <= ended.size
 }
 
 // The binding ends in a hold, which the open stroke has reached.
-pub spec fn is_held(binding: Binding, place: Place, play: Play) -> Bool {
-  step_to_come(binding, place, play.ended) is some(step)
+pub spec fn is_held(binding: Binding, place: Place, play: Play, profile: Profile) -> Bool {
+  step_to_come(binding, place, play.ended, profile) is some(step)
     and place.at + binding.gesture.size == play.ended.size + 1
     and step.limit is none
     and play.open() is some(stroke)
@@ -88,16 +116,22 @@ pub spec fn could_still_match(
   play: Play,
   profile: Profile,
 ) -> Bool {
-  step = step_to_come(binding, place, play.ended) else return false
+  step = step_to_come(binding, place, play.ended, profile) else return false
   match play.now {
     :paused(pause) => pause < profile.timing.gap
-    :interrupted(stroke, name) => can_grow(stroke, step, profile) and step.switches.has(name)
+    :interrupted(stroke, :joins(name)) =>
+      can_grow(stroke, step, profile) and step.switches.has(name)
+    // The stroke is a tap that ends the gesture, or else the gesture goes on with the new switch.
+    :interrupted(stroke, :follows(name)) => step.matches(stroke)
+      and only_taps(binding.mode, stroke.switches, profile)
+      and not (binding.gesture.get(play.strokes() - place.at) is some(next)
+        and not next.switches.has(name))
     :down(stroke) => {
       is_too_long = step.limit is some(limit) and stroke.length >= limit
       can_grow(stroke, step, profile)
         or (stroke.switches == step.switches
           and not is_too_long
-          and not is_held(binding, place, play))
+          and not is_held(binding, place, play, profile))
     }
   }
 }
@@ -113,15 +147,15 @@ pub spec fn is_longest(outcome: Outcome, place: Place, play: Play, profile: Prof
   binding = profile.bindings.get(Int(id)) else return false
   none_is_longer(binding.gesture.size, place, play, profile)
     and if outcome is :fired(_) {
-      has_ended(binding, place, play.ended)
+      has_ended(binding, place, play.ended, profile)
     } else {
-      is_held(binding, place, play)
+      is_held(binding, place, play, profile)
     }
 }
 
 pub spec fn none_is_longer(strokes: Int, place: Place, play: Play, profile: Profile) -> Bool {
   every binding in profile.bindings {
-    if has_ended(binding, place, play.ended) or is_held(binding, place, play) {
+    if has_ended(binding, place, play.ended, profile) or is_held(binding, place, play, profile) {
       binding.gesture.size <= strokes
     }
   }
@@ -160,8 +194,29 @@ pub spec fn decides(
 // What's decided as a switch goes down, before its own stroke is read, and that stroke's switches.
 pub spec data Interruption { outcomes: List<Outcome>, to: Place, switches: Switches }
 
-// Strokes are decided until some binding asks for the switch to join the open one, or none are
-// left.
+// Strokes are decided until some binding asks for the overlap, or none are left.
+pub spec fn clears_way(
+  outcomes: [Outcome],
+  overlap: Overlap,
+  from: Place,
+  to: Place,
+  play: Play,
+  profile: Profile,
+) -> Bool {
+  decides(outcomes, from, to, play.interrupted_by(overlap), profile)
+    and (to.at == play.strokes() or must_wait(to, play.interrupted_by(overlap), profile))
+}
+
+// All of the strokes can be decided without any binding asking for the switch to join.
+pub spec fn joins_nothing(name: Text, from: Place, play: Play, profile: Profile) -> Bool {
+  any outcomes: List<Outcome> {
+    any to: Place {
+      clears_way(outcomes, :joins(name), from, to, play, profile) and to.at == play.strokes()
+    }
+  }
+}
+
+// The switch joins the open stroke if any binding asks for that, and otherwise follows it.
 pub spec fn Interruption.is_due(
   self,
   name: Text,
@@ -172,28 +227,15 @@ pub spec fn Interruption.is_due(
 ) -> Bool {
   stroke = play.open()
     else return not joins and @outcomes.is_empty() and @to == from and @switches == [name]
-  decides(@outcomes, from, @to, play.interrupted_by(name), profile)
-    and if joins {
-      must_wait(@to, play.interrupted_by(name), profile) and every other: Text {
+  if joins {
+    clears_way(@outcomes, :joins(name), from, @to, play, profile)
+      and @to.at < play.strokes()
+      and every other: Text {
         @switches.has(other) == (stroke.switches.has(other) or other == name)
       }
-    } else {
-      @to.at == play.strokes() and @switches == [name]
-    }
-}
-
-pub spec fn only_taps(mode: Text, switches: Switches, profile: Profile) -> Bool {
-  every binding in profile.bindings {
-    binding.mode != mode or every step in binding.gesture {
-      step.switches != switches or (step.shortest == 0 and step.limit is not none)
-    }
+  } else {
+    joins_nothing(name, from, play, profile)
+      and clears_way(@outcomes, :follows(name), from, @to, play, profile)
+      and @switches == [name]
   }
-}
-
-// It would discard the open stroke, though the mode only ever taps those switches.
-pub spec fn Interruption.loses_a_tap(self, from: Place, play: Play, profile: Profile) -> Bool {
-  @to.at == play.strokes()
-    and @outcomes.last() is some(:unmatched)
-    and play.open() is some(stroke)
-    and only_taps(from.mode, stroke.switches, profile)
 }

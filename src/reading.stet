@@ -10,8 +10,8 @@ part reading_meaning, proofs/reading
 
 import ./gesture { Millis, Step, Stroke, Switches, joined }
 import ./gesture_rules {
-  Interruption, Place, Play, can_grow, could_still_match, decides, has_ended, is_held, is_longest,
-  must_wait, only_taps, step_to_come,
+  Interruption, Place, Play, can_grow, clears_way, could_still_match, decides, fits, has_ended,
+  is_held, is_longest, joins_nothing, must_wait, only_taps, step_to_come,
 }
 import ./profile { Binding, BindingId, Profile }
 
@@ -20,6 +20,11 @@ pub type Outcome =
   | fired(BindingId)
   | fired_while_down(BindingId)  // The switches of its last stroke haven't come up yet.
   | unmatched                    // One stroke belongs to no gesture.
+
+// What a binding could make of a switch that goes down during a stroke.
+pub type Overlap =
+  | joins(Text)    // It's part of that stroke, in a combination.
+  | follows(Text)  // That stroke was a tap, which ends here.
 
 // A try at reading the latest few strokes as the start of one gesture.
 type Attempt {
@@ -99,6 +104,18 @@ fn Attempt.is_on_last_step(self, profile: Profile, id: BindingId) -> Bool {
 
 fn Attempt.is_finished_by(self, profile: Profile, id: BindingId, open: OpenStroke) -> Bool {
   @is_on_last_step(profile, id) and open.completes_hold(@next_step(profile, id))
+}
+
+// Whether the attempt's mode gives no meaning to keeping these switches down.
+fn Attempt.only_ever_taps(self, profile: Profile, switches: Switches) -> Bool {
+  claim if @candidates.first() is some(id) {
+    result == only_taps(profile.bindings[id].mode, switches, profile)
+  }
+
+  example = @candidates.first() else return true
+  profile.modes[profile.bindings[example].mode].all(id => {
+    profile.bindings[id].gesture.all(step => step.switches != switches or step.is_tap())
+  })
 }
 
 pub fn OpenStroke.completes_hold(self, step: Step) -> Bool {
@@ -205,29 +222,40 @@ fn Advance.pressing(self, switches: Switches, profile: Profile) -> Advance {
   Advance { outcomes: @outcomes + rest.outcomes, next: rest.next }
 }
 
-fn Reading.can_join(self, profile: Profile, open: OpenStroke, name: Str) -> Bool {
+// Whether the stroke would finish the candidate, or leave it waiting for this switch.
+fn Attempt.goes_on_to(self, profile: Profile, id: BindingId, open: OpenStroke, name: Str) -> Bool {
+  @next_step(profile, id).matches(Stroke { switches: open.switches, length: open.elapsed })
+    and (@is_on_last_step(profile, id)
+      or profile.bindings[id].gesture[@strokes + 1].switches.has(name))
+}
+
+fn Reading.asks_for(self, profile: Profile, open: OpenStroke, overlap: Overlap) -> Bool {
   claim every play: Play {
     if @stands_for(play, profile)
         and @open == open
         and play.now is :interrupted(_, by)
-        and by == name {
+        and by == overlap {
       result == must_wait(@place(play, profile), play, profile)
     }
   } by {
-    @joins_if_it_could_match(open, name, play, profile)
+    @asks_if_it_could_match(open, overlap, play, profile)
   }
 
   front = @front(profile)
-  front.candidates.any(id => {
-    step = front.next_step(profile, id)
-    open.could_grow_into(step, profile.timing.together) and step.switches.has(name)
-  })
+  match overlap {
+    :joins(name) => front.candidates.any(id => {
+      step = front.next_step(profile, id)
+      open.could_grow_into(step, profile.timing.together) and step.switches.has(name)
+    })
+    :follows(name) => front.candidates.any(id => front.goes_on_to(profile, id, open, name))
+      and front.only_ever_taps(profile, open.switches)
+  }
 }
 
-// Gives up attempts until one lets the switch join the open stroke, or that stroke is decided.
-fn Reading.interrupt(self, profile: Profile, name: Str) -> Advance {
-  claim result.makes_way(self, name, profile)
-  claim if result.next.open is some(open) { result.next.can_join(profile, open, name) }
+// Gives up attempts until one asks for the overlap, or the open stroke is decided.
+fn Reading.interrupt(self, profile: Profile, overlap: Overlap) -> Advance {
+  claim result.makes_way(self, overlap, profile)
+  claim if result.next.open is some(open) { result.next.asks_for(profile, open, overlap) }
   claim if @open is none { result == Advance { outcomes: [], next: self } }
   claim result.next.open is none or result.next.open == @open
   claim every other: Text {
@@ -235,27 +263,29 @@ fn Reading.interrupt(self, profile: Profile, name: Str) -> Advance {
   }
 
   var advance = Advance { outcomes: [], next: self }
-  while advance.next.open is some(open) and not advance.next.can_join(profile, open, name) {
-    proof advance.giving_up_makes_way(self, name, profile)
+  while advance.next.open is some(open) and not advance.next.asks_for(profile, open, overlap) {
+    proof advance.giving_up_makes_way(self, overlap, profile)
     advance = advance.give_up(profile)
   }
 
   advance
 }
 
-// Whether the mode in force gives no meaning to keeping the open stroke's switches down.
-fn Reading.can_only_be_a_tap(self, profile: Profile) -> Bool {
-  claim result == (@open is some(open) and only_taps(@mode(profile), open.switches, profile))
+// Ends the open stroke, if it's still undecided, as another switch goes down.
+fn Advance.cutting_short(self, profile: Profile) -> Advance {
+  claim result.cuts_short(self, profile)
+  claim every name: Text {
+    if result.needs_down(profile, name) { @needs_down(profile, name) }
+  }
 
-  open = @open else return false
-  profile.modes[@mode(profile)].all(id => {
-    profile.bindings[id].gesture.all(step => step.switches != open.switches or step.is_tap())
-  })
+  if @next.open is none { return self }
+  rest = @next.end_stroke(profile, is_cut_short: true)
+  Advance { outcomes: @outcomes + rest.outcomes, next: rest.next }
 }
 
 // A switch goes down. It joins the open stroke if a combination asks for it, and the Bool says so.
 // Otherwise it cuts that stroke short, and begins the next.
-pub fn Reading.after_down(self, profile: Profile, name: Str) -> (Advance, Bool) {
+pub fn Reading.after_down(self, profile: Profile, name: Text) -> (Advance, Bool) {
   claim every play: Play {
     if @stands_for(play, profile) and play.now is not :interrupted(_, _) {
       result.0.is_right_for_down(name, result.1, @place(play, profile), play, profile)
@@ -266,33 +296,33 @@ pub fn Reading.after_down(self, profile: Profile, name: Str) -> (Advance, Bool) 
     if result.0.needs_down(profile, other) { other == name or @is_open(other) }
   }
 
-  var advance = @interrupt(profile, name)
-  spec cut = advance
+  joining = @interrupt(profile, :joins(name))
+  if joining.next.open is some(open) {
+    switches = joined(open.switches, name)
+    grown = joining.pressing(switches, profile)
+    prove every play: Play {
+      if @stands_for(play, profile) and play.now is not :interrupted(_, _) {
+        grown.is_right_for_down(name, true, @place(play, profile), play, profile)
+      }
+    } by {
+      @joining_is_right(name, joining, switches, grown, play, profile)
+    }
 
-  // A stroke that would be lost ends here instead, if there's no doubt about what it was.
-  if advance.next.open is none
-      and advance.outcomes.last() is some(:unmatched)
-      and @can_only_be_a_tap(profile) {
-    advance = @after_up(profile)
+    return (grown, true)
   }
 
-  joins = advance.next.open is not none
-  switches: Switches = if advance.next.open is some(open) {
-    joined(open.switches, name)
-  } else {
-    [name]
-  }
-
-  pressed = advance.pressing(switches, profile)
+  following = @interrupt(profile, :follows(name))
+  ended = following.cutting_short(profile)
+  begun = ended.pressing([name], profile)
   prove every play: Play {
     if @stands_for(play, profile) and play.now is not :interrupted(_, _) {
-      pressed.is_right_for_down(name, joins, @place(play, profile), play, profile)
+      begun.is_right_for_down(name, false, @place(play, profile), play, profile)
     }
   } by {
-    @going_down_is_right(name, cut, advance, switches, pressed, play, profile)
+    @following_is_right(name, joining, following, ended, begun, play, profile)
   }
 
-  (pressed, joins)
+  (begun, false)
 }
 
 // Returns the attempt with one more stroke, and the binding that this finishes.
@@ -314,10 +344,15 @@ fn Attempt.after(self, profile: Profile, stroke: Stroke) -> (Attempt, BindingId?
     every id: BindingId { @steps_left(id, stroke, profile) != 0 }
   }
 
+  // It might have gone on to be a longer stroke, so it can only finish a hold that it had reached.
+  is_in_doubt = stroke.is_cut_short and not @only_ever_taps(profile, stroke.switches)
+
   var candidates = List<BindingId>(), finished: BindingId? = none
   for id in @candidates {
-    if not @next_step(profile, id).matches(stroke) { continue }
-    if @is_on_last_step(profile, id) { finished = id } else { candidates.push(id) }
+    step = @next_step(profile, id)
+    is_last = @is_on_last_step(profile, id)
+    if not step.matches(stroke) or (is_in_doubt and not (is_last and step.is_hold())) { continue }
+    if is_last { finished = id } else { candidates.push(id) }
   }
 
   fallback: List<Outcome> = if finished is some(id) { [:fired(id)] } else { @fallback }
@@ -337,22 +372,21 @@ fn Advance.followed_by(take self, take attempt: Attempt) -> Advance {
   self
 }
 
-// One of the open stroke's switches comes up, which ends the stroke.
-pub fn Reading.after_up(self, profile: Profile) -> Advance {
+fn Reading.end_stroke(self, profile: Profile, is_cut_short: Bool) -> Advance {
   claim every play: Play {
     if @stands_for(play, profile) and play.now is :down(_) {
-      result.is_right(@place(play, profile), play.let_go(), profile)
+      result.is_right(@place(play, profile), play.stroke_ends(is_cut_short), profile)
     }
   }
 
   claim every name: Text { not result.needs_down(profile, name) }
 
   open = @open else panic("only an open stroke can end")
-  stroke = Stroke { switches: open.switches, length: open.elapsed }
+  stroke = Stroke { switches: open.switches, length: open.elapsed, is_cut_short }
   var advance = Advance { outcomes: [], next: at_rest(@fallback_mode) }
   for at, attempt in @attempts + [@fresh_attempt(profile)] {
     invariant advance.next.open is none and advance.next.fallback_mode == @fallback_mode
-    invariant advance.covers_first(at, self, profile)
+    invariant advance.covers_first(at, is_cut_short, self, profile)
 
     proof advance.covers_one_more(at, attempt, stroke, self, profile)
     (longer, finished) = attempt.after(profile, stroke)
@@ -366,6 +400,19 @@ pub fn Reading.after_up(self, profile: Profile) -> Advance {
   }
 
   advance.settle(profile)
+}
+
+// One of the open stroke's switches comes up, which ends the stroke.
+pub fn Reading.after_up(self, profile: Profile) -> Advance {
+  claim every play: Play {
+    if @stands_for(play, profile) and play.now is :down(_) {
+      result.is_right(@place(play, profile), play.stroke_ends(is_cut_short: false), profile)
+    }
+  }
+
+  claim every name: Text { not result.needs_down(profile, name) }
+
+  @end_stroke(profile, is_cut_short: false)
 }
 
 // The next length at which the step would read this stroke differently.

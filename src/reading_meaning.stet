@@ -19,7 +19,7 @@ spec fn Attempt.begins_at(self, place: Place, ended: [Stroke], profile: Profile)
   0 <= place.at == ended.size - @strokes and every id: BindingId {
     @candidates.has(id)
       == (profile.bindings.get(Int(id)) is some(binding)
-        and step_to_come(binding, place, ended) is not none)
+        and step_to_come(binding, place, ended, profile) is not none)
   }
 }
 
@@ -106,7 +106,9 @@ spec fn OpenStroke.is_like_at(
   profile: Profile,
 ) -> Bool {
   every binding in profile.bindings {
-    if step_to_come(binding, place, ended) is some(step) { @is_like(length, step, profile) }
+    if step_to_come(binding, place, ended, profile) is some(step) {
+      @is_like(length, step, profile)
+    }
   }
 }
 
@@ -153,18 +155,15 @@ pub spec fn Advance.is_right(self, from: Place, play: Play, profile: Profile) ->
     and @next.is_ready(play, profile)
 }
 
-// The advance makes the interruption's decisions, and then reads the new stroke. But if that would
-// lose a tap, the tap ends here and counts.
+// The advance makes the interruption's decisions, and then reads the new stroke.
 pub spec fn Advance.is_right_after(
   self,
   cut: Interruption,
   joins: Bool,
-  from: Place,
   play: Play,
   profile: Profile,
 ) -> Bool {
   now = play.pressed(cut.switches, joins)
-  if cut.loses_a_tap(from, play, profile) { return @is_right(from, now, profile) }
   cut.outcomes.is_prefix_of(@outcomes)
     and decides(@outcomes[cut.outcomes.size..], cut.to, @next.place(now, profile), now, profile)
     and @next.is_ready(now, profile)
@@ -179,7 +178,6 @@ pub spec fn Advance.is_right_for_down(
   profile: Profile,
 ) -> Bool {
   any cut: Interruption {
-    cut.is_due(name, joins, from, play, profile)
-      and @is_right_after(cut, joins, from, play, profile)
+    cut.is_due(name, joins, from, play, profile) and @is_right_after(cut, joins, play, profile)
   }
 }

@@ -38,7 +38,7 @@ proof fn stays_decided(
 // Once an attempt has nothing to wait for, its fallback is just what the rules decide.
 proof fn Attempt.fallback_is_due(self, from: Place, to: Place, play: Play, profile: Profile) {
   require @spans(from, to, play.ended, profile), not must_wait(from, play, profile)
-  require every binding in profile.bindings { not is_held(binding, from, play) }
+  require every binding in profile.bindings { not is_held(binding, from, play, profile) }
   claim decides(@fallback, from, to, play, profile)
 
   stays_decided(@fallback[1..], from.after(@fallback[0], profile), to, play.ended, play, profile)
@@ -86,8 +86,8 @@ proof fn Advance.giving_up_is_due(self, from: Place, play: Play, profile: Profil
   prove after.outcomes == @outcomes + added
   if @next.open is some(open)
       and front.candidates.first_where(id => front.is_finished_by(profile, id, open)) is none {
-    prove every at, binding in profile.bindings { not is_held(binding, place, play) } by {
-      prove if is_held(binding, place, play) { front.candidates.has(BindingId(at)) }
+    prove every at, binding in profile.bindings { not is_held(binding, place, play, profile) } by {
+      prove if is_held(binding, place, play, profile) { front.candidates.has(BindingId(at)) }
     }
 
     if not @next.attempts.is_empty() {
@@ -243,27 +243,41 @@ spec fn Reading.start_of(self, at: Int, ended: [Stroke], profile: Profile) -> Pl
 }
 
 // The advance accounts for the reading's first few attempts, now that its open stroke has ended.
-spec fn Advance.covers_first(self, count: Int, reading: Reading, profile: Profile) -> Bool {
+spec fn Advance.covers_first(
+  self,
+  count: Int,
+  is_cut_short: Bool,
+  reading: Reading,
+  profile: Profile,
+) -> Bool {
   every play: Play {
     if reading.stands_for(play, profile) and play.now is :down(_) {
       @covers(
         reading.place(play, profile),
         reading.start_of(count, play.ended, profile),
-        play.let_go().ended,
+        play.stroke_ends(is_cut_short).ended,
         profile,
       )
     }
   }
 }
 
-proof fn one_more_stroke(binding: Binding, place: Place, ended: [Stroke], stroke: Stroke) {
+proof fn one_more_stroke(
+  binding: Binding,
+  place: Place,
+  ended: [Stroke],
+  stroke: Stroke,
+  profile: Profile,
+) {
   require 0 <= place.at <= ended.size
 
-  spec goes_on = step_to_come(binding, place, ended) is some(step) and step.matches(stroke)
+  spec goes_on = step_to_come(binding, place, ended, profile) is not none
+    and fits(binding, ended.size - place.at, stroke, profile)
   spec is_last = place.at + binding.gesture.size == ended.size + 1
-  claim (step_to_come(binding, place, ended + [stroke]) is not none) == (goes_on and not is_last)
-  claim has_ended(binding, place, ended + [stroke])
-    == (has_ended(binding, place, ended) or (goes_on and is_last))
+  claim (step_to_come(binding, place, ended + [stroke], profile) is not none)
+    == (goes_on and not is_last)
+  claim has_ended(binding, place, ended + [stroke], profile)
+    == (has_ended(binding, place, ended, profile) or (goes_on and is_last))
 }
 
 // Where a fallback leads, once a stroke may have finished a binding.
@@ -284,7 +298,10 @@ spec fn end_after(
 spec fn Attempt.steps_left(self, id: BindingId, stroke: Stroke, profile: Profile) -> Int? {
   binding = try profile.bindings.get(Int(id))
   step = try binding.gesture.get(@strokes)
-  if @candidates.has(id) and step.matches(stroke) {
+  counts = not stroke.is_cut_short
+    or (@strokes == binding.gesture.size - 1 and step.limit is none)
+    or only_taps(@place([], profile).mode, stroke.switches, profile)
+  if @candidates.has(id) and step.matches(stroke) and counts {
     binding.gesture.size - @strokes - 1
   } else {
     none
@@ -301,7 +318,7 @@ proof fn Attempt.goes_on(
   stroke: Stroke,
   profile: Profile,
 ) {
-  spec noted = Stroke { switches: open.switches, length: open.elapsed }
+  spec noted = Stroke { ..stroke, length: open.elapsed }
 
   require @begins_at(from, ended, profile), @after(profile, noted) returns _
   require @falls_back(from, to, ended, profile)
@@ -320,10 +337,10 @@ proof fn Attempt.goes_on(
   prove every id: BindingId {
     longer.candidates.has(id)
       == (profile.bindings.get(Int(id)) is some(binding)
-        and step_to_come(binding, from, now.ended) is not none)
+        and step_to_come(binding, from, now.ended, profile) is not none)
   } by {
     if profile.bindings.get(Int(id)) is some(binding) {
-      one_more_stroke(binding, from, ended, stroke)
+      one_more_stroke(binding, from, ended, stroke, profile)
     }
   }
 
@@ -367,7 +384,7 @@ proof fn Advance.covers_what_follows(
   }
 }
 
-// One turn of the loop in `after_up`.
+// One turn of the loop in `end_stroke`.
 proof fn Advance.covers_one_more(
   self,
   at: Int,
@@ -376,10 +393,12 @@ proof fn Advance.covers_one_more(
   reading: Reading,
   profile: Profile,
 ) {
-  require @covers_first(at, reading, profile), reading.fresh_attempt(profile) returns _
+  require @covers_first(at, noted.is_cut_short, reading, profile),
+    reading.fresh_attempt(profile) returns _
   require (reading.attempts + [reading.fresh_attempt(profile)]).get(at) == attempt
   require reading.open is some(open)
-    and noted == Stroke { switches: open.switches, length: open.elapsed }
+    and noted.switches == open.switches
+    and noted.length == open.elapsed
   claim every play: Play {
     if reading.stands_for(play, profile)
         and play.now is :down(_)
@@ -393,12 +412,13 @@ proof fn Advance.covers_one_more(
           play.ended,
           profile,
         ),
-        play.let_go().ended,
+        play.stroke_ends(noted.is_cut_short).ended,
         profile,
       )
     }
   } by {
-    if reading.open is some(open) and play.now is :down(stroke) {
+    if reading.open is some(open) and play.now is :down(real) {
+      stroke = Stroke { ..real, is_cut_short: noted.is_cut_short }
       (longer, finished) = attempt.after(profile, noted)
       middle = reading.start_of(at, play.ended, profile)
       to = reading.start_of(at + 1, play.ended, profile)
@@ -415,52 +435,65 @@ proof fn Advance.covers_one_more(
   }
 }
 
-// The candidate asks for this switch to join the open stroke.
-spec fn Attempt.wants(self, id: BindingId, open: OpenStroke, name: Text, profile: Profile) -> Bool {
-  profile.bindings.get(Int(id)) is some(binding)
-    and binding.gesture.get(@strokes) is some(step)
-    and can_grow(Stroke { switches: open.switches, length: open.elapsed }, step, profile)
-    and step.switches.has(name)
+// The candidate asks for the overlap.
+spec fn Attempt.wants(
+  self,
+  id: BindingId,
+  open: OpenStroke,
+  overlap: Overlap,
+  profile: Profile,
+) -> Bool {
+  binding = profile.bindings.get(Int(id)) else return false
+  step = binding.gesture.get(@strokes) else return false
+  noted = Stroke { switches: open.switches, length: open.elapsed }
+  match overlap {
+    :joins(name) => can_grow(noted, step, profile) and step.switches.has(name)
+    :follows(name) => step.matches(noted)
+      and only_taps(binding.mode, open.switches, profile)
+      and not (binding.gesture.get(@strokes + 1) is some(next) and not next.switches.has(name))
+  }
 }
 
-proof fn Reading.joins_if_it_could_match(
+proof fn Reading.asks_if_it_could_match(
   self,
   open: OpenStroke,
-  name: Text,
+  overlap: Overlap,
   play: Play,
   profile: Profile,
 ) {
-  require @stands_for(play, profile), @open == open, play.now is :interrupted(_, by) and by == name
+  require @stands_for(play, profile),
+    @open == open,
+    play.now is :interrupted(_, by) and by == overlap
   require @front(profile) returns _
   claim must_wait(@place(play, profile), play, profile)
-    == any id in @front(profile).candidates { @front(profile).wants(id, open, name, profile) }
+    == any id in @front(profile).candidates { @front(profile).wants(id, open, overlap, profile) }
 
   @front_is_right(play, profile)
 }
 
 // The advance is due for the reading's plays, as this switch interrupts them.
-spec fn Advance.makes_way(self, reading: Reading, name: Text, profile: Profile) -> Bool {
+spec fn Advance.makes_way(self, reading: Reading, overlap: Overlap, profile: Profile) -> Bool {
   every play: Play {
     if reading.stands_for(play, profile) and play.now is :down(_) {
-      @is_due(reading.place(play, profile), play.interrupted_by(name), profile)
+      @is_due(reading.place(play, profile), play.interrupted_by(overlap), profile)
     }
   }
 }
 
-proof fn Advance.giving_up_makes_way(self, reading: Reading, name: Text, profile: Profile) {
-  require @makes_way(reading, name, profile)
+proof fn Advance.giving_up_makes_way(self, reading: Reading, overlap: Overlap, profile: Profile) {
+  require @makes_way(reading, overlap, profile)
   require @next.open is some(open)
-    and (@next.can_join(profile, open, name) returns _)
-    and not @next.can_join(profile, open, name)
-  claim if @give_up(profile) returns after { after.makes_way(reading, name, profile) }
+    and (@next.asks_for(profile, open, overlap) returns _)
+    and not @next.asks_for(profile, open, overlap)
+  claim if @give_up(profile) returns after { after.makes_way(reading, overlap, profile) }
 
   if (@give_up(profile) returns after) and @next.open is some(open) {
     prove every play: Play {
       if reading.stands_for(play, profile) and play.now is :down(_) {
-        after.is_due(reading.place(play, profile), play.interrupted_by(name), profile)
+        after.is_due(reading.place(play, profile), play.interrupted_by(overlap), profile)
       }
     } by {
-      @giving_up_is_due(reading.place(play, profile), play.interrupted_by(name), profile)
+      @giving_up_is_due(reading.place(play, profile), play.interrupted_by(overlap), profile)
     }
   }
 }
@@ -475,71 +508,115 @@ spec fn Advance.presses(self, switches: Switches, earlier: Advance, profile: Pro
     )
 }
 
-// `cut` is the interruption, and `first` is that or else the end of a tap.
-proof fn Reading.going_down_is_right(
+// The advance has the earlier one's outcomes, and then what's due once its stroke is cut short.
+spec fn Advance.cuts_short(self, earlier: Advance, profile: Profile) -> Bool {
+  if earlier.next.open is none { return self == earlier }
+  rest = Advance { outcomes: @outcomes[min(earlier.outcomes.size, @outcomes.size)..], next: @next }
+  earlier.outcomes.is_prefix_of(@outcomes) and @next.open is none and every play: Play {
+    if earlier.next.stands_for(play, profile) and play.now is :down(_) {
+      rest.is_right(
+        earlier.next.place(play, profile),
+        play.stroke_ends(is_cut_short: true),
+        profile,
+      )
+    }
+  }
+}
+
+// What `interrupt` returns.
+spec fn Advance.stops_for(self, reading: Reading, overlap: Overlap, profile: Profile) -> Bool {
+  @makes_way(reading, overlap, profile)
+    and (reading.open is not none or self == Advance { outcomes: [], next: reading })
+    and if @next.open is some(open) {
+      @next.open == reading.open
+        and (@next.asks_for(profile, open, overlap) returns _)
+        and @next.asks_for(profile, open, overlap)
+    } else {
+      true
+    }
+}
+
+proof fn Reading.joining_is_right(
   self,
   name: Text,
-  cut: Advance,
-  first: Advance,
+  joining: Advance,
   switches: Switches,
   whole: Advance,
   play: Play,
   profile: Profile,
 ) {
-  spec from = @place(play, profile)
-  spec joins = first.next.open is not none
-  spec is_tap = cut.next.open is none
-    and cut.outcomes.last() is some(:unmatched)
-    and @open is some(open)
-    and only_taps(from.mode, open.switches, profile)
-  spec opened = Advance {
-    outcomes: [],
-    next: Reading { ..first.next, open: OpenStroke { switches, elapsed: 0 } },
-  }
-
   require @stands_for(play, profile), play.now is not :interrupted(_, _)
-  require cut.makes_way(self, name, profile), cut.next.open is none or cut.next.open == @open
-  require if cut.next.open is some(open) {
-    (cut.next.can_join(profile, open, name) returns _) and cut.next.can_join(profile, open, name)
+  require joining.stops_for(self, :joins(name), profile), whole.presses(switches, joining, profile)
+  require joining.next.open is some(open) and every other: Text {
+    switches.has(other) == (open.switches.has(other) or other == name)
   }
 
-  require if @open is none { cut == Advance { outcomes: [], next: self } }
-  require if is_tap {
-    first.is_right(from, play.let_go(), profile) and not joins
-  } else {
-    first == cut
+  claim whole.is_right_for_down(name, true, @place(play, profile), play, profile)
+
+  now = play.pressed(switches, true)
+  opened = Advance {
+    outcomes: [],
+    next: Reading { ..joining.next, open: OpenStroke { switches, elapsed: 0 } },
   }
 
-  require if first.next.open is some(open) {
-    every other: Text {
-      switches.has(other) == (open.switches.has(other) or other == name)
-    }
-  } else {
-    switches == [name]
+  cut = Interruption { outcomes: joining.outcomes, to: joining.next.place(play, profile), switches }
+  prove cut.is_due(name, true, @place(play, profile), play, profile)
+  prove opened.is_due(cut.to, now, profile)
+  prove whole.is_right_after(cut, true, play, profile)
+}
+
+// `ended` goes on from `following` to the end of the open stroke, and `whole` into the next one.
+proof fn Reading.following_is_right(
+  self,
+  name: Text,
+  joining: Advance,
+  following: Advance,
+  ended: Advance,
+  whole: Advance,
+  play: Play,
+  profile: Profile,
+) {
+  require @stands_for(play, profile), play.now is not :interrupted(_, _)
+  require joining.stops_for(self, :joins(name), profile), joining.next.open is none
+  require following.stops_for(self, :follows(name), profile), ended.cuts_short(following, profile)
+  require whole.presses([name], ended, profile)
+
+  claim whole.is_right_for_down(name, false, @place(play, profile), play, profile)
+
+  from = @place(play, profile)
+  now = play.pressed([name], false)
+  opened = Advance {
+    outcomes: [],
+    next: Reading { ..ended.next, open: OpenStroke { switches: [name], elapsed: 0 } },
   }
 
-  require whole.presses(switches, first, profile)
+  cut = Interruption {
+    outcomes: following.outcomes,
+    to: following.next.place(play, profile),
+    switches: [name],
+  }
 
-  claim whole.is_right_for_down(name, joins, from, play, profile)
-
-  now = play.pressed(switches, joins)
-  rest = Advance { outcomes: whole.outcomes[first.outcomes.size..], next: whole.next }
-  found = Interruption { outcomes: cut.outcomes, to: cut.next.place(play, profile), switches }
-  prove found.is_due(name, joins, from, play, profile)
-  prove found.loses_a_tap(from, play, profile) == is_tap
-
-  middle = opened.next.place(now, profile)
-  prove opened.is_due(middle, now, profile)
-  if is_tap {
-    stays_decided(first.outcomes, from, middle, now.ended, now, profile)
-    decides_in_turn(
-      first.outcomes,
-      rest.outcomes,
+  if @open is not none {
+    prove clears_way(
+      joining.outcomes,
+      :joins(name),
       from,
-      middle,
-      rest.next.place(now, profile),
-      now,
+      joining.next.place(play, profile),
+      play,
       profile,
     )
+    prove joins_nothing(name, from, play, profile)
   }
+
+  prove cut.is_due(name, false, from, play, profile)
+
+  middle = opened.next.place(now, profile)
+  at_end = ended.outcomes[following.outcomes.size..]
+  rest = whole.outcomes[ended.outcomes.size..]
+  if following.next.open is not none { prove following.next.stands_for(play, profile) }
+  prove opened.is_due(middle, now, profile)
+  stays_decided(at_end, cut.to, middle, now.ended, now, profile)
+  decides_in_turn(at_end, rest, cut.to, middle, whole.next.place(now, profile), now, profile)
+  prove whole.outcomes[cut.outcomes.size..] == at_end + rest
+  prove whole.is_right_after(cut, false, play, profile)
 }
