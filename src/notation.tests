@@ -41,3 +41,7 @@ test "a name can be in any alphabet, but has no punctuation" {
   expect parse_name("höger_2") == "höger_2"
   expect parse_name(each("a+b", "a,b", "a\u{1b}")) fails Mistake { .. }
 }
+
+test "a third dot in a range isn't taken for a decimal point" {
+  expect mistake("sip 400ms...5s") == "the range 400ms...5s has more than two dots in a row"
+}
