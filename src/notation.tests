@@ -45,3 +45,16 @@ test "a name can be in any alphabet, but has no punctuation" {
 test "a third dot in a range isn't taken for a decimal point" {
   expect mistake("sip 400ms...5s") == "the range 400ms...5s has more than two dots in a row"
 }
+
+test "a range means the two times that are written, or is refused" {
+  times = [("0ms", 0), ("40ms", 40), ("0.4s", 400), ("1.s", 1000), ("5s", 5000)]
+  (from, shortest) = times[each(0..times.size)]
+  (to, limit) = times[each(0..times.size)]
+  between = each("", ".", "..", "...", "....", "..=", "..<", "…", "-", " ..", ".. ")
+  found = steps("sip {from}{between}{to}") catch _ {
+    expect between != ".." or shortest >= limit
+    return
+  }
+
+  expect found.size == 1 and found[0].shortest == shortest and found[0].limit == limit
+}
