@@ -40,6 +40,11 @@ fn parse_switches(word: Str, declared: [Text]) -> Switches {
 
 // Reads a range such as "400ms..1s".
 fn parse_range(word: Str) -> (Millis, Millis) {
+  // A time can begin with its decimal point, so "...5s" could mean 5 s or half a second.
+  if word.contains("...") {
+    fail Mistake("the range {word} has more than two dots in a row")
+  }
+
   (from, some(to)) = word.cut_text("..") else fail Mistake(
     "'{word}' isn't a range, such as 400ms..1s; strokes need a comma between them"
   )
