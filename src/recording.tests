@@ -29,3 +29,8 @@ test "an event that can't have happened is refused, once" {
   expect problems("1 sip up\n2 sip down\n3 sip down\n900 sip up\n5 sip down\n6 sip up")
     == ["1: sip is already up", "3: sip is already down", "5: time goes back from 900 to 5"]
 }
+
+test "a comment ends at a lone carriage return" {
+  expect parse("# start\r5 sip down\r", ["sip"])
+    == [Event { time: 5, switch: "sip", direction: :down }]
+}
