@@ -38,6 +38,7 @@
 - A button that's down for several reasons comes up when the last one ends. Tapping it does nothing.
 - A recording starts with every switch up. It's refused whole if its times go back, or a switch goes
   down or up twice in a row. After its last line, the switches stay as they are and timeouts run out.
+- A line of either file ends with LF, CR LF or CR.
 - Names are letters, digits, `_` and `-`, and case matters. No switch can be named `hold` or `press`.
 - `switches` and `set` lines come before the first mode, and a setting is at least 1 ms.
 - So that sums can't overflow, a time in a bindings file has at most 9 digits of milliseconds, and one

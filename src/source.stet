@@ -14,7 +14,8 @@ pub fn Mistake.new(message: Str) -> Mistake { Mistake { message } }
 // every mistake, so that a person can mend them all in one go.
 pub fn read_lines(text: Str, read: fn(Int, Str) fails Mistake) -> List<Problem> {
   var problems = List<Problem>()
-  for index, line in text.trim_prefix("\u{FEFF}").lines() {
+  unified = text.trim_prefix("\u{FEFF}").replace("\r\n", "\n").replace("\r", "\n")
+  for index, line in unified.lines() {
     content = unicode.trim(line.cut('#').0)
     if content.is_empty() { continue }
     read(index + 1, content) catch mistake {
