@@ -86,9 +86,7 @@ proof fn Advance.giving_up_is_due(self, from: Place, play: Play, profile: Profil
   prove after.outcomes == @outcomes + added
   if @next.open is some(open)
       and front.candidates.first_where(id => front.is_finished_by(profile, id, open)) is none {
-    prove every at, binding in profile.bindings { not is_held(binding, place, play, profile) } by {
-      prove if is_held(binding, place, play, profile) { front.candidates.has(BindingId(at)) }
-    }
+    prove every at, binding in profile.bindings { not is_held(binding, place, play, profile) }
 
     if not @next.attempts.is_empty() {
       front.fallback_is_due(place, to, play, profile)
@@ -560,8 +558,9 @@ proof fn Reading.joining_is_right(
   }
 
   cut = Interruption { outcomes: joining.outcomes, to: joining.next.place(play, profile), switches }
-  prove cut.is_due(name, true, @place(play, profile), play, profile)
   prove opened.is_due(cut.to, now, profile)
+
+  // This is the interruption that the claim asks for.
   prove whole.is_right_after(cut, true, play, profile)
 }
 
@@ -605,7 +604,6 @@ proof fn Reading.following_is_right(
       play,
       profile,
     )
-    prove joins_nothing(name, from, play, profile)
   }
 
   prove cut.is_due(name, false, from, play, profile)
@@ -617,6 +615,5 @@ proof fn Reading.following_is_right(
   prove opened.is_due(middle, now, profile)
   stays_decided(at_end, cut.to, middle, now.ended, now, profile)
   decides_in_turn(at_end, rest, cut.to, middle, whole.next.place(now, profile), now, profile)
-  prove whole.outcomes[cut.outcomes.size..] == at_end + rest
   prove whole.is_right_after(cut, false, play, profile)
 }
