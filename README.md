@@ -17,7 +17,7 @@ is wrong, and with 3 if its output was lost.
     switches sip puff left right
     set hold 400ms      # a stroke this long is a hold, and a shorter one is a tap
     set gap 250ms       # a pause this long ends a gesture
-    set together 60ms   # a combination's switches go down within this time
+    set together 60ms   # a combination's next switch goes down within this time
 
     mode walk
       puff             -> tap attack
@@ -70,7 +70,7 @@ restarts the clock. An input with no row is ignored, apart from ending a button'
       after 250 ms  -> 0   tap attack
 
 The table has to remember strokes that may be read again. So if short gestures tell apart two lengths
-that a long one doesn't, it doubles with each stroke of the long one: 14 strokes take about 400 MB.
+that a long one doesn't, it doubles with each stroke of the long one: 14 strokes take about 300 MB.
 
 ## Waits
 `waits` gives the longest time from finishing each gesture to its firing, and below each binding, the
@@ -107,8 +107,9 @@ Proved of every row of every table, for strokes of any length:
 - Nothing is decided while a binding could still match, and the table never waits unless one could (1).
 - What fires is the longest gesture that he has finished, in the mode in force. Each stroke is used
   once and in order, and is only discarded if no finished gesture begins with it (2).
-- Switches join up, and an overlapped stroke ends, as NOTES.md says. So the switches of a combination
-  that falls through aren't read as gestures of their own.
+- Switches join up, and an overlapped stroke counts, just as NOTES.md says. So he does lose a gesture
+  if its switch joins a combination that falls through, and can lose one that another switch
+  overlaps, unless the mode only ever taps its switch.
 - Each action is that of the binding that fired. Play starts in the first mode, and only a `mode`
   action changes it.
 

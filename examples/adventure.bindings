@@ -3,7 +3,7 @@ switches sip puff left right
 
 set hold 400ms      # a stroke this long is a hold, and a shorter one is a tap
 set gap 250ms       # a pause this long ends a gesture
-set together 60ms   # a combination's switches go down within this time
+set together 60ms   # a combination's next switch goes down within this time
 
 mode walk
   puff             -> tap attack

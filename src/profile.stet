@@ -6,7 +6,7 @@ pub type Interval = Millis where it >= 1
 pub data Timing {
   hold: Interval = 400,     // A stroke that lasts this long is a hold, and a shorter one is a tap.
   gap: Interval = 250,      // A pause that lasts this long ends a gesture.
-  together: Interval = 60,  // The switches of a combination go down less than this far apart.
+  together: Interval = 60,  // A combination's next switch goes down in less than this time.
 }
 
 pub type Action = tap(Text) | hold(Text) | toggle(Text) | mode(Text)
