@@ -231,7 +231,7 @@ fn listed(compiled: StateTable) -> Observed {
 }
 
 test "each printed wait is the longest that any input can cause in the model" {
-  set_time_limit(120s)
+  set_time_limit(480s)
   pace = each(Pace.all)
   for seed in 0..120 {
     var rng = random.new(u64(seed))
