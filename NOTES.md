@@ -1,25 +1,10 @@
 # Notes
 
 ## Open questions about the spec
-- **Does a gesture fire before it's finished, if it's the only one left?** We say no, since a single
-  puff would then set off a double puff. `press puff` is a gesture that's finished as it begins.
-- **What if another switch goes down in the middle of a tap or a hold,** and no combination asks for
-  it? If the mode only ever taps the first switch, that tap ends there and counts. Otherwise nobody
-  can tell yet what it was to be, so we don't guess: it fires nothing, and the replay says so. The
-  new switch is read as usual. So in the example, turning his head in the first 400 ms of a sip
-  loses the sip.
 - **Should a combination that falls through be read as its parts?** We say no: once switches have
   joined, they're one stroke. That's an exception to rule 2. In the example, if he turns right and
   puffs within 60 ms, he neither attacks nor turns until he presses again, and `waits` doesn't warn
   of it. The alternative is to fire the parts late, so that a fumbled combination sets them off.
-- **Do a 400 ms hold and a 1 s hold of one switch match the same timings?** We say yes, since a 2 s
-  sip is both, and refuse the pair. The shorter one can be written `sip 400ms..1s`.
-- **Who reads the table?** The spec names no device, so it's printed as text, and a `tap` of a
-  button is one action, whose length is left to the device.
-- **Should a table have a largest size?** We set none, and README.md says when one doubles with each
-  stroke. At that rate 20 such strokes need about 20 GB. The alternative is to refuse them.
-- **Can a name have combining marks?** We say no, which refuses most words in Hindi or Thai. To allow
-  them, names would have to be normalized, or two that look alike could be different buttons.
 
 ## Rules that must always hold
 1. My gesture fires as soon as it's finished and no other binding could still match, and no sooner.
@@ -31,6 +16,13 @@
 6. I never wait longer than the list of waits says, and every wait on it can really happen.
 
 ## Other rules
+- A gesture has to be finished to fire, even if it's the only one left.
+- If another switch goes down in the middle of a stroke and doesn't join it, that stroke is cut short.
+  It counts as a tap if the mode only ever taps its switches, or as a hold that it had reached, if that
+  finishes a gesture. Otherwise it might have become a hold, so it fires nothing, and the replay says so.
+- Two holds of one switch conflict, since a long enough stroke is both. The shorter one can be written
+  as a range, such as `sip 400ms..1s`.
+- The table is text, and has no largest size. A `tap` is one action, whose length is left to the device.
 - A timeout comes before an event in the same millisecond. So a stroke of exactly the hold time is a
   hold, and a pause of exactly the gap ends a gesture.
 - Each switch of a combination has to go down less than the `together` time after the one before.
@@ -48,7 +40,8 @@
   down or up twice in a row. After its last line, the switches stay as they are and timeouts run out.
   A gesture that's then still waiting for a switch to come up isn't shown.
 - A line of either file ends with LF, CR LF or CR.
-- Names are letters, digits, `_` and `-`, and case matters. No switch can be named `hold` or `press`.
+- Names are letters, digits, `_` and `-`, with no combining marks, and case matters. No switch can be
+  named `hold` or `press`.
 - `switches` and `set` lines come before the first mode, and a setting is at least 1 ms.
 - So that sums can't overflow, a time in a bindings file has at most 9 digits of milliseconds, and one
   in a recording at most 15.
