@@ -2,12 +2,12 @@
 // these, and they know nothing of how a Reading keeps track.
 import ./gesture { Step, Stroke, Switches }
 import ./profile { Binding, Profile }
-import ./reading { Outcome, Overlap }
+import ./reading { Outcome }
 
 pub spec type Now =
-  | paused(Int)                       // The last stroke ended this many milliseconds ago.
-  | down(Stroke)                      // The stroke's length is how long it has lasted so far.
-  | interrupted(Stroke, by: Overlap)  // Another switch is going down during the stroke.
+  | paused(Int)                    // The last stroke ended this many milliseconds ago.
+  | down(Stroke)                   // The stroke's length is how long it has lasted so far.
+  | interrupted(Stroke, by: Text)  // Another switch is going down, and may join the stroke.
 
 // What the player has done, and what he's doing.
 pub spec data Play { ended: List<Stroke>, now: Now }
@@ -32,9 +32,9 @@ pub spec fn Play.stroke_ends(self, is_cut_short: Bool) -> Play {
   Play { ended: @ended + [Stroke { ..stroke, is_cut_short }], now: :paused(0) }
 }
 
-pub spec fn Play.interrupted_by(self, overlap: Overlap) -> Play {
+pub spec fn Play.interrupted_by(self, name: Text) -> Play {
   if @open() is some(stroke) {
-    Play { ended: @ended, now: :interrupted(stroke, overlap) }
+    Play { ended: @ended, now: :interrupted(stroke, name) }
   } else {
     self
   }
@@ -119,13 +119,7 @@ pub spec fn could_still_match(
   step = step_to_come(binding, place, play.ended, profile) else return false
   match play.now {
     :paused(pause) => pause < profile.timing.gap
-    :interrupted(stroke, :joins(name)) =>
-      can_grow(stroke, step, profile) and step.switches.has(name)
-    // The stroke is a tap that ends the gesture, or else the gesture goes on with the new switch.
-    :interrupted(stroke, :follows(name)) => step.matches(stroke)
-      and only_taps(binding.mode, stroke.switches, profile)
-      and not (binding.gesture.get(play.strokes() - place.at) is some(next)
-        and not next.switches.has(name))
+    :interrupted(stroke, name) => can_grow(stroke, step, profile) and step.switches.has(name)
     :down(stroke) => {
       is_too_long = step.limit is some(limit) and stroke.length >= limit
       can_grow(stroke, step, profile)
@@ -143,14 +137,10 @@ pub spec fn must_wait(place: Place, play: Play, profile: Profile) -> Bool {
 // Rule 2: what fires is the longest gesture that he finished, and a stroke is only discarded if it
 // begins none.
 pub spec fn is_longest(outcome: Outcome, place: Place, play: Play, profile: Profile) -> Bool {
-  (:fired(id) | :fired_while_down(id)) = outcome else return none_is_longer(0, place, play, profile)
+  :fired(id) = outcome else return none_is_longer(0, place, play, profile)
   binding = profile.bindings.get(Int(id)) else return false
   none_is_longer(binding.gesture.size, place, play, profile)
-    and if outcome is :fired(_) {
-      has_ended(binding, place, play.ended, profile)
-    } else {
-      is_held(binding, place, play, profile)
-    }
+    and (has_ended(binding, place, play.ended, profile) or is_held(binding, place, play, profile))
 }
 
 pub spec fn none_is_longer(strokes: Int, place: Place, play: Play, profile: Profile) -> Bool {
@@ -163,7 +153,7 @@ pub spec fn none_is_longer(strokes: Int, place: Place, play: Play, profile: Prof
 
 // An outcome uses up its own strokes, and only a change of mode changes the mode.
 pub spec fn Place.after(self, outcome: Outcome, profile: Profile) -> Place {
-  (:fired(id) | :fired_while_down(id)) = outcome else return Place { mode: @mode, at: @at + 1 }
+  :fired(id) = outcome else return Place { mode: @mode, at: @at + 1 }
   binding = profile.bindings.get(Int(id)) else return self
   Place {
     mode: if binding.action is :mode(name) { name } else { @mode },
@@ -191,51 +181,15 @@ pub spec fn decides(
     and decides(outcomes[1..], from.after(first, profile), to, play, profile)
 }
 
-// What's decided as a switch goes down, before its own stroke is read, and that stroke's switches.
-pub spec data Interruption { outcomes: List<Outcome>, to: Place, switches: Switches }
-
-// Strokes are decided until some binding asks for the overlap, or none are left.
+// Strokes are decided until some binding asks for the switch to join, or none are left.
 pub spec fn clears_way(
   outcomes: [Outcome],
-  overlap: Overlap,
+  name: Text,
   from: Place,
   to: Place,
   play: Play,
   profile: Profile,
 ) -> Bool {
-  decides(outcomes, from, to, play.interrupted_by(overlap), profile)
-    and (to.at == play.strokes() or must_wait(to, play.interrupted_by(overlap), profile))
-}
-
-// All of the strokes can be decided without any binding asking for the switch to join.
-pub spec fn joins_nothing(name: Text, from: Place, play: Play, profile: Profile) -> Bool {
-  any outcomes: List<Outcome> {
-    any to: Place {
-      clears_way(outcomes, :joins(name), from, to, play, profile) and to.at == play.strokes()
-    }
-  }
-}
-
-// The switch joins the open stroke if any binding asks for that, and otherwise follows it.
-pub spec fn Interruption.is_due(
-  self,
-  name: Text,
-  joins: Bool,
-  from: Place,
-  play: Play,
-  profile: Profile,
-) -> Bool {
-  stroke = play.open()
-    else return not joins and @outcomes.is_empty() and @to == from and @switches == [name]
-  if joins {
-    clears_way(@outcomes, :joins(name), from, @to, play, profile)
-      and @to.at < play.strokes()
-      and every other: Text {
-        @switches.has(other) == (stroke.switches.has(other) or other == name)
-      }
-  } else {
-    joins_nothing(name, from, play, profile)
-      and clears_way(@outcomes, :follows(name), from, @to, play, profile)
-      and @switches == [name]
-  }
+  decides(outcomes, from, to, play.interrupted_by(name), profile)
+    and (to.at == play.strokes() or must_wait(to, play.interrupted_by(name), profile))
 }

@@ -10,21 +10,19 @@ part reading_meaning, proofs/reading
 
 import ./gesture { Millis, Step, Stroke, Switches, joined }
 import ./gesture_rules {
-  Interruption, Place, Play, can_grow, clears_way, could_still_match, decides, fits, has_ended,
-  is_held, is_longest, joins_nothing, must_wait, only_taps, step_to_come,
+  Place, Play, can_grow, clears_way, could_still_match, decides, fits, has_ended, is_held,
+  is_longest, must_wait, only_taps, step_to_come,
 }
 import ./profile { Binding, BindingId, Profile }
 
 // What becomes of the oldest strokes that are undecided.
 pub type Outcome =
   | fired(BindingId)
-  | fired_while_down(BindingId)  // The switches of its last stroke haven't come up yet.
-  | unmatched                    // One stroke belongs to no gesture.
+  | unmatched  // One stroke belongs to no gesture.
 
-// What a binding could make of a switch that goes down during a stroke.
-pub type Overlap =
-  | joins(Text)    // It's part of that stroke, in a combination.
-  | follows(Text)  // That stroke was a tap, which ends here.
+pub fn Outcome.strokes(self, profile: Profile) -> Int {
+  if self is :fired(id) { profile.bindings[id].gesture.size } else { 1 }
+}
 
 // A try at reading the latest few strokes as the start of one gesture.
 type Attempt {
@@ -32,7 +30,6 @@ type Attempt {
   candidates: List<BindingId>,  // These match the strokes, and have more to come.
   fallback: List<Outcome>,  // If none is completed, this covers the strokes up to the next attempt.
 }
-  claim every outcome in @fallback { outcome is not :fired_while_down(_) }
 
 // A stroke whose switches are still down. `elapsed` is the last threshold that it has passed.
 pub data OpenStroke { switches: Switches, elapsed: Millis }
@@ -44,19 +41,6 @@ pub type Reading {
 }
 
 pub data Advance { outcomes: List<Outcome>, next: Reading }
-
-// Whether one of the outcomes takes this switch to be down still.
-pub spec fn takes_as_down(outcomes: [Outcome], profile: Profile, name: Text) -> Bool {
-  any outcome in outcomes {
-    outcome is :fired_while_down(id)
-      and Int(id) < profile.bindings.size
-      and profile.bindings[id].last_step().switches.has(name)
-  }
-}
-
-pub spec fn Advance.needs_down(self, profile: Profile, name: Text) -> Bool {
-  @next.is_open(name) or takes_as_down(@outcomes, profile, name)
-}
 
 pub fn at_rest(mode: Str) -> Reading { Reading { attempts: [], fallback_mode: mode, open: none } }
 
@@ -73,8 +57,11 @@ pub fn Reading.is_at_rest(self) -> Bool { @attempts.is_empty() and @open is none
 // Whether the switch is part of the open stroke.
 pub fn Reading.is_open(self, name: Str) -> Bool { @open is some(open) and open.switches.has(name) }
 
+// How many of the undecided strokes have ended.
+pub fn Reading.ended_strokes(self) -> Size { @attempts.first()?.strokes else 0 }
+
 pub fn Reading.undecided_strokes(self) -> Int {
-  (@attempts.first()?.strokes else 0) + if @open is none { 0 } else { 1 }
+  @ended_strokes() + if @open is none { 0 } else { 1 }
 }
 
 // The mode in force.
@@ -170,14 +157,11 @@ pub fn Reading.awaited(self, profile: Profile) -> List<BindingId> {
 // Stops waiting for the front attempt, and adds what that decides.
 fn Advance.give_up(take self, profile: Profile) -> Advance {
   claim result.next.open is none or result.next.open == old @next.open
-  claim every name: Text {
-    if result.needs_down(profile, name) { (old self).needs_down(profile, name) }
-  }
 
   front = @next.front(profile)
   if @next.open is some(open)
       and front.candidates.first_where(id => front.is_finished_by(profile, id, open)) is some(id) {
-    @outcomes.push(:fired_while_down(id))
+    @outcomes.push(:fired(id))
     @next = at_rest(profile.bindings[id].mode_after())
     return self
   }
@@ -191,9 +175,6 @@ fn Advance.give_up(take self, profile: Profile) -> Advance {
 fn Advance.settle(take self, profile: Profile) -> Advance {
   claim result.next.is_at_rest() or not result.next.awaited(profile).is_empty()
   claim result.settles(old self, profile)
-  claim every name: Text {
-    if result.needs_down(profile, name) { (old self).needs_down(profile, name) }
-  }
 
   while not @next.is_at_rest() and @next.awaited(profile).is_empty() {
     invariant @next.open is none or @next.open == old @next.open
@@ -213,74 +194,46 @@ fn Advance.settle(take self, profile: Profile) -> Advance {
 // Goes on to read a stroke that has just begun or grown.
 fn Advance.pressing(self, switches: Switches, profile: Profile) -> Advance {
   claim result.presses(switches, self, profile)
-  claim every name: Text {
-    if result.needs_down(profile, name) { switches.has(name) or @needs_down(profile, name) }
-  }
 
   next = Reading { ..@next, open: OpenStroke { switches, elapsed: 0 } }
   rest = Advance { outcomes: [], next }.settle(profile)
   Advance { outcomes: @outcomes + rest.outcomes, next: rest.next }
 }
 
-// Whether the stroke would finish the candidate, or leave it waiting for this switch.
-fn Attempt.goes_on_to(self, profile: Profile, id: BindingId, open: OpenStroke, name: Str) -> Bool {
-  @next_step(profile, id).matches(Stroke { switches: open.switches, length: open.elapsed })
-    and (@is_on_last_step(profile, id)
-      or profile.bindings[id].gesture[@strokes + 1].switches.has(name))
-}
-
-fn Reading.asks_for(self, profile: Profile, open: OpenStroke, overlap: Overlap) -> Bool {
+// Whether a binding asks for this switch to join the open stroke.
+fn Reading.asks_for(self, profile: Profile, open: OpenStroke, name: Text) -> Bool {
   claim every play: Play {
     if @stands_for(play, profile)
         and @open == open
         and play.now is :interrupted(_, by)
-        and by == overlap {
+        and by == name {
       result == must_wait(@place(play, profile), play, profile)
     }
   } by {
-    @asks_if_it_could_match(open, overlap, play, profile)
+    @front_is_right(play, profile)
   }
 
   front = @front(profile)
-  match overlap {
-    :joins(name) => front.candidates.any(id => {
-      step = front.next_step(profile, id)
-      open.could_grow_into(step, profile.timing.together) and step.switches.has(name)
-    })
-    :follows(name) => front.candidates.any(id => front.goes_on_to(profile, id, open, name))
-      and front.only_ever_taps(profile, open.switches)
-  }
+  front.candidates.any(id => {
+    step = front.next_step(profile, id)
+    open.could_grow_into(step, profile.timing.together) and step.switches.has(name)
+  })
 }
 
-// Gives up attempts until one asks for the overlap, or the open stroke is decided.
-fn Reading.interrupt(self, profile: Profile, overlap: Overlap) -> Advance {
-  claim result.makes_way(self, overlap, profile)
-  claim if result.next.open is some(open) { result.next.asks_for(profile, open, overlap) }
+// Gives up attempts until one asks for the switch to join, or the open stroke is decided.
+fn Reading.interrupt(self, profile: Profile, name: Text) -> Advance {
+  claim result.makes_way(self, name, profile)
+  claim if result.next.open is some(open) { result.next.asks_for(profile, open, name) }
   claim if @open is none { result == Advance { outcomes: [], next: self } }
   claim result.next.open is none or result.next.open == @open
-  claim every other: Text {
-    if result.needs_down(profile, other) { @is_open(other) }
-  }
 
   var advance = Advance { outcomes: [], next: self }
-  while advance.next.open is some(open) and not advance.next.asks_for(profile, open, overlap) {
-    proof advance.giving_up_makes_way(self, overlap, profile)
+  while advance.next.open is some(open) and not advance.next.asks_for(profile, open, name) {
+    proof advance.giving_up_makes_way(self, name, profile)
     advance = advance.give_up(profile)
   }
 
   advance
-}
-
-// Ends the open stroke, if it's still undecided, as another switch goes down.
-fn Advance.cutting_short(self, profile: Profile) -> Advance {
-  claim result.cuts_short(self, profile)
-  claim every name: Text {
-    if result.needs_down(profile, name) { @needs_down(profile, name) }
-  }
-
-  if @next.open is none { return self }
-  rest = @next.end_stroke(profile, is_cut_short: true)
-  Advance { outcomes: @outcomes + rest.outcomes, next: rest.next }
 }
 
 // A switch goes down. It joins the open stroke if a combination asks for it, and the Bool says so.
@@ -293,10 +246,10 @@ pub fn Reading.after_down(self, profile: Profile, name: Text) -> (Advance, Bool)
   }
 
   claim every other: Text {
-    if result.0.needs_down(profile, other) { other == name or @is_open(other) }
+    if result.0.next.is_open(other) { other == name or @is_open(other) }
   }
 
-  joining = @interrupt(profile, :joins(name))
+  joining = @interrupt(profile, name)
   if joining.next.open is some(open) {
     switches = joined(open.switches, name)
     grown = joining.pressing(switches, profile)
@@ -311,15 +264,19 @@ pub fn Reading.after_down(self, profile: Profile, name: Text) -> (Advance, Bool)
     return (grown, true)
   }
 
-  following = @interrupt(profile, :follows(name))
-  ended = following.cutting_short(profile)
+  ended = if @open is none {
+    Advance { outcomes: [], next: self }
+  } else {
+    @end_stroke(profile, is_cut_short: true)
+  }
+
   begun = ended.pressing([name], profile)
   prove every play: Play {
     if @stands_for(play, profile) and play.now is not :interrupted(_, _) {
       begun.is_right_for_down(name, false, @place(play, profile), play, profile)
     }
   } by {
-    @following_is_right(name, joining, following, ended, begun, play, profile)
+    @following_is_right(name, joining, ended, begun, play, profile)
   }
 
   (begun, false)
@@ -379,7 +336,7 @@ fn Reading.end_stroke(self, profile: Profile, is_cut_short: Bool) -> Advance {
     }
   }
 
-  claim every name: Text { not result.needs_down(profile, name) }
+  claim result.next.open is none
 
   open = @open else panic("only an open stroke can end")
   stroke = Stroke { switches: open.switches, length: open.elapsed, is_cut_short }
@@ -410,7 +367,7 @@ pub fn Reading.after_up(self, profile: Profile) -> Advance {
     }
   }
 
-  claim every name: Text { not result.needs_down(profile, name) }
+  claim result.next.open is none
 
   @end_stroke(profile, is_cut_short: false)
 }
@@ -479,7 +436,7 @@ pub fn Reading.after_timeout(take self, profile: Profile) -> (Millis, Advance)? 
 
   claim if result is some((_, advance)) {
     every name: Text {
-      if advance.needs_down(profile, name) { (old self).is_open(name) }
+      if advance.next.is_open(name) { (old self).is_open(name) }
     }
   }
 

@@ -1,32 +1,33 @@
-import ./profile_file
+import ./helpers
 
-// Feeds inputs to a reading: "+sip" is a switch going down, "-" ends the stroke, and "." waits for
+// Feeds inputs to a table: "+sip" is a switch going down, "-" ends the stroke, and "." waits for
 // the next timeout. Returns the inputs, each followed by what it decided.
 fn story(bindings: Str, inputs: Str) -> Text {
-  profile = profile_file.parse("switches sip puff left\nmode walk\n{bindings}")
-  var reading = at_rest("walk"), told = List<Text>()
+  compiled = helpers.compiled("switches sip puff left\nmode walk\n{bindings}")
+  var at = 0, told = List<Text>()
   for input in inputs.words() {
-    advance = if input.strip_prefix("+") is some(name) {
+    state = compiled.states[at]
+    transition = if input.strip_prefix("+") is some(name) {
       told.push(input)
-      reading.after_down(profile, name).0
+      state.on_down[name].transition
     } else if input == "-" {
       told.push(input)
-      reading.after_up(profile)
+      state.on_up.values()[0]
     } else {
-      (after, timed_out) = reading.after_timeout(profile) else panic("there's no timeout")
-      told.push("{after}ms")
-      timed_out
+      timeout = state.timeout else panic("there's no timeout")
+      told.push("{timeout.after}ms")
+      timeout.transition
     }
 
-    for outcome in advance.outcomes {
-      told.push(match outcome {
-        :fired(id) => "[{profile.bindings[id].action.written()}]"
-        :fired_while_down(id) => "[{profile.bindings[id].action.written()}, down]"
-        :unmatched => "[nothing]"
+    for effect in transition.effects {
+      told.push(match effect {
+        :fire(_, :hold(button, _)) => "[hold {button}, down]"
+        :fire(id, _) => "[{compiled.profile.bindings[id].action.written()}]"
+        :discard => "[nothing]"
       })
     }
 
-    reading = advance.next
+    at = Int(transition.next)
   }
 
   told.join(" ")
@@ -34,8 +35,8 @@ fn story(bindings: Str, inputs: Str) -> Text {
 
 test "a gesture with no rival fires as it's finished" {
   expect story("puff -> tap a", "+puff -") == "+puff - [tap a]"
-  expect story("hold puff -> tap a", "+puff .") == "+puff 400ms [tap a, down]"
-  expect story("press puff -> tap a", "+puff") == "+puff [tap a, down]"
+  expect story("hold puff -> hold a", "+puff .") == "+puff 400ms [hold a, down]"
+  expect story("press puff -> hold a", "+puff") == "+puff [hold a, down]"
 }
 
 test "a single puff waits until a double puff is ruled out" {

@@ -155,20 +155,29 @@ pub spec fn Advance.is_right(self, from: Place, play: Play, profile: Profile) ->
     and @next.is_ready(play, profile)
 }
 
-// The advance makes the interruption's decisions, and then reads the new stroke.
-pub spec fn Advance.is_right_after(
+// The advance has these outcomes first, and then reads the stroke that the switch has joined.
+pub spec fn Advance.is_right_for_join(
   self,
-  cut: Interruption,
-  joins: Bool,
+  name: Text,
+  outcomes: [Outcome],
+  to: Place,
   play: Play,
   profile: Profile,
 ) -> Bool {
-  now = play.pressed(cut.switches, joins)
-  cut.outcomes.is_prefix_of(@outcomes)
-    and decides(@outcomes[cut.outcomes.size..], cut.to, @next.place(now, profile), now, profile)
-    and @next.is_ready(now, profile)
+  stroke = play.open() else return false
+  outcomes.is_prefix_of(@outcomes) and any switches: Switches {
+    (every other: Text {
+      switches.has(other) == (stroke.switches.has(other) or other == name)
+    })
+      and Advance { outcomes: @outcomes[outcomes.size..], next: @next }.is_right(
+        to,
+        play.pressed(switches, true),
+        profile,
+      )
+  }
 }
 
+// The switch joins the open stroke if any binding asks for that, and otherwise follows it.
 pub spec fn Advance.is_right_for_down(
   self,
   name: Text,
@@ -177,7 +186,16 @@ pub spec fn Advance.is_right_for_down(
   play: Play,
   profile: Profile,
 ) -> Bool {
-  any cut: Interruption {
-    cut.is_due(name, joins, from, play, profile) and @is_right_after(cut, joins, play, profile)
+  follows = not joins and @is_right(from, play.pressed([name], false), profile)
+  if play.open() is none { return follows }
+  any outcomes: List<Outcome> {
+    any to: Place {
+      clears_way(outcomes, name, from, to, play, profile)
+        and if to.at == play.strokes() {
+          follows
+        } else {
+          joins and @is_right_for_join(name, outcomes, to, play, profile)
+        }
+    }
   }
 }

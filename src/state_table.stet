@@ -12,6 +12,8 @@ pub type StateId = index of StateTable.states
 // Each effect uses up the oldest undecided strokes: a binding's own, or one that's discarded.
 pub type Effect = fire(BindingId, Command) | discard
 
+pub type Input = down(Text) | up(Text) | timeout
+
 // Every transition restarts the table's one clock.
 pub data Transition { effects: List<Effect>, next: StateId }
 pub data Timeout { after: Millis, transition: Transition }
@@ -49,12 +51,36 @@ fn command_for(binding: Binding, is_still_down: Bool) -> Command {
   }
 }
 
-fn effect_of(profile: Profile, outcome: Outcome) -> Effect {
-  match outcome {
-    :fired(id) => :fire(id, command_for(profile.bindings[id], is_still_down: false))
-    :fired_while_down(id) => :fire(id, command_for(profile.bindings[id], is_still_down: true))
-    :unmatched => :discard
+// Whether the table knows that the switch is down, just after this input.
+fn Input.leaves_down(self, from: Reading, name: Text) -> Bool {
+  match self {
+    :down(pressed) => from.is_open(name) or name == pressed
+    :up(released) => from.is_open(name) and name != released
+    :timeout => from.is_open(name)
   }
+}
+
+fn effects_of(profile: Profile, from: Reading, input: Input, outcomes: [Outcome]) -> List<Effect> {
+  claim are_effects(result, outcomes, from, input, profile)
+
+  var effects = List<Effect>(), used = 0
+  for at, outcome in outcomes {
+    invariant are_effects(effects, outcomes[..at], from, input, profile)
+    invariant used == strokes_used(outcomes[..at], profile)
+
+    used += outcome.strokes(profile)
+    match outcome {
+      :fired(id) => {
+        binding = profile.bindings[id]
+        is_still_down = used > from.ended_strokes()
+          and binding.last_step().switches.all(name => input.leaves_down(from, name))
+        effects.push(:fire(id, command_for(binding, is_still_down)))
+      }
+      :unmatched => effects.push(:discard)
+    }
+  }
+
+  effects
 }
 
 type Builder { states: List<State> = [], ids: Map<Reading, StateId> = Map() }
@@ -79,11 +105,17 @@ spec fn extends(states: [State], earlier: [State]) -> Bool {
   states.size >= earlier.size and every at, state in earlier { identical(states[at], state) }
 }
 
-fn Builder.transition(edit self, profile: Profile, advance: Advance) -> Transition {
-  claim result.makes(advance, profile, @states)
+fn Builder.transition(
+  edit self,
+  profile: Profile,
+  from: Reading,
+  input: Input,
+  advance: Advance,
+) -> Transition {
+  claim result.makes(advance, from, input, profile, @states)
   claim extends(@states, old @states)
 
-  effects = advance.outcomes.map(outcome => effect_of(profile, outcome))
+  effects = effects_of(profile, from, input, advance.outcomes)
   Transition { effects, next: @state_for(advance.next) }
 }
 
@@ -101,7 +133,7 @@ fn Builder.down_rows(edit self, profile: Profile, from: Reading) -> Map<Text, Do
 
     if from.is_open(name) { continue }
     (advance, joins) = from.after_down(profile, name)
-    rows[name] = Down { joins, transition: @transition(profile, advance) }
+    rows[name] = Down { joins, transition: @transition(profile, from, :down(name), advance) }
   }
 
   rows
@@ -112,8 +144,12 @@ fn Builder.up_rows(edit self, profile: Profile, from: Reading) -> Map<Text, Tran
   claim extends(@states, old @states)
 
   open = from.open else return Map()
-  ended = @transition(profile, from.after_up(profile))
-  Map.of(open.switches, name => (name, ended))
+  var rows = Map<Text, Transition>()
+  for name in open.switches {
+    rows[name] = @transition(profile, from, :up(name), from.after_up(profile))
+  }
+
+  rows
 }
 
 fn Builder.timeout_row(edit self, profile: Profile, from: Reading) -> Timeout? {
@@ -121,7 +157,7 @@ fn Builder.timeout_row(edit self, profile: Profile, from: Reading) -> Timeout? {
   claim extends(@states, old @states)
 
   (after, advance) = try from.after_timeout(profile)
-  Timeout { after, transition: @transition(profile, advance) }
+  Timeout { after, transition: @transition(profile, from, :timeout, advance) }
 }
 
 fn Builder.complete_state(edit self, profile: Profile, from: Reading) -> State {

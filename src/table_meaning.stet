@@ -13,20 +13,60 @@ pub spec fn carries_out(command: Command, binding: Binding, is_still_down: Bool)
   }
 }
 
-pub spec fn Effect.stands_for(self, outcome: Outcome, profile: Profile) -> Bool {
-  :fire(id, command) = self else return outcome is :unmatched
-  is_still_down = outcome == :fired_while_down(id)
-  (is_still_down or outcome == :fired(id))
-    and Int(id) < profile.bindings.size
-    and carries_out(command, profile.bindings[id], is_still_down)
+pub spec fn strokes_used(outcomes: [Outcome], profile: Profile) -> Int {
+  outcomes.sum(outcome => if outcome is :fired(id) {
+    profile.bindings.get(Int(id))?.gesture.size else 0
+  } else {
+    1
+  })
 }
 
-// The row has an effect for each of the advance's outcomes, and leads to its reading.
-pub spec fn Transition.makes(self, advance: Advance, profile: Profile, states: [State]) -> Bool {
+// The gesture's last stroke didn't end at an earlier input, and its switches are down after this
+// one. `outcomes` go up to the gesture's own.
+pub spec fn is_still_down(
+  binding: Binding,
+  outcomes: [Outcome],
+  from: Reading,
+  input: Input,
+  profile: Profile,
+) -> Bool {
+  strokes_used(outcomes, profile) > from.ended_strokes()
+    and every name in binding.last_step().switches {
+      input == :down(name) or (from.is_open(name) and input != :up(name))
+    }
+}
+
+// There's an effect for each outcome, in order.
+pub spec fn are_effects(
+  effects: [Effect],
+  outcomes: [Outcome],
+  from: Reading,
+  input: Input,
+  profile: Profile,
+) -> Bool {
+  outcome = outcomes.last() else return effects.is_empty()
+  effect = effects.last() else return false
+  are_effects(effects[..effects.size - 1], outcomes[..outcomes.size - 1], from, input, profile)
+    and match effect {
+      :discard => outcome is :unmatched
+      :fire(id, command) => outcome == :fired(id)
+        and profile.bindings.get(Int(id)) is some(binding)
+        and carries_out(command, binding, is_still_down(binding, outcomes, from, input, profile))
+    }
+}
+
+// The row has the effects of the advance's outcomes, and leads to its reading.
+pub spec fn Transition.makes(
+  self,
+  advance: Advance,
+  from: Reading,
+  input: Input,
+  profile: Profile,
+  states: [State],
+) -> Bool {
   Int(@next) < states.size
     and states[Int(@next)].reading == advance.next
-    and @effects.size == advance.outcomes.size
-    and every at, effect in @effects { effect.stands_for(advance.outcomes[at], profile) }
+    and are_effects(@effects, advance.outcomes, from, input, profile)
 }
 
 // The state has a row for just the inputs that its reading takes, and each does what that says.
@@ -45,7 +85,7 @@ pub spec fn Down.is_row_for(
 ) -> Bool {
   (from.after_down(profile, name) returns _)
     and @joins == from.after_down(profile, name).1
-    and @transition.makes(from.after_down(profile, name).0, profile, states)
+    and @transition.makes(from.after_down(profile, name).0, from, :down(name), profile, states)
 }
 
 pub spec fn are_down_rows(
@@ -65,8 +105,9 @@ pub spec fn are_up_rows(
   profile: Profile,
   states: [State],
 ) -> Bool {
-  (every name: Text { rows.has(name) == from.is_open(name) }) and every _, transition in rows {
-    (from.after_up(profile) returns _) and transition.makes(from.after_up(profile), profile, states)
+  (every name: Text { rows.has(name) == from.is_open(name) }) and every name, transition in rows {
+    (from.after_up(profile) returns _)
+      and transition.makes(from.after_up(profile), from, :up(name), profile, states)
   }
 }
 
@@ -78,7 +119,7 @@ pub spec fn is_timeout_row(
 ) -> Bool {
   (from.after_timeout(profile) returns _) and match (row, from.after_timeout(profile)) {
     (some(timeout), some((after, advance))) =>
-      timeout.after == after and timeout.transition.makes(advance, profile, states)
+      timeout.after == after and timeout.transition.makes(advance, from, :timeout, profile, states)
     (none, none) => true
     else => false
   }
@@ -104,15 +145,17 @@ pub spec fn Transition.needs_down(self, states: [State], name: Text) -> Bool {
 pub proof fn Transition.needs_what_it_makes(
   self,
   advance: Advance,
+  from: Reading,
+  input: Input,
   profile: Profile,
   states: [State],
 ) {
-  about @makes(advance, profile, states)
+  about @makes(advance, from, input, profile, states)
 
-  require @makes(advance, profile, states)
+  require @makes(advance, from, input, profile, states)
 
   claim every effect in @effects { effect.is_bound(profile) }
   claim every name: Text {
-    if @needs_down(states, name) { advance.needs_down(profile, name) }
+    if @needs_down(states, name) { advance.next.is_open(name) or input.leaves_down(from, name) }
   }
 }

@@ -433,65 +433,29 @@ proof fn Advance.covers_one_more(
   }
 }
 
-// The candidate asks for the overlap.
-spec fn Attempt.wants(
-  self,
-  id: BindingId,
-  open: OpenStroke,
-  overlap: Overlap,
-  profile: Profile,
-) -> Bool {
-  binding = profile.bindings.get(Int(id)) else return false
-  step = binding.gesture.get(@strokes) else return false
-  noted = Stroke { switches: open.switches, length: open.elapsed }
-  match overlap {
-    :joins(name) => can_grow(noted, step, profile) and step.switches.has(name)
-    :follows(name) => step.matches(noted)
-      and only_taps(binding.mode, open.switches, profile)
-      and not (binding.gesture.get(@strokes + 1) is some(next) and not next.switches.has(name))
-  }
-}
-
-proof fn Reading.asks_if_it_could_match(
-  self,
-  open: OpenStroke,
-  overlap: Overlap,
-  play: Play,
-  profile: Profile,
-) {
-  require @stands_for(play, profile),
-    @open == open,
-    play.now is :interrupted(_, by) and by == overlap
-  require @front(profile) returns _
-  claim must_wait(@place(play, profile), play, profile)
-    == any id in @front(profile).candidates { @front(profile).wants(id, open, overlap, profile) }
-
-  @front_is_right(play, profile)
-}
-
 // The advance is due for the reading's plays, as this switch interrupts them.
-spec fn Advance.makes_way(self, reading: Reading, overlap: Overlap, profile: Profile) -> Bool {
+spec fn Advance.makes_way(self, reading: Reading, name: Text, profile: Profile) -> Bool {
   every play: Play {
     if reading.stands_for(play, profile) and play.now is :down(_) {
-      @is_due(reading.place(play, profile), play.interrupted_by(overlap), profile)
+      @is_due(reading.place(play, profile), play.interrupted_by(name), profile)
     }
   }
 }
 
-proof fn Advance.giving_up_makes_way(self, reading: Reading, overlap: Overlap, profile: Profile) {
-  require @makes_way(reading, overlap, profile)
+proof fn Advance.giving_up_makes_way(self, reading: Reading, name: Text, profile: Profile) {
+  require @makes_way(reading, name, profile)
   require @next.open is some(open)
-    and (@next.asks_for(profile, open, overlap) returns _)
-    and not @next.asks_for(profile, open, overlap)
-  claim if @give_up(profile) returns after { after.makes_way(reading, overlap, profile) }
+    and (@next.asks_for(profile, open, name) returns _)
+    and not @next.asks_for(profile, open, name)
+  claim if @give_up(profile) returns after { after.makes_way(reading, name, profile) }
 
   if (@give_up(profile) returns after) and @next.open is some(open) {
     prove every play: Play {
       if reading.stands_for(play, profile) and play.now is :down(_) {
-        after.is_due(reading.place(play, profile), play.interrupted_by(overlap), profile)
+        after.is_due(reading.place(play, profile), play.interrupted_by(name), profile)
       }
     } by {
-      @giving_up_is_due(reading.place(play, profile), play.interrupted_by(overlap), profile)
+      @giving_up_is_due(reading.place(play, profile), play.interrupted_by(name), profile)
     }
   }
 }
@@ -506,29 +470,14 @@ spec fn Advance.presses(self, switches: Switches, earlier: Advance, profile: Pro
     )
 }
 
-// The advance has the earlier one's outcomes, and then what's due once its stroke is cut short.
-spec fn Advance.cuts_short(self, earlier: Advance, profile: Profile) -> Bool {
-  if earlier.next.open is none { return self == earlier }
-  rest = Advance { outcomes: @outcomes[min(earlier.outcomes.size, @outcomes.size)..], next: @next }
-  earlier.outcomes.is_prefix_of(@outcomes) and @next.open is none and every play: Play {
-    if earlier.next.stands_for(play, profile) and play.now is :down(_) {
-      rest.is_right(
-        earlier.next.place(play, profile),
-        play.stroke_ends(is_cut_short: true),
-        profile,
-      )
-    }
-  }
-}
-
 // What `interrupt` returns.
-spec fn Advance.stops_for(self, reading: Reading, overlap: Overlap, profile: Profile) -> Bool {
-  @makes_way(reading, overlap, profile)
+spec fn Advance.stops_for(self, reading: Reading, name: Text, profile: Profile) -> Bool {
+  @makes_way(reading, name, profile)
     and (reading.open is not none or self == Advance { outcomes: [], next: reading })
     and if @next.open is some(open) {
       @next.open == reading.open
-        and (@next.asks_for(profile, open, overlap) returns _)
-        and @next.asks_for(profile, open, overlap)
+        and (@next.asks_for(profile, open, name) returns _)
+        and @next.asks_for(profile, open, name)
     } else {
       true
     }
@@ -544,7 +493,7 @@ proof fn Reading.joining_is_right(
   profile: Profile,
 ) {
   require @stands_for(play, profile), play.now is not :interrupted(_, _)
-  require joining.stops_for(self, :joins(name), profile), whole.presses(switches, joining, profile)
+  require joining.stops_for(self, name, profile), whole.presses(switches, joining, profile)
   require joining.next.open is some(open) and every other: Text {
     switches.has(other) == (open.switches.has(other) or other == name)
   }
@@ -557,27 +506,27 @@ proof fn Reading.joining_is_right(
     next: Reading { ..joining.next, open: OpenStroke { switches, elapsed: 0 } },
   }
 
-  cut = Interruption { outcomes: joining.outcomes, to: joining.next.place(play, profile), switches }
-  prove opened.is_due(cut.to, now, profile)
-
-  // This is the interruption that the claim asks for.
-  prove whole.is_right_after(cut, true, play, profile)
+  prove opened.is_due(joining.next.place(play, profile), now, profile)
 }
 
-// `ended` goes on from `following` to the end of the open stroke, and `whole` into the next one.
+// `ended` goes to the end of the open stroke, and `whole` into the next one.
 proof fn Reading.following_is_right(
   self,
   name: Text,
   joining: Advance,
-  following: Advance,
   ended: Advance,
   whole: Advance,
   play: Play,
   profile: Profile,
 ) {
   require @stands_for(play, profile), play.now is not :interrupted(_, _)
-  require joining.stops_for(self, :joins(name), profile), joining.next.open is none
-  require following.stops_for(self, :follows(name), profile), ended.cuts_short(following, profile)
+  require joining.stops_for(self, name, profile), joining.next.open is none
+  require if @open is none {
+    ended == Advance { outcomes: [], next: self }
+  } else {
+    ended.is_right(@place(play, profile), play.stroke_ends(is_cut_short: true), profile)
+  }
+
   require whole.presses([name], ended, profile)
 
   claim whole.is_right_for_down(name, false, @place(play, profile), play, profile)
@@ -589,31 +538,13 @@ proof fn Reading.following_is_right(
     next: Reading { ..ended.next, open: OpenStroke { switches: [name], elapsed: 0 } },
   }
 
-  cut = Interruption {
-    outcomes: following.outcomes,
-    to: following.next.place(play, profile),
-    switches: [name],
-  }
-
   if @open is not none {
-    prove clears_way(
-      joining.outcomes,
-      :joins(name),
-      from,
-      joining.next.place(play, profile),
-      play,
-      profile,
-    )
+    prove clears_way(joining.outcomes, name, from, joining.next.place(play, profile), play, profile)
   }
-
-  prove cut.is_due(name, false, from, play, profile)
 
   middle = opened.next.place(now, profile)
-  at_end = ended.outcomes[following.outcomes.size..]
   rest = whole.outcomes[ended.outcomes.size..]
-  if following.next.open is not none { prove following.next.stands_for(play, profile) }
   prove opened.is_due(middle, now, profile)
-  stays_decided(at_end, cut.to, middle, now.ended, now, profile)
-  decides_in_turn(at_end, rest, cut.to, middle, whole.next.place(now, profile), now, profile)
-  prove whole.is_right_after(cut, false, play, profile)
+  stays_decided(ended.outcomes, from, middle, now.ended, now, profile)
+  decides_in_turn(ended.outcomes, rest, from, middle, whole.next.place(now, profile), now, profile)
 }
