@@ -65,7 +65,7 @@ test "a switch waits for its combination, which goes down in either order" {
   expect story(bindings, "+left -") == "+left - [hold a]"
   expect story(bindings, "+left +puff -") == "+left +puff - [tap b]"
   expect story(bindings, "+puff +left -") == "+puff +left - [tap b]"
-  expect story(bindings, "+left +puff .") == "+left +puff 400ms [nothing]"
+  expect story(bindings, "+left +puff .") == "+left +puff 400ms [hold a, down] [nothing]"
 }
 
 test "a stroke that can only be a tap survives an overlap" {
