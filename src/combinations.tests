@@ -1,6 +1,9 @@
 // A combination that falls through is read as its parts.
-import ./helpers
-import ./recording
+import random { Rng }
+import ./conflicts
+import ./helpers { pick }
+import ./profile_file
+import ./recording { Event }
 import ./replay
 import ./replay_text
 import ./waits_text
@@ -130,4 +133,81 @@ test "waits lists a part's delays under its combination" {
             delays 'press right' (line 6)   60 ms    458 ms
 
     """
+}
+
+// Two modes in which many gestures have a combination, and the others can be made of its parts.
+// About half of the switches are only ever tapped, so that they count when they're cut short.
+pub fn random_bindings(edit rng: Rng, tries: Int, max_strokes: Int = 3) -> Text {
+  timing = "set hold 3ms\nset gap {rng.between(1, 3)}ms\nset together {rng.between(2, 3)}ms"
+  var text = "switches a b c\n{timing}\nmode one\n#one\nmode two\n#two\n"
+  for mark in ["#one", "#two"] {
+    var strokes = List<Text>()
+    for switches in ["a", "b", "c", "a+b", pick(edit rng, ["b+c", "a+b+c"])] {
+      strokes += ["{switches}", "{switches} 0ms..{rng.between(1, 4)}ms"]
+      strokes += if rng.chance(0.5) {
+        ["press {switches}", "hold {switches} {rng.between(1, 4)}ms", "{switches} 1ms..4ms"]
+      } else {
+        ["{switches}", "{switches}", "{switches} 0ms..4ms"]
+      }
+    }
+
+    for _ in 0..tries {
+      gesture = List.filled_by(rng.between(1, max_strokes), _ => strokes[rng.below(strokes.size)])
+      can_hold = gesture[gesture.size - 1].cut(' ').0 is "press" | "hold"
+      verb = if can_hold { "hold" } else { "tap" }
+      action = pick(edit rng, ["{verb} x", "{verb} y", "{verb} z", "mode one", "mode two"])
+      longer = text.replace(mark, "{gesture.join(", ")} -> {action}\n{mark}")
+      _ = conflicts.check(profile_file.parse(longer)) catch _ { continue }
+      text = longer
+    }
+  }
+
+  text
+}
+
+// Quick strokes, most of which overlap. Every switch ends up released.
+pub fn random_events(edit rng: Rng) -> List<Event> {
+  var events = List<Event>(), down = Set<Text>(), time = 0
+  for _ in 0..300 {
+    time += [0, 0, 0, 1, 1, 1, 2, 4][rng.below(8)]
+    switch = pick(edit rng, ["a", "b", "c"])
+    events.push(Event { time, switch, direction: if down.has(switch) { :up } else { :down } })
+    if down.has(switch) { _ = down.swap_remove(switch) } else { down.add(switch) }
+  }
+
+  events + down.map(switch => Event { time, switch, direction: :up })
+}
+
+// This knows nothing of how switches join or fall through. A `press` is finished as it begins, so
+// there's never a reason to discard it.
+test "each switch that goes down is used once, in order, and a bound press is never lost" {
+  set_time_limit(120s)
+  for seed in 0..400 {
+    var rng = random.new(u64(seed))
+    compiled = helpers.compiled(random_bindings(edit rng, tries: 4 + seed % 12))
+    profile = compiled.profile
+    events = random_events(edit rng)
+    var unused = events.filter(event => event.direction is :down), mode = "one"
+    for entry in replay.run(compiled, events).entries {
+      match entry.cause {
+        :fired(id, _) => {
+          for step in profile.bindings[id].gesture {
+            expect step.switches.map(_ => unused.remove(0).switch).sorted() == step.switches
+          }
+
+          mode = profile.bindings[id].mode_after()
+        }
+        :discarded(switches, _) => for _ in switches {
+          name = unused.remove(0).switch
+          lost =
+            profile.bindings.filter(each => each.mode == mode and each.written == "press {name}")
+          expect switches.has(name)
+          expect (seed, lost.map(each => each.summary())) == (seed, [])
+        }
+        :switch_up(_) => {}
+      }
+    }
+
+    expect unused.is_empty()
+  }
 }

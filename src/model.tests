@@ -6,7 +6,42 @@ import ./profile { Binding, Profile }
 
 // `pause` is the time since it ended, and none while its switches are down. A stroke that was
 // overlapped ended as another switch went down.
-pub data Made { switches: List<Text>, length: Int, pause: Int?, was_overlapped: Bool = false }
+pub data Made {
+  switches: List<Text>,
+  length: Int,
+  pause: Int?,
+  was_overlapped: Bool = false,
+  // Each switch before the last, and how soon the next one joined.
+  earlier: List<(Text, Int)> = [],
+  let_go: Text? = none,          // The switch that ended it by coming up.
+  has_just_ended: Bool = false,  // It ended at the input that's being read.
+}
+
+pub fn Made.is_still_down(self) -> Bool {
+  @pause is none or (@has_just_ended and @switches.all(name => @let_go != name))
+}
+
+// The time since its first switch went down.
+pub fn Made.age(self) -> Int { @earlier.sum(each => each.1) + @length + (@pause else 0) }
+
+fn Made.parts(self) -> List<Made> {
+  var parts = List<Made>(), since = @age()
+  for (name, length) in @earlier {
+    since -= length
+    parts.push(Made {
+      switches: [name],
+      length,
+      pause: since,
+      was_overlapped: true,
+      let_go: @let_go,
+      has_just_ended: @has_just_ended or @pause is none,
+    })
+  }
+
+  switches = @switches.filter(name => @earlier.all(each => each.0 != name))
+  was_overlapped = @pause is not none and @let_go != switches[0]
+  parts + [Made { ..self, switches, was_overlapped, earlier: [] }]
+}
 
 // With no binding, a stroke was discarded. `last` is the last stroke that it used up.
 pub data Decision { binding: Binding?, last: Made, waited: Int }
@@ -66,11 +101,15 @@ pub fn Model.could_still_match(self, profile: Profile, binding: Binding) -> Bool
   (step.switches == made.switches and is_short_enough(step, made)) or can_grow(profile, step, made)
 }
 
-// Fires the longest finished gesture, or else discards the oldest stroke.
-fn Model.decide(edit self, profile: Profile) -> Decision {
+// Fires the longest finished gesture. Or else the oldest stroke falls through, or is discarded.
+fn Model.decide(edit self, profile: Profile) -> List<Decision> {
   finished = profile.bindings.filter(binding => @has_finished(profile, binding))
-  binding = finished.max_by(each => each.gesture.size)
-    else return Decision { binding: none, last: @strokes.remove(0), waited: 0 }
+  binding = finished.max_by(each => each.gesture.size) else {
+    oldest = @strokes.remove(0)
+    if oldest.switches.size == 1 { return [Decision { binding: none, last: oldest, waited: 0 }] }
+    @strokes = oldest.parts() + @strokes
+    return []
+  }
 
   size = binding.gesture.size
   last = @strokes[size - 1]
@@ -78,7 +117,7 @@ fn Model.decide(edit self, profile: Profile) -> Decision {
   waited = (last.pause else 0) + if step.limit is none { last.length - step.shortest } else { 0 }
   @strokes.remove_range(0, size)
   if binding.action is :mode(name) { @mode = name }
-  Decision { binding, last, waited }
+  [Decision { binding, last, waited }]
 }
 
 fn Model.has_something_due(self, profile: Profile) -> Bool {
@@ -88,7 +127,8 @@ fn Model.has_something_due(self, profile: Profile) -> Bool {
 
 fn Model.settle(edit self, profile: Profile) -> List<Decision> {
   var decisions = List<Decision>()
-  while @has_something_due(profile) { decisions.push(@decide(profile)) }
+  while @has_something_due(profile) { decisions += @decide(profile) }
+  for edit made in @strokes { made.has_just_ended = false }
 
   decisions
 }
@@ -108,7 +148,10 @@ pub fn Model.tick(edit self, profile: Profile, ms: Int = 1) -> List<Decision> {
 }
 
 pub fn Model.up(edit self, profile: Profile, name: Str) -> List<Decision> {
-  if @open() is some(open) and open.switches.has(name) { @strokes[@strokes.size - 1].pause = 0 }
+  if @open() is some(open) and open.switches.has(name) {
+    @strokes[@strokes.size - 1] = Made { ..open, pause: 0, let_go: name, has_just_ended: true }
+  }
+
   @settle(profile)
 }
 
@@ -122,33 +165,32 @@ fn Model.wants(self, profile: Profile, open: Made, name: Str) -> Bool {
 
 pub fn Model.down(edit self, profile: Profile, name: Text) -> List<Decision> {
   var joining = self, decisions = List<Decision>()
-  while joining.open() is some(open) and not joining.wants(profile, open, name) {
-    decisions.push(joining.decide(profile))
-  }
-
-  if joining.open() is some(open) {
-    joining.strokes[joining.strokes.size - 1] = Made {
-      switches: (open.switches + [name]).sorted(),
-      length: 0,
-      pause: none,
+  if @open() is some(open) {
+    while joining.strokes.size > 1 and not joining.wants(profile, open, name) {
+      decisions += joining.decide(profile)
     }
 
-    self = joining
-    return decisions + @settle(profile)
-  }
+    if joining.wants(profile, open, name) {
+      newest = open.parts()[open.earlier.size]
+      joining.strokes[joining.strokes.size - 1] = Made {
+        switches: (open.switches + [name]).sorted(),
+        length: 0,
+        pause: none,
+        earlier: open.earlier + [(newest.switches[0], newest.length)],
+      }
 
-  overlaps = @open() is not none
-  if @open() is some(open) {
-    @strokes[@strokes.size - 1] = Made { ..open, pause: 0, was_overlapped: true }
+      self = joining
+      return decisions + @settle(profile)
+    }
+
+    @strokes[@strokes.size - 1] = Made {
+      ..open,
+      pause: 0,
+      was_overlapped: true,
+      has_just_ended: true,
+    }
   }
 
   @strokes.push(Made { switches: [name], length: 0, pause: none })
-  var settled = List<Decision>()
-  while @has_something_due(profile) {
-    var decision = @decide(profile)
-    if overlaps and @strokes.size == 1 { decision.last.pause = none }  // He hasn't let go of it.
-    settled.push(decision)
-  }
-
-  settled
+  @settle(profile)
 }

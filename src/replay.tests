@@ -1,4 +1,5 @@
 import random { Rng }
+import ./combinations
 import ./helpers { Pace }
 import ./model { Decision, Model }
 import ./overlaps
@@ -39,7 +40,7 @@ fn Game.act(edit self, time: Int, decision: Decision) {
   before = @down()
   var taps = Set<Change>()
   match binding.action {
-    :hold(button) if last.pause is none => @held.push((button, last.switches))
+    :hold(button) if last.is_still_down() => @held.push((button, last.switches))
     :hold(button) | :tap(button) => if not before.has(button) { taps.add(:tap(button)) }
     :toggle(button) => if @toggled.has(button) {
       _ = @toggled.swap_remove(button)
@@ -117,6 +118,15 @@ test "the table does what the model does, as strokes overlap and a change of mod
     for _ in 0..20 {
       compare_with_model(seed, compiled, overlaps.random_events(edit rng))
     }
+  }
+}
+
+test "the table does what the model does, as combinations fall through" {
+  set_time_limit(120s)
+  for seed in 0..600 {
+    var rng = random.new(u64(seed))
+    compiled = helpers.compiled(combinations.random_bindings(edit rng, tries: 4 + seed % 12))
+    compare_with_model(seed, compiled, combinations.random_events(edit rng))
   }
 }
 

@@ -1,4 +1,5 @@
 import random
+import ./combinations
 import ./helpers { Pace }
 import ./model { Decision, Model }
 import ./replay
@@ -106,9 +107,10 @@ fn Play.note(edit self, edit observed: Observed, decisions: [Decision], is_alone
 
 // Makes a move in which no switch goes down.
 fn Play.step(edit self, edit observed: Observed, move: fn(edit Model) -> List<Decision>) {
-  undecided = @player.strokes.size
+  undecided = @player.strokes.sum(made => made.switches.size)
   decisions = move(edit @player)
-  takes_all = decisions.first()?.binding is some(binding) and binding.gesture.size == undecided
+  takes_all = decisions.first()?.binding is some(binding)
+    and binding.gesture.sum(each => each.switches.size) == undecided
   @note(edit observed, decisions, is_alone: takes_all and not @has_leftovers)
 }
 
@@ -137,8 +139,7 @@ fn Play.time_to_stop(self, stops: Stops) -> Int? {
 
 // Forgets the time before the oldest stroke, so that there are only so many plays.
 fn Play.trimmed(self) -> Play {
-  strokes = @player.strokes
-  age = if strokes.first() is some(oldest) { oldest.length + (oldest.pause else 0) } else { 0 }
+  age = if @player.strokes.first() is some(oldest) { oldest.age() } else { 0 }
   Play { ..self, awaited: latest(@awaited, age) }
 }
 
@@ -238,6 +239,17 @@ test "each printed wait is the longest that any input can cause in the model" {
     bindings = helpers.random_bindings(edit rng, tries: 3 + seed % 5, max_strokes: 3, pace: pace)
     compiled = helpers.compiled(bindings)
     observed = observe(compiled.profile, stops_for(compiled.profile, pace))
+    expect (bindings, listed(compiled)) == (bindings, observed)
+  }
+}
+
+test "each printed wait is the longest there can be, as combinations fall through" {
+  set_time_limit(480s)
+  for seed in 0..60 {
+    var rng = random.new(u64(seed))
+    bindings = combinations.random_bindings(edit rng, tries: 3 + seed % 5, max_strokes: 2)
+    compiled = helpers.compiled(bindings)
+    observed = observe(compiled.profile, stops_for(compiled.profile, :tiny))
     expect (bindings, listed(compiled)) == (bindings, observed)
   }
 }
