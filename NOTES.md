@@ -1,16 +1,14 @@
 # Notes
 
 ## Open questions about the spec
-- **Should a combination that falls through be read as its parts?** We say no: once switches have
-  joined, they're one stroke. That's an exception to rule 2. In the example, if he turns right and
-  puffs within 60 ms, he neither attacks nor turns until he presses again, and `waits` doesn't warn
-  of it. The alternative is to fire the parts late, so that a fumbled combination sets them off.
+None.
 
 ## Rules that must always hold
 1. My gesture fires as soon as it's finished and no other binding could still match, and no sooner.
-2. Nothing fires that I didn't do, and a gesture isn't lost because a longer one fell through.
+2. Nothing fires that I didn't do, and no stroke of mine is used twice. A gesture that I finished isn't
+   lost because a longer one, or a combination, fell through.
 3. Changing modes lets go of every button that the old mode was holding.
-4. No button sticks: one that I hold with a switch comes up when I let go.
+4. No button sticks: one that I hold with a switch, even as part of a combination, comes up when I let go.
 5. Two bindings that match the same timings in one mode are refused, with an example that really
    matches both. Bindings that can be told apart are accepted.
 6. I never wait longer than the list of waits says, and every wait on it can really happen.
@@ -27,6 +25,16 @@
   hold, and a pause of exactly the gap ends a gesture.
 - Each switch of a combination has to go down less than the `together` time after the one before.
 - Switches only join up if a binding that could still match asks for it.
+- A combination that begins no gesture falls through, once it's the oldest undecided stroke and no
+  binding could still match. It's then read as its parts, in the mode in force: one stroke for each
+  switch, in the order that they went down, ahead of any later strokes. They don't join each other again.
+- Each part is timed from its own switch going down. Each but the last was cut short as the next went
+  down. The last ends where the combination did, and was cut short unless its own switch came up there.
+- A switch that goes down without joining a combination joins none of its parts. But if time alone made
+  it fall through, with all its switches down, the last part carries on as an ordinary stroke.
+- A part that begins no gesture gets its own line in a replay. The combination gets none.
+- `waits` lists a part's delay under the combination. A gesture whose own strokes join up and fall
+  through counts as made alone.
 - A switch that fits none of the awaited bindings ends the wait, even one that the mode doesn't bind.
 - A switch that's still down after its stroke was decided gets in nothing's way, so he can jump while
   he steers. It doesn't count toward a combination, or in a new mode, until it goes down again.
@@ -34,7 +42,9 @@
   itself whether an overlapped stroke was a tap. But while the change waits, a combination in either
   mode can join switches, for both.
 - Changing to the mode that's already in force releases every button too.
-- If a gesture had to wait past the end of its last stroke, its `hold` action is a tap.
+- If a gesture had to wait past the end of its last stroke, its `hold` action is a tap. But a part that
+  was cut short holds its button until its own switch comes up, if it fires just as the combination
+  falls through, the combination didn't end at an earlier event, and the switch is still down.
 - A button that's down for several reasons comes up when the last one ends. Tapping it does nothing.
 - A recording starts with every switch up. It's refused whole if its times go back, or a switch goes
   down or up twice in a row. After its last line, the switches stay as they are and timeouts run out.

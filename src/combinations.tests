@@ -197,11 +197,10 @@ test "each switch that goes down is used once, in order, and a bound press is ne
 
           mode = profile.bindings[id].mode_after()
         }
-        :discarded(switches, _) => for _ in switches {
-          name = unused.remove(0).switch
+        :discarded(name, began) => {
+          expect unused.remove(0) == Event { time: began, switch: name, direction: :down }
           lost =
             profile.bindings.filter(each => each.mode == mode and each.written == "press {name}")
-          expect switches.has(name)
           expect (seed, lost.map(each => each.summary())) == (seed, [])
         }
         :switch_up(_) => {}

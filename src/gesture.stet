@@ -16,7 +16,7 @@ pub fn joined(switches: Switches, name: Str) -> Switches {
 }
 
 // Something that the player did: these switches were down together for this many milliseconds.
-// It was cut short if another switch went down before he had let go.
+// It was cut short if another switch ended it before he had let go.
 pub data Stroke { switches: Switches, length: Int, is_cut_short: Bool = false }
 
 // What a gesture asks of one stroke: it lasts at least `shortest`, and less than `limit`.
@@ -25,6 +25,9 @@ pub data Step { switches: Switches, shortest: Millis, limit: Millis? }
   where not (limit is some(end) and end <= shortest)
 
 pub type Gesture = List<Step> where it.size > 0
+
+// How many times a switch goes down in these steps.
+pub fn presses(steps: [Step]) -> Int { steps.sum(step => step.switches.size) }
 
 pub fn Step.is_hold(self) -> Bool { @limit is none }
 pub fn Step.is_tap(self) -> Bool { @shortest == 0 and not @is_hold() }

@@ -21,11 +21,8 @@ pub fn Made.is_still_down(self) -> Bool {
   @pause is none or (@has_just_ended and @switches.all(name => @let_go != name))
 }
 
-// The time since its first switch went down.
-pub fn Made.age(self) -> Int { @earlier.sum(each => each.1) + @length + (@pause else 0) }
-
-fn Made.parts(self) -> List<Made> {
-  var parts = List<Made>(), since = @age()
+pub fn Made.parts(self) -> List<Made> {
+  var parts = List<Made>(), since = @earlier.sum(each => each.1) + @length + (@pause else 0)
   for (name, length) in @earlier {
     since -= length
     parts.push(Made {

@@ -64,7 +64,7 @@ pub fn random_events(edit rng: Rng) -> List<Event> {
 fn decided(compiled: StateTable, events: [Event]) -> List<Text> {
   replay.run(compiled, events).entries.filter_map(entry => match entry.cause {
     :fired(id, _) => some(compiled.profile.bindings[id].summary())
-    :discarded(switches, began) => "{switches} at {began}"
+    :discarded(name, began) => "{name} at {began}"
     :switch_up(_) => none
   })
 }

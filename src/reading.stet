@@ -2,13 +2,14 @@
 //
 // Strokes are read as a lexer reads letters: the longest gesture wins, and what's left over is read
 // again. A table can't go back over its input, so a Reading also follows each of those second
-// readings as it goes, in case it's needed.
+// readings as it goes, in case it's needed. In the same way, it reads a combination's parts in case
+// that falls through.
 //
 // The claims on after_down, after_up and after_timeout say that each keeps the rules in
 // gesture_rules.stet, for every play that the reading stands for.
 part reading_meaning, proofs/reading
 
-import ./gesture { Millis, Step, Stroke, Switches, joined }
+import ./gesture { Millis, Step, Stroke, Switches, joined, presses }
 import ./gesture_rules {
   Place, Play, can_grow, clears_way, could_still_match, decides, fits, has_ended, is_held,
   is_longest, must_wait, only_taps, step_to_come,
@@ -18,10 +19,16 @@ import ./profile { Binding, BindingId, Profile }
 // What becomes of the oldest strokes that are undecided.
 pub type Outcome =
   | fired(BindingId)
-  | unmatched  // One stroke belongs to no gesture.
+  | unmatched     // A stroke of one switch belongs to no gesture.
+  | fell_through  // A combination belongs to no gesture, and its parts take its place.
 
-pub fn Outcome.strokes(self, profile: Profile) -> Int {
-  if self is :fired(id) { profile.bindings[id].gesture.size } else { 1 }
+// A press is one switch going down, so a combination has as many as its parts do.
+pub fn Outcome.presses(self, profile: Profile) -> Int {
+  match self {
+    :fired(id) => presses(profile.bindings[id].gesture)
+    :unmatched => 1
+    :fell_through => 0
+  }
 }
 
 // A try at reading the latest few strokes as the start of one gesture.
@@ -34,10 +41,17 @@ type Attempt {
 // A stroke whose switches are still down. `elapsed` is the last threshold that it has passed.
 pub data OpenStroke { switches: Switches, elapsed: Millis }
 
+// What some strokes that have ended come to: the outcomes that are sure, and then the attempts.
+type Draft { outcomes: List<Outcome> = [], attempts: List<Attempt> = [], fallback_mode: Text }
+
+// An open stroke, read as its parts. The last one has been down for as long as the whole has.
+type Parts { earlier: Draft, last: Switches }
+
 pub type Reading {
   attempts: List<Attempt>,  // Each one only counts once those before it have failed.
   fallback_mode: Text,      // The mode that play is in if they all fail.
   pub readonly open: OpenStroke?,
+  parts: Parts? = none,  // An open combination has these.
 }
 
 pub data Advance { outcomes: List<Outcome>, next: Reading }
@@ -57,11 +71,14 @@ pub fn Reading.is_at_rest(self) -> Bool { @attempts.is_empty() and @open is none
 // Whether the switch is part of the open stroke.
 pub fn Reading.is_open(self, name: Str) -> Bool { @open is some(open) and open.switches.has(name) }
 
-// How many of the undecided strokes have ended.
-pub fn Reading.ended_strokes(self) -> Size { @attempts.first()?.strokes else 0 }
+// How many presses are in the undecided strokes that have ended.
+pub fn Reading.ended_presses(self, profile: Profile) -> Int {
+  front = @attempts.first() else return 0
+  presses(profile.bindings[front.candidates[0]].gesture[..front.strokes])
+}
 
-pub fn Reading.undecided_strokes(self) -> Int {
-  @ended_strokes() + if @open is none { 0 } else { 1 }
+pub fn Reading.undecided_presses(self, profile: Profile) -> Int {
+  @ended_presses(profile) + (@open?.switches.size else 0)
 }
 
 // The mode in force.
@@ -70,6 +87,10 @@ pub fn Reading.mode(self, profile: Profile) -> Text {
 
   front = @attempts.first() else return @fallback_mode
   profile.bindings[front.candidates[0]].mode
+}
+
+fn Draft.reading(self, open: OpenStroke?) -> Reading {
+  Reading { attempts: @attempts, fallback_mode: @fallback_mode, open }
 }
 
 // The attempt that begins with the next stroke to end.
@@ -105,7 +126,7 @@ fn Attempt.only_ever_taps(self, profile: Profile, switches: Switches) -> Bool {
   })
 }
 
-pub fn OpenStroke.completes_hold(self, step: Step) -> Bool {
+fn OpenStroke.completes_hold(self, step: Step) -> Bool {
   step.is_hold() and step.matches(Stroke { switches: @switches, length: @elapsed })
 }
 
@@ -166,6 +187,14 @@ fn Advance.give_up(take self, profile: Profile) -> Advance {
     return self
   }
 
+  if @next.attempts.is_empty() and @next.open is some(open) and @next.parts is some(parts) {
+    last = OpenStroke { switches: parts.last, elapsed: open.elapsed }
+    return Advance {
+      outcomes: @outcomes + [:fell_through] + parts.earlier.outcomes,
+      next: parts.earlier.reading(last),
+    }
+  }
+
   @outcomes += front.fallback
   if @next.attempts.is_empty() { @next.open = none } else { _ = @next.attempts.remove(0) }
   self
@@ -191,15 +220,6 @@ fn Advance.settle(take self, profile: Profile) -> Advance {
   self
 }
 
-// Goes on to read a stroke that has just begun or grown.
-fn Advance.pressing(self, switches: Switches, profile: Profile) -> Advance {
-  claim result.presses(switches, self, profile)
-
-  next = Reading { ..@next, open: OpenStroke { switches, elapsed: 0 } }
-  rest = Advance { outcomes: [], next }.settle(profile)
-  Advance { outcomes: @outcomes + rest.outcomes, next: rest.next }
-}
-
 // Whether a binding asks for this switch to join the open stroke.
 fn Reading.asks_for(self, profile: Profile, open: OpenStroke, name: Text) -> Bool {
   claim every play: Play {
@@ -220,15 +240,16 @@ fn Reading.asks_for(self, profile: Profile, open: OpenStroke, name: Text) -> Boo
   })
 }
 
-// Gives up attempts until one asks for the switch to join, or the open stroke is decided.
+// Gives up attempts until one asks for the switch to join, or only the open stroke is left.
 fn Reading.interrupt(self, profile: Profile, name: Text) -> Advance {
   claim result.makes_way(self, name, profile)
-  claim if result.next.open is some(open) { result.next.asks_for(profile, open, name) }
   claim if @open is none { result == Advance { outcomes: [], next: self } }
   claim result.next.open is none or result.next.open == @open
 
   var advance = Advance { outcomes: [], next: self }
-  while advance.next.open is some(open) and not advance.next.asks_for(profile, open, name) {
+  while advance.next.open is some(open)
+      and not advance.next.attempts.is_empty()
+      and not advance.next.asks_for(profile, open, name) {
     proof advance.giving_up_makes_way(self, name, profile)
     advance = advance.give_up(profile)
   }
@@ -236,50 +257,41 @@ fn Reading.interrupt(self, profile: Profile, name: Text) -> Advance {
   advance
 }
 
-// A switch goes down. It joins the open stroke if a combination asks for it, and the Bool says so.
-// Otherwise it cuts that stroke short, and begins the next.
-pub fn Reading.after_down(self, profile: Profile, name: Text) -> (Advance, Bool) {
-  claim every play: Play {
-    if @stands_for(play, profile) and play.now is not :interrupted(_, _) {
-      result.0.is_right_for_down(name, result.1, @place(play, profile), play, profile)
-    }
+// Adds a switch to the open stroke, which cuts its last part short.
+fn Reading.joined_by(self, profile: Profile, open: OpenStroke, name: Text) -> Reading {
+  parts = @parts
+    else Parts { earlier: Draft { fallback_mode: @fallback_mode }, last: open.switches }
+  Reading {
+    ..self,
+    open: OpenStroke { switches: joined(open.switches, name), elapsed: 0 },
+    parts: Parts { earlier: parts.ended(profile, open.elapsed, is_cut_short: true), last: [name] },
   }
+}
 
+// A switch goes down. It joins the open stroke if a combination asks for it. Otherwise it cuts that
+// stroke short, and begins the next.
+pub fn Reading.after_down(self, profile: Profile, name: Text) -> Advance {
   claim every other: Text {
-    if result.0.next.is_open(other) { other == name or @is_open(other) }
+    if result.next.is_open(other) { other == name or @is_open(other) }
   }
 
   joining = @interrupt(profile, name)
-  if joining.next.open is some(open) {
-    switches = joined(open.switches, name)
-    grown = joining.pressing(switches, profile)
-    prove every play: Play {
-      if @stands_for(play, profile) and play.now is not :interrupted(_, _) {
-        grown.is_right_for_down(name, true, @place(play, profile), play, profile)
-      }
-    } by {
-      @joining_is_right(name, joining, switches, grown, play, profile)
+  if joining.next.open is some(open) and joining.next.asks_for(profile, open, name) {
+    grown = Advance {
+      outcomes: joining.outcomes,
+      next: joining.next.joined_by(profile, open, name),
     }
 
-    return (grown, true)
+    return grown.settle(profile)
   }
 
-  ended = if @open is none {
-    Advance { outcomes: [], next: self }
-  } else {
-    @end_stroke(profile, is_cut_short: true)
+  ended = @end_stroke(profile, released: none)
+  begun = Advance {
+    outcomes: ended.outcomes,
+    next: ended.reading(OpenStroke { switches: [name], elapsed: 0 }),
   }
 
-  begun = ended.pressing([name], profile)
-  prove every play: Play {
-    if @stands_for(play, profile) and play.now is not :interrupted(_, _) {
-      begun.is_right_for_down(name, false, @place(play, profile), play, profile)
-    }
-  } by {
-    @following_is_right(name, joining, ended, begun, play, profile)
-  }
-
-  (begun, false)
+  begun.settle(profile)
 }
 
 // Returns the attempt with one more stroke, and the binding that this finishes.
@@ -317,86 +329,96 @@ fn Attempt.after(self, profile: Profile, stroke: Stroke) -> (Attempt, BindingId?
 }
 
 // Puts an attempt behind the others. If it has failed, only its fallback is kept.
-fn Advance.followed_by(take self, take attempt: Attempt) -> Advance {
+fn Draft.followed_by(take self, take attempt: Attempt) -> Draft {
   if not attempt.candidates.is_empty() {
-    @next.attempts.push(attempt)
-  } else if @next.attempts.is_empty() {
+    @attempts.push(attempt)
+  } else if @attempts.is_empty() {
     @outcomes += attempt.fallback
   } else {
-    @next.attempts[@next.attempts.size - 1].fallback += attempt.fallback
+    @attempts[@attempts.size - 1].fallback += attempt.fallback
   }
 
   self
 }
 
-fn Reading.end_stroke(self, profile: Profile, is_cut_short: Bool) -> Advance {
-  claim every play: Play {
-    if @stands_for(play, profile) and play.now is :down(_) {
-      result.is_right(@place(play, profile), play.stroke_ends(is_cut_short), profile)
-    }
+// Reads one more stroke. `otherwise` is what that comes to if it belongs to no gesture.
+fn Draft.after(self, profile: Profile, stroke: Stroke, otherwise: Draft) -> Draft {
+  fresh = Attempt {
+    strokes: 0,
+    candidates: profile.modes[@fallback_mode],
+    fallback: otherwise.outcomes,
   }
 
-  claim result.next.open is none
-
-  open = @open else panic("only an open stroke can end")
-  stroke = Stroke { switches: open.switches, length: open.elapsed, is_cut_short }
-  var advance = Advance { outcomes: [], next: at_rest(@fallback_mode) }
-  for at, attempt in @attempts + [@fresh_attempt(profile)] {
-    invariant advance.next.open is none and advance.next.fallback_mode == @fallback_mode
-    invariant advance.covers_first(at, is_cut_short, self, profile)
-
-    proof advance.covers_one_more(at, attempt, stroke, self, profile)
+  var draft = Draft { outcomes: @outcomes, fallback_mode: otherwise.fallback_mode }
+  for attempt in @attempts + [fresh] {
     (longer, finished) = attempt.after(profile, stroke)
-    advance = advance.followed_by(longer)
+    draft = draft.followed_by(longer)
 
     // A finished gesture takes all of this attempt's strokes, which leaves none for later ones.
     if finished is some(id) {
-      advance.next.fallback_mode = profile.bindings[id].mode_after()
-      break
+      return Draft { ..draft, fallback_mode: profile.bindings[id].mode_after() }
     }
   }
 
-  advance.settle(profile)
+  draft.attempts += otherwise.attempts
+  draft
+}
+
+fn Draft.after_single(self, profile: Profile, stroke: Stroke) -> Draft {
+  @after(profile, stroke, otherwise: Draft {
+    outcomes: [:unmatched],
+    fallback_mode: @fallback_mode,
+  })
+}
+
+fn Parts.ended(self, profile: Profile, length: Millis, is_cut_short: Bool) -> Draft {
+  @earlier.after_single(profile, Stroke { switches: @last, length, is_cut_short })
+}
+
+// Ends any open stroke. It's cut short unless one of its own switches was released.
+fn Reading.end_stroke(self, profile: Profile, released: Text?) -> Draft {
+  draft = Draft { attempts: @attempts, fallback_mode: @fallback_mode }
+  open = @open else return draft
+  stroke = Stroke { switches: open.switches, length: open.elapsed, is_cut_short: released is none }
+  parts = @parts else return draft.after_single(profile, stroke)
+  is_last_released = released is some(name) and parts.last.has(name)
+  apart = parts.ended(profile, open.elapsed, is_cut_short: not is_last_released)
+  otherwise = Draft { ..apart, outcomes: [Outcome.fell_through] + apart.outcomes }
+  draft.after(profile, stroke, otherwise)
 }
 
 // One of the open stroke's switches comes up, which ends the stroke.
-pub fn Reading.after_up(self, profile: Profile) -> Advance {
-  claim every play: Play {
-    if @stands_for(play, profile) and play.now is :down(_) {
-      result.is_right(@place(play, profile), play.stroke_ends(is_cut_short: false), profile)
-    }
-  }
-
+pub fn Reading.after_up(self, profile: Profile, name: Text) -> Advance {
   claim result.next.open is none
 
-  @end_stroke(profile, is_cut_short: false)
+  ended = @end_stroke(profile, released: name)
+  Advance { outcomes: ended.outcomes, next: ended.reading(none) }
 }
 
 // The next length at which the step would read this stroke differently.
-fn OpenStroke.next_threshold(self, step: Step, profile: Profile) -> Millis? {
+fn OpenStroke.next_threshold(self, step: Step, together: Millis) -> Millis? {
   claim if result is some(threshold) { threshold > @elapsed }
   claim every length: Int {
-    if not (result is some(threshold) and length >= threshold) { @is_like(length, step, profile) }
+    if not (result is some(threshold) and length >= threshold) { @is_like(length, step, together) }
   }
 
-  together = profile.timing.together
   if @could_grow_into(step, together) { return together }
   if step.switches != @switches { return none }
   if step.shortest > @elapsed { return step.shortest }
   if step.limit is some(limit) and limit > @elapsed { limit } else { none }
 }
 
-fn Attempt.next_threshold(self, profile: Profile, open: OpenStroke) -> Millis? {
+fn Attempt.next_threshold(self, profile: Profile, open: OpenStroke, together: Millis) -> Millis? {
   claim if result is some(threshold) { threshold > open.elapsed }
   claim every length: Int {
     if not (result is some(threshold) and length >= threshold) {
-      @is_blind_to(open, length, profile)
+      @is_blind_to(open, length, together, profile)
     }
   }
 
   var soonest: Millis? = none
   for id in @candidates {
-    threshold = open.next_threshold(@next_step(profile, id), profile) else continue
+    threshold = open.next_threshold(@next_step(profile, id), together) else continue
     soonest = min(threshold, soonest else threshold)
   }
 
@@ -404,18 +426,34 @@ fn Attempt.next_threshold(self, profile: Profile, open: OpenStroke) -> Millis? {
 }
 
 // The next length of the open stroke at which some attempt would read it differently.
-fn Reading.next_threshold(self, profile: Profile, open: OpenStroke) -> Millis? {
+fn Reading.attempts_threshold(
+  self,
+  profile: Profile,
+  open: OpenStroke,
+  together: Millis,
+) -> Millis? {
   claim if result is some(threshold) { threshold > open.elapsed }
   claim every length: Int {
     if not (result is some(threshold) and length >= threshold) {
       every attempt in @attempts + [@fresh_attempt(profile)] {
-        attempt.is_blind_to(open, length, profile)
+        attempt.is_blind_to(open, length, together, profile)
       }
     }
   }
 
   attempts = @attempts + [@fresh_attempt(profile)]
-  attempts.filter_map(attempt => attempt.next_threshold(profile, open)).min()
+  attempts.filter_map(attempt => attempt.next_threshold(profile, open, together)).min()
+}
+
+// The next length that matters to the open stroke, or to its last part.
+fn Reading.next_threshold(self, profile: Profile, open: OpenStroke) -> Millis? {
+  whole = @attempts_threshold(profile, open, profile.timing.together)
+  parts = @parts else return whole
+
+  // No switch can join a part, so the time for that needs no state of its own.
+  last = OpenStroke { switches: parts.last, elapsed: open.elapsed }
+  own = parts.earlier.reading(last).attempts_threshold(profile, last, together: 0) else return whole
+  min(own, whole else own)
 }
 
 // If time alone changes this reading, returns how long that takes and what happens then.
@@ -447,7 +485,6 @@ pub fn Reading.after_timeout(take self, profile: Profile) -> (Millis, Advance)? 
     return (profile.timing.gap, Advance { outcomes, next: at_rest(@fallback_mode) })
   }
 
-  proof @lasts_until_threshold(open, profile)
   threshold = try @next_threshold(profile, open)
   @open = OpenStroke { switches: open.switches, elapsed: threshold }
   (threshold - open.elapsed, Advance { outcomes: [], next: self }.settle(profile))

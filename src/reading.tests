@@ -9,7 +9,7 @@ fn story(bindings: Str, inputs: Str) -> Text {
     state = compiled.states[at]
     transition = if input.strip_prefix("+") is some(name) {
       told.push(input)
-      state.on_down[name].transition
+      state.on_down[name]
     } else if input == "-" {
       told.push(input)
       state.on_up.values()[0]

@@ -90,9 +90,8 @@ pub spec fn Reading.clock(self, play: Play) -> Int {
 }
 
 // A stroke of this length has passed none of the step's times that the open stroke hasn't.
-spec fn OpenStroke.is_like(self, length: Int, step: Step, profile: Profile) -> Bool {
-  noted = Stroke { switches: @switches, length: @elapsed }
-  (not can_grow(noted, step, profile) or length < profile.timing.together)
+spec fn OpenStroke.is_like(self, length: Int, step: Step, together: Millis) -> Bool {
+  (not @could_grow_into(step, together) or length < together)
     and (step.switches != @switches
       or (not (@elapsed < step.shortest <= length)
         and not (step.limit is some(limit) and @elapsed < limit <= length)))
@@ -107,7 +106,7 @@ spec fn OpenStroke.is_like_at(
 ) -> Bool {
   every binding in profile.bindings {
     if step_to_come(binding, place, ended, profile) is some(step) {
-      @is_like(length, step, profile)
+      @is_like(length, step, profile.timing.together)
     }
   }
 }

@@ -2,28 +2,29 @@
 part button_rules, proofs/replay
 
 import ./buttons { Change, Grip, Pad }
-import ./gesture { Switches, joined }
+import ./gesture { presses }
 import ./profile { Action, BindingId, Profile }
 import ./recording { Event }
 import ./state_table { Effect, StateTable, Transition }
 
 pub type Cause =
   | fired(BindingId, waited: Int)  // It waited this many milliseconds after it was finished.
-  | discarded(Switches, began: Int)
+  | discarded(Text, began: Int)
   | switch_up(Text)
 
 pub data Entry { time: Int, cause: Cause, changes: List<Change> }
 pub data Replay { entries: List<Entry>, last_mode: Text, still_down: List<Text> }
 
-// A stroke that's undecided. The table doesn't need these: they're only to explain what it did.
-data TimedStroke { switches: Switches, began: Int, ended: Int? }
+// One switch's part of an undecided stroke. A combination begins and ends with its last part.
+// The table doesn't need these: they're only to explain what it did.
+data Press { switch: Text, began: Int, ended: Int? }
 
 type Machine {
   compiled: read StateTable,
   state: Int = 0,
   entered: Int = 0,
   pad: Pad = Pad(),
-  strokes: Deque<TimedStroke> = Deque(),
+  presses: Deque<Press> = Deque(),
   entries: List<Entry> = [],
 }
   claim every button: Text { game_has_down(@entries, button) == @pad.is_down(button) }
@@ -34,15 +35,15 @@ type Machine {
   claim mode_changes_release_all(@entries, @compiled.profile)
   claim every method { identical(@compiled, old @compiled) }
 
-fn Machine.pop_stroke(edit self) -> TimedStroke {
-  @strokes.pop_front() else panic("the table only decides strokes that have begun")
+fn Machine.pop_press(edit self) -> Press {
+  @presses.pop_front() else panic("the table only decides strokes that have begun")
 }
 
-// Takes a binding's strokes off the queue, and returns the time at which it was finished.
+// Takes a binding's presses off the queue, and returns the time at which it was finished.
 fn Machine.pop_gesture(edit self, id: BindingId) -> Int {
   steps = @compiled.profile.bindings[id].gesture
-  for _ in 1..steps.size { _ = @pop_stroke() }
-  last = @pop_stroke()
+  for _ in 1..presses(steps) { _ = @pop_press() }
+  last = @pop_press()
   last_step = steps[steps.size - 1]
   if last_step.is_hold() { return last.began + last_step.shortest }
   last.ended else panic("a tap only fires once it has ended")
@@ -66,8 +67,8 @@ fn Machine.apply(edit self, effect: Effect, time: Int) {
       @entries.push(Entry { time, cause: :fired(id, waited), changes: @pad.run(command) })
     }
     :discard => {
-      stroke = @pop_stroke()
-      @entries.push(Entry { time, cause: :discarded(stroke.switches, stroke.began), changes: [] })
+      press = @pop_press()
+      @entries.push(Entry { time, cause: :discarded(press.switch, press.began), changes: [] })
     }
   }
 }
@@ -104,7 +105,7 @@ fn Machine.run_timeouts(edit self, until: Int) {
   }
 }
 
-fn Machine.end_stroke(edit self, time: Int) { @strokes[@strokes.size - 1].ended = time }
+fn Machine.end_press(edit self, time: Int) { @presses[@presses.size - 1].ended = time }
 
 fn Machine.switch_down(edit self, name: Text, time: Int) {
   claim every other: Text {
@@ -113,17 +114,10 @@ fn Machine.switch_down(edit self, name: Text, time: Int) {
 
   compiled = @compiled
   state = compiled.states[@state]
-  down = state.on_down.get(name) else panic("a recording never has a switch go down twice")
-  if down.joins {
-    edit stroke = @strokes[@strokes.size - 1]
-    stroke.switches = joined(stroke.switches, name)
-    stroke.began = time
-  } else {
-    if state.reading.open is not none { @end_stroke(time) }
-    @strokes.push_back(TimedStroke { switches: [name], began: time, ended: none })
-  }
-
-  @follow(down.transition, time)
+  transition = state.on_down.get(name) else panic("a recording never has a switch go down twice")
+  if state.reading.open is not none { @end_press(time) }
+  @presses.push_back(Press { switch: name, began: time, ended: none })
+  @follow(transition, time)
 }
 
 fn Machine.switch_up(edit self, name: Text, time: Int) {
@@ -138,7 +132,7 @@ fn Machine.switch_up(edit self, name: Text, time: Int) {
   }
 
   if compiled.states[@state].on_up.get(name) is some(transition) {
-    @end_stroke(time)
+    @end_press(time)
     @follow(transition, time)
   }
 }

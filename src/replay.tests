@@ -11,7 +11,7 @@ data Seen { time: Int, what: Text, waited: Int, changes: Set<Change> }
 fn seen(profile: Profile, entry: Entry) -> Seen {
   (what, waited): (Text, Int) = match entry.cause {
     :fired(id, late) => ("line {profile.bindings[id].line}", late)
-    :discarded(switches, began) => ("{switches} at {began}", 0)
+    :discarded(name, began) => ("{name} at {began}", 0)
     :switch_up(name) => ("{name} up", 0)
   }
 
@@ -33,7 +33,7 @@ fn Game.changes_since(self, before: Set<Text>) -> Set<Change> {
 fn Game.act(edit self, time: Int, decision: Decision) {
   last = decision.last
   binding = decision.binding else {
-    what = "{last.switches} at {time - last.length - (last.pause else 0)}"
+    what = "{last.switches.join("+")} at {time - last.length - (last.pause else 0)}"
     return @log.push(Seen { time, what, waited: 0, changes: Set() })
   }
 

@@ -17,7 +17,7 @@ fn row(profile: Profile, entry: Entry) -> List<Text> {
   var results = entry.changes.map(change_text)
   match entry.cause {
     :switch_up(name) => [time, "({name} up)", results.join("; ")]
-    :discarded(switches, began) => [time, "({switches.join("+")} at {began})", "no match"]
+    :discarded(name, began) => [time, "({name} at {began})", "no match"]
     :fired(id, waited) => {
       binding = profile.bindings[id]
       match binding.action {

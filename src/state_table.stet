@@ -9,7 +9,7 @@ import ./reading { Advance, Outcome, Reading }
 
 pub type StateId = index of StateTable.states
 
-// Each effect uses up the oldest undecided strokes: a binding's own, or one that's discarded.
+// Each effect uses up the oldest undecided presses: a binding's own, or one that's discarded.
 pub type Effect = fire(BindingId, Command) | discard
 
 pub type Input = down(Text) | up(Text) | timeout
@@ -18,13 +18,10 @@ pub type Input = down(Text) | up(Text) | timeout
 pub data Transition { effects: List<Effect>, next: StateId }
 pub data Timeout { after: Millis, transition: Transition }
 
-// `joins` is true if the switch is part of the open stroke, and false if it begins another.
-pub data Down { joins: Bool, transition: Transition }
-
 pub data State {
   reading: Reading,
-  on_down: Map<Text, Down>,      // This has every switch that isn't in the open stroke.
-  on_up: Map<Text, Transition>,  // This has the open stroke's switches. The others are ignored.
+  on_down: Map<Text, Transition>,  // This has every switch that isn't in the open stroke.
+  on_up: Map<Text, Transition>,    // This has the open stroke's switches. The others are ignored.
   timeout: Timeout?,
 }
 
@@ -66,17 +63,18 @@ fn effects_of(profile: Profile, from: Reading, input: Input, outcomes: [Outcome]
   var effects = List<Effect>(), used = 0
   for at, outcome in outcomes {
     invariant are_effects(effects, outcomes[..at], from, input, profile)
-    invariant used == strokes_used(outcomes[..at], profile)
+    invariant used == presses_used(outcomes[..at], profile)
 
-    used += outcome.strokes(profile)
+    used += outcome.presses(profile)
     match outcome {
       :fired(id) => {
         binding = profile.bindings[id]
-        is_still_down = used > from.ended_strokes()
+        is_still_down = used > from.ended_presses(profile)
           and binding.last_step().switches.all(name => input.leaves_down(from, name))
         effects.push(:fire(id, command_for(binding, is_still_down)))
       }
       :unmatched => effects.push(:discard)
+      :fell_through => {}
     }
   }
 
@@ -119,21 +117,20 @@ fn Builder.transition(
   Transition { effects, next: @state_for(advance.next) }
 }
 
-fn Builder.down_rows(edit self, profile: Profile, from: Reading) -> Map<Text, Down> {
+fn Builder.down_rows(edit self, profile: Profile, from: Reading) -> Map<Text, Transition> {
   claim are_down_rows(result, from, profile, @states)
   claim extends(@states, old @states)
 
-  var rows = Map<Text, Down>()
+  var rows = Map<Text, Transition>()
   for at, name in profile.switches {
     invariant every other: Text {
       rows.has(other) == (profile.switches[..at].has(other) and not from.is_open(other))
     }
 
-    invariant every other, down in rows { down.is_row_for(other, from, profile, @states) }
+    invariant every other, down in rows { down.is_down_row(other, from, profile, @states) }
 
     if from.is_open(name) { continue }
-    (advance, joins) = from.after_down(profile, name)
-    rows[name] = Down { joins, transition: @transition(profile, from, :down(name), advance) }
+    rows[name] = @transition(profile, from, :down(name), from.after_down(profile, name))
   }
 
   rows
@@ -146,7 +143,7 @@ fn Builder.up_rows(edit self, profile: Profile, from: Reading) -> Map<Text, Tran
   open = from.open else return Map()
   var rows = Map<Text, Transition>()
   for name in open.switches {
-    rows[name] = @transition(profile, from, :up(name), from.after_up(profile))
+    rows[name] = @transition(profile, from, :up(name), from.after_up(profile, name))
   }
 
   rows

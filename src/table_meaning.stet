@@ -13,12 +13,8 @@ pub spec fn carries_out(command: Command, binding: Binding, is_still_down: Bool)
   }
 }
 
-pub spec fn strokes_used(outcomes: [Outcome], profile: Profile) -> Int {
-  outcomes.sum(outcome => if outcome is :fired(id) {
-    profile.bindings.get(Int(id))?.gesture.size else 0
-  } else {
-    1
-  })
+pub spec fn presses_used(outcomes: [Outcome], profile: Profile) -> Int {
+  outcomes.sum(outcome => outcome.presses(profile))
 }
 
 // The gesture's last stroke didn't end at an earlier input, and its switches are down after this
@@ -30,13 +26,13 @@ pub spec fn is_still_down(
   input: Input,
   profile: Profile,
 ) -> Bool {
-  strokes_used(outcomes, profile) > from.ended_strokes()
+  presses_used(outcomes, profile) > from.ended_presses(profile)
     and every name in binding.last_step().switches {
       input == :down(name) or (from.is_open(name) and input != :up(name))
     }
 }
 
-// There's an effect for each outcome, in order.
+// There's an effect for each outcome, in order, except that falling through does nothing by itself.
 pub spec fn are_effects(
   effects: [Effect],
   outcomes: [Outcome],
@@ -45,6 +41,10 @@ pub spec fn are_effects(
   profile: Profile,
 ) -> Bool {
   outcome = outcomes.last() else return effects.is_empty()
+  if outcome is :fell_through {
+    return are_effects(effects, outcomes[..outcomes.size - 1], from, input, profile)
+  }
+
   effect = effects.last() else return false
   are_effects(effects[..effects.size - 1], outcomes[..outcomes.size - 1], from, input, profile)
     and match effect {
@@ -76,7 +76,7 @@ pub spec fn State.is_complete(self, profile: Profile, states: [State]) -> Bool {
     and is_timeout_row(@timeout, @reading, profile, states)
 }
 
-pub spec fn Down.is_row_for(
+pub spec fn Transition.is_down_row(
   self,
   name: Text,
   from: Reading,
@@ -84,19 +84,18 @@ pub spec fn Down.is_row_for(
   states: [State],
 ) -> Bool {
   (from.after_down(profile, name) returns _)
-    and @joins == from.after_down(profile, name).1
-    and @transition.makes(from.after_down(profile, name).0, from, :down(name), profile, states)
+    and @makes(from.after_down(profile, name), from, :down(name), profile, states)
 }
 
 pub spec fn are_down_rows(
-  rows: Map<Text, Down>,
+  rows: Map<Text, Transition>,
   from: Reading,
   profile: Profile,
   states: [State],
 ) -> Bool {
   (every name: Text {
     rows.has(name) == (profile.switches.has(name) and not from.is_open(name))
-  }) and every name, down in rows { down.is_row_for(name, from, profile, states) }
+  }) and every name, down in rows { down.is_down_row(name, from, profile, states) }
 }
 
 pub spec fn are_up_rows(
@@ -106,8 +105,8 @@ pub spec fn are_up_rows(
   states: [State],
 ) -> Bool {
   (every name: Text { rows.has(name) == from.is_open(name) }) and every name, transition in rows {
-    (from.after_up(profile) returns _)
-      and transition.makes(from.after_up(profile), from, :up(name), profile, states)
+    (from.after_up(profile, name) returns _)
+      and transition.makes(from.after_up(profile, name), from, :up(name), profile, states)
   }
 }
 

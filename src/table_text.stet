@@ -21,7 +21,7 @@ fn row(profile: Profile, input: Str, transition: Transition) -> List<Text> {
 }
 
 fn rows(profile: Profile, state: State) -> List<List<Text>> {
-  var found = state.on_down.map((name, down) => row(profile, "{name} down", down.transition))
+  var found = state.on_down.map((name, transition) => row(profile, "{name} down", transition))
   found += state.on_up.map((name, transition) => row(profile, "{name} up", transition))
   if state.timeout is some(timeout) {
     found.push(row(profile, "after {timeout.after} ms", timeout.transition))

@@ -53,13 +53,18 @@ test "a combination that changes to a mode with no bindings" {
       after 60 ms  -> 0  discard a stroke
 
     state 3: mode walk, with sip down
-      left down    -> 4
+      left down    -> 5
       sip up       -> 0  discard a stroke
       after 60 ms  -> 0  discard a stroke
 
     state 4: mode walk, with left+sip down
-      left up        -> 0  discard a stroke
-      sip up         -> 0  discard a stroke
+      left up        -> 0  discard a stroke; discard a stroke
+      sip up         -> 0  discard a stroke; discard a stroke
+      after 1000 ms  -> 1  release all; mode off
+
+    state 5: mode walk, with left+sip down
+      left up        -> 0  discard a stroke; discard a stroke
+      sip up         -> 0  discard a stroke; discard a stroke
       after 1000 ms  -> 1  release all; mode off
 
     """

@@ -2,6 +2,7 @@
 //
 // These are longest paths through the state table, so they cover all that it does, such as a
 // gesture that's held up in the middle of a longer one.
+import ./gesture { presses }
 import ./profile { BindingId, Profile }
 import ./state_table { State, StateId, StateTable, Transition }
 
@@ -53,7 +54,7 @@ fn exits(state: State, company: Company) -> List<Exit> {
 
   for _, transition in state.on_up { found.push(Exit { stay, transition }) }
   if company is :worst {
-    for _, down in state.on_down { found.push(Exit { stay, transition: down.transition }) }
+    for _, transition in state.on_down { found.push(Exit { stay, transition }) }
   }
 
   found
@@ -61,11 +62,11 @@ fn exits(state: State, company: Company) -> List<Exit> {
 
 type Search { company: Company, known: Map<(StateId, Int), Delays> = Map() }
 
-// Follows one undecided stroke, whose position counts from the oldest, through a transition.
+// Follows one undecided press, whose position counts from the oldest, through a transition.
 fn Search.across(edit self, compiled: StateTable, transition: Transition, position: Int) -> Delays {
   var used = 0
   for effect in transition.effects {
-    used += if effect is :fire(id, _) { compiled.profile.bindings[id].gesture.size } else { 1 }
+    used += if effect is :fire(id, _) { presses(compiled.profile.bindings[id].gesture) } else { 1 }
     if effect is :fire(id, _) and used == position + 1 { return Map.of_pairs([(id, Delay {})]) }
     if used > position { return Map() }
   }
@@ -74,7 +75,7 @@ fn Search.across(edit self, compiled: StateTable, transition: Transition, positi
 }
 
 // Returns the delays, from the moment of entering a state, of the bindings that could fire with the
-// stroke at `position` as their last. The search ends, since each transition either moves an
+// press at `position` as their last. The search ends, since each transition either moves an
 // attempt along or uses up strokes.
 fn Search.from(edit self, compiled: StateTable, id: StateId, position: Int) -> Delays {
   if @known.get((id, position)) is some(delays) { return delays }
@@ -94,7 +95,7 @@ fn Search.from(edit self, compiled: StateTable, id: StateId, position: Int) -> D
   delays
 }
 
-// Whether a binding whose last stroke is at `position` is finished, and waiting, in this state.
+// Whether a binding whose last press is at `position` is finished, and waiting, in this state.
 fn is_waiting(
   profile: Profile,
   state: State,
@@ -103,11 +104,13 @@ fn is_waiting(
   company: Company,
 ) -> Bool {
   steps = profile.bindings[id].gesture
-  undecided = state.reading.undecided_strokes()
+  undecided = state.reading.undecided_presses(profile)
   is_newest = position == undecided - 1
-  if company is :alone and not (is_newest and steps.size == undecided) { return false }
+  if company is :alone and not (is_newest and presses(steps) == undecided) { return false }
   if is_newest and state.reading.open is some(open) {
-    open.completes_hold(steps[steps.size - 1])
+    // The step is for the open stroke or for its last part, and both are timed from this press.
+    step = steps[steps.size - 1]
+    step.is_hold() and open.elapsed >= step.shortest
   } else {
     true
   }
@@ -117,7 +120,7 @@ fn is_waiting(
 pub fn find(compiled: StateTable, company: Company) -> Delays {
   var search = Search { company }, delays: Delays = Map()
   for id: StateId, state in compiled.states {
-    for position in 0..state.reading.undecided_strokes() {
+    for position in 0..state.reading.undecided_presses(compiled.profile) {
       for binding, delay in search.from(compiled, id, position) {
         if is_waiting(compiled.profile, state, position, binding, company) {
           delays.get_or_insert(binding, Delay {}).cover(delay)

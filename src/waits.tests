@@ -1,7 +1,8 @@
 import random
 import ./combinations
+import ./gesture { Step }
 import ./helpers { Pace }
-import ./model { Decision, Model }
+import ./model { Decision, Made, Model }
 import ./replay
 import ./waits_text
 
@@ -24,8 +25,12 @@ test "a puff waits out the gap, and at worst a second puff that runs too long" {
   expect first_waits(["puff", "puff, press puff"]) == [:ms(250), :ms(250)]
 }
 
-test "a press waits for a combination" {
-  expect first_waits(["press left", "left+puff"]) == [:ms(60), :ms(60)]
+test "a press waits for a combination, and at worst for that to fall through" {
+  expect first_waits(["press left", "left+puff"]) == [:ms(60), :ms(59 + 400)]
+}
+
+test "a gesture is alone even if its own strokes join up" {
+  expect first_waits(["sip, press puff", "hold sip+puff"]) == [:ms(399), :ms(399)]
 }
 
 test "a gesture can wait in the middle of another" {
@@ -83,6 +88,16 @@ data Play {
   has_leftovers: Bool = false,  // The undecided strokes were made in the shadow of earlier ones.
 }
 
+// How much of the latest `ms` was spent waiting for each line, or 0 for all.
+fn Play.waits_within(self, ms: Int) -> Map<Int, Int> {
+  var waits = Map.of_pairs([(0, ms)])
+  for span in latest(@awaited, ms) {
+    for line in span.lines { waits.get_or_insert(line, 0) += span.ms }
+  }
+
+  waits
+}
+
 // The longest waits that were seen, by company, line and the line that caused it, or 0 for all.
 type Observed = Map<(Company, Int, Int), Int>
 
@@ -90,11 +105,7 @@ fn Play.note(edit self, edit observed: Observed, decisions: [Decision], is_alone
   if not decisions.is_empty() { @has_leftovers = not @player.strokes.is_empty() }
   for decision in decisions {
     binding = decision.binding else continue
-    var waits = Map.of_pairs([(0, decision.waited)])
-    for span in latest(@awaited, decision.waited) {
-      for line in span.lines { waits.get_or_insert(line, 0) += span.ms }
-    }
-
+    waits = @waits_within(decision.waited)
     for company in Company.all {
       if company is :alone and not is_alone { continue }
       for cause, wait in waits {
@@ -137,10 +148,75 @@ fn Play.time_to_stop(self, stops: Stops) -> Int? {
   (stops.strokes.first_where(stop => stop > last.length) else (2 * ages)) - last.length
 }
 
-// Forgets the time before the oldest stroke, so that there are only so many plays.
-fn Play.trimmed(self) -> Play {
-  age = if @player.strokes.first() is some(oldest) { oldest.age() } else { 0 }
-  Play { ..self, awaited: latest(@awaited, age) }
+// The undecided strokes, with each combination followed by its parts.
+fn Play.strokes_and_parts(self) -> List<Made> {
+  var found = List<Made>()
+  for made in @player.strokes {
+    found.push(made)
+    if made.switches.size > 1 { found += made.parts() }
+  }
+
+  found
+}
+
+// The times that the stroke has reached, of those that any binding gives for its switches.
+fn times_reached(made: Made, steps: [Step]) -> List<Int> {
+  var times = List<Int>()
+  for step in steps {
+    if step.switches != made.switches { continue }
+    if step.shortest <= made.length { times.push_unique(step.shortest) }
+    if step.limit is some(limit) and limit <= made.length { times.push_unique(limit) }
+  }
+
+  times
+}
+
+// Plays of one shape go on in the same way, and differ only in how long their gestures have waited.
+data Shape {
+  mode: Text,
+  has_leftovers: Bool,
+  strokes: List<(List<Text>, List<Int>, Bool)>,
+  open_length: Int?,
+  pause: Int?,
+}
+
+fn Play.shape(self, steps: [Step]) -> Shape {
+  Shape {
+    mode: @player.mode,
+    has_leftovers: @has_leftovers,
+    strokes: @strokes_and_parts()
+      .map(made => (made.switches, times_reached(made, steps), made.was_overlapped)),
+    open_length: @player.open()?.length,
+    pause: if @player.strokes.last() is some(last) { last.pause } else { none },
+  }
+}
+
+// How long ago each moment was at which a gesture may have been finished.
+fn Play.finishes(self, steps: [Step]) -> List<Int> {
+  @strokes_and_parts().flat_map(made => {
+    (times_reached(made, steps) + [made.length]).map(
+      time => made.length - time + (made.pause else 0)
+    )
+  })
+}
+
+// The longest waits so far in each shape of play, by finish and cause.
+type Records = Map<Shape, Map<(Int, Int), Int>>
+
+// If a play is of a known shape and sets no record, it can't lead to a longer wait.
+fn Play.sets_a_record(self, edit records: Records, steps: [Step]) -> Bool {
+  shape = @shape(steps)
+  var is_record = not records.has(shape)
+  edit longest = records.get_or_insert(shape, Map())
+  for at, ms in @finishes(steps) {
+    for cause, wait in @waits_within(ms) {
+      if wait <= (longest.get((at, cause)) else 0) { continue }
+      longest[(at, cause)] = wait
+      is_record = true
+    }
+  }
+
+  is_record
 }
 
 fn Play.successors(self, edit observed: Observed, profile: Profile, stops: Stops) -> List<Play> {
@@ -172,13 +248,11 @@ fn Play.successors(self, edit observed: Observed, profile: Profile, stops: Stops
 fn observe(profile: Profile, stops: Stops) -> Observed {
   var observed: Observed = Map()
   var pending = profile.modes.map((mode, _) => Play { player: Model { mode } })
-  var seen = Set.of(pending)
+  var records: Records = Map()
+  steps = profile.bindings.flat_map(binding => binding.gesture)
   while pending.pop() is some(play) {
     for next in play.successors(edit observed, profile, stops) {
-      trimmed = next.trimmed()
-      if seen.has(trimmed) { continue }
-      seen.add(trimmed)
-      pending.push(trimmed)
+      if next.sets_a_record(edit records, steps) { pending.push(next) }
     }
   }
 

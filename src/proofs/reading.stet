@@ -127,24 +127,19 @@ proof fn gap_ends_all(attempts: [Attempt], end: Place, play: Play, profile: Prof
 }
 
 // The attempt can't tell the open stroke from one of this length.
-spec fn Attempt.is_blind_to(self, open: OpenStroke, length: Int, profile: Profile) -> Bool {
+spec fn Attempt.is_blind_to(
+  self,
+  open: OpenStroke,
+  length: Int,
+  together: Millis,
+  profile: Profile,
+) -> Bool {
   every id in @candidates {
     if profile.bindings.get(Int(id)) is some(binding)
         and binding.gesture.get(@strokes) is some(step) {
-      open.is_like(length, step, profile)
+      open.is_like(length, step, together)
     }
   }
-}
-
-proof fn Reading.lasts(self, play: Play, profile: Profile) {
-  require @follows(play, profile), @clock(play) >= 0, @fresh_attempt(profile) returns _
-  require @open is some(open)
-    and play.open() is some(stroke)
-    and every attempt in @attempts + [@fresh_attempt(profile)] {
-      attempt.is_blind_to(open, stroke.length, profile)
-    }
-
-  claim @stands_for(play, profile)
 }
 
 // Whatever play the earlier advance was right about, so is this one.
@@ -203,60 +198,6 @@ proof fn Reading.gap_decides_all(self, profile: Profile) {
     }
   } by {
     gap_ends_all(@attempts, @end(play.ended), play, profile)
-  }
-}
-
-proof fn Reading.lasts_until_threshold(self, open: OpenStroke, profile: Profile) {
-  require @open == open
-  claim every play: Play {
-    if @follows(play, profile)
-        and @clock(play) >= 0
-        and play.open() is some(stroke)
-        and (@next_threshold(profile, open) returns _)
-        and not (@next_threshold(profile, open) is some(threshold) and stroke.length >= threshold) {
-      @stands_for(play, profile)
-    }
-  } by {
-    @lasts(play, profile)
-  }
-}
-
-// The outcomes and then the attempts account for the strokes between two places.
-spec fn Advance.covers(self, from: Place, to: Place, ended: [Stroke], profile: Profile) -> Bool {
-  opaque
-  lead_to(@next.attempts, to, ended, profile)
-    and decides(
-      @outcomes,
-      from,
-      place_of(@next.attempts, 0, to, ended, profile),
-      just_ended(ended),
-      profile,
-    )
-}
-
-// Where an attempt begins, counting the fresh one. Past that, the open stroke is used up too.
-spec fn Reading.start_of(self, at: Int, ended: [Stroke], profile: Profile) -> Place {
-  if at > @attempts.size { return Place { mode: @fallback_mode, at: ended.size + 1 } }
-  place_of(@attempts, at, @end(ended), ended, profile)
-}
-
-// The advance accounts for the reading's first few attempts, now that its open stroke has ended.
-spec fn Advance.covers_first(
-  self,
-  count: Int,
-  is_cut_short: Bool,
-  reading: Reading,
-  profile: Profile,
-) -> Bool {
-  every play: Play {
-    if reading.stands_for(play, profile) and play.now is :down(_) {
-      @covers(
-        reading.place(play, profile),
-        reading.start_of(count, play.ended, profile),
-        play.stroke_ends(is_cut_short).ended,
-        profile,
-      )
-    }
   }
 }
 
@@ -347,92 +288,6 @@ proof fn Attempt.goes_on(
   }
 }
 
-proof fn Advance.covers_what_follows(
-  self,
-  attempt: Attempt,
-  from: Place,
-  middle: Place,
-  to: Place,
-  ended: [Stroke],
-  profile: Profile,
-) {
-  require @covers(from, middle, ended, profile), attempt.spans(middle, to, ended, profile)
-  require @followed_by(attempt) returns _
-  claim @followed_by(attempt).covers(from, to, ended, profile)
-
-  now = just_ended(ended)
-  after = @followed_by(attempt)
-  if attempt.candidates.is_empty() {
-    if @next.attempts.last() is some(last) {
-      start = last.place(ended, profile)
-      prove last.spans(start, middle, ended, profile)
-      decides_in_turn(
-        last.fallback[1..],
-        attempt.fallback,
-        start.after(last.fallback[0], profile),
-        middle,
-        to,
-        now,
-        profile,
-      )
-      prove lead_to(after.next.attempts, to, ended, profile)
-    } else {
-      decides_in_turn(@outcomes, attempt.fallback, from, middle, to, now, profile)
-    }
-  }
-}
-
-// One turn of the loop in `end_stroke`.
-proof fn Advance.covers_one_more(
-  self,
-  at: Int,
-  attempt: Attempt,
-  noted: Stroke,
-  reading: Reading,
-  profile: Profile,
-) {
-  require @covers_first(at, noted.is_cut_short, reading, profile),
-    reading.fresh_attempt(profile) returns _
-  require (reading.attempts + [reading.fresh_attempt(profile)]).get(at) == attempt
-  require reading.open is some(open)
-    and noted.switches == open.switches
-    and noted.length == open.elapsed
-  claim every play: Play {
-    if reading.stands_for(play, profile)
-        and play.now is :down(_)
-        and (attempt.after(profile, noted) returns _)
-        and (@followed_by(attempt.after(profile, noted).0) returns _) {
-      @followed_by(attempt.after(profile, noted).0).covers(
-        reading.place(play, profile),
-        end_after(
-          attempt.after(profile, noted).1,
-          reading.start_of(at + 1, play.ended, profile),
-          play.ended,
-          profile,
-        ),
-        play.stroke_ends(noted.is_cut_short).ended,
-        profile,
-      )
-    }
-  } by {
-    if reading.open is some(open) and play.now is :down(real) {
-      stroke = Stroke { ..real, is_cut_short: noted.is_cut_short }
-      (longer, finished) = attempt.after(profile, noted)
-      middle = reading.start_of(at, play.ended, profile)
-      to = reading.start_of(at + 1, play.ended, profile)
-      attempt.goes_on(middle, to, play.ended, open, stroke, profile)
-      @covers_what_follows(
-        longer,
-        reading.place(play, profile),
-        middle,
-        end_after(finished, to, play.ended, profile),
-        play.ended + [stroke],
-        profile,
-      )
-    }
-  }
-}
-
 // The advance is due for the reading's plays, as this switch interrupts them.
 spec fn Advance.makes_way(self, reading: Reading, name: Text, profile: Profile) -> Bool {
   every play: Play {
@@ -458,93 +313,4 @@ proof fn Advance.giving_up_makes_way(self, reading: Reading, name: Text, profile
       @giving_up_is_due(reading.place(play, profile), play.interrupted_by(name), profile)
     }
   }
-}
-
-// The advance has the earlier one's outcomes, and then what these switches settle.
-spec fn Advance.presses(self, switches: Switches, earlier: Advance, profile: Profile) -> Bool {
-  opened = Reading { ..earlier.next, open: OpenStroke { switches, elapsed: 0 } }
-  earlier.outcomes.is_prefix_of(@outcomes)
-    and Advance { outcomes: @outcomes[earlier.outcomes.size..], next: @next }.settles(
-      Advance { outcomes: [], next: opened },
-      profile,
-    )
-}
-
-// What `interrupt` returns.
-spec fn Advance.stops_for(self, reading: Reading, name: Text, profile: Profile) -> Bool {
-  @makes_way(reading, name, profile)
-    and (reading.open is not none or self == Advance { outcomes: [], next: reading })
-    and if @next.open is some(open) {
-      @next.open == reading.open
-        and (@next.asks_for(profile, open, name) returns _)
-        and @next.asks_for(profile, open, name)
-    } else {
-      true
-    }
-}
-
-proof fn Reading.joining_is_right(
-  self,
-  name: Text,
-  joining: Advance,
-  switches: Switches,
-  whole: Advance,
-  play: Play,
-  profile: Profile,
-) {
-  require @stands_for(play, profile), play.now is not :interrupted(_, _)
-  require joining.stops_for(self, name, profile), whole.presses(switches, joining, profile)
-  require joining.next.open is some(open) and every other: Text {
-    switches.has(other) == (open.switches.has(other) or other == name)
-  }
-
-  claim whole.is_right_for_down(name, true, @place(play, profile), play, profile)
-
-  now = play.pressed(switches, true)
-  opened = Advance {
-    outcomes: [],
-    next: Reading { ..joining.next, open: OpenStroke { switches, elapsed: 0 } },
-  }
-
-  prove opened.is_due(joining.next.place(play, profile), now, profile)
-}
-
-// `ended` goes to the end of the open stroke, and `whole` into the next one.
-proof fn Reading.following_is_right(
-  self,
-  name: Text,
-  joining: Advance,
-  ended: Advance,
-  whole: Advance,
-  play: Play,
-  profile: Profile,
-) {
-  require @stands_for(play, profile), play.now is not :interrupted(_, _)
-  require joining.stops_for(self, name, profile), joining.next.open is none
-  require if @open is none {
-    ended == Advance { outcomes: [], next: self }
-  } else {
-    ended.is_right(@place(play, profile), play.stroke_ends(is_cut_short: true), profile)
-  }
-
-  require whole.presses([name], ended, profile)
-
-  claim whole.is_right_for_down(name, false, @place(play, profile), play, profile)
-
-  from = @place(play, profile)
-  now = play.pressed([name], false)
-  opened = Advance {
-    outcomes: [],
-    next: Reading { ..ended.next, open: OpenStroke { switches: [name], elapsed: 0 } },
-  }
-
-  if @open is not none {
-    prove clears_way(joining.outcomes, name, from, joining.next.place(play, profile), play, profile)
-  }
-
-  middle = opened.next.place(now, profile)
-  rest = whole.outcomes[ended.outcomes.size..]
-  prove opened.is_due(middle, now, profile)
-  stays_decided(ended.outcomes, from, middle, now.ended, now, profile)
-  decides_in_turn(ended.outcomes, rest, from, middle, whole.next.place(now, profile), now, profile)
 }
