@@ -4,48 +4,73 @@ import ./gesture { Step, Stroke, Switches }
 import ./profile { Binding, Profile }
 import ./reading { Outcome }
 
+// A stroke that has ended. A combination has a part for each switch, and a single switch has none.
+pub spec data Ended { stroke: Stroke, parts: List<Stroke> }
+
+// A stroke whose switches are down, and whose length is how long it has lasted so far. `last` is
+// the switch that went down last, and `earlier` has a part for each of the others.
+pub spec data Open { stroke: Stroke, earlier: List<Stroke>, last: Switches }
+
 pub spec type Now =
-  | paused(Int)                    // The last stroke ended this many milliseconds ago.
-  | down(Stroke)                   // The stroke's length is how long it has lasted so far.
-  | interrupted(Stroke, by: Text)  // Another switch is going down, and may join the stroke.
+  | paused(Int)  // The last stroke ended this many milliseconds ago.
+  | down(Open)
+  | interrupted(Open, by: Text)  // Another switch is going down, and may join the stroke.
+
+// Where the next gesture begins: the mode in force, and the ended strokes that are undecided.
+pub spec data Place { mode: Text, ended: List<Ended> }
 
 // What the player has done, and what he's doing.
-pub spec data Play { ended: List<Stroke>, now: Now }
+pub spec data Play { place: Place, now: Now }
 
-// Where the next gesture begins: the mode in force, and how many strokes have been decided.
-pub spec data Place { mode: Text, at: Int }
-
-pub spec fn Play.open(self) -> Stroke? {
+pub spec fn Play.open(self) -> Open? {
   match @now {
     :paused(_) => none
-    :down(stroke) | :interrupted(stroke, _) => stroke
+    :down(open) | :interrupted(open, _) => open
   }
 }
 
-pub spec fn Play.strokes(self) -> Int {
-  @ended.size + if @now is :paused(_) { 0 } else { 1 }
+pub spec fn Open.last_part(self, is_cut_short: Bool) -> Stroke {
+  Stroke { switches: @last, length: @stroke.length, is_cut_short }
 }
 
-// The moment at which the open stroke ends.
-pub spec fn Play.stroke_ends(self, is_cut_short: Bool) -> Play {
-  stroke = @open() else return Play { ended: @ended, now: :paused(0) }
-  Play { ended: @ended + [Stroke { ..stroke, is_cut_short }], now: :paused(0) }
-}
-
-pub spec fn Play.interrupted_by(self, name: Text) -> Play {
-  if @open() is some(stroke) {
-    Play { ended: @ended, now: :interrupted(stroke, name) }
-  } else {
-    self
+// A switch joins the stroke, which then has all of `switches`. That cuts the last part short.
+pub spec fn Open.joined_by(self, name: Text, switches: Switches) -> Open {
+  Open {
+    stroke: Stroke { switches, length: 0 },
+    earlier: @earlier + [@last_part(is_cut_short: true)],
+    last: [name],
   }
 }
 
-// The moment at which these switches are all down. They replace the open stroke, or cut it short.
-pub spec fn Play.pressed(self, switches: Switches, joins: Bool) -> Play {
-  Play {
-    ended: if joins { @ended } else { @stroke_ends(is_cut_short: true).ended },
-    now: :down(Stroke { switches, length: 0 }),
+// The stroke ends as one of its switches is released, or else as another goes down. Its last part
+// is cut short unless that part's own switch was released.
+pub spec fn Open.ends(self, released: Text?) -> Ended {
+  last = @last_part(is_cut_short: not (released is some(name) and @last.has(name)))
+  Ended {
+    stroke: Stroke { ..@stroke, is_cut_short: released is none },
+    parts: if @earlier.is_empty() { [] } else { @earlier + [last] },
   }
+}
+
+pub spec fn Place.followed_by(self, more: [Ended]) -> Place {
+  Place { mode: @mode, ended: @ended + more }
+}
+
+pub spec fn Play.stroke_ends(self, released: Text?) -> Place {
+  if @open() is some(open) { @place.followed_by([open.ends(released)]) } else { @place }
+}
+
+// The moment at which the last of these strokes ended.
+pub spec fn just_ended(place: Place) -> Play { Play { place, now: :paused(0) } }
+
+// A stroke of one switch is open.
+pub spec fn alone(stroke: Stroke) -> Now {
+  :down(Open { stroke, earlier: [], last: stroke.switches })
+}
+
+// A switch goes down without joining anything.
+pub spec fn Play.pressed(self, name: Text) -> Play {
+  Play { place: @stroke_ends(released: none), now: alone(Stroke { switches: [name], length: 0 }) }
 }
 
 pub spec fn only_taps(mode: Text, switches: Switches, profile: Profile) -> Bool {
@@ -67,39 +92,28 @@ pub spec fn fits(binding: Binding, at: Int, stroke: Stroke, profile: Profile) ->
 }
 
 // The binding is in the mode in force, and agrees with the ended strokes for as far as both go.
-pub spec fn agrees(binding: Binding, place: Place, ended: [Stroke], profile: Profile) -> Bool {
-  binding.mode == place.mode
-    and 0 <= place.at <= ended.size
-    and every at in 0..min(binding.gesture.size, ended.size - place.at) {
-      fits(binding, at, ended[place.at + at], profile)
-    }
-}
-
-// The step that the binding asks for next, if all of the ended strokes were the start of it.
-pub spec fn step_to_come(
-  binding: Binding,
-  place: Place,
-  ended: [Stroke],
-  profile: Profile,
-) -> Step? {
-  if agrees(binding, place, ended, profile) {
-    binding.gesture.get(ended.size - place.at)
-  } else {
-    none
+pub spec fn agrees(binding: Binding, place: Place, profile: Profile) -> Bool {
+  binding.mode == place.mode and every at in 0..min(binding.gesture.size, place.ended.size) {
+    fits(binding, at, place.ended[at].stroke, profile)
   }
 }
 
-pub spec fn has_ended(binding: Binding, place: Place, ended: [Stroke], profile: Profile) -> Bool {
-  agrees(binding, place, ended, profile) and place.at + binding.gesture.size <= ended.size
+// The step that the binding asks for next, if all of the ended strokes were the start of it.
+pub spec fn step_to_come(binding: Binding, place: Place, profile: Profile) -> Step? {
+  if agrees(binding, place, profile) { binding.gesture.get(place.ended.size) } else { none }
+}
+
+pub spec fn has_ended(binding: Binding, place: Place, profile: Profile) -> Bool {
+  agrees(binding, place, profile) and binding.gesture.size <= place.ended.size
 }
 
 // The binding ends in a hold, which the open stroke has reached.
-pub spec fn is_held(binding: Binding, place: Place, play: Play, profile: Profile) -> Bool {
-  step_to_come(binding, place, play.ended, profile) is some(step)
-    and place.at + binding.gesture.size == play.ended.size + 1
+pub spec fn is_held(binding: Binding, play: Play, profile: Profile) -> Bool {
+  step_to_come(binding, play.place, profile) is some(step)
+    and binding.gesture.size == play.place.ended.size + 1
     and step.limit is none
-    and play.open() is some(stroke)
-    and step.matches(stroke)
+    and play.open() is some(open)
+    and step.matches(open.stroke)
 }
 
 // The step has these switches and more, and there's still time for the rest to go down.
@@ -110,86 +124,120 @@ pub spec fn can_grow(stroke: Stroke, step: Step, profile: Profile) -> Bool {
 }
 
 // The binding isn't finished, and the player could still go on to finish it.
-pub spec fn could_still_match(
-  binding: Binding,
-  place: Place,
-  play: Play,
-  profile: Profile,
-) -> Bool {
-  step = step_to_come(binding, place, play.ended, profile) else return false
+pub spec fn could_still_match(binding: Binding, play: Play, profile: Profile) -> Bool {
+  step = step_to_come(binding, play.place, profile) else return false
   match play.now {
-    :paused(pause) => pause < profile.timing.gap
-    :interrupted(stroke, name) => can_grow(stroke, step, profile) and step.switches.has(name)
-    :down(stroke) => {
-      is_too_long = step.limit is some(limit) and stroke.length >= limit
-      can_grow(stroke, step, profile)
-        or (stroke.switches == step.switches
+    :paused(pause) => not play.place.ended.is_empty() and pause < profile.timing.gap
+    :interrupted(open, name) => can_grow(open.stroke, step, profile) and step.switches.has(name)
+    :down(open) => {
+      is_too_long = step.limit is some(limit) and open.stroke.length >= limit
+      can_grow(open.stroke, step, profile)
+        or (open.stroke.switches == step.switches
           and not is_too_long
-          and not is_held(binding, place, play, profile))
+          and not is_held(binding, play, profile))
     }
   }
 }
 
-pub spec fn must_wait(place: Place, play: Play, profile: Profile) -> Bool {
-  any binding in profile.bindings { could_still_match(binding, place, play, profile) }
+pub spec fn must_wait(play: Play, profile: Profile) -> Bool {
+  any binding in profile.bindings { could_still_match(binding, play, profile) }
 }
 
-// Rule 2: what fires is the longest gesture that he finished, and a stroke is only discarded if it
-// begins none.
-pub spec fn is_longest(outcome: Outcome, place: Place, play: Play, profile: Profile) -> Bool {
-  :fired(id) = outcome else return none_is_longer(0, place, play, profile)
-  binding = profile.bindings.get(Int(id)) else return false
-  none_is_longer(binding.gesture.size, place, play, profile)
-    and (has_ended(binding, place, play.ended, profile) or is_held(binding, place, play, profile))
+pub spec fn Play.begins_with_combination(self) -> Bool {
+  if @place.ended.first() is some(oldest) { return not oldest.parts.is_empty() }
+  @open() is some(open) and not open.earlier.is_empty()
 }
 
-pub spec fn none_is_longer(strokes: Int, place: Place, play: Play, profile: Profile) -> Bool {
+// Rule 2: what fires is the longest gesture that he finished. If the oldest stroke begins none, it
+// falls through if it's a combination, and only otherwise is it discarded.
+pub spec fn is_longest(outcome: Outcome, play: Play, profile: Profile) -> Bool {
+  match outcome {
+    :fired(id) => profile.bindings.get(Int(id)) is some(binding)
+      and none_is_longer(binding.gesture.size, play, profile)
+      and (has_ended(binding, play.place, profile) or is_held(binding, play, profile))
+    :fell_through => none_is_longer(0, play, profile) and play.begins_with_combination()
+    :unmatched => none_is_longer(0, play, profile) and not play.begins_with_combination()
+  }
+}
+
+pub spec fn none_is_longer(strokes: Int, play: Play, profile: Profile) -> Bool {
   every binding in profile.bindings {
-    if has_ended(binding, place, play.ended, profile) or is_held(binding, place, play, profile) {
+    if has_ended(binding, play.place, profile) or is_held(binding, play, profile) {
       binding.gesture.size <= strokes
     }
   }
 }
 
-// An outcome uses up its own strokes, and only a change of mode changes the mode.
-pub spec fn Place.after(self, outcome: Outcome, profile: Profile) -> Place {
-  :fired(id) = outcome else return Place { mode: @mode, at: @at + 1 }
-  binding = profile.bindings.get(Int(id)) else return self
-  Place {
-    mode: if binding.action is :mode(name) { name } else { @mode },
-    at: @at + binding.gesture.size,
+// Each part is now a stroke of its own.
+pub spec fn apart(parts: [Stroke]) -> List<Ended> {
+  parts.map(stroke => Ended { stroke, parts: [] })
+}
+
+// The oldest stroke's parts take its place. If it's still open, its last part carries on.
+pub spec fn Play.falls_through(self) -> Play {
+  mode = @place.mode
+  if @place.ended.first() is some(oldest) {
+    return Play { place: Place { mode, ended: apart(oldest.parts) + @place.ended[1..] }, now: @now }
+  }
+
+  open = @open() else return self
+  Play {
+    place: Place { mode, ended: apart(open.earlier) },
+    now: alone(open.last_part(is_cut_short: false)),
   }
 }
 
-// Rule 1: nothing is decided while a binding could still match.
-pub spec fn is_due(outcome: Outcome, place: Place, play: Play, profile: Profile) -> Bool {
-  0 <= place.at < play.strokes()
-    and not must_wait(place, play, profile)
-    and is_longest(outcome, place, play, profile)
+// The oldest few strokes are used up, and play goes on in this mode.
+pub spec fn Play.without(self, strokes: Size, mode: Text) -> Play {
+  if strokes > @place.ended.size { return just_ended(Place { mode, ended: [] }) }
+  Play { place: Place { mode, ended: @place.ended[strokes..] }, now: @now }
 }
 
-// Each outcome is due in its turn, and together they use up just the strokes between two places.
-pub spec fn decides(
-  outcomes: [Outcome],
-  from: Place,
-  to: Place,
-  play: Play,
-  profile: Profile,
-) -> Bool {
-  first = outcomes.first() else return from == to
-  is_due(first, from, play, profile)
-    and decides(outcomes[1..], from.after(first, profile), to, play, profile)
+// An outcome uses up its own strokes, and only a change of mode changes the mode.
+pub spec fn Play.after(self, outcome: Outcome, profile: Profile) -> Play {
+  match outcome {
+    :fired(id) => {
+      binding = profile.bindings.get(Int(id)) else return self
+      @without(binding.gesture.size, if binding.action is :mode(name) { name } else { @place.mode })
+    }
+    :unmatched => @without(1, @place.mode)
+    :fell_through => @falls_through()
+  }
 }
 
-// Strokes are decided until some binding asks for the switch to join, or none are left.
-pub spec fn clears_way(
-  outcomes: [Outcome],
-  name: Text,
-  from: Place,
-  to: Place,
-  play: Play,
-  profile: Profile,
-) -> Bool {
-  decides(outcomes, from, to, play.interrupted_by(name), profile)
-    and (to.at == play.strokes() or must_wait(to, play.interrupted_by(name), profile))
+pub spec fn Play.after_all(self, outcomes: [Outcome], profile: Profile) -> Play {
+  first = outcomes.first() else return self
+  @after(first, profile).after_all(outcomes[1..], profile)
+}
+
+// Rule 1: nothing is decided while a binding could still match. And while a switch may yet join the
+// open stroke, that's only decided along with earlier ones.
+pub spec fn is_due(outcome: Outcome, play: Play, profile: Profile) -> Bool {
+  (not play.place.ended.is_empty() or play.now is :down(_))
+    and not must_wait(play, profile)
+    and is_longest(outcome, play, profile)
+}
+
+// Each outcome is due in its turn.
+pub spec fn are_due(outcomes: [Outcome], play: Play, profile: Profile) -> Bool {
+  first = outcomes.first() else return true
+  is_due(first, play, profile) and are_due(outcomes[1..], play.after(first, profile), profile)
+}
+
+// What would be decided before a switch could join the open stroke, and the switches that it'd
+// have.
+pub spec data Interruption { outcomes: List<Outcome>, switches: Switches }
+
+// Strokes are decided until some binding asks for the switch to join, or no ended ones are left.
+pub spec fn Interruption.clears_way(self, play: Play, profile: Profile) -> Bool {
+  :interrupted(open, name) = play.now else return false
+  cleared = play.after_all(@outcomes, profile)
+  are_due(@outcomes, play, profile)
+    and if must_wait(cleared, profile) {
+      every other: Text {
+        @switches.has(other) == (open.stroke.switches.has(other) or other == name)
+      }
+    } else {
+      cleared.place.ended.is_empty()
+    }
 }

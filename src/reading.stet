@@ -7,12 +7,12 @@
 //
 // The claims on after_down, after_up and after_timeout say that each keeps the rules in
 // gesture_rules.stet, for every play that the reading stands for.
-part reading_meaning, proofs/reading
+part reading_meaning, proofs/reading, proofs/drafts
 
 import ./gesture { Millis, Step, Stroke, Switches, joined, presses }
 import ./gesture_rules {
-  Place, Play, can_grow, clears_way, could_still_match, decides, fits, has_ended, is_held,
-  is_longest, must_wait, only_taps, step_to_come,
+  Ended, Interruption, Now, Open, Place, Play, apart, are_due, could_still_match, fits, has_ended,
+  is_due, is_held, is_longest, just_ended, must_wait, only_taps, step_to_come,
 }
 import ./profile { Binding, BindingId, Profile }
 
@@ -53,17 +53,19 @@ pub type Reading {
   pub readonly open: OpenStroke?,
   parts: Parts? = none,  // An open combination has these.
 }
+  claim if @parts is some(parts) {
+    @open is some(open) and every name in parts.last { open.switches.has(name) }
+  }
 
 pub data Advance { outcomes: List<Outcome>, next: Reading }
 
 pub fn at_rest(mode: Str) -> Reading { Reading { attempts: [], fallback_mode: mode, open: none } }
 
 // Every chain of inputs starts here. A reading at rest stands for any play in which all is decided.
-pub proof fn rest_follows_anything(mode: Text, play: Play, profile: Profile) {
-  require play.now is :paused(pause) and pause >= 0
+pub proof fn rest_follows_anything(mode: Text, pause: Int, profile: Profile) {
+  require pause >= 0
 
-  claim at_rest(mode).stands_for(play, profile)
-  claim at_rest(mode).place(play, profile) == Place { mode, at: play.ended.size }
+  claim at_rest(mode).stands_for(Play { place: cleared(mode), now: :paused(pause) }, profile)
 }
 
 pub fn Reading.is_at_rest(self) -> Bool { @attempts.is_empty() and @open is none }
@@ -83,7 +85,9 @@ pub fn Reading.undecided_presses(self, profile: Profile) -> Int {
 
 // The mode in force.
 pub fn Reading.mode(self, profile: Profile) -> Text {
-  claim every play: Play { result == @place(play, profile).mode }
+  claim every play: Play {
+    if @follows(play, profile) { result == play.place.mode }
+  }
 
   front = @attempts.first() else return @fallback_mode
   profile.bindings[front.candidates[0]].mode
@@ -154,7 +158,7 @@ pub fn Reading.awaited(self, profile: Profile) -> List<BindingId> {
       every id: BindingId {
         result.has(id)
           == (profile.bindings.get(Int(id)) is some(binding)
-            and could_still_match(binding, @place(play, profile), play, profile))
+            and could_still_match(binding, play, profile))
       }
     }
   } by {
@@ -162,9 +166,9 @@ pub fn Reading.awaited(self, profile: Profile) -> List<BindingId> {
     if @open is some(open) {
       prove every id in @front(profile).candidates {
         @front(profile).awaits(profile, id, open)
-          == could_still_match(profile.bindings[id], @place(play, profile), play, profile)
+          == could_still_match(profile.bindings[id], play, profile)
       } by {
-        @front(profile).awaits_what_could_match(id, open, @place(play, profile), play, profile)
+        @front(profile).awaits_what_could_match(id, open, play, profile)
       }
     }
   }
@@ -177,7 +181,9 @@ pub fn Reading.awaited(self, profile: Profile) -> List<BindingId> {
 
 // Stops waiting for the front attempt, and adds what that decides.
 fn Advance.give_up(take self, profile: Profile) -> Advance {
-  claim result.next.open is none or result.next.open == old @next.open
+  claim every name: Text {
+    if result.next.is_open(name) { (old @next).is_open(name) }
+  }
 
   front = @next.front(profile)
   if @next.open is some(open)
@@ -204,9 +210,15 @@ fn Advance.give_up(take self, profile: Profile) -> Advance {
 fn Advance.settle(take self, profile: Profile) -> Advance {
   claim result.next.is_at_rest() or not result.next.awaited(profile).is_empty()
   claim result.settles(old self, profile)
+  claim every name: Text {
+    if result.next.is_open(name) { (old @next).is_open(name) }
+  }
 
   while not @next.is_at_rest() and @next.awaited(profile).is_empty() {
-    invariant @next.open is none or @next.open == old @next.open
+    invariant every name: Text {
+      if @next.is_open(name) { (old @next).is_open(name) }
+    }
+
     invariant @carries_on(old self, profile)
 
     proof @giving_up_carries_on(profile)
@@ -227,7 +239,7 @@ fn Reading.asks_for(self, profile: Profile, open: OpenStroke, name: Text) -> Boo
         and @open == open
         and play.now is :interrupted(_, by)
         and by == name {
-      result == must_wait(@place(play, profile), play, profile)
+      result == must_wait(play, profile)
     }
   } by {
     @front_is_right(play, profile)
@@ -243,7 +255,6 @@ fn Reading.asks_for(self, profile: Profile, open: OpenStroke, name: Text) -> Boo
 // Gives up attempts until one asks for the switch to join, or only the open stroke is left.
 fn Reading.interrupt(self, profile: Profile, name: Text) -> Advance {
   claim result.makes_way(self, name, profile)
-  claim if @open is none { result == Advance { outcomes: [], next: self } }
   claim result.next.open is none or result.next.open == @open
 
   var advance = Advance { outcomes: [], next: self }
@@ -259,39 +270,102 @@ fn Reading.interrupt(self, profile: Profile, name: Text) -> Advance {
 
 // Adds a switch to the open stroke, which cuts its last part short.
 fn Reading.joined_by(self, profile: Profile, open: OpenStroke, name: Text) -> Reading {
+  proved require @open == open
+  claim result.joins(self, name, profile)
+
   parts = @parts
     else Parts { earlier: Draft { fallback_mode: @fallback_mode }, last: open.switches }
-  Reading {
+  switches = joined(open.switches, name)
+  earlier = parts.ended(profile, open.elapsed, is_cut_short: true)
+  grown = Reading {
     ..self,
-    open: OpenStroke { switches: joined(open.switches, name), elapsed: 0 },
-    parts: Parts { earlier: parts.ended(profile, open.elapsed, is_cut_short: true), last: [name] },
+    open: OpenStroke { switches, elapsed: 0 },
+    parts: Parts { earlier, last: [name] },
   }
+
+  prove every play: Play {
+    if @stands_for(play, profile) and play.open() is some(real) {
+      grown.open is some(wider)
+        and grown.follows(
+          Play { place: play.place, now: :down(real.joined_by(name, wider.switches)) },
+          profile,
+        )
+    }
+  } by {
+    @can_end(play, profile)
+    if play.open() is some(made) {
+      parts.end_is_right(open.elapsed, true, @fallback_mode, made, profile)
+    }
+  }
+
+  grown
+}
+
+// Goes on from a draft, with a new stroke if a switch has just gone down.
+fn Draft.resume(self, profile: Profile, pressed: Text?) -> Advance {
+  claim every play: Play {
+    if @stands_for(play.place, profile) and play.now == just_after(pressed) {
+      result.is_right(play, profile)
+    }
+  }
+
+  claim every name: Text {
+    if result.next.is_open(name) { pressed == name }
+  }
+
+  open = pressed.map(name => OpenStroke { switches: [name], elapsed: 0 })
+  advance = Advance { outcomes: @outcomes, next: @reading(open) }
+  prove every play: Play {
+    if @stands_for(play.place, profile) and play.now == just_after(pressed) {
+      advance.is_under_way(play, profile)
+    }
+  } by {
+    @is_due(play, profile)
+  }
+
+  advance.settle(profile)
 }
 
 // A switch goes down. It joins the open stroke if a combination asks for it. Otherwise it cuts that
 // stroke short, and begins the next.
 pub fn Reading.after_down(self, profile: Profile, name: Text) -> Advance {
+  claim every play: Play {
+    if @stands_for(play, profile) and play.now is not :interrupted(_, _) {
+      result.is_right_for_down(name, play, profile)
+    }
+  }
+
   claim every other: Text {
     if result.next.is_open(other) { other == name or @is_open(other) }
   }
 
   joining = @interrupt(profile, name)
   if joining.next.open is some(open) and joining.next.asks_for(profile, open, name) {
-    grown = Advance {
-      outcomes: joining.outcomes,
-      next: joining.next.joined_by(profile, open, name),
+    grown = joining.next.joined_by(profile, open, name)
+    spec way = joining
+    spec wider = grown
+    rest = Advance { outcomes: [], next: grown }.settle(profile)
+    spec settled = rest
+    whole = Advance { outcomes: joining.outcomes + rest.outcomes, next: rest.next }
+    prove every play: Play {
+      if @stands_for(play, profile) and play.now is not :interrupted(_, _) {
+        whole.is_right_for_down(name, play, profile)
+      }
+    } by {
+      @joining_is_right(name, way, wider, settled, whole, play, profile)
     }
 
-    return grown.settle(profile)
+    return whole
   }
 
-  ended = @end_stroke(profile, released: none)
-  begun = Advance {
-    outcomes: ended.outcomes,
-    next: ended.reading(OpenStroke { switches: [name], elapsed: 0 }),
+  begun = @end_stroke(profile, released: none).resume(profile, pressed: name)
+  prove every play: Play {
+    if @stands_for(play, profile) { begun.is_right_for_down(name, play, profile) }
+  } by {
+    @following_is_right(name, joining, begun, play, profile)
   }
 
-  begun.settle(profile)
+  begun
 }
 
 // Returns the attempt with one more stroke, and the binding that this finishes.
@@ -343,6 +417,10 @@ fn Draft.followed_by(take self, take attempt: Attempt) -> Draft {
 
 // Reads one more stroke. `otherwise` is what that comes to if it belongs to no gesture.
 fn Draft.after(self, profile: Profile, stroke: Stroke, otherwise: Draft) -> Draft {
+  claim every ending: Ending {
+    if @can_read(ending, stroke, otherwise, profile) { result.stands_for(ending.whole(), profile) }
+  }
+
   fresh = Attempt {
     strokes: 0,
     candidates: profile.modes[@fallback_mode],
@@ -350,8 +428,13 @@ fn Draft.after(self, profile: Profile, stroke: Stroke, otherwise: Draft) -> Draf
   }
 
   var draft = Draft { outcomes: @outcomes, fallback_mode: otherwise.fallback_mode }
-  for attempt in @attempts + [fresh] {
+  proof @covers_none(draft, stroke, otherwise, profile)
+  for at, attempt in @attempts + [fresh] {
+    invariant draft.fallback_mode == otherwise.fallback_mode
+    invariant draft.covers_first(at, none, self, stroke, otherwise, profile)
+
     (longer, finished) = attempt.after(profile, stroke)
+    proof @covers_one_more(draft, at, attempt, stroke, otherwise, profile)
     draft = draft.followed_by(longer)
 
     // A finished gesture takes all of this attempt's strokes, which leaves none for later ones.
@@ -360,15 +443,22 @@ fn Draft.after(self, profile: Profile, stroke: Stroke, otherwise: Draft) -> Draf
     }
   }
 
+  proof @covers_all(draft, stroke, otherwise, profile)
   draft.attempts += otherwise.attempts
   draft
 }
 
 fn Draft.after_single(self, profile: Profile, stroke: Stroke) -> Draft {
-  @after(profile, stroke, otherwise: Draft {
-    outcomes: [:unmatched],
-    fallback_mode: @fallback_mode,
-  })
+  claim every ending: Ending {
+    if @can_read_single(ending, stroke, profile) { result.stands_for(ending.whole(), profile) }
+  }
+
+  otherwise = Draft { outcomes: [:unmatched], fallback_mode: @fallback_mode }
+  prove every ending: Ending {
+    if @can_read_single(ending, stroke, profile) { @can_read(ending, stroke, otherwise, profile) }
+  }
+
+  @after(profile, stroke, otherwise)
 }
 
 fn Parts.ended(self, profile: Profile, length: Millis, is_cut_short: Bool) -> Draft {
@@ -377,29 +467,73 @@ fn Parts.ended(self, profile: Profile, length: Millis, is_cut_short: Bool) -> Dr
 
 // Ends any open stroke. It's cut short unless one of its own switches was released.
 fn Reading.end_stroke(self, profile: Profile, released: Text?) -> Draft {
+  claim every play: Play {
+    if @stands_for(play, profile) { result.stands_for(play.stroke_ends(released), profile) }
+  }
+
   draft = Draft { attempts: @attempts, fallback_mode: @fallback_mode }
   open = @open else return draft
   stroke = Stroke { switches: open.switches, length: open.elapsed, is_cut_short: released is none }
-  parts = @parts else return draft.after_single(profile, stroke)
+  parts = @parts else {
+    prove every play: Play {
+      if @stands_for(play, profile) and play.open() is some(real) {
+        draft.can_read_single(
+          Ending { place: play.place, real: real.ends(released) },
+          stroke,
+          profile,
+        )
+      }
+    } by {
+      @can_end(play, profile)
+    }
+
+    return draft.after_single(profile, stroke)
+  }
+
   is_last_released = released is some(name) and parts.last.has(name)
-  apart = parts.ended(profile, open.elapsed, is_cut_short: not is_last_released)
-  otherwise = Draft { ..apart, outcomes: [Outcome.fell_through] + apart.outcomes }
+  split = parts.ended(profile, open.elapsed, is_cut_short: not is_last_released)
+  spec own = split.outcomes
+  otherwise = Draft { ..split, outcomes: [Outcome.fell_through] + split.outcomes }
+  prove every play: Play {
+    if @stands_for(play, profile) and play.open() is some(real) {
+      draft.can_read(
+        Ending { place: play.place, real: real.ends(released) },
+        stroke,
+        otherwise,
+        profile,
+      )
+    }
+  } by {
+    @can_end(play, profile)
+    prove otherwise.outcomes[1..] == own
+    if play.open() is some(made) {
+      parts.end_is_right(open.elapsed, not is_last_released, @fallback_mode, made, profile)
+    }
+  }
+
   draft.after(profile, stroke, otherwise)
 }
 
 // One of the open stroke's switches comes up, which ends the stroke.
 pub fn Reading.after_up(self, profile: Profile, name: Text) -> Advance {
-  claim result.next.open is none
+  claim every play: Play {
+    if @stands_for(play, profile) {
+      result.is_right(just_ended(play.stroke_ends(released: name)), profile)
+    }
+  }
 
-  ended = @end_stroke(profile, released: name)
-  Advance { outcomes: ended.outcomes, next: ended.reading(none) }
+  claim every other: Text { not result.next.is_open(other) }
+
+  @end_stroke(profile, released: name).resume(profile, pressed: none)
 }
 
 // The next length at which the step would read this stroke differently.
 fn OpenStroke.next_threshold(self, step: Step, together: Millis) -> Millis? {
   claim if result is some(threshold) { threshold > @elapsed }
   claim every length: Int {
-    if not (result is some(threshold) and length >= threshold) { @is_like(length, step, together) }
+    if not (result is some(threshold) and length >= threshold) {
+      @lag(length).is_harmless(step, together)
+    }
   }
 
   if @could_grow_into(step, together) { return together }
@@ -412,7 +546,7 @@ fn Attempt.next_threshold(self, profile: Profile, open: OpenStroke, together: Mi
   claim if result is some(threshold) { threshold > open.elapsed }
   claim every length: Int {
     if not (result is some(threshold) and length >= threshold) {
-      @is_blind_to(open, length, together, profile)
+      @is_blind_to(open.lag(length), together, profile)
     }
   }
 
@@ -435,9 +569,7 @@ fn Reading.attempts_threshold(
   claim if result is some(threshold) { threshold > open.elapsed }
   claim every length: Int {
     if not (result is some(threshold) and length >= threshold) {
-      every attempt in @attempts + [@fresh_attempt(profile)] {
-        attempt.is_blind_to(open, length, together, profile)
-      }
+      are_blind_to(@attempts, @fallback_mode, open.lag(length), together, profile)
     }
   }
 
@@ -447,6 +579,13 @@ fn Reading.attempts_threshold(
 
 // The next length that matters to the open stroke, or to its last part.
 fn Reading.next_threshold(self, profile: Profile, open: OpenStroke) -> Millis? {
+  claim if result is some(threshold) { threshold > open.elapsed }
+  claim every length: Int {
+    if not (result is some(threshold) and length >= threshold) {
+      @is_blind_to(open, length, profile)
+    }
+  }
+
   whole = @attempts_threshold(profile, open, profile.timing.together)
   parts = @parts else return whole
 
@@ -465,8 +604,8 @@ pub fn Reading.after_timeout(take self, profile: Profile) -> (Millis, Advance)? 
         and (old self).clock(play) >= 0
         and play.now is not :interrupted(_, _) {
       match result {
-        some((after, advance)) if (old self).clock(play) >= after => (old self).clock(play) > after
-          or advance.is_right((old self).place(play, profile), play, profile)
+        some((after, advance)) if (old self).clock(play) >= after =>
+          (old self).clock(play) > after or advance.is_right(play, profile)
         else => (old self).stands_for(play, profile)
       }
     }
@@ -481,12 +620,23 @@ pub fn Reading.after_timeout(take self, profile: Profile) -> (Millis, Advance)? 
   if @is_at_rest() { return none }
   open = @open else {
     outcomes = @attempts.flat_map(attempt => attempt.fallback)
-    proof @gap_decides_all(profile)
-    return (profile.timing.gap, Advance { outcomes, next: at_rest(@fallback_mode) })
+    advance = Advance { outcomes, next: at_rest(@fallback_mode) }
+    proof @gap_decides_all(advance, profile)
+    return (profile.timing.gap, advance)
   }
 
   threshold = try @next_threshold(profile, open)
   @open = OpenStroke { switches: open.switches, elapsed: threshold }
+  prove every play: Play {
+    if (old self).follows(play, profile)
+        and @clock(play) == 0
+        and play.now is not :interrupted(_, _) {
+      Advance { outcomes: [], next: self }.is_under_way(play, profile)
+    }
+  } by {
+    @is_read_afresh(play, profile)
+  }
+
   (threshold - open.elapsed, Advance { outcomes: [], next: self }.settle(profile))
 }
 

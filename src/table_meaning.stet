@@ -141,6 +141,27 @@ pub spec fn Transition.needs_down(self, states: [State], name: Text) -> Bool {
     or (states.get(Int(@next)) is some(state) and state.reading.is_open(name))
 }
 
+proof fn effects_are_bound(
+  effects: [Effect],
+  outcomes: [Outcome],
+  from: Reading,
+  input: Input,
+  profile: Profile,
+) {
+  require are_effects(effects, outcomes, from, input, profile)
+  decreases outcomes.size
+  claim every effect in effects {
+    effect.is_bound(profile) and every name: Text {
+      if effect.holds_for(name) { input.leaves_down(from, name) }
+    }
+  }
+
+  if outcomes.last() is some(last) {
+    earlier = if last is :fell_through { effects } else { effects[..effects.size - 1] }
+    effects_are_bound(earlier, outcomes[..outcomes.size - 1], from, input, profile)
+  }
+}
+
 pub proof fn Transition.needs_what_it_makes(
   self,
   advance: Advance,
@@ -157,4 +178,6 @@ pub proof fn Transition.needs_what_it_makes(
   claim every name: Text {
     if @needs_down(states, name) { advance.next.is_open(name) or input.leaves_down(from, name) }
   }
+
+  effects_are_bound(@effects, advance.outcomes, from, input, profile)
 }

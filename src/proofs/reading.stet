@@ -4,17 +4,43 @@ part of reading
 proof fn decides_in_turn(
   first: [Outcome],
   second: [Outcome],
-  from: Place,
-  middle: Place,
-  to: Place,
-  play: Play,
+  from: Play,
+  middle: Play,
+  to: Play,
   profile: Profile,
 ) {
-  require decides(first, from, middle, play, profile), decides(second, middle, to, play, profile)
-  claim decides(first + second, from, to, play, profile)
+  require decides(first, from, middle, profile), decides(second, middle, to, profile)
+  claim decides(first + second, from, to, profile)
 
   if first.first() is some(outcome) {
-    decides_in_turn(first[1..], second, from.after(outcome, profile), middle, to, play, profile)
+    decides_in_turn(first[1..], second, from.after(outcome, profile), middle, to, profile)
+    prove (first + second)[1..] == first[1..] + second
+  }
+}
+
+// The play once he has gone on from this place.
+spec fn later(place: Place, more: [Ended], now: Now) -> Play {
+  Play { place: place.followed_by(more), now }
+}
+
+// An outcome for the ended strokes leaves later ones alone.
+proof fn keeps_later(outcome: Outcome, from: Place, more: [Ended], now: Now, profile: Profile) {
+  require is_longest(outcome, just_ended(from), profile), not from.ended.is_empty()
+
+  spec next = just_ended(from).after(outcome, profile)
+  claim next == just_ended(next.place)
+  claim later(from, more, now).after(outcome, profile) == later(next.place, more, now)
+}
+
+proof fn stays_due(outcome: Outcome, from: Place, more: [Ended], now: Now, profile: Profile) {
+  require is_due(outcome, just_ended(from), profile)
+  claim is_due(outcome, later(from, more, now), profile)
+
+  prove every binding in profile.bindings {
+    step_to_come(binding, from.followed_by(more), profile) is none
+      and has_ended(binding, from.followed_by(more), profile) == has_ended(binding, from, profile)
+  } by {
+    prove not could_still_match(binding, just_ended(from), profile)
   }
 }
 
@@ -23,33 +49,53 @@ proof fn stays_decided(
   outcomes: [Outcome],
   from: Place,
   to: Place,
-  ended: [Stroke],
-  later: Play,
+  more: [Ended],
+  now: Now,
   profile: Profile,
 ) {
-  require decides(outcomes, from, to, just_ended(ended), profile), ended.is_prefix_of(later.ended)
-  claim decides(outcomes, from, to, later, profile)
+  require decides(outcomes, just_ended(from), just_ended(to), profile)
+  claim decides(outcomes, later(from, more, now), later(to, more, now), profile)
 
   if outcomes.first() is some(first) {
-    stays_decided(outcomes[1..], from.after(first, profile), to, ended, later, profile)
+    keeps_later(first, from, more, now, profile)
+    stays_due(first, from, more, now, profile)
+    stays_decided(
+      outcomes[1..],
+      just_ended(from).after(first, profile).place,
+      to,
+      more,
+      now,
+      profile,
+    )
   }
 }
 
 // Once an attempt has nothing to wait for, its fallback is just what the rules decide.
-proof fn Attempt.fallback_is_due(self, from: Place, to: Place, play: Play, profile: Profile) {
-  require @spans(from, to, play.ended, profile), not must_wait(from, play, profile)
-  require every binding in profile.bindings { not is_held(binding, from, play, profile) }
-  claim decides(@fallback, from, to, play, profile)
+proof fn Attempt.fallback_is_due(self, play: Play, to: Place, profile: Profile) {
+  require @spans(play.place, to, profile), not must_wait(play, profile)
+  require every binding in profile.bindings { not is_held(binding, play, profile) }
+  claim decides(@fallback, play, Play { place: to, now: play.now }, profile)
 
-  stays_decided(@fallback[1..], from.after(@fallback[0], profile), to, play.ended, play, profile)
+  keeps_later(@fallback[0], play.place, [], play.now, profile)
+  stays_decided(
+    @fallback[1..],
+    just_ended(play.place).after(@fallback[0], profile).place,
+    to,
+    [],
+    play.now,
+    profile,
+  )
+  prove later(play.place, [], play.now) == play
+  prove is_due(@fallback[0], play, profile)
 }
 
 // The front attempt reads the open stroke as the rules read the real one.
 proof fn Reading.front_is_right(self, play: Play, profile: Profile) {
   require @stands_for(play, profile), not @is_at_rest(), @front(profile) returns _
-  claim @front(profile).begins_at(@place(play, profile), play.ended, profile)
-  claim if @open is some(open) and play.open() is some(stroke) {
-    open.is_like_at(stroke.length, @place(play, profile), play.ended, profile)
+  claim @front(profile).begins_at(play.place, profile)
+  claim @attempts.is_empty() == play.place.ended.is_empty()
+  claim if @open is some(open) and play.open() is some(real) {
+    @front(profile).is_blind_to(open.lag(real.stroke.length), profile.timing.together, profile)
   }
 }
 
@@ -58,106 +104,133 @@ proof fn Attempt.awaits_what_could_match(
   self,
   id: BindingId,
   open: OpenStroke,
-  place: Place,
   play: Play,
   profile: Profile,
 ) {
-  require @begins_at(place, play.ended, profile), @candidates.has(id)
-  require play.now is :down(stroke)
-    and stroke.switches == open.switches
-    and stroke.length >= open.elapsed
-    and open.is_like_at(stroke.length, place, play.ended, profile)
+  require @begins_at(play.place, profile), @candidates.has(id)
+  require play.now is :down(real)
+    and real.stroke.switches == open.switches
+    and real.stroke.length >= open.elapsed
+    and @is_blind_to(open.lag(real.stroke.length), profile.timing.together, profile)
   claim @awaits(profile, id, open) returns _
-  claim @awaits(profile, id, open) == could_still_match(profile.bindings[id], place, play, profile)
+  claim @awaits(profile, id, open) == could_still_match(profile.bindings[id], play, profile)
 }
 
-proof fn Advance.giving_up_is_due(self, from: Place, play: Play, profile: Profile) {
-  require @is_due(from, play, profile), @next.open is not none
-  require not must_wait(@next.place(play, profile), play, profile)
-  require @give_up(profile) returns _
-  claim @give_up(profile).is_due(from, play, profile)
-
-  place = @next.place(play, profile)
-  after = @give_up(profile)
-  to = after.next.place(play, profile)
-  front = @next.front(profile)
-  @next.front_is_right(play, profile)
-  added = after.outcomes[@outcomes.size..]
-  prove after.outcomes == @outcomes + added
-  if @next.open is some(open)
-      and front.candidates.first_where(id => front.is_finished_by(profile, id, open)) is none {
-    prove every at, binding in profile.bindings { not is_held(binding, place, play, profile) }
-
-    if not @next.attempts.is_empty() {
-      front.fallback_is_due(place, to, play, profile)
-      prove after.next.follows(play, profile)
-      prove after.next.stands_for(play, profile)
-    }
-  }
-
-  decides_in_turn(@outcomes, added, from, place, to, play, profile)
-}
-
-// At the end of the gap, every attempt falls back in turn.
-proof fn gap_ends_all(attempts: [Attempt], end: Place, play: Play, profile: Profile) {
-  require lead_to(attempts, end, play.ended, profile), play.now == :paused(profile.timing.gap)
-  claim decides(
-    attempts.flat_map(attempt => attempt.fallback),
-    place_of(attempts, 0, end, play.ended, profile),
-    end,
-    play,
-    profile,
-  )
-
-  if attempts.first() is some(first) {
-    from = first.place(play.ended, profile)
-    middle = place_of(attempts, 1, end, play.ended, profile)
-    first.fallback_is_due(from, middle, play, profile)
-    gap_ends_all(attempts[1..], end, play, profile)
-    decides_in_turn(
-      first.fallback,
-      attempts[1..].flat_map(attempt => attempt.fallback),
-      from,
-      middle,
-      end,
-      play,
-      profile,
-    )
+// What he's doing just after a stroke has ended, as this switch went down or else by letting go.
+spec fn just_after(pressed: Text?) -> Now {
+  if pressed is some(name) {
+    gesture_rules.alone(Stroke { switches: [name], length: 0 })
+  } else {
+    :paused(0)
   }
 }
 
-// The attempt can't tell the open stroke from one of this length.
-spec fn Attempt.is_blind_to(
+// A draft's outcomes are due whatever he's doing now, and its attempts have the other strokes.
+proof fn Draft.is_due(self, play: Play, profile: Profile) {
+  require @stands_for(play.place, profile)
+
+  spec middle = place_after(@outcomes, play.place, profile)
+  claim decides(@outcomes, play, Play { place: middle, now: play.now }, profile)
+  claim lead_to(@attempts, middle, cleared(@fallback_mode), profile)
+
+  stays_decided(@outcomes, play.place, middle, [], play.now, profile)
+  prove later(play.place, [], play.now) == play
+}
+
+// The outcomes are due, and the next reading has all the other strokes.
+spec fn Advance.is_due(self, play: Play, profile: Profile) -> Bool {
+  are_due(@outcomes, play, profile)
+    and @next.stands_for(play.after_all(@outcomes, profile), profile)
+}
+
+// Time alone makes the open combination fall through, and its last part carries on.
+proof fn Reading.parts_carry_on(
   self,
   open: OpenStroke,
-  length: Int,
-  together: Millis,
+  parts: Parts,
+  play: Play,
   profile: Profile,
-) -> Bool {
-  every id in @candidates {
-    if profile.bindings.get(Int(id)) is some(binding)
-        and binding.gesture.get(@strokes) is some(step) {
-      open.is_like(length, step, together)
-    }
+) {
+  require @stands_for(play, profile), @clock(play) == 0, play.now is :down(_)
+  require @attempts.is_empty(), @open == open, @parts == parts
+
+  spec fallen = play.falls_through()
+  spec next = parts.earlier.reading(OpenStroke { switches: parts.last, elapsed: open.elapsed })
+  spec to = fallen.after_all(parts.earlier.outcomes, profile)
+  claim are_due(parts.earlier.outcomes, fallen, profile)
+  claim next.stands_for(to, profile) and next.clock(to) == 0 and to.now is :down(_)
+
+  parts.earlier.is_due(fallen, profile)
+}
+
+proof fn Advance.giving_up_is_due(self, from: Play, profile: Profile) {
+  spec play = from.after_all(@outcomes, profile)
+
+  require @is_due(from, profile), @next.open is not none, not must_wait(play, profile)
+  require not @next.attempts.is_empty() or (play.now is :down(_) and @next.clock(play) == 0)
+  require @next.front(profile) returns _, @give_up(profile) returns _
+
+  spec after = @give_up(profile)
+  spec to = from.after_all(after.outcomes, profile)
+  claim after.is_due(from, profile)
+  claim if after.next.open is none {
+    to.now == :paused(0) and to.place.ended.is_empty()
+  } else {
+    after.next.clock(to) == @next.clock(play)
+      and if @next.attempts.is_empty() { to.now is :down(_) } else { to.now == play.now }
   }
+
+  front = @next.front(profile)
+  @next.front_is_right(play, profile)
+  open = @next.open else return
+  if front.candidates.first_where(id => front.is_finished_by(profile, id, open)) is some(id) {
+    prove is_held(profile.bindings[id], play, profile)
+    prove is_due(:fired(id), play, profile)
+    decides_in_turn(@outcomes, [:fired(id)], from, play, play.after(:fired(id), profile), profile)
+    prove to == just_ended(cleared(after.next.fallback_mode))
+    return
+  }
+
+  prove every binding in profile.bindings { not is_held(binding, play, profile) }
+  if not @next.attempts.is_empty() {
+    place = place_after(front.fallback, play.place, profile)
+    front.fallback_is_due(play, place, profile)
+    decides_in_turn(@outcomes, front.fallback, from, play, Play { place, now: play.now }, profile)
+    prove to == Play { place, now: play.now }
+    prove after.next.follows(to, profile)
+    prove after.next.stands_for(to, profile)
+  } else if @next.parts is some(parts) {
+    fallen = play.falls_through()
+    @next.parts_carry_on(open, parts, play, profile)
+    prove is_due(:fell_through, play, profile)
+    decides_in_turn(@outcomes, [:fell_through], from, play, fallen, profile)
+    decides_in_turn(
+      @outcomes + [:fell_through],
+      parts.earlier.outcomes,
+      from,
+      fallen,
+      fallen.after_all(parts.earlier.outcomes, profile),
+      profile,
+    )
+  } else {
+    prove is_due(:unmatched, play, profile)
+    decides_in_turn(@outcomes, [:unmatched], from, play, play.after(:unmatched, profile), profile)
+    prove to == just_ended(cleared(after.next.fallback_mode))
+  }
+}
+
+// The advance is due just as an input is read, though more may be.
+spec fn Advance.is_under_way(self, play: Play, profile: Profile) -> Bool {
+  opaque
+  to = play.after_all(@outcomes, profile)
+  @is_due(play, profile) and @next.clock(to) == 0 and to.now is not :interrupted(_, _)
 }
 
 // Whatever play the earlier advance was right about, so is this one.
 spec fn Advance.carries_on(self, earlier: Advance, profile: Profile) -> Bool {
-  every from: Place {
-    every play: Play {
-      if earlier.is_due(from, play, profile) and play.now is not :interrupted(_, _) {
-        @is_due(from, play, profile)
-      }
-    }
+  every play: Play {
+    if earlier.is_under_way(play, profile) { @is_under_way(play, profile) }
   }
-}
-
-// It carries on from the earlier advance, and leaves nothing that is due.
-spec fn Advance.settles(self, earlier: Advance, profile: Profile) -> Bool {
-  @carries_on(earlier, profile)
-    and (@next.is_at_rest()
-      or (@next.open == earlier.next.open and @next.has_cause_to_wait(profile)))
 }
 
 proof fn Advance.giving_up_carries_on(self, profile: Profile) {
@@ -167,14 +240,10 @@ proof fn Advance.giving_up_carries_on(self, profile: Profile) {
   claim if @give_up(profile) returns after { after.carries_on(self, profile) }
 
   if @give_up(profile) returns after {
-    prove every from: Place {
-      every play: Play {
-        if @is_due(from, play, profile) and play.now is not :interrupted(_, _) {
-          after.is_due(from, play, profile)
-        }
-      }
+    prove every play: Play {
+      if @is_under_way(play, profile) { after.is_under_way(play, profile) }
     } by {
-      @giving_up_is_due(from, play, profile)
+      @giving_up_is_due(play, profile)
     }
   }
 }
@@ -184,133 +253,175 @@ proof fn Reading.waits_for_what_it_awaits(self, profile: Profile) {
   claim @has_cause_to_wait(profile)
 }
 
-proof fn Reading.gap_decides_all(self, profile: Profile) {
-  require @open is none, not @is_at_rest()
+// At the end of the gap, every attempt falls back in turn.
+proof fn gap_ends_all(attempts: [Attempt], end: Place, play: Play, profile: Profile) {
+  require lead_to(attempts, play.place, end, profile), play.now == :paused(profile.timing.gap)
+
+  spec to = Play { place: end, now: play.now }
+  claim decides(attempts.flat_map(attempt => attempt.fallback), play, to, profile)
+
+  if attempts.first() is some(first) {
+    middle = Play { place: place_after(first.fallback, play.place, profile), now: play.now }
+    first.fallback_is_due(play, middle.place, profile)
+    gap_ends_all(attempts[1..], end, middle, profile)
+    decides_in_turn(
+      first.fallback,
+      attempts[1..].flat_map(attempt => attempt.fallback),
+      play,
+      middle,
+      to,
+      profile,
+    )
+  }
+}
+
+proof fn Reading.gap_decides_all(self, advance: Advance, profile: Profile) {
+  require @open is none, advance.next == at_rest(@fallback_mode)
+  require advance.outcomes == @attempts.flat_map(attempt => attempt.fallback)
   claim every play: Play {
     if @follows(play, profile) and @clock(play) == profile.timing.gap {
-      decides(
-        @attempts.flat_map(attempt => attempt.fallback),
-        @place(play, profile),
-        @end(play.ended),
-        play,
-        profile,
-      )
+      advance.is_right(play, profile)
     }
   } by {
-    gap_ends_all(@attempts, @end(play.ended), play, profile)
-  }
-}
-
-proof fn one_more_stroke(
-  binding: Binding,
-  place: Place,
-  ended: [Stroke],
-  stroke: Stroke,
-  profile: Profile,
-) {
-  require 0 <= place.at <= ended.size
-
-  spec goes_on = step_to_come(binding, place, ended, profile) is not none
-    and fits(binding, ended.size - place.at, stroke, profile)
-  spec is_last = place.at + binding.gesture.size == ended.size + 1
-  claim (step_to_come(binding, place, ended + [stroke], profile) is not none)
-    == (goes_on and not is_last)
-  claim has_ended(binding, place, ended + [stroke], profile)
-    == (has_ended(binding, place, ended, profile) or (goes_on and is_last))
-}
-
-// Where a fallback leads, once a stroke may have finished a binding.
-spec fn end_after(
-  finished: BindingId?,
-  otherwise: Place,
-  ended: [Stroke],
-  profile: Profile,
-) -> Place {
-  if finished is some(id) and profile.bindings.get(Int(id)) is some(binding) {
-    Place { mode: binding.mode_after(), at: ended.size + 1 }
-  } else {
-    otherwise
-  }
-}
-
-// How many steps a candidate has to go after this stroke, or none if the stroke doesn't match.
-spec fn Attempt.steps_left(self, id: BindingId, stroke: Stroke, profile: Profile) -> Int? {
-  binding = try profile.bindings.get(Int(id))
-  step = try binding.gesture.get(@strokes)
-  counts = not stroke.is_cut_short
-    or (@strokes == binding.gesture.size - 1 and step.limit is none)
-    or only_taps(@place([], profile).mode, stroke.switches, profile)
-  if @candidates.has(id) and step.matches(stroke) and counts {
-    binding.gesture.size - @strokes - 1
-  } else {
-    none
-  }
-}
-
-// An attempt is still right with one more stroke, though it only knows its last threshold.
-proof fn Attempt.goes_on(
-  self,
-  from: Place,
-  to: Place,
-  ended: [Stroke],
-  open: OpenStroke,
-  stroke: Stroke,
-  profile: Profile,
-) {
-  spec noted = Stroke { ..stroke, length: open.elapsed }
-
-  require @begins_at(from, ended, profile), @after(profile, noted) returns _
-  require @falls_back(from, to, ended, profile)
-    or (@strokes == 0
-      and @fallback == [:unmatched]
-      and to == Place { mode: from.mode, at: ended.size + 1 })
-  require stroke.switches == open.switches, stroke.length >= open.elapsed
-  require open.is_like_at(stroke.length, from, ended, profile)
-
-  claim @after(profile, noted).0
-    .spans(from, end_after(@after(profile, noted).1, to, ended, profile), ended + [stroke], profile)
-
-  (longer, finished) = @after(profile, noted)
-  now = just_ended(ended + [stroke])
-
-  prove every id: BindingId {
-    longer.candidates.has(id)
-      == (profile.bindings.get(Int(id)) is some(binding)
-        and step_to_come(binding, from, now.ended, profile) is not none)
-  } by {
-    if profile.bindings.get(Int(id)) is some(binding) {
-      one_more_stroke(binding, from, ended, stroke, profile)
-    }
-  }
-
-  if finished is none and @falls_back(from, to, ended, profile) {
-    stays_decided(@fallback[1..], from.after(@fallback[0], profile), to, ended, now, profile)
+    gap_ends_all(@attempts, cleared(@fallback_mode), play, profile)
   }
 }
 
 // The advance is due for the reading's plays, as this switch interrupts them.
 spec fn Advance.makes_way(self, reading: Reading, name: Text, profile: Profile) -> Bool {
   every play: Play {
-    if reading.stands_for(play, profile) and play.now is :down(_) {
-      @is_due(reading.place(play, profile), play.interrupted_by(name), profile)
+    if reading.stands_for(play, profile) and play.now is :interrupted(_, by) and by == name {
+      @is_making_way(play, profile)
     }
   }
 }
 
+spec fn Advance.is_making_way(self, play: Play, profile: Profile) -> Bool {
+  opaque
+  to = play.after_all(@outcomes, profile)
+  @is_due(play, profile)
+    and if @next.open is none { to.place.ended.is_empty() } else { to.now == play.now }
+}
+
 proof fn Advance.giving_up_makes_way(self, reading: Reading, name: Text, profile: Profile) {
-  require @makes_way(reading, name, profile)
+  require @makes_way(reading, name, profile), not @next.attempts.is_empty()
   require @next.open is some(open)
     and (@next.asks_for(profile, open, name) returns _)
     and not @next.asks_for(profile, open, name)
   claim if @give_up(profile) returns after { after.makes_way(reading, name, profile) }
 
-  if (@give_up(profile) returns after) and @next.open is some(open) {
+  if @give_up(profile) returns after {
     prove every play: Play {
-      if reading.stands_for(play, profile) and play.now is :down(_) {
-        after.is_due(reading.place(play, profile), play.interrupted_by(name), profile)
+      if reading.stands_for(play, profile) and play.now is :interrupted(_, by) and by == name {
+        after.is_making_way(play, profile)
       }
     } by {
-      @giving_up_is_due(reading.place(play, profile), play.interrupted_by(name), profile)
+      prove @is_making_way(play, profile)
+      @giving_up_is_due(play, profile)
     }
   }
+}
+
+// `joining` has cleared the way, and `rest` goes on from the stroke that has grown.
+proof fn Reading.joining_is_right(
+  self,
+  name: Text,
+  joining: Advance,
+  grown: Reading,
+  rest: Advance,
+  whole: Advance,
+  play: Play,
+  profile: Profile,
+) {
+  require @stands_for(play, profile), play.now is :down(_), joining.makes_way(self, name, profile)
+  require joining.next.open is some(open)
+    and (joining.next.asks_for(profile, open, name) returns _)
+    and joining.next.asks_for(profile, open, name)
+  require grown.joins(joining.next, name, profile)
+  require rest.settles(Advance { outcomes: [], next: grown }, profile)
+  require whole.outcomes == joining.outcomes + rest.outcomes, whole.next == rest.next
+  claim whole.is_right_for_down(name, play, profile)
+
+  real = play.open() else return
+  switches = grown.open?.switches else return
+  interrupted = Play { place: play.place, now: :interrupted(real, name) }
+  prove @stands_for(interrupted, profile)
+  prove joining.is_making_way(interrupted, profile)
+  clear = interrupted.after_all(joining.outcomes, profile)
+  prove joining.next.stands_for(clear, profile) and clear.now == interrupted.now
+  prove must_wait(clear, profile)
+  now = Play { place: clear.place, now: :down(real.joined_by(name, switches)) }
+  prove grown.follows(now, profile)
+  grown.is_read_afresh(now, profile)
+  prove rest.is_right(now, profile)
+  prove whole.outcomes[joining.outcomes.size..] == rest.outcomes
+
+  // This is the interruption that the claim asks for.
+  cut = Interruption { outcomes: joining.outcomes, switches }
+  prove cut.clears_way(interrupted, profile)
+  prove whole.is_right_after(cut, interrupted, profile)
+}
+
+// With no lag, a reading stands for any play that it follows.
+proof fn Reading.is_read_afresh(self, play: Play, profile: Profile) {
+  require @follows(play, profile), @clock(play) == 0, play.now is not :interrupted(_, _)
+  claim Advance { outcomes: [], next: self }.is_under_way(play, profile)
+}
+
+// Whatever play the earlier advance was under way in, this one leaves nothing that is due.
+spec fn Advance.settles(self, earlier: Advance, profile: Profile) -> Bool {
+  every play: Play {
+    if earlier.is_under_way(play, profile) { @is_right(play, profile) }
+  }
+}
+
+// The reading follows the earlier one's plays, once this switch has joined their open stroke.
+spec fn Reading.joins(self, earlier: Reading, name: Text, profile: Profile) -> Bool {
+  open = @open else return false
+  open.elapsed == 0
+    and (every other: Text {
+      open.switches.has(other) == (earlier.is_open(other) or other == name)
+    })
+    and every play: Play {
+      if earlier.stands_for(play, profile) and play.open() is some(real) {
+        @follows(
+          Play { place: play.place, now: :down(real.joined_by(name, open.switches)) },
+          profile,
+        )
+      }
+    }
+}
+
+// `joining` found no binding that asks for the switch to join.
+proof fn Reading.following_is_right(
+  self,
+  name: Text,
+  joining: Advance,
+  whole: Advance,
+  play: Play,
+  profile: Profile,
+) {
+  require @stands_for(play, profile), joining.makes_way(self, name, profile)
+  require if joining.next.open is some(open) {
+    joining.next.attempts.is_empty()
+      and (joining.next.asks_for(profile, open, name) returns _)
+      and not joining.next.asks_for(profile, open, name)
+  }
+
+  require whole.is_right(play.pressed(name), profile)
+  claim whole.is_right_for_down(name, play, profile)
+
+  real = play.open() else return
+  interrupted = Play { place: play.place, now: :interrupted(real, name) }
+  prove @stands_for(interrupted, profile)
+  prove joining.is_making_way(interrupted, profile)
+  clear = interrupted.after_all(joining.outcomes, profile)
+  prove joining.next.stands_for(clear, profile)
+  prove not must_wait(clear, profile)
+  prove interrupted.pressed(name) == play.pressed(name)
+
+  // This is the interruption that the claim asks for.
+  cut = Interruption { outcomes: joining.outcomes, switches: [name] }
+  prove cut.clears_way(interrupted, profile)
+  prove whole.is_right_after(cut, interrupted, profile)
 }
