@@ -56,7 +56,14 @@ bindings that match the same timings in one mode are refused, as `sip` and `sip 
 
     game:4: in mode walk, 'sip 300ms..1s' and 'sip' (line 3) both match sip for 350 ms
 
-NOTES.md has the finer rules, such as what happens when two strokes overlap.
+A combination that matches nothing falls through too, and is read as its parts, so a fumbled one sets
+them off. Here he turns right at 0 ms, and puffs from 30 to 150 ms:
+
+    150  press right  turn_right down  waited 150 ms
+    400  puff         tap attack       waited 250 ms
+    900  (right up)   turn_right up
+
+NOTES.md has the finer rules, such as how a part is timed, and what happens when two strokes overlap.
 
 ## The table
 `compile` prints each state with its rows: an input, the next state, and any actions. Following a row
@@ -71,6 +78,8 @@ restarts the clock. An input with no row is ignored, apart from ending a button'
 
 The table has to remember strokes that may be read again. So if short gestures tell apart two lengths
 that a long one doesn't, it doubles with each stroke of the long one: 14 strokes take about 300 MB.
+It also remembers the order of a combination's switches, if they're bound by themselves. A combination
+of four has 24 orders, and one of eight takes about 900 MB.
 
 ## Waits
 `waits` gives the longest time from finishing each gesture to its firing, and below each binding, the
@@ -84,6 +93,13 @@ limit" means for as long as a switch is held.
 
 Here an attack waits out the gap. At worst a second puff begins after 249 ms, and takes 400 ms to turn
 out too long for a jump.
+
+A gesture can also wait for a combination to fall through, and that's listed under the combination.
+
+      14  press right -> hold turn_right     60 ms    458 ms
+      15  hold right+puff -> mode menu           -         -
+            delays 'puff' (line 9)               -    399 ms
+            delays 'press right' (line 14)   60 ms    458 ms
 
 ## Replay
 A recording has lines such as `1000 sip down` and `1600 sip up`, with times in milliseconds. Name `-`
@@ -107,9 +123,10 @@ Proved of every row of every table, for strokes of any length:
 - Nothing is decided while a binding could still match, and the table never waits unless one could (1).
 - What fires is the longest gesture that he has finished, in the mode in force. Each stroke is used
   once and in order, and is only discarded if no finished gesture begins with it (2).
-- Switches join up, and an overlapped stroke counts, just as NOTES.md says. So he does lose a gesture
-  if its switch joins a combination that falls through, and can lose one that another switch
-  overlaps, unless the mode only ever taps its switch.
+- A combination is never discarded. If no finished gesture begins with it, its parts take its place,
+  timed and cut short as NOTES.md says. Otherwise none of its parts fire (2).
+- Switches join up, and a stroke that was cut short counts, just as NOTES.md says. So he can lose a
+  stroke or a part that another switch cuts short, unless the mode only ever taps its switch.
 - Each action is that of the binding that fired. Play starts in the first mode, and only a `mode`
   action changes it.
 
@@ -138,11 +155,14 @@ and have no repeats, and no range of lengths is empty.
 
 Only tested, on generated bindings with times of up to 4 ms, and with a player's times of up to 1.5 s:
 - That a replay follows the right rows at the right times, and says how long each gesture waited. It's
-  compared with a plain model that goes a millisecond at a time, on 2,000 sets of bindings.
+  compared with a plain model that goes a millisecond at a time, on 2,600 sets of bindings. That
+  includes whether a late `hold` keeps its button down or taps it.
+- That a replay uses each switch that went down once and in order, and never discards one that its mode
+  binds as a `press`, on 400 sets. This has only the tiny times.
 - That overlapping strokes are read in each mode as if the other one's gestures weren't there, while a
   change of mode waits, on 600 sets. This has only the tiny times.
 - That a device which follows the printed table does what the printed replay says, on 800 sets.
-- That each printed wait is exactly the longest there can be (6), on 240 small sets. With tiny times the
+- That each printed wait is exactly the longest there can be (6), on 300 small sets. With tiny times the
   model tries every input in every millisecond, and with a player's, just before each time that
   matters. No replay on 400 larger sets waits longer than the list says.
 - That performing a printed example fires either of the two bindings by itself.

@@ -43,3 +43,19 @@ expect 'exit code' 1 "$code"
 expect refusal \
   "bindings:343: in mode walk, 'press sip' and 'sip' (line 3) both match sip for 200 ms" \
   "$(cat errors)"
+
+# 100,000 turns, each with a puff that joins it and then falls through.
+cat > bindings <<'END'
+switches puff right
+mode walk
+puff -> tap attack
+press right -> hold turn
+hold right+puff -> toggle map
+END
+awk 'BEGIN {
+  for (t = 0; t < 140000000; t += 1400)
+    print t, "right down\n" t + 30, "puff down\n" t + 150, "puff up\n" t + 900, "right up"
+}' | "$PROGRAM" replay bindings - > replayed
+for result in 'turn down' 'tap attack' 'turn up'; do
+  expect "$result" 100000 "$(grep -c "$result" replayed)"
+done
