@@ -75,6 +75,14 @@ pub fn Reading.is_open(self, name: Str) -> Bool { @open is some(open) and open.s
 
 // How many presses are in the undecided strokes that have ended.
 pub fn Reading.ended_presses(self, profile: Profile) -> Int {
+  claim every play: Play {
+    if @follows(play, profile) {
+      result == play.place.ended.sum(each => each.stroke.switches.size)
+    }
+  } by {
+    if @attempts.first() is some(oldest) { oldest.counts_presses(play.place, profile) }
+  }
+
   front = @attempts.first() else return 0
   presses(profile.bindings[front.candidates[0]].gesture[..front.strokes])
 }

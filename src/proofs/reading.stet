@@ -99,6 +99,16 @@ proof fn Reading.front_is_right(self, play: Play, profile: Profile) {
   }
 }
 
+// Any candidate's first steps have the same switches as the strokes that they match.
+proof fn Attempt.counts_presses(self, place: Place, profile: Profile) {
+  require @begins_at(place, profile), not @candidates.is_empty()
+
+  spec steps = profile.bindings[@candidates[0]].gesture[..@strokes]
+  claim steps.sum(step => step.switches.size) == place.ended.sum(each => each.stroke.switches.size)
+
+  prove every at in 0..@strokes { steps[at].switches == place.ended[at].stroke.switches }
+}
+
 // The code's test on a threshold agrees with the rule's test on the real length.
 proof fn Attempt.awaits_what_could_match(
   self,
