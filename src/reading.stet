@@ -223,10 +223,6 @@ fn Advance.settle(take self, profile: Profile) -> Advance {
   }
 
   while not @next.is_at_rest() and @next.awaited(profile).is_empty() {
-    invariant every name: Text {
-      if @next.is_open(name) { (old @next).is_open(name) }
-    }
-
     invariant @carries_on(old self, profile)
 
     proof @giving_up_carries_on(profile)
@@ -300,7 +296,6 @@ fn Reading.joined_by(self, profile: Profile, open: OpenStroke, name: Text) -> Re
         )
     }
   } by {
-    @can_end(play, profile)
     if play.open() is some(made) {
       parts.end_is_right(open.elapsed, true, @fallback_mode, made, profile)
     }
@@ -439,6 +434,8 @@ fn Draft.after(self, profile: Profile, stroke: Stroke, otherwise: Draft) -> Draf
   proof @covers_none(draft, stroke, otherwise, profile)
   for at, attempt in @attempts + [fresh] {
     invariant draft.fallback_mode == otherwise.fallback_mode
+
+    // The draft accounts for the attempts so far, each with the new stroke.
     invariant draft.covers_first(at, none, self, stroke, otherwise, profile)
 
     (longer, finished) = attempt.after(profile, stroke)
@@ -512,7 +509,6 @@ fn Reading.end_stroke(self, profile: Profile, released: Text?) -> Draft {
       )
     }
   } by {
-    @can_end(play, profile)
     prove otherwise.outcomes[1..] == own
     if play.open() is some(made) {
       parts.end_is_right(open.elapsed, not is_last_released, @fallback_mode, made, profile)
@@ -641,8 +637,6 @@ pub fn Reading.after_timeout(take self, profile: Profile) -> (Millis, Advance)? 
         and play.now is not :interrupted(_, _) {
       Advance { outcomes: [], next: self }.is_under_way(play, profile)
     }
-  } by {
-    @is_read_afresh(play, profile)
   }
 
   (threshold - open.elapsed, Advance { outcomes: [], next: self }.settle(profile))

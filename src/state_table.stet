@@ -62,7 +62,6 @@ fn effects_of(profile: Profile, from: Reading, input: Input, outcomes: [Outcome]
 
   var effects = List<Effect>(), used = 0
   for at, outcome in outcomes {
-    invariant are_effects(effects, outcomes[..at], from, input, profile)
     invariant used == presses_used(outcomes[..at], profile)
 
     used += outcome.presses(profile)

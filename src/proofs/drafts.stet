@@ -27,7 +27,6 @@ proof fn lead_in_turn(
       to,
       profile,
     )
-    prove (first + second)[1..] == first[1..] + second
   }
 }
 
@@ -51,8 +50,6 @@ proof fn lead_through(attempts: [Attempt], at: Int, from: Place, to: Place, prof
       to,
       profile,
     )
-    prove attempts[..at][1..] == attempts[1..][..at - 1]
-    if at < attempts.size { prove attempts[..at + 1][1..] == attempts[1..][..at] }
   }
 }
 
@@ -149,19 +146,10 @@ proof fn Attempt.goes_on(
     }
   }
 
-  if finished is some(id) {
-    one_more_stroke(profile.bindings[id], from, real, profile)
-    prove is_longest(:fired(id), now, profile)
-    prove longer.falls_back(now.place, end_after(finished, to, profile), profile)
-  } else {
+  if finished is none {
     prove every id: BindingId, binding in profile.bindings {
       has_ended(binding, now.place, profile) == has_ended(binding, from, profile)
-    } by {
-      one_more_stroke(binding, from, real, profile)
-      prove @steps_left(id, noted, profile) != 0
     }
-
-    prove is_longest(@fallback[0], now, profile)
   }
 }
 
@@ -185,9 +173,6 @@ proof fn Draft.covers_what_follows(
     return
   }
 
-  prove every binding in profile.bindings { step_to_come(binding, middle, profile) is none }
-
-  attempt.fallback_is_due(just_ended(middle), to, profile)
   last = @attempts.last() else {
     decides_in_turn(
       @outcomes,
@@ -204,7 +189,6 @@ proof fn Draft.covers_what_follows(
   start = past(@attempts[..at], first, profile)
   lead_through(@attempts, at, first, middle, profile)
   lead_through(@attempts, at + 1, first, middle, profile)
-  prove last.spans(start, middle, profile)
   decides_in_turn(
     last.fallback[1..],
     attempt.fallback,
@@ -214,10 +198,7 @@ proof fn Draft.covers_what_follows(
     profile,
   )
   longer = after.attempts[at]
-  prove longer.fallback[1..] == last.fallback[1..] + attempt.fallback
-  prove longer.spans(start, to, profile)
   lead_in_turn(@attempts[..at], [longer], first, start, to, profile)
-  prove after.attempts == @attempts[..at] + [longer]
 }
 
 // The strokes that a draft stands for, and the one that has just ended after them.
@@ -261,12 +242,6 @@ spec fn Draft.start_of(self, at: Int, ending: Ending, otherwise: Draft, profile:
 
   past(@attempts[..at], place_after(@outcomes, ending.place, profile), profile)
     .followed_by([ending.real])
-}
-
-// A stroke that belongs to no gesture leaves just its parts, if it has any.
-proof fn leaves_parts(mode: Text, real: Ended, profile: Profile) {
-  claim just_ended(cleared(mode).followed_by([real])).after(outcome_alone(real), profile)
-    == just_ended(Place { mode, ended: apart(real.parts) })
 }
 
 // The draft accounts for the earlier one's first few attempts, with one more stroke. If that
@@ -355,9 +330,6 @@ proof fn Draft.attempt_goes_on(
   lead_through(@attempts, at, first, cleared(@fallback_mode), profile)
   if at < @attempts.size {
     next = past(@attempts[..at + 1], first, profile)
-    prove attempt.strokes > 0
-      and attempt.begins_at(from, profile)
-      and attempt.falls_back(from, next, profile)
     keeps_later(attempt.fallback[0], from, [real], :paused(0), profile)
     stays_decided(
       attempt.fallback[1..],
@@ -367,11 +339,9 @@ proof fn Draft.attempt_goes_on(
       :paused(0),
       profile,
     )
-    attempt.goes_on(from, to, noted, real, profile)
-  } else {
-    leaves_parts(@fallback_mode, real, profile)
-    attempt.goes_on(from, to, noted, real, profile)
   }
+
+  attempt.goes_on(from, to, noted, real, profile)
 }
 
 // One turn of that loop.
@@ -428,7 +398,6 @@ proof fn Draft.covers_all(self, draft: Draft, noted: Stroke, otherwise: Draft, p
     }
   } by {
     middle = @start_of(@attempts.size + 1, ending, otherwise, profile)
-    leaves_parts(@fallback_mode, ending.real, profile)
     lead_in_turn(
       draft.attempts,
       otherwise.attempts,

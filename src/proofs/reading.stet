@@ -14,7 +14,6 @@ proof fn decides_in_turn(
 
   if first.first() is some(outcome) {
     decides_in_turn(first[1..], second, from.after(outcome, profile), middle, to, profile)
-    prove (first + second)[1..] == first[1..] + second
   }
 }
 
@@ -35,13 +34,6 @@ proof fn keeps_later(outcome: Outcome, from: Place, more: [Ended], now: Now, pro
 proof fn stays_due(outcome: Outcome, from: Place, more: [Ended], now: Now, profile: Profile) {
   require is_due(outcome, just_ended(from), profile)
   claim is_due(outcome, later(from, more, now), profile)
-
-  prove every binding in profile.bindings {
-    step_to_come(binding, from.followed_by(more), profile) is none
-      and has_ended(binding, from.followed_by(more), profile) == has_ended(binding, from, profile)
-  } by {
-    prove not could_still_match(binding, just_ended(from), profile)
-  }
 }
 
 // Where no binding is under way, later strokes change nothing.
@@ -76,7 +68,6 @@ proof fn Attempt.fallback_is_due(self, play: Play, to: Place, profile: Profile) 
   require every binding in profile.bindings { not is_held(binding, play, profile) }
   claim decides(@fallback, play, Play { place: to, now: play.now }, profile)
 
-  keeps_later(@fallback[0], play.place, [], play.now, profile)
   stays_decided(
     @fallback[1..],
     just_ended(play.place).after(@fallback[0], profile).place,
@@ -85,8 +76,6 @@ proof fn Attempt.fallback_is_due(self, play: Play, to: Place, profile: Profile) 
     play.now,
     profile,
   )
-  prove later(play.place, [], play.now) == play
-  prove is_due(@fallback[0], play, profile)
 }
 
 // The front attempt reads the open stroke as the rules read the real one.
@@ -144,7 +133,6 @@ proof fn Draft.is_due(self, play: Play, profile: Profile) {
   claim lead_to(@attempts, middle, cleared(@fallback_mode), profile)
 
   stays_decided(@outcomes, play.place, middle, [], play.now, profile)
-  prove later(play.place, [], play.now) == play
 }
 
 // The outcomes are due, and the next reading has all the other strokes.
@@ -326,7 +314,6 @@ proof fn Advance.giving_up_makes_way(self, reading: Reading, name: Text, profile
         after.is_making_way(play, profile)
       }
     } by {
-      prove @is_making_way(play, profile)
       @giving_up_is_due(play, profile)
     }
   }
@@ -355,21 +342,14 @@ proof fn Reading.joining_is_right(
   real = play.open() else return
   switches = grown.open?.switches else return
   interrupted = Play { place: play.place, now: :interrupted(real, name) }
-  prove @stands_for(interrupted, profile)
   prove joining.is_making_way(interrupted, profile)
   clear = interrupted.after_all(joining.outcomes, profile)
-  prove joining.next.stands_for(clear, profile) and clear.now == interrupted.now
-  prove must_wait(clear, profile)
   now = Play { place: clear.place, now: :down(real.joined_by(name, switches)) }
-  prove grown.follows(now, profile)
   grown.is_read_afresh(now, profile)
-  prove rest.is_right(now, profile)
-  prove whole.outcomes[joining.outcomes.size..] == rest.outcomes
 
   // This is the interruption that the claim asks for.
   cut = Interruption { outcomes: joining.outcomes, switches }
   prove cut.clears_way(interrupted, profile)
-  prove whole.is_right_after(cut, interrupted, profile)
 }
 
 // With no lag, a reading stands for any play that it follows.
