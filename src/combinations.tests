@@ -135,6 +135,33 @@ test "waits lists a part's delays under its combination" {
     """
 }
 
+test "a further switch only joins a part that has carried on" {
+  bindings = "left+sip 5ms..20ms -> tap map\nsip+puff -> tap use\nsip -> tap aim"
+  expect replayed(bindings, "0 left down, 10 sip down, 30 puff down, 90 puff up") == """
+    30  (left at 0)  no match
+    90  sip+puff     tap use
+    ends in mode walk, with no buttons down
+
+    """
+  expect replayed(bindings, "0 left down, 10 sip down, 29 puff down, 80 puff up") == """
+    29  (left at 0)   no match
+    29  sip           tap aim
+    80  (puff at 29)  no match
+    ends in mode walk, with no buttons down
+
+    """
+}
+
+test "a change of mode lets go of a button that an earlier part holds" {
+  bindings = "press left -> hold turn\nsip -> mode walk\nhold left+sip -> tap map"
+  expect replayed(bindings, "0 left down, 10 sip down, 90 sip up, 500 left up") == """
+    90  press left  turn down           waited 90 ms
+    90  sip         turn up; mode walk
+    ends in mode walk, with no buttons down
+
+    """
+}
+
 // Two modes in which many gestures have a combination, and the others can be made of its parts.
 // About half of the switches are only ever tapped, so that they count when they're cut short.
 pub fn random_bindings(edit rng: Rng, tries: Int, max_strokes: Int = 3) -> Text {
