@@ -1,19 +1,26 @@
 # Notes
 
 ## Open questions about the spec
-None.
+- An interrupted group decides its strokes "in its old mode", and "exactly as if" an unbound switch had
+  gone down. If one of its gestures changes the mode, which mode reads the strokes left after that? For
+  now it's the mode that this gesture chose, as it would be after a real switch.
 
 ## Rules that must always hold
-1. My gesture fires as soon as it's finished and no other binding could still match, and no sooner.
+1. My gesture fires as soon as it's finished and no other binding could still match. It fires no
+   sooner, unless another group changes the mode.
 2. Nothing fires that I didn't do, and no stroke of mine is used twice. A gesture that I finished isn't
-   lost because a longer one, or a combination, fell through.
-3. Changing modes lets go of every button that the old mode was holding.
+   lost because a longer one, or a combination, fell through, or because any group changed the mode.
+3. Changing modes lets go of every button that the old mode was holding, in every group.
 4. No button sticks: one that I hold with a switch, even as part of a combination, comes up when I let go.
 5. Two bindings that match the same timings in one mode are refused, with an example that really
    matches both. Bindings that can be told apart are accepted.
-6. I never wait longer than the list of waits says, and every wait on it can really happen.
+6. I never wait longer than the list of waits says, and every wait on it can really happen. The list
+   takes it that another group's change of mode can come at any moment.
+7. Until the mode changes, nothing that I do with one group alters which gestures fire in another, or
+   when.
 
 ## Other rules
+- Each group reads its own switches by these rules, so "another switch" means one of the same group.
 - A gesture has to be finished to fire, even if it's the only one left.
 - If another switch goes down in the middle of a stroke and doesn't join it, that stroke is cut short.
   It counts as a tap if the mode only ever taps its switches, or as a hold that it had reached, if that
@@ -46,12 +53,27 @@ None.
   was cut short holds its button until its own switch comes up, if it fires just as the combination
   falls through, the combination didn't end at an earlier event, and the switch is still down.
 - A button that's down for several reasons comes up when the last one ends. Tapping it does nothing.
+- The mode and the buttons are shared, so one group can toggle off what another toggled on.
+- Timeouts in the same millisecond run in the order of the `group` lines.
+- Just before a change of mode is carried out, it interrupts each other group, in order. That group runs
+  any timeout due in that millisecond. It then decides all its strokes in its old mode, as if a switch of
+  its own that nothing binds had gone down, and is at rest in the new mode. That switch gets no line.
+- A change of mode that an interrupted group fires is carried out and shown, but interrupts nobody. The
+  first change still follows, and wins.
+- "At worst" allows for an interruption in a mode where another group has a `mode` binding. It also allows
+  for one just as a group's own timeout leaves a mode, if an earlier group's timeout can change that mode.
+- A group's heading and rows have its switches in the order of its `group` line. Its table has the rows
+  for being interrupted even if nothing could interrupt it.
 - A recording starts with every switch up. It's refused whole if its times go back, or a switch goes
   down or up twice in a row. After its last line, the switches stay as they are and timeouts run out.
   A gesture that's then still waiting for a switch to come up isn't shown.
 - A line of either file ends with LF, CR LF or CR.
 - Names are letters, digits, `_` and `-`, with no combining marks, and case matters. No switch can be
   named `hold` or `press`.
-- `switches` and `set` lines come before the first mode, and a setting is at least 1 ms.
+- `switches`, `group` and `set` lines come before the first mode, and a setting is at least 1 ms.
+- A `group` line comes after its switches are declared, and before its own `set` lines. If there's any
+  group, every switch is in exactly one, and all of a gesture's switches are in the same one.
+- A group has at least one switch and a name that no other group has. Each of its settings is given at
+  most once, and wins over a plain `set`, whichever comes first.
 - So that sums can't overflow, a time in a bindings file has at most 9 digits of milliseconds, and one
   in a recording at most 15.
