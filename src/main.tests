@@ -98,6 +98,32 @@ test "every command refuses bindings that conflict" with scenarios {
   })
 }
 
+test "a gesture across groups, or a switch in none, is refused" with scenarios {
+  across = """
+    switches sip puff left right
+    group breath sip puff
+    group head left right
+    mode walk
+    puff -> tap attack
+    left, puff -> tap dodge
+    """
+  left_out = """
+    switches sip puff
+    switches left right
+    group breath sip puff
+    group head left
+    mode walk
+    puff -> tap attack
+    """
+  with_bindings(across, () => {
+    stderr = "game:6: a gesture can't use switches of both group head and group breath\n"
+    expect run_command("compile game") == CommandResult { exit_code: 1, stderr }
+    scenarios.write_file("game", left_out)
+    expect run_command("compile game")
+      == CommandResult { exit_code: 1, stderr: "game:2: 'right' is in no group\n" }
+  })
+}
+
 const example_bindings: [u8] = embed "../examples/adventure.bindings"
 const example_timings: [u8] = embed "../examples/adventure.timings"
 

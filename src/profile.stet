@@ -9,6 +9,9 @@ pub data Timing {
   together: Interval = 60,  // A combination's next switch goes down in less than this time.
 }
 
+// Switches that are read by themselves, side by side with the other groups.
+pub data Group { switches: List<Text>, timing: Timing }
+
 pub type Action = tap(Text) | hold(Text) | toggle(Text) | mode(Text)
 
 pub data Binding { line: Int, mode: Text, written: Text, gesture: Gesture, action: Action }
@@ -18,6 +21,7 @@ pub type BindingId = index of Profile.bindings
 pub type Profile {
   pub switches: List<Text> = [],
   pub timing: Timing = Timing {},
+  pub groups: Map<Text, Group> = Map(),  // With none, all the switches are read together.
   pub readonly modes: Map<Text, List<BindingId>> = Map(),  // Play starts in the first one.
   pub readonly bindings: List<Binding> = [],
 }
@@ -44,6 +48,14 @@ pub fn Profile.add_binding(edit self, take binding: Binding) {
   mode = copy binding.mode
   @bindings.push(binding)
   @modes[mode].push(BindingId.at(@bindings, @bindings.size - 1))
+}
+
+pub fn Profile.group_of(self, switch: Str) -> Text? {
+  for name, group in @groups {
+    if group.switches.has(switch) { return name }
+  }
+
+  none
 }
 
 pub fn Action.written(self) -> Text {

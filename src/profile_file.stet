@@ -1,33 +1,72 @@
 // Reads a bindings file.
 import ./gesture { Gesture }
 import ./notation { parse_gesture, parse_name, parse_time }
-import ./profile { Action, Binding, Interval, Profile }
+import ./profile { Action, Binding, Group, Interval, Profile, Timing }
 import ./source { Mistake, Problem, Refused }
 
 type Setting = hold | gap | together
 
-type Parser { profile: Profile = Profile(), mode: Text? = none, settings: List<Setting> = [] }
+type Parser {
+  profile: Profile = Profile(),
+  mode: Text? = none,
+  settings: List<(Text?, Setting)> = [],  // A plain `set` has no group.
+  ungrouped: Map<Text, Int> = Map(),      // Where each switch is declared, until a group names it.
+}
 
-fn Parser.add_switch(edit self, word: Str) {
+fn Parser.add_switch(edit self, line: Int, word: Str) {
   if word is "hold" | "press" {
     fail Mistake("'{word}' begins a stroke, so it can't name a switch")
   }
 
   if @profile.switches.has(word) { fail Mistake("there's already a switch named '{word}'") }
   @profile.switches.push(parse_name(word))
+  @ungrouped[word] = line
 }
 
-fn Parser.set(edit self, name: Str, word: Str) {
+fn Parser.add_group(edit self, word: Str, switches: [Str]) {
+  // A mistake on this line isn't reported again on the line that declares its switches.
+  for switch in switches { _ = @ungrouped.swap_remove(switch) }
+
+  name = parse_name(word)
+  if @profile.groups.has(name) { fail Mistake("there's already a group named '{name}'") }
+  @profile.groups[name] = Group { switches: [], timing: @profile.timing }
+  if switches.is_empty() { fail Mistake("group {name} has no switches") }
+  for switch in switches {
+    if not @profile.switches.has(switch) {
+      fail Mistake("'{switch}' isn't on a switches line above this one")
+    }
+
+    if @profile.group_of(switch) is some(other) {
+      fail Mistake("'{switch}' is already in group {other}")
+    }
+
+    @profile.groups[name].switches.push(switch)
+  }
+}
+
+fn Setting.apply(self, edit timing: Timing, time: Interval) {
+  match self {
+    :hold => timing.hold = time
+    :gap => timing.gap = time
+    :together => timing.together = time
+  }
+}
+
+fn Parser.set(edit self, group: Text?, name: Str, word: Str) {
+  if group is some(wanted) and not @profile.groups.has(wanted) {
+    fail Mistake("there's no group named '{wanted}' above this line")
+  }
+
   setting = Setting.from_name(name)
     else fail Mistake("'{name}' isn't a setting: there are hold, gap and together")
-  if @settings.has(setting) { fail Mistake("{name} is already set") }
+  if @settings.has((group, setting)) { fail Mistake("{name} is already set") }
   time = Interval.of(parse_time(word)) else fail Mistake("{name} has to be at least 1ms")
 
-  @settings.push(setting)
-  match setting {
-    :hold => @profile.timing.hold = time
-    :gap => @profile.timing.gap = time
-    :together => @profile.timing.together = time
+  @settings.push((group, setting))
+  if group is some(own) { return setting.apply(edit @profile.groups[own].timing, time) }
+  setting.apply(edit @profile.timing, time)
+  for other, edit each in @profile.groups {
+    if not @settings.has((other, setting)) { setting.apply(edit each.timing, time) }
   }
 }
 
@@ -50,9 +89,21 @@ fn parse_action(text: Str, gesture: Gesture) -> Action {
   }
 }
 
+// Reads a gesture with the hold time of the group that its switches are in.
+fn Parser.read_gesture(self, text: Str) -> Gesture {
+  gesture = parse_gesture(text, @profile.switches, @profile.timing.hold)
+  switches = gesture.flat_map(step => step.switches)
+  match Set.of(switches.filter_map(switch => @profile.group_of(switch))).keys() {
+    [] => gesture
+    [group] => parse_gesture(text, @profile.switches, @profile.groups[group].timing.hold)
+    [first, second, ..] =>
+      fail Mistake("a gesture can't use switches of both group {first} and group {second}")
+  }
+}
+
 fn Parser.add_binding(edit self, line: Int, gesture_text: Str, action_text: Str) {
   mode = @mode else fail Mistake("a binding has to come after a line such as 'mode walk'")
-  gesture = parse_gesture(gesture_text, @profile.switches, @profile.timing.hold)
+  gesture = @read_gesture(gesture_text)
   action = parse_action(action_text, gesture)
   written = notation.tidy(gesture_text)
   @profile.add_binding(Binding { line, mode, written, gesture, action })
@@ -64,12 +115,16 @@ fn Parser.read_line(edit self, line: Int, text: Str) {
   words = text.words().list()
   match words {
     ["mode", name] => @start_mode(name)
-    ["switches" | "set", ..] if @mode is not none =>
+    ["switches" | "group" | "set", ..] if @mode is not none =>
       fail Mistake("'{words[0]}' has to come before the first mode")
-    ["switches", _, ..] => for word in words[1..] { @add_switch(word) }
-    ["set", name, time] => @set(name, time)
-    else =>
-      fail Mistake("expected 'switches NAMES', 'set NAME TIME', 'mode NAME' or 'GESTURE -> ACTION'")
+    ["switches", _, ..] => for word in words[1..] { @add_switch(line, word) }
+    ["group", name, ..] => @add_group(name, words[2..])
+    ["set", name, time] => @set(none, name, time)
+    ["set", group, name, time] => @set(group, name, time)
+    else => fail Mistake(
+      "expected 'switches NAMES', 'group NAME SWITCHES', 'set [GROUP] NAME TIME', 'mode NAME' "
+        + "or 'GESTURE -> ACTION'"
+    )
   }
 }
 
@@ -88,10 +143,17 @@ fn missing_modes(profile: Profile) -> List<Problem> {
   problems
 }
 
+fn Parser.missing_groups(self) -> List<Problem> {
+  if @profile.groups.is_empty() { return [] }
+  @profile.switches.filter_map(switch => {
+    @ungrouped.get(switch).map(line => Problem { line, message: "'{switch}' is in no group" })
+  })
+}
+
 pub fn parse(text: Str) -> Profile {
   var parser = Parser {}
   mistakes = source.read_lines(text, (line, content) => parser.read_line(line, content))
-  problems = mistakes + missing_modes(parser.profile)
+  problems = mistakes + parser.missing_groups() + missing_modes(parser.profile)
   if not problems.is_empty() {
     fail Refused { problems: problems.sorted_by(each => each.line else 0) }
   }

@@ -69,10 +69,81 @@ test "every mistake in a mode is reported, in order" {
     "3: there's no mode named 'fly'",
     "4: this gesture ends by letting go, so it can't hold a button: try toggle",
     "5: an action is 'tap BUTTON', 'hold BUTTON', 'toggle BUTTON' or 'mode NAME'",
-    "6: expected 'switches NAMES', 'set NAME TIME', 'mode NAME' or 'GESTURE -> ACTION'",
+    "6: expected 'switches NAMES', 'group NAME SWITCHES', 'set [GROUP] NAME TIME', 'mode NAME' "
+      + "or 'GESTURE -> ACTION'",
     "7: 'set' has to come before the first mode",
     "8: there's already a mode named 'walk'",
   ]
 }
 
 test "a file needs a mode" { expect problems("") == ["0: there are no modes"] }
+
+test "a group's own setting wins over a plain one, whichever comes first" {
+  profile = parse("""
+    switches sip puff
+    set gap 100ms
+    group breath puff sip
+    set breath gap 200ms
+    switches left
+    group head left
+    set head hold 700ms
+    set hold 300ms
+    set head together 5ms
+    mode walk
+      sip, hold puff -> tap use
+      left, hold left -> tap aim
+    """)
+  expect profile.groups.map((name, group) => (name, group.switches, group.timing)) == [
+    ("breath", ["puff", "sip"], Timing { hold: 300, gap: 200, together: 60 }),
+    ("head", ["left"], Timing { hold: 700, gap: 100, together: 5 }),
+  ]
+  expect profile.bindings.map(each => (each.gesture[0].limit else 0, each.gesture[1].shortest))
+    == [(300, 300), (700, 700)]
+}
+
+test "every mistake about groups is reported on its line" {
+  text = """
+    switches sip puff left right
+    switches nod blink wink
+    set breath gap 1s
+    group breath sip puff
+    group head left right right
+    group breath blink
+    group eyes squint wink
+    group chest sip
+    group nothing
+    switches squint
+    set head gap 1s
+    set head gap 2s
+    set head pause 1s
+    set head hold 0ms
+    mode walk
+      left, puff -> tap dodge
+      hold sip+right -> tap map
+      nod, puff -> tap use
+      group chin nod
+      set head hold 1s
+    """
+  expect problems(text) == [
+    "2: 'nod' is in no group",
+    "3: there's no group named 'breath' above this line",
+    "5: 'right' is already in group head",
+    "6: there's already a group named 'breath'",
+    "7: 'squint' isn't on a switches line above this one",
+    "8: 'sip' is already in group breath",
+    "9: group nothing has no switches",
+    "10: 'squint' is in no group",
+    "12: gap is already set",
+    "13: 'pause' isn't a setting: there are hold, gap and together",
+    "14: hold has to be at least 1ms",
+    "16: a gesture can't use switches of both group head and group breath",
+    "17: a gesture can't use switches of both group head and group breath",
+    "19: 'group' has to come before the first mode",
+    "20: 'set' has to come before the first mode",
+  ]
+}
+
+test "a group can share a name with a setting, and a switch can still be named group" {
+  profile = parse("switches group\ngroup hold group\nset hold hold 1s\nmode a\ngroup -> tap x")
+  expect profile.bindings[0].gesture[0].limit == 1000
+}
