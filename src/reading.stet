@@ -531,6 +531,13 @@ pub fn Reading.after_up(self, profile: Profile, name: Text) -> Advance {
   @end_stroke(profile, released: name).resume(profile, pressed: none)
 }
 
+// Another group changes the mode. That decides every stroke, as if a switch that nothing binds had
+// gone down: the open stroke is cut short, and no attempt can go on.
+pub fn Reading.at_mode_change(self, profile: Profile) -> List<Outcome> {
+  draft = @end_stroke(profile, released: none)
+  draft.outcomes + draft.attempts.flat_map(attempt => attempt.fallback)
+}
+
 // The next length at which the step would read this stroke differently.
 fn OpenStroke.next_threshold(self, step: Step, together: Millis) -> Millis? {
   claim if result is some(threshold) { threshold > @elapsed }

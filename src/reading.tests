@@ -1,3 +1,5 @@
+import random
+import ./combinations
 import ./helpers
 
 // Feeds inputs to a table: "+sip" is a switch going down, "-" ends the stroke, and "." waits for
@@ -107,4 +109,19 @@ test "an overlapped stroke stays in doubt for the next mode, while the old one t
   expect story(bindings, "+left - +sip +puff -") == "+left - +sip +puff - [tap a]"
   expect story(bindings, "+left - +sip +puff .")
     == "+left - +sip +puff 400ms [mode menu] [nothing] [nothing]"
+}
+
+test "being interrupted does what a switch that nothing binds would, without discarding that" {
+  for seed in 0..300 {
+    var rng = random.new(u64(seed))
+    bindings = combinations.random_bindings(edit rng, tries: 4 + seed % 12)
+    compiled = helpers.compiled(
+      bindings.replace("switches a b c", "switches a b c unbound\ngroup all a b c unbound")
+    )
+    for state in compiled.states {
+      expect (state.on_mode_change is none) == state.reading.is_at_rest()
+      effects = state.on_mode_change else continue
+      expect (seed, effects + [:discard]) == (seed, state.on_down["unbound"].effects)
+    }
+  }
 }

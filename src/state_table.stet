@@ -12,7 +12,7 @@ pub type StateId = index of StateTable.states
 // Each effect uses up the oldest undecided presses: a binding's own, or one that's discarded.
 pub type Effect = fire(BindingId, Command) | discard
 
-pub type Input = down(Text) | up(Text) | timeout
+pub type Input = down(Text) | up(Text) | timeout | mode_change
 
 // Every transition restarts the table's one clock.
 pub data Transition { effects: List<Effect>, next: StateId }
@@ -23,6 +23,7 @@ pub data State {
   on_down: Map<Text, Transition>,  // This has every switch that isn't in the open stroke.
   on_up: Map<Text, Transition>,    // This has the open stroke's switches. The others are ignored.
   timeout: Timeout?,
+  on_mode_change: List<Effect>?,  // Another group interrupts. This leads to rest in the new mode.
 }
 
 // The states begin with one at rest for each mode, and play starts in the first.
@@ -53,7 +54,7 @@ fn Input.leaves_down(self, from: Reading, name: Text) -> Bool {
   match self {
     :down(pressed) => from.is_open(name) or name == pressed
     :up(released) => from.is_open(name) and name != released
-    :timeout => from.is_open(name)
+    :timeout | :mode_change => from.is_open(name)
   }
 }
 
@@ -91,7 +92,7 @@ fn Builder.state_for(edit self, reading: Reading) -> StateId {
   claim extends(@states, old @states)
 
   if @ids.get(reading) is some(known) { return known }
-  @states.push(State { reading, on_down: Map(), on_up: Map(), timeout: none })
+  @states.push(State { reading, on_down: Map(), on_up: Map(), timeout: none, on_mode_change: none })
   id = StateId(@states.size - 1)
   @ids[reading] = id
   id
@@ -156,13 +157,19 @@ fn Builder.timeout_row(edit self, profile: Profile, from: Reading) -> Timeout? {
   Timeout { after, transition: @transition(profile, from, :timeout, advance) }
 }
 
+fn mode_change_row(profile: Profile, from: Reading) -> List<Effect>? {
+  if profile.groups.is_empty() or from.is_at_rest() { return none }
+  effects_of(profile, from, :mode_change, from.at_mode_change(profile))
+}
+
 fn Builder.complete_state(edit self, profile: Profile, from: Reading) -> State {
   claim result.reading == from and result.is_complete(profile, @states)
   claim extends(@states, old @states)
 
   on_down = @down_rows(profile, from)
   on_up = @up_rows(profile, from)
-  State { reading: from, on_down, on_up, timeout: @timeout_row(profile, from) }
+  timeout = @timeout_row(profile, from)
+  State { reading: from, on_down, on_up, timeout, on_mode_change: mode_change_row(profile, from) }
 }
 
 pub fn compile(checked: Unambiguous) -> StateTable {

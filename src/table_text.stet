@@ -13,11 +13,15 @@ fn effect_text(profile: Profile, effect: Effect) -> Text {
   }
 }
 
+fn cells(profile: Profile, input: Str, next: Str, effects: [Effect]) -> List<Text> {
+  var found: List<Text> = ["  {input}", "-> {next}"]
+  actions = effects.map(effect => effect_text(profile, effect))
+  if not actions.is_empty() { found.push(actions.join("; ")) }
+  found
+}
+
 fn row(profile: Profile, input: Str, transition: Transition) -> List<Text> {
-  var cells: List<Text> = ["  {input}", "-> {Int(transition.next)}"]
-  effects = transition.effects.map(effect => effect_text(profile, effect))
-  if not effects.is_empty() { cells.push(effects.join("; ")) }
-  cells
+  cells(profile, input, "{Int(transition.next)}", transition.effects)
 }
 
 fn rows(profile: Profile, state: State) -> List<List<Text>> {
@@ -25,6 +29,10 @@ fn rows(profile: Profile, state: State) -> List<List<Text>> {
   found += state.on_up.map((name, transition) => row(profile, "{name} up", transition))
   if state.timeout is some(timeout) {
     found.push(row(profile, "after {timeout.after} ms", timeout.transition))
+  }
+
+  if state.on_mode_change is some(effects) {
+    found.push(cells(profile, "mode changes", "rest", effects))
   }
 
   found

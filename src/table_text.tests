@@ -70,6 +70,23 @@ test "a combination that changes to a mode with no bindings" {
     """
 }
 
+test "a group's state that isn't at rest ends with a row for being interrupted" {
+  bindings = """
+    switches left right
+    group head left right
+    mode walk
+      press left -> hold turn
+      hold left+right -> tap map
+    """
+  printed = render(compiled(bindings)).lines().map(helpers.cells)
+  expect printed.filter(row => row.has("mode changes")).map(row => row[1..].join(" ")) == [
+    "-> rest hold turn until left is up",
+    "-> rest discard a stroke",
+    "-> rest hold turn until left is up; discard a stroke",
+    "-> rest discard a stroke; hold turn until left is up",
+  ]
+}
+
 // What a printed replay says that the game was told.
 fn told_in(rows: [Str]) -> List<Told> {
   var log = List<Told>()
