@@ -3,9 +3,9 @@ import ./conflicts
 import ./profile { Profile }
 import ./profile_file
 import ./recording { Event }
-import ./state_table { StateTable }
+import ./state_table { Tables }
 
-pub fn compiled(text: Str) -> StateTable {
+pub fn compiled(text: Str) -> Tables {
   state_table.compile(conflicts.check(profile_file.parse(text)))
 }
 

@@ -9,7 +9,7 @@ import ./recording { Event }
 import ./replay
 import ./replay_text
 import ./source { Refused }
-import ./state_table { StateTable }
+import ./state_table { Tables }
 import ./table_text
 import ./waits_text
 
@@ -37,7 +37,7 @@ fn refuse(file_name: Str, refused: Refused) -> Stopped {
   Stopped { exit_code: 1 }
 }
 
-fn load(file: cli.File) -> StateTable {
+fn load(file: cli.File) -> Tables {
   text = io.read_text(file.path()) catch e { fail stop(2, "{e}") }
   checked = conflicts.check(profile_file.parse(text)) catch e { fail refuse(file.text(), e) }
   state_table.compile(checked)

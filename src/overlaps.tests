@@ -6,7 +6,7 @@ import ./helpers { pick }
 import ./profile_file
 import ./recording { Direction, Event }
 import ./replay
-import ./state_table { StateTable }
+import ./state_table { Tables }
 
 const start = """
   switches a b c go
@@ -61,7 +61,7 @@ pub fn random_events(edit rng: Rng) -> List<Event> {
 }
 
 // What became of the strokes, in order.
-fn decided(compiled: StateTable, events: [Event]) -> List<Text> {
+fn decided(compiled: Tables, events: [Event]) -> List<Text> {
   replay.run(compiled, events).entries.filter_map(entry => match entry.cause {
     :fired(id, _) => some(compiled.profile.bindings[id].summary())
     :discarded(name, began) => "{name} at {began}"

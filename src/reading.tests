@@ -8,7 +8,7 @@ fn story(bindings: Str, inputs: Str) -> Text {
   compiled = helpers.compiled("switches sip puff left\nmode walk\n{bindings}")
   var at = 0, told = List<Text>()
   for input in inputs.words() {
-    state = compiled.states[at]
+    state = compiled.by_group[0].states[at]
     transition = if input.strip_prefix("+") is some(name) {
       told.push(input)
       state.on_down[name]
@@ -118,7 +118,7 @@ test "being interrupted does what a switch that nothing binds would, without dis
     compiled = helpers.compiled(
       bindings.replace("switches a b c", "switches a b c unbound\ngroup all a b c unbound")
     )
-    for state in compiled.states {
+    for state in compiled.by_group[0].states {
       expect (state.on_mode_change is none) == state.reading.is_at_rest()
       effects = state.on_mode_change else continue
       expect (seed, effects + [:discard]) == (seed, state.on_down["unbound"].effects)

@@ -1,11 +1,11 @@
-// Runs recorded switch timings through a state table.
+// Runs recorded switch timings through the groups' state tables, side by side.
 part button_rules, proofs/replay
 
 import ./buttons { Change, Grip, Pad }
-import ./gesture { presses }
+import ./gesture { Step, presses }
 import ./profile { Action, BindingId, Profile }
 import ./recording { Event }
-import ./state_table { Effect, StateTable, Transition }
+import ./state_table { Effect, StateId, Tables, Transition }
 
 pub type Cause =
   | fired(BindingId, waited: Int)  // It waited this many milliseconds after it was finished.
@@ -19,12 +19,13 @@ pub data Replay { entries: List<Entry>, last_mode: Text, still_down: List<Text> 
 // The table doesn't need these: they're only to explain what it did.
 data Press { switch: Text, began: Int, ended: Int? }
 
+// Where one group is in its table.
+data Cursor { state: Int = 0, entered: Int = 0, presses: Deque<Press> = Deque() }
+
 type Machine {
-  compiled: read StateTable,
-  state: Int = 0,
-  entered: Int = 0,
+  compiled: read Tables,
+  cursors: List<Cursor>,  // There's one for each table, and a group is known by its place here.
   pad: Pad = Pad(),
-  presses: Deque<Press> = Deque(),
   entries: List<Entry> = [],
 }
   claim every button: Text { game_has_down(@entries, button) == @pad.is_down(button) }
@@ -35,13 +36,12 @@ type Machine {
   claim mode_changes_release_all(@entries, @compiled.profile)
   claim every method { identical(@compiled, old @compiled) }
 
-fn Machine.pop_press(edit self) -> Press {
+fn Cursor.pop_press(edit self) -> Press {
   @presses.pop_front() else panic("the table only decides strokes that have begun")
 }
 
 // Takes a binding's presses off the queue, and returns the time at which it was finished.
-fn Machine.pop_gesture(edit self, id: BindingId) -> Int {
-  steps = @compiled.profile.bindings[id].gesture
+fn Cursor.pop_gesture(edit self, steps: [Step]) -> Int {
   for _ in 1..presses(steps) { _ = @pop_press() }
   last = @pop_press()
   last_step = steps[steps.size - 1]
@@ -49,7 +49,14 @@ fn Machine.pop_gesture(edit self, id: BindingId) -> Int {
   last.ended else panic("a tap only fires once it has ended")
 }
 
-fn Machine.apply(edit self, effect: Effect, time: Int) {
+fn Cursor.end_press(edit self, time: Int) { @presses[@presses.size - 1].ended = time }
+
+fn Cursor.enter(edit self, next: StateId, time: Int) {
+  @state = Int(next)
+  @entered = time
+}
+
+fn Machine.apply(edit self, group: Int, effect: Effect, time: Int) {
   proved require effect.is_bound(@compiled.profile)
   claim reports(@entries, old @entries, [effect], time)
   claim if effect is :fire(_, :hold(button, _)) { game_has_down(@entries, button) }
@@ -63,30 +70,80 @@ fn Machine.apply(edit self, effect: Effect, time: Int) {
 
   match effect {
     :fire(id, command) => {
-      waited = time - @pop_gesture(id)
+      waited = time - @cursors[group].pop_gesture(@compiled.profile.bindings[id].gesture)
       @entries.push(Entry { time, cause: :fired(id, waited), changes: @pad.run(command) })
     }
     :discard => {
-      press = @pop_press()
+      press = @cursors[group].pop_press()
       @entries.push(Entry { time, cause: :discarded(press.switch, press.began), changes: [] })
     }
   }
 }
 
-fn Machine.follow(edit self, transition: Transition, time: Int) {
+fn Machine.apply_all(edit self, group: Int, effects: [Effect], time: Int) {
+  proved require every effect in effects { effect.is_bound(@compiled.profile) }
+  claim reports(@entries, old @entries, effects, time)
+
+  for effect in effects { @apply(group, effect, time) }
+}
+
+// Another group is about to change the mode, so this one decides its strokes. If that changes the
+// mode too, it interrupts nobody.
+fn Machine.interrupt(edit self, group: Int, new_mode: Text, time: Int) {
+  compiled = @compiled
+  own = compiled.by_group[group]
+  var at = @cursors[group].state
+  if own.states[at].timeout is some(timeout) and @cursors[group].entered + timeout.after <= time {
+    @apply_all(group, timeout.transition.effects, time)
+    at = Int(timeout.transition.next)
+  }
+
+  state = own.states[at]
+  if state.reading.open is not none { @cursors[group].end_press(time) }
+  if state.on_mode_change is some(effects) { @apply_all(group, effects, time) }
+  @cursors[group].enter(own.rest[new_mode], time)
+}
+
+// A row may change the mode more than once, but only the first finds anything to interrupt.
+fn Machine.follow(edit self, group: Int, transition: Transition, time: Int) {
   proved require every effect in transition.effects { effect.is_bound(@compiled.profile) }
-  claim reports(@entries, old @entries, transition.effects, time)
-  claim @state == Int(transition.next) and @entered == time
+  claim @cursors[group].state == Int(transition.next) and @cursors[group].entered == time
   claim every name: Text {
     if @needs_down(name) {
-      (old self).holds_for(name) or transition.needs_down(@compiled.states, name)
+      (old self).needs_down(name) or transition.needs_down(@compiled.by_group[group].states, name)
     }
   }
 
-  for effect in transition.effects { @apply(effect, time) }
+  compiled = @compiled
+  effects = transition.effects
+  change = effects.find_where(effect => effect.changes_mode()) else effects.size
+  @apply_all(group, effects[..change], time)
+  if change < effects.size {
+    own = compiled.by_group[group]
+    new_mode = own.states[transition.next].reading.mode(own.profile)
+    for other in 0..@cursors.size {
+      if other != group { @interrupt(other, new_mode, time) }
+    }
 
-  @state = Int(transition.next)
-  @entered = time
+    @apply_all(group, effects[change..], time)
+  }
+
+  @cursors[group].enter(transition.next, time)
+}
+
+data Due { time: Int, group: Int, transition: read Transition }
+
+// The timeout that comes next. In a tie, it's that of the first group.
+fn next_timeout(compiled: Tables, cursors: [Cursor]) -> Due? {
+  var soonest: Due? = none
+  for group, cursor in cursors {
+    timeout = compiled.by_group[group].states[cursor.state].timeout else continue
+    time = cursor.entered + timeout.after
+    if soonest is some(due) and due.time <= time { continue }
+    soonest = Due { time, group, transition: timeout.transition }
+  }
+
+  soonest
 }
 
 // A timeout comes before an event in the same millisecond.
@@ -96,16 +153,14 @@ fn Machine.run_timeouts(edit self, until: Int) {
   }
 
   compiled = @compiled
-  while compiled.states[@state].timeout is some(timeout) and @entered + timeout.after <= until {
+  while next_timeout(compiled, @cursors) is some(due) and due.time <= until {
     invariant every name: Text {
       if @needs_down(name) { (old self).needs_down(name) }
     }
 
-    @follow(timeout.transition, @entered + timeout.after)
+    @follow(due.group, due.transition, due.time)
   }
 }
-
-fn Machine.end_press(edit self, time: Int) { @presses[@presses.size - 1].ended = time }
 
 fn Machine.switch_down(edit self, name: Text, time: Int) {
   claim every other: Text {
@@ -113,11 +168,13 @@ fn Machine.switch_down(edit self, name: Text, time: Int) {
   }
 
   compiled = @compiled
-  state = compiled.states[@state]
+  group = compiled.by_group.find_where(own => own.profile.switches.has(name))
+    else panic("every switch is in a group")
+  state = compiled.by_group[group].states[@cursors[group].state]
   transition = state.on_down.get(name) else panic("a recording never has a switch go down twice")
-  if state.reading.open is not none { @end_press(time) }
-  @presses.push_back(Press { switch: name, began: time, ended: none })
-  @follow(transition, time)
+  if state.reading.open is not none { @cursors[group].end_press(time) }
+  @cursors[group].presses.push_back(Press { switch: name, began: time, ended: none })
+  @follow(group, transition, time)
 }
 
 fn Machine.switch_up(edit self, name: Text, time: Int) {
@@ -131,21 +188,22 @@ fn Machine.switch_up(edit self, name: Text, time: Int) {
     @entries.push(Entry { time, cause: :switch_up(name), changes })
   }
 
-  if compiled.states[@state].on_up.get(name) is some(transition) {
-    @end_press(time)
-    @follow(transition, time)
+  for group, own in compiled.by_group {
+    transition = own.states[@cursors[group].state].on_up.get(name) else continue
+    @cursors[group].end_press(time)
+    @follow(group, transition, time)
   }
 }
 
 // After the last event, the switches stay as they are and the timeouts run out.
-pub fn run(compiled: StateTable, events: [Event]) -> Replay {
+pub fn run(compiled: Tables, events: [Event]) -> Replay {
   claim mode_changes_release_all(result.entries, compiled.profile)
   claim no_button_sticks(result.entries, events, compiled.profile)
   claim every button: Text {
     result.still_down.has(button) == game_has_down(result.entries, button)
   }
 
-  var machine = Machine { compiled }
+  var machine = Machine { compiled, cursors: compiled.by_group.map(_ => Cursor {}) }
   for at, event in events {
     // The machine only takes a switch to be down if it is, which is why no hold outlasts one.
     invariant every name: Text {
@@ -166,6 +224,7 @@ pub fn run(compiled: StateTable, events: [Event]) -> Replay {
 
   machine.run_timeouts(until: Int.max_value())
   proof machine.sticks_no_button(events)
-  last_mode = compiled.states[machine.state].reading.mode(compiled.profile)
+  first = compiled.by_group[0]  // Every group is in the same mode.
+  last_mode = first.states[machine.cursors[0].state].reading.mode(first.profile)
   Replay { entries: machine.entries, last_mode, still_down: machine.pad.buttons_down() }
 }

@@ -85,7 +85,7 @@ fn modeled(profile: Profile, events: [Event]) -> (Game, Text) {
   (game, player.mode)
 }
 
-fn compare_with_model(seed: Int, compiled: StateTable, events: [Event]) {
+fn compare_with_model(seed: Int, compiled: Tables, events: [Event]) {
   played = run(compiled, events)
   (game, mode) = modeled(compiled.profile, events)
   expect (seed, played.entries.map(entry => seen(compiled.profile, entry))) == (seed, game.log)

@@ -1,4 +1,4 @@
-// Compiles a profile into a table of states, timeouts and button actions.
+// Compiles a profile into a table of states, timeouts and button actions for each group.
 part table_meaning
 
 import ./buttons { Command }
@@ -11,6 +11,8 @@ pub type StateId = index of StateTable.states
 
 // Each effect uses up the oldest undecided presses: a binding's own, or one that's discarded.
 pub type Effect = fire(BindingId, Command) | discard
+
+pub fn Effect.changes_mode(self) -> Bool { self is :fire(_, :release_all) }
 
 pub type Input = down(Text) | up(Text) | timeout | mode_change
 
@@ -27,12 +29,19 @@ pub data State {
 }
 
 // The states begin with one at rest for each mode, and play starts in the first.
-pub type StateTable { pub readonly profile: Profile, pub readonly states: List<State> }
+pub type StateTable {
+  pub readonly profile: Profile,  // This is as the table's own group reads it.
+  pub readonly states: List<State>,
+  pub readonly rest: Map<Text, StateId>,  // Each mode's state at rest.
+}
   claim every state in @states { state.is_complete(@profile, @states) }
   claim if @states.first() is some(start) { start.reading.is_at_rest() }
   claim if @profile.modes.keys().first() is some(mode) {
     @states.first() is some(start) and start.reading == reading.at_rest(mode)
   }
+
+// The tables are in the order of the groups. With no groups, there's one for all the switches.
+pub type Tables { pub readonly profile: Profile, pub readonly by_group: List<StateTable> }
 
 // A hold that had to wait until its switches were up again is a tap, since nothing would end it.
 fn command_for(binding: Binding, is_still_down: Bool) -> Command {
@@ -172,17 +181,16 @@ fn Builder.complete_state(edit self, profile: Profile, from: Reading) -> State {
   State { reading: from, on_down, on_up, timeout, on_mode_change: mode_change_row(profile, from) }
 }
 
-pub fn compile(checked: Unambiguous) -> StateTable {
-  claim identical(result.profile, checked.profile)
+fn table_for(profile: Profile) -> StateTable {
+  claim identical(result.profile, profile)
 
-  profile = checked.profile
   modes = profile.modes.keys()
-  var builder = Builder {}, done = 0
+  var builder = Builder {}, rest = Map<Text, StateId>(), done = 0
   for at, mode in modes {
     invariant builder.states.first()?.reading
       == if at > 0 { reading.at_rest(modes[0]) } else { none }
 
-    _ = builder.state_for(reading.at_rest(mode))
+    rest[mode] = builder.state_for(reading.at_rest(mode))
   }
 
   while done < builder.states.size {
@@ -193,5 +201,15 @@ pub fn compile(checked: Unambiguous) -> StateTable {
     done += 1
   }
 
-  StateTable { profile, states: builder.states }
+  StateTable { profile, states: builder.states, rest }
+}
+
+pub fn compile(checked: Unambiguous) -> Tables {
+  claim identical(result.profile, checked.profile)
+
+  profile = checked.profile
+  var by_group = List<StateTable>()
+  if profile.groups.is_empty() { by_group.push(table_for(profile)) }
+  for name, _ in profile.groups { by_group.push(table_for(profile.for_group(name))) }
+  Tables { profile, by_group }
 }

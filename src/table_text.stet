@@ -1,7 +1,7 @@
-// Prints a state table.
+// Prints each group's state table.
 import unicode
 import ./profile { Profile }
-import ./state_table { Effect, State, StateTable, Transition }
+import ./state_table { Effect, State, Tables, Transition }
 
 fn effect_text(profile: Profile, effect: Effect) -> Text {
   :fire(id, command) = effect else return "discard a stroke"
@@ -38,11 +38,16 @@ fn rows(profile: Profile, state: State) -> List<List<Text>> {
   found
 }
 
-pub fn render(compiled: StateTable) -> Text {
+pub fn render(tables: Tables) -> Text {
   var blocks = List<Text>()
-  for number, state in compiled.states {
-    heading = "state {number}: {state.reading.description(compiled.profile)}\n"
-    blocks.push(heading + unicode.format_table(rows(compiled.profile, state), []))
+  for compiled in tables.by_group {
+    blocks += compiled.profile.groups.map(
+      (name, group) => "group {name}: {group.switches.join(" ")}\n"
+    )
+    for number, state in compiled.states {
+      heading = "state {number}: {state.reading.description(compiled.profile)}\n"
+      blocks.push(heading + unicode.format_table(rows(compiled.profile, state), []))
+    }
   }
 
   blocks.join("\n")

@@ -4,7 +4,7 @@
 // gesture that's held up in the middle of a longer one.
 import ./gesture { presses }
 import ./profile { BindingId, Profile }
-import ./state_table { State, StateId, StateTable, Transition }
+import ./state_table { State, StateId, StateTable, Tables, Transition }
 
 // A wait has no limit if it lasts for as long as a switch is held.
 pub type Wait = ms(Int) | no_limit
@@ -116,17 +116,27 @@ fn is_waiting(
   }
 }
 
-// A binding that never waits may be left out.
-pub fn find(compiled: StateTable, company: Company) -> Delays {
-  var search = Search { company }, delays: Delays = Map()
+fn Search.all(edit self, compiled: StateTable) -> Delays {
+  var delays: Delays = Map()
   for id: StateId, state in compiled.states {
     for position in 0..state.reading.undecided_presses(compiled.profile) {
-      for binding, delay in search.from(compiled, id, position) {
-        if is_waiting(compiled.profile, state, position, binding, company) {
+      for binding, delay in @from(compiled, id, position) {
+        if is_waiting(compiled.profile, state, position, binding, @company) {
           delays.get_or_insert(binding, Delay {}).cover(delay)
         }
       }
     }
+  }
+
+  delays
+}
+
+// A binding that never waits may be left out.
+pub fn find(tables: Tables, company: Company) -> Delays {
+  var delays: Delays = Map()
+  for compiled in tables.by_group {
+    var search = Search { company }
+    for binding, delay in search.all(compiled) { delays[binding] = delay }
   }
 
   delays

@@ -269,7 +269,7 @@ fn read_wait(cell: Str) -> Int {
 }
 
 // Reads the waits from the printed list, and checks how it names each binding.
-fn listed(compiled: StateTable) -> Observed {
+fn listed(compiled: Tables) -> Observed {
   bindings = compiled.profile.bindings
   var waits: Observed = Map(), mode = "", rows = 0
   for row in waits_text.render(compiled).lines() {

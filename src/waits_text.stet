@@ -1,7 +1,7 @@
 // Prints each binding's own wait, and the delays that it causes.
 import unicode
 import ./profile { BindingId, Profile }
-import ./state_table { StateTable }
+import ./state_table { Tables }
 import ./waits { Delays, Wait }
 
 fn wait_text(wait: Wait?) -> Text {
@@ -41,7 +41,7 @@ fn delay_row(
   ]
 }
 
-pub fn render(compiled: StateTable) -> Text {
+pub fn render(compiled: Tables) -> Text {
   profile = compiled.profile
   alone = waits.find(compiled, :alone)
   worst = waits.find(compiled, :worst)

@@ -11,9 +11,16 @@ spec fn Machine.holds_for(self, name: Text) -> Bool {
   any grip in @pad.grips { grip.until.has(name) }
 }
 
-// Whether a button is held for this switch, or the table takes it to be part of the open stroke.
+spec fn Machine.has_open(self, group: Int, name: Text) -> Bool {
+  @compiled.by_group.get(group) is some(own)
+    and @cursors.get(group) is some(cursor)
+    and own.states.get(cursor.state) is some(state)
+    and state.reading.is_open(name)
+}
+
+// Whether a button is held for this switch, or a table takes it to be part of its open stroke.
 spec fn Machine.needs_down(self, name: Text) -> Bool {
-  @holds_for(name) or (@compiled.states.get(@state) is some(state) and state.reading.is_open(name))
+  @holds_for(name) or any group in 0..@cursors.size { @has_open(group, name) }
 }
 
 proof fn Machine.sticks_no_button(self, events: [Event]) {
