@@ -3,6 +3,7 @@
 // types with the program, but none of its logic.
 import ./gesture { Step }
 import ./profile { Binding, Profile }
+import ./recording { Event }
 
 // `pause` is the time since it ended, and none while its switches are down. A stroke that was
 // overlapped ended as another switch went down.
@@ -190,4 +191,69 @@ pub fn Model.down(edit self, profile: Profile, name: Text) -> List<Decision> {
 
   @strokes.push(Made { switches: [name], length: 0, pause: none })
   @settle(profile)
+}
+
+// No switch has an empty name, so nothing binds this one. It's the last stroke to be decided.
+pub fn Model.interrupt(edit self, profile: Profile) -> List<Decision> {
+  var decisions = @down(profile, "")
+  _ = decisions.pop()
+  decisions
+}
+
+// One group's model, with what it has decided and not yet carried out.
+data Reader { profile: Profile, model: Model, due: List<Decision> = [] }
+
+// A model for each group.
+pub type Player { readers: List<Reader> }
+
+pub fn Player.new(profile: Profile) -> Player {
+  model = Model { mode: profile.modes.keys()[0] }
+  var readers = profile.groups.map((_, group) => {
+    var own = profile
+    own.switches = group.switches
+    own.timing = group.timing
+    Reader { profile: own, model }
+  })
+
+  if readers.is_empty() { readers.push(Reader { profile, model }) }
+  Player { readers }
+}
+
+pub fn Player.modes(self) -> List<Text> { @readers.map(reader => reader.model.mode) }
+
+fn Player.carry_out(edit self) -> List<Decision> {
+  var done = List<Decision>()
+  for at in 0..@readers.size {
+    for decision in replace(edit @readers[at].due, []) {
+      if decision.binding?.action is some(:mode(mode)) {
+        for other, edit reader in @readers {
+          if other == at { continue }
+          done += replace(edit reader.due, [])
+          done += reader.model.interrupt(reader.profile)
+          reader.model = Model { mode }
+        }
+      }
+
+      done.push(decision)
+    }
+  }
+
+  done
+}
+
+pub fn Player.tick(edit self) -> List<Decision> {
+  for edit reader in @readers { reader.due = reader.model.tick(reader.profile) }
+  @carry_out()
+}
+
+pub fn Player.take_in(edit self, event: Event) -> List<Decision> {
+  for edit reader in @readers {
+    if not reader.profile.switches.has(event.switch) { continue }
+    reader.due = match event.direction {
+      :down => reader.model.down(reader.profile, event.switch)
+      :up => reader.model.up(reader.profile, event.switch)
+    }
+  }
+
+  @carry_out()
 }

@@ -1,7 +1,8 @@
 import random { Rng }
 import ./combinations
+import ./groups
 import ./helpers { Pace }
-import ./model { Decision, Model }
+import ./model { Decision, Player }
 import ./overlaps
 import ./profile { Profile }
 
@@ -63,33 +64,27 @@ fn Game.let_go(edit self, time: Int, name: Text) {
   }
 }
 
-fn modeled(profile: Profile, events: [Event]) -> (Game, Text) {
-  var player = Model { mode: "one" }, game = Game {}
+fn modeled(profile: Profile, events: [Event]) -> (Game, List<Text>) {
+  var player = Player(profile), game = Game {}
   by_time = events.group_by(event => event.time)
-  for time in 0..(events.last()?.time else 0) + profile.timing.gap + 20 {
-    var decisions = player.tick(profile)
-    for decision in decisions { game.act(time, decision) }
+  gaps = profile.timing.gap + profile.groups.values().sum(group => Int(group.timing.gap))
+  for time in 0..(events.last()?.time else 0) + gaps + 20 {
+    for decision in player.tick() { game.act(time, decision) }
     simultaneous = by_time.get(time) else continue
     for event in simultaneous {
-      if event.direction is :up {
-        game.let_go(time, event.switch)
-        decisions = player.up(profile, event.switch)
-      } else {
-        decisions = player.down(profile, event.switch)
-      }
-
-      for decision in decisions { game.act(time, decision) }
+      if event.direction is :up { game.let_go(time, event.switch) }
+      for decision in player.take_in(event) { game.act(time, decision) }
     }
   }
 
-  (game, player.mode)
+  (game, player.modes())
 }
 
 fn compare_with_model(seed: Int, compiled: Tables, events: [Event]) {
   played = run(compiled, events)
-  (game, mode) = modeled(compiled.profile, events)
+  (game, modes) = modeled(compiled.profile, events)
   expect (seed, played.entries.map(entry => seen(compiled.profile, entry))) == (seed, game.log)
-  expect played.last_mode == mode
+  expect modes.all(mode => mode == played.last_mode)
   expect Set.of(played.still_down) == game.toggled  // Nothing else outlasts the switches.
 }
 
@@ -127,6 +122,17 @@ test "the table does what the model does, as combinations fall through" {
     var rng = random.new(u64(seed))
     compiled = helpers.compiled(combinations.random_bindings(edit rng, tries: 4 + seed % 12))
     compare_with_model(seed, compiled, combinations.random_events(edit rng))
+  }
+}
+
+test "the tables do what the model does, as groups interrupt each other" {
+  set_time_limit(120s)
+  for seed in 0..600 {
+    var rng = random.new(u64(seed))
+    pace: Pace = if seed % 20 == 0 { :real } else { :tiny }
+    files = groups.random_files(edit rng, pace)
+    compiled = helpers.compiled(groups.side_by_side(files))
+    compare_with_model(seed, compiled, groups.random_events(edit rng, files, pace))
   }
 }
 
@@ -186,6 +192,30 @@ test "a gesture that's made by itself fires once, whatever else is bound, and no
       entries = run(compiled, performance(edit rng, compiled.profile, id)).entries
       decided = entries.filter(entry => entry.cause is not :switch_up(_))
       expect decided.size == 1 and decided[0].cause is :fired(fired, _) and fired == id
+    }
+  }
+}
+
+test "a gesture that he has finished fires once, whenever another group changes the mode" {
+  set_time_limit(120s)
+  other = "switches a\nmode one\npress a -> mode two\nmode two"
+  for seed in 0..300 {
+    var rng = random.new(u64(seed))
+    own = helpers.random_bindings(edit rng, tries: 12, max_strokes: 4)
+    compiled = helpers.compiled(groups.side_by_side([own, other]))
+    for id in compiled.profile.modes["one"] {
+      if compiled.profile.bindings[id].action is :mode(_) { continue }
+      events = performance(edit rng, compiled.profile.for_group("g0"), id)
+      change = Event {
+        time: events[events.size - 1].time + rng.below(3),
+        switch: "a1",
+        direction: :down,
+      }
+
+      played = run(compiled, events + [change])
+      decided = played.entries.filter(entry => entry.cause is not :switch_up(_))
+      expect decided.size == 2 and decided[0].cause is :fired(fired, _) and fired == id
+      expect played.last_mode == "two" and played.still_down.is_empty()
     }
   }
 }
