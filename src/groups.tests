@@ -8,6 +8,7 @@ import ./replay
 import ./replay_text
 import ./state_table { Tables }
 import ./table_text
+import ./waits_text
 
 // The events are separated by commas.
 fn replayed(bindings: Str, events: Str) -> Text {
@@ -215,6 +216,83 @@ test "a third group is interrupted in the old mode, and leftovers follow their o
     ends in mode menu, with no buttons down
 
     """
+}
+
+test "waits allows for an interruption only where another group could change the mode" {
+  bindings = """
+    switches puff left
+    group breath puff
+    group head left
+    mode walk
+    puff -> tap attack
+    hold left -> mode menu
+    puff, puff -> tap jump
+    puff, hold puff -> tap dive
+    mode menu
+    puff -> tap select
+    puff, puff -> tap back
+    puff, hold puff -> mode walk
+    press left -> tap next
+    """
+  expect waits_text.render(helpers.compiled(bindings)) == """
+    line  mode walk                     alone  at worst
+       5  puff -> tap attack           250 ms    648 ms
+       6  hold left -> mode menu            -         -
+       7  puff, puff -> tap jump            -         -
+            delays 'puff' (line 5)     250 ms    648 ms
+       8  puff, hold puff -> tap dive       -         -
+            delays 'puff' (line 5)     250 ms    648 ms
+
+    line  mode menu                      alone  at worst
+      10  puff -> tap select            250 ms    250 ms
+      11  puff, puff -> tap back             -         -
+            delays 'puff' (line 10)     250 ms    250 ms
+      12  puff, hold puff -> mode walk       -         -
+            delays 'puff' (line 10)     250 ms    250 ms
+      13  press left -> tap next             -         -
+
+    """
+}
+
+// Nothing can interrupt the menu. But a gesture that changes to it at a timeout leaves two puffs
+// for it.
+fn late_menu(groups: Str, head_gesture: Str) -> Text {
+  """
+    switches puff left
+    {groups}
+    mode walk
+    puff 1s..2s -> mode menu
+    puff 1s..2s, puff, puff 0ms..300ms -> tap dive
+    {head_gesture} -> mode walk
+    mode menu
+    puff -> tap select
+    puff, puff -> tap back
+    puff, hold puff -> tap quit
+    """
+}
+
+fn worst_for_select(bindings: Str) -> Text {
+  rows = waits_text.render(helpers.compiled(bindings)).lines().map(helpers.cells)
+  rows.filter(row => row.has("puff -> tap select"))[0][3]
+}
+
+test "waits allows for an interruption just as a timeout leaves a mode, where that can happen" {
+  head_first = "group head left\ngroup breath puff"
+  breath_first = "group breath puff\ngroup head left"
+  events = "0 puff down, 1000 puff up, 1020 puff down, 1100 puff up, 1249 left down, 1349 puff down"
+  expect replayed(late_menu(head_first, "hold left"), events) == """
+    1649  puff 1s..2s     mode menu   waited 649 ms
+    1649  puff            tap select  waited 549 ms
+    1649  (puff at 1349)  no match
+    1649  hold left       mode walk
+    ends in mode walk, with no buttons down
+
+    """
+  expect worst_for_select(late_menu(head_first, "hold left")) == "549 ms"
+
+  // Otherwise the head's change has to come a millisecond before the timeout.
+  expect worst_for_select(late_menu(head_first, "press left")) == "548 ms"
+  expect worst_for_select(late_menu(breath_first, "hold left")) == "548 ms"
 }
 
 // Two or three bindings files with no groups. Each keeps all, some or none of its changes of mode.

@@ -39,28 +39,84 @@ fn Delay.extend(edit self, wait: Wait, causes: [BindingId]) {
   }
 }
 
-// `alone` has a gesture made by itself, with no switch going down after it. `worst` has any input.
+// `alone` has a gesture made by itself, with no switch going down after it. `worst` has any input,
+// and any change of mode that another group could make.
 pub type Company = alone | worst
 
 // A way to leave a state, and the longest that play can stay there first.
 data Exit { stay: Wait, transition: read Transition }
 
-fn exits(state: State, company: Company) -> List<Exit> {
-  var found = List<Exit>(), stay = Wait.no_limit
+// An event has to beat the timeout.
+fn longest_stay(state: State) -> Wait {
+  if state.timeout is some(timeout) { :ms(timeout.after - 1) } else { :no_limit }
+}
+
+fn exits(state: State, company: Company, interruptions: [(Wait, Transition)]) -> List<Exit> {
+  var found = List<Exit>()
   if state.timeout is some(timeout) {
     found.push(Exit { stay: :ms(timeout.after), transition: timeout.transition })
-    stay = :ms(timeout.after - 1)  // An event has to beat the timeout.
   }
 
+  stay = longest_stay(state)
   for _, transition in state.on_up { found.push(Exit { stay, transition }) }
   if company is :worst {
     for _, transition in state.on_down { found.push(Exit { stay, transition }) }
+    for (wait, transition) in interruptions { found.push(Exit { stay: wait, transition }) }
   }
 
   found
 }
 
-type Search { company: Company, known: Map<(StateId, Int), Delays> = Map() }
+// The modes in which other groups could interrupt this one.
+data Threats {
+  at_any_moment: Set<Text> = Set(),
+  before_a_timeout: Set<Text> = Set(),  // An earlier group's timeout could change these modes.
+}
+
+fn threats_to(tables: Tables, group: Int) -> Threats {
+  own = tables.by_group[group].profile.switches
+  var threats = Threats {}
+  for binding in tables.profile.bindings {
+    if binding.action is :mode(_) and not own.has(binding.last_step().switches[0]) {
+      threats.at_any_moment.add(binding.mode)
+    }
+  }
+
+  for earlier in tables.by_group[..group] {
+    for state in earlier.states {
+      timeout = state.timeout else continue
+      if timeout.transition.effects.any(effect => effect.changes_mode()) {
+        threats.before_a_timeout.add(state.reading.mode(earlier.profile))
+      }
+    }
+  }
+
+  threats
+}
+
+// The ways to be interrupted in a state, each with the longest stay before it. They decide every
+// press, so it doesn't matter which mode they come to rest in.
+fn Threats.interruptions(self, compiled: StateTable, state: State) -> List<(Wait, Transition)> {
+  effects = state.on_mode_change else return []
+  mode = state.reading.mode(compiled.profile)
+  if not @at_any_moment.has(mode) { return [] }
+  next = compiled.rest[mode]
+  var found: List<(Wait, Transition)> = [(longest_stay(state), Transition { effects, next })]
+
+  // The group runs its own timeout first, and that may lead to a mode where nothing could
+  // interrupt.
+  if @before_a_timeout.has(mode)
+      and state.timeout is some(timeout)
+      and compiled.states[timeout.transition.next].on_mode_change is some(later) {
+    found.push(
+      (:ms(timeout.after), Transition { effects: timeout.transition.effects + later, next })
+    )
+  }
+
+  found
+}
+
+type Search { company: Company, threats: Threats, known: Map<(StateId, Int), Delays> = Map() }
 
 // Follows one undecided press, whose position counts from the oldest, through a transition.
 fn Search.across(edit self, compiled: StateTable, transition: Transition, position: Int) -> Delays {
@@ -83,7 +139,8 @@ fn Search.from(edit self, compiled: StateTable, id: StateId, position: Int) -> D
   state = compiled.states[id]
   awaited = state.reading.awaited(compiled.profile)
   var delays: Delays = Map()
-  for exit in exits(state, @company) {
+  interruptions = @threats.interruptions(compiled, state)
+  for exit in exits(state, @company, interruptions) {
     var later = @across(compiled, exit.transition, position)
     for binding, edit delay in later {
       delay.extend(exit.stay, awaited)
@@ -134,8 +191,8 @@ fn Search.all(edit self, compiled: StateTable) -> Delays {
 // A binding that never waits may be left out.
 pub fn find(tables: Tables, company: Company) -> Delays {
   var delays: Delays = Map()
-  for compiled in tables.by_group {
-    var search = Search { company }
+  for group, compiled in tables.by_group {
+    var search = Search { company, threats: threats_to(tables, group) }
     for binding, delay in search.all(compiled) { delays[binding] = delay }
   }
 

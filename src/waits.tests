@@ -1,8 +1,12 @@
-import random
+import random { Rng }
 import ./combinations
+import ./conflicts
 import ./gesture { Step }
+import ./groups
 import ./helpers { Pace }
 import ./model { Decision, Made, Model }
+import ./profile_file
+import ./recording { Event }
 import ./replay
 import ./waits_text
 
@@ -219,6 +223,22 @@ fn Play.sets_a_record(self, edit records: Records, steps: [Step]) -> Bool {
   is_record
 }
 
+// The modes that another group can change at any moment, and whether it can also do so by a timeout
+// that runs before this group's own.
+data Rival { modes: List<Text> = [], times_out_first: Bool = false }
+
+// Nothing is undecided after an interruption, so there's no play to go on with.
+fn Play.interrupt(self, edit observed: Observed, profile: Profile, rival: Rival) {
+  if not rival.modes.has(@player.mode) { return }
+  var now = self
+  now.note(edit observed, now.player.interrupt(profile), is_alone: false)
+  if rival.times_out_first {
+    var late = self
+    late.tick(edit observed, profile, 1)
+    late.note(edit observed, late.player.interrupt(profile), is_alone: false)
+  }
+}
+
 fn Play.successors(self, edit observed: Observed, profile: Profile, stops: Stops) -> List<Play> {
   var found = List<Play>()
   open = @player.open()
@@ -245,12 +265,13 @@ fn Play.successors(self, edit observed: Observed, profile: Profile, stops: Stops
 }
 
 // Tries every input at every stop.
-fn observe(profile: Profile, stops: Stops) -> Observed {
+fn observe(profile: Profile, stops: Stops, rival: Rival = Rival {}) -> Observed {
   var observed: Observed = Map()
   var pending = profile.modes.map((mode, _) => Play { player: Model { mode } })
   var records: Records = Map()
   steps = profile.bindings.flat_map(binding => binding.gesture)
   while pending.pop() is some(play) {
+    play.interrupt(edit observed, profile, rival)
     for next in play.successors(edit observed, profile, stops) {
       if next.sets_a_record(edit records, steps) { pending.push(next) }
     }
@@ -328,19 +349,91 @@ test "each printed wait is the longest there can be, as combinations fall throug
   }
 }
 
+// Some bindings for one mode. Often they all hold up a change of mode, which leaves strokes over,
+// or else include a tap that only a stroke which is cut short can hold up for long.
+fn random_lines(edit rng: Rng, switches: [Str], other_mode: Str) -> List<Text> {
+  (start, prefix): (List<Text>, Str) = match rng.below(3) {
+    0 => (["a 3ms..4ms -> mode {other_mode}"], "a 3ms..4ms, ")
+    1 => (["a -> tap x", "a, a -> tap x", "a, hold a -> tap x"], "")
+    else => ([], "")
+  }
+
+  start + List.filled_by(rng.between(1, 5), _ => {
+    strokes = List.filled_by(rng.between(1, if prefix.is_empty() { 3 } else { 2 }), _ => {
+      form = helpers.pick(edit rng, ["@", "@", "@", "hold @", "@ 0ms..2ms", "@ 2ms..4ms"])
+      form.replace("@", helpers.pick(edit rng, switches))
+    })
+
+    "{prefix}{strokes.join(", ")} -> {helpers.pick(edit rng, ["tap x", "mode one", "mode two"])}"
+  })
+}
+
+// The player's own group mostly has one switch, so that only an interruption can cut a stroke
+// short. The other group's bindings never wait.
+fn with_rival(edit rng: Rng, rival: Rival) -> Text {
+  switches = helpers.pick(edit rng, ["a", "a", "a", "a b"])
+  (order, change) = if rival.times_out_first {
+    ("group rival z\ngroup own {switches}", "hold z 1ms")
+  } else if rng.chance(0.5) {
+    ("group rival z\ngroup own {switches}", "press z")
+  } else {
+    ("group own {switches}\ngroup rival z", "hold z 1ms")
+  }
+
+  timing = "set hold 3ms\nset gap {rng.between(1, 3)}ms"
+  var text = "switches z {switches}\n{order}\n{timing}\nmode one\n#one\nmode two\n#two\n"
+  for (mode, other_mode) in [("one", "two"), ("two", "one")] {
+    action = if rival.modes.has(mode) { "mode one" } else { "tap z" }
+    for line in ["{change} -> {action}"]
+        + random_lines(edit rng, switches.words().list(), other_mode) {
+      longer = text.replace("#{mode}", "{line}\n#{mode}")
+      _ = conflicts.check(profile_file.parse(longer)) catch _ { continue }
+      text = longer
+    }
+  }
+
+  text
+}
+
+test "each printed wait is the longest there can be, as another group interrupts" {
+  set_time_limit(240s)
+  for seed in 0..1500 {
+    var rng = random.new(u64(seed))
+    modes = ["one", "two"].filter(_ => rng.chance(0.5)).map(mode => "{mode}")
+    rival = Rival { modes, times_out_first: rng.chance(0.5) }
+    bindings = with_rival(edit rng, rival)
+    compiled = helpers.compiled(bindings)
+    var own = copy compiled.profile
+    own.switches = own.groups["own"].switches
+    expect (bindings, listed(compiled)) == (bindings, observe(own, stops_for(own, :tiny), rival))
+  }
+}
+
+fn expect_no_longer_waits(compiled: Tables, events: [Event]) {
+  waits = listed(compiled)
+  for entry in replay.run(compiled, events).entries {
+    :fired(id, waited) = entry.cause else continue
+    expect 0 <= waited <= (waits.get((:worst, compiled.profile.bindings[id].line, 0)) else 0)
+  }
+}
+
 test "no gesture in a replay waits longer than the printed list says" {
   set_time_limit(120s)
   for seed in 0..400 {
     var rng = random.new(u64(seed))
     bindings = helpers.random_bindings(edit rng, tries: 12, max_strokes: 4, pace: :real)
     compiled = helpers.compiled(bindings)
-    waits = listed(compiled)
-    for entry in replay.run(
-      compiled,
-      helpers.random_events(edit rng, compiled.profile, :real),
-    ).entries {
-      :fired(id, waited) = entry.cause else continue
-      expect 0 <= waited <= (waits.get((:worst, compiled.profile.bindings[id].line, 0)) else 0)
-    }
+    expect_no_longer_waits(compiled, helpers.random_events(edit rng, compiled.profile, :real))
+  }
+}
+
+test "no gesture in a replay of several groups waits longer than the printed list says" {
+  set_time_limit(120s)
+  for seed in 0..400 {
+    var rng = random.new(u64(seed))
+    pace = Pace.all[seed % 2]
+    files = groups.random_files(edit rng, pace)
+    compiled = helpers.compiled(groups.side_by_side(files))
+    expect_no_longer_waits(compiled, groups.random_events(edit rng, files, pace))
   }
 }
