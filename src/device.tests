@@ -1,16 +1,15 @@
-// A device that follows a printed table, as README.md says to. It sees only the text.
+// A device that follows the printed tables, as README.md says to. It sees only the text.
 import ./recording { Event }
 
-data Row { next: Int, actions: List<Text> }
-data PrintedState { mode: Text, rows: Map<Text, Row> = Map(), timeout: (Int, Row)? = none }
+data Row { next: Int?, actions: List<Text> }  // A row that leads to `rest` has no next state.
+data PrintedState { heading: Text, rows: Map<Text, Row> = Map(), timeout: (Int, Row)? = none }
+data PrintedTable { states: List<PrintedState> = [], state: Int = 0, entered: Int = 0 }
 
 // What the game is told in one go, such as "run up" and "mode menu", in sorted order.
 pub data Told { time: Int, results: List<Text> }
 
 pub type Device {
-  states: List<PrintedState>,
-  state: Int = 0,
-  entered: Int = 0,
+  tables: List<PrintedTable>,
   toggled: List<Text> = [],
   held: List<(Text, List<Text>)> = [],
   pub readonly log: List<Told> = [],
@@ -22,7 +21,7 @@ fn PrintedState.add_row(edit self, line: Str) {
   (input, some(rest)) = line.cut_text("->") else panic("'{line}' isn't a row")
   (next, actions) = rest.trim().cut(' ')
   row = Row {
-    next: number(next),
+    next: if next == "rest" { none } else { number(next) },
     actions: if actions is some(text) {
       text.split(';').map(action => "{action.trim()}")
     } else {
@@ -39,19 +38,34 @@ fn PrintedState.add_row(edit self, line: Str) {
 }
 
 pub fn Device.new(printed: Str) -> Device {
-  var states = List<PrintedState>()
+  var tables = List<PrintedTable>()
   for line in printed.lines().filter(each => not each.is_blank()) {
+    if line.starts_with("group ") or tables.is_empty() { tables.push(PrintedTable {}) }
+    if line.starts_with("group ") { continue }
+    edit states = tables[tables.size - 1].states
     if line.strip_prefix("state {states.size}: mode ") is some(heading) {
-      states.push(PrintedState { mode: heading.cut(',').0 })
+      states.push(PrintedState { heading })
     } else {
       states[states.size - 1].add_row(line)
     }
   }
 
-  Device { states }
+  Device { tables }
 }
 
-pub fn Device.mode(self) -> Text { @states[@state].mode }
+fn PrintedTable.row(self, input: Str) -> Row? { @states[@state].rows.get(input) }
+
+// When the timeout is due, and its row.
+fn PrintedTable.timeout(self) -> (Int, Row)? {
+  (after, row) = try @states[@state].timeout
+  (@entered + after, row)
+}
+
+pub fn Device.mode(self) -> Text {
+  modes = Set.of(@tables.map(each => "{each.states[each.state].heading.cut(',').0}"))
+  [mode] = modes.keys() else panic("the groups are in different modes")
+  mode
+}
 
 pub fn Device.buttons_down(self) -> Set<Text> { Set.of(@toggled + @held.map(each => each.0)) }
 
@@ -62,9 +76,22 @@ fn Device.tell(edit self, time: Int, before: Set<Text>, others: [Text]) {
   if not results.is_empty() { @log.push(Told { time, results: results.sorted() }) }
 }
 
-fn Device.follow(edit self, row: Row, time: Int) {
+fn Device.interrupt(edit self, group: Int, mode: Str, time: Int) {
+  if @tables[group].timeout() is some((due, row)) and due == time {
+    @follow(group, row, time, interrupts: false)
+  }
+
+  if @tables[group].row("mode changes") is some(row) {
+    @follow(group, row, time, interrupts: false)
+  }
+
+  @tables[group].state = @tables[group].states.find_where(each => each.heading == "{mode}, at rest")
+    else panic("mode {mode} has no state at rest")
+}
+
+fn Device.follow(edit self, group: Int, row: Row, time: Int, interrupts: Bool = true) {
   var before = @buttons_down()
-  for action in row.actions {
+  for place, action in row.actions {
     var others = List<Text>()
     words = action.words().list()
     match words {
@@ -79,6 +106,12 @@ fn Device.follow(edit self, row: Row, time: Int) {
         @held.push(("{button}", switches))
       }
       ["release", "all"] => {
+        for other in 0..@tables.size {
+          if not interrupts or other == group { continue }
+          @interrupt(other, row.actions[place + 1].trim_prefix("mode "), time)
+        }
+
+        before = @buttons_down()
         @toggled.clear()
         @held.clear()
         continue  // The game hears of it along with the mode, which comes next.
@@ -92,13 +125,16 @@ fn Device.follow(edit self, row: Row, time: Int) {
     before = @buttons_down()
   }
 
-  @state = row.next
-  @entered = time
+  if row.next is some(next) { @tables[group].state = next }
+  @tables[group].entered = time
 }
 
 fn Device.wait(edit self, until: Int) {
-  while @states[@state].timeout is some((after, row)) and @entered + after <= until {
-    @follow(row, @entered + after)
+  loop {
+    group = @tables.find_min_by(each => each.timeout()?.0 else Int.max_value()) else return
+    (due, row) = @tables[group].timeout() else return
+    if due > until { return }
+    @follow(group, row, due)
   }
 }
 
@@ -111,8 +147,9 @@ pub fn Device.play(edit self, events: [Event]) {
       @tell(event.time, before, [])
     }
 
-    if @states[@state].rows.get("{event.switch} {event.direction.name}") is some(row) {
-      @follow(row, event.time)
+    for group in 0..@tables.size {
+      row = @tables[group].row("{event.switch} {event.direction.name}") else continue
+      @follow(group, row, event.time)
     }
   }
 

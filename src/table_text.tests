@@ -1,6 +1,8 @@
 import random
 import ./device { Device, Told }
+import ./groups
 import ./helpers { Pace, compiled }
+import ./recording { Event }
 import ./replay
 import ./replay_text
 
@@ -102,6 +104,19 @@ fn told_in(rows: [Str]) -> List<Told> {
   log
 }
 
+fn compare_with_device(seed: Int, machine: Tables, events: [Event]) {
+  var gadget = Device(render(machine))
+  gadget.play(events)
+  printed = replay_text.render(machine.profile, replay.run(machine, events))
+  lines = printed.lines()
+  expect (seed, gadget.log) == (seed, told_in(lines[..lines.size - 1]))
+
+  ending = lines[lines.size - 1].trim_prefix("ends in mode {gadget.mode()}, with ")
+  buttons = ending.trim_suffix(" down").split_text(", ").map(each => "{each}")
+  down = gadget.buttons_down().keys().sorted()
+  expect buttons.sorted() == if down.is_empty() { ["no buttons"] } else { down }
+}
+
 test "a device that follows the printed table does what the printed replay says" {
   set_time_limit(120s)
   pace = each(Pace.all)
@@ -110,17 +125,20 @@ test "a device that follows the printed table does what the printed replay says"
     machine =
       compiled(helpers.random_bindings(edit rng, tries: 2 + seed % 10, max_strokes: 4, pace: pace))
     events = helpers.random_events(edit rng, machine.profile, pace)
-    events_so_far = events[..events.size - rng.below(20)]  // Some switches may be left down.
 
-    var gadget = Device(render(machine))
-    gadget.play(events_so_far)
-    printed = replay_text.render(machine.profile, replay.run(machine, events_so_far))
-    lines = printed.lines()
-    expect (seed, gadget.log) == (seed, told_in(lines[..lines.size - 1]))
+    // Some switches may be left down.
+    compare_with_device(seed, machine, events[..events.size - rng.below(20)])
+  }
+}
 
-    ending = lines[lines.size - 1].trim_prefix("ends in mode {gadget.mode()}, with ")
-    buttons = ending.trim_suffix(" down").split_text(", ").map(each => "{each}")
-    down = gadget.buttons_down().keys().sorted()
-    expect buttons.sorted() == if down.is_empty() { ["no buttons"] } else { down }
+test "a device that follows each group's printed table does what the printed replay says" {
+  set_time_limit(120s)
+  for seed in 0..400 {
+    var rng = random.new(u64(seed))
+    pace = Pace.all[seed % 2]
+    files = groups.random_files(edit rng, pace)
+    events = groups.random_events(edit rng, files, pace)
+    machine = compiled(groups.side_by_side(files))
+    compare_with_device(seed, machine, events[..events.size - rng.below(20)])
   }
 }
