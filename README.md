@@ -65,6 +65,22 @@ them off. Here he turns right at 0 ms, and puffs from 30 to 150 ms:
 
 NOTES.md has the finer rules, such as how a part is timed, and what happens when two strokes overlap.
 
+## Groups
+Any switch that goes down cuts short the stroke that's under way, so a turn can break a long sip. Put
+the switches in groups, and each group is read by itself. examples/side_by_side.bindings does that.
+
+    switches sip puff left right
+    group breath sip puff
+    group head left right
+    set head hold 700ms   # for this group alone, whatever a plain `set` says
+
+If there's any group, every switch is in exactly one, and a gesture keeps to one group. The mode and
+the buttons are shared. A change of mode first interrupts the other groups, which decide their strokes
+in the old mode, as if an unbound switch had gone down. Here a puff was waiting for a second one:
+
+    1400  puff        tap attack         waited 100 ms
+    1400  hold right  run up; mode menu
+
 ## The table
 `compile` prints each state with its rows: an input, the next state, and any actions. Following a row
 restarts the clock. An input with no row is ignored, apart from ending a button's hold.
@@ -75,6 +91,12 @@ restarts the clock. An input with no row is ignored, apart from ending a button'
       left down     -> 0   tap attack; hold turn_left until left is up
       right down    -> 4   tap attack
       after 250 ms  -> 0   tap attack
+
+Each group has its own table and its own clock, under a heading such as `group head: left right`. Just
+before a `release all`, each other group follows any timeout that's due, and then its state's row for
+being interrupted, and goes to the new mode's state at rest. What it does then interrupts nobody.
+
+      mode changes  -> rest  tap attack
 
 The table has to remember strokes that may be read again. So if short gestures tell apart two lengths
 that a long one doesn't, it doubles with each stroke of the long one: 14 strokes take about 300 MB.
@@ -100,6 +122,9 @@ A gesture can also wait for a combination to fall through, and that's listed und
       15  hold right+puff -> mode menu           -         -
             delays 'puff' (line 9)               -    399 ms
             delays 'press right' (line 14)   60 ms    458 ms
+
+With groups, "at worst" includes being interrupted, where another group could be changing the mode. It
+takes it that this can come at any moment, even too soon after the last change for that gesture.
 
 ## Replay
 A recording has lines such as `1000 sip down` and `1600 sip up`, with times in milliseconds. Name `-`

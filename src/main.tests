@@ -126,6 +126,35 @@ test "a gesture across groups, or a switch in none, is refused" with scenarios {
 
 const example_bindings: [u8] = embed "../examples/adventure.bindings"
 const example_timings: [u8] = embed "../examples/adventure.timings"
+const grouped_bindings: [u8] = embed "../examples/side_by_side.bindings"
+const grouped_timings: [u8] = embed "../examples/side_by_side.timings"
+
+test "in the second example, no turn breaks a long sip, a double puff or a sip" {
+  compiled = state_table.compile(conflicts.check(profile_file.parse(grouped_bindings.utf8_lossy())))
+  (lengths, meant): (List<Int>, Text) =
+    each(([600], "hold sip"), ([100, 120, 100], "puff, puff"), ([150], "sip"))
+  switch = if meant.contains("sip") { "sip" } else { "puff" }
+  for turn in 0..1400 {
+    var time = 500
+    var events: List<Event> = [
+      Event { time: turn, switch: "left", direction: :down },
+      Event { time: turn + 300, switch: "left", direction: :up },
+      Event { time, switch, direction: :down },
+    ]
+    for at, length in lengths {
+      time += length
+      events.push(Event { time, switch, direction: if at % 2 == 0 { :up } else { :down } })
+    }
+
+    entries = replay.run(compiled, events.sorted_by(event => event.time)).entries
+    fired = entries.filter_map(entry => match entry.cause {
+      :fired(id, _) => some(compiled.profile.bindings[id].written)
+      else => none
+    })
+
+    expect fired.sorted() == [meant, "press left"].sorted()
+  }
+}
 
 // Changes one byte, or cuts the file short there.
 fn damaged(file: [u8], position: u16, new_byte: u8?) -> Text {
@@ -136,11 +165,15 @@ fn damaged(file: [u8], position: u16, new_byte: u8?) -> Text {
 }
 
 test "a damaged file is refused or works, and never crashes" (position: u16, new_byte: u8?) {
-  profile = profile_file.parse(damaged(example_bindings, position, new_byte)) catch _ { return }
+  (bindings, recorded, start) = each(
+    (example_bindings, example_timings, "state 0"),
+    (grouped_bindings, grouped_timings, "group "),
+  )
+  profile = profile_file.parse(damaged(bindings, position, new_byte)) catch _ { return }
   compiled = state_table.compile(conflicts.check(profile) catch _ { return })
-  expect table_text.render(compiled).starts_with("state 0")
+  expect table_text.render(compiled).starts_with(start)
   expect waits_text.render(compiled).contains("at worst")
-  timings = damaged(example_timings, position, new_byte)
+  timings = damaged(recorded, position, new_byte)
   events = recording.parse(timings, profile.switches) catch _ { return }
   expect replay_text.render(profile, replay.run(compiled, events)).contains("ends in mode")
 }

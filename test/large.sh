@@ -59,3 +59,21 @@ awk 'BEGIN {
 for result in 'turn down' 'tap attack' 'turn up'; do
   expect "$result" 100000 "$(grep -c "$result" replayed)"
 done
+
+# 100 groups of one switch. Each has a tap waiting as the last one changes the mode, 1,000 times.
+awk 'BEGIN {
+  for (g = 0; g < 100; g++) print "switches s" g "\ngroup g" g " s" g
+  print "mode walk\npress s99 -> mode walk"
+  for (g = 0; g < 99; g++) print "s" g " -> toggle b" g "\ns" g ", s" g " -> tap jump"
+}' > bindings
+"$PROGRAM" compile bindings > table
+expect groups 100 "$(grep -c '^group ' table)"
+expect interruptions 297 "$(grep -c '^  mode changes  *-> rest ' table)"
+"$PROGRAM" waits bindings > waits
+expect delays 99 "$(grep -c ' delays .* 250 ms  *649 ms$' waits)"
+awk 'BEGIN {
+  for (t = 0; t < 1000000; t += 1000)
+    for (g = 0; g < 100; g++) print t + 2 * g, "s" g, "down\n" t + 2 * g + 1, "s" g, "up"
+}' | "$PROGRAM" replay bindings - > replayed
+expect toggles 99000 "$(grep -c ' b[0-9]* down  *waited' replayed)"
+expect ending 'ends in mode walk, with no buttons down' "$(tail -n 1 replayed)"
