@@ -154,6 +154,9 @@ Proved of every row of every table, for strokes of any length:
   stroke or a part that another switch cuts short, unless the mode only ever taps its switch.
 - Each action is that of the binding that fired. Play starts in the first mode, and only a `mode`
   action changes it.
+- A row for being interrupted decides every undecided stroke, by these same rules, as if a switch that
+  nothing binds had gone down (2). With groups, each state that isn't at rest has one.
+- Each group has a table, which is built with that group's switches and times.
 
 src/gesture_rules.stet says exactly what "finished" and "could still match" mean. These proofs take it
 that whoever follows the table picks the right row at the right time. That a replay does is only tested.
@@ -168,6 +171,10 @@ Proved of each step by itself, and only tested of a whole replay:
 - A hold puts its button down, and a tap taps one that's up.
 - A switch coming up ends just those holds that were waiting for it.
 - Each action reports a button as going down or up exactly when it does.
+- A row that doesn't change the mode leaves every other group's state and clock alone (7).
+- Just before a row first changes the mode, each other group in turn reports the actions of any timeout
+  that's due, and then those of its row for being interrupted. It's then at rest in the new mode (2).
+- The next timeout is the soonest, and in a tie it's that of the first group.
 
 Proved of conflicts (5):
 - Bindings are refused exactly when some strokes match two of them in one mode, in whatever order a
@@ -180,18 +187,22 @@ and have no repeats, and no range of lengths is empty.
 
 Only tested, on generated bindings with times of up to 4 ms, and with a player's times of up to 1.5 s:
 - That a replay follows the right rows at the right times, and says how long each gesture waited. It's
-  compared with a plain model that goes a millisecond at a time, on 2,600 sets of bindings. That
-  includes whether a late `hold` keeps its button down or taps it.
+  compared with a plain model that goes a millisecond at a time, on 3,200 sets of bindings, of which
+  600 have groups. That includes whether a late `hold` keeps its button down or taps it.
 - That a replay uses each switch that went down once and in order, and never discards one that its mode
   binds as a `press`, on 400 sets. This has only the tiny times.
 - That overlapping strokes are read in each mode as if the other one's gestures weren't there, while a
   change of mode waits, on 600 sets. This has only the tiny times.
-- That a device which follows the printed table does what the printed replay says, on 800 sets.
+- That until the mode changes, a group fires what it would in a file by itself (7), on 400 sets.
+- That a device which follows the printed tables does what the printed replay says, on 1,200 sets, of
+  which 400 have groups.
 - That each printed wait is exactly the longest there can be (6), on 300 small sets. With tiny times the
   model tries every input in every millisecond, and with a player's, just before each time that
-  matters. No replay on 400 larger sets waits longer than the list says.
+  matters. Another 1,500 sets, with tiny times and one or two switches, are interrupted at every moment
+  too. No replay on 800 larger sets, half of them with groups, waits longer than the list says.
 - That performing a printed example fires either of the two bindings by itself.
-- That a gesture made by itself fires once, and nothing else does. This has only the tiny times.
+- That a gesture made by itself fires once, and nothing else does, even if another group changes the
+  mode just after it (2). This has only the tiny times.
 
 Reading the files, the messages about their mistakes and the exit codes are tested on examples, and on
 damaged copies of the files in examples/.

@@ -241,3 +241,22 @@ pub spec fn Interruption.clears_way(self, play: Play, profile: Profile) -> Bool 
       cleared.place.ended.is_empty()
     }
 }
+
+pub spec fn is_unbound(name: Text, profile: Profile) -> Bool {
+  every binding in profile.bindings {
+    every step in binding.gesture { not step.switches.has(name) }
+  }
+}
+
+// What a change of mode has to do to another group: decide what this switch going down would, which
+// is every stroke before its own.
+pub spec fn decide_all_before(
+  outcomes: [Outcome],
+  name: Text,
+  play: Play,
+  profile: Profile,
+) -> Bool {
+  pressed = play.pressed(name)
+  left = pressed.after_all(outcomes, profile)
+  are_due(outcomes, pressed, profile) and left.place.ended.is_empty() and left.now == pressed.now
+}

@@ -5,14 +5,15 @@
 // readings as it goes, in case it's needed. In the same way, it reads a combination's parts in case
 // that falls through.
 //
-// The claims on after_down, after_up and after_timeout say that each keeps the rules in
-// gesture_rules.stet, for every play that the reading stands for.
+// The claims on after_down, after_up, after_timeout and at_mode_change say that each keeps the
+// rules in gesture_rules.stet, for every play that the reading stands for.
 part reading_meaning, proofs/reading, proofs/drafts
 
 import ./gesture { Millis, Step, Stroke, Switches, joined, presses }
 import ./gesture_rules {
-  Ended, Interruption, Now, Open, Place, Play, apart, are_due, could_still_match, fits, has_ended,
-  is_due, is_held, is_longest, just_ended, must_wait, only_taps, step_to_come,
+  Ended, Interruption, Now, Open, Place, Play, apart, are_due, could_still_match, decide_all_before,
+  fits, has_ended, is_due, is_held, is_longest, is_unbound, just_ended, must_wait, only_taps,
+  step_to_come,
 }
 import ./profile { Binding, BindingId, Profile }
 
@@ -534,8 +535,19 @@ pub fn Reading.after_up(self, profile: Profile, name: Text) -> Advance {
 // Another group changes the mode. That decides every stroke, as if a switch that nothing binds had
 // gone down: the open stroke is cut short, and no attempt can go on.
 pub fn Reading.at_mode_change(self, profile: Profile) -> List<Outcome> {
+  claim every play: Play {
+    every name: Text {
+      if @stands_for(play, profile) and is_unbound(name, profile) {
+        decide_all_before(result, name, play, profile)
+      }
+    }
+  }
+
   draft = @end_stroke(profile, released: none)
-  draft.outcomes + draft.attempts.flat_map(attempt => attempt.fallback)
+  spec ended = draft
+  outcomes = draft.outcomes + draft.attempts.flat_map(attempt => attempt.fallback)
+  proof ended.unbound_decides_all(outcomes, profile)
+  outcomes
 }
 
 // The next length at which the step would read this stroke differently.

@@ -1,11 +1,12 @@
 // Runs recorded switch timings through the groups' state tables, side by side.
-part button_rules, proofs/replay
+part button_rules, group_rules, proofs/replay
 
 import ./buttons { Change, Grip, Pad }
 import ./gesture { Step, presses }
 import ./profile { Action, BindingId, Profile }
+import ./reading
 import ./recording { Event }
-import ./state_table { Effect, StateId, Tables, Transition }
+import ./state_table { Effect, State, StateId, StateTable, Tables, Transition }
 
 pub type Cause =
   | fired(BindingId, waited: Int)  // It waited this many milliseconds after it was finished.
@@ -34,6 +35,7 @@ type Machine {
   }
   claim every grip in @pad.grips { grip.until.is_empty() or is_bound(grip, @compiled.profile) }
   claim mode_changes_release_all(@entries, @compiled.profile)
+  claim @cursors.size == @compiled.by_group.size
   claim every method { identical(@compiled, old @compiled) }
 
 fn Cursor.pop_press(edit self) -> Press {
@@ -68,6 +70,9 @@ fn Machine.apply(edit self, group: Int, effect: Effect, time: Int) {
     if @holds_for(name) { (old self).holds_for(name) or effect.holds_for(name) }
   }
 
+  claim if effect.changes_mode() { @pad.grips.is_empty() }
+  claim only_moves(group, @cursors, old @cursors)
+
   match effect {
     :fire(id, command) => {
       waited = time - @cursors[group].pop_gesture(@compiled.profile.bindings[id].gesture)
@@ -83,6 +88,13 @@ fn Machine.apply(edit self, group: Int, effect: Effect, time: Int) {
 fn Machine.apply_all(edit self, group: Int, effects: [Effect], time: Int) {
   proved require every effect in effects { effect.is_bound(@compiled.profile) }
   claim reports(@entries, old @entries, effects, time)
+  claim only_moves(group, @cursors, old @cursors)
+  claim every name: Text {
+    if @holds_for(name) {
+      (any effect in effects { effect.holds_for(name) })
+        or ((old self).holds_for(name) and not (effects.size > 0 and effects[0].changes_mode()))
+    }
+  }
 
   for effect in effects { @apply(group, effect, time) }
 }
@@ -90,6 +102,10 @@ fn Machine.apply_all(edit self, group: Int, effects: [Effect], time: Int) {
 // Another group is about to change the mode, so this one decides its strokes. If that changes the
 // mode too, it interrupts nobody.
 fn Machine.interrupt(edit self, group: Int, new_mode: Text, time: Int) {
+  claim reports(@entries, old @entries, interruption(@compiled, old @cursors, group, time), time)
+  claim is_at_rest_in(new_mode, @compiled, @cursors, group)
+  claim only_moves(group, @cursors, old @cursors)
+
   compiled = @compiled
   own = compiled.by_group[group]
   var at = @cursors[group].state
@@ -104,13 +120,71 @@ fn Machine.interrupt(edit self, group: Int, new_mode: Text, time: Int) {
   @cursors[group].enter(own.rest[new_mode], time)
 }
 
+fn Machine.interrupt_others(edit self, group: Int, new_mode: Text, time: Int) {
+  claim reports(
+    @entries,
+    old @entries,
+    interruptions(@compiled, old @cursors, @cursors.size, by: group, time: time),
+    time,
+  )
+  claim every other in 0..@cursors.size {
+    other == group or is_at_rest_in(new_mode, @compiled, @cursors, other)
+  }
+
+  for other in 0..@cursors.size {
+    invariant reports(
+      @entries,
+      old @entries,
+      interruptions(@compiled, old @cursors, other, by: group, time: time),
+      time,
+    )
+    invariant every done in 0..other {
+      done == group or is_at_rest_in(new_mode, @compiled, @cursors, done)
+    }
+
+    invariant every later in other..@cursors.size { @cursors[later] == (old @cursors)[later] }
+
+    if other != group { @interrupt(other, new_mode, time) }
+  }
+}
+
 // A row may change the mode more than once, but only the first finds anything to interrupt.
 fn Machine.follow(edit self, group: Int, transition: Transition, time: Int) {
   proved require every effect in transition.effects { effect.is_bound(@compiled.profile) }
   claim @cursors[group].state == Int(transition.next) and @cursors[group].entered == time
+  claim reports(
+    @entries,
+    old @entries,
+    with_interruptions(transition.effects, @compiled, old @cursors, group, time),
+    time,
+  )
+
+  // Rule 7: only a change of mode touches another group, and it leaves that at rest in the new
+  // mode.
+  claim if transition.effects.any(effect => effect.changes_mode()) {
+    own = @compiled.by_group[group]
+    every other in 0..@cursors.size {
+      other == group
+        or is_at_rest_in(
+          own.states[transition.next].reading.mode(own.profile),
+          @compiled,
+          @cursors,
+          other,
+        )
+    }
+  } else {
+    only_moves(group, @cursors, old @cursors)
+  }
+
   claim every name: Text {
-    if @needs_down(name) {
-      (old self).needs_down(name) or transition.needs_down(@compiled.by_group[group].states, name)
+    if @holds_for(name) {
+      (old self).holds_for(name) or any effect in transition.effects { effect.holds_for(name) }
+    }
+  }
+
+  claim every name: Text {
+    every other in 0..@cursors.size {
+      if other != group and @has_open(other, name) { (old self).has_open(other, name) }
     }
   }
 
@@ -121,10 +195,7 @@ fn Machine.follow(edit self, group: Int, transition: Transition, time: Int) {
   if change < effects.size {
     own = compiled.by_group[group]
     new_mode = own.states[transition.next].reading.mode(own.profile)
-    for other in 0..@cursors.size {
-      if other != group { @interrupt(other, new_mode, time) }
-    }
-
+    @interrupt_others(group, new_mode, time)
     @apply_all(group, effects[change..], time)
   }
 
@@ -135,6 +206,19 @@ data Due { time: Int, group: Int, transition: read Transition }
 
 // The timeout that comes next. In a tie, it's that of the first group.
 fn next_timeout(compiled: Tables, cursors: [Cursor]) -> Due? {
+  claim if result is some(due) {
+    state_of(compiled, cursors, due.group)?.timeout is some(timeout)
+      and due.transition == timeout.transition
+      and due.time == cursors[due.group].entered + timeout.after
+  }
+
+  claim every group, cursor in cursors {
+    if state_of(compiled, cursors, group)?.timeout is some(timeout) {
+      time = cursor.entered + timeout.after
+      result is some(due) and (due.time < time or (due.time == time and due.group <= group))
+    }
+  }
+
   var soonest: Due? = none
   for group, cursor in cursors {
     timeout = compiled.by_group[group].states[cursor.state].timeout else continue
@@ -189,6 +273,11 @@ fn Machine.switch_up(edit self, name: Text, time: Int) {
   }
 
   for group, own in compiled.by_group {
+    invariant not @holds_for(name) and every done in 0..group { not @has_open(done, name) }
+    invariant every other: Text {
+      if @needs_down(other) { (old self).needs_down(other) }
+    }
+
     transition = own.states[@cursors[group].state].on_up.get(name) else continue
     @cursors[group].end_press(time)
     @follow(group, transition, time)

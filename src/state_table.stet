@@ -39,9 +39,14 @@ pub type StateTable {
   claim if @profile.modes.keys().first() is some(mode) {
     @states.first() is some(start) and start.reading == reading.at_rest(mode)
   }
+  claim every mode, id in @rest {
+    @states.get(Int(id)) is some(state) and state.reading == reading.at_rest(mode)
+  }
 
 // The tables are in the order of the groups. With no groups, there's one for all the switches.
 pub type Tables { pub readonly profile: Profile, pub readonly by_group: List<StateTable> }
+  claim @by_group.size == max(@profile.groups.size, 1)
+  claim every group, own in @by_group { own.is_for(group, @profile) }
 
 // A hold that had to wait until its switches were up again is a tap, since nothing would end it.
 fn command_for(binding: Binding, is_still_down: Bool) -> Command {
@@ -167,6 +172,8 @@ fn Builder.timeout_row(edit self, profile: Profile, from: Reading) -> Timeout? {
 }
 
 fn mode_change_row(profile: Profile, from: Reading) -> List<Effect>? {
+  claim is_mode_change_row(result, from, profile)
+
   if profile.groups.is_empty() or from.is_at_rest() { return none }
   effects_of(profile, from, :mode_change, from.at_mode_change(profile))
 }

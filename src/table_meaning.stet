@@ -74,6 +74,7 @@ pub spec fn State.is_complete(self, profile: Profile, states: [State]) -> Bool {
   are_down_rows(@on_down, @reading, profile, states)
     and are_up_rows(@on_up, @reading, profile, states)
     and is_timeout_row(@timeout, @reading, profile, states)
+    and is_mode_change_row(@on_mode_change, @reading, profile)
 }
 
 pub spec fn Transition.is_down_row(
@@ -122,6 +123,26 @@ pub spec fn is_timeout_row(
     (none, none) => true
     else => false
   }
+}
+
+// A group's state has this row unless it's at rest.
+pub spec fn is_mode_change_row(row: List<Effect>?, from: Reading, profile: Profile) -> Bool {
+  effects = row else return profile.groups.is_empty() or from.is_at_rest()
+  (from.at_mode_change(profile) returns _)
+    and are_effects(effects, from.at_mode_change(profile), from, :mode_change, profile)
+}
+
+// The table reads all of the bindings, with its own group's switches and times.
+pub spec fn StateTable.is_for(self, group: Int, whole: Profile) -> Bool {
+  @profile.bindings == whole.bindings
+    and identical(@profile.modes, whole.modes)
+    and if whole.groups.values().get(group) is some(own) {
+      @profile.switches == own.switches
+        and @profile.timing == own.timing
+        and @profile.groups.size == 1
+    } else {
+      identical(@profile, whole)
+    }
 }
 
 // The command is its binding's action, whether or not the switches are still down.
@@ -180,4 +201,18 @@ pub proof fn Transition.needs_what_it_makes(
   }
 
   effects_are_bound(@effects, advance.outcomes, from, input, profile)
+}
+
+pub proof fn mode_change_row_is_bound(row: List<Effect>?, from: Reading, profile: Profile) {
+  about is_mode_change_row(row, from, profile)
+
+  require is_mode_change_row(row, from, profile)
+
+  claim if row is some(effects) {
+    every effect in effects { effect.is_bound(profile) }
+  }
+
+  if row is some(effects) {
+    effects_are_bound(effects, from.at_mode_change(profile), from, :mode_change, profile)
+  }
 }

@@ -251,9 +251,15 @@ proof fn Reading.waits_for_what_it_awaits(self, profile: Profile) {
   claim @has_cause_to_wait(profile)
 }
 
-// At the end of the gap, every attempt falls back in turn.
-proof fn gap_ends_all(attempts: [Attempt], end: Place, play: Play, profile: Profile) {
-  require lead_to(attempts, play.place, end, profile), play.now == :paused(profile.timing.gap)
+// No gesture can go on, since the gap has run out or a switch that nothing binds has gone down.
+spec fn is_dead_end(now: Now, profile: Profile) -> Bool {
+  now == :paused(profile.timing.gap)
+    or (now is :down(open) and is_unbound(open.stroke.switches[0], profile))
+}
+
+// At a dead end, every attempt falls back in turn.
+proof fn all_fall_back(attempts: [Attempt], end: Place, play: Play, profile: Profile) {
+  require lead_to(attempts, play.place, end, profile), is_dead_end(play.now, profile)
 
   spec to = Play { place: end, now: play.now }
   claim decides(attempts.flat_map(attempt => attempt.fallback), play, to, profile)
@@ -261,7 +267,7 @@ proof fn gap_ends_all(attempts: [Attempt], end: Place, play: Play, profile: Prof
   if attempts.first() is some(first) {
     middle = Play { place: place_after(first.fallback, play.place, profile), now: play.now }
     first.fallback_is_due(play, middle.place, profile)
-    gap_ends_all(attempts[1..], end, middle, profile)
+    all_fall_back(attempts[1..], end, middle, profile)
     decides_in_turn(
       first.fallback,
       attempts[1..].flat_map(attempt => attempt.fallback),
@@ -281,7 +287,26 @@ proof fn Reading.gap_decides_all(self, advance: Advance, profile: Profile) {
       advance.is_right(play, profile)
     }
   } by {
-    gap_ends_all(@attempts, cleared(@fallback_mode), play, profile)
+    all_fall_back(@attempts, cleared(@fallback_mode), play, profile)
+  }
+}
+
+proof fn Draft.unbound_decides_all(self, outcomes: [Outcome], profile: Profile) {
+  require outcomes == @outcomes + @attempts.flat_map(attempt => attempt.fallback)
+  claim every play: Play {
+    every name: Text {
+      if @stands_for(play.stroke_ends(released: none), profile) and is_unbound(name, profile) {
+        decide_all_before(outcomes, name, play, profile)
+      }
+    }
+  } by {
+    pressed = play.pressed(name)
+    middle = Play { place: place_after(@outcomes, pressed.place, profile), now: pressed.now }
+    end = Play { place: cleared(@fallback_mode), now: pressed.now }
+    @is_due(pressed, profile)
+    all_fall_back(@attempts, end.place, middle, profile)
+    fallbacks = @attempts.flat_map(attempt => attempt.fallback)
+    decides_in_turn(@outcomes, fallbacks, pressed, middle, end, profile)
   }
 }
 

@@ -12,10 +12,7 @@ spec fn Machine.holds_for(self, name: Text) -> Bool {
 }
 
 spec fn Machine.has_open(self, group: Int, name: Text) -> Bool {
-  @compiled.by_group.get(group) is some(own)
-    and @cursors.get(group) is some(cursor)
-    and own.states.get(cursor.state) is some(state)
-    and state.reading.is_open(name)
+  state_of(@compiled, @cursors, group) is some(state) and state.reading.is_open(name)
 }
 
 // Whether a button is held for this switch, or a table takes it to be part of its open stroke.
