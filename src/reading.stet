@@ -172,6 +172,8 @@ pub fn Reading.awaited(self, profile: Profile) -> List<BindingId> {
     }
   } by {
     @front_is_right(play, profile)
+
+    // The reading only knows the last threshold, and that gives the same answer as the real length.
     if @open is some(open) {
       prove every id in @front(profile).candidates {
         @front(profile).awaits(profile, id, open)
@@ -460,10 +462,6 @@ fn Draft.after_single(self, profile: Profile, stroke: Stroke) -> Draft {
   }
 
   otherwise = Draft { outcomes: [:unmatched], fallback_mode: @fallback_mode }
-  prove every ending: Ending {
-    if @can_read_single(ending, stroke, profile) { @can_read(ending, stroke, otherwise, profile) }
-  }
-
   @after(profile, stroke, otherwise)
 }
 
@@ -489,8 +487,6 @@ fn Reading.end_stroke(self, profile: Profile, released: Text?) -> Draft {
           profile,
         )
       }
-    } by {
-      @can_end(play, profile)
     }
 
     return draft.after_single(profile, stroke)
@@ -498,7 +494,6 @@ fn Reading.end_stroke(self, profile: Profile, released: Text?) -> Draft {
 
   is_last_released = released is some(name) and parts.last.has(name)
   split = parts.ended(profile, open.elapsed, is_cut_short: not is_last_released)
-  spec own = split.outcomes
   otherwise = Draft { ..split, outcomes: [Outcome.fell_through] + split.outcomes }
   prove every play: Play {
     if @stands_for(play, profile) and play.open() is some(real) {
@@ -510,7 +505,6 @@ fn Reading.end_stroke(self, profile: Profile, released: Text?) -> Draft {
       )
     }
   } by {
-    prove otherwise.outcomes[1..] == own
     if play.open() is some(made) {
       parts.end_is_right(open.elapsed, not is_last_released, @fallback_mode, made, profile)
     }

@@ -132,6 +132,7 @@ fn Machine.interrupt_others(edit self, group: Int, new_mode: Text, time: Int) {
   }
 
   for other in 0..@cursors.size {
+    // The groups so far have been interrupted, and the later ones are still as they were.
     invariant reports(
       @entries,
       old @entries,
@@ -159,8 +160,7 @@ fn Machine.follow(edit self, group: Int, transition: Transition, time: Int) {
     time,
   )
 
-  // Rule 7: only a change of mode touches another group, and it leaves that at rest in the new
-  // mode.
+  // Rule 7: only a change of mode touches another group, which is then at rest in the new mode.
   claim if transition.effects.any(effect => effect.changes_mode()) {
     own = @compiled.by_group[group]
     every other in 0..@cursors.size {

@@ -103,8 +103,7 @@ fn Threats.interruptions(self, compiled: StateTable, state: State) -> List<(Wait
   next = compiled.rest[mode]
   var found: List<(Wait, Transition)> = [(longest_stay(state), Transition { effects, next })]
 
-  // The group runs its own timeout first, and that may lead to a mode where nothing could
-  // interrupt.
+  // The group runs its own timeout first, which may lead to a mode where nothing else interrupts.
   if @before_a_timeout.has(mode)
       and state.timeout is some(timeout)
       and compiled.states[timeout.transition.next].on_mode_change is some(later) {

@@ -445,12 +445,3 @@ proof fn Parts.end_is_right(
   )
   prove ending.whole() == Place { mode, ended: apart(real.earlier + [last]) }
 }
-
-// A reading's attempts are ready for its open stroke to end.
-proof fn Reading.can_end(self, play: Play, profile: Profile) {
-  require @stands_for(play, profile)
-  claim cover([], @attempts, play.place, cleared(@fallback_mode), profile)
-  claim if @open is some(open) and play.open() is some(real) {
-    are_blind_to(@attempts, @fallback_mode, open.lag(real.stroke.length), 0, profile)
-  }
-}

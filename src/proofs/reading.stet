@@ -94,8 +94,6 @@ proof fn Attempt.counts_presses(self, place: Place, profile: Profile) {
 
   spec steps = profile.bindings[@candidates[0]].gesture[..@strokes]
   claim steps.sum(step => step.switches.size) == place.ended.sum(each => each.stroke.switches.size)
-
-  prove every at in 0..@strokes { steps[at].switches == place.ended[at].stroke.switches }
 }
 
 // The code's test on a threshold agrees with the rule's test on the real length.
