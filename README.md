@@ -101,7 +101,8 @@ being interrupted, and goes to the new mode's state at rest. What it does then i
 The table has to remember strokes that may be read again. So if short gestures tell apart two lengths
 that a long one doesn't, it doubles with each stroke of the long one: 14 strokes take about 300 MB.
 It also remembers the order of a combination's switches, if they're bound by themselves. A combination
-of four has 24 orders, and one of eight takes about 900 MB.
+of four has 24 orders, and one of eight takes about 900 MB. Each group's table has a copy of the
+bindings, so 1,000 groups with two bindings each take about 600 MB.
 
 ## Waits
 `waits` gives the longest time from finishing each gesture to its firing, and below each binding, the
