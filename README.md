@@ -156,7 +156,8 @@ Proved of every row of every table, for strokes of any length:
 - Each action is that of the binding that fired. Play starts in the first mode, and only a `mode`
   action changes it.
 - A row for being interrupted decides every undecided stroke, by these same rules, as if a switch that
-  nothing binds had gone down (2). With groups, each state that isn't at rest has one.
+  nothing binds had gone down (2). So it too can lose a stroke that he hadn't finished. With groups,
+  each state that isn't at rest has one.
 - Each group has a table, which is built with that group's switches and times.
 
 src/gesture_rules.stet says exactly what "finished" and "could still match" mean. These proofs take it

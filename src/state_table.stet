@@ -12,7 +12,15 @@ pub type StateId = index of StateTable.states
 // Each effect uses up the oldest undecided presses: a binding's own, or one that's discarded.
 pub type Effect = fire(BindingId, Command) | discard
 
-pub fn Effect.changes_mode(self) -> Bool { self is :fire(_, :release_all) }
+pub fn Effect.changes_mode(self) -> Bool {
+  claim every profile: Profile {
+    if @is_bound(profile) {
+      result == (self is :fire(id, _) and profile.bindings[id].action is :mode(_))
+    }
+  }
+
+  self is :fire(_, :release_all)
+}
 
 pub type Input = down(Text) | up(Text) | timeout | mode_change
 
