@@ -1,9 +1,12 @@
 # Notes
 
 ## Open questions about the spec
-- An interrupted group decides its strokes "in its old mode", and "exactly as if" an unbound switch had
-  gone down. If one of its gestures changes the mode, which mode reads the strokes left after that? For
-  now it's the mode that this gesture chose, as it would be after a real switch.
+- What if a switch changes within its bounce time, and stays that way? The ticket ignores the change.
+  But then a 5 ms tap would leave its button stuck (rule 4) or fire a hold (rule 2), and a stroke that
+  began 5 ms after the last would be lost (rule 1). So for now it counts late, as the bounce time ends,
+  which is the first moment that a device can tell it from a flutter.
+  That reads a shorter stroke or pause as lasting the bounce time. He can wait that much on top of what
+  `waits` says, and if `bounce` is as long as a hold, every tap is a hold. Should such a file be refused?
 
 ## Rules that must always hold
 1. My gesture fires as soon as it's finished and no other binding could still match. It fires no
@@ -18,8 +21,18 @@
    takes it that another group's change of mode can come at any moment.
 7. Until the mode changes, nothing that I do with one group alters which gestures fire in another, or
    when.
+8. A stroke that flutters within the bounce time, as it begins or ends, fires just what the clean stroke
+   would, at the same times.
 
 ## Other rules
+- With `bounce`, a switch going down or up counts at once. Whatever that switch does less than the bounce
+  time afterwards is ignored: it gets no line, and doesn't restart the time. Each switch is timed by
+  itself, and its time runs on through a change of mode. There's no default.
+- If a switch isn't where it counts as being when its bounce time ends, that change counts then, and starts
+  the time again. It comes after that millisecond's timeouts and before its recorded events. Several
+  at once go in the order that their switches were declared.
+- Strokes, pauses and waits are timed by the changes that count. `waits` leaves out what `bounce` makes
+  impossible, but conflicts are judged as if there were no `bounce`.
 - Each group reads its own switches by these rules, so "another switch" means one of the same group.
 - A gesture has to be finished to fire, even if it's the only one left.
 - If another switch goes down in the middle of a stroke and doesn't join it, that stroke is cut short.
@@ -59,14 +72,15 @@
   any timeout due in that millisecond. It then decides all its strokes in its old mode, as if a switch of
   its own that nothing binds had gone down, and is at rest in the new mode. That switch gets no line.
 - A change of mode that an interrupted group fires is carried out and shown, but interrupts nobody. The
-  first change still follows, and wins.
+  group's leftover strokes are read in the mode that it chose. The first change still follows, and wins.
 - "At worst" allows for an interruption in a mode where another group has a `mode` binding. It also allows
   for one just as a group's own timeout leaves a mode, if an earlier group's timeout can change that mode.
 - A group's heading and rows have its switches in the order of its `group` line. Its table has the rows
   for being interrupted even if nothing could interrupt it.
 - A recording starts with every switch up. It's refused whole if its times go back, or a switch goes
-  down or up twice in a row. After its last line, the switches stay as they are and timeouts run out.
-  A gesture that's then still waiting for a switch to come up isn't shown.
+  down or up twice in a row, even within its bounce time. After its last line, the switches stay as they
+  are, and bounce times and timeouts run out. A gesture that's then still waiting for a switch to come up
+  isn't shown.
 - A line of either file ends with LF, CR LF or CR.
 - Names are letters, digits, `_` and `-`, with no combining marks, and case matters. No switch can be
   named `hold` or `press`.
