@@ -124,6 +124,14 @@ test "a gesture across groups, or a switch in none, is refused" with scenarios {
   })
 }
 
+test "a second bounce setting is refused" with scenarios {
+  bindings = "switches puff\nset bounce 15ms\nset bounce 20ms\nmode walk\npuff -> tap attack\n"
+  with_bindings(bindings, () => {
+    expect run_command("compile game")
+      == CommandResult { exit_code: 1, stderr: "game:3: bounce is already set\n" }
+  })
+}
+
 const example_bindings: [u8] = embed "../examples/adventure.bindings"
 const example_timings: [u8] = embed "../examples/adventure.timings"
 const grouped_bindings: [u8] = embed "../examples/side_by_side.bindings"

@@ -4,9 +4,10 @@ import ./gesture { Gesture, Millis, Step }
 pub type Interval = Millis where it >= 1
 
 pub data Timing {
-  hold: Interval = 400,     // A stroke that lasts this long is a hold, and a shorter one is a tap.
-  gap: Interval = 250,      // A pause that lasts this long ends a gesture.
-  together: Interval = 60,  // A combination's next switch goes down in less than this time.
+  hold: Interval = 400,      // A stroke that lasts this long is a hold, and a shorter one is a tap.
+  gap: Interval = 250,       // A pause that lasts this long ends a gesture.
+  together: Interval = 60,   // A combination's next switch goes down in less than this time.
+  bounce: Interval? = none,  // A switch can flutter for this long after it goes down or up.
 }
 
 // Switches that are read by themselves, side by side with the other groups.

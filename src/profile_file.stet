@@ -4,7 +4,7 @@ import ./notation { parse_gesture, parse_name, parse_time }
 import ./profile { Action, Binding, Group, Interval, Profile, Timing }
 import ./source { Mistake, Problem, Refused }
 
-type Setting = hold | gap | together
+type Setting = hold | gap | together | bounce
 
 type Parser {
   profile: Profile = Profile(),
@@ -49,6 +49,7 @@ fn Setting.apply(self, edit timing: Timing, time: Interval) {
     :hold => timing.hold = time
     :gap => timing.gap = time
     :together => timing.together = time
+    :bounce => timing.bounce = time
   }
 }
 
@@ -58,7 +59,7 @@ fn Parser.set(edit self, group: Text?, name: Str, word: Str) {
   }
 
   setting = Setting.from_name(name)
-    else fail Mistake("'{name}' isn't a setting: there are hold, gap and together")
+    else fail Mistake("'{name}' isn't a setting: there are hold, gap, together and bounce")
   if @settings.has((group, setting)) { fail Mistake("{name} is already set") }
   time = Interval.of(parse_time(word)) else fail Mistake("{name} has to be at least 1ms")
 

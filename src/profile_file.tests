@@ -47,7 +47,7 @@ test "every mistake before the first mode is reported" {
   expect problems(text) == [
     "1: there's already a switch named 'sip'",
     "2: 'hold' begins a stroke, so it can't name a switch",
-    "3: 'pause' isn't a setting: there are hold, gap and together",
+    "3: 'pause' isn't a setting: there are hold, gap, together and bounce",
     "4: gap has to be at least 1ms",
     "6: gap is already set",
     "7: a binding has to come after a line such as 'mode walk'",
@@ -134,7 +134,7 @@ test "every mistake about groups is reported on its line" {
     "9: group nothing has no switches",
     "10: 'squint' is in no group",
     "12: gap is already set",
-    "13: 'pause' isn't a setting: there are hold, gap and together",
+    "13: 'pause' isn't a setting: there are hold, gap, together and bounce",
     "14: hold has to be at least 1ms",
     "16: a gesture can't use switches of both group head and group breath",
     "17: a gesture can't use switches of both group head and group breath",
@@ -146,4 +146,41 @@ test "every mistake about groups is reported on its line" {
 test "a group can share a name with a setting, and a switch can still be named group" {
   profile = parse("switches group\ngroup hold group\nset hold hold 1s\nmode a\ngroup -> tap x")
   expect profile.bindings[0].gesture[0].limit == 1000
+}
+
+test "bounce has no default, and a group's own wins over a plain one" {
+  start = "switches puff left\ngroup breath puff\ngroup head left\n"
+  (settings, breath, head): (Text, Int, Int) = each(
+    ("", 0, 0),
+    ("set bounce 0.015s", 15, 15),
+    ("set breath bounce 20ms", 20, 0),
+    ("set breath bounce 20ms\nset bounce 5ms", 20, 5),
+    ("set bounce 5ms\nset breath bounce 20ms", 20, 5),
+  )
+  groups = parse("{start}{settings}\nmode walk").groups
+  expect groups.map((_, group) => Int(group.timing.bounce else 0)) == [breath, head]
+}
+
+test "bounce is refused like the other settings" {
+  text = """
+    switches puff
+    set breath bounce 15ms
+    group breath puff
+    set bounce 0ms
+    set bounce 15
+    set bounce 15ms
+    set bounce 20ms
+    set breath bounce 15ms
+    set breath bounce 15ms
+    mode walk
+    set bounce 15ms
+    """
+  expect problems(text) == [
+    "2: there's no group named 'breath' above this line",
+    "4: bounce has to be at least 1ms",
+    "5: '15' isn't a time, such as 250ms or 1.5s",
+    "7: bounce is already set",
+    "9: bounce is already set",
+    "11: 'set' has to come before the first mode",
+  ]
 }

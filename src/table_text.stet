@@ -44,6 +44,7 @@ pub fn render(tables: Tables) -> Text {
     blocks += compiled.profile.groups.map(
       (name, group) => "group {name}: {group.switches.join(" ")}\n"
     )
+    if compiled.profile.timing.bounce is some(time) { blocks.push("bounce {time} ms\n") }
     for number, state in compiled.states {
       heading = "state {number}: {state.reading.description(compiled.profile)}\n"
       blocks.push(heading + unicode.format_table(rows(compiled.profile, state), []))

@@ -89,6 +89,35 @@ test "a group's state that isn't at rest ends with a row for being interrupted" 
   ]
 }
 
+test "the bounce time comes just before state 0 of each table that has one" {
+  expect render(compiled("switches puff\nset bounce 1s\nmode walk\npress puff -> tap attack"))
+    == "bounce 1000 ms\n\nstate 0: mode walk, at rest\n  puff down  -> 0  tap attack\n"
+
+  bindings = """
+    switches puff left
+    group breath puff
+    group head left
+    set breath bounce 15ms
+    mode walk
+    press puff -> tap attack
+    press left -> tap step
+    """
+  expect render(compiled(bindings)) == """
+    group breath: puff
+
+    bounce 15 ms
+
+    state 0: mode walk, at rest
+      puff down  -> 0  tap attack
+
+    group head: left
+
+    state 0: mode walk, at rest
+      left down  -> 0  tap step
+
+    """
+}
+
 // What a printed replay says that the game was told.
 fn told_in(rows: [Str]) -> List<Told> {
   var log = List<Told>()
