@@ -30,7 +30,7 @@
   itself, and its time runs on through a change of mode. There's no default.
 - If a switch isn't where it counts as being when its bounce time ends, that change counts then, and starts
   the time again. It comes after that millisecond's timeouts and before its recorded events. Several
-  at once go in the order that their switches were declared.
+  at once go in the order of the tables, and of the switches in each.
 - Strokes, pauses and waits are timed by the changes that count. `waits` leaves out what `bounce` makes
   impossible, but conflicts are judged as if there were no `bounce`.
 - Each group reads its own switches by these rules, so "another switch" means one of the same group.

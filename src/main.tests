@@ -132,6 +132,27 @@ test "a second bounce setting is refused" with scenarios {
   })
 }
 
+test "a recording is refused even for a line that would have been ignored" with scenarios {
+  bindings = """
+    switches sip puff left right
+    set bounce 15ms
+    mode walk
+    puff -> tap attack
+    puff, puff -> tap jump
+    sip -> tap use
+    hold sip -> toggle run
+    press left -> hold turn_left
+    """
+  with_bindings(bindings, () => {
+    scenarios.write_file("timings", "0 puff down\n4 puff down\n150 puff up\n")
+    expect run_command("replay game timings")
+      == CommandResult { exit_code: 1, stderr: "timings:2: puff is already down\n" }
+    scenarios.write_file("timings", "10 puff down\n14 puff up\n12 puff down\n")
+    expect run_command("replay game timings")
+      == CommandResult { exit_code: 1, stderr: "timings:3: time goes back from 14 to 12\n" }
+  })
+}
+
 const example_bindings: [u8] = embed "../examples/adventure.bindings"
 const example_timings: [u8] = embed "../examples/adventure.timings"
 const grouped_bindings: [u8] = embed "../examples/side_by_side.bindings"

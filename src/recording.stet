@@ -1,11 +1,11 @@
 // Reads a recording of switch timings, which has lines such as "1200 puff down".
 import ./source { Mistake, Refused }
 
-// Milliseconds from any starting point. The bound leaves room for timeouts after the last event.
-pub type Time = Int where 0 <= it <= 999_999_999_999_999
+// Milliseconds from any starting point. The bound leaves room for what follows the last event.
+type Time = Int where 0 <= it <= 999_999_999_999_999
 
 pub type Direction = down | up
-pub data Event { time: Time, switch: Text, direction: Direction }
+pub data Event { time: Int, switch: Text, direction: Direction }
 
 fn parse_event(line: Str, switches: [Text]) -> Event {
   [digits, switch, word] = line.words().list()

@@ -1,6 +1,7 @@
 // Runs recorded switch timings through the groups' state tables, side by side.
 part button_rules, group_rules, proofs/replay
 
+import ./bounce
 import ./buttons { Change, Grip, Pad }
 import ./gesture { Step, presses }
 import ./profile { Action, BindingId, Profile }
@@ -285,7 +286,7 @@ fn Machine.switch_up(edit self, name: Text, time: Int) {
 }
 
 // After the last event, the switches stay as they are and the timeouts run out.
-pub fn run(compiled: Tables, events: [Event]) -> Replay {
+fn run_counted(compiled: Tables, events: [Event]) -> Replay {
   claim mode_changes_release_all(result.entries, compiled.profile)
   claim no_button_sticks(result.entries, events, compiled.profile)
   claim every button: Text {
@@ -316,4 +317,19 @@ pub fn run(compiled: Tables, events: [Event]) -> Replay {
   first = compiled.by_group[0]  // Every group is in the same mode.
   last_mode = first.states[machine.cursors[0].state].reading.mode(first.profile)
   Replay { entries: machine.entries, last_mode, still_down: machine.pad.buttons_down() }
+}
+
+// The tables see only the changes that count.
+pub fn run(compiled: Tables, events: [Event]) -> Replay {
+  claim mode_changes_release_all(result.entries, compiled.profile)
+  claim no_button_sticks(result.entries, events, compiled.profile)
+  claim every button: Text {
+    result.still_down.has(button) == game_has_down(result.entries, button)
+  }
+
+  if compiled.by_group.all(own => own.profile.timing.bounce is none) {
+    return run_counted(compiled, events)
+  }
+
+  run_counted(compiled, bounce.counted(compiled, events))
 }
