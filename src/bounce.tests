@@ -1,4 +1,7 @@
-import ./helpers
+import random { Rng }
+import ./groups
+import ./helpers { Pace }
+import ./profile_file
 import ./replay
 import ./replay_text
 
@@ -138,4 +141,69 @@ test "a change can count later than the latest time that a recording can have" {
     ends in mode walk, with no buttons down
 
     """
+}
+
+// Bindings with a bounce time, with or without groups, and a recording that pays no heed to it.
+pub fn random_play(edit rng: Rng, pace: Pace) -> (Text, List<Event>) {
+  files = groups.random_files(edit rng, pace)
+  (bindings, events) = if rng.chance(0.5) {
+    (groups.side_by_side(files), groups.random_events(edit rng, files, pace))
+  } else {
+    (files[0], helpers.random_events(edit rng, profile_file.parse(files[0]), pace))
+  }
+
+  (helpers.with_bounce(edit rng, bindings, pace), events)
+}
+
+fn bounce_time(compiled: Tables, name: Str) -> Int {
+  own = compiled.by_group.filter(each => each.profile.switches.has(name))[0]
+  own.profile.timing.bounce else 0
+}
+
+// Leaves out changes, so that every stroke and pause lasts at least the bounce time.
+fn clean(compiled: Tables, events: [Event]) -> List<Event> {
+  var kept = List<Event>()
+  for event in events {
+    fits = match kept.last_where(each => each.switch == event.switch) {
+      none => true
+      some(last) => last.direction != event.direction
+        and event.time >= last.time + bounce_time(compiled, event.switch)
+    }
+
+    if fits { kept.push(event) }
+  }
+
+  kept
+}
+
+// After most changes, the switch goes back and forth a few times within the bounce time.
+fn fluttered(edit rng: Rng, compiled: Tables, events: [Event]) -> List<Event> {
+  var noisy = List<Event>()
+  for event in events {
+    noisy.push(event)
+    bounce = bounce_time(compiled, event.switch)
+    if bounce == 0 { continue }
+    back: Direction = if event.direction is :down { :up } else { :down }
+    for at, delay in List.filled_by(2 * rng.below(4), _ => rng.below(bounce)).sorted() {
+      direction = if at % 2 == 0 { back } else { event.direction }
+      noisy.push(Event { time: event.time + delay, switch: event.switch, direction })
+    }
+  }
+
+  noisy.sorted_by(event => event.time)
+}
+
+test "strokes that flutter do just what clean ones do with no bounce setting" {
+  set_time_limit(120s)
+  for seed in 0..400 {
+    var rng = random.new(u64(seed))
+    (bindings, any_events) = random_play(edit rng, Pace.all[seed % 2])
+    compiled = helpers.compiled(bindings)
+    events = clean(compiled, any_events)
+    noisy = fluttered(edit rng, compiled, events)
+    plain =
+      helpers.compiled(bindings.lines().filter(line => not line.contains("bounce")).join("\n"))
+    expect noisy.size > events.size
+    expect (seed, replay.run(compiled, noisy)) == (seed, replay.run(plain, events))
+  }
 }

@@ -3,7 +3,13 @@ import ./recording { Event }
 
 data Row { next: Int?, actions: List<Text> }  // A row that leads to `rest` has no next state.
 data PrintedState { heading: Text, rows: Map<Text, Row> = Map(), timeout: (Int, Row)? = none }
-data PrintedTable { states: List<PrintedState> = [], state: Int = 0, entered: Int = 0 }
+
+data PrintedTable {
+  states: List<PrintedState> = [],
+  state: Int = 0,
+  entered: Int = 0,
+  bounce: Int = 0,
+}
 
 // What the game is told in one go, such as "run up" and "mode menu", in sorted order.
 pub data Told { time: Int, results: List<Text> }
@@ -12,6 +18,8 @@ pub type Device {
   tables: List<PrintedTable>,
   toggled: List<Text> = [],
   held: List<(Text, List<Text>)> = [],
+  closed: Set<Text> = Set(),          // The switches that are really down.
+  counted: Map<Text, Event> = Map(),  // Each switch's last change that counted.
   pub readonly log: List<Told> = [],
 }
 
@@ -42,6 +50,11 @@ pub fn Device.new(printed: Str) -> Device {
   for line in printed.lines().filter(each => not each.is_blank()) {
     if line.starts_with("group ") or tables.is_empty() { tables.push(PrintedTable {}) }
     if line.starts_with("group ") { continue }
+    if line.words().list() is ["bounce", time, "ms"] {
+      tables[tables.size - 1].bounce = number(time)
+      continue
+    }
+
     edit states = tables[tables.size - 1].states
     if line.strip_prefix("state {states.size}: mode ") is some(heading) {
       states.push(PrintedState { heading })
@@ -138,20 +151,61 @@ fn Device.wait(edit self, until: Int) {
   }
 }
 
-pub fn Device.play(edit self, events: [Event]) {
-  for event in events {
-    @wait(until: event.time)
-    if event.direction is :up {
-      before = @buttons_down()
-      @held.retain(each => not each.1.has(event.switch))
-      @tell(event.time, before, [])
-    }
+fn Device.count(edit self, event: Event) {
+  @counted[event.switch] = event
+  @wait(until: event.time)
+  if event.direction is :up {
+    before = @buttons_down()
+    @held.retain(each => not each.1.has(event.switch))
+    @tell(event.time, before, [])
+  }
 
-    for group in 0..@tables.size {
-      row = @tables[group].row("{event.switch} {event.direction.name}") else continue
-      @follow(group, row, event.time)
+  for group in 0..@tables.size {
+    row = @tables[group].row("{event.switch} {event.direction.name}") else continue
+    @follow(group, row, event.time)
+  }
+}
+
+// When each switch's latest bounce time ends. A table's first state has a row for each switch.
+fn Device.bounce_ends(self) -> Map<Text, Int> {
+  var ends = Map<Text, Int>()
+  for each in @tables {
+    if each.bounce == 0 { continue }
+    for input, _ in each.states[0].rows {
+      last = @counted.get(input.trim_suffix(" down")) else continue
+      ends[last.switch] = last.time + each.bounce
     }
   }
 
+  ends
+}
+
+// Looks at each switch as its bounce time ends.
+fn Device.look(edit self, until: Int) {
+  loop {
+    moved = @bounce_ends()
+      .map((name, end) => Event {
+        time: end,
+        switch: name,
+        direction: if @closed.has(name) { :down } else { :up },
+      })
+      .filter(now => now.time <= until and now.direction != @counted[now.switch].direction)
+    @count(moved.min_by(each => each.time) else return)
+  }
+}
+
+pub fn Device.play(edit self, events: [Event]) {
+  for event in events {
+    @look(until: event.time)
+    if event.direction is :down {
+      @closed.add(event.switch)
+    } else {
+      _ = @closed.swap_remove(event.switch)
+    }
+
+    if event.time >= (@bounce_ends().get(event.switch) else 0) { @count(event) }
+  }
+
+  @look(until: Int.max_value())
   @wait(until: Int.max_value())
 }

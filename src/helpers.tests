@@ -108,3 +108,16 @@ pub fn random_events(edit rng: Rng, profile: Profile, pace: Pace = :tiny) -> Lis
 pub fn cells(line: Str) -> List<Text> {
   line.split_text("  ").map(cell => "{cell.trim()}").filter(cell => not cell.is_empty())
 }
+
+// Sets a bounce time for all the switches, or for some of the groups, or both. It's often longer
+// than the file's other times.
+pub fn with_bounce(edit rng: Rng, bindings: Str, pace: Pace) -> Text {
+  times: List<Str> = if pace is :tiny { ["1", "2", "3", "5"] } else { ["15", "30", "60", "250"] }
+  var settings = ""
+  for group in profile_file.parse(bindings).groups.keys() {
+    if rng.chance(0.5) { settings += "set {group} bounce {pick(edit rng, times)}ms\n" }
+  }
+
+  if settings.is_empty() or rng.chance(0.5) { settings += "set bounce {pick(edit rng, times)}ms\n" }
+  bindings.replace("\nmode one\n", "\n{settings}mode one\n")
+}

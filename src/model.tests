@@ -257,3 +257,45 @@ pub fn Player.take_in(edit self, event: Event) -> List<Decision> {
 
   @carry_out()
 }
+
+fn bounce_time(profile: Profile, name: Str) -> Int {
+  group = profile.groups.values().first_where(each => each.switches.has(name))
+  (group?.timing else profile.timing).bounce else 0
+}
+
+// Whether the event comes less than the bounce time after a change of its switch that counted.
+fn is_flutter(profile: Profile, counted: [Event], event: Event) -> Bool {
+  last = counted.last_where(each => each.switch == event.switch) else return false
+  event.time - last.time < bounce_time(profile, event.switch)
+}
+
+// The changes that count. Each millisecond begins by looking at where every switch really is.
+pub fn without_flutter(profile: Profile, events: [Event]) -> List<Event> {
+  var names = profile.groups.values().flat_map(group => group.switches)
+  if names.is_empty() { names = profile.switches }
+  var counted = List<Event>(), ignored = Map<Text, Event>(), next = 0, time = 0
+  while next < events.size or not ignored.is_empty() {
+    for name in names {
+      late = Event { ..(ignored.get(name) else continue), time }
+      if is_flutter(profile, counted, late) { continue }
+      _ = ignored.swap_remove(name)
+      if counted.last_where(each => each.switch == name)?.direction != late.direction {
+        counted.push(late)
+      }
+    }
+
+    while events.get(next) is some(event) and event.time == time {
+      if is_flutter(profile, counted, event) {
+        ignored[event.switch] = event
+      } else {
+        counted.push(event)
+      }
+
+      next += 1
+    }
+
+    time += 1
+  }
+
+  counted
+}

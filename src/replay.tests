@@ -82,7 +82,7 @@ fn modeled(profile: Profile, events: [Event]) -> (Game, List<Text>) {
 
 fn compare_with_model(seed: Int, compiled: Tables, events: [Event]) {
   played = run(compiled, events)
-  (game, modes) = modeled(compiled.profile, events)
+  (game, modes) = modeled(compiled.profile, model.without_flutter(compiled.profile, events))
   expect (seed, played.entries.map(entry => seen(compiled.profile, entry))) == (seed, game.log)
   expect modes.all(mode => mode == played.last_mode)
   expect Set.of(played.still_down) == game.toggled  // Nothing else outlasts the switches.
@@ -133,6 +133,15 @@ test "the tables do what the model does, as groups interrupt each other" {
     files = groups.random_files(edit rng, pace)
     compiled = helpers.compiled(groups.side_by_side(files))
     compare_with_model(seed, compiled, groups.random_events(edit rng, files, pace))
+  }
+}
+
+test "the tables do what the model does, with a bounce time" {
+  set_time_limit(120s)
+  for seed in 0..400 {
+    var rng = random.new(u64(seed))
+    (bindings, events) = bounce.random_play(edit rng, if seed % 20 == 0 { :real } else { :tiny })
+    compare_with_model(seed, helpers.compiled(bindings), events)
   }
 }
 

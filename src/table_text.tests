@@ -1,4 +1,5 @@
 import random
+import ./bounce
 import ./device { Device, Told }
 import ./groups
 import ./helpers { Pace, compiled }
@@ -169,5 +170,14 @@ test "a device that follows each group's printed table does what the printed rep
     events = groups.random_events(edit rng, files, pace)
     machine = compiled(groups.side_by_side(files))
     compare_with_device(seed, machine, events[..events.size - rng.below(20)])
+  }
+}
+
+test "a device that keeps to the printed bounce times does what the printed replay says" {
+  set_time_limit(120s)
+  for seed in 0..400 {
+    var rng = random.new(u64(seed))
+    (bindings, events) = bounce.random_play(edit rng, Pace.all[seed % 2])
+    compare_with_device(seed, compiled(bindings), events[..events.size - rng.below(20)])
   }
 }
