@@ -72,7 +72,7 @@ fn command_for(binding: Binding, is_still_down: Bool) -> Command {
 }
 
 // Whether the table knows that the switch is down, just after this input.
-fn Input.leaves_down(self, from: Reading, name: Text) -> Bool {
+pub fn Input.leaves_down(self, from: Reading, name: Text) -> Bool {
   match self {
     :down(pressed) => from.is_open(name) or name == pressed
     :up(released) => from.is_open(name) and name != released

@@ -4,7 +4,7 @@
 // gesture that's held up in the middle of a longer one.
 import ./gesture { presses }
 import ./profile { BindingId, Profile }
-import ./state_table { State, StateId, StateTable, Tables, Transition }
+import ./state_table { Input, State, StateId, StateTable, Tables, Transition }
 
 // A wait has no limit if it lasts for as long as a switch is held.
 pub type Wait = ms(Int) | no_limit
@@ -44,7 +44,7 @@ fn Delay.extend(edit self, wait: Wait, causes: [BindingId]) {
 pub type Company = alone | worst
 
 // A way to leave a state, and the longest that play can stay there first.
-data Exit { stay: Wait, transition: read Transition }
+data Exit { stay: Wait, input: Input, transition: read Transition }
 
 // An event has to beat the timeout.
 fn longest_stay(state: State) -> Wait {
@@ -54,17 +54,82 @@ fn longest_stay(state: State) -> Wait {
 fn exits(state: State, company: Company, interruptions: [(Wait, Transition)]) -> List<Exit> {
   var found = List<Exit>()
   if state.timeout is some(timeout) {
-    found.push(Exit { stay: :ms(timeout.after), transition: timeout.transition })
+    found.push(Exit { stay: :ms(timeout.after), input: :timeout, transition: timeout.transition })
   }
 
   stay = longest_stay(state)
-  for _, transition in state.on_up { found.push(Exit { stay, transition }) }
+  for name, transition in state.on_up { found.push(Exit { stay, input: :up(name), transition }) }
   if company is :worst {
-    for _, transition in state.on_down { found.push(Exit { stay, transition }) }
-    for (wait, transition) in interruptions { found.push(Exit { stay: wait, transition }) }
+    for name, transition in state.on_down {
+      found.push(Exit { stay, input: :down(name), transition })
+    }
+
+    for (wait, transition) in interruptions {
+      found.push(Exit { stay: wait, input: :mode_change, transition })
+    }
   }
 
   found
+}
+
+// A state, and how long it is until each switch can make a change that counts and has a row. With
+// no bounce time, that list is empty.
+data Spot { id: StateId, ready_in: List<Int> }
+
+// Where an exit leads, or none if its switch isn't ready in time. To stay for as long as possible
+// makes both the longest wait and the readiest switches, so no shorter stay needs to be tried.
+fn Spot.after(self, compiled: StateTable, exit: Exit) -> Spot? {
+  id = exit.transition.next
+  bounce = compiled.profile.timing.bounce else return Spot { id, ready_in: [] }
+  var ready_in = List<Int>()
+  for at, name in compiled.profile.switches {
+    var left = if exit.stay is :ms(stay) { max(@ready_in[at] - stay, 0) } else { 0 }
+    if exit.input is :down(moved) | :up(moved) and moved == name {
+      if left > 0 { return none }
+      left = bounce
+    }
+
+    // If its stroke is over and it's still down, it has to come up before it can go down again.
+    if exit.input.leaves_down(compiled.states[@id].reading, name)
+        and not compiled.states[id].reading.is_open(name) {
+      left += bounce
+    }
+
+    ready_in.push(left)
+  }
+
+  Spot { id, ready_in }
+}
+
+fn Spot.is_as_ready_as(self, other: Spot) -> Bool {
+  for at, left in @ready_in {
+    if left > other.ready_in[at] { return false }
+  }
+
+  true
+}
+
+// The spots that play can reach, leaving out any that can only do what an earlier one can.
+fn reachable(compiled: StateTable, company: Company) -> List<Spot> {
+  if compiled.profile.timing.bounce is none {
+    return List.filled_by(compiled.states.size, at => Spot { id: StateId(at), ready_in: [] })
+  }
+
+  ready_in = List.filled(compiled.profile.switches.size, 0)
+  var pending = Deque.of(compiled.rest.map((_, id) => Spot { id, ready_in }))
+  var by_state = Map<StateId, List<Spot>>()
+  while pending.pop_front() is some(spot) {
+    edit known = by_state.get_or_insert(spot.id, [])
+    if known.any(other => other.is_as_ready_as(spot)) { continue }
+    known.push(spot)
+    for exit in exits(compiled.states[spot.id], :worst, []) {
+      // A gesture isn't alone if its strokes were left over from another.
+      if company is :alone and not exit.transition.effects.is_empty() { continue }
+      if spot.after(compiled, exit) is some(next) { pending.push_back(next) }
+    }
+  }
+
+  by_state.values().flat_map(spots => spots)
 }
 
 // The modes in which other groups could interrupt this one.
@@ -115,39 +180,40 @@ fn Threats.interruptions(self, compiled: StateTable, state: State) -> List<(Wait
   found
 }
 
-type Search { company: Company, threats: Threats, known: Map<(StateId, Int), Delays> = Map() }
+type Search { company: Company, threats: Threats, known: Map<(Spot, Int), Delays> = Map() }
 
-// Follows one undecided press, whose position counts from the oldest, through a transition.
-fn Search.across(edit self, compiled: StateTable, transition: Transition, position: Int) -> Delays {
+// Follows one undecided press, whose position counts from the oldest, through an exit.
+fn Search.across(edit self, compiled: StateTable, spot: Spot, exit: Exit, position: Int) -> Delays {
+  next = spot.after(compiled, exit) else return Map()
   var used = 0
-  for effect in transition.effects {
+  for effect in exit.transition.effects {
     used += if effect is :fire(id, _) { presses(compiled.profile.bindings[id].gesture) } else { 1 }
     if effect is :fire(id, _) and used == position + 1 { return Map.of_pairs([(id, Delay {})]) }
     if used > position { return Map() }
   }
 
-  @from(compiled, transition.next, position - used)
+  @from(compiled, next, position - used)
 }
 
 // Returns the delays, from the moment of entering a state, of the bindings that could fire with the
 // press at `position` as their last. The search ends, since each transition either moves an
 // attempt along or uses up strokes.
-fn Search.from(edit self, compiled: StateTable, id: StateId, position: Int) -> Delays {
-  if @known.get((id, position)) is some(delays) { return delays }
+fn Search.from(edit self, compiled: StateTable, spot: Spot, position: Int) -> Delays {
+  if @known.get((spot, position)) is some(delays) { return delays }
 
-  state = compiled.states[id]
+  state = compiled.states[spot.id]
   awaited = state.reading.awaited(compiled.profile)
   var delays: Delays = Map()
   interruptions = @threats.interruptions(compiled, state)
   for exit in exits(state, @company, interruptions) {
-    var later = @across(compiled, exit.transition, position)
+    var later = @across(compiled, spot, exit, position)
     for binding, edit delay in later {
       delay.extend(exit.stay, awaited)
       delays.get_or_insert(binding, Delay {}).cover(delay)
     }
   }
 
-  @known[(id, position)] = delays
+  @known[(spot, position)] = delays
   delays
 }
 
@@ -174,9 +240,10 @@ fn is_waiting(
 
 fn Search.all(edit self, compiled: StateTable) -> Delays {
   var delays: Delays = Map()
-  for id: StateId, state in compiled.states {
+  for spot in reachable(compiled, @company) {
+    state = compiled.states[spot.id]
     for position in 0..state.reading.undecided_presses(compiled.profile) {
-      for binding, delay in @from(compiled, id, position) {
+      for binding, delay in @from(compiled, spot, position) {
         if is_waiting(compiled.profile, state, position, binding, @company) {
           delays.get_or_insert(binding, Delay {}).cover(delay)
         }

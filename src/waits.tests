@@ -1,4 +1,5 @@
 import random { Rng }
+import ./bounce
 import ./combinations
 import ./conflicts
 import ./gesture { Step }
@@ -11,9 +12,9 @@ import ./replay
 import ./waits_text
 
 // The waits of the first gesture, alone and at worst.
-fn first_waits(gestures: [Str]) -> List<Wait> {
+fn first_waits(gestures: [Str], setting: Str = "") -> List<Wait> {
   lines = gestures.map(gesture => "{gesture} -> tap a\n").join("")
-  compiled = helpers.compiled("switches sip puff left\nmode walk\n{lines}")
+  compiled = helpers.compiled("switches sip puff left\n{setting}\nmode walk\n{lines}")
   first = compiled.profile.modes["walk"][0]
   Company.all.map(company => find(compiled, company).get(first)?.total else :ms(0))
 }
@@ -50,6 +51,21 @@ test "the longest times that a file can have add up exactly" {
   long = "puff 0ms..999999999ms"
   expect first_waits(["sip", "sip, {long}, {long}, {long}, {long}, {long}"])
     == [:ms(250), :ms(5 * 249 + 4 * 999_999_998 + 999_999_999)]
+}
+
+test "a wait isn't listed if the bounce time leaves no room for it" {
+  double = ["puff", "puff, puff"]
+  expect first_waits(double, "set bounce 15ms") == [:ms(250), :ms(649)]
+  expect first_waits(double, "set bounce 249ms") == [:ms(250), :ms(649)]
+  expect first_waits(double, "set bounce 250ms") == [:ms(250), :ms(250)]
+  expect first_waits(double, "set bounce 400ms") == [:ms(0), :ms(0)]  // No puff is a tap.
+  expect first_waits(["puff", "puff, sip"], "set bounce 250ms") == [:ms(250), :ms(649)]
+}
+
+test "a stroke that's too short to make by itself has no wait alone" {
+  gestures = ["sip 0ms..10ms", "sip 0ms..10ms, left", "hold sip+puff"]
+  expect first_waits(gestures)[0] == :ms(250)
+  expect first_waits(gestures, "set bounce 15ms")[0] == :ms(0)
 }
 
 // To stand for a switch that's held without limit. No other wait comes close.
@@ -90,6 +106,10 @@ data Play {
   player: Model,
   awaited: List<Span> = [],
   has_leftovers: Bool = false,  // The undecided strokes were made in the shadow of earlier ones.
+
+  // These are only kept if there's a bounce time.
+  down: List<Text> = [],
+  ignored_for: Map<Text, Int> = Map(),
 }
 
 // How much of the latest `ms` was spent waiting for each line, or 0 for all.
@@ -138,11 +158,14 @@ fn Play.tick(edit self, edit observed: Observed, profile: Profile, ms: Int) {
     @awaited.push(Span { ms, lines })
   }
 
+  for _, edit left in @ignored_for { left -= ms }
+  @ignored_for.retain((_, left) => left > 0)
   @step(edit observed, (edit player) => player.tick(profile, ms))
 }
 
 // The time until the next stop, or none if a switch has been held for ages already.
 fn Play.time_to_stop(self, stops: Stops) -> Int? {
+  if @player.strokes.is_empty() and not @ignored_for.is_empty() { return 1 }
   last = try @player.strokes.last()
   if last.pause is some(pause) {
     return (stops.pauses.first_where(stop => stop > pause) else pause + 1) - pause
@@ -182,6 +205,8 @@ data Shape {
   strokes: List<(List<Text>, List<Int>, Bool)>,
   open_length: Int?,
   pause: Int?,
+  down: List<Text>,
+  ignored_for: List<(Text, Int)>,
 }
 
 fn Play.shape(self, steps: [Step]) -> Shape {
@@ -192,6 +217,8 @@ fn Play.shape(self, steps: [Step]) -> Shape {
       .map(made => (made.switches, times_reached(made, steps), made.was_overlapped)),
     open_length: @player.open()?.length,
     pause: if @player.strokes.last() is some(last) { last.pause } else { none },
+    down: @down,
+    ignored_for: @ignored_for.map((name, left) => (name, left)).sorted(),
   }
 }
 
@@ -243,8 +270,14 @@ fn Play.successors(self, edit observed: Observed, profile: Profile, stops: Stops
   var found = List<Play>()
   open = @player.open()
   for name in profile.switches {
+    if @ignored_for.has(name) { continue }
     var next = self
-    if open is some(made) and made.switches.has(name) {
+    if profile.timing.bounce is some(time) {
+      next.ignored_for[name] = time
+      next.down = profile.switches.filter(each => @down.has(each) != (each == name))
+    }
+
+    if @down.has(name) or (open is some(made) and made.switches.has(name)) {
       next.step(edit observed, (edit player) => player.up(profile, name))
     } else {
       decisions = next.player.down(profile, name)
@@ -409,6 +442,32 @@ test "each printed wait is the longest there can be, as another group interrupts
   }
 }
 
+test "each printed wait is the longest there can be, with a bounce time" {
+  set_time_limit(240s)
+  var shortened = 0
+  for seed in 0..300 {
+    var rng = random.new(u64(seed))
+    rival = Rival { modes: ["one"], times_out_first: rng.chance(0.5) }
+    is_grouped = seed % 10 > 0
+    plain = if is_grouped {
+      with_rival(edit rng, rival)
+    } else {
+      combinations.random_bindings(edit rng, tries: 4, max_strokes: 2)
+    }
+
+    setting = "set {if is_grouped { "own " } else { "" }}bounce {rng.between(1, 3)}ms"
+    bindings = plain.replace("\nmode one\n", "\n{setting}\nmode one\n")
+    compiled = helpers.compiled(bindings)
+    own = if is_grouped { compiled.profile.for_group("own") } else { compiled.profile }
+    observed = observe(own, stops_for(own, :tiny), if is_grouped { rival } else { Rival {} })
+    expect (bindings, listed(compiled)) == (bindings, observed)
+    without = helpers.compiled(bindings.replace(setting, ""))
+    if listed(without) != observed { shortened += 1 }
+  }
+
+  expect shortened > 30
+}
+
 fn expect_no_longer_waits(compiled: Tables, events: [Event]) {
   waits = listed(compiled)
   for entry in replay.run(compiled, events).entries {
@@ -435,5 +494,14 @@ test "no gesture in a replay of several groups waits longer than the printed lis
     files = groups.random_files(edit rng, pace)
     compiled = helpers.compiled(groups.side_by_side(files))
     expect_no_longer_waits(compiled, groups.random_events(edit rng, files, pace))
+  }
+}
+
+test "no gesture in a replay with a bounce time waits longer than the printed list says" {
+  set_time_limit(120s)
+  for seed in 0..400 {
+    var rng = random.new(u64(seed))
+    (bindings, events) = bounce.random_play(edit rng, Pace.all[seed % 2])
+    expect_no_longer_waits(helpers.compiled(bindings), events)
   }
 }
