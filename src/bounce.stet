@@ -41,12 +41,20 @@ fn Filter.new(compiled: Tables) -> Filter {
 }
 
 fn Filter.take_in(edit self, event: Event) {
-  // A change counts at once, unless its switch's time is running. Only then does it restart that.
+  // A change counts at once, unless its switch's time is running.
   claim if (old @contacts).get(event.switch) is some(contact)
       and event.time < contact.ignored_until {
     @counted == old @counted
   } else {
     @counted == old @counted + [event]
+  }
+
+  // Only a change that counts restarts the time, and only that of its own switch.
+  claim every name, contact in old @contacts {
+    restarts = name == event.switch and event.time >= contact.ignored_until
+    @contacts.get(name) is some(now)
+      and now.ignored_until
+        == if restarts { event.time + contact.bounce } else { contact.ignored_until }
   }
 
   if edit @contacts.get(event.switch) is some(contact) {
