@@ -7,6 +7,7 @@
   which is the first moment that a device can tell it from a flutter.
   That reads a shorter stroke or pause as lasting the bounce time. He can wait that much on top of what
   `waits` says, and if `bounce` is as long as a hold, every tap is a hold. Should such a file be refused?
+  Rule 8 can't cover the end of such a short stroke or pause, since it looks just like a flutter.
 
 ## Rules that must always hold
 1. My gesture fires as soon as it's finished and no other binding could still match. It fires no

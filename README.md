@@ -81,6 +81,21 @@ in the old mode, as if an unbound switch had gone down. Here a puff was waiting 
     1400  puff        tap attack         waited 100 ms
     1400  hold right  run up; mode menu
 
+## Flutter
+A switch's contacts can flutter as they close and open, which turns one puff into two. `bounce` says
+how long that can last. It has no default.
+
+    set bounce 15ms
+    set breath bounce 20ms   # for this group alone
+
+A switch going down or up counts at once, and whatever it does less than the bounce time afterwards is
+ignored. But if it's then left the other way, that counts as the bounce time ends, and starts the time
+again. So no button sticks, and a shorter stroke or pause is read as lasting the bounce time. Keep
+`bounce` well below the hold time and the gap. Here he brushes a switch from 0 to 5 ms:
+
+     0  press left  turn_left down
+    15  (left up)   turn_left up
+
 ## The table
 `compile` prints each state with its rows: an input, the next state, and any actions. Following a row
 restarts the clock. An input with no row is ignored, apart from ending a button's hold.
@@ -97,6 +112,9 @@ before a `release all`, each other group follows any timeout that's due, and the
 being interrupted, and goes to the new mode's state at rest. What it does then interrupts nobody.
 
       mode changes  -> rest  tap attack
+
+A table with a bounce time has a line such as `bounce 15 ms` before state 0. Its inputs, and the ends
+of its holds, are then just the changes that count.
 
 The table has to remember strokes that may be read again. So if short gestures tell apart two lengths
 that a long one doesn't, it doubles with each stroke of the long one: 14 strokes take about 300 MB.
@@ -126,6 +144,9 @@ A gesture can also wait for a combination to fall through, and that's listed und
 
 With groups, "at worst" includes being interrupted, where another group could be changing the mode. It
 takes it that this can come at any moment, even too soon after the last change for that gesture.
+
+With `bounce`, waits are timed from the changes that count, so one that counts late adds up to the bounce
+time. A wait isn't listed if a switch would have to change faster than `bounce` allows.
 
 ## Replay
 A recording has lines such as `1000 sip down` and `1600 sip up`, with times in milliseconds. Name `-`
@@ -167,9 +188,18 @@ Proved of every replay:
 - Just after a change of mode, the game has no button down (3).
 - After each event, and at the end, a button is down if it's toggled on. Otherwise it's only down if
   a binding holds it, and all the switches of that binding's last stroke are down in the recording (4).
+  With `bounce`, "each event" is each change that counts, and until the end "down" is as it counts.
 - Each action of a row that's followed is reported once, and in order.
 
+Proved of the changes that count, in any recording whose times don't go back:
+- They're in order, and no two of one switch are less than its bounce time apart.
+- A switch counts as being where it really is, except within the bounce time after a change of its own
+  that counted. It always ends up so (4).
+- He really made each one, at most the bounce time earlier (2).
+
 Proved of each step by itself, and only tested of a whole replay:
+- A change counts at once unless its switch's bounce time is running. Only a change that counts restarts
+  that time, and it restarts no other switch's.
 - A hold puts its button down, and a tap taps one that's up.
 - A switch coming up ends just those holds that were waiting for it.
 - Each action reports a button as going down or up exactly when it does.
@@ -189,20 +219,24 @@ and have no repeats, and no range of lengths is empty.
 
 Only tested, on generated bindings with times of up to 4 ms, and with a player's times of up to 1.5 s:
 - That a replay follows the right rows at the right times, and says how long each gesture waited. It's
-  compared with a plain model that goes a millisecond at a time, on 3,200 sets of bindings, of which
-  600 have groups. That includes whether a late `hold` keeps its button down or taps it.
+  compared with a plain model that goes a millisecond at a time, on 3,600 sets of bindings, of which
+  about 800 have groups and 400 have a bounce time. That includes whether a late `hold` keeps its button
+  down or taps it.
+- That strokes which flutter do just what clean ones do with no `bounce` (8), on 400 sets. Their strokes
+  and pauses last at least the bounce time, since a shorter one can't be told from a flutter.
 - That a replay uses each switch that went down once and in order, and never discards one that its mode
   binds as a `press`, on 400 sets. This has only the tiny times.
 - That overlapping strokes are read in each mode as if the other one's gestures weren't there, while a
   change of mode waits, on 600 sets. This has only the tiny times.
 - That until the mode changes, a group fires what it would in a file by itself (7), on 400 sets.
-- That a device which follows the printed tables does what the printed replay says, on 1,200 sets, of
-  which 400 have groups.
+- That a device which follows the printed tables does what the printed replay says, on 1,600 sets, of
+  which about 600 have groups and 400 have a bounce time.
 - That each printed wait is exactly the longest there can be (6), on 300 small sets. With tiny times the
   model tries every input in every millisecond, and with a player's, just before each time that
   matters. Another 1,500 sets, with tiny times and one or two switches, are interrupted at every moment
-  too. No replay on 800 larger sets, half of them with groups, waits longer than the list says.
-- That performing a printed example fires either of the two bindings by itself.
+  too, and 300 more with tiny times have a bounce time. No replay on 1,200 larger sets, about half of them
+  with groups and a third with a bounce time, waits longer than the list says.
+- That performing a printed example fires either of the two bindings by itself, with no `bounce`.
 - That a gesture made by itself fires once, and nothing else does, even if another group changes the
   mode just after it (2). This has only the tiny times.
 

@@ -77,3 +77,23 @@ awk 'BEGIN {
 }' | "$PROGRAM" replay bindings - > replayed
 expect toggles 99000 "$(grep -c ' b[0-9]* down  *waited' replayed)"
 expect ending 'ends in mode walk, with no buttons down' "$(tail -n 1 replayed)"
+
+# 50,000 puffs that flutter at both ends, each with a turn that's shorter than the bounce time.
+cat > bindings <<'END'
+switches puff left
+set bounce 15ms
+mode walk
+puff -> tap attack
+puff, puff -> tap jump
+press left -> hold turn
+END
+awk 'BEGIN {
+  for (t = 0; t < 50000000; t += 1000) {
+    print t, "puff down\n" t + 4, "puff up\n" t + 8, "puff down"
+    print t + 150, "puff up\n" t + 153, "puff down\n" t + 157, "puff up"
+    print t + 500, "left down\n" t + 505, "left up"
+  }
+}' | "$PROGRAM" replay bindings - > replayed
+expect attacks 50000 "$(grep -c '400  puff  *tap attack  *waited 250 ms$' replayed)"
+expect releases 50000 "$(grep -c '515  (left up)  *turn up$' replayed)"
+expect lines 150001 "$(grep -c '' replayed)"
