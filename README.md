@@ -164,7 +164,8 @@ to read standard input. `replay` prints when each gesture fired, and what the ga
 ## What's proved, and what's tested
 The numbers are those of the rules in NOTES.md. Every proof starts from the bindings and the recording
 as they were read, and stops short of the printed text. None rules out a crash or a compile that
-doesn't end.
+doesn't end. With `bounce`, the proofs take each stroke as it counts, and not as he made it. One that's
+shorter than the bounce time counts as longer, so it can become a hold, or overlap the next stroke.
 
 Proved of every row of every table, for strokes of any length:
 - Nothing is decided while a binding could still match, and the table never waits unless one could (1).
@@ -179,25 +180,32 @@ Proved of every row of every table, for strokes of any length:
 - A row for being interrupted decides every undecided stroke, by these same rules, as if a switch that
   nothing binds had gone down (2). So it too can lose a stroke that he hadn't finished. With groups,
   each state that isn't at rest has one.
-- Each group has a table, which is built with that group's switches and times.
+- Each group has a table, which is built with that group's switches, gap and `together` time. That its
+  gestures get its own hold time is only tested.
+
+Rule 2 also says that a finished gesture is never lost, and that isn't proved once another switch joins
+its last stroke. If that combination then falls through, he does lose a gesture such as
+`press left+right` or `puff, press right`. This is a bug, and REVIEWS.md has examples.
 
 src/gesture_rules.stet says exactly what "finished" and "could still match" mean. These proofs take it
 that whoever follows the table picks the right row at the right time. That a replay does is only tested.
 
 Proved of every replay:
 - Just after a change of mode, the game has no button down (3).
-- After each event, and at the end, a button is down if it's toggled on. Otherwise it's only down if
-  a binding holds it, and all the switches of that binding's last stroke are down in the recording (4).
-  With `bounce`, "each event" is each change that counts, and until the end "down" is as it counts.
-- Each action of a row that's followed is reported once, and in order.
+- After each event, and at the end, a button that's toggled on is down. Any other is only down while
+  the switches of some `hold` binding for that button are down (4). With `bounce`, this goes by the
+  changes that count, and at the end by where the switches really are.
 
 Proved of the changes that count, in any recording whose times don't go back:
 - They're in order, and no two of one switch are less than its bounce time apart.
 - A switch counts as being where it really is, except within the bounce time after a change of its own
   that counted. It always ends up so (4).
-- He really made each one, at most the bounce time earlier (2).
+- He really made each one, at most the bounce time earlier.
+
+That a replay gives the tables just those changes is only tested.
 
 Proved of each step by itself, and only tested of a whole replay:
+- Each action of a row that's followed is reported once, and in order.
 - A change counts at once unless its switch's bounce time is running. Only a change that counts restarts
   that time, and it restarts no other switch's.
 - A hold puts its button down, and a tap taps one that's up.
@@ -210,7 +218,8 @@ Proved of each step by itself, and only tested of a whole replay:
 
 Proved of conflicts (5):
 - Bindings are refused exactly when some strokes match two of them in one mode, in whatever order a
-  combination is written. The table is built from those same modes.
+  combination is written. The table is built from those same modes. A combination is never the same as
+  separate strokes, so `left+right` and `left, right` don't conflict, though an overlap can fit both.
 - Each message is for the line of such a binding, and ends with timings that match both. How those are
   put into words is only tested.
 
