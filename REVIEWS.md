@@ -73,3 +73,62 @@ Each of these follows NOTES.md, but could hurt a player.
 - Morse code, every chord of six switches, and 220 bindings on eight each took under 0.1 s. README.md's
   three largest cases, with `bounce`, took under 6 s and about the memory that it says. A recording of
   1.2 million events replayed in 0.2 s.
+
+## 2027-01-09, at f36c471
+Found no new bug. The code hasn't changed since the review above, so its bug and its questions are still
+open. This one looked at how one binding affects another, the "alone" waits, and sequences of
+combinations. Files begin as above, unless they say otherwise.
+
+### For the owner to decide
+Each of these could hurt a player, but follows NOTES.md or a ticket. The numbers carry on from above.
+
+6. **Should a combination that falls through break up the gesture before it?** With
+   examples/adventure.bindings, a double puff with a turn comes out as two attacks, at 230 and 300:
+   `0 puff down, 100 puff up, 200 puff down, 230 right down, 300 puff up, 900 right up`. It's a jump if the
+   turn begins at 260, or if `hold right+puff` is removed. This is close to breaking rule 2. It isn't
+   listed as a bug only because the ticket on combinations says "what has already fired stands", which
+   NOTES.md doesn't. Unlike in question 4, the combination is no part of the gesture, and wrong actions fire.
+
+   A combination in another mode does it too. Give walk `sip -> mode menu` and `sip, puff -> tap jump`,
+   and menu `puff -> tap buy` and `hold puff+left -> tap quit`. Then
+   `0 sip down, 100 sip up, 200 puff down, 230 left down, 300 puff up, 350 left up` opens the menu and
+   buys. Without the menu's combination, he jumps and stays in walk.
+7. **Should the last part of a combination carry on when an earlier switch comes up?** With
+   `hold sip -> toggle run`, `press right -> hold turn` and `hold right+sip -> tap map`, a sip of nearly
+   1.5 s gets `no match` in `0 right down, 30 sip down, 150 right up, 1500 sip up`. No switch went down
+   during it. If it begins at 60, he runs. The ticket asks for this, but it may not have meant to lose a sip.
+8. **Should there be a warning when a `hold` action can't hold?** With `press left -> hold turn` and
+   `press left, puff -> tap dodge`, the recording `0 left down, 3000 left up` doesn't turn at all for 3 s,
+   and then taps `turn` at 3250. Made by itself, that gesture can never hold its button. `waits` says
+   "no limit", but not that the hold becomes a tap.
+9. **Should a `hold` or `press` survive an overlap with the gesture's next stroke?** With
+   `hold left, puff -> tap dodge` and `puff -> tap attack`, he attacks and doesn't dodge in
+   `0 left down, 600 puff down, 620 left up, 700 puff up`, though the hold was reached at 400. And
+   `0 left down, 100 puff down, 120 left up, 200 puff up` fires `left, puff`, but not `press left, puff`,
+   which matches any length. Neither stroke's length was in doubt.
+10. **Should an overlapped tap be lost to a hold that it couldn't have become?** With `puff -> tap attack`
+    and `press left -> hold turn`, he attacks in `0 puff down, 80 left down, 120 puff up, 500 left up`.
+    Add `sip, hold puff -> tap map`, and the puff gets `no match`, though no sip came before it. NOTES.md
+    goes by the whole mode, but its reason, "it might have become a hold", doesn't apply.
+11. **Should the order of two lines in one millisecond matter?** With examples/adventure.bindings,
+    `0 sip down, 100 sip up, 100 puff down, 200 puff up` fires `use`. Swap the two lines at 100, and the
+    sip is lost. A recorder that polls its switches in a fixed order could write either.
+12. **Is it all right that the orders of a gesture's combinations multiply?** With `switches a b c d e f`,
+    a tap binding for each, and `a+b+c+d+e+f, a+b+c+d+e+f -> tap quit`, `compile` took about 20 s and
+    10 GB, for 1.4 million states. `waits` had passed 12 GB when it was stopped at 40 s. Five switches take
+    0.4 s. The table has no largest size, but README.md's figures only cover one combination at a time.
+
+### What else was tried, and held
+- 2,000 random files with two modes, each with six recordings, replayed with and without each binding
+  that never fired. Where no strokes overlapped, such a binding never changed which gestures fired. Where
+  they did, it often could, and 6, 7 and 10 are of that kind. Only a sample of those cases was read.
+- 7,687 bindings in 600 files with two groups, their own times, combinations of up to three switches, and
+  often a `bounce`. Each was performed by itself at the edges of its lengths, in 112,501 replays, and only
+  that binding fired. The longest wait was the one listed as "alone", which eight of them only reach when
+  their own strokes overlap.
+- Every pair of chords on four switches, Braille with a number sign, a chord of three switches five times
+  over, a chord of seven, and twelve modes whose changes all have to wait. Each compiled and listed its
+  waits in under 1 s, also with a `bounce` that's longer than `together`.
+- Times with a comma, an exponent, a sign, wide digits or a fraction of a millisecond were read rightly
+  or refused. Switches, buttons and modes named `mode`, `set`, `group`, `after`, `up` and `down` worked, as
+  did a mode with no bindings.
