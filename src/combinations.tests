@@ -162,6 +162,37 @@ test "a change of mode lets go of a button that an earlier part holds" {
     """
 }
 
+test "a turn during a double puff doesn't join its second puff" {
+  events = "0 puff down, 100 puff up, 200 puff down, 230 right down, 300 puff up, 900 right up, "
+    + "2000 puff down, 2100 puff up, 2200 right down, 2230 puff down, 2800 puff up, 2900 right up"
+  expect replayed(steering, events) == """
+     230  puff, puff       tap jump
+     290  press right      turn_right down  waited 60 ms
+     900  (right up)       turn_right up
+    2200  puff             tap attack       waited 100 ms
+    2630  hold right+puff  map down
+    ends in mode walk, with map down
+
+    """
+}
+
+test "a combination in the next mode doesn't join a stroke that would finish a gesture" {
+  bindings = """
+    sip -> mode menu
+    sip, puff -> tap jump
+    mode menu
+    puff -> tap buy
+    hold puff+left -> tap quit
+    """
+  events = "0 sip down, 100 sip up, 200 puff down, 230 left down, 300 puff up, 350 left up"
+  expect replayed(bindings, events) == """
+    230  sip, puff      tap jump
+    230  (left at 230)  no match
+    ends in mode walk, with no buttons down
+
+    """
+}
+
 // Two modes in which many gestures have a combination, and the others can be made of its parts.
 // About half of the switches are only ever tapped, so that they count when they're cut short.
 pub fn random_bindings(edit rng: Rng, tries: Int, max_strokes: Int = 3) -> Text {
