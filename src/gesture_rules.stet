@@ -29,6 +29,8 @@ pub spec fn Play.open(self) -> Open? {
   }
 }
 
+pub spec fn Open.cut_short(self) -> Stroke { Stroke { ..@stroke, is_cut_short: true } }
+
 pub spec fn Open.last_part(self, is_cut_short: Bool) -> Stroke {
   Stroke { switches: @last, length: @stroke.length, is_cut_short }
 }
@@ -114,6 +116,17 @@ pub spec fn is_held(binding: Binding, play: Play, profile: Profile) -> Bool {
     and step.limit is none
     and play.open() is some(open)
     and step.matches(open.stroke)
+}
+
+// Some gesture would have the open stroke as its last, if that were cut short now.
+pub spec fn would_finish(play: Play, profile: Profile) -> Bool {
+  open = play.open() else return false
+  last = play.place.ended.size
+  any binding in profile.bindings {
+    agrees(binding, play.place, profile)
+      and binding.gesture.size == last + 1
+      and fits(binding, last, open.cut_short(), profile)
+  }
 }
 
 // The step has these switches and more, and there's still time for the rest to go down.
@@ -210,12 +223,21 @@ pub spec fn Play.after_all(self, outcomes: [Outcome], profile: Profile) -> Play 
   @after(first, profile).after_all(outcomes[1..], profile)
 }
 
-// Rule 1: nothing is decided while a binding could still match. And while a switch may yet join the
-// open stroke, that's only decided along with earlier ones.
+// Only strokes that have ended make way for a switch to join the open one, and only if that breaks
+// up no gesture which the switch would otherwise finish (rule 2).
+pub spec fn may_make_way(play: Play, profile: Profile) -> Bool {
+  not play.place.ended.is_empty() and not would_finish(play, profile)
+}
+
+// Rule 1: nothing is decided while a binding could still match.
 pub spec fn is_due(outcome: Outcome, play: Play, profile: Profile) -> Bool {
-  (not play.place.ended.is_empty() or play.now is :down(_))
-    and not must_wait(play, profile)
-    and is_longest(outcome, play, profile)
+  can_decide = match play.now {
+    :paused(_) => not play.place.ended.is_empty()
+    :down(_) => true
+    :interrupted(_, _) => may_make_way(play, profile)
+  }
+
+  can_decide and not must_wait(play, profile) and is_longest(outcome, play, profile)
 }
 
 // Each outcome is due in its turn.
@@ -228,7 +250,7 @@ pub spec fn are_due(outcomes: [Outcome], play: Play, profile: Profile) -> Bool {
 // have.
 pub spec data Interruption { outcomes: List<Outcome>, switches: Switches }
 
-// Strokes are decided until some binding asks for the switch to join, or no ended ones are left.
+// Strokes are decided until some binding asks for the switch to join, or no more may make way.
 pub spec fn Interruption.clears_way(self, play: Play, profile: Profile) -> Bool {
   :interrupted(open, name) = play.now else return false
   cleared = play.after_all(@outcomes, profile)
@@ -238,7 +260,7 @@ pub spec fn Interruption.clears_way(self, play: Play, profile: Profile) -> Bool 
         @switches.has(other) == (open.stroke.switches.has(other) or other == name)
       }
     } else {
-      cleared.place.ended.is_empty()
+      not may_make_way(cleared, profile)
     }
 }
 

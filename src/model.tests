@@ -161,10 +161,30 @@ fn Model.wants(self, profile: Profile, open: Made, name: Str) -> Bool {
   })
 }
 
+fn Model.cut_short(edit self, open: Made) {
+  @strokes[@strokes.size - 1] = Made {
+    ..open,
+    pause: 0,
+    was_overlapped: true,
+    has_just_ended: true,
+  }
+}
+
+// Whether cutting the open stroke short would finish a gesture that begins with the oldest.
+fn Model.would_finish(self, profile: Profile, open: Made) -> Bool {
+  var cut = self
+  cut.cut_short(open)
+  profile.bindings.any(
+    each => each.gesture.size == @strokes.size and cut.has_finished(profile, each)
+  )
+}
+
 pub fn Model.down(edit self, profile: Profile, name: Text) -> List<Decision> {
   var joining = self, decisions = List<Decision>()
   if @open() is some(open) {
-    while joining.strokes.size > 1 and not joining.wants(profile, open, name) {
+    while joining.strokes.size > 1
+        and not joining.wants(profile, open, name)
+        and not joining.would_finish(profile, open) {
       decisions += joining.decide(profile)
     }
 
@@ -181,12 +201,7 @@ pub fn Model.down(edit self, profile: Profile, name: Text) -> List<Decision> {
       return decisions + @settle(profile)
     }
 
-    @strokes[@strokes.size - 1] = Made {
-      ..open,
-      pause: 0,
-      was_overlapped: true,
-      has_just_ended: true,
-    }
+    @cut_short(open)
   }
 
   @strokes.push(Made { switches: [name], length: 0, pause: none })

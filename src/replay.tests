@@ -205,6 +205,70 @@ test "a gesture that's made by itself fires once, whatever else is bound, and no
   }
 }
 
+// Makes a gesture, but another switch goes down in place of letting go. Then anything may happen.
+fn disturbed(edit rng: Rng, profile: Profile, id: BindingId, intruder: Text) -> List<Event> {
+  var events = performance(edit rng, profile, id)
+  var down = Set.of(profile.bindings[id].last_step().switches)
+  var time = events[events.size - 1].time, switch = intruder
+  events.truncate(events.size - down.size)
+  for _ in 0..6 {
+    events.push(Event { time, switch, direction: if down.has(switch) { :up } else { :down } })
+    if down.has(switch) { _ = down.swap_remove(switch) } else { down.add(switch) }
+    time += rng.below(3)
+    switch = helpers.pick(edit rng, ["a", "b", "c"])
+  }
+
+  events + down.map(name => Event { time, switch: name, direction: :up })
+}
+
+// This knows nothing of when switches join.
+test "another switch in a gesture's last stroke never leaves him with less than that gesture" {
+  set_time_limit(120s)
+  var tried = 0
+  for seed in 0..600 {
+    var rng = random.new(u64(seed))
+    compiled = helpers.compiled(combinations.random_bindings(edit rng, tries: 4 + seed % 12))
+    profile = compiled.profile
+    steps = profile.modes["one"].flat_map(id => profile.bindings[id].gesture)
+    for id in profile.modes["one"] {
+      meant = profile.bindings[id]
+      last = meant.last_step()
+
+      // A tap that's cut short is lost if it might have become something longer.
+      if not last.is_hold()
+          and steps.any(step => step.switches == last.switches and not step.is_tap()) {
+        continue
+      }
+
+      for intruder in profile.switches.filter(name => not last.switches.has(name)) {
+        // For now, this leaves out a combination in a gesture that begins at the same stroke.
+        if profile.modes["one"].any(other => {
+          profile.bindings[other].gesture.get(meant.gesture.size - 1) is some(step)
+            and step.switches.has(intruder)
+            and step.switches.size > last.switches.size
+        }) {
+          continue
+        }
+
+        for _ in 0..5 {
+          first = run(compiled, disturbed(edit rng, profile, id, intruder)).entries[0].cause
+          used = if first is :fired(fired, _) {
+            presses(profile.bindings[fired].gesture)
+          } else {
+            0
+          }
+
+          expect (seed, meant.written, used >= presses(meant.gesture))
+            == (seed, meant.written, true)
+          tried += 1
+        }
+      }
+    }
+  }
+
+  expect tried > 10_000
+}
+
 test "a gesture that he has finished fires once, whenever another group changes the mode" {
   set_time_limit(120s)
   other = "switches a\nmode one\npress a -> mode two\nmode two"
