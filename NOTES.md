@@ -45,7 +45,8 @@
 - A timeout comes before an event in the same millisecond. So a stroke of exactly the hold time is a
   hold, and a pause of exactly the gap ends a gesture.
 - Each switch of a combination has to go down less than the `together` time after the one before.
-- Switches only join up if a binding that could still match asks for it.
+- Switches only join up if a binding that could still match asks for it. If cutting a stroke short would
+  finish a gesture, no switch joins that stroke for a gesture that begins later than that one, in any mode.
 - A combination that begins no gesture falls through, once it's the oldest undecided stroke and no
   binding could still match. It's then read as its parts, in the mode in force: one stroke for each
   switch, in the order that they went down, ahead of any later strokes. They don't join each other again.
@@ -60,8 +61,8 @@
 - A switch that's still down after its stroke was decided gets in nothing's way, so he can jump while
   he steers. It doesn't count toward a combination, or in a new mode, until it goes down again.
 - Strokes that are left over after a change of mode are read in the new mode. Each mode judges for
-  itself whether an overlapped stroke was a tap. But while the change waits, a combination in either
-  mode can join switches, for both.
+  itself whether an overlapped stroke was a tap. But while the change waits, switches that join up for
+  a combination in either mode are joined for both.
 - Changing to the mode that's already in force releases every button too.
 - If a gesture had to wait past the end of its last stroke, its `hold` action is a tap. But a part that
   was cut short holds its button until its own switch comes up, if it fires just as the combination

@@ -13,7 +13,7 @@ import ./gesture { Millis, Step, Stroke, Switches, joined, presses }
 import ./gesture_rules {
   Ended, Interruption, Now, Open, Place, Play, apart, are_due, could_still_match, decide_all_before,
   fits, has_ended, is_due, is_held, is_longest, is_unbound, just_ended, must_wait, only_taps,
-  step_to_come,
+  step_to_come, may_make_way, would_finish,
 }
 import ./profile { Binding, BindingId, Profile }
 
@@ -139,6 +139,15 @@ fn Attempt.only_ever_taps(self, profile: Profile, switches: Switches) -> Bool {
   })
 }
 
+// The binding that this stroke would finish.
+fn Attempt.finished_by(self, profile: Profile, stroke: Stroke) -> BindingId? {
+  @after(profile, stroke).1
+}
+
+fn OpenStroke.cut_short(self) -> Stroke {
+  Stroke { switches: @switches, length: @elapsed, is_cut_short: true }
+}
+
 fn OpenStroke.completes_hold(self, step: Step) -> Bool {
   step.is_hold() and step.matches(Stroke { switches: @switches, length: @elapsed })
 }
@@ -259,7 +268,19 @@ fn Reading.asks_for(self, profile: Profile, open: OpenStroke, name: Text) -> Boo
   })
 }
 
-// Gives up attempts until one asks for the switch to join, or only the open stroke is left.
+// Whether cutting the open stroke short would finish a gesture that begins with the oldest.
+fn Reading.would_finish(self, profile: Profile, open: OpenStroke) -> Bool {
+  claim every play: Play {
+    if @stands_for(play, profile) and @open == open { result == would_finish(play, profile) }
+  } by {
+    @front_is_right(play, profile)
+  }
+
+  @front(profile).finished_by(profile, open.cut_short()) is not none
+}
+
+// Gives up attempts until one asks for the switch to join, or would be finished if it didn't, or
+// only the open stroke is left.
 fn Reading.interrupt(self, profile: Profile, name: Text) -> Advance {
   claim result.makes_way(self, name, profile)
   claim result.next.open is none or result.next.open == @open
@@ -267,7 +288,8 @@ fn Reading.interrupt(self, profile: Profile, name: Text) -> Advance {
   var advance = Advance { outcomes: [], next: self }
   while advance.next.open is some(open)
       and not advance.next.attempts.is_empty()
-      and not advance.next.asks_for(profile, open, name) {
+      and not advance.next.asks_for(profile, open, name)
+      and not advance.next.would_finish(profile, open) {
     proof advance.giving_up_makes_way(self, name, profile)
     advance = advance.give_up(profile)
   }

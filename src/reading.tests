@@ -77,9 +77,12 @@ test "a stroke that can only be a tap survives an overlap" {
   expect story("puff, left -> tap a", "+puff +left -") == "+puff +left - [tap a]"
 }
 
-test "a combination isn't mistaken for an overlap" {
-  bindings = "puff -> tap a\npuff, left -> tap b\nleft+sip -> tap c"
-  expect story(bindings, "+puff - +left +sip -") == "+puff - +left +sip [tap a] - [tap c]"
+test "a combination isn't mistaken for an overlap, unless that would finish an earlier gesture" {
+  others = "puff -> tap a\nleft+sip -> tap c"
+  expect story("{others}\npuff, left, puff -> tap b", "+puff - +left +sip -")
+    == "+puff - +left +sip [tap a] - [tap c]"
+  expect story("{others}\npuff, left -> tap b", "+puff - +left +sip -")
+    == "+puff - +left +sip [tap b] - [nothing]"
 }
 
 test "a stroke that might have become a hold isn't guessed at" {

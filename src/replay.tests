@@ -225,7 +225,7 @@ fn disturbed(edit rng: Rng, profile: Profile, id: BindingId, intruder: Text) -> 
 test "another switch in a gesture's last stroke never leaves him with less than that gesture" {
   set_time_limit(120s)
   var tried = 0
-  for seed in 0..600 {
+  for seed in 0..700 {
     var rng = random.new(u64(seed))
     compiled = helpers.compiled(combinations.random_bindings(edit rng, tries: 4 + seed % 12))
     profile = compiled.profile

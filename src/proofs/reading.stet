@@ -65,6 +65,7 @@ proof fn stays_decided(
 // Once an attempt has nothing to wait for, its fallback is just what the rules decide.
 proof fn Attempt.fallback_is_due(self, play: Play, to: Place, profile: Profile) {
   require @spans(play.place, to, profile), not must_wait(play, profile)
+  require play.now is not :interrupted(_, _) or may_make_way(play, profile)
   require every binding in profile.bindings { not is_held(binding, play, profile) }
   claim decides(@fallback, play, Play { place: to, now: play.now }, profile)
 
@@ -163,7 +164,7 @@ proof fn Advance.giving_up_is_due(self, from: Play, profile: Profile) {
   spec play = from.after_all(@outcomes, profile)
 
   require @is_due(from, profile), @next.open is not none, not must_wait(play, profile)
-  require not @next.attempts.is_empty() or (play.now is :down(_) and @next.clock(play) == 0)
+  require may_make_way(play, profile) or (play.now is :down(_) and @next.clock(play) == 0)
   require @next.front(profile) returns _, @give_up(profile) returns _
 
   spec after = @give_up(profile)
@@ -329,6 +330,8 @@ proof fn Advance.giving_up_makes_way(self, reading: Reading, name: Text, profile
   require @next.open is some(open)
     and (@next.asks_for(profile, open, name) returns _)
     and not @next.asks_for(profile, open, name)
+    and (@next.would_finish(profile, open) returns _)
+    and not @next.would_finish(profile, open)
   claim if @give_up(profile) returns after { after.makes_way(reading, name, profile) }
 
   if @give_up(profile) returns after {
@@ -416,7 +419,9 @@ proof fn Reading.following_is_right(
 ) {
   require @stands_for(play, profile), joining.makes_way(self, name, profile)
   require if joining.next.open is some(open) {
-    joining.next.attempts.is_empty()
+    (joining.next.attempts.is_empty()
+        or ((joining.next.would_finish(profile, open) returns _)
+          and joining.next.would_finish(profile, open)))
       and (joining.next.asks_for(profile, open, name) returns _)
       and not joining.next.asks_for(profile, open, name)
   }
