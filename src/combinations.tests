@@ -193,6 +193,46 @@ test "a combination in the next mode doesn't join a stroke that would finish a g
     """
 }
 
+test "a gesture stays finished when a switch joins its last stroke" {
+  bindings = """
+    puff -> tap attack
+    sip -> tap use
+    press right -> hold turn
+    puff, press right -> hold dash
+    puff, hold right+sip -> tap map
+    """
+  events = "0 puff down, 100 puff up, 200 right down, 230 sip down, 350 sip up, 900 right up, "
+    + "2000 puff down, 2100 puff up, 2200 right down, 2230 sip down, 2800 sip up, 2900 right up"
+  expect replayed(bindings, events) == """
+     350  puff, press right     dash down  waited 150 ms
+     350  sip                   tap use
+     900  (right up)            dash up
+    2630  puff, hold right+sip  tap map
+    ends in mode walk, with no buttons down
+
+    """
+}
+
+test "a combination or a tap stays finished too" {
+  bindings = """
+    press left+right -> hold block
+    hold left+right+puff -> tap map
+    puff, right -> tap roll
+    puff, hold right+sip -> tap quit
+    """
+  events = "0 left down, 10 right down, 40 puff down, 150 puff up, 900 left up, 950 right up, "
+    + "2000 puff down, 2100 puff up, 2200 right down, 2230 sip down, 2300 right up, 2350 sip up"
+  expect replayed(bindings, events) == """
+     150  press left+right  block down  waited 140 ms
+     400  (puff at 40)      no match
+     900  (left up)         block up
+    2300  puff, right       tap roll    waited 70 ms
+    2300  (sip at 2230)     no match
+    ends in mode walk, with no buttons down
+
+    """
+}
+
 // Two modes in which many gestures have a combination, and the others can be made of its parts.
 // About half of the switches are only ever tapped, so that they count when they're cut short.
 pub fn random_bindings(edit rng: Rng, tries: Int, max_strokes: Int = 3) -> Text {
