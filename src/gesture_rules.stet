@@ -5,11 +5,13 @@ import ./profile { Binding, Profile }
 import ./reading { Outcome }
 
 // A stroke that has ended. A combination has a part for each switch, and a single switch has none.
-pub spec data Ended { stroke: Stroke, parts: List<Stroke> }
+// `stages` has what the stroke would have been, had each switch that joined it cut it short
+// instead.
+pub spec data Ended { stroke: Stroke, parts: List<Stroke>, stages: List<Stroke> }
 
 // A stroke whose switches are down, and whose length is how long it has lasted so far. `last` is
 // the switch that went down last, and `earlier` has a part for each of the others.
-pub spec data Open { stroke: Stroke, earlier: List<Stroke>, last: Switches }
+pub spec data Open { stroke: Stroke, earlier: List<Stroke>, last: Switches, stages: List<Stroke> }
 
 pub spec type Now =
   | paused(Int)  // The last stroke ended this many milliseconds ago.
@@ -41,6 +43,7 @@ pub spec fn Open.joined_by(self, name: Text, switches: Switches) -> Open {
     stroke: Stroke { switches, length: 0 },
     earlier: @earlier + [@last_part(is_cut_short: true)],
     last: [name],
+    stages: @stages + [@cut_short()],
   }
 }
 
@@ -51,6 +54,7 @@ pub spec fn Open.ends(self, released: Text?) -> Ended {
   Ended {
     stroke: Stroke { ..@stroke, is_cut_short: released is none },
     parts: if @earlier.is_empty() { [] } else { @earlier + [last] },
+    stages: @stages,
   }
 }
 
@@ -67,7 +71,7 @@ pub spec fn just_ended(place: Place) -> Play { Play { place, now: :paused(0) } }
 
 // A stroke of one switch is open.
 pub spec fn alone(stroke: Stroke) -> Now {
-  :down(Open { stroke, earlier: [], last: stroke.switches })
+  :down(Open { stroke, earlier: [], last: stroke.switches, stages: [] })
 }
 
 // A switch goes down without joining anything.
@@ -105,8 +109,32 @@ pub spec fn step_to_come(binding: Binding, place: Place, profile: Profile) -> St
   if agrees(binding, place, profile) { binding.gesture.get(place.ended.size) } else { none }
 }
 
+// How many switches are in the binding's last stroke.
+pub spec fn width(binding: Binding) -> Size {
+  binding.gesture[binding.gesture.size - 1].switches.size
+}
+
+// The binding's last step fits a stroke as it was before some switch joined it. A gesture of one
+// stroke on one switch is left to the parts.
+pub spec fn fits_a_stage(binding: Binding, stages: [Stroke], profile: Profile) -> Bool {
+  (binding.gesture.size > 1 or width(binding) > 1)
+    and any stage in stages { fits(binding, binding.gesture.size - 1, stage, profile) }
+}
+
 pub spec fn has_ended(binding: Binding, place: Place, profile: Profile) -> Bool {
-  agrees(binding, place, profile) and binding.gesture.size <= place.ended.size
+  last = binding.gesture.size - 1
+  made = place.ended.get(last) else return false
+  binding.mode == place.mode
+    and (every at in 0..last { fits(binding, at, place.ended[at].stroke, profile) })
+    and (fits(binding, last, made.stroke, profile) or fits_a_stage(binding, made.stages, profile))
+}
+
+// The binding was finished before a switch joined the open stroke.
+pub spec fn stays_finished(binding: Binding, play: Play, profile: Profile) -> Bool {
+  agrees(binding, play.place, profile)
+    and binding.gesture.size == play.place.ended.size + 1
+    and play.open() is some(open)
+    and fits_a_stage(binding, open.stages, profile)
 }
 
 // The binding ends in a hold, which the open stroke has reached.
@@ -125,7 +153,8 @@ pub spec fn would_finish(play: Play, profile: Profile) -> Bool {
   any binding in profile.bindings {
     agrees(binding, play.place, profile)
       and binding.gesture.size == last + 1
-      and fits(binding, last, open.cut_short(), profile)
+      and (fits(binding, last, open.cut_short(), profile)
+        or fits_a_stage(binding, open.stages, profile))
   }
 }
 
@@ -156,9 +185,16 @@ pub spec fn must_wait(play: Play, profile: Profile) -> Bool {
   any binding in profile.bindings { could_still_match(binding, play, profile) }
 }
 
-pub spec fn Play.begins_with_combination(self) -> Bool {
-  if @place.ended.first() is some(oldest) { return not oldest.parts.is_empty() }
-  @open() is some(open) and not open.earlier.is_empty()
+// How many parts the oldest stroke has.
+pub spec fn Play.oldest_parts(self) -> Int {
+  if @place.ended.first() is some(oldest) { return oldest.parts.size }
+  if @open() is some(open) and not open.earlier.is_empty() { open.earlier.size + 1 } else { 0 }
+}
+
+pub spec fn is_finished(binding: Binding, play: Play, profile: Profile) -> Bool {
+  has_ended(binding, play.place, profile)
+    or is_held(binding, play, profile)
+    or stays_finished(binding, play, profile)
 }
 
 // Rule 2: what fires is the longest gesture that he finished. If the oldest stroke begins none, it
@@ -166,36 +202,43 @@ pub spec fn Play.begins_with_combination(self) -> Bool {
 pub spec fn is_longest(outcome: Outcome, play: Play, profile: Profile) -> Bool {
   match outcome {
     :fired(id) => profile.bindings.get(Int(id)) is some(binding)
-      and none_is_longer(binding.gesture.size, play, profile)
-      and (has_ended(binding, play.place, profile) or is_held(binding, play, profile))
-    :fell_through => none_is_longer(0, play, profile) and play.begins_with_combination()
-    :unmatched => none_is_longer(0, play, profile) and not play.begins_with_combination()
+      and none_is_longer(binding.gesture.size, width(binding), play, profile)
+      and is_finished(binding, play, profile)
+    :fell_through => none_is_longer(0, 0, play, profile) and play.oldest_parts() > 0
+    :unmatched => none_is_longer(0, 0, play, profile) and play.oldest_parts() == 0
   }
 }
 
-pub spec fn none_is_longer(strokes: Int, play: Play, profile: Profile) -> Bool {
+// The longest has the most strokes, and then the most switches in its last.
+pub spec fn none_is_longer(strokes: Int, switches: Int, play: Play, profile: Profile) -> Bool {
   every binding in profile.bindings {
-    if has_ended(binding, play.place, profile) or is_held(binding, play, profile) {
-      binding.gesture.size <= strokes
+    if is_finished(binding, play, profile) {
+      binding.gesture.size < strokes
+        or (binding.gesture.size == strokes and width(binding) <= switches)
     }
   }
 }
 
 // Each part is now a stroke of its own.
 pub spec fn apart(parts: [Stroke]) -> List<Ended> {
-  parts.map(stroke => Ended { stroke, parts: [] })
+  parts.map(stroke => Ended { stroke, parts: [], stages: [] })
 }
 
-// The oldest stroke's parts take its place. If it's still open, its last part carries on.
-pub spec fn Play.falls_through(self) -> Play {
+// The oldest stroke's parts take its place, apart from the first few, which are used up. If it's
+// still open, its last part carries on.
+pub spec fn Play.split(self, used: Size) -> Play {
+  if used >= @oldest_parts() { return @without(1, @place.mode) }
   mode = @place.mode
   if @place.ended.first() is some(oldest) {
-    return Play { place: Place { mode, ended: apart(oldest.parts) + @place.ended[1..] }, now: @now }
+    return Play {
+      place: Place { mode, ended: apart(oldest.parts[used..]) + @place.ended[1..] },
+      now: @now,
+    }
   }
 
   open = @open() else return self
   Play {
-    place: Place { mode, ended: apart(open.earlier) },
+    place: Place { mode, ended: apart(open.earlier[used..]) },
     now: alone(open.last_part(is_cut_short: false)),
   }
 }
@@ -206,15 +249,17 @@ pub spec fn Play.without(self, strokes: Size, mode: Text) -> Play {
   Play { place: Place { mode, ended: @place.ended[strokes..] }, now: @now }
 }
 
-// An outcome uses up its own strokes, and only a change of mode changes the mode.
+// An outcome uses up its own strokes, but no switch that joined the last one later. Only a change
+// of mode changes the mode.
 pub spec fn Play.after(self, outcome: Outcome, profile: Profile) -> Play {
   match outcome {
     :fired(id) => {
       binding = profile.bindings.get(Int(id)) else return self
-      @without(binding.gesture.size, if binding.action is :mode(name) { name } else { @place.mode })
+      mode = if binding.action is :mode(name) { name } else { @place.mode }
+      @without(binding.gesture.size - 1, mode).split(used: width(binding))
     }
     :unmatched => @without(1, @place.mode)
-    :fell_through => @falls_through()
+    :fell_through => @split(used: 0)
   }
 }
 

@@ -41,6 +41,12 @@ pub fn Made.parts(self) -> List<Made> {
   parts + [Made { ..self, switches, was_overlapped, earlier: [] }]
 }
 
+// The stroke as it would have been, had it been cut short with just its first few switches down.
+pub fn Made.first(self, count: Int) -> Made {
+  parts = @parts()
+  Made { ..parts[count - 1], switches: parts[..count].flat_map(part => part.switches).sorted() }
+}
+
 // With no binding, a stroke was discarded. `last` is the last stroke that it used up.
 pub data Decision { binding: Binding?, last: Made, waited: Int }
 
@@ -89,6 +95,26 @@ fn Model.has_finished(self, profile: Profile, binding: Binding) -> Bool {
     and not @guesses(profile, binding)
 }
 
+// If more switches joined what would be the binding's last stroke, takes them off it as parts.
+fn Model.split_for(self, binding: Binding) -> Model? {
+  last = binding.gesture.size - 1
+  made = try @strokes.get(last)
+  count = binding.gesture[last].switches.size
+  if binding.mode != @mode or count >= made.switches.size or (last == 0 and count == 1) {
+    return none
+  }
+
+  Model {
+    mode: @mode,
+    strokes: @strokes[..last] + [made.first(count)] + made.parts()[count..] + @strokes[last + 1..],
+  }
+}
+
+fn Model.can_fire(self, profile: Profile, binding: Binding) -> Bool {
+  split = @split_for(binding) else return @has_finished(profile, binding)
+  split.has_finished(profile, binding)
+}
+
 pub fn Model.could_still_match(self, profile: Profile, binding: Binding) -> Bool {
   made = @strokes.last() else return false
   at = @strokes.size - 1
@@ -101,14 +127,15 @@ pub fn Model.could_still_match(self, profile: Profile, binding: Binding) -> Bool
 
 // Fires the longest finished gesture. Or else the oldest stroke falls through, or is discarded.
 fn Model.decide(edit self, profile: Profile) -> List<Decision> {
-  finished = profile.bindings.filter(binding => @has_finished(profile, binding))
-  binding = finished.max_by(each => each.gesture.size) else {
+  finished = profile.bindings.filter(binding => @can_fire(profile, binding))
+  binding = finished.max_by(each => (each.gesture.size, each.last_step().switches.size)) else {
     oldest = @strokes.remove(0)
     if oldest.switches.size == 1 { return [Decision { binding: none, last: oldest, waited: 0 }] }
     @strokes = oldest.parts() + @strokes
     return []
   }
 
+  if @split_for(binding) is some(split) { self = split }
   size = binding.gesture.size
   last = @strokes[size - 1]
   step = binding.gesture[size - 1]
@@ -174,9 +201,7 @@ fn Model.cut_short(edit self, open: Made) {
 fn Model.would_finish(self, profile: Profile, open: Made) -> Bool {
   var cut = self
   cut.cut_short(open)
-  profile.bindings.any(
-    each => each.gesture.size == @strokes.size and cut.has_finished(profile, each)
-  )
+  profile.bindings.any(each => each.gesture.size == @strokes.size and cut.can_fire(profile, each))
 }
 
 pub fn Model.down(edit self, profile: Profile, name: Text) -> List<Decision> {

@@ -241,15 +241,6 @@ test "another switch in a gesture's last stroke never leaves him with less than 
       }
 
       for intruder in profile.switches.filter(name => not last.switches.has(name)) {
-        // For now, this leaves out a combination in a gesture that begins at the same stroke.
-        if profile.modes["one"].any(other => {
-          profile.bindings[other].gesture.get(meant.gesture.size - 1) is some(step)
-            and step.switches.has(intruder)
-            and step.switches.size > last.switches.size
-        }) {
-          continue
-        }
-
         for _ in 0..5 {
           first = run(compiled, disturbed(edit rng, profile, id, intruder)).entries[0].cause
           used = if first is :fired(fired, _) {

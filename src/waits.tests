@@ -175,12 +175,14 @@ fn Play.time_to_stop(self, stops: Stops) -> Int? {
   (stops.strokes.first_where(stop => stop > last.length) else (2 * ages)) - last.length
 }
 
-// The undecided strokes, with each combination followed by its parts.
+// The undecided strokes, with each combination followed by its parts, and by what it was before a
+// third or later switch joined it.
 fn Play.strokes_and_parts(self) -> List<Made> {
   var found = List<Made>()
   for made in @player.strokes {
     found.push(made)
     if made.switches.size > 1 { found += made.parts() }
+    for count in 2..made.switches.size { found.push(made.first(count)) }
   }
 
   found

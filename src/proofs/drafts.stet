@@ -437,7 +437,7 @@ proof fn Parts.end_is_right(
   claim @ended(profile, elapsed, is_cut_short)
     .stands_for(Place { mode, ended: apart(real.earlier + [last]) }, profile)
 
-  ending = Ending { place, real: Ended { stroke: last, parts: [] } }
+  ending = Ending { place, real: Ended { stroke: last, parts: [], stages: [] } }
   prove @earlier.can_read_single(
     ending,
     Stroke { switches: @last, length: elapsed, is_cut_short },

@@ -151,7 +151,7 @@ proof fn Reading.parts_carry_on(
   require @stands_for(play, profile), @clock(play) == 0, play.now is :down(_)
   require @attempts.is_empty(), @open == open, @parts == parts
 
-  spec fallen = play.falls_through()
+  spec fallen = play.split(used: 0)
   spec next = parts.earlier.reading(OpenStroke { switches: parts.last, elapsed: open.elapsed })
   spec to = fallen.after_all(parts.earlier.outcomes, profile)
   claim are_due(parts.earlier.outcomes, fallen, profile)
@@ -197,7 +197,7 @@ proof fn Advance.giving_up_is_due(self, from: Play, profile: Profile) {
     prove after.next.follows(to, profile)
     prove after.next.stands_for(to, profile)
   } else if @next.parts is some(parts) {
-    fallen = play.falls_through()
+    fallen = play.split(used: 0)
     @next.parts_carry_on(open, parts, play, profile)
     prove is_due(:fell_through, play, profile)
     decides_in_turn(@outcomes, [:fell_through], from, play, fallen, profile)
