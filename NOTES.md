@@ -13,7 +13,8 @@
 1. My gesture fires as soon as it's finished and no other binding could still match. It fires no
    sooner, unless another group changes the mode.
 2. Nothing fires that I didn't do, and no stroke of mine is used twice. A gesture that I finished isn't
-   lost because a longer one, or a combination, fell through, or because any group changed the mode.
+   lost because a longer one, or a combination, fell through, because a switch joined its last stroke, or
+   because any group changed the mode.
 3. Changing modes lets go of every button that the old mode was holding, in every group.
 4. No button sticks: one that I hold with a switch, even as part of a combination, comes up when I let go.
 5. Two bindings that match the same timings in one mode are refused, with an example that really
@@ -47,6 +48,10 @@
 - Each switch of a combination has to go down less than the `together` time after the one before.
 - Switches only join up if a binding that could still match asks for it. If cutting a stroke short would
   finish a gesture, no switch joins that stroke for a gesture that begins later than that one, in any mode.
+- A gesture stays finished when a switch joins its last stroke, if cutting that stroke short there would
+  have left it finished. A gesture of one stroke on one switch is still just a part.
+- Once nothing could still match, the longest gesture from the oldest stroke wins: most strokes, then most
+  switches in the last. The switches that joined after it are read as parts.
 - A combination that begins no gesture falls through, once it's the oldest undecided stroke and no
   binding could still match. It's then read as its parts, in the mode in force: one stroke for each
   switch, in the order that they went down, ahead of any later strokes. They don't join each other again.
@@ -66,7 +71,8 @@
 - Changing to the mode that's already in force releases every button too.
 - If a gesture had to wait past the end of its last stroke, its `hold` action is a tap. But a part that
   was cut short holds its button until its own switch comes up, if it fires just as the combination
-  falls through, the combination didn't end at an earlier event, and the switch is still down.
+  falls through, the combination didn't end at an earlier event, and the switch is still down. So does a
+  gesture that stayed finished as a switch joined it, if all the switches of its last stroke are down.
 - A button that's down for several reasons comes up when the last one ends. Tapping it does nothing.
 - The mode and the buttons are shared, so one group can toggle off what another toggled on.
 - Timeouts in the same millisecond run in the order of the `group` lines.

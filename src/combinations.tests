@@ -233,6 +233,62 @@ test "a combination or a tap stays finished too" {
     """
 }
 
+test "the most strokes win, and then the most switches in the last" {
+  bindings = """
+    puff, press left -> hold dash
+    puff, press left+right -> hold slide
+    puff, hold left+right+sip -> tap map
+    press left+right+sip -> tap quit
+    sip -> tap use
+    """
+  events = "0 puff down, 100 puff up, 200 left down, 210 right down, 220 sip down, 300 sip up, "
+    + "800 right up, 900 left up"
+  expect replayed(bindings, events) == """
+    300  puff, press left+right  slide down  waited 90 ms
+    300  sip                     tap use
+    800  (right up)              slide up
+    ends in mode walk, with no buttons down
+
+    """
+}
+
+test "the switches that joined later are parts in the new mode, and the last can carry on" {
+  bindings = """
+    press left+right -> mode menu
+    left+right+sip+puff -> tap map
+    mode menu
+    sip -> tap back
+    hold puff 1s -> hold zoom
+    """
+  events = "0 left down, 10 right down, 20 sip down, 30 puff down, 1500 puff up"
+  expect replayed(bindings, events) == """
+     430  press left+right  mode menu  waited 420 ms
+     430  sip               tap back   waited 400 ms
+    1030  hold puff 1s      zoom down
+    1500  (puff up)         zoom up
+    ends in mode menu, with no buttons down
+
+    """
+}
+
+test "a gesture that stays finished taps its button if one of its switches is up, or it's late" {
+  bindings = """
+    press left+right -> hold block
+    hold left+right+puff -> tap map
+    left+right+sip, sip -> tap quit
+    """
+  events = "0 left down, 10 right down, 40 puff down, 150 left up, 160 right up, 170 puff up, "
+    + "1000 left down, 1010 right down, 1040 sip down, 1150 sip up"
+  expect replayed(bindings, events) == """
+     150  press left+right  tap block  waited 140 ms
+     150  (puff at 40)      no match
+    1400  press left+right  tap block  waited 390 ms
+    1400  (sip at 1040)     no match
+    ends in mode walk, with no buttons down
+
+    """
+}
+
 // Two modes in which many gestures have a combination, and the others can be made of its parts.
 // About half of the switches are only ever tapped, so that they count when they're cut short.
 pub fn random_bindings(edit rng: Rng, tries: Int, max_strokes: Int = 3) -> Text {

@@ -3,17 +3,18 @@
 // Strokes are read as a lexer reads letters: the longest gesture wins, and what's left over is read
 // again. A table can't go back over its input, so a Reading also follows each of those second
 // readings as it goes, in case it's needed. In the same way, it reads a combination's parts in case
-// that falls through.
+// that falls through, and remembers a gesture that was finished before a switch joined it.
 //
 // The claims on after_down, after_up, after_timeout and at_mode_change say that each keeps the
 // rules in gesture_rules.stet, for every play that the reading stands for.
-part reading_meaning, proofs/reading, proofs/drafts
+part reading_meaning, proofs/reading, proofs/drafts, proofs/joining
 
 import ./gesture { Millis, Step, Stroke, Switches, joined, presses }
 import ./gesture_rules {
-  Ended, Interruption, Now, Open, Place, Play, apart, are_due, could_still_match, decide_all_before,
-  fits, has_ended, is_due, is_held, is_longest, is_unbound, just_ended, must_wait, only_taps,
-  step_to_come, may_make_way, would_finish,
+  Ended, Interruption, Now, Open, Place, Play, agrees, apart, are_due, could_still_match,
+  decide_all_before, fits, has_ended, is_due, is_held, is_longest, is_unbound, just_ended,
+  must_wait, only_taps, step_to_come, may_make_way, would_finish, fits_a_stage, width,
+  stays_finished, is_finished,
 }
 import ./profile { Binding, BindingId, Profile }
 
@@ -46,7 +47,9 @@ pub data OpenStroke { switches: Switches, elapsed: Millis }
 type Draft { outcomes: List<Outcome> = [], attempts: List<Attempt> = [], fallback_mode: Text }
 
 // An open stroke, read as its parts. The last one has been down for as long as the whole has.
-type Parts { earlier: Draft, last: Switches }
+// If a gesture stays finished, the parts are just the switches that joined after it, and `kept` is
+// the attempt that falls back to it. That leaves no strokes for any later attempt.
+type Parts { earlier: Draft, last: Switches, kept: Attempt? = none }
 
 pub type Reading {
   attempts: List<Attempt>,  // Each one only counts once those before it have failed.
@@ -81,10 +84,14 @@ pub fn Reading.ended_presses(self, profile: Profile) -> Int {
       result == play.place.ended.sum(each => each.stroke.switches.size)
     }
   } by {
-    if @attempts.first() is some(oldest) { oldest.counts_presses(play.place, profile) }
+    if @attempts.first() is some(oldest) {
+      oldest.counts_presses(play.place, profile)
+    } else if @parts?.kept is some(kept) {
+      kept.counts_presses(play.place, profile)
+    }
   }
 
-  front = @attempts.first() else return 0
+  front = @attempts.first() else @parts?.kept else return 0
   presses(profile.bindings[front.candidates[0]].gesture[..front.strokes])
 }
 
@@ -107,12 +114,18 @@ fn Draft.reading(self, open: OpenStroke?) -> Reading {
 }
 
 // The attempt that begins with the next stroke to end.
-fn Reading.fresh_attempt(self, profile: Profile) -> Attempt {
-  Attempt { strokes: 0, candidates: profile.modes[@fallback_mode], fallback: [:unmatched] }
+fn fresh_attempt(profile: Profile, mode: Text, otherwise: Outcome) -> Attempt {
+  Attempt { strokes: 0, candidates: profile.modes[mode], fallback: [otherwise] }
+}
+
+// The attempt that comes after the others, and whose fallback decides the open stroke.
+fn Reading.last_attempt(self, profile: Profile) -> Attempt {
+  parts = @parts else return fresh_attempt(profile, @fallback_mode, :unmatched)
+  parts.kept else fresh_attempt(profile, @fallback_mode, :fell_through)
 }
 
 fn Reading.front(self, profile: Profile) -> Attempt {
-  if @attempts.is_empty() { @fresh_attempt(profile) } else { @attempts[0] }
+  if @attempts.is_empty() { @last_attempt(profile) } else { @attempts[0] }
 }
 
 fn Attempt.next_step(self, profile: Profile, id: BindingId) -> read Step {
@@ -216,7 +229,7 @@ fn Advance.give_up(take self, profile: Profile) -> Advance {
   if @next.attempts.is_empty() and @next.open is some(open) and @next.parts is some(parts) {
     last = OpenStroke { switches: parts.last, elapsed: open.elapsed }
     return Advance {
-      outcomes: @outcomes + [:fell_through] + parts.earlier.outcomes,
+      outcomes: @outcomes + front.fallback + parts.earlier.outcomes,
       next: parts.earlier.reading(last),
     }
   }
@@ -271,7 +284,9 @@ fn Reading.asks_for(self, profile: Profile, open: OpenStroke, name: Text) -> Boo
 // Whether cutting the open stroke short would finish a gesture that begins with the oldest.
 fn Reading.would_finish(self, profile: Profile, open: OpenStroke) -> Bool {
   claim every play: Play {
-    if @stands_for(play, profile) and @open == open { result == would_finish(play, profile) }
+    if @stands_for(play, profile) and @open == open and not @attempts.is_empty() {
+      result == would_finish(play, profile)
+    }
   } by {
     @front_is_right(play, profile)
   }
@@ -280,7 +295,7 @@ fn Reading.would_finish(self, profile: Profile, open: OpenStroke) -> Bool {
 }
 
 // Gives up attempts until one asks for the switch to join, or would be finished if it didn't, or
-// only the open stroke is left.
+// only the last is left.
 fn Reading.interrupt(self, profile: Profile, name: Text) -> Advance {
   claim result.makes_way(self, name, profile)
   claim result.next.open is none or result.next.open == @open
@@ -297,35 +312,46 @@ fn Reading.interrupt(self, profile: Profile, name: Text) -> Advance {
   advance
 }
 
+// The gesture that stays finished if a switch joins the open stroke now. One stroke on one switch
+// is left to the parts.
+fn Attempt.keeps(self, profile: Profile, open: OpenStroke) -> BindingId? {
+  if @strokes == 0 and open.switches.size == 1 { return none }
+  @finished_by(profile, open.cut_short())
+}
+
 // Adds a switch to the open stroke, which cuts its last part short.
 fn Reading.joined_by(self, profile: Profile, open: OpenStroke, name: Text) -> Reading {
   proved require @open == open
   claim result.joins(self, name, profile)
 
+  wider = OpenStroke { switches: joined(open.switches, name), elapsed: 0 }
+  attempts = @attempts + [@last_attempt(profile)]
+  for at, attempt in attempts {
+    invariant @finds_none_in(attempts[..at], profile)
+
+    proof @keeps_what_fits(at, attempt, open, profile)
+    id = attempt.keeps(profile, open) else continue
+    binding = profile.bindings[id]
+    grown = Reading {
+      attempts: @attempts[..at],
+      fallback_mode: binding.mode,
+      open: wider,
+      parts: Parts {
+        earlier: Draft { fallback_mode: binding.mode_after() },
+        last: [name],
+        kept: Attempt { ..attempt, fallback: [:fired(id)] },
+      },
+    }
+
+    proof @keeping_is_right(at, attempt, id, name, grown, profile)
+    return grown
+  }
+
   parts = @parts
     else Parts { earlier: Draft { fallback_mode: @fallback_mode }, last: open.switches }
-  switches = joined(open.switches, name)
   earlier = parts.ended(profile, open.elapsed, is_cut_short: true)
-  grown = Reading {
-    ..self,
-    open: OpenStroke { switches, elapsed: 0 },
-    parts: Parts { earlier, last: [name] },
-  }
-
-  prove every play: Play {
-    if @stands_for(play, profile) and play.open() is some(real) {
-      grown.open is some(wider)
-        and grown.follows(
-          Play { place: play.place, now: :down(real.joined_by(name, wider.switches)) },
-          profile,
-        )
-    }
-  } by {
-    if play.open() is some(made) {
-      parts.end_is_right(open.elapsed, true, @fallback_mode, made, profile)
-    }
-  }
-
+  grown = Reading { ..self, open: wider, parts: Parts { earlier, last: [name], kept: parts.kept } }
+  proof @parting_is_right(open, parts, name, grown, profile)
   grown
 }
 
@@ -443,28 +469,23 @@ fn Draft.followed_by(take self, take attempt: Attempt) -> Draft {
   self
 }
 
-// Reads one more stroke. `otherwise` is what that comes to if it belongs to no gesture.
-fn Draft.after(self, profile: Profile, stroke: Stroke, otherwise: Draft) -> Draft {
+// Reads one more stroke. If that finishes no gesture, it comes to the fallback of `last`, which is
+// the attempt after the draft's own, and then to `rest`.
+fn Draft.after(self, profile: Profile, stroke: Stroke, last: Attempt, rest: Draft) -> Draft {
   claim every ending: Ending {
-    if @can_read(ending, stroke, otherwise, profile) { result.stands_for(ending.whole(), profile) }
+    if @can_read(ending, stroke, last, rest, profile) { result.stands_for(ending.whole(), profile) }
   }
 
-  fresh = Attempt {
-    strokes: 0,
-    candidates: profile.modes[@fallback_mode],
-    fallback: otherwise.outcomes,
-  }
-
-  var draft = Draft { outcomes: @outcomes, fallback_mode: otherwise.fallback_mode }
-  proof @covers_none(draft, stroke, otherwise, profile)
-  for at, attempt in @attempts + [fresh] {
-    invariant draft.fallback_mode == otherwise.fallback_mode
+  var draft = Draft { outcomes: @outcomes, fallback_mode: rest.fallback_mode }
+  proof @covers_none(draft, stroke, last, rest, profile)
+  for at, attempt in @attempts + [Attempt { ..last, fallback: last.fallback + rest.outcomes }] {
+    invariant draft.fallback_mode == rest.fallback_mode
 
     // The draft accounts for the attempts so far, each with the new stroke.
-    invariant draft.covers_first(at, none, self, stroke, otherwise, profile)
+    invariant draft.covers_first(at, none, self, stroke, last, rest, profile)
 
     (longer, finished) = attempt.after(profile, stroke)
-    proof @covers_one_more(draft, at, attempt, stroke, otherwise, profile)
+    proof @covers_one_more(draft, at, attempt, stroke, last, rest, profile)
     draft = draft.followed_by(longer)
 
     // A finished gesture takes all of this attempt's strokes, which leaves none for later ones.
@@ -473,8 +494,8 @@ fn Draft.after(self, profile: Profile, stroke: Stroke, otherwise: Draft) -> Draf
     }
   }
 
-  proof @covers_all(draft, stroke, otherwise, profile)
-  draft.attempts += otherwise.attempts
+  proof @covers_all(draft, stroke, last, rest, profile)
+  draft.attempts += rest.attempts
   draft
 }
 
@@ -483,8 +504,8 @@ fn Draft.after_single(self, profile: Profile, stroke: Stroke) -> Draft {
     if @can_read_single(ending, stroke, profile) { result.stands_for(ending.whole(), profile) }
   }
 
-  otherwise = Draft { outcomes: [:unmatched], fallback_mode: @fallback_mode }
-  @after(profile, stroke, otherwise)
+  last = fresh_attempt(profile, @fallback_mode, :unmatched)
+  @after(profile, stroke, last, Draft { fallback_mode: @fallback_mode })
 }
 
 fn Parts.ended(self, profile: Profile, length: Millis, is_cut_short: Bool) -> Draft {
@@ -504,7 +525,7 @@ fn Reading.end_stroke(self, profile: Profile, released: Text?) -> Draft {
     prove every play: Play {
       if @stands_for(play, profile) and play.open() is some(real) {
         draft.can_read_single(
-          Ending { place: play.place, real: real.ends(released) },
+          Ending { place: play.place, base: cleared(@fallback_mode), real: real.ends(released) },
           stroke,
           profile,
         )
@@ -515,24 +536,23 @@ fn Reading.end_stroke(self, profile: Profile, released: Text?) -> Draft {
   }
 
   is_last_released = released is some(name) and parts.last.has(name)
-  split = parts.ended(profile, open.elapsed, is_cut_short: not is_last_released)
-  otherwise = Draft { ..split, outcomes: [Outcome.fell_through] + split.outcomes }
+  rest = parts.ended(profile, open.elapsed, is_cut_short: not is_last_released)
+  last = @last_attempt(profile)
   prove every play: Play {
     if @stands_for(play, profile) and play.open() is some(real) {
       draft.can_read(
-        Ending { place: play.place, real: real.ends(released) },
+        Ending { place: play.place, base: @base(play.place, profile), real: real.ends(released) },
         stroke,
-        otherwise,
+        last,
+        rest,
         profile,
       )
     }
   } by {
-    if play.open() is some(made) {
-      parts.end_is_right(open.elapsed, not is_last_released, @fallback_mode, made, profile)
-    }
+    @can_end(open, parts, released, play, profile)
   }
 
-  draft.after(profile, stroke, otherwise)
+  draft.after(profile, stroke, last, rest)
 }
 
 // One of the open stroke's switches comes up, which ends the stroke.
@@ -608,11 +628,11 @@ fn Reading.attempts_threshold(
   claim if result is some(threshold) { threshold > open.elapsed }
   claim every length: Int {
     if not (result is some(threshold) and length >= threshold) {
-      are_blind_to(@attempts, @fallback_mode, open.lag(length), together, profile)
+      @attempts_are_blind_to(open.lag(length), together, profile)
     }
   }
 
-  attempts = @attempts + [@fresh_attempt(profile)]
+  attempts = @attempts + [@last_attempt(profile)]
   attempts.filter_map(attempt => attempt.next_threshold(profile, open, together)).min()
 }
 

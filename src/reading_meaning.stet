@@ -64,18 +64,89 @@ spec fn Draft.stands_for(self, place: Place, profile: Profile) -> Bool {
   cover(@outcomes, @attempts, place, cleared(@fallback_mode), profile)
 }
 
+// The candidate was finished before a switch joined the stroke that has these stages.
+spec fn Attempt.has_kept(self, id: BindingId, stages: [Stroke], profile: Profile) -> Bool {
+  @candidates.has(id)
+    and profile.bindings.get(Int(id)) is some(binding)
+    and binding.gesture.size == @strokes + 1
+    and fits_a_stage(binding, stages, profile)
+}
+
+spec fn Attempt.keeps_none(self, stages: [Stroke], profile: Profile) -> Bool {
+  every id: BindingId { not @has_kept(id, stages, profile) }
+}
+
+// The binding that the fallback fires, if it does nothing else.
+spec fn Attempt.kept_binding(self, profile: Profile) -> Binding? {
+  if @fallback is [:fired(id)] { profile.bindings.get(Int(id)) } else { none }
+}
+
+// The fallback is the candidate that was finished with the most switches.
+spec fn Attempt.keeps_widest(self, stages: [Stroke], profile: Profile) -> Bool {
+  @fallback is [:fired(id)] and @has_kept(id, stages, profile) and every other: BindingId {
+    if @has_kept(other, stages, profile) {
+      width(profile.bindings[other]) <= width(profile.bindings[id])
+    }
+  }
+}
+
+// Where the attempt after these begins.
+spec fn past(attempts: [Attempt], from: Place, profile: Profile) -> Place {
+  first = attempts.first() else return from
+  past(attempts[1..], place_after(first.fallback, from, profile), profile)
+}
+
+// Where the last attempt begins.
+spec fn Reading.base(self, place: Place, profile: Profile) -> Place {
+  if @parts?.kept is none { cleared(@fallback_mode) } else { past(@attempts, place, profile) }
+}
+
+// Those of a combination's parts that no kept gesture takes, in the mode that reads them.
+spec fn Parts.left_of(self, mode: Text, parts: [Stroke], profile: Profile) -> Place {
+  if @kept is some(kept) and kept.kept_binding(profile) is some(binding) {
+    Place { mode: binding.mode_after(), ended: apart(parts[min(width(binding), parts.size)..]) }
+  } else {
+    Place { mode, ended: apart(parts) }
+  }
+}
+
+// Only the last attempt has a gesture that stays finished, and it falls back to the longest.
+spec fn Reading.keeps_right(self, base: Place, stages: [Stroke], profile: Profile) -> Bool {
+  (every attempt in @attempts { attempt.keeps_none(stages, profile) })
+    and if @parts?.kept is some(kept) {
+      base.mode == @fallback_mode
+        and kept.begins_at(base, profile)
+        and kept.keeps_widest(stages, profile)
+    } else {
+      every binding in profile.bindings {
+        not (binding.mode == @fallback_mode
+          and binding.gesture.size == 1
+          and fits_a_stage(binding, stages, profile))
+      }
+    }
+}
+
+// The stroke has grown one switch at a time.
+spec fn is_well_formed(real: Open) -> Bool {
+  real.last.size == 1
+    and real.stroke.switches.size == real.earlier.size + 1
+    and every stage in real.stages { stage.switches.size <= real.earlier.size }
+}
+
 // The reading has taken in the play's strokes, though time may have passed since.
 pub spec fn Reading.follows(self, play: Play, profile: Profile) -> Bool {
-  if not lead_to(@attempts, play.place, cleared(@fallback_mode), profile) { return false }
-  real = play.open() else return @open is none
-  if @open?.switches != real.stroke.switches { return false }
-  parts = @parts else return real.earlier.is_empty() and real.last == real.stroke.switches
+  base = @base(play.place, profile)
+  if not lead_to(@attempts, play.place, base, profile) { return false }
+  real = play.open() else return @open is none and @parts is none
+  if @open?.switches != real.stroke.switches or not is_well_formed(real) { return false }
+  parts = @parts
+    else return real.earlier.is_empty()
+      and real.stages.is_empty()
+      and real.last == real.stroke.switches
   not real.earlier.is_empty()
     and real.last == parts.last
-    and parts.earlier.stands_for(
-      Place { mode: @fallback_mode, ended: apart(real.earlier) },
-      profile,
-    )
+    and @keeps_right(base, real.stages, profile)
+    and parts.earlier.stands_for(parts.left_of(@fallback_mode, real.earlier, profile), profile)
 }
 
 // What the table's clock shows in this play.
@@ -126,9 +197,16 @@ spec fn are_blind_to(
     }
 }
 
+// The lag makes no difference to any of the reading's attempts, including the last.
+spec fn Reading.attempts_are_blind_to(self, lag: Lag, together: Int, profile: Profile) -> Bool {
+  kept = @parts?.kept else return are_blind_to(@attempts, @fallback_mode, lag, together, profile)
+  kept.is_blind_to(lag, together, profile)
+    and every attempt in @attempts { attempt.is_blind_to(lag, together, profile) }
+}
+
 // Neither the open stroke nor its last part would be read differently at this length.
 spec fn Reading.is_blind_to(self, open: OpenStroke, length: Int, profile: Profile) -> Bool {
-  are_blind_to(@attempts, @fallback_mode, open.lag(length), profile.timing.together, profile)
+  @attempts_are_blind_to(open.lag(length), profile.timing.together, profile)
     and if @parts is some(parts) {
       lag = Lag { switches: parts.last, noted: open.elapsed, length }
       are_blind_to(parts.earlier.attempts, parts.earlier.fallback_mode, lag, 0, profile)

@@ -1,12 +1,6 @@
 // Why a Draft is still right with one more stroke, and so why a combination's parts are.
 part of reading
 
-// Where the attempt after these begins.
-spec fn past(attempts: [Attempt], from: Place, profile: Profile) -> Place {
-  first = attempts.first() else return from
-  past(attempts[1..], place_after(first.fallback, from, profile), profile)
-}
-
 proof fn lead_in_turn(
   first: [Attempt],
   second: [Attempt],
@@ -56,11 +50,12 @@ proof fn lead_through(attempts: [Attempt], at: Int, from: Place, to: Place, prof
 proof fn one_more_stroke(binding: Binding, place: Place, real: Ended, profile: Profile) {
   spec goes_on = step_to_come(binding, place, profile) is not none
     and fits(binding, place.ended.size, real.stroke, profile)
+  spec is_kept = agrees(binding, place, profile) and fits_a_stage(binding, real.stages, profile)
   spec is_last = binding.gesture.size == place.ended.size + 1
   claim (step_to_come(binding, place.followed_by([real]), profile) is not none)
     == (goes_on and not is_last)
   claim has_ended(binding, place.followed_by([real]), profile)
-    == (has_ended(binding, place, profile) or (goes_on and is_last))
+    == (has_ended(binding, place, profile) or (is_last and (goes_on or is_kept)))
 }
 
 // Where a fallback leads, once a stroke may have finished a binding.
@@ -98,9 +93,34 @@ spec fn lag_of(noted: Stroke, real: Stroke) -> Lag {
   Lag { switches: noted.switches, noted: noted.length, length: real.length }
 }
 
-// What becomes of a stroke that belongs to no gesture.
-spec fn outcome_alone(real: Ended) -> Outcome {
-  if real.parts.is_empty() { :unmatched } else { :fell_through }
+// A stroke has no more parts than switches, and fewer switches at each of its stages.
+spec fn has_grown(real: Ended) -> Bool {
+  real.parts.size <= real.stroke.switches.size
+    and every stage in real.stages { stage.switches.size < real.stroke.switches.size }
+}
+
+// The fallback begins with what becomes of a stroke that no gesture takes whole.
+spec fn Attempt.is_last_for(self, real: Ended, profile: Profile) -> Bool {
+  match @fallback {
+    [:fired(_)] => @keeps_widest(real.stages, profile)
+    [:unmatched] => @strokes == 0 and real.parts.is_empty() and @keeps_none(real.stages, profile)
+    [:fell_through] =>
+      @strokes == 0 and not real.parts.is_empty() and @keeps_none(real.stages, profile)
+    else => false
+  }
+}
+
+// The code's test on a threshold agrees with the rule's test on the real length.
+proof fn Attempt.reads_as_made(self, from: Place, noted: Stroke, real: Stroke, profile: Profile) {
+  require @begins_at(from, profile)
+  require rounds_down(noted, real), @is_blind_to(lag_of(noted, real), 0, profile)
+  claim every id: BindingId {
+    if profile.bindings.get(Int(id)) is some(binding) {
+      (@steps_left(id, noted, profile) is not none)
+        == (step_to_come(binding, from, profile) is not none
+          and fits(binding, from.ended.size, real, profile))
+    }
+  }
 }
 
 // An attempt is still right with one more stroke, though it only knows its last threshold.
@@ -116,26 +136,19 @@ proof fn Attempt.goes_on(
 
   require @begins_at(from, profile), @after(profile, noted) returns _
   require rounds_down(noted, real.stroke), @is_blind_to(lag_of(noted, real.stroke), 0, profile)
-  require @fallback.first() is some(first)
-    and decides(@fallback[1..], now.after(first, profile), just_ended(to), profile)
-    and if @strokes == 0 {
-      first == outcome_alone(real)
-    } else {
-      is_longest(first, just_ended(from), profile)
-    }
+  require has_grown(real),
+    @fallback.first() is some(first)
+      and decides(@fallback[1..], now.after(first, profile), just_ended(to), profile)
+      and (Attempt { ..self, fallback: [first] }.is_last_for(real, profile)
+        or (@strokes > 0
+          and @keeps_none(real.stages, profile)
+          and is_longest(first, just_ended(from), profile)))
 
   claim @after(profile, noted).0
     .spans(now.place, end_after(@after(profile, noted).1, to, profile), profile)
 
   (longer, finished) = @after(profile, noted)
-  prove every id: BindingId {
-    if profile.bindings.get(Int(id)) is some(binding) {
-      (@steps_left(id, noted, profile) is not none)
-        == (step_to_come(binding, from, profile) is not none
-          and fits(binding, from.ended.size, real.stroke, profile))
-    }
-  }
-
+  @reads_as_made(from, noted, real.stroke, profile)
   prove every id: BindingId {
     longer.candidates.has(id)
       == (profile.bindings.get(Int(id)) is some(binding)
@@ -146,10 +159,20 @@ proof fn Attempt.goes_on(
     }
   }
 
-  if finished is none {
-    prove every id: BindingId, binding in profile.bindings {
-      has_ended(binding, now.place, profile) == has_ended(binding, from, profile)
-    }
+  prove every id: BindingId, binding in profile.bindings {
+    is_finished(binding, now, profile)
+      == (has_ended(binding, from, profile)
+        or @steps_left(id, noted, profile) == 0
+        or @has_kept(id, real.stages, profile))
+  } by {
+    one_more_stroke(binding, from, real, profile)
+  }
+
+  if finished is some(id) {
+    prove is_longest(:fired(id), now, profile)
+    prove now.after(:fired(id), profile) == just_ended(end_after(finished, to, profile))
+  } else {
+    prove is_longest(@fallback[0], now, profile)
   }
 }
 
@@ -201,8 +224,13 @@ proof fn Draft.covers_what_follows(
   lead_in_turn(@attempts[..at], [longer], first, start, to, profile)
 }
 
-// The strokes that a draft stands for, and the one that has just ended after them.
-spec data Ending { place: Place, real: Ended }
+// The strokes that a draft has, where its attempts leave off, and the stroke that has just ended.
+spec data Ending { place: Place, base: Place, real: Ended }
+
+// What's left once the last attempt has fallen back.
+spec fn Ending.past(self, last: Attempt, profile: Profile) -> Place {
+  place_after(last.fallback, @base.followed_by([@real]), profile)
+}
 
 spec fn Ending.whole(self) -> Place { @place.followed_by([@real]) }
 
@@ -211,33 +239,36 @@ spec fn Draft.can_read(
   self,
   ending: Ending,
   noted: Stroke,
-  otherwise: Draft,
+  last: Attempt,
+  rest: Draft,
   profile: Profile,
 ) -> Bool {
   opaque
   real = ending.real
-  parts = Place { mode: @fallback_mode, ended: apart(real.parts) }
-  @stands_for(ending.place, profile)
+  lag = lag_of(noted, real.stroke)
+  cover(@outcomes, @attempts, ending.place, ending.base, profile)
+    and has_grown(real)
     and rounds_down(noted, real.stroke)
-    and are_blind_to(@attempts, @fallback_mode, lag_of(noted, real.stroke), 0, profile)
-    and otherwise.outcomes.first() == outcome_alone(real)
-    and cover(
-      otherwise.outcomes[1..],
-      otherwise.attempts,
-      parts,
-      cleared(otherwise.fallback_mode),
-      profile,
-    )
+    and (every attempt in @attempts {
+      attempt.is_blind_to(lag, 0, profile) and attempt.keeps_none(real.stages, profile)
+    })
+    and last.begins_at(ending.base, profile)
+    and last.is_blind_to(lag, 0, profile)
+    and last.is_last_for(real, profile)
+    and rest.stands_for(ending.past(last, profile), profile)
 }
 
-// Where an attempt begins, counting the fresh one. Past that, it's where those for the parts begin.
-spec fn Draft.start_of(self, at: Int, ending: Ending, otherwise: Draft, profile: Profile) -> Place {
+// Where an attempt begins, counting the last one. Past that, it's where those for the parts begin.
+spec fn Draft.start_of(
+  self,
+  at: Int,
+  ending: Ending,
+  last: Attempt,
+  rest: Draft,
+  profile: Profile,
+) -> Place {
   if not (0 <= at <= @attempts.size) {
-    return place_after(
-      otherwise.outcomes,
-      cleared(@fallback_mode).followed_by([ending.real]),
-      profile,
-    )
+    return place_after(rest.outcomes, ending.past(last, profile), profile)
   }
 
   past(@attempts[..at], place_after(@outcomes, ending.place, profile), profile)
@@ -252,16 +283,17 @@ spec fn Draft.covers_first(
   finished: BindingId?,
   earlier: Draft,
   noted: Stroke,
-  otherwise: Draft,
+  last: Attempt,
+  rest: Draft,
   profile: Profile,
 ) -> Bool {
   every ending: Ending {
-    if earlier.can_read(ending, noted, otherwise, profile) {
+    if earlier.can_read(ending, noted, last, rest, profile) {
       cover(
         @outcomes,
         @attempts,
         ending.whole(),
-        end_after(finished, earlier.start_of(count, ending, otherwise, profile), profile),
+        end_after(finished, earlier.start_of(count, ending, last, rest, profile), profile),
         profile,
       )
     }
@@ -269,17 +301,24 @@ spec fn Draft.covers_first(
 }
 
 // Before the loop in `Draft.after`.
-proof fn Draft.covers_none(self, draft: Draft, noted: Stroke, otherwise: Draft, profile: Profile) {
+proof fn Draft.covers_none(
+  self,
+  draft: Draft,
+  noted: Stroke,
+  last: Attempt,
+  rest: Draft,
+  profile: Profile,
+) {
   require draft.outcomes == @outcomes, draft.attempts.is_empty()
-  claim draft.covers_first(0, none, self, noted, otherwise, profile)
+  claim draft.covers_first(0, none, self, noted, last, rest, profile)
 
   prove every ending: Ending {
-    if @can_read(ending, noted, otherwise, profile) {
+    if @can_read(ending, noted, last, rest, profile) {
       cover(
         draft.outcomes,
         draft.attempts,
         ending.whole(),
-        @start_of(0, ending, otherwise, profile),
+        @start_of(0, ending, last, rest, profile),
         profile,
       )
     }
@@ -296,12 +335,12 @@ proof fn Draft.covers_none(self, draft: Draft, noted: Stroke, otherwise: Draft, 
 }
 
 // The attempt is the one at this position in that loop.
-spec fn Draft.tries(self, at: Int, attempt: Attempt, otherwise: Draft, profile: Profile) -> Bool {
+spec fn Draft.tries(self, at: Int, attempt: Attempt, last: Attempt, rest: Draft) -> Bool {
   @attempts.get(at) == attempt
     or (at == @attempts.size
-      and attempt.strokes == 0
-      and profile.modes.get(@fallback_mode) == attempt.candidates
-      and attempt.fallback == otherwise.outcomes)
+      and attempt.strokes == last.strokes
+      and attempt.candidates == last.candidates
+      and attempt.fallback == last.fallback + rest.outcomes)
 }
 
 // Each attempt in that loop goes on to span the strokes up to the next one.
@@ -311,15 +350,16 @@ proof fn Draft.attempt_goes_on(
   attempt: Attempt,
   ending: Ending,
   noted: Stroke,
-  otherwise: Draft,
+  last: Attempt,
+  rest: Draft,
   profile: Profile,
 ) {
-  require @can_read(ending, noted, otherwise, profile), attempt.after(profile, noted) returns _
-  require @tries(at, attempt, otherwise, profile)
+  require @can_read(ending, noted, last, rest, profile), attempt.after(profile, noted) returns _
+  require @tries(at, attempt, last, rest)
 
-  spec to = @start_of(at + 1, ending, otherwise, profile)
+  spec to = @start_of(at + 1, ending, last, rest, profile)
   claim attempt.after(profile, noted).0.spans(
-    @start_of(at, ending, otherwise, profile),
+    @start_of(at, ending, last, rest, profile),
     end_after(attempt.after(profile, noted).1, to, profile),
     profile,
   )
@@ -327,7 +367,7 @@ proof fn Draft.attempt_goes_on(
   real = ending.real
   first = place_after(@outcomes, ending.place, profile)
   from = past(@attempts[..at], first, profile)
-  lead_through(@attempts, at, first, cleared(@fallback_mode), profile)
+  lead_through(@attempts, at, first, ending.base, profile)
   if at < @attempts.size {
     next = past(@attempts[..at + 1], first, profile)
     keeps_later(attempt.fallback[0], from, [real], :paused(0), profile)
@@ -351,36 +391,37 @@ proof fn Draft.covers_one_more(
   at: Int,
   attempt: Attempt,
   noted: Stroke,
-  otherwise: Draft,
+  last: Attempt,
+  rest: Draft,
   profile: Profile,
 ) {
-  require draft.covers_first(at, none, self, noted, otherwise, profile)
-  require @tries(at, attempt, otherwise, profile), attempt.after(profile, noted) returns _
+  require draft.covers_first(at, none, self, noted, last, rest, profile)
+  require @tries(at, attempt, last, rest), attempt.after(profile, noted) returns _
 
   spec longer = attempt.after(profile, noted).0
   spec finished = attempt.after(profile, noted).1
   claim if draft.followed_by(longer) returns after {
-    after.covers_first(at + 1, finished, self, noted, otherwise, profile)
+    after.covers_first(at + 1, finished, self, noted, last, rest, profile)
   }
 
   if draft.followed_by(longer) returns after {
     prove every ending: Ending {
-      if @can_read(ending, noted, otherwise, profile) {
+      if @can_read(ending, noted, last, rest, profile) {
         cover(
           after.outcomes,
           after.attempts,
           ending.whole(),
-          end_after(finished, @start_of(at + 1, ending, otherwise, profile), profile),
+          end_after(finished, @start_of(at + 1, ending, last, rest, profile), profile),
           profile,
         )
       }
     } by {
-      @attempt_goes_on(at, attempt, ending, noted, otherwise, profile)
+      @attempt_goes_on(at, attempt, ending, noted, last, rest, profile)
       draft.covers_what_follows(
         longer,
         ending.whole(),
-        @start_of(at, ending, otherwise, profile),
-        end_after(finished, @start_of(at + 1, ending, otherwise, profile), profile),
+        @start_of(at, ending, last, rest, profile),
+        end_after(finished, @start_of(at + 1, ending, last, rest, profile), profile),
         profile,
       )
     }
@@ -388,19 +429,26 @@ proof fn Draft.covers_one_more(
 }
 
 // After that loop, if the stroke finished nothing.
-proof fn Draft.covers_all(self, draft: Draft, noted: Stroke, otherwise: Draft, profile: Profile) {
-  require draft.covers_first(@attempts.size + 1, none, self, noted, otherwise, profile)
+proof fn Draft.covers_all(
+  self,
+  draft: Draft,
+  noted: Stroke,
+  last: Attempt,
+  rest: Draft,
+  profile: Profile,
+) {
+  require draft.covers_first(@attempts.size + 1, none, self, noted, last, rest, profile)
 
-  spec end = cleared(otherwise.fallback_mode)
+  spec end = cleared(rest.fallback_mode)
   claim every ending: Ending {
-    if @can_read(ending, noted, otherwise, profile) {
-      cover(draft.outcomes, draft.attempts + otherwise.attempts, ending.whole(), end, profile)
+    if @can_read(ending, noted, last, rest, profile) {
+      cover(draft.outcomes, draft.attempts + rest.attempts, ending.whole(), end, profile)
     }
   } by {
-    middle = @start_of(@attempts.size + 1, ending, otherwise, profile)
+    middle = @start_of(@attempts.size + 1, ending, last, rest, profile)
     lead_in_turn(
       draft.attempts,
-      otherwise.attempts,
+      rest.attempts,
       place_after(draft.outcomes, ending.whole(), profile),
       middle,
       end,
@@ -412,7 +460,9 @@ proof fn Draft.covers_all(self, draft: Draft, noted: Stroke, otherwise: Draft, p
 // What `Draft.after_single` needs, to be right about this ending.
 spec fn Draft.can_read_single(self, ending: Ending, noted: Stroke, profile: Profile) -> Bool {
   @stands_for(ending.place, profile)
+    and ending.base == cleared(@fallback_mode)
     and ending.real.parts.is_empty()
+    and ending.real.stages.is_empty()
     and rounds_down(noted, ending.real.stroke)
     and are_blind_to(@attempts, @fallback_mode, lag_of(noted, ending.real.stroke), 0, profile)
 }
@@ -426,22 +476,61 @@ proof fn Parts.end_is_right(
   real: Open,
   profile: Profile,
 ) {
-  spec place = Place { mode, ended: apart(real.earlier) }
+  spec place = @left_of(mode, real.earlier, profile)
   spec lag = Lag { switches: @last, noted: elapsed, length: real.stroke.length }
   spec last = real.last_part(is_cut_short)
 
   require @earlier.stands_for(place, profile), real.last == @last, elapsed <= real.stroke.length
   require are_blind_to(@earlier.attempts, @earlier.fallback_mode, lag, 0, profile)
+  require is_well_formed(real), if @kept is some(kept) { kept.keeps_widest(real.stages, profile) }
   require @ended(profile, elapsed, is_cut_short) returns _
 
   claim @ended(profile, elapsed, is_cut_short)
-    .stands_for(Place { mode, ended: apart(real.earlier + [last]) }, profile)
+    .stands_for(@left_of(mode, real.earlier + [last], profile), profile)
 
-  ending = Ending { place, real: Ended { stroke: last, parts: [], stages: [] } }
+  ending = Ending {
+    place,
+    base: cleared(@earlier.fallback_mode),
+    real: Ended { stroke: last, parts: [], stages: [] },
+  }
+
   prove @earlier.can_read_single(
     ending,
     Stroke { switches: @last, length: elapsed, is_cut_short },
     profile,
   )
-  prove ending.whole() == Place { mode, ended: apart(real.earlier + [last]) }
+  prove ending.whole() == @left_of(mode, real.earlier + [last], profile)
+}
+
+// A reading has what `Draft.after` needs, as its open combination ends.
+proof fn Reading.can_end(
+  self,
+  open: OpenStroke,
+  parts: Parts,
+  released: Text?,
+  play: Play,
+  profile: Profile,
+) {
+  spec is_cut_short = not (released is some(name) and parts.last.has(name))
+
+  require @stands_for(play, profile), @open == open, @parts == parts
+  require @last_attempt(profile) returns _,
+    parts.ended(profile, open.elapsed, is_cut_short) returns _
+
+  claim play.open() is some(real)
+    and Draft { attempts: @attempts, fallback_mode: @fallback_mode }.can_read(
+      Ending { place: play.place, base: @base(play.place, profile), real: real.ends(released) },
+      Stroke { switches: open.switches, length: open.elapsed, is_cut_short: released is none },
+      @last_attempt(profile),
+      parts.ended(profile, open.elapsed, is_cut_short),
+      profile,
+    )
+
+  real = play.open() else return
+  last = @last_attempt(profile)
+  ending = Ending { place: play.place, base: @base(play.place, profile), real: real.ends(released) }
+  parts.end_is_right(open.elapsed, is_cut_short, @fallback_mode, real, profile)
+  prove last.begins_at(ending.base, profile)
+  prove last.is_last_for(ending.real, profile)
+  prove ending.past(last, profile) == parts.left_of(@fallback_mode, ending.real.parts, profile)
 }

@@ -66,7 +66,10 @@ proof fn stays_decided(
 proof fn Attempt.fallback_is_due(self, play: Play, to: Place, profile: Profile) {
   require @spans(play.place, to, profile), not must_wait(play, profile)
   require play.now is not :interrupted(_, _) or may_make_way(play, profile)
-  require every binding in profile.bindings { not is_held(binding, play, profile) }
+  require every binding in profile.bindings {
+    not is_held(binding, play, profile) and not stays_finished(binding, play, profile)
+  }
+
   claim decides(@fallback, play, Play { place: to, now: play.now }, profile)
 
   stays_decided(
@@ -83,7 +86,18 @@ proof fn Attempt.fallback_is_due(self, play: Play, to: Place, profile: Profile) 
 proof fn Reading.front_is_right(self, play: Play, profile: Profile) {
   require @stands_for(play, profile), not @is_at_rest(), @front(profile) returns _
   claim @front(profile).begins_at(play.place, profile)
-  claim @attempts.is_empty() == play.place.ended.is_empty()
+  claim if play.place.ended.is_empty() {
+    @attempts.is_empty()
+  } else {
+    not @attempts.is_empty() or @parts?.kept is not none
+  }
+
+  claim if @attempts.is_empty() and @parts?.kept is some(kept) {
+    kept.fallback is [:fired(id)] and stays_finished(profile.bindings[id], play, profile)
+  } else {
+    every binding in profile.bindings { not stays_finished(binding, play, profile) }
+  }
+
   claim if @open is some(open) and play.open() is some(real) {
     @front(profile).is_blind_to(open.lag(real.stroke.length), profile.timing.together, profile)
   }
@@ -149,13 +163,19 @@ proof fn Reading.parts_carry_on(
   profile: Profile,
 ) {
   require @stands_for(play, profile), @clock(play) == 0, play.now is :down(_)
-  require @attempts.is_empty(), @open == open, @parts == parts
+  require @attempts.is_empty(), @open == open, @parts == parts, @last_attempt(profile) returns _
 
-  spec fallen = play.split(used: 0)
+  spec fallen = play.after(@last_attempt(profile).fallback[0], profile)
   spec next = parts.earlier.reading(OpenStroke { switches: parts.last, elapsed: open.elapsed })
   spec to = fallen.after_all(parts.earlier.outcomes, profile)
   claim are_due(parts.earlier.outcomes, fallen, profile)
   claim next.stands_for(to, profile) and next.clock(to) == 0 and to.now is :down(_)
+
+  real = play.open() else return
+  prove fallen == Play {
+    place: parts.left_of(@fallback_mode, real.earlier, profile),
+    now: gesture_rules.alone(real.last_part(false)),
+  }
 
   parts.earlier.is_due(fallen, profile)
 }
@@ -197,12 +217,13 @@ proof fn Advance.giving_up_is_due(self, from: Play, profile: Profile) {
     prove after.next.follows(to, profile)
     prove after.next.stands_for(to, profile)
   } else if @next.parts is some(parts) {
-    fallen = play.split(used: 0)
+    first = front.fallback[0]
+    fallen = play.after(first, profile)
     @next.parts_carry_on(open, parts, play, profile)
-    prove is_due(:fell_through, play, profile)
-    decides_in_turn(@outcomes, [:fell_through], from, play, fallen, profile)
+    prove front.fallback == [first] and is_due(first, play, profile)
+    decides_in_turn(@outcomes, [first], from, play, fallen, profile)
     decides_in_turn(
-      @outcomes + [:fell_through],
+      @outcomes + [first],
       parts.earlier.outcomes,
       from,
       fallen,
@@ -253,7 +274,9 @@ proof fn Reading.waits_for_what_it_awaits(self, profile: Profile) {
 // No gesture can go on, since the gap has run out or a switch that nothing binds has gone down.
 spec fn is_dead_end(now: Now, profile: Profile) -> Bool {
   now == :paused(profile.timing.gap)
-    or (now is :down(open) and is_unbound(open.stroke.switches[0], profile))
+    or (now is :down(open)
+      and open.stages.is_empty()
+      and is_unbound(open.stroke.switches[0], profile))
 }
 
 // At a dead end, every attempt falls back in turn.
@@ -389,23 +412,6 @@ spec fn Advance.settles(self, earlier: Advance, profile: Profile) -> Bool {
   every play: Play {
     if earlier.is_under_way(play, profile) { @is_right(play, profile) }
   }
-}
-
-// The reading follows the earlier one's plays, once this switch has joined their open stroke.
-spec fn Reading.joins(self, earlier: Reading, name: Text, profile: Profile) -> Bool {
-  open = @open else return false
-  open.elapsed == 0
-    and (every other: Text {
-      open.switches.has(other) == (earlier.is_open(other) or other == name)
-    })
-    and every play: Play {
-      if earlier.stands_for(play, profile) and play.open() is some(real) {
-        @follows(
-          Play { place: play.place, now: :down(real.joined_by(name, open.switches)) },
-          profile,
-        )
-      }
-    }
 }
 
 // `joining` found no binding that asks for the switch to join.
