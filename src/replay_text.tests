@@ -15,9 +15,10 @@ const bindings = """
   """
 
 // The events are separated by commas.
-fn replayed(events: Str) -> List<Text> {
-  compiled = helpers.compiled(bindings)
-  played = replay.run(compiled, recording.parse(events.replace(",", "\n"), ["sip", "puff", "left"]))
+fn replayed(events: Str, file: Str = bindings) -> List<Text> {
+  compiled = helpers.compiled(file)
+  played =
+    replay.run(compiled, recording.parse(events.replace(",", "\n"), compiled.profile.switches))
   render(compiled.profile, played).lines().map(line => line.words().list().join(" "))
 }
 
@@ -40,6 +41,26 @@ test "he can jump while he steers" {
       "250 puff, puff tap jump",
       "ends in mode walk, with no buttons down",
     ]
+}
+
+test "a hold or a press counts though the gesture's next stroke overlaps it" {
+  overlapping = """
+    switches puff left right
+    mode walk
+    puff -> tap attack
+    hold left, puff -> tap dodge
+    press right, puff -> tap roll
+    """
+  events = "0 left down, 600 puff down, 620 left up, 700 puff up, "
+    + "2000 right down, 2100 puff down, 2120 right up, 2200 puff up, "
+    + "4000 left down, 4399 puff down, 4420 left up, 4500 puff up"
+  expect replayed(events, overlapping) == [
+    "700 hold left, puff tap dodge",
+    "2200 press right, puff tap roll",
+    "4399 (left at 4000) no match",
+    "4500 puff tap attack",
+    "ends in mode walk, with no buttons down",
+  ]
 }
 
 test "changing modes releases what the old mode held, and coming back doesn't press it" {
