@@ -88,12 +88,12 @@ pub spec fn only_taps(mode: Text, switches: Switches, profile: Profile) -> Bool 
 }
 
 // Nobody can tell how long a stroke that was cut short would have been. So it only counts as a hold
-// that finishes the gesture, or if the binding's own mode only ever taps those switches.
+// that it had reached, or if the binding's own mode only ever taps those switches.
 pub spec fn fits(binding: Binding, at: Int, stroke: Stroke, profile: Profile) -> Bool {
   step = binding.gesture.get(at) else return false
   step.matches(stroke)
     and (not stroke.is_cut_short
-      or (at == binding.gesture.size - 1 and step.limit is none)
+      or step.limit is none
       or only_taps(binding.mode, stroke.switches, profile))
 }
 

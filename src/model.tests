@@ -78,10 +78,8 @@ fn Model.only_taps(self, profile: Profile, switches: [Text]) -> Bool {
 // Whether the binding would have to guess at how long an overlapped stroke was going to be.
 fn Model.guesses(self, profile: Profile, binding: Binding) -> Bool {
   for at, made in @strokes.first_items(binding.gesture.size) {
-    is_last_hold = at == binding.gesture.size - 1 and binding.gesture[at].limit is none
-    if made.was_overlapped and not is_last_hold and not @only_taps(profile, made.switches) {
-      return true
-    }
+    has_limit = binding.gesture[at].limit is not none
+    if made.was_overlapped and has_limit and not @only_taps(profile, made.switches) { return true }
   }
 
   false

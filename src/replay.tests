@@ -205,6 +205,41 @@ test "a gesture that's made by itself fires once, whatever else is bound, and no
   }
 }
 
+// Makes a gesture, but only lets go of a hold or a press once the next stroke has begun, where
+// their switches allow that. It has lasted too long by then for a switch to join it.
+fn overlapping(edit rng: Rng, profile: Profile, id: BindingId) -> List<Event> {
+  steps = profile.bindings[id].gesture
+  var events = List<Event>(), lingering = List<Text>(), time = 0
+  for at, step in steps {
+    events += step.switches.map(switch => Event { time, switch, direction: :down })
+    time += rng.between(step.shortest, (step.limit else 10) - 1)
+    events += replace(edit lingering, []).map(switch => Event { time, switch, direction: :up })
+    if step.is_hold()
+        and steps.get(at + 1) is some(next)
+        and not next.switches.any(name => step.switches.has(name)) {
+      time += profile.timing.together
+      lingering = step.switches
+    } else {
+      events += step.switches.map(switch => Event { time, switch, direction: :up })
+    }
+  }
+
+  events
+}
+
+test "a gesture fires once, and nothing else does, however its holds overlap its next strokes" {
+  set_time_limit(120s)
+  for seed in 0..300 {
+    var rng = random.new(u64(seed))
+    compiled = helpers.compiled(helpers.random_bindings(edit rng, tries: 12, max_strokes: 4))
+    for id in compiled.profile.modes["one"] {
+      entries = run(compiled, overlapping(edit rng, compiled.profile, id)).entries
+      decided = entries.filter(entry => entry.cause is not :switch_up(_))
+      expect decided.size == 1 and decided[0].cause is :fired(fired, _) and fired == id
+    }
+  }
+}
+
 // Makes a gesture, but another switch goes down in place of letting go. Then anything may happen.
 fn disturbed(edit rng: Rng, profile: Profile, id: BindingId, intruder: Text) -> List<Event> {
   var events = performance(edit rng, profile, id)
