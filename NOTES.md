@@ -38,8 +38,9 @@
 - Each group reads its own switches by these rules, so "another switch" means one of the same group.
 - A gesture has to be finished to fire, even if it's the only one left.
 - If another switch goes down in the middle of a stroke and doesn't join it, that stroke is cut short.
-  It counts as a tap if the mode only ever taps its switches, or as a hold that it had reached, if that
-  finishes a gesture. Otherwise it might have become a hold, so it fires nothing, and the replay says so.
+  It counts as a tap if the mode only ever taps its switches, or as a `press` or a `hold` that it had
+  reached, anywhere in a gesture. Otherwise it might have become a hold, so it fires nothing, and the
+  replay says so.
 - Two holds of one switch conflict, since a long enough stroke is both. The shorter one can be written
   as a range, such as `sip 400ms..1s`.
 - The table is text, and has no largest size. A `tap` is one action, whose length is left to the device.

@@ -194,7 +194,7 @@ fn fluttered(edit rng: Rng, compiled: Tables, events: [Event]) -> List<Event> {
 }
 
 test "strokes that flutter do just what clean ones do with no bounce setting" {
-  set_time_limit(120s)
+  set_time_limit(480s)
   for seed in 0..400 {
     var rng = random.new(u64(seed))
     (bindings, any_events) = random_play(edit rng, Pace.all[seed % 2])

@@ -441,15 +441,14 @@ fn Attempt.after(self, profile: Profile, stroke: Stroke) -> (Attempt, BindingId?
     every id: BindingId { @steps_left(id, stroke, profile) != 0 }
   }
 
-  // It might have gone on to be a longer stroke, so it can only finish a hold that it had reached.
+  // It might have gone on to be a longer stroke, so it only counts as a hold that it had reached.
   is_in_doubt = stroke.is_cut_short and not @only_ever_taps(profile, stroke.switches)
 
   var candidates = List<BindingId>(), finished: BindingId? = none
   for id in @candidates {
     step = @next_step(profile, id)
-    is_last = @is_on_last_step(profile, id)
-    if not step.matches(stroke) or (is_in_doubt and not (is_last and step.is_hold())) { continue }
-    if is_last { finished = id } else { candidates.push(id) }
+    if not step.matches(stroke) or (is_in_doubt and not step.is_hold()) { continue }
+    if @is_on_last_step(profile, id) { finished = id } else { candidates.push(id) }
   }
 
   fallback: List<Outcome> = if finished is some(id) { [:fired(id)] } else { @fallback }

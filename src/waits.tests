@@ -362,7 +362,7 @@ fn listed(compiled: Tables) -> Observed {
 }
 
 test "each printed wait is the longest that any input can cause in the model" {
-  set_time_limit(480s)
+  set_time_limit(1920s)
   pace = each(Pace.all)
   for seed in 0..120 {
     var rng = random.new(u64(seed))

@@ -73,7 +73,7 @@ spec fn Attempt.steps_left(self, id: BindingId, stroke: Stroke, profile: Profile
   binding = try profile.bindings.get(Int(id))
   step = try binding.gesture.get(@strokes)
   counts = not stroke.is_cut_short
-    or (@strokes == binding.gesture.size - 1 and step.limit is none)
+    or step.limit is none
     or only_taps(example.mode, stroke.switches, profile)
   if @candidates.has(id) and step.matches(stroke) and counts {
     binding.gesture.size - @strokes - 1
