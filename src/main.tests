@@ -132,6 +132,25 @@ test "a second bounce setting is refused" with scenarios {
   })
 }
 
+test "a binding that the bounce time would disable is refused" with scenarios {
+  start = "switches sip puff left right\nset bounce"
+  (bindings, stderr): (Text, Text) = each(
+    (
+      "{start} 400ms\nmode walk\nhold sip -> toggle run\nsip -> tap use\n",
+      "game:5: bounce is 400 ms, so a stroke of sip is never under 400 ms\n",
+    ),
+    (
+      "{start} 250ms\nmode walk\npuff -> tap attack\npuff, sip -> tap use\npuff, puff -> tap jump\n",
+      "game:6: bounce is 250 ms, so puff never goes down again within the gap of 250 ms\n",
+    ),
+  )
+  with_bindings(bindings, () => {
+    for command in ["compile game", "waits game", "replay game -"] {
+      expect run_command(command) == CommandResult { exit_code: 1, stderr }
+    }
+  })
+}
+
 test "a recording is refused even for a line that would have been ignored" with scenarios {
   bindings = """
     switches sip puff left right

@@ -184,3 +184,26 @@ test "bounce is refused like the other settings" {
     "11: 'set' has to come before the first mode",
   ]
 }
+
+test "a binding is refused if its group's bounce time rules out one of its strokes or pauses" {
+  text = """
+    switches sip puff left right
+    group breath sip puff
+    group head left right
+    set bounce 250ms
+    set head bounce 400ms
+    set head gap 401ms
+    mode walk
+    puff, sip, puff -> tap a
+    sip 0ms..251ms -> tap a
+    hold left, press left -> tap a
+    puff, sip 100ms..250ms -> tap a
+    press right, left+right -> tap a
+    sip, press puff, hold sip+puff -> tap a
+    """
+  expect problems(text) == [
+    "11: bounce is 250 ms, so a stroke of sip is never under 250 ms",
+    "12: bounce is 400 ms, so a stroke of left+right is never under 400 ms",
+    "13: bounce is 250 ms, so puff never goes down again within the gap of 250 ms",
+  ]
+}
