@@ -1,4 +1,5 @@
 import random { Rng }
+import ./gesture { Step }
 import ./groups
 import ./helpers { Pace }
 import ./profile_file
@@ -206,4 +207,49 @@ test "strokes that flutter do just what clean ones do with no bounce setting" {
     expect noisy.size > events.size
     expect (seed, replay.run(compiled, noisy)) == (seed, replay.run(plain, events))
   }
+}
+
+// Makes a gesture with each stroke and pause as short as it can be without being taken for flutter.
+fn quickest(steps: [Step], bounce: Int) -> List<Event> {
+  var events = List<Event>(), time = 0
+  for step in steps {
+    for earlier in events {
+      if step.switches.has(earlier.switch) { time = max(time, earlier.time + bounce) }
+    }
+
+    events += step.switches.map(switch => Event { time, switch, direction: :down })
+    time += max(step.shortest, bounce)
+    events += step.switches.map(switch => Event { time, switch, direction: :up })
+  }
+
+  events
+}
+
+fn fires(compiled: Tables, events: [Event]) -> Bool {
+  replay.run(compiled, events).entries.any(entry => entry.cause is :fired(_, _))
+}
+
+test "a binding is accepted just if he can make it, whatever the bounce time" {
+  pace = each(Pace.all)
+  var rng = random.new(1), refused = 0
+  for _ in 0..2000 {
+    times = helpers.random_times(edit rng, pace)
+    bounce = max((times.strokes + [times.gap])[rng.below(5)] + rng.between(-1, 1), 1)
+    (groups, own) = if rng.chance(0.5) { ("", "") } else { ("group own a b c\n", "own ") }
+    start =
+      "switches a b c\n{groups}set {own}hold {times.strokes[2]}ms\nset {own}gap {times.gap}ms\n"
+    binding = "mode one\n{helpers.random_gesture(edit rng, times, 3)} -> tap x"
+    plain = helpers.compiled(start + binding)
+    events = quickest(plain.profile.bindings[0].gesture, bounce)
+    file = "{start}set {own}bounce {bounce}ms\n{binding}"
+    compiled = helpers.compiled(file) catch _ {
+      expect (file, fires(plain, events)) == (file, false)
+      refused += 1
+      continue
+    }
+
+    expect (file, fires(compiled, events)) == (file, true)
+  }
+
+  expect 500 < refused < 1500
 }
