@@ -1,13 +1,7 @@
 # Notes
 
 ## Open questions about the spec
-- What if a switch changes within its bounce time, and stays that way? The ticket ignores the change.
-  But then a 5 ms tap would leave its button stuck (rule 4) or fire a hold (rule 2), and a stroke that
-  began 5 ms after the last would be lost (rule 1). So for now it counts late, as the bounce time ends,
-  which is the first moment that a device can tell it from a flutter.
-  That reads a shorter stroke or pause as lasting the bounce time. He can wait that much on top of what
-  `waits` says, and if `bounce` is as long as a hold, every tap is a hold. Should such a file be refused?
-  Rule 8 can't cover the end of such a short stroke or pause, since it looks just like a flutter.
+None.
 
 ## Rules that must always hold
 1. My gesture fires as soon as it's finished and no other binding could still match. It fires no
@@ -32,7 +26,11 @@
   itself, and its time runs on through a change of mode. There's no default.
 - If a switch isn't where it counts as being when its bounce time ends, that change counts then, and starts
   the time again. It comes after that millisecond's timeouts and before its recorded events. Several
-  at once go in the order of the tables, and of the switches in each.
+  at once go in the order of the tables, and of the switches in each. So a stroke or pause that's shorter
+  than the bounce time is read as lasting that long, and rule 8 doesn't cover its end.
+- A binding is refused if any of its strokes has an upper limit no greater than its group's bounce time,
+  or if two strokes in a row share a switch and that bounce time is at least the gap. Like any other
+  mistake on a line, that's reported before conflicts are looked for. A long bounce is otherwise accepted.
 - Strokes, pauses and waits are timed by the changes that count. `waits` leaves out what `bounce` makes
   impossible, but conflicts are judged as if there were no `bounce`.
 - Each group reads its own switches by these rules, so "another switch" means one of the same group.

@@ -109,6 +109,22 @@ pub fn cells(line: Str) -> List<Text> {
   line.split_text("  ").map(cell => "{cell.trim()}").filter(cell => not cell.is_empty())
 }
 
+// Adds settings, and takes out the bindings that their bounce times rule out.
+pub fn with_settings(bindings: Str, settings: Str) -> Text {
+  file = bindings.replace("\nmode one\n", "\n{settings}mode one\n")
+  _ = profile_file.parse(file) catch refused {
+    var lines = file.lines()
+    for problem in refused.problems {
+      expect problem.message.starts_with("bounce is ")
+      lines[(problem.line else panic("it's about no line")) - 1] = ""
+    }
+
+    return lines.join("\n")
+  }
+
+  file
+}
+
 // Sets a bounce time for all the switches, or for some of the groups, or both. It's often longer
 // than the file's other times.
 pub fn with_bounce(edit rng: Rng, bindings: Str, pace: Pace) -> Text {
@@ -119,5 +135,5 @@ pub fn with_bounce(edit rng: Rng, bindings: Str, pace: Pace) -> Text {
   }
 
   if settings.is_empty() or rng.chance(0.5) { settings += "set bounce {pick(edit rng, times)}ms\n" }
-  bindings.replace("\nmode one\n", "\n{settings}mode one\n")
+  with_settings(bindings, settings)
 }

@@ -90,13 +90,33 @@ fn parse_action(text: Str, gesture: Gesture) -> Action {
   }
 }
 
-// Reads a gesture with the hold time of the group that its switches are in.
-fn Parser.read_gesture(self, text: Str) -> Gesture {
-  gesture = parse_gesture(text, @profile.switches, @profile.timing.hold)
-  switches = gesture.flat_map(step => step.switches)
+// No stroke counts as shorter than the bounce time, and nor does a pause between two of one switch.
+fn refuse_if_too_quick(gesture: Gesture, timing: Timing) {
+  bounce = timing.bounce else return
+  for at, step in gesture {
+    if step.limit is some(limit) and limit <= bounce {
+      fail Mistake(
+        "bounce is {bounce} ms, so a stroke of {step.switches.join("+")} is never under {limit} ms"
+      )
+    }
+
+    next = gesture.get(at + 1) else return
+    if bounce >= timing.gap
+        and step.switches.first_where(each => next.switches.has(each)) is some(name) {
+      fail Mistake(
+        "bounce is {bounce} ms, so {name} never goes down again within the gap of {timing.gap} ms"
+      )
+    }
+  }
+}
+
+// The times of the group that a gesture's switches are in.
+fn Parser.timing_for(self, text: Str) -> Timing {
+  steps = parse_gesture(text, @profile.switches, @profile.timing.hold)
+  switches = steps.flat_map(step => step.switches)
   match Set.of(switches.filter_map(switch => @profile.group_of(switch))).keys() {
-    [] => gesture
-    [group] => parse_gesture(text, @profile.switches, @profile.groups[group].timing.hold)
+    [] => @profile.timing
+    [group] => @profile.groups[group].timing
     [first, second, ..] =>
       fail Mistake("a gesture can't use switches of both group {first} and group {second}")
   }
@@ -104,8 +124,10 @@ fn Parser.read_gesture(self, text: Str) -> Gesture {
 
 fn Parser.add_binding(edit self, line: Int, gesture_text: Str, action_text: Str) {
   mode = @mode else fail Mistake("a binding has to come after a line such as 'mode walk'")
-  gesture = @read_gesture(gesture_text)
+  timing = @timing_for(gesture_text)
+  gesture = parse_gesture(gesture_text, @profile.switches, timing.hold)
   action = parse_action(action_text, gesture)
+  refuse_if_too_quick(gesture, timing)
   written = notation.tidy(gesture_text)
   @profile.add_binding(Binding { line, mode, written, gesture, action })
 }

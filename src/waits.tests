@@ -57,15 +57,18 @@ test "a wait isn't listed if the bounce time leaves no room for it" {
   double = ["puff", "puff, puff"]
   expect first_waits(double, "set bounce 15ms") == [:ms(250), :ms(649)]
   expect first_waits(double, "set bounce 249ms") == [:ms(250), :ms(649)]
-  expect first_waits(double, "set bounce 250ms") == [:ms(250), :ms(250)]
-  expect first_waits(double, "set bounce 400ms") == [:ms(0), :ms(0)]  // No puff is a tap.
   expect first_waits(["puff", "puff, sip"], "set bounce 250ms") == [:ms(250), :ms(649)]
+
+  // No switch can come up, or go down again, before the combination is a hold.
+  chord = ["left 0ms..1s", "left 0ms..1s, hold sip+puff 100ms"]
+  expect first_waits(chord, "set bounce 15ms") == [:ms(250), :ms(249 + 59 + 99)]
+  expect first_waits(chord, "set bounce 500ms") == [:ms(250), :ms(249 + 60)]
 }
 
-test "a stroke that's too short to make by itself has no wait alone" {
-  gestures = ["sip 0ms..10ms", "sip 0ms..10ms, left", "hold sip+puff"]
-  expect first_waits(gestures)[0] == :ms(250)
-  expect first_waits(gestures, "set bounce 15ms")[0] == :ms(0)
+test "a gesture has no wait alone if it would take strokes that are too short" {
+  gestures = ["puff, press sip", "hold sip+puff 100ms"]
+  expect first_waits(gestures) == [:ms(99), :ms(99)]
+  expect first_waits(gestures, "set bounce 200ms") == [:ms(0), :ms(99)]
 }
 
 // To stand for a switch that's held without limit. No other wait comes close.
@@ -444,21 +447,41 @@ test "each printed wait is the longest there can be, as another group interrupts
   }
 }
 
+// Bindings on two switches, with holds that a bounce time can outlast.
+fn with_short_holds(edit rng: Rng) -> Text {
+  var text =
+    "switches a b\nset hold 4ms\nset gap {rng.between(1, 3)}ms\nset together 2ms\nmode one\n"
+  for _ in 0..5 {
+    strokes = List.filled_by(rng.between(1, 2), _ => {
+      form = helpers.pick(edit rng, ["@", "@", "press @", "hold @ 1ms", "hold @ 2ms"])
+      form.replace("@", helpers.pick(edit rng, ["a", "b", "a+b"]))
+    })
+
+    longer = "{text}{strokes.join(", ")} -> tap x\n"
+    _ = conflicts.check(profile_file.parse(longer)) catch _ { continue }
+    text = longer
+  }
+
+  text
+}
+
 test "each printed wait is the longest there can be, with a bounce time" {
   set_time_limit(240s)
   var shortened = 0
-  for seed in 0..300 {
+  for seed in 0..1500 {
     var rng = random.new(u64(seed))
     rival = Rival { modes: ["one"], times_out_first: rng.chance(0.5) }
-    is_grouped = seed % 10 > 0
+    is_grouped = seed < 300 and seed % 10 > 0
     plain = if is_grouped {
       with_rival(edit rng, rival)
-    } else {
+    } else if seed < 300 {
       combinations.random_bindings(edit rng, tries: 4, max_strokes: 2)
+    } else {
+      with_short_holds(edit rng)
     }
 
     setting = "set {if is_grouped { "own " } else { "" }}bounce {rng.between(1, 3)}ms"
-    bindings = plain.replace("\nmode one\n", "\n{setting}\nmode one\n")
+    bindings = helpers.with_settings(plain, "{setting}\n")
     compiled = helpers.compiled(bindings)
     own = if is_grouped { compiled.profile.for_group("own") } else { compiled.profile }
     observed = observe(own, stops_for(own, :tiny), if is_grouped { rival } else { Rival {} })
