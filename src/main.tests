@@ -89,6 +89,56 @@ test "waits lists each binding's wait, and the delays that it causes" with scena
   with_bindings(bindings, () => { expect run_command("waits game") == CommandResult { stdout } })
 }
 
+test "waits ends with what a bounce time can add" with scenarios {
+  bindings =
+    "switches puff\nset bounce 15ms\nmode walk\npuff -> tap attack\npuff, puff -> tap jump\n"
+  stdout = """
+    line  mode walk                  alone  at worst
+       4  puff -> tap attack        250 ms    649 ms
+       5  puff, puff -> tap jump         -         -
+            delays 'puff' (line 4)  250 ms    649 ms
+
+    a stroke or pause under 15 ms can add up to 15 ms
+
+    """
+  with_bindings(bindings, () => {
+    // He waits 663 ms from letting go, and 649 ms from when that counts.
+    input = "0 puff down\n1 puff up\n264 puff down\n900 puff up\n"
+    expect run_command("replay game -", input: input).stdout.lines()[0]
+      == "664  puff           tap attack  waited 649 ms"
+    expect run_command("waits game") == CommandResult { stdout }
+  })
+}
+
+test "waits has a line for each group that has a bounce time" with scenarios {
+  bindings = """
+    switches puff left
+    group breath puff
+    group head left
+    set bounce 15ms
+    set head bounce 500ms
+    mode walk
+    puff -> tap attack
+    puff, puff -> tap jump
+    press left -> tap step
+    """
+  figures = """
+    line  mode walk                  alone  at worst
+       7  puff -> tap attack        250 ms    649 ms
+       8  puff, puff -> tap jump         -         -
+            delays 'puff' (line 7)  250 ms    649 ms
+       9  press left -> tap step         -         -
+
+    """
+  breath = "group breath: a stroke or pause under 15 ms can add up to 15 ms\n"
+  head = "group head: a stroke or pause under 500 ms can add up to 500 ms\n"
+  with_bindings(bindings, () => {
+    expect run_command("waits game") == CommandResult { stdout: "{figures}\n{breath}{head}" }
+    scenarios.write_file("game", bindings.replace("set bounce 15ms", ""))
+    expect run_command("waits game") == CommandResult { stdout: "{figures}\n{head}" }
+  })
+}
+
 test "every command refuses bindings that conflict" with scenarios {
   with_bindings("switches sip\nmode walk\nsip -> tap a\nsip -> tap b", () => {
     for command in ["compile game", "waits game", "replay game -"] {
