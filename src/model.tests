@@ -307,18 +307,24 @@ fn is_flutter(profile: Profile, counted: [Event], event: Event) -> Bool {
   event.time - last.time < bounce_time(profile, event.switch)
 }
 
-// The changes that count. Each millisecond begins by looking at where every switch really is.
-pub fn without_flutter(profile: Profile, events: [Event]) -> List<Event> {
+// The changes that count, and when he really made each of them.
+pub data Counted { changes: List<Event>, made_at: List<Int> }
+
+// Each millisecond begins by looking at where every switch really is.
+pub fn without_flutter(profile: Profile, events: [Event]) -> Counted {
   var names = profile.groups.values().flat_map(group => group.switches)
   if names.is_empty() { names = profile.switches }
-  var counted = List<Event>(), ignored = Map<Text, Event>(), next = 0, time = 0
+  var counted = List<Event>(), made_at = List<Int>()
+  var ignored = Map<Text, Event>(), next = 0, time = 0
   while next < events.size or not ignored.is_empty() {
     for name in names {
-      late = Event { ..(ignored.get(name) else continue), time }
+      made = ignored.get(name) else continue
+      late = Event { ..made, time }
       if is_flutter(profile, counted, late) { continue }
       _ = ignored.swap_remove(name)
       if counted.last_where(each => each.switch == name)?.direction != late.direction {
         counted.push(late)
+        made_at.push(made.time)
       }
     }
 
@@ -327,6 +333,7 @@ pub fn without_flutter(profile: Profile, events: [Event]) -> List<Event> {
         ignored[event.switch] = event
       } else {
         counted.push(event)
+        made_at.push(time)
       }
 
       next += 1
@@ -335,5 +342,5 @@ pub fn without_flutter(profile: Profile, events: [Event]) -> List<Event> {
     time += 1
   }
 
-  counted
+  Counted { changes: counted, made_at }
 }

@@ -82,7 +82,7 @@ fn modeled(profile: Profile, events: [Event]) -> (Game, List<Text>) {
 
 fn compare_with_model(seed: Int, compiled: Tables, events: [Event]) {
   played = run(compiled, events)
-  (game, modes) = modeled(compiled.profile, model.without_flutter(compiled.profile, events))
+  (game, modes) = modeled(compiled.profile, model.without_flutter(compiled.profile, events).changes)
   expect (seed, played.entries.map(entry => seen(compiled.profile, entry))) == (seed, game.log)
   expect modes.all(mode => mode == played.last_mode)
   expect Set.of(played.still_down) == game.toggled  // Nothing else outlasts the switches.

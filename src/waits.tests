@@ -5,7 +5,7 @@ import ./conflicts
 import ./gesture { Step }
 import ./groups
 import ./helpers { Pace }
-import ./model { Decision, Made, Model }
+import ./model { Counted, Decision, Made, Model }
 import ./profile_file
 import ./recording { Event }
 import ./replay
@@ -335,6 +335,7 @@ fn listed(compiled: Tables) -> Observed {
     cells = helpers.cells(row)
     (line, cause) = match cells {
       [] => continue
+      [note] if note.contains(" can add up to ") => continue
       ["line", heading, "alone", "at worst"] => {
         mode = heading
         continue
@@ -493,11 +494,43 @@ test "each printed wait is the longest there can be, with a bounce time" {
   expect shortened > 30
 }
 
+// What the printed list says that a bounce time can add to the waits of a table's group.
+fn allowance(printed: Str, own: Profile) -> Int {
+  label = own.groups.keys().map(name => "group {name}: ").join("")
+  note = printed.lines().first_where(line => line.starts_with("{label}a stroke or pause under "))
+    else return 0
+  read_wait(note.cut_text(" can add up to ").1 else panic("'{note}' adds nothing"))
+}
+
+// When he really finished a gesture that counts as finished at this time. If several changes of its
+// group counted just then, this goes by the one that he made first.
+fn really_finished(counted: Counted, own: Profile, last: Step, time: Int) -> Int {
+  held = if last.is_hold() { Int(last.shortest) } else { 0 }
+  var made = time - held
+  for at, change in counted.changes {
+    if change.time == time - held and own.switches.has(change.switch) {
+      made = min(made, counted.made_at[at])
+    }
+  }
+
+  made + held
+}
+
 fn expect_no_longer_waits(compiled: Tables, events: [Event]) {
   waits = listed(compiled)
+  printed = waits_text.render(compiled)
+  counted = model.without_flutter(compiled.profile, events)
   for entry in replay.run(compiled, events).entries {
     :fired(id, waited) = entry.cause else continue
-    expect 0 <= waited <= (waits.get((:worst, compiled.profile.bindings[id].line, 0)) else 0)
+    binding = compiled.profile.bindings[id]
+    worst = waits.get((:worst, binding.line, 0)) else 0
+    expect 0 <= waited <= worst
+
+    last = binding.last_step()
+    group = compiled.by_group.first_where(each => each.profile.switches.has(last.switches[0]))
+      else panic("every switch is in a group")
+    finished = really_finished(counted, group.profile, last, entry.time - waited)
+    expect entry.time - finished <= worst + allowance(printed, group.profile)
   }
 }
 
@@ -522,7 +555,7 @@ test "no gesture in a replay of several groups waits longer than the printed lis
   }
 }
 
-test "no gesture in a replay with a bounce time waits longer than the printed list says" {
+test "from when he really finishes, no gesture waits longer than the list says, with its bounce line" {
   set_time_limit(120s)
   for seed in 0..400 {
     var rng = random.new(u64(seed))
