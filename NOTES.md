@@ -13,8 +13,9 @@ None.
 4. No button sticks: one that I hold with a switch, even as part of a combination, comes up when I let go.
 5. Two bindings that match the same timings in one mode are refused, with an example that really
    matches both. Bindings that can be told apart are accepted.
-6. I never wait longer than the list of waits says, and every wait on it can really happen. The list
-   takes it that another group's change of mode can come at any moment.
+6. From when I really finish a gesture, I never wait longer than the list of waits says, with its line for
+   bounce. Every wait on it can really happen. The list takes it that another group's change of mode
+   can come at any moment.
 7. Until the mode changes, nothing that I do with one group alters which gestures fire in another, or
    when.
 8. A stroke that flutters within the bounce time, as it begins or ends, fires just what the clean stroke
@@ -31,8 +32,8 @@ None.
 - A binding is refused if any of its strokes has an upper limit no greater than its group's bounce time,
   or if two strokes in a row share a switch and that bounce time is at least the gap. Like any other
   mistake on a line, that's reported before conflicts are looked for. A long bounce is otherwise accepted.
-- Strokes, pauses and waits are timed by the changes that count. `waits` leaves out what `bounce` makes
-  impossible, but conflicts are judged as if there were no `bounce`.
+- Strokes, pauses, the figures in `waits` and a replay's "waited" are timed by the changes that count.
+  `waits` leaves out what `bounce` makes impossible, but conflicts are judged as if there were no `bounce`.
 - Each group reads its own switches by these rules, so "another switch" means one of the same group.
 - A gesture has to be finished to fire, even if it's the only one left.
 - If another switch goes down in the middle of a stroke and doesn't join it, that stroke is cut short.

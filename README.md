@@ -145,8 +145,11 @@ A gesture can also wait for a combination to fall through, and that's listed und
 With groups, "at worst" includes being interrupted, where another group could be changing the mode. It
 takes it that this can come at any moment, even too soon after the last change for that gesture.
 
-With `bounce`, waits are timed from the changes that count, so one that counts late adds up to the bounce
-time. A wait isn't listed if a switch would have to change faster than `bounce` allows.
+With `bounce`, the figures are timed from the changes that count, and one can count late. So the list ends
+with what that can add, in a line for each group that has a bounce time. A wait isn't listed if a switch
+would have to change faster than `bounce` allows.
+
+    group breath: a stroke or pause under 15 ms can add up to 15 ms
 
 ## Replay
 A recording has lines such as `1000 sip down` and `1600 sip up`, with times in milliseconds. Name `-`

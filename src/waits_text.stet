@@ -41,6 +41,13 @@ fn delay_row(
   ]
 }
 
+// The figures are timed from the changes that count, and one can count up to the bounce time late.
+fn bounce_line(own: Profile) -> Text? {
+  time = try own.timing.bounce
+  label = if own.groups.keys() is [name] { "group {name}: " } else { "" }
+  "{label}a stroke or pause under {time} ms can add up to {time} ms\n"
+}
+
 pub fn render(compiled: Tables) -> Text {
   profile = compiled.profile
   alone = waits.find(compiled, :alone)
@@ -60,5 +67,7 @@ pub fn render(compiled: Tables) -> Text {
     blocks.push(unicode.format_table(rows, [:right, :left, :right, :right]))
   }
 
+  bounce_lines = compiled.by_group.filter_map(own => bounce_line(own.profile))
+  if not bounce_lines.is_empty() { blocks.push(bounce_lines.join("")) }
   blocks.join("\n")
 }
