@@ -148,7 +148,7 @@ fn Attempt.only_ever_taps(self, profile: Profile, switches: Switches) -> Bool {
 
   example = @candidates.first() else return true
   profile.modes[profile.bindings[example].mode].all(id => {
-    profile.bindings[id].gesture.all(step => step.switches != switches or step.is_tap())
+    profile.bindings[id].gesture.all(step => step.is_tap() or step.switches != switches)
   })
 }
 
