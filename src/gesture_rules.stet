@@ -224,8 +224,8 @@ pub spec fn apart(parts: [Stroke]) -> List<Ended> {
   parts.map(stroke => Ended { stroke, parts: [], stages: [] })
 }
 
-// The oldest stroke's parts take its place, apart from the first few, which are used up. If it's
-// still open, its last part carries on.
+// The oldest stroke's first few switches are used up, and any others take its place as parts. If
+// it's still open, its last part carries on.
 pub spec fn Play.split(self, used: Size) -> Play {
   if used >= @oldest_parts() { return @without(1, @place.mode) }
   mode = @place.mode

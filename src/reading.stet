@@ -12,9 +12,9 @@ part reading_meaning, proofs/reading, proofs/drafts, proofs/joining
 import ./gesture { Millis, Step, Stroke, Switches, joined, presses }
 import ./gesture_rules {
   Ended, Interruption, Now, Open, Place, Play, agrees, apart, are_due, could_still_match,
-  decide_all_before, fits, has_ended, is_due, is_held, is_longest, is_unbound, just_ended,
-  must_wait, only_taps, step_to_come, may_make_way, would_finish, fits_a_stage, width,
-  stays_finished, is_finished,
+  decide_all_before, fits, fits_a_stage, has_ended, is_due, is_finished, is_held, is_longest,
+  is_unbound, just_ended, may_make_way, must_wait, only_taps, stays_finished, step_to_come, width,
+  would_finish,
 }
 import ./profile { Binding, BindingId, Profile }
 
@@ -84,10 +84,8 @@ pub fn Reading.ended_presses(self, profile: Profile) -> Int {
       result == play.place.ended.sum(each => each.stroke.switches.size)
     }
   } by {
-    if @attempts.first() is some(oldest) {
+    if (@attempts.first() else @parts?.kept) is some(oldest) {
       oldest.counts_presses(play.place, profile)
-    } else if @parts?.kept is some(kept) {
-      kept.counts_presses(play.place, profile)
     }
   }
 
@@ -319,7 +317,8 @@ fn Attempt.keeps(self, profile: Profile, open: OpenStroke) -> BindingId? {
   @finished_by(profile, open.cut_short())
 }
 
-// Adds a switch to the open stroke, which cuts its last part short.
+// Adds a switch to the open stroke. The oldest gesture that stays finished takes all its parts so
+// far. If there's none, the last of them is cut short.
 fn Reading.joined_by(self, profile: Profile, open: OpenStroke, name: Text) -> Reading {
   proved require @open == open
   claim result.joins(self, name, profile)

@@ -164,13 +164,10 @@ proof fn Attempt.goes_on(
       == (has_ended(binding, from, profile)
         or @steps_left(id, noted, profile) == 0
         or @has_kept(id, real.stages, profile))
-  } by {
-    one_more_stroke(binding, from, real, profile)
   }
 
   if finished is some(id) {
     prove is_longest(:fired(id), now, profile)
-    prove now.after(:fired(id), profile) == just_ended(end_after(finished, to, profile))
   } else {
     prove is_longest(@fallback[0], now, profile)
   }
@@ -499,7 +496,6 @@ proof fn Parts.end_is_right(
     Stroke { switches: @last, length: elapsed, is_cut_short },
     profile,
   )
-  prove ending.whole() == @left_of(mode, real.earlier + [last], profile)
 }
 
 // A reading has what `Draft.after` needs, as its open combination ends.

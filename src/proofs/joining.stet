@@ -124,8 +124,6 @@ proof fn Reading.keeping_is_right(
       prove width(profile.bindings[id]) == real.earlier.size + 1
       prove kept.keeps_widest(stages, profile)
       prove grown.keeps_right(grown.base(play.place, profile), stages, profile)
-      prove parts.left_of(grown.fallback_mode, real.earlier + [real.last_part(true)], profile)
-        == cleared(parts.earlier.fallback_mode)
     }
   }
 }
