@@ -41,7 +41,7 @@ is one or more strokes, with commas between them.
 
 Any stroke can be a combination, such as `right+puff`. Its switches go down in any order, and it's
 timed from the last one down to the first one up. A `hold` or `press` that has another stroke after
-it lasts until he lets go.
+it lasts until he lets go, or until that stroke begins.
 
 | Action | Does |
 |-|-|
@@ -62,6 +62,9 @@ them off. Here he turns right at 0 ms, and puffs from 30 to 150 ms:
     150  press right  turn_right down  waited 150 ms
     400  puff         tap attack       waited 250 ms
     900  (right up)   turn_right up
+
+A gesture stays finished when a switch joins its last stroke. So if `puff, hold right+sip` falls
+through, `puff, press right` still fires, and only the sip is read as a part.
 
 NOTES.md has the finer rules, such as how a part is timed, and what happens when two strokes overlap.
 
@@ -90,11 +93,33 @@ how long that can last. It has no default.
 
 A switch going down or up counts at once, and whatever it does less than the bounce time afterwards is
 ignored. But if it's then left the other way, that counts as the bounce time ends, and starts the time
-again. So no button sticks, and a shorter stroke or pause is read as lasting the bounce time. Keep
-`bounce` well below the hold time and the gap. Here he brushes a switch from 0 to 5 ms:
+again. So no button sticks, and a shorter stroke or pause is read as lasting the bounce time. Here he
+brushes a switch from 0 to 5 ms:
 
      0  press left  turn_left down
     15  (left up)   turn_left up
+
+A binding is refused if one of its strokes has an upper limit no greater than the bounce time, or if two
+strokes in a row share a switch and the bounce time is at least the gap.
+
+    game:5: bounce is 400 ms, so a stroke of sip is never under 400 ms
+
+## Limits
+- No switch joins a stroke for a later gesture, if cutting that stroke short would finish an earlier one.
+  So with `puff, puff` bound, he has to lead with his head to make `hold right+puff` just after a puff.
+- `left+right` and `left, right` don't conflict. If a quick `left, right` overlaps, the combination wins.
+- A combination's last part is cut short if another of its switches comes up first. So a long sip is lost
+  if it joins a brief turn.
+- Beside `press left, puff`, `press left -> hold turn` made by itself waits until he has let go, and then
+  only taps. The one sign of that is "no limit" in the list of waits.
+- An overlapped tap is lost if any gesture in its mode does more than tap that switch, even `sip, hold puff`
+  when no sip came first.
+- Two lines of a recording in one millisecond count in their order, which decides whether they overlap.
+- A flutter that lasts as long as the bounce time can make a second stroke.
+- A stroke that's shorter than the bounce time counts as down for that long, so the next one can cut it
+  short or join it.
+- The orders of one gesture's combinations multiply in the table. Two of six switches each, all bound by
+  themselves too, take about 10 GB and 20 s to compile, and more to list the waits.
 
 ## The table
 `compile` prints each state with its rows: an input, the next state, and any actions. Following a row
@@ -102,7 +127,7 @@ restarts the clock. An input with no row is ignored, apart from ending a button'
 
     state 8: mode walk, after puff
       sip down      -> 2   tap attack
-      puff down     -> 10
+      puff down     -> 11
       left down     -> 0   tap attack; hold turn_left until left is up
       right down    -> 4   tap attack
       after 250 ms  -> 0   tap attack
@@ -174,10 +199,15 @@ Proved of every row of every table, for strokes of any length:
 - Nothing is decided while a binding could still match, and the table never waits unless one could (1).
 - What fires is the longest gesture that he has finished, in the mode in force. Each stroke is used
   once and in order, and is only discarded if no finished gesture begins with it (2).
+- A gesture still counts as finished once a switch has joined its last stroke, if cutting that stroke
+  short would have left it so. The switches that joined after it are read as parts (2). A gesture of one
+  stroke on one switch is just a part itself.
 - A combination is never discarded. If no finished gesture begins with it, its parts take its place,
-  timed and cut short as NOTES.md says. Otherwise none of its parts fire (2).
-- Switches join up, and a stroke that was cut short counts, just as NOTES.md says. So he can lose a
-  stroke or a part that another switch cuts short, unless the mode only ever taps its switch.
+  timed and cut short as NOTES.md says. Otherwise no switch that the gesture took fires as a part (2).
+- Switches join up just as NOTES.md says, so never for a gesture that begins later than one which the
+  switch would otherwise finish (2).
+- A stroke that was cut short counts as a `press`, or a `hold` that it had reached, anywhere in a gesture.
+  It counts as anything else only if the mode only ever taps its switches, so he can lose such a stroke.
 - Each action is that of the binding that fired. Play starts in the first mode, and only a `mode`
   action changes it.
 - A row for being interrupted decides every undecided stroke, by these same rules, as if a switch that
@@ -185,10 +215,6 @@ Proved of every row of every table, for strokes of any length:
   each state that isn't at rest has one.
 - Each group has a table, which is built with that group's switches, gap and `together` time. That its
   gestures get its own hold time is only tested.
-
-Rule 2 also says that a finished gesture is never lost, and that isn't proved once another switch joins
-its last stroke. If that combination then falls through, he does lose a gesture such as
-`press left+right` or `puff, press right`. This is a bug, and REVIEWS.md has examples.
 
 src/gesture_rules.stet says exactly what "finished" and "could still match" mean. These proofs take it
 that whoever follows the table picks the right row at the right time. That a replay does is only tested.
@@ -220,7 +246,7 @@ Proved of each step by itself, and only tested of a whole replay:
 - The next timeout is the soonest, and in a tie it's that of the first group.
 
 Proved of conflicts (5):
-- Bindings are refused exactly when some strokes match two of them in one mode, in whatever order a
+- Bindings are refused as conflicting exactly when some strokes match two of them in one mode, in whatever order a
   combination is written. The table is built from those same modes. A combination is never the same as
   separate strokes, so `left+right` and `left, right` don't conflict, though an overlap can fit both.
 - Each message is for the line of such a binding, and ends with timings that match both. How those are
@@ -238,6 +264,10 @@ Only tested, on generated bindings with times of up to 4 ms, and with a player's
   and pauses last at least the bounce time, since a shorter one can't be told from a flutter.
 - That a replay uses each switch that went down once and in order, and never discards one that its mode
   binds as a `press`, on 400 sets. This has only the tiny times.
+- That another switch going down in a gesture's last stroke fires that gesture or a longer one, unless
+  it's a tap that might have become a hold (2), on 700 sets. This has only the tiny times.
+- That a gesture fires though its holds overlap its next strokes, on 300 sets, with only the tiny times.
+- That a binding is accepted just if he can make it with its bounce time, on 4,000 bindings.
 - That overlapping strokes are read in each mode as if the other one's gestures weren't there, while a
   change of mode waits, on 600 sets. This has only the tiny times.
 - That until the mode changes, a group fires what it would in a file by itself (7), on 400 sets.
@@ -246,8 +276,9 @@ Only tested, on generated bindings with times of up to 4 ms, and with a player's
 - That each printed wait is exactly the longest there can be (6), on 300 small sets. With tiny times the
   model tries every input in every millisecond, and with a player's, just before each time that
   matters. Another 1,500 sets, with tiny times and one or two switches, are interrupted at every moment
-  too, and 300 more with tiny times have a bounce time. No replay on 1,200 larger sets, about half of them
-  with groups and a third with a bounce time, waits longer than the list says.
+  too, and 1,500 more with tiny times have a bounce time. No replay on 1,200 larger sets, about half of
+  them with groups and a third with a bounce time, waits longer than the list says. That's timed both
+  from the changes that count, and from his real ones, allowing just what the line for bounce adds.
 - That performing a printed example fires either of the two bindings by itself, with no `bounce`.
 - That a gesture made by itself fires once, and nothing else does, even if another group changes the
   mode just after it (2). This has only the tiny times.

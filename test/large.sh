@@ -60,6 +60,24 @@ for result in 'turn down' 'tap attack' 'turn up'; do
   expect "$result" 100000 "$(grep -c "$result" replayed)"
 done
 
+# 100,000 dashes, each with a sip that joins its turn and then falls through.
+cat > bindings <<'END'
+switches sip puff right
+mode walk
+sip -> tap use
+puff, press right -> hold dash
+puff, hold right+sip -> tap map
+END
+awk 'BEGIN {
+  for (t = 0; t < 140000000; t += 1400) {
+    print t, "puff down\n" t + 100, "puff up\n" t + 200, "right down"
+    print t + 230, "sip down\n" t + 350, "sip up\n" t + 900, "right up"
+  }
+}' | "$PROGRAM" replay bindings - > replayed
+for result in 'dash down' 'tap use' 'dash up'; do
+  expect "$result" 100000 "$(grep -c "$result" replayed)"
+done
+
 # 100 groups of one switch. Each has a tap waiting as the last one changes the mode, 1,000 times.
 awk 'BEGIN {
   for (g = 0; g < 100; g++) print "switches s" g "\ngroup g" g " s" g
