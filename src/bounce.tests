@@ -116,6 +116,21 @@ test "a stroke that begins within the bounce time of the last one isn't lost" {
     """
 }
 
+test "a short stroke ends late, and a short pause does too" {
+  bindings = "switches left\nset bounce 15ms\nmode walk\npress left -> hold turn"
+  events = "0 left down, 5 left up, 1000 left down, 1500 left up, 1504 left down, 1900 left up"
+  expect replayed(bindings, events) == """
+       0  press left  turn down
+      15  (left up)   turn up
+    1000  press left  turn down
+    1500  (left up)   turn up
+    1515  press left  turn down
+    1900  (left up)   turn up
+    ends in mode walk, with no buttons down
+
+    """
+}
+
 test "a change that counts late starts the time again, so its own flutter is ignored" {
   again = each(14, 15, 18)
   expect replayed(walk, "0 puff down, 10 puff up, {again} puff down, {again} puff up")

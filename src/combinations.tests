@@ -233,6 +233,23 @@ test "a combination or a tap stays finished too" {
     """
 }
 
+test "a combination that stays finished wins over a gesture of all the parts" {
+  bindings = """
+    puff -> tap attack
+    press left+right -> hold block
+    left, right, puff -> tap roll
+    hold left+right+puff -> tap map
+    """
+  events = "0 left down, 10 right down, 40 puff down, 150 puff up, 900 left up, 950 right up"
+  expect replayed(bindings, events) == """
+    150  press left+right  block down  waited 140 ms
+    150  puff              tap attack
+    900  (left up)         block up
+    ends in mode walk, with no buttons down
+
+    """
+}
+
 test "the most strokes win, and then the most switches in the last" {
   bindings = """
     puff, press left -> hold dash

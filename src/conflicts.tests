@@ -25,6 +25,13 @@ test "overlapping bindings are refused with an example" {
     == ["4: in mode walk, 'sip+left' and 'left+sip' (line 3) both match left+sip for 200 ms"]
 }
 
+test "an example has every stroke, and a combination's switches in one order" {
+  expect refusals(["sip, hold left+puff", "left", "sip, puff+left 300ms..800ms"]) == [
+    "5: in mode walk, 'sip, puff+left 300ms..800ms' and 'sip, hold left+puff' (line 3) both match "
+      + "sip for 200 ms, then left+puff for 600 ms",
+  ]
+}
+
 test "each repeat is reported once" { expect refusals(["sip", "sip", "sip"]).size == 2 }
 
 test "bindings that can be told apart are accepted" {

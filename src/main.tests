@@ -47,6 +47,32 @@ test "replay reads a file or standard input" with scenarios {
   })
 }
 
+test "replay reads Windows line ends, and times each stroke to the millisecond" with scenarios {
+  bindings = "switches sip puff  # the tube\r\n\r\nmode walk\r\nsip -> tap run\r\n"
+    + "hold sip -> toggle run\r\npuff -> tap attack\r\npuff, puff -> tap jump\r\n"
+  input = "0 sip down\n399 sip up\n1000 sip down\n1400 sip up\n2000 sip down\n2100 sip up\n"
+    + "3000 puff down\n3100 puff up\n3350 puff down\n3400 puff up\n3649 puff down\n3700 puff up\n"
+  stdout = """
+     399  sip         tap run
+    1400  hold sip    run down
+    2100  sip         run stays down
+    3350  puff        tap attack      waited 250 ms
+    3700  puff, puff  tap jump
+    ends in mode walk, with run down
+
+    """
+  with_bindings(bindings, () => {
+    expect run_command("replay game -", input: input) == CommandResult { stdout }
+  })
+}
+
+test "a missing recording exits with 2" with scenarios {
+  with_bindings("switches puff\nmode walk\npuff -> tap attack\n", () => {
+    expect run_command("replay game missing")
+      == CommandResult { exit_code: 2, stderr: "sippuff: \"missing\": no such file or folder\n" }
+  })
+}
+
 test "a damaged recording isn't replayed at all" with scenarios {
   with_bindings("switches puff\nmode walk\npress puff -> tap jump", () => {
     scenarios.write_file("twice", "0 puff down\n5 puff down\n")
@@ -84,6 +110,19 @@ test "waits lists each binding's wait, and the delays that it causes" with scena
        8  hold sip -> mode walk         no limit  no limit
        9  hold sip, puff -> tap quit           -         -
             delays 'hold sip' (line 8)  no limit  no limit
+
+    """
+  with_bindings(bindings, () => { expect run_command("waits game") == CommandResult { stdout } })
+}
+
+test "a press that begins another gesture waits with no limit" with scenarios {
+  bindings =
+    "switches puff left\nmode walk\npress left -> hold turn\npress left, puff -> tap dodge\n"
+  stdout = """
+    line  mode walk                          alone  at worst
+       3  press left -> hold turn         no limit  no limit
+       4  press left, puff -> tap dodge          -         -
+            delays 'press left' (line 3)  no limit  no limit
 
     """
   with_bindings(bindings, () => { expect run_command("waits game") == CommandResult { stdout } })

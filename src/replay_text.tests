@@ -72,6 +72,26 @@ test "changing modes releases what the old mode held, and coming back doesn't pr
   ]
 }
 
+test "a change of mode that waited releases a toggle, and leaves a stroke to the new mode" {
+  waiting = """
+    switches sip puff left
+    mode walk
+    hold puff -> toggle run
+    left -> mode menu
+    left, sip, sip -> tap dive
+    sip -> tap use
+    mode menu
+    sip -> tap back
+    """
+  events = "0 puff down, 500 puff up, 1000 left down, 1100 left up, 1200 sip down, 1300 sip up"
+  expect replayed(events, waiting) == [
+    "400 hold puff run down",
+    "1550 left run up; mode menu waited 450 ms",
+    "1550 sip tap back waited 250 ms",
+    "ends in mode menu, with no buttons down",
+  ]
+}
+
 test "a stroke or a tap that does nothing is explained" {
   expect replayed("0 sip down, 500 sip up, 600 sip down, 700 sip up, 800 puff down") == [
     "400 hold sip run down",

@@ -34,6 +34,38 @@ test "a tap, a double tap and a hold of one switch" {
     """
 }
 
+test "the states at rest come first, and a row that changes mode leads to one" {
+  bindings = """
+    switches puff
+    mode walk
+      puff       -> tap attack
+      hold puff  -> hold aim
+      puff, puff -> mode menu
+    mode menu
+      press puff -> mode walk
+    """
+  expect render(compiled(bindings)) == """
+    state 0: mode walk, at rest
+      puff down  -> 2
+
+    state 1: mode menu, at rest
+      puff down  -> 0  release all; mode walk
+
+    state 2: mode walk, with puff down
+      puff up       -> 3
+      after 400 ms  -> 0  hold aim until puff is up
+
+    state 3: mode walk, after puff
+      puff down     -> 4
+      after 250 ms  -> 0  tap attack
+
+    state 4: mode walk, after puff, with puff down
+      puff up       -> 1  release all; mode menu
+      after 400 ms  -> 0  tap attack; hold aim until puff is up
+
+    """
+}
+
 test "a combination that changes to a mode with no bindings" {
   bindings = """
     switches left sip
