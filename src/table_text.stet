@@ -1,6 +1,7 @@
 // Prints each group's state table.
 import unicode
 import ./profile { Profile }
+import ./reading { Reading }
 import ./state_table { Effect, State, Tables, Transition }
 
 fn effect_text(profile: Profile, effect: Effect) -> Text {
@@ -38,6 +39,21 @@ fn rows(profile: Profile, state: State) -> List<List<Text>> {
   found
 }
 
+// Says where the player is, as in "mode walk, after puff, with sip down for 400 ms".
+fn description(profile: Profile, reading: Reading) -> Text {
+  var text = "mode {reading.mode(profile)}"
+  if reading.is_at_rest() { return "{text}, at rest" }
+
+  ended = reading.ended_steps(profile).map(step => step.switches.join("+"))
+  if not ended.is_empty() { text += ", after {ended.join(", ")}" }
+  if reading.open is some(open) {
+    text += ", with {open.switches.join("+")} down"
+    if open.elapsed > 0 { text += " for {open.elapsed} ms" }
+  }
+
+  text
+}
+
 pub fn render(tables: Tables) -> Text {
   var blocks = List<Text>()
   for compiled in tables.by_group {
@@ -46,7 +62,7 @@ pub fn render(tables: Tables) -> Text {
     )
     if compiled.profile.timing.bounce is some(time) { blocks.push("bounce {time} ms\n") }
     for number, state in compiled.states {
-      heading = "state {number}: {state.reading.description(compiled.profile)}\n"
+      heading = "state {number}: {description(compiled.profile, state.reading)}\n"
       blocks.push(heading + unicode.format_table(rows(compiled.profile, state), []))
     }
   }
