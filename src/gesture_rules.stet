@@ -16,7 +16,7 @@ pub spec data Open { stroke: Stroke, earlier: List<Stroke>, last: Switches, stag
 pub spec type Now =
   | paused(Int)  // The last stroke ended this many milliseconds ago.
   | down(Open)
-  | interrupted(Open, by: Text)  // Another switch is going down, and may join the stroke.
+  | may_join(Open, switch: Text)  // Another switch is going down, and may join the stroke.
 
 // Where the next gesture begins: the mode in force, and the ended strokes that are undecided.
 pub spec data Place { mode: Text, ended: List<Ended> }
@@ -27,7 +27,7 @@ pub spec data Play { place: Place, now: Now }
 pub spec fn Play.open(self) -> Open? {
   match @now {
     :paused(_) => none
-    :down(open) | :interrupted(open, _) => open
+    :down(open) | :may_join(open, _) => open
   }
 }
 
@@ -170,7 +170,7 @@ pub spec fn could_still_match(binding: Binding, play: Play, profile: Profile) ->
   step = step_to_come(binding, play.place, profile) else return false
   match play.now {
     :paused(pause) => not play.place.ended.is_empty() and pause < profile.timing.gap
-    :interrupted(open, name) => can_grow(open.stroke, step, profile) and step.switches.has(name)
+    :may_join(open, name) => can_grow(open.stroke, step, profile) and step.switches.has(name)
     :down(open) => {
       is_too_long = step.limit is some(limit) and open.stroke.length >= limit
       can_grow(open.stroke, step, profile)
@@ -279,7 +279,7 @@ pub spec fn is_due(outcome: Outcome, play: Play, profile: Profile) -> Bool {
   can_decide = match play.now {
     :paused(_) => not play.place.ended.is_empty()
     :down(_) => true
-    :interrupted(_, _) => may_make_way(play, profile)
+    :may_join(_, _) => may_make_way(play, profile)
   }
 
   can_decide and not must_wait(play, profile) and is_longest(outcome, play, profile)
@@ -293,11 +293,11 @@ pub spec fn are_due(outcomes: [Outcome], play: Play, profile: Profile) -> Bool {
 
 // What would be decided before a switch could join the open stroke, and the switches that it'd
 // have.
-pub spec data Interruption { outcomes: List<Outcome>, switches: Switches }
+pub spec data Clearance { outcomes: List<Outcome>, switches: Switches }
 
 // Strokes are decided until some binding asks for the switch to join, or no more may make way.
-pub spec fn Interruption.clears_way(self, play: Play, profile: Profile) -> Bool {
-  :interrupted(open, name) = play.now else return false
+pub spec fn Clearance.clears_way(self, play: Play, profile: Profile) -> Bool {
+  :may_join(open, name) = play.now else return false
   cleared = play.after_all(@outcomes, profile)
   are_due(@outcomes, play, profile)
     and if must_wait(cleared, profile) {

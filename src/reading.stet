@@ -12,7 +12,7 @@ part reading/meaning, proofs/reading, proofs/drafts, proofs/joining
 
 import ./gesture { Millis, Step, Stroke, Switches, joined, presses }
 import ./gesture_rules {
-  Ended, Interruption, Now, Open, Place, Play, agrees, apart, are_due, could_still_match,
+  Ended, Clearance, Now, Open, Place, Play, agrees, apart, are_due, could_still_match,
   decide_all_before, fits, fits_a_stage, has_ended, is_due, is_finished, is_held, is_longest,
   is_unbound, just_ended, may_make_way, must_wait, only_taps, stays_finished, step_to_come, width,
   would_finish,
@@ -109,7 +109,7 @@ fn Reading.front(self, profile: Profile) -> Attempt {
 // The unfinished bindings that could still match all of the undecided strokes.
 pub fn Reading.awaited(self, profile: Profile) -> List<BindingId> {
   claim every play: Play {
-    if @stands_for(play, profile) and not @is_at_rest() and play.now is not :interrupted(_, _) {
+    if @stands_for(play, profile) and not @is_at_rest() and play.now is not :may_join(_, _) {
       every id: BindingId {
         result.has(id)
           == (profile.bindings.get(Int(id)) is some(binding)
@@ -214,7 +214,7 @@ fn Draft.resume(self, profile: Profile, pressed: Text?) -> Advance {
 // stroke short, and begins the next.
 pub fn Reading.after_down(self, profile: Profile, name: Text) -> Advance {
   claim every play: Play {
-    if @stands_for(play, profile) and play.now is not :interrupted(_, _) {
+    if @stands_for(play, profile) and play.now is not :may_join(_, _) {
       result.is_right_for_down(name, play, profile)
     }
   }
@@ -223,7 +223,7 @@ pub fn Reading.after_down(self, profile: Profile, name: Text) -> Advance {
     if result.next.is_open(other) { other == name or @is_open(other) }
   }
 
-  joining = @interrupt(profile, name)
+  joining = @make_way(profile, name)
   if joining.next.open is some(open) and joining.next.asks_for(profile, open, name) {
     grown = joining.next.joined_by(profile, open, name)
     spec way = joining
@@ -232,7 +232,7 @@ pub fn Reading.after_down(self, profile: Profile, name: Text) -> Advance {
     spec settled = rest
     whole = Advance { outcomes: joining.outcomes + rest.outcomes, next: rest.next }
     prove every play: Play {
-      if @stands_for(play, profile) and play.now is not :interrupted(_, _) {
+      if @stands_for(play, profile) and play.now is not :may_join(_, _) {
         whole.is_right_for_down(name, play, profile)
       }
     } by {
@@ -290,7 +290,7 @@ pub fn Reading.after_timeout(take self, profile: Profile) -> (Millis, Advance)? 
   claim every play: Play {
     if (old self).follows(play, profile)
         and (old self).clock(play) >= 0
-        and play.now is not :interrupted(_, _) {
+        and play.now is not :may_join(_, _) {
       match result {
         some((after, advance)) if (old self).clock(play) >= after =>
           (old self).clock(play) > after or advance.is_right(play, profile)
@@ -316,9 +316,7 @@ pub fn Reading.after_timeout(take self, profile: Profile) -> (Millis, Advance)? 
   threshold = try @next_threshold(profile, open)
   @open = OpenStroke { switches: open.switches, elapsed: threshold }
   prove every play: Play {
-    if (old self).follows(play, profile)
-        and @clock(play) == 0
-        and play.now is not :interrupted(_, _) {
+    if (old self).follows(play, profile) and @clock(play) == 0 and play.now is not :may_join(_, _) {
       Advance { outcomes: [], next: self }.is_under_way(play, profile)
     }
   }

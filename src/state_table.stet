@@ -108,7 +108,7 @@ type Builder { states: List<State> = [], ids: Map<Reading, StateId> = Map() }
     Int(id) < @states.size and @states[Int(id)].reading == reading
   }
 
-// Returns the reading's state. A new one has no transitions until `compile` reaches it.
+// Returns the reading's state. A new one has no transitions until `table_for` reaches it.
 fn Builder.state_for(edit self, reading: Reading) -> StateId {
   claim Int(result) < @states.size and @states[Int(result)].reading == reading
   claim extends(@states, old @states)

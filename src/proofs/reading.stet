@@ -65,7 +65,7 @@ proof fn stays_decided(
 // Once an attempt has nothing to wait for, its fallback is just what the rules decide.
 proof fn Attempt.fallback_is_due(self, play: Play, to: Place, profile: Profile) {
   require @spans(play.place, to, profile), not must_wait(play, profile)
-  require play.now is not :interrupted(_, _) or may_make_way(play, profile)
+  require play.now is not :may_join(_, _) or may_make_way(play, profile)
   require every binding in profile.bindings {
     not is_held(binding, play, profile) and not stays_finished(binding, play, profile)
   }
@@ -241,7 +241,7 @@ proof fn Advance.giving_up_is_due(self, from: Play, profile: Profile) {
 spec fn Advance.is_under_way(self, play: Play, profile: Profile) -> Bool {
   opaque
   to = play.after_all(@outcomes, profile)
-  @is_due(play, profile) and @next.clock(to) == 0 and to.now is not :interrupted(_, _)
+  @is_due(play, profile) and @next.clock(to) == 0 and to.now is not :may_join(_, _)
 }
 
 // Whatever play the earlier advance was right about, so is this one.
@@ -332,10 +332,10 @@ proof fn Draft.unbound_decides_all(self, outcomes: [Outcome], profile: Profile) 
   }
 }
 
-// The advance is due for the reading's plays, as this switch interrupts them.
+// The advance is due for the reading's plays, as this switch goes down in mid-stroke.
 spec fn Advance.makes_way(self, reading: Reading, name: Text, profile: Profile) -> Bool {
   every play: Play {
-    if reading.stands_for(play, profile) and play.now is :interrupted(_, by) and by == name {
+    if reading.stands_for(play, profile) and play.now is :may_join(_, switch) and switch == name {
       @is_making_way(play, profile)
     }
   }
@@ -359,7 +359,7 @@ proof fn Advance.giving_up_makes_way(self, reading: Reading, name: Text, profile
 
   if @give_up(profile) returns after {
     prove every play: Play {
-      if reading.stands_for(play, profile) and play.now is :interrupted(_, by) and by == name {
+      if reading.stands_for(play, profile) and play.now is :may_join(_, switch) and switch == name {
         after.is_making_way(play, profile)
       }
     } by {
@@ -390,20 +390,20 @@ proof fn Reading.joining_is_right(
 
   real = play.open() else return
   switches = grown.open?.switches else return
-  interrupted = Play { place: play.place, now: :interrupted(real, name) }
-  prove joining.is_making_way(interrupted, profile)
-  clear = interrupted.after_all(joining.outcomes, profile)
+  at_down = Play { place: play.place, now: :may_join(real, name) }
+  prove joining.is_making_way(at_down, profile)
+  clear = at_down.after_all(joining.outcomes, profile)
   now = Play { place: clear.place, now: :down(real.joined_by(name, switches)) }
   grown.is_read_afresh(now, profile)
 
-  // This is the interruption that the claim asks for.
-  cut = Interruption { outcomes: joining.outcomes, switches }
-  prove cut.clears_way(interrupted, profile)
+  // This is the clearance that the claim asks for.
+  clearance = Clearance { outcomes: joining.outcomes, switches }
+  prove clearance.clears_way(at_down, profile)
 }
 
 // With no lag, a reading stands for any play that it follows.
 proof fn Reading.is_read_afresh(self, play: Play, profile: Profile) {
-  require @follows(play, profile), @clock(play) == 0, play.now is not :interrupted(_, _)
+  require @follows(play, profile), @clock(play) == 0, play.now is not :may_join(_, _)
   claim Advance { outcomes: [], next: self }.is_under_way(play, profile)
 }
 
@@ -436,16 +436,16 @@ proof fn Reading.following_is_right(
   claim whole.is_right_for_down(name, play, profile)
 
   real = play.open() else return
-  interrupted = Play { place: play.place, now: :interrupted(real, name) }
-  prove @stands_for(interrupted, profile)
-  prove joining.is_making_way(interrupted, profile)
-  clear = interrupted.after_all(joining.outcomes, profile)
+  at_down = Play { place: play.place, now: :may_join(real, name) }
+  prove @stands_for(at_down, profile)
+  prove joining.is_making_way(at_down, profile)
+  clear = at_down.after_all(joining.outcomes, profile)
   prove joining.next.stands_for(clear, profile)
   prove not must_wait(clear, profile)
-  prove interrupted.pressed(name) == play.pressed(name)
+  prove at_down.pressed(name) == play.pressed(name)
 
-  // This is the interruption that the claim asks for.
-  cut = Interruption { outcomes: joining.outcomes, switches: [name] }
-  prove cut.clears_way(interrupted, profile)
-  prove whole.is_right_after(cut, interrupted, profile)
+  // This is the clearance that the claim asks for.
+  clearance = Clearance { outcomes: joining.outcomes, switches: [name] }
+  prove clearance.clears_way(at_down, profile)
+  prove whole.is_right_after(clearance, at_down, profile)
 }

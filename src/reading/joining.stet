@@ -6,8 +6,8 @@ fn Reading.asks_for(self, profile: Profile, open: OpenStroke, name: Text) -> Boo
   claim every play: Play {
     if @stands_for(play, profile)
         and @open == open
-        and play.now is :interrupted(_, by)
-        and by == name {
+        and play.now is :may_join(_, switch)
+        and switch == name {
       result == must_wait(play, profile)
     }
   } by {
@@ -36,7 +36,7 @@ fn Reading.would_finish(self, profile: Profile, open: OpenStroke) -> Bool {
 
 // Gives up attempts until one asks for the switch to join, or would be finished if it didn't, or
 // only the last is left.
-fn Reading.interrupt(self, profile: Profile, name: Text) -> Advance {
+fn Reading.make_way(self, profile: Profile, name: Text) -> Advance {
   claim result.makes_way(self, name, profile)
   claim result.next.open is none or result.next.open == @open
 

@@ -153,7 +153,7 @@ pub spec fn Reading.follows(self, play: Play, profile: Profile) -> Bool {
 pub spec fn Reading.clock(self, play: Play) -> Int {
   match play.now {
     :paused(pause) => pause
-    :down(real) | :interrupted(real, _) => real.stroke.length - (@open?.elapsed else 0)
+    :down(real) | :may_join(real, _) => real.stroke.length - (@open?.elapsed else 0)
   }
 }
 
@@ -226,9 +226,7 @@ pub spec fn Reading.stands_for(self, play: Play, profile: Profile) -> Bool {
 pub spec fn Reading.has_cause_to_wait(self, profile: Profile) -> Bool {
   opaque
   every play: Play {
-    if @stands_for(play, profile) and play.now is not :interrupted(_, _) {
-      must_wait(play, profile)
-    }
+    if @stands_for(play, profile) and play.now is not :may_join(_, _) { must_wait(play, profile) }
   }
 }
 
@@ -246,20 +244,27 @@ pub spec fn Advance.is_right(self, play: Play, profile: Profile) -> Bool {
 
 // The switch joins the open stroke if a binding asks for that once the way is clear, and otherwise
 // follows it.
-pub spec fn Advance.is_right_after(self, cut: Interruption, play: Play, profile: Profile) -> Bool {
-  :interrupted(open, name) = play.now else return false
-  clear = play.after_all(cut.outcomes, profile)
+pub spec fn Advance.is_right_after(
+  self,
+  clearance: Clearance,
+  play: Play,
+  profile: Profile,
+) -> Bool {
+  :may_join(open, name) = play.now else return false
+  clear = play.after_all(clearance.outcomes, profile)
   if not must_wait(clear, profile) { return @is_right(play.pressed(name), profile) }
 
-  grown = Play { place: clear.place, now: :down(open.joined_by(name, cut.switches)) }
-  cut.outcomes.is_prefix_of(@outcomes)
-    and Advance { outcomes: @outcomes[cut.outcomes.size..], next: @next }.is_right(grown, profile)
+  grown = Play { place: clear.place, now: :down(open.joined_by(name, clearance.switches)) }
+  clearance.outcomes.is_prefix_of(@outcomes)
+    and Advance { outcomes: @outcomes[clearance.outcomes.size..], next: @next }.is_right(
+      grown, profile,
+    )
 }
 
 pub spec fn Advance.is_right_for_down(self, name: Text, play: Play, profile: Profile) -> Bool {
   open = play.open() else return @is_right(play.pressed(name), profile)
-  interrupted = Play { place: play.place, now: :interrupted(open, name) }
-  any cut: Interruption {
-    cut.clears_way(interrupted, profile) and @is_right_after(cut, interrupted, profile)
+  at_down = Play { place: play.place, now: :may_join(open, name) }
+  any clearance: Clearance {
+    clearance.clears_way(at_down, profile) and @is_right_after(clearance, at_down, profile)
   }
 }
