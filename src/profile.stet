@@ -19,11 +19,14 @@ pub data Binding { line: Int, mode: Text, written: Text, gesture: Gesture, actio
 
 pub type BindingId = index of Profile.bindings
 
+// These are shared, since most of a table's states have a whole mode's.
+pub type BindingIds = Frozen<List<BindingId>>
+
 pub type Profile {
   pub switches: List<Text> = [],
   pub timing: Timing = Timing {},
   pub groups: Map<Text, Group> = Map(),  // With none, all the switches are read together.
-  pub readonly modes: Map<Text, List<BindingId>> = Map(),  // Play starts in the first one.
+  pub readonly modes: Map<Text, BindingIds> = Map(),  // Play starts in the first one.
   pub readonly bindings: List<Binding> = [],
 }
   claim @bindings.size <= 1 << 32  // So each has an id.
@@ -40,7 +43,7 @@ pub fn Profile.new() -> Profile { Profile {} }
 pub fn Profile.add_mode(edit self, name: Text) {
   require not @modes.has(name)
 
-  @modes[name] = []
+  @modes[name] = Frozen.of([])
 }
 
 pub fn Profile.add_binding(edit self, take binding: Binding) {
@@ -48,7 +51,8 @@ pub fn Profile.add_binding(edit self, take binding: Binding) {
 
   mode = copy binding.mode
   @bindings.push(binding)
-  @modes[mode].push(BindingId.at(@bindings, @bindings.size - 1))
+  id = BindingId.at(@bindings, @bindings.size - 1)
+  @modes[mode].edit_value(ids => ids.push(id))
 }
 
 pub fn Profile.group_of(self, switch: Str) -> Text? {

@@ -12,12 +12,12 @@ part reading/meaning, proofs/reading, proofs/drafts, proofs/joining
 
 import ./gesture { Millis, Step, Stroke, Switches, joined, presses }
 import ./gesture_rules {
-  Ended, Clearance, Now, Open, Place, Play, agrees, apart, are_due, could_still_match,
+  Clearance, Ended, Now, Open, Place, Play, agrees, apart, are_due, could_still_match,
   decide_all_before, fits, fits_a_stage, has_ended, is_due, is_finished, is_held, is_longest,
   is_unbound, just_ended, may_make_way, must_wait, only_taps, stays_finished, step_to_come, width,
   would_finish,
 }
-import ./profile { Binding, BindingId, Profile }
+import ./profile { Binding, BindingId, BindingIds, Profile }
 
 // What becomes of the oldest strokes that are undecided.
 pub type Outcome =
@@ -34,9 +34,11 @@ pub fn Outcome.presses(self, profile: Profile) -> Int {
   }
 }
 
+// The attempts are oldest first, and each only counts once those before it have failed. While a
+// stroke is open, it's the last attempt's fallback that decides that stroke.
 pub type Reading {
-  attempts: List<Attempt>,  // Each one only counts once those before it have failed.
-  fallback_mode: Text,      // The mode that play is in if they all fail.
+  attempts: List<Attempt>,
+  fallback_mode: Text,  // The mode of the last attempt, or with no open stroke, the one after it.
   pub readonly open: OpenStroke?,
   parts: Parts? = none,  // An open combination has these.
 }
@@ -55,16 +57,16 @@ pub proof fn rest_follows_anything(mode: Text, pause: Int, profile: Profile) {
   claim at_rest(mode).stands_for(Play { place: cleared(mode), now: :paused(pause) }, profile)
 }
 
-pub fn Reading.is_at_rest(self) -> Bool { @attempts.is_empty() and @open is none }
+pub fn Reading.is_at_rest(self) -> Bool { @attempts.is_empty() }
 
 // Whether the switch is part of the open stroke.
 pub fn Reading.is_open(self, name: Str) -> Bool { @open is some(open) and open.switches.has(name) }
 
-// Some binding's steps for the undecided strokes that have ended. They have those strokes'
-// switches.
+// A step for each undecided stroke that has ended, with that stroke's switches.
 pub fn Reading.ended_steps(self, profile: Profile) -> [Step] {
-  front = @attempts.first() else @parts?.kept else return []
-  profile.bindings[front.candidates[0]].gesture[..front.strokes]
+  front = @attempts.first() else return []
+  example = front.candidates.first() else return []
+  profile.bindings[example].gesture[..front.strokes]
 }
 
 // How many presses are in the undecided strokes that have ended.
@@ -74,7 +76,7 @@ pub fn Reading.ended_presses(self, profile: Profile) -> Int {
       result == play.place.ended.sum(each => each.stroke.switches.size)
     }
   } by {
-    if (@attempts.first() else @parts?.kept) is some(oldest) {
+    if @attempts.first() is some(oldest) and not oldest.candidates.is_empty() {
       oldest.counts_presses(play.place, profile)
     }
   }
@@ -93,17 +95,8 @@ pub fn Reading.mode(self, profile: Profile) -> Text {
   }
 
   front = @attempts.first() else return @fallback_mode
-  profile.bindings[front.candidates[0]].mode
-}
-
-// The attempt that comes after the others, and whose fallback decides the open stroke.
-fn Reading.last_attempt(self, profile: Profile) -> Attempt {
-  parts = @parts else return fresh_attempt(profile, @fallback_mode, :unmatched)
-  parts.kept else fresh_attempt(profile, @fallback_mode, :fell_through)
-}
-
-fn Reading.front(self, profile: Profile) -> Attempt {
-  if @attempts.is_empty() { @last_attempt(profile) } else { @attempts[0] }
+  example = front.candidates.first() else return @fallback_mode  // That mode binds nothing.
+  profile.bindings[example].mode
 }
 
 // The unfinished bindings that could still match all of the undecided strokes.
@@ -117,23 +110,28 @@ pub fn Reading.awaited(self, profile: Profile) -> List<BindingId> {
       }
     }
   } by {
-    @front_is_right(play, profile)
-
-    // The reading only knows the last threshold, and that gives the same answer as the real length.
-    if @open is some(open) {
-      prove every id in @front(profile).candidates {
-        @front(profile).awaits(profile, id, open)
-          == could_still_match(profile.bindings[id], play, profile)
-      } by {
-        @front(profile).awaits_what_could_match(id, open, play, profile)
-      }
-    }
+    @front_awaits_what_could_match(play, profile)
   }
 
-  if @is_at_rest() { return [] }
-  front = @front(profile)
+  front = @attempts.first() else return []
   open = @open else return front.candidates
   front.candidates.filter(id => front.awaits(profile, id, open))
+}
+
+// Whether anything is awaited. This stops at the first, since it's asked for each row of a table.
+fn Reading.is_waiting(self, profile: Profile) -> Bool {
+  claim if @awaited(profile) returns found { result == not found.is_empty() }
+  claim every play: Play {
+    if @stands_for(play, profile) and not @is_at_rest() and play.now is not :may_join(_, _) {
+      result == must_wait(play, profile)
+    }
+  } by {
+    @front_awaits_what_could_match(play, profile)
+  }
+
+  front = @attempts.first() else return false
+  open = @open else return not front.candidates.is_empty()
+  front.candidates.any(id => front.awaits(profile, id, open))
 }
 
 // Stops waiting for the front attempt, and adds what that decides.
@@ -142,7 +140,7 @@ fn Advance.give_up(take self, profile: Profile) -> Advance {
     if result.next.is_open(name) { (old @next).is_open(name) }
   }
 
-  front = @next.front(profile)
+  front = @next.attempts.remove(0)
   if @next.open is some(open)
       and front.candidates.first_where(id => front.is_finished_by(profile, id, open)) is some(id) {
     @outcomes.push(:fired(id))
@@ -150,28 +148,30 @@ fn Advance.give_up(take self, profile: Profile) -> Advance {
     return self
   }
 
-  if @next.attempts.is_empty() and @next.open is some(open) and @next.parts is some(parts) {
-    last = OpenStroke { switches: parts.last, elapsed: open.elapsed }
+  @outcomes += front.fallback
+  if not @next.attempts.is_empty() { return self }
+
+  // That decided the open stroke. If it's a combination, its parts are read next.
+  if @next.open is some(open) and @next.parts is some(parts) {
     return Advance {
-      outcomes: @outcomes + front.fallback + parts.earlier.outcomes,
-      next: parts.earlier.reading(last),
+      outcomes: @outcomes + parts.earlier.outcomes,
+      next: parts.reading(profile, open.elapsed),
     }
   }
 
-  @outcomes += front.fallback
-  if @next.attempts.is_empty() { @next.open = none } else { _ = @next.attempts.remove(0) }
+  @next.open = none
   self
 }
 
 // Decides everything that no longer has a binding to wait for.
 fn Advance.settle(take self, profile: Profile) -> Advance {
-  claim result.next.is_at_rest() or not result.next.awaited(profile).is_empty()
+  claim result.next.is_at_rest() or result.next.is_waiting(profile)
   claim result.settles(old self, profile)
   claim every name: Text {
     if result.next.is_open(name) { (old @next).is_open(name) }
   }
 
-  while not @next.is_at_rest() and @next.awaited(profile).is_empty() {
+  while not @next.is_at_rest() and not @next.is_waiting(profile) {
     invariant @carries_on(old self, profile)
 
     proof @giving_up_carries_on(profile)
@@ -198,13 +198,16 @@ fn Draft.resume(self, profile: Profile, pressed: Text?) -> Advance {
   }
 
   open = pressed.map(name => OpenStroke { switches: [name], elapsed: 0 })
-  advance = Advance { outcomes: @outcomes, next: @reading(open) }
+  advance = Advance { outcomes: @outcomes, next: @reading(profile, open) }
   prove every play: Play {
     if @stands_for(play.place, profile) and play.now == just_after(pressed) {
       advance.is_under_way(play, profile)
     }
   } by {
     @is_due(play, profile)
+    if open is not none {
+      advance.next.fresh_attempt_is_right(self, play.after_all(@outcomes, profile), profile)
+    }
   }
 
   advance.settle(profile)

@@ -99,17 +99,6 @@ spec fn has_grown(real: Ended) -> Bool {
     and every stage in real.stages { stage.switches.size < real.stroke.switches.size }
 }
 
-// The fallback begins with what becomes of a stroke that no gesture takes whole.
-spec fn Attempt.is_last_for(self, real: Ended, profile: Profile) -> Bool {
-  match @fallback {
-    [:fired(_)] => @keeps_widest(real.stages, profile)
-    [:unmatched] => @strokes == 0 and real.parts.is_empty() and @keeps_none(real.stages, profile)
-    [:fell_through] =>
-      @strokes == 0 and not real.parts.is_empty() and @keeps_none(real.stages, profile)
-    else => false
-  }
-}
-
 // The code's test on a threshold agrees with the rule's test on the real length.
 proof fn Attempt.reads_as_made(self, from: Place, noted: Stroke, real: Stroke, profile: Profile) {
   require @begins_at(from, profile)
@@ -139,7 +128,7 @@ proof fn Attempt.goes_on(
   require has_grown(real),
     @fallback.first() is some(first)
       and decides(@fallback[1..], now.after(first, profile), just_ended(to), profile)
-      and (Attempt { ..self, fallback: [first] }.is_last_for(real, profile)
+      and (Attempt { ..self, fallback: [first] }.is_last_for(real.parts, real.stages, profile)
         or (@strokes > 0
           and @keeps_none(real.stages, profile)
           and is_longest(first, just_ended(from), profile)))
@@ -251,7 +240,7 @@ spec fn Draft.can_read(
     })
     and last.begins_at(ending.base, profile)
     and last.is_blind_to(lag, 0, profile)
-    and last.is_last_for(real, profile)
+    and last.is_last_for(real.parts, real.stages, profile)
     and rest.stands_for(ending.past(last, profile), profile)
 }
 
@@ -461,7 +450,7 @@ spec fn Draft.can_read_single(self, ending: Ending, noted: Stroke, profile: Prof
     and ending.real.parts.is_empty()
     and ending.real.stages.is_empty()
     and rounds_down(noted, ending.real.stroke)
-    and are_blind_to(@attempts, @fallback_mode, lag_of(noted, ending.real.stroke), 0, profile)
+    and @is_blind_to(lag_of(noted, ending.real.stroke), profile)
 }
 
 // The parts of an open stroke are right once the last of them has ended.
@@ -469,21 +458,22 @@ proof fn Parts.end_is_right(
   self,
   elapsed: Millis,
   is_cut_short: Bool,
+  attempt: Attempt,
   mode: Text,
   real: Open,
   profile: Profile,
 ) {
-  spec place = @left_of(mode, real.earlier, profile)
+  spec place = attempt.leaves(mode, real.earlier, profile)
   spec lag = Lag { switches: @last, noted: elapsed, length: real.stroke.length }
   spec last = real.last_part(is_cut_short)
 
   require @earlier.stands_for(place, profile), real.last == @last, elapsed <= real.stroke.length
-  require are_blind_to(@earlier.attempts, @earlier.fallback_mode, lag, 0, profile)
-  require is_well_formed(real), if @kept is some(kept) { kept.keeps_widest(real.stages, profile) }
+  require @earlier.is_blind_to(lag, profile)
+  require is_well_formed(real), attempt.is_last_for(real.earlier, real.stages, profile)
   require @ended(profile, elapsed, is_cut_short) returns _
 
   claim @ended(profile, elapsed, is_cut_short)
-    .stands_for(@left_of(mode, real.earlier + [last], profile), profile)
+    .stands_for(attempt.leaves(mode, real.earlier + [last], profile), profile)
 
   ending = Ending {
     place,
@@ -498,35 +488,29 @@ proof fn Parts.end_is_right(
   )
 }
 
-// A reading has what `Draft.after` needs, as its open combination ends.
-proof fn Reading.can_end(
-  self,
-  open: OpenStroke,
-  parts: Parts,
-  released: Text?,
-  play: Play,
-  profile: Profile,
-) {
-  spec is_cut_short = not (released is some(name) and parts.last.has(name))
-
-  require @stands_for(play, profile), @open == open, @parts == parts
-  require @last_attempt(profile) returns _,
-    parts.ended(profile, open.elapsed, is_cut_short) returns _
+// A reading has what `Draft.after` needs, as its open stroke ends.
+proof fn Reading.can_end(self, open: OpenStroke, released: Text?, play: Play, profile: Profile) {
+  require @stands_for(play, profile), @open == open, @ended_parts(profile, open, released) returns _
 
   claim play.open() is some(real)
-    and Draft { attempts: @attempts, fallback_mode: @fallback_mode }.can_read(
+    and @attempts.last() is some(last)
+    and Draft { attempts: @attempts[..@attempts.size - 1], fallback_mode: @fallback_mode }.can_read(
       Ending { place: play.place, base: @base(play.place, profile), real: real.ends(released) },
       Stroke { switches: open.switches, length: open.elapsed, is_cut_short: released is none },
-      @last_attempt(profile),
-      parts.ended(profile, open.elapsed, is_cut_short),
+      last,
+      @ended_parts(profile, open, released),
       profile,
     )
 
   real = play.open() else return
-  last = @last_attempt(profile)
+  last = @attempts.last() else return
   ending = Ending { place: play.place, base: @base(play.place, profile), real: real.ends(released) }
-  parts.end_is_right(open.elapsed, is_cut_short, @fallback_mode, real, profile)
-  prove last.begins_at(ending.base, profile)
-  prove last.is_last_for(ending.real, profile)
-  prove ending.past(last, profile) == parts.left_of(@fallback_mode, ending.real.parts, profile)
+  prove last.is_last_for(ending.real.parts, real.stages, profile)
+  if @parts is some(parts) {
+    is_cut_short = not (released is some(name) and parts.last.has(name))
+    parts.end_is_right(open.elapsed, is_cut_short, last, @fallback_mode, real, profile)
+    prove ending.past(last, profile) == last.leaves(@fallback_mode, ending.real.parts, profile)
+  } else {
+    prove ending.past(last, profile) == cleared(@fallback_mode)
+  }
 }

@@ -18,34 +18,23 @@ spec fn Reading.finds_none_in(self, attempts: [Attempt], profile: Profile) -> Bo
   every attempt in attempts { @finds(none, attempt, profile) }
 }
 
-// The attempt is the one at this position, counting the last.
-spec fn Reading.tries(self, at: Int, attempt: Attempt, profile: Profile) -> Bool {
-  @attempts.get(at) == attempt
-    or (at == @attempts.size
-      and (@last_attempt(profile) returns _)
-      and attempt == @last_attempt(profile))
-}
-
-proof fn Reading.attempt_is_right(self, at: Int, attempt: Attempt, play: Play, profile: Profile) {
-  require @stands_for(play, profile), @tries(at, attempt, profile)
+proof fn Reading.attempt_is_right(self, at: Int, play: Play, profile: Profile) {
+  require @stands_for(play, profile), play.open() is not none, 0 <= at < @attempts.size
 
   spec from = past(@attempts[..at], play.place, profile)
-  claim lead_to(@attempts[..at], play.place, from, profile) and attempt.begins_at(from, profile)
+  claim lead_to(@attempts[..at], play.place, from, profile)
+  claim @attempts[at].begins_at(from, profile)
   claim if @open is some(open) and play.open() is some(real) {
-    attempt.is_blind_to(open.lag(real.stroke.length), 0, profile)
+    @attempts[at].is_blind_to(open.lag(real.stroke.length), 0, profile)
   }
 
-  lead_through(@attempts, at, play.place, @base(play.place, profile), profile)
+  lead_through(@attempts[..@attempts.size - 1], at, play.place, @base(play.place, profile), profile)
 }
 
-proof fn Reading.keeps_what_fits(
-  self,
-  at: Int,
-  attempt: Attempt,
-  open: OpenStroke,
-  profile: Profile,
-) {
-  require @open == open, @tries(at, attempt, profile)
+proof fn Reading.keeps_what_fits(self, at: Int, open: OpenStroke, profile: Profile) {
+  require @open == open, 0 <= at < @attempts.size
+
+  spec attempt = @attempts[at]
   claim if attempt.keeps(profile, open) returns found { @finds(found, attempt, profile) }
 
   prove every play: Play {
@@ -54,7 +43,7 @@ proof fn Reading.keeps_what_fits(
         and attempt.is_blind_to(open.lag(real.stroke.length), 0, profile)
     }
   } by {
-    @attempt_is_right(at, attempt, play, profile)
+    @attempt_is_right(at, play, profile)
   }
 }
 
@@ -97,33 +86,33 @@ spec fn Reading.joins(self, earlier: Reading, name: Text, profile: Profile) -> B
 proof fn Reading.keeping_is_right(
   self,
   at: Int,
-  attempt: Attempt,
   id: BindingId,
   name: Text,
   grown: Reading,
   profile: Profile,
 ) {
-  require @tries(at, attempt, profile), @finds_none_in(@attempts[..at], profile)
-  require @finds(id, attempt, profile)
-  require grown.widens(self, name), grown.attempts == @attempts[..at]
+  require 0 <= at < @attempts.size, @finds_none_in(@attempts[..at], profile)
+  require @finds(id, @attempts[at], profile), grown.widens(self, name)
+
+  spec kept = Attempt { ..@attempts[at], fallback: [:fired(id)] }
+
+  require grown.attempts == @attempts[..at] + [kept]
   require profile.bindings.get(Int(id)) is some(binding)
     and grown.fallback_mode == binding.mode
-    and grown.parts == Parts {
-      earlier: Draft { fallback_mode: binding.mode_after() },
-      last: [name],
-      kept: Attempt { ..attempt, fallback: [:fired(id)] },
-    }
+    and grown.parts
+      == Parts { earlier: Draft { fallback_mode: binding.mode_after() }, last: [name] }
 
   claim every play: Play {
     if @stands_for(play, profile) { grown.follows_joined(name, play, profile) }
   } by {
-    @attempt_is_right(at, attempt, play, profile)
-    if play.open() is some(real) and grown.parts is some(parts) and parts.kept is some(kept) {
-      stages = real.stages + [real.cut_short()]
+    @attempt_is_right(at, play, profile)
+    if play.open() is some(real) and grown.open is some(open) {
+      wider = real.joined_by(name, open.switches)
       one_more_stage(real.stages, real.cut_short(), profile)
       prove width(profile.bindings[id]) == real.earlier.size + 1
-      prove kept.keeps_widest(stages, profile)
-      prove grown.keeps_right(grown.base(play.place, profile), stages, profile)
+      prove kept.keeps_widest(wider.stages, profile)
+      prove grown.attempts[..grown.attempts.size - 1] == @attempts[..at]
+      prove grown.leads_to_open(play.place, wider, profile)
     }
   }
 }
@@ -137,29 +126,28 @@ proof fn Reading.parting_is_right(
   grown: Reading,
   profile: Profile,
 ) {
-  require @open == open, @last_attempt(profile) returns _
-  require @finds_none_in(@attempts + [@last_attempt(profile)], profile)
+  require @open == open, @finds_none_in(@attempts, profile)
   require parts
     == (@parts else Parts { earlier: Draft { fallback_mode: @fallback_mode }, last: open.switches })
   require parts.ended(profile, open.elapsed, true) returns _
-  require grown.widens(self, name),
-    grown.attempts == @attempts,
-    grown.fallback_mode == @fallback_mode
-  require grown.parts
-    == Parts { earlier: parts.ended(profile, open.elapsed, true), last: [name], kept: parts.kept }
+  require grown.widens(self, name), grown.fallback_mode == @fallback_mode
+  require grown.parts == Parts { earlier: parts.ended(profile, open.elapsed, true), last: [name] }
+  require if @parts is none and @attempts.last() is some(last) {
+    grown.attempts
+      == @attempts[..@attempts.size - 1] + [Attempt { ..last, fallback: [:fell_through] }]
+  } else {
+    grown.attempts == @attempts
+  }
 
   claim every play: Play {
     if @stands_for(play, profile) { grown.follows_joined(name, play, profile) }
   } by {
-    if play.open() is some(real) {
+    if play.open() is some(real) and @attempts.last() is some(last) and grown.open is some(now) {
       one_more_stage(real.stages, real.cut_short(), profile)
-      parts.end_is_right(open.elapsed, true, @fallback_mode, real, profile)
-      prove @last_attempt(profile).keeps_none([real.cut_short()], profile)
-      prove grown.keeps_right(
-        grown.base(play.place, profile),
-        real.stages + [real.cut_short()],
-        profile,
-      )
+      parts.end_is_right(open.elapsed, true, last, @fallback_mode, real, profile)
+      prove last.keeps_none([real.cut_short()], profile)
+      prove grown.attempts[..grown.attempts.size - 1] == @attempts[..@attempts.size - 1]
+      prove grown.leads_to_open(play.place, real.joined_by(name, now.switches), profile)
     }
   }
 }

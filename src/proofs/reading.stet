@@ -84,22 +84,18 @@ proof fn Attempt.fallback_is_due(self, play: Play, to: Place, profile: Profile) 
 
 // The front attempt reads the open stroke as the rules read the real one.
 proof fn Reading.front_is_right(self, play: Play, profile: Profile) {
-  require @stands_for(play, profile), not @is_at_rest(), @front(profile) returns _
-  claim @front(profile).begins_at(play.place, profile)
-  claim if play.place.ended.is_empty() {
-    @attempts.is_empty()
-  } else {
-    not @attempts.is_empty() or @parts?.kept is not none
-  }
+  require @stands_for(play, profile), not @is_at_rest()
+  claim @attempts[0].begins_at(play.place, profile)
+  claim if play.place.ended.is_empty() { @attempts.size == 1 }
 
-  claim if @attempts.is_empty() and @parts?.kept is some(kept) {
-    kept.fallback is [:fired(id)] and stays_finished(profile.bindings[id], play, profile)
+  claim if @open is not none and @attempts.size == 1 and @attempts[0].fallback is [:fired(id)] {
+    stays_finished(profile.bindings[id], play, profile)
   } else {
     every binding in profile.bindings { not stays_finished(binding, play, profile) }
   }
 
   claim if @open is some(open) and play.open() is some(real) {
-    @front(profile).is_blind_to(open.lag(real.stroke.length), profile.timing.together, profile)
+    @attempts[0].is_blind_to(open.lag(real.stroke.length), profile.timing.together, profile)
   }
 }
 
@@ -128,6 +124,27 @@ proof fn Attempt.awaits_what_could_match(
   claim @awaits(profile, id, open) == could_still_match(profile.bindings[id], play, profile)
 }
 
+// The reading only knows the last threshold, and that gives the same answer as the real length.
+proof fn Reading.front_awaits_what_could_match(self, play: Play, profile: Profile) {
+  require @stands_for(play, profile), not @is_at_rest(), play.now is not :may_join(_, _)
+
+  spec front = @attempts[0]
+  claim front.begins_at(play.place, profile)
+  claim if @open is some(open) {
+    every id in front.candidates {
+      front.awaits(profile, id, open) == could_still_match(profile.bindings[id], play, profile)
+    }
+  }
+
+  @front_is_right(play, profile)
+  open = @open else return
+  prove every id in front.candidates {
+    front.awaits(profile, id, open) == could_still_match(profile.bindings[id], play, profile)
+  } by {
+    front.awaits_what_could_match(id, open, play, profile)
+  }
+}
+
 // What he's doing just after a stroke has ended, as this switch went down or else by letting go.
 spec fn just_after(pressed: Text?) -> Now {
   if pressed is some(name) {
@@ -148,6 +165,26 @@ proof fn Draft.is_due(self, play: Play, profile: Profile) {
   stays_decided(@outcomes, play.place, middle, [], play.now, profile)
 }
 
+// The reading has the draft's attempts, and then a fresh one for a stroke of one switch.
+spec fn Reading.goes_on_from(self, draft: Draft, profile: Profile) -> Bool {
+  @parts is none
+    and @fallback_mode == draft.fallback_mode
+    and profile.modes.get(@fallback_mode) is some(candidates)
+    and @attempts == draft.attempts + [Attempt { strokes: 0, candidates, fallback: [:unmatched] }]
+}
+
+proof fn Reading.fresh_attempt_is_right(self, draft: Draft, play: Play, profile: Profile) {
+  require @goes_on_from(draft, profile)
+  require lead_to(draft.attempts, play.place, cleared(@fallback_mode), profile)
+  claim if play.open() is some(real) and real.earlier.is_empty() and real.stages.is_empty() {
+    @leads_to_open(play.place, real, profile)
+  }
+
+  prove @attempts[..@attempts.size - 1] == draft.attempts
+
+  lead_through(draft.attempts, draft.attempts.size, play.place, cleared(@fallback_mode), profile)
+}
+
 // The outcomes are due, and the next reading has all the other strokes.
 spec fn Advance.is_due(self, play: Play, profile: Profile) -> Bool {
   are_due(@outcomes, play, profile)
@@ -159,25 +196,28 @@ proof fn Reading.parts_carry_on(
   self,
   open: OpenStroke,
   parts: Parts,
+  next: Reading,
   play: Play,
   profile: Profile,
 ) {
   require @stands_for(play, profile), @clock(play) == 0, play.now is :down(_)
-  require @attempts.is_empty(), @open == open, @parts == parts, @last_attempt(profile) returns _
+  require @attempts.size == 1, @open == open, @parts == parts
+  require next.goes_on_from(parts.earlier, profile)
+  require next.open == OpenStroke { switches: parts.last, elapsed: open.elapsed }
 
-  spec fallen = play.after(@last_attempt(profile).fallback[0], profile)
-  spec next = parts.earlier.reading(OpenStroke { switches: parts.last, elapsed: open.elapsed })
+  spec fallen = play.after(@attempts[0].fallback[0], profile)
   spec to = fallen.after_all(parts.earlier.outcomes, profile)
   claim are_due(parts.earlier.outcomes, fallen, profile)
   claim next.stands_for(to, profile) and next.clock(to) == 0 and to.now is :down(_)
 
   real = play.open() else return
   prove fallen == Play {
-    place: parts.left_of(@fallback_mode, real.earlier, profile),
+    place: @attempts[0].leaves(@fallback_mode, real.earlier, profile),
     now: gesture_rules.alone(real.last_part(false)),
   }
 
   parts.earlier.is_due(fallen, profile)
+  next.fresh_attempt_is_right(parts.earlier, to, profile)
 }
 
 proof fn Advance.giving_up_is_due(self, from: Play, profile: Profile) {
@@ -185,7 +225,7 @@ proof fn Advance.giving_up_is_due(self, from: Play, profile: Profile) {
 
   require @is_due(from, profile), @next.open is not none, not must_wait(play, profile)
   require may_make_way(play, profile) or (play.now is :down(_) and @next.clock(play) == 0)
-  require @next.front(profile) returns _, @give_up(profile) returns _
+  require @give_up(profile) returns _
 
   spec after = @give_up(profile)
   spec to = from.after_all(after.outcomes, profile)
@@ -194,10 +234,10 @@ proof fn Advance.giving_up_is_due(self, from: Play, profile: Profile) {
     to.now == :paused(0) and to.place.ended.is_empty()
   } else {
     after.next.clock(to) == @next.clock(play)
-      and if @next.attempts.is_empty() { to.now is :down(_) } else { to.now == play.now }
+      and if @next.attempts.size == 1 { to.now is :down(_) } else { to.now == play.now }
   }
 
-  front = @next.front(profile)
+  front = @next.attempts[0]
   @next.front_is_right(play, profile)
   open = @next.open else return
   if front.candidates.first_where(id => front.is_finished_by(profile, id, open)) is some(id) {
@@ -209,7 +249,7 @@ proof fn Advance.giving_up_is_due(self, from: Play, profile: Profile) {
   }
 
   prove every binding in profile.bindings { not is_held(binding, play, profile) }
-  if not @next.attempts.is_empty() {
+  if @next.attempts.size > 1 {
     place = place_after(front.fallback, play.place, profile)
     front.fallback_is_due(play, place, profile)
     decides_in_turn(@outcomes, front.fallback, from, play, Play { place, now: play.now }, profile)
@@ -219,7 +259,7 @@ proof fn Advance.giving_up_is_due(self, from: Play, profile: Profile) {
   } else if @next.parts is some(parts) {
     first = front.fallback[0]
     fallen = play.after(first, profile)
-    @next.parts_carry_on(open, parts, play, profile)
+    @next.parts_carry_on(open, parts, after.next, play, profile)
     prove front.fallback == [first] and is_due(first, play, profile)
     decides_in_turn(@outcomes, [first], from, play, fallen, profile)
     decides_in_turn(
@@ -252,9 +292,7 @@ spec fn Advance.carries_on(self, earlier: Advance, profile: Profile) -> Bool {
 }
 
 proof fn Advance.giving_up_carries_on(self, profile: Profile) {
-  require not @next.is_at_rest(),
-    @next.awaited(profile) returns _,
-    @next.awaited(profile).is_empty()
+  require not @next.is_at_rest(), @next.is_waiting(profile) returns _, not @next.is_waiting(profile)
   claim if @give_up(profile) returns after { after.carries_on(self, profile) }
 
   if @give_up(profile) returns after {
@@ -267,7 +305,7 @@ proof fn Advance.giving_up_carries_on(self, profile: Profile) {
 }
 
 proof fn Reading.waits_for_what_it_awaits(self, profile: Profile) {
-  require not @is_at_rest(), @awaited(profile) returns _, not @awaited(profile).is_empty()
+  require not @is_at_rest(), @is_waiting(profile) returns _, @is_waiting(profile)
   claim @has_cause_to_wait(profile)
 }
 
@@ -349,7 +387,7 @@ spec fn Advance.is_making_way(self, play: Play, profile: Profile) -> Bool {
 }
 
 proof fn Advance.giving_up_makes_way(self, reading: Reading, name: Text, profile: Profile) {
-  require @makes_way(reading, name, profile), not @next.attempts.is_empty()
+  require @makes_way(reading, name, profile), @next.attempts.size > 1
   require @next.open is some(open)
     and (@next.asks_for(profile, open, name) returns _)
     and not @next.asks_for(profile, open, name)
@@ -425,7 +463,7 @@ proof fn Reading.following_is_right(
 ) {
   require @stands_for(play, profile), joining.makes_way(self, name, profile)
   require if joining.next.open is some(open) {
-    (joining.next.attempts.is_empty()
+    (joining.next.attempts.size <= 1
         or ((joining.next.would_finish(profile, open) returns _)
           and joining.next.would_finish(profile, open)))
       and (joining.next.asks_for(profile, open, name) returns _)

@@ -4,13 +4,13 @@ part of reading
 // A try at reading the latest few strokes as the start of one gesture.
 type Attempt {
   strokes: Size,
-  candidates: List<BindingId>,  // These match the strokes, and have more to come.
+  candidates: BindingIds,   // These match the strokes, and have more to come.
   fallback: List<Outcome>,  // If none is completed, this covers the strokes up to the next attempt.
 }
 
 // The attempt that begins with the next stroke to end.
-fn fresh_attempt(profile: Profile, mode: Text, otherwise: Outcome) -> Attempt {
-  Attempt { strokes: 0, candidates: profile.modes[mode], fallback: [otherwise] }
+fn fresh_attempt(profile: Profile, mode: Text) -> Attempt {
+  Attempt { strokes: 0, candidates: profile.modes[mode], fallback: [:unmatched] }
 }
 
 fn Attempt.next_step(self, profile: Profile, id: BindingId) -> read Step {
@@ -72,7 +72,7 @@ fn Attempt.after(self, profile: Profile, stroke: Stroke) -> (Attempt, BindingId?
   }
 
   fallback: List<Outcome> = if finished is some(id) { [:fired(id)] } else { @fallback }
-  (Attempt { strokes: @strokes + 1, candidates, fallback }, finished)
+  (Attempt { strokes: @strokes + 1, candidates: Frozen.of(candidates), fallback }, finished)
 }
 
 // The binding that this stroke would finish.

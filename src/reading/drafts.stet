@@ -4,13 +4,20 @@ part of reading
 // What some strokes that have ended come to: the outcomes that are sure, and then the attempts.
 type Draft { outcomes: List<Outcome> = [], attempts: List<Attempt> = [], fallback_mode: Text }
 
-// An open stroke, read as its parts. The last one has been down for as long as the whole has.
-// If a gesture stays finished, the parts are just the switches that joined after it, and `kept` is
-// the attempt that falls back to it. That leaves no strokes for any later attempt.
-type Parts { earlier: Draft, last: Switches, kept: Attempt? = none }
+// An open combination, read as its parts. The last one has been down for as long as the whole has.
+// If a gesture stays finished, the parts are just the switches that joined after it.
+type Parts { earlier: Draft, last: Switches }
 
-fn Draft.reading(self, open: OpenStroke?) -> Reading {
-  Reading { attempts: @attempts, fallback_mode: @fallback_mode, open }
+// An open stroke begins one more attempt.
+fn Draft.reading(self, profile: Profile, open: OpenStroke?) -> Reading {
+  var attempts = @attempts
+  if open is not none { attempts.push(fresh_attempt(profile, @fallback_mode)) }
+  Reading { attempts, fallback_mode: @fallback_mode, open }
+}
+
+// The reading in which the last part carries on as an ordinary stroke.
+fn Parts.reading(self, profile: Profile, elapsed: Millis) -> Reading {
+  @earlier.reading(profile, OpenStroke { switches: @last, elapsed })
 }
 
 // Puts an attempt behind the others. If it has failed, only its fallback is kept.
@@ -61,12 +68,19 @@ fn Draft.after_single(self, profile: Profile, stroke: Stroke) -> Draft {
     if @can_read_single(ending, stroke, profile) { result.stands_for(ending.whole(), profile) }
   }
 
-  last = fresh_attempt(profile, @fallback_mode, :unmatched)
+  last = fresh_attempt(profile, @fallback_mode)
   @after(profile, stroke, last, Draft { fallback_mode: @fallback_mode })
 }
 
 fn Parts.ended(self, profile: Profile, length: Millis, is_cut_short: Bool) -> Draft {
   @earlier.after_single(profile, Stroke { switches: @last, length, is_cut_short })
+}
+
+// What the open stroke's parts come to as it ends. A stroke of one switch has none.
+fn Reading.ended_parts(self, profile: Profile, open: OpenStroke, released: Text?) -> Draft {
+  parts = @parts else return Draft { fallback_mode: @fallback_mode }
+  is_last_released = released is some(name) and parts.last.has(name)
+  parts.ended(profile, open.elapsed, is_cut_short: not is_last_released)
 }
 
 // Ends any open stroke. It's cut short unless one of its own switches was released.
@@ -75,26 +89,11 @@ fn Reading.end_stroke(self, profile: Profile, released: Text?) -> Draft {
     if @stands_for(play, profile) { result.stands_for(play.stroke_ends(released), profile) }
   }
 
-  draft = Draft { attempts: @attempts, fallback_mode: @fallback_mode }
-  open = @open else return draft
+  open = @open else return Draft { attempts: @attempts, fallback_mode: @fallback_mode }
   stroke = Stroke { switches: open.switches, length: open.elapsed, is_cut_short: released is none }
-  parts = @parts else {
-    prove every play: Play {
-      if @stands_for(play, profile) and play.open() is some(real) {
-        draft.can_read_single(
-          Ending { place: play.place, base: cleared(@fallback_mode), real: real.ends(released) },
-          stroke,
-          profile,
-        )
-      }
-    }
-
-    return draft.after_single(profile, stroke)
-  }
-
-  is_last_released = released is some(name) and parts.last.has(name)
-  rest = parts.ended(profile, open.elapsed, is_cut_short: not is_last_released)
-  last = @last_attempt(profile)
+  draft = Draft { attempts: @attempts[..@attempts.size - 1], fallback_mode: @fallback_mode }
+  last = @attempts[@attempts.size - 1]
+  rest = @ended_parts(profile, open, released)
   prove every play: Play {
     if @stands_for(play, profile) and play.open() is some(real) {
       draft.can_read(
@@ -106,7 +105,7 @@ fn Reading.end_stroke(self, profile: Profile, released: Text?) -> Draft {
       )
     }
   } by {
-    @can_end(open, parts, released, play, profile)
+    @can_end(open, released, play, profile)
   }
 
   draft.after(profile, stroke, last, rest)

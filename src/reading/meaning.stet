@@ -98,32 +98,41 @@ spec fn past(attempts: [Attempt], from: Place, profile: Profile) -> Place {
 
 // Where the last attempt begins.
 spec fn Reading.base(self, place: Place, profile: Profile) -> Place {
-  if @parts?.kept is none { cleared(@fallback_mode) } else { past(@attempts, place, profile) }
+  past(@attempts[..max(@attempts.size - 1, 0)], place, profile)
 }
 
-// Those of a combination's parts that no kept gesture takes, in the mode that reads them.
-spec fn Parts.left_of(self, mode: Text, parts: [Stroke], profile: Profile) -> Place {
-  if @kept is some(kept) and kept.kept_binding(profile) is some(binding) {
+// Those of a combination's parts that the last attempt's fallback leaves, in the mode that reads
+// them.
+spec fn Attempt.leaves(self, mode: Text, parts: [Stroke], profile: Profile) -> Place {
+  if @kept_binding(profile) is some(binding) {
     Place { mode: binding.mode_after(), ended: apart(parts[min(width(binding), parts.size)..]) }
   } else {
     Place { mode, ended: apart(parts) }
   }
 }
 
-// Only the last attempt has a gesture that stays finished, and it falls back to the longest.
-spec fn Reading.keeps_right(self, base: Place, stages: [Stroke], profile: Profile) -> Bool {
-  (every attempt in @attempts { attempt.keeps_none(stages, profile) })
-    and if @parts?.kept is some(kept) {
-      base.mode == @fallback_mode
-        and kept.begins_at(base, profile)
-        and kept.keeps_widest(stages, profile)
-    } else {
-      every binding in profile.bindings {
-        not (binding.mode == @fallback_mode
-          and binding.gesture.size == 1
-          and fits_a_stage(binding, stages, profile))
-      }
-    }
+// The fallback is what becomes of a stroke with these parts and stages, if no gesture takes it
+// whole.
+spec fn Attempt.is_last_for(self, parts: [Stroke], stages: [Stroke], profile: Profile) -> Bool {
+  match @fallback {
+    [:fired(_)] => @keeps_widest(stages, profile)
+    [:unmatched] => @strokes == 0 and parts.is_empty() and @keeps_none(stages, profile)
+    [:fell_through] => @strokes == 0 and not parts.is_empty() and @keeps_none(stages, profile)
+    else => false
+  }
+}
+
+// The attempts lead to the last, which decides the open stroke. No other has a gesture that stays
+// finished.
+spec fn Reading.leads_to_open(self, place: Place, real: Open, profile: Profile) -> Bool {
+  last = @attempts.last() else return false
+  earlier = @attempts[..@attempts.size - 1]
+  base = @base(place, profile)
+  lead_to(earlier, place, base, profile)
+    and (every attempt in earlier { attempt.keeps_none(real.stages, profile) })
+    and base.mode == @fallback_mode
+    and last.begins_at(base, profile)
+    and last.is_last_for(real.earlier, real.stages, profile)
 }
 
 // The stroke has grown one switch at a time.
@@ -135,18 +144,19 @@ spec fn is_well_formed(real: Open) -> Bool {
 
 // The reading has taken in the play's strokes, though time may have passed since.
 pub spec fn Reading.follows(self, play: Play, profile: Profile) -> Bool {
-  base = @base(play.place, profile)
-  if not lead_to(@attempts, play.place, base, profile) { return false }
-  real = play.open() else return @open is none and @parts is none
+  real = play.open() else return @open is none
+    and @parts is none
+    and lead_to(@attempts, play.place, cleared(@fallback_mode), profile)
   if @open?.switches != real.stroke.switches or not is_well_formed(real) { return false }
+  if not @leads_to_open(play.place, real, profile) { return false }
   parts = @parts
     else return real.earlier.is_empty()
       and real.stages.is_empty()
       and real.last == real.stroke.switches
   not real.earlier.is_empty()
     and real.last == parts.last
-    and @keeps_right(base, real.stages, profile)
-    and parts.earlier.stands_for(parts.left_of(@fallback_mode, real.earlier, profile), profile)
+    and @attempts.last() is some(last)
+    and parts.earlier.stands_for(last.leaves(@fallback_mode, real.earlier, profile), profile)
 }
 
 // What the table's clock shows in this play.
@@ -183,33 +193,21 @@ spec fn Attempt.is_blind_to(self, lag: Lag, together: Int, profile: Profile) -> 
   }
 }
 
-// The lag makes no difference to the attempts, or to a new one in this mode.
-spec fn are_blind_to(
-  attempts: [Attempt],
-  mode: Text,
-  lag: Lag,
-  together: Int,
-  profile: Profile,
-) -> Bool {
-  (every attempt in attempts { attempt.is_blind_to(lag, together, profile) })
+// The lag makes no difference to the draft's attempts, or to a new one after them.
+spec fn Draft.is_blind_to(self, lag: Lag, profile: Profile) -> Bool {
+  (every attempt in @attempts { attempt.is_blind_to(lag, 0, profile) })
     and every binding in profile.bindings {
-      binding.mode != mode or lag.is_harmless(binding.gesture[0], together)
+      binding.mode != @fallback_mode or lag.is_harmless(binding.gesture[0], 0)
     }
-}
-
-// The lag makes no difference to any of the reading's attempts, including the last.
-spec fn Reading.attempts_are_blind_to(self, lag: Lag, together: Int, profile: Profile) -> Bool {
-  kept = @parts?.kept else return are_blind_to(@attempts, @fallback_mode, lag, together, profile)
-  kept.is_blind_to(lag, together, profile)
-    and every attempt in @attempts { attempt.is_blind_to(lag, together, profile) }
 }
 
 // Neither the open stroke nor its last part would be read differently at this length.
 spec fn Reading.is_blind_to(self, open: OpenStroke, length: Int, profile: Profile) -> Bool {
-  @attempts_are_blind_to(open.lag(length), profile.timing.together, profile)
+  (every attempt in @attempts {
+    attempt.is_blind_to(open.lag(length), profile.timing.together, profile)
+  })
     and if @parts is some(parts) {
-      lag = Lag { switches: parts.last, noted: open.elapsed, length }
-      are_blind_to(parts.earlier.attempts, parts.earlier.fallback_mode, lag, 0, profile)
+      parts.earlier.is_blind_to(Lag { switches: parts.last, noted: open.elapsed, length }, profile)
     } else {
       true
     }

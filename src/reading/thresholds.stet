@@ -43,12 +43,11 @@ fn Reading.attempts_threshold(
   claim if result is some(threshold) { threshold > open.elapsed }
   claim every length: Int {
     if not (result is some(threshold) and length >= threshold) {
-      @attempts_are_blind_to(open.lag(length), together, profile)
+      every attempt in @attempts { attempt.is_blind_to(open.lag(length), together, profile) }
     }
   }
 
-  attempts = @attempts + [@last_attempt(profile)]
-  attempts.filter_map(attempt => attempt.next_threshold(profile, open, together)).min()
+  @attempts.filter_map(attempt => attempt.next_threshold(profile, open, together)).min()
 }
 
 // The next length that matters to the open stroke, or to its last part.
@@ -65,6 +64,7 @@ fn Reading.next_threshold(self, profile: Profile, open: OpenStroke) -> Millis? {
 
   // No switch can join a part, so the time for that needs no state of its own.
   last = OpenStroke { switches: parts.last, elapsed: open.elapsed }
-  own = parts.earlier.reading(last).attempts_threshold(profile, last, together: 0) else return whole
-  min(own, whole else own)
+  fallen = parts.reading(profile, open.elapsed)
+  for_part = fallen.attempts_threshold(profile, last, together: 0) else return whole
+  min(for_part, whole else for_part)
 }
