@@ -23,18 +23,16 @@ type Filter { contacts: Map<Text, Contact>, counted: List<Event> = [] }
       }
   }
 
-fn Filter.new(compiled: Tables) -> Filter {
-  claim every name: Text {
-    result.bounce_of(name) == bounce_time(compiled.by_group, name)
-  }
+fn Filter.new(tables: Tables) -> Filter {
+  claim every name: Text { result.bounce_of(name) == bounce_time(tables.by_group, name) }
 
   claim result.counted.is_empty()
   claim every _, contact in result.contacts { contact == Contact { bounce: contact.bounce } }
 
   var contacts = Map<Text, Contact>()
-  for own in compiled.by_group {
-    bounce = own.profile.timing.bounce else continue
-    for name in own.profile.switches { contacts[name] = Contact { bounce } }
+  for table in tables.by_group {
+    bounce = table.profile.timing.bounce else continue
+    for name in table.profile.switches { contacts[name] = Contact { bounce } }
   }
 
   Filter { contacts }
@@ -113,7 +111,7 @@ fn Filter.catch_up(edit self, until: Int) {
 }
 
 // Returns the changes that count, each at the time that it does.
-pub fn counted(compiled: Tables, events: [Event]) -> List<Event> {
+pub fn counted(tables: Tables, events: [Event]) -> List<Event> {
   // Rule 4: each switch ends up counting as where it really is.
   claim every name: Text { is_switch_down(result, name) == is_switch_down(events, name) }
 
@@ -121,16 +119,14 @@ pub fn counted(compiled: Tables, events: [Event]) -> List<Event> {
 
   // No flutter gets through. Yet a switch counts as where it really is at all other times.
   claim if are_in_order(events) {
-    every name: Text {
-      is_steady(result, name, bounce_time(compiled.by_group, name))
-    }
+    every name: Text { is_steady(result, name, bounce_time(tables.by_group, name)) }
   }
 
   claim if are_in_order(events) {
     every name: Text {
       every time: Int {
         position_at(result, name, time) == position_at(events, name, time)
-          or has_just_changed(result, name, time, bounce_time(compiled.by_group, name))
+          or has_just_changed(result, name, time, bounce_time(tables.by_group, name))
       }
     }
   }
@@ -138,15 +134,15 @@ pub fn counted(compiled: Tables, events: [Event]) -> List<Event> {
   // Rule 2: nothing counts that he didn't do.
   claim if are_in_order(events) {
     every change in result {
-      was_made(change, events, bounce_time(compiled.by_group, change.switch))
+      was_made(change, events, bounce_time(tables.by_group, change.switch))
     }
   }
 
-  var filter = Filter(compiled)
+  var filter = Filter(tables)
   for at, event in events {
     invariant every name: Text {
       filter.has_down(name) == is_switch_down(events[..at], name)
-        and filter.bounce_of(name) == bounce_time(compiled.by_group, name)
+        and filter.bounce_of(name) == bounce_time(tables.by_group, name)
     }
 
     invariant if are_in_order(events) { filter.is_in_order(events[..at].last()?.time else 0) }

@@ -8,9 +8,9 @@ import ./replay_text
 
 // The events are separated by commas.
 fn replayed(bindings: Str, events: Str) -> Text {
-  compiled = helpers.compiled(bindings)
-  timings = recording.parse(events.replace(",", "\n"), compiled.profile.switches)
-  replay_text.render(compiled.profile, replay.run(compiled, timings))
+  tables = helpers.compiled(bindings)
+  timings = recording.parse(events.replace(",", "\n"), tables.profile.switches)
+  replay_text.render(tables.profile, replay.run(tables, timings))
 }
 
 const walk = """
@@ -171,19 +171,19 @@ pub fn random_play(edit rng: Rng, pace: Pace) -> (Text, List<Event>) {
   (helpers.with_bounce(edit rng, bindings, pace), events)
 }
 
-fn bounce_time(compiled: Tables, name: Str) -> Int {
-  own = compiled.by_group.filter(each => each.profile.switches.has(name))[0]
-  own.profile.timing.bounce else 0
+fn bounce_time(tables: Tables, name: Str) -> Int {
+  table = tables.by_group.filter(each => each.profile.switches.has(name))[0]
+  table.profile.timing.bounce else 0
 }
 
 // Leaves out changes, so that every stroke and pause lasts at least the bounce time.
-fn clean(compiled: Tables, events: [Event]) -> List<Event> {
+fn clean(tables: Tables, events: [Event]) -> List<Event> {
   var kept = List<Event>()
   for event in events {
     fits = match kept.last_where(each => each.switch == event.switch) {
       none => true
       some(last) => last.direction != event.direction
-        and event.time >= last.time + bounce_time(compiled, event.switch)
+        and event.time >= last.time + bounce_time(tables, event.switch)
     }
 
     if fits { kept.push(event) }
@@ -193,11 +193,11 @@ fn clean(compiled: Tables, events: [Event]) -> List<Event> {
 }
 
 // After most changes, the switch goes back and forth a few times within the bounce time.
-fn fluttered(edit rng: Rng, compiled: Tables, events: [Event]) -> List<Event> {
+fn fluttered(edit rng: Rng, tables: Tables, events: [Event]) -> List<Event> {
   var noisy = List<Event>()
   for event in events {
     noisy.push(event)
-    bounce = bounce_time(compiled, event.switch)
+    bounce = bounce_time(tables, event.switch)
     if bounce == 0 { continue }
     back: Direction = if event.direction is :down { :up } else { :down }
     for at, delay in List.filled_by(2 * rng.below(4), _ => rng.below(bounce)).sorted() {
@@ -214,13 +214,13 @@ test "strokes that flutter do just what clean ones do with no bounce setting" {
   for seed in 0..400 {
     var rng = random.new(u64(seed))
     (bindings, any_events) = random_play(edit rng, Pace.all[seed % 2])
-    compiled = helpers.compiled(bindings)
-    events = clean(compiled, any_events)
-    noisy = fluttered(edit rng, compiled, events)
+    tables = helpers.compiled(bindings)
+    events = clean(tables, any_events)
+    noisy = fluttered(edit rng, tables, events)
     plain =
       helpers.compiled(bindings.lines().filter(line => not line.contains("bounce")).join("\n"))
     expect noisy.size > events.size
-    expect (seed, replay.run(compiled, noisy)) == (seed, replay.run(plain, events))
+    expect (seed, replay.run(tables, noisy)) == (seed, replay.run(plain, events))
   }
 }
 
@@ -240,8 +240,8 @@ fn quickest(steps: [Step], bounce: Int) -> List<Event> {
   events
 }
 
-fn fires(compiled: Tables, events: [Event]) -> Bool {
-  replay.run(compiled, events).entries.any(entry => entry.cause is :fired(_, _))
+fn fires(tables: Tables, events: [Event]) -> Bool {
+  replay.run(tables, events).entries.any(entry => entry.cause is :fired(_, _))
 }
 
 test "a binding is accepted just if he can make it, whatever the bounce time" {
@@ -250,20 +250,20 @@ test "a binding is accepted just if he can make it, whatever the bounce time" {
   for _ in 0..2000 {
     times = helpers.random_times(edit rng, pace)
     bounce = max((times.strokes + [times.gap])[rng.below(5)] + rng.between(-1, 1), 1)
-    (groups, own) = if rng.chance(0.5) { ("", "") } else { ("group own a b c\n", "own ") }
+    (groups, whose) = if rng.chance(0.5) { ("", "") } else { ("group own a b c\n", "own ") }
     start =
-      "switches a b c\n{groups}set {own}hold {times.strokes[2]}ms\nset {own}gap {times.gap}ms\n"
+      "switches a b c\n{groups}set {whose}hold {times.strokes[2]}ms\nset {whose}gap {times.gap}ms\n"
     binding = "mode one\n{helpers.random_gesture(edit rng, times, 3)} -> tap x"
     plain = helpers.compiled(start + binding)
     events = quickest(plain.profile.bindings[0].gesture, bounce)
-    file = "{start}set {own}bounce {bounce}ms\n{binding}"
-    compiled = helpers.compiled(file) catch _ {
+    file = "{start}set {whose}bounce {bounce}ms\n{binding}"
+    tables = helpers.compiled(file) catch _ {
       expect (file, fires(plain, events)) == (file, false)
       refused += 1
       continue
     }
 
-    expect (file, fires(compiled, events)) == (file, true)
+    expect (file, fires(tables, events)) == (file, true)
   }
 
   expect 500 < refused < 1500

@@ -20,9 +20,9 @@ const steering = """
 
 // The events are separated by commas.
 fn replayed(bindings: Str, events: Str) -> Text {
-  compiled = helpers.compiled(start + bindings)
-  timings = recording.parse(events.replace(",", "\n"), compiled.profile.switches)
-  replay_text.render(compiled.profile, replay.run(compiled, timings))
+  tables = helpers.compiled(start + bindings)
+  timings = recording.parse(events.replace(",", "\n"), tables.profile.switches)
+  replay_text.render(tables.profile, replay.run(tables, timings))
 }
 
 test "a turn and a puff both count, and a combination that matches fires neither" {
@@ -355,11 +355,11 @@ test "each switch that goes down is used once, in order, and a bound press is ne
   set_time_limit(120s)
   for seed in 0..400 {
     var rng = random.new(u64(seed))
-    compiled = helpers.compiled(random_bindings(edit rng, tries: 4 + seed % 12))
-    profile = compiled.profile
+    tables = helpers.compiled(random_bindings(edit rng, tries: 4 + seed % 12))
+    profile = tables.profile
     events = random_events(edit rng)
     var unused = events.filter(event => event.direction is :down), mode = "one"
-    for entry in replay.run(compiled, events).entries {
+    for entry in replay.run(tables, events).entries {
       match entry.cause {
         :fired(id, _) => {
           for step in profile.bindings[id].gesture {

@@ -12,9 +12,9 @@ import ./waits_text
 
 // The events are separated by commas.
 fn replayed(bindings: Str, events: Str) -> Text {
-  compiled = helpers.compiled(bindings)
-  timings = recording.parse(events.replace(",", "\n"), compiled.profile.switches)
-  replay_text.render(compiled.profile, replay.run(compiled, timings))
+  tables = helpers.compiled(bindings)
+  timings = recording.parse(events.replace(",", "\n"), tables.profile.switches)
+  replay_text.render(tables.profile, replay.run(tables, timings))
 }
 
 const head_and_breath = """
@@ -354,11 +354,11 @@ pub fn random_events(edit rng: Rng, files: [Text], pace: Pace) -> List<Event> {
 }
 
 // What fired before the mode first changed, and the time at which it did.
-fn fired_before_change(compiled: Tables, events: [Event]) -> (List<(Int, Text, Int)>, Int) {
+fn fired_before_change(tables: Tables, events: [Event]) -> (List<(Int, Text, Int)>, Int) {
   var fired = List<(Int, Text, Int)>()
-  for entry in replay.run(compiled, events).entries {
+  for entry in replay.run(tables, events).entries {
     :fired(id, waited) = entry.cause else continue
-    binding = compiled.profile.bindings[id]
+    binding = tables.profile.bindings[id]
     if binding.action is :mode(_) {
       return (fired.filter(each => each.0 < entry.time), entry.time)
     }
@@ -379,10 +379,10 @@ test "until the mode changes, a group does what it would in a file by itself" {
     events = random_events(edit rng, files, pace)
     (together, end) = fired_before_change(helpers.compiled(side_by_side(files)), events)
     for at, file in files {
-      own = events
+      its_events = events
         .filter(event => event.switch.ends_with("{at}"))
         .map(event => Event { ..event, switch: event.switch[..1] })
-      alone = fired_before_change(helpers.compiled(file), own).0
+      alone = fired_before_change(helpers.compiled(file), its_events).0
         .filter(each => each.0 < end)
         .map(((time, written, waited)) => (time, in_group(written, at), waited))
       names = ["a{at}", "b{at}", "c{at}"]

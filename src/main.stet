@@ -54,9 +54,9 @@ fn run(command: Command) {
     :compile(bindings) => table_text.render(load(bindings))
     :waits(bindings) => waits_text.render(load(bindings))
     :replay(bindings, timings) => {
-      compiled = load(bindings)
-      events = load_recording(timings, compiled.profile.switches)
-      replay_text.render(compiled.profile, replay.run(compiled, events))
+      tables = load(bindings)
+      events = load_recording(timings, tables.profile.switches)
+      replay_text.render(tables.profile, replay.run(tables, events))
     }
   }
 

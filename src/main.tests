@@ -267,7 +267,7 @@ const grouped_bindings: [u8] = embed "../examples/side_by_side.bindings"
 const grouped_timings: [u8] = embed "../examples/side_by_side.timings"
 
 test "in the second example, no turn breaks a long sip, a double puff or a sip" {
-  compiled = state_table.compile(conflicts.check(profile_file.parse(grouped_bindings.utf8_lossy())))
+  tables = state_table.compile(conflicts.check(profile_file.parse(grouped_bindings.utf8_lossy())))
   (lengths, meant): (List<Int>, Text) =
     each(([600], "hold sip"), ([100, 120, 100], "puff, puff"), ([150], "sip"))
   switch = if meant.contains("sip") { "sip" } else { "puff" }
@@ -283,9 +283,9 @@ test "in the second example, no turn breaks a long sip, a double puff or a sip" 
       events.push(Event { time, switch, direction: if at % 2 == 0 { :up } else { :down } })
     }
 
-    entries = replay.run(compiled, events.sorted_by(event => event.time)).entries
+    entries = replay.run(tables, events.sorted_by(event => event.time)).entries
     fired = entries.filter_map(entry => match entry.cause {
-      :fired(id, _) => some(compiled.profile.bindings[id].written)
+      :fired(id, _) => some(tables.profile.bindings[id].written)
       else => none
     })
 
@@ -307,10 +307,10 @@ test "a damaged file is refused or works, and never crashes" (position: u16, new
     (grouped_bindings, grouped_timings, "group "),
   )
   profile = profile_file.parse(damaged(bindings, position, new_byte)) catch _ { return }
-  compiled = state_table.compile(conflicts.check(profile) catch _ { return })
-  expect table_text.render(compiled).starts_with(start)
-  expect waits_text.render(compiled).contains("at worst")
+  tables = state_table.compile(conflicts.check(profile) catch _ { return })
+  expect table_text.render(tables).starts_with(start)
+  expect waits_text.render(tables).contains("at worst")
   timings = damaged(recorded, position, new_byte)
   events = recording.parse(timings, profile.switches) catch _ { return }
-  expect replay_text.render(profile, replay.run(compiled, events)).contains("ends in mode")
+  expect replay_text.render(profile, replay.run(tables, events)).contains("ends in mode")
 }

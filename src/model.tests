@@ -247,10 +247,10 @@ pub type Player { readers: List<Reader> }
 pub fn Player.new(profile: Profile) -> Player {
   model = Model { mode: profile.modes.keys()[0] }
   var readers = profile.groups.map((_, group) => {
-    var own = profile
-    own.switches = group.switches
-    own.timing = group.timing
-    Reader { profile: own, model }
+    var for_group = profile
+    for_group.switches = group.switches
+    for_group.timing = group.timing
+    Reader { profile: for_group, model }
   })
 
   if readers.is_empty() { readers.push(Reader { profile, model }) }

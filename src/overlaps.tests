@@ -61,9 +61,9 @@ pub fn random_events(edit rng: Rng) -> List<Event> {
 }
 
 // What became of the strokes, in order.
-fn decided(compiled: Tables, events: [Event]) -> List<Text> {
-  replay.run(compiled, events).entries.filter_map(entry => match entry.cause {
-    :fired(id, _) => some(compiled.profile.bindings[id].summary())
+fn decided(tables: Tables, events: [Event]) -> List<Text> {
+  replay.run(tables, events).entries.filter_map(entry => match entry.cause {
+    :fired(id, _) => some(tables.profile.bindings[id].summary())
     :discarded(name, began) => "{name} at {began}"
     :switch_up(_) => none
   })

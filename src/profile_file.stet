@@ -64,7 +64,10 @@ fn Parser.set(edit self, group: Text?, name: Str, word: Str) {
   time = Interval.of(parse_time(word)) else fail Mistake("{name} has to be at least 1ms")
 
   @settings.push((group, setting))
-  if group is some(own) { return setting.apply(edit @profile.groups[own].timing, time) }
+  if group is some(named) {
+    return setting.apply(edit @profile.groups[named].timing, time)
+  }
+
   setting.apply(edit @profile.timing, time)
   for other, edit each in @profile.groups {
     if not @settings.has((other, setting)) { setting.apply(edit each.timing, time) }

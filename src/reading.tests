@@ -5,10 +5,10 @@ import ./helpers
 // Feeds inputs to a table: "+sip" is a switch going down, "-" ends the stroke, and "." waits for
 // the next timeout. Returns the inputs, each followed by what it decided.
 fn story(bindings: Str, inputs: Str) -> Text {
-  compiled = helpers.compiled("switches sip puff left\nmode walk\n{bindings}")
+  tables = helpers.compiled("switches sip puff left\nmode walk\n{bindings}")
   var at = 0, told = List<Text>()
   for input in inputs.words() {
-    state = compiled.by_group[0].states[at]
+    state = tables.by_group[0].states[at]
     transition = if input.strip_prefix("+") is some(name) {
       told.push(input)
       state.on_down[name]
@@ -24,7 +24,7 @@ fn story(bindings: Str, inputs: Str) -> Text {
     for effect in transition.effects {
       told.push(match effect {
         :fire(_, :hold(button, _)) => "[hold {button}, down]"
-        :fire(id, _) => "[{compiled.profile.bindings[id].action.written()}]"
+        :fire(id, _) => "[{tables.profile.bindings[id].action.written()}]"
         :discard => "[nothing]"
       })
     }
@@ -118,10 +118,10 @@ test "being interrupted does what a switch that nothing binds would, without dis
   for seed in 0..300 {
     var rng = random.new(u64(seed))
     bindings = combinations.random_bindings(edit rng, tries: 4 + seed % 12)
-    compiled = helpers.compiled(
+    tables = helpers.compiled(
       bindings.replace("switches a b c", "switches a b c unbound\ngroup all a b c unbound")
     )
-    for state in compiled.by_group[0].states {
+    for state in tables.by_group[0].states {
       expect (state.on_mode_change is none) == state.reading.is_at_rest()
       effects = state.on_mode_change else continue
       expect (seed, effects + [:discard]) == (seed, state.on_down["unbound"].effects)

@@ -25,19 +25,19 @@ data Press { switch: Text, began: Int, ended: Int? }
 data Cursor { state: Int = 0, entered: Int = 0, presses: Deque<Press> = Deque() }
 
 type Machine {
-  compiled: read Tables,
+  tables: read Tables,
   cursors: List<Cursor>,  // There's one for each table, and a group is known by its place here.
   pad: Pad = Pad(),
   entries: List<Entry> = [],
 }
   claim every button: Text { game_has_down(@entries, button) == @pad.is_down(button) }
   claim every button: Text {
-    is_toggled_on(@entries, @compiled.profile, button) == @pad.grips.has(Grip { button, until: [] })
+    is_toggled_on(@entries, @tables.profile, button) == @pad.grips.has(Grip { button, until: [] })
   }
-  claim every grip in @pad.grips { grip.until.is_empty() or is_bound(grip, @compiled.profile) }
-  claim mode_changes_release_all(@entries, @compiled.profile)
-  claim @cursors.size == @compiled.by_group.size
-  claim every method { identical(@compiled, old @compiled) }
+  claim every grip in @pad.grips { grip.until.is_empty() or is_bound(grip, @tables.profile) }
+  claim mode_changes_release_all(@entries, @tables.profile)
+  claim @cursors.size == @tables.by_group.size
+  claim every method { identical(@tables, old @tables) }
 
 fn Cursor.pop_press(edit self) -> Press {
   @presses.pop_front() else panic("the table only decides strokes that have begun")
@@ -60,7 +60,7 @@ fn Cursor.enter(edit self, next: StateId, time: Int) {
 }
 
 fn Machine.apply(edit self, group: Int, effect: Effect, time: Int) {
-  proved require effect.is_bound(@compiled.profile)
+  proved require effect.is_bound(@tables.profile)
   claim reports(@entries, old @entries, [effect], time)
   claim if effect is :fire(_, :hold(button, _)) { game_has_down(@entries, button) }
   claim if effect is :fire(_, :tap(button)) and not game_has_down(old @entries, button) {
@@ -76,7 +76,7 @@ fn Machine.apply(edit self, group: Int, effect: Effect, time: Int) {
 
   match effect {
     :fire(id, command) => {
-      waited = time - @cursors[group].pop_gesture(@compiled.profile.bindings[id].gesture)
+      waited = time - @cursors[group].pop_gesture(@tables.profile.bindings[id].gesture)
       @entries.push(Entry { time, cause: :fired(id, waited), changes: @pad.run(command) })
     }
     :discard => {
@@ -87,7 +87,7 @@ fn Machine.apply(edit self, group: Int, effect: Effect, time: Int) {
 }
 
 fn Machine.apply_all(edit self, group: Int, effects: [Effect], time: Int) {
-  proved require every effect in effects { effect.is_bound(@compiled.profile) }
+  proved require every effect in effects { effect.is_bound(@tables.profile) }
   claim reports(@entries, old @entries, effects, time)
   claim only_moves(group, @cursors, old @cursors)
   claim every name: Text {
@@ -103,33 +103,33 @@ fn Machine.apply_all(edit self, group: Int, effects: [Effect], time: Int) {
 // Another group is about to change the mode, so this one decides its strokes. If that changes the
 // mode too, it interrupts nobody.
 fn Machine.interrupt(edit self, group: Int, new_mode: Text, time: Int) {
-  claim reports(@entries, old @entries, interruption(@compiled, old @cursors, group, time), time)
-  claim is_at_rest_in(new_mode, @compiled, @cursors, group)
+  claim reports(@entries, old @entries, interruption(@tables, old @cursors, group, time), time)
+  claim is_at_rest_in(new_mode, @tables, @cursors, group)
   claim only_moves(group, @cursors, old @cursors)
 
-  compiled = @compiled
-  own = compiled.by_group[group]
+  tables = @tables
+  table = tables.by_group[group]
   var at = @cursors[group].state
-  if own.states[at].timeout is some(timeout) and @cursors[group].entered + timeout.after <= time {
+  if table.states[at].timeout is some(timeout) and @cursors[group].entered + timeout.after <= time {
     @apply_all(group, timeout.transition.effects, time)
     at = Int(timeout.transition.next)
   }
 
-  state = own.states[at]
+  state = table.states[at]
   if state.reading.open is not none { @cursors[group].end_press(time) }
   if state.on_mode_change is some(effects) { @apply_all(group, effects, time) }
-  @cursors[group].enter(own.rest[new_mode], time)
+  @cursors[group].enter(table.rest[new_mode], time)
 }
 
 fn Machine.interrupt_others(edit self, group: Int, new_mode: Text, time: Int) {
   claim reports(
     @entries,
     old @entries,
-    interruptions(@compiled, old @cursors, @cursors.size, by: group, time: time),
+    interruptions(@tables, old @cursors, @cursors.size, by: group, time: time),
     time,
   )
   claim every other in 0..@cursors.size {
-    other == group or is_at_rest_in(new_mode, @compiled, @cursors, other)
+    other == group or is_at_rest_in(new_mode, @tables, @cursors, other)
   }
 
   for other in 0..@cursors.size {
@@ -137,11 +137,11 @@ fn Machine.interrupt_others(edit self, group: Int, new_mode: Text, time: Int) {
     invariant reports(
       @entries,
       old @entries,
-      interruptions(@compiled, old @cursors, other, by: group, time: time),
+      interruptions(@tables, old @cursors, other, by: group, time: time),
       time,
     )
     invariant every done in 0..other {
-      done == group or is_at_rest_in(new_mode, @compiled, @cursors, done)
+      done == group or is_at_rest_in(new_mode, @tables, @cursors, done)
     }
 
     invariant every later in other..@cursors.size { @cursors[later] == (old @cursors)[later] }
@@ -152,23 +152,23 @@ fn Machine.interrupt_others(edit self, group: Int, new_mode: Text, time: Int) {
 
 // A row may change the mode more than once, but only the first finds anything to interrupt.
 fn Machine.follow(edit self, group: Int, transition: Transition, time: Int) {
-  proved require every effect in transition.effects { effect.is_bound(@compiled.profile) }
+  proved require every effect in transition.effects { effect.is_bound(@tables.profile) }
   claim @cursors[group].state == Int(transition.next) and @cursors[group].entered == time
   claim reports(
     @entries,
     old @entries,
-    with_interruptions(transition.effects, @compiled, old @cursors, group, time),
+    with_interruptions(transition.effects, @tables, old @cursors, group, time),
     time,
   )
 
   // Rule 7: only a change of mode touches another group, which is then at rest in the new mode.
   claim if transition.effects.any(effect => effect.changes_mode()) {
-    own = @compiled.by_group[group]
+    table = @tables.by_group[group]
     every other in 0..@cursors.size {
       other == group
         or is_at_rest_in(
-          own.states[transition.next].reading.mode(own.profile),
-          @compiled,
+          table.states[transition.next].reading.mode(table.profile),
+          @tables,
           @cursors,
           other,
         )
@@ -189,13 +189,13 @@ fn Machine.follow(edit self, group: Int, transition: Transition, time: Int) {
     }
   }
 
-  compiled = @compiled
+  tables = @tables
   effects = transition.effects
   change = effects.find_where(effect => effect.changes_mode()) else effects.size
   @apply_all(group, effects[..change], time)
   if change < effects.size {
-    own = compiled.by_group[group]
-    new_mode = own.states[transition.next].reading.mode(own.profile)
+    table = tables.by_group[group]
+    new_mode = table.states[transition.next].reading.mode(table.profile)
     @interrupt_others(group, new_mode, time)
     @apply_all(group, effects[change..], time)
   }
@@ -206,15 +206,15 @@ fn Machine.follow(edit self, group: Int, transition: Transition, time: Int) {
 data Due { time: Int, group: Int, transition: read Transition }
 
 // The timeout that comes next. In a tie, it's that of the first group.
-fn next_timeout(compiled: Tables, cursors: [Cursor]) -> Due? {
+fn next_timeout(tables: Tables, cursors: [Cursor]) -> Due? {
   claim if result is some(due) {
-    state_of(compiled, cursors, due.group)?.timeout is some(timeout)
+    state_of(tables, cursors, due.group)?.timeout is some(timeout)
       and due.transition == timeout.transition
       and due.time == cursors[due.group].entered + timeout.after
   }
 
   claim every group, cursor in cursors {
-    if state_of(compiled, cursors, group)?.timeout is some(timeout) {
+    if state_of(tables, cursors, group)?.timeout is some(timeout) {
       time = cursor.entered + timeout.after
       result is some(due) and (due.time < time or (due.time == time and due.group <= group))
     }
@@ -222,7 +222,7 @@ fn next_timeout(compiled: Tables, cursors: [Cursor]) -> Due? {
 
   var soonest: Due? = none
   for group, cursor in cursors {
-    timeout = compiled.by_group[group].states[cursor.state].timeout else continue
+    timeout = tables.by_group[group].states[cursor.state].timeout else continue
     time = cursor.entered + timeout.after
     if soonest is some(due) and due.time <= time { continue }
     soonest = Due { time, group, transition: timeout.transition }
@@ -237,8 +237,8 @@ fn Machine.run_timeouts(edit self, until: Int) {
     if @needs_down(name) { (old self).needs_down(name) }
   }
 
-  compiled = @compiled
-  while next_timeout(compiled, @cursors) is some(due) and due.time <= until {
+  tables = @tables
+  while next_timeout(tables, @cursors) is some(due) and due.time <= until {
     invariant every name: Text {
       if @needs_down(name) { (old self).needs_down(name) }
     }
@@ -252,10 +252,10 @@ fn Machine.switch_down(edit self, name: Text, time: Int) {
     if @needs_down(other) { other == name or (old self).needs_down(other) }
   }
 
-  compiled = @compiled
-  group = compiled.by_group.find_where(own => own.profile.switches.has(name))
+  tables = @tables
+  group = tables.by_group.find_where(table => table.profile.switches.has(name))
     else panic("every switch is in a group")
-  state = compiled.by_group[group].states[@cursors[group].state]
+  state = tables.by_group[group].states[@cursors[group].state]
   transition = state.on_down.get(name) else panic("a recording never has a switch go down twice")
   if state.reading.open is not none { @cursors[group].end_press(time) }
   @cursors[group].presses.push_back(Press { switch: name, began: time, ended: none })
@@ -267,33 +267,33 @@ fn Machine.switch_up(edit self, name: Text, time: Int) {
     if @needs_down(other) { other != name and (old self).needs_down(other) }
   }
 
-  compiled = @compiled
+  tables = @tables
   changes = @pad.switch_up(name)
   if not changes.is_empty() {
     @entries.push(Entry { time, cause: :switch_up(name), changes })
   }
 
-  for group, own in compiled.by_group {
+  for group, table in tables.by_group {
     invariant not @holds_for(name) and every done in 0..group { not @has_open(done, name) }
     invariant every other: Text {
       if @needs_down(other) { (old self).needs_down(other) }
     }
 
-    transition = own.states[@cursors[group].state].on_up.get(name) else continue
+    transition = table.states[@cursors[group].state].on_up.get(name) else continue
     @cursors[group].end_press(time)
     @follow(group, transition, time)
   }
 }
 
 // After the last event, the switches stay as they are and the timeouts run out.
-fn run_counted(compiled: Tables, events: [Event]) -> Replay {
-  claim mode_changes_release_all(result.entries, compiled.profile)
-  claim no_button_sticks(result.entries, events, compiled.profile)
+fn run_counted(tables: Tables, events: [Event]) -> Replay {
+  claim mode_changes_release_all(result.entries, tables.profile)
+  claim no_button_sticks(result.entries, events, tables.profile)
   claim every button: Text {
     result.still_down.has(button) == game_has_down(result.entries, button)
   }
 
-  var machine = Machine { compiled, cursors: compiled.by_group.map(_ => Cursor {}) }
+  var machine = Machine { tables, cursors: tables.by_group.map(_ => Cursor {}) }
   for at, event in events {
     // The machine only takes a switch to be down if it is, which is why no hold outlasts one.
     invariant every name: Text {
@@ -301,7 +301,7 @@ fn run_counted(compiled: Tables, events: [Event]) -> Replay {
     }
 
     // Rule 4 holds just after each event, and not only at the end.
-    invariant no_button_sticks(machine.entries, events[..at], compiled.profile)
+    invariant no_button_sticks(machine.entries, events[..at], tables.profile)
 
     machine.run_timeouts(until: event.time)
     match event.direction {
@@ -314,22 +314,22 @@ fn run_counted(compiled: Tables, events: [Event]) -> Replay {
 
   machine.run_timeouts(until: Int.max_value())
   proof machine.sticks_no_button(events)
-  first = compiled.by_group[0]  // Every group is in the same mode.
+  first = tables.by_group[0]  // Every group is in the same mode.
   last_mode = first.states[machine.cursors[0].state].reading.mode(first.profile)
   Replay { entries: machine.entries, last_mode, still_down: machine.pad.buttons_down() }
 }
 
 // The tables see only the changes that count.
-pub fn run(compiled: Tables, events: [Event]) -> Replay {
-  claim mode_changes_release_all(result.entries, compiled.profile)
-  claim no_button_sticks(result.entries, events, compiled.profile)
+pub fn run(tables: Tables, events: [Event]) -> Replay {
+  claim mode_changes_release_all(result.entries, tables.profile)
+  claim no_button_sticks(result.entries, events, tables.profile)
   claim every button: Text {
     result.still_down.has(button) == game_has_down(result.entries, button)
   }
 
-  if compiled.by_group.all(own => own.profile.timing.bounce is none) {
-    return run_counted(compiled, events)
+  if tables.by_group.all(table => table.profile.timing.bounce is none) {
+    return run_counted(tables, events)
   }
 
-  run_counted(compiled, bounce.counted(compiled, events))
+  run_counted(tables, bounce.counted(tables, events))
 }

@@ -80,10 +80,10 @@ fn modeled(profile: Profile, events: [Event]) -> (Game, List<Text>) {
   (game, player.modes())
 }
 
-fn compare_with_model(seed: Int, compiled: Tables, events: [Event]) {
-  played = run(compiled, events)
-  (game, modes) = modeled(compiled.profile, model.without_flutter(compiled.profile, events).changes)
-  expect (seed, played.entries.map(entry => seen(compiled.profile, entry))) == (seed, game.log)
+fn compare_with_model(seed: Int, tables: Tables, events: [Event]) {
+  played = run(tables, events)
+  (game, modes) = modeled(tables.profile, model.without_flutter(tables.profile, events).changes)
+  expect (seed, played.entries.map(entry => seen(tables.profile, entry))) == (seed, game.log)
   expect modes.all(mode => mode == played.last_mode)
   expect Set.of(played.still_down) == game.toggled  // Nothing else outlasts the switches.
 }
@@ -91,8 +91,8 @@ fn compare_with_model(seed: Int, compiled: Tables, events: [Event]) {
 fn compare_at_pace(seed: Int, pace: Pace) {
   var rng = random.new(u64(seed))
   bindings = helpers.random_bindings(edit rng, tries: 2 + seed % 10, max_strokes: 4, pace: pace)
-  compiled = helpers.compiled(bindings)
-  compare_with_model(seed, compiled, helpers.random_events(edit rng, compiled.profile, pace))
+  tables = helpers.compiled(bindings)
+  compare_with_model(seed, tables, helpers.random_events(edit rng, tables.profile, pace))
 }
 
 test "the table does what the model does, to the millisecond" {
@@ -109,9 +109,9 @@ test "the table does what the model does, as strokes overlap and a change of mod
   set_time_limit(120s)
   for seed in 0..300 {
     var rng = random.new(u64(seed))
-    compiled = helpers.compiled(overlaps.random_bindings(edit rng))
+    tables = helpers.compiled(overlaps.random_bindings(edit rng))
     for _ in 0..20 {
-      compare_with_model(seed, compiled, overlaps.random_events(edit rng))
+      compare_with_model(seed, tables, overlaps.random_events(edit rng))
     }
   }
 }
@@ -120,8 +120,8 @@ test "the table does what the model does, as combinations fall through" {
   set_time_limit(120s)
   for seed in 0..600 {
     var rng = random.new(u64(seed))
-    compiled = helpers.compiled(combinations.random_bindings(edit rng, tries: 4 + seed % 12))
-    compare_with_model(seed, compiled, combinations.random_events(edit rng))
+    tables = helpers.compiled(combinations.random_bindings(edit rng, tries: 4 + seed % 12))
+    compare_with_model(seed, tables, combinations.random_events(edit rng))
   }
 }
 
@@ -131,8 +131,8 @@ test "the tables do what the model does, as groups interrupt each other" {
     var rng = random.new(u64(seed))
     pace: Pace = if seed % 20 == 0 { :real } else { :tiny }
     files = groups.random_files(edit rng, pace)
-    compiled = helpers.compiled(groups.side_by_side(files))
-    compare_with_model(seed, compiled, groups.random_events(edit rng, files, pace))
+    tables = helpers.compiled(groups.side_by_side(files))
+    compare_with_model(seed, tables, groups.random_events(edit rng, files, pace))
   }
 }
 
@@ -149,8 +149,8 @@ test "the game never sees a button that's left down by a change of mode, or pres
   set_time_limit(120s)
   for seed in 0..300 {
     var rng = random.new(u64(seed)), down = Set<Text>()
-    compiled = helpers.compiled(helpers.random_bindings(edit rng, tries: 8, max_strokes: 2))
-    for entry in run(compiled, helpers.random_events(edit rng, compiled.profile)).entries {
+    tables = helpers.compiled(helpers.random_bindings(edit rng, tries: 8, max_strokes: 2))
+    for entry in run(tables, helpers.random_events(edit rng, tables.profile)).entries {
       for change in entry.changes {
         match change {
           :down(button) => {
@@ -165,7 +165,7 @@ test "the game never sees a button that's left down by a change of mode, or pres
         }
       }
 
-      if entry.cause is :fired(id, _) and compiled.profile.bindings[id].action is :mode(_) {
+      if entry.cause is :fired(id, _) and tables.profile.bindings[id].action is :mode(_) {
         expect down.is_empty()
       }
     }
@@ -196,9 +196,9 @@ test "a gesture that's made by itself fires once, whatever else is bound, and no
   set_time_limit(120s)
   for seed in 0..300 {
     var rng = random.new(u64(seed))
-    compiled = helpers.compiled(helpers.random_bindings(edit rng, tries: 12, max_strokes: 4))
-    for id in compiled.profile.modes["one"] {
-      entries = run(compiled, performance(edit rng, compiled.profile, id)).entries
+    tables = helpers.compiled(helpers.random_bindings(edit rng, tries: 12, max_strokes: 4))
+    for id in tables.profile.modes["one"] {
+      entries = run(tables, performance(edit rng, tables.profile, id)).entries
       decided = entries.filter(entry => entry.cause is not :switch_up(_))
       expect decided.size == 1 and decided[0].cause is :fired(fired, _) and fired == id
     }
@@ -231,9 +231,9 @@ test "a gesture fires once, and nothing else does, however its holds overlap its
   set_time_limit(120s)
   for seed in 0..300 {
     var rng = random.new(u64(seed))
-    compiled = helpers.compiled(helpers.random_bindings(edit rng, tries: 12, max_strokes: 4))
-    for id in compiled.profile.modes["one"] {
-      entries = run(compiled, overlapping(edit rng, compiled.profile, id)).entries
+    tables = helpers.compiled(helpers.random_bindings(edit rng, tries: 12, max_strokes: 4))
+    for id in tables.profile.modes["one"] {
+      entries = run(tables, overlapping(edit rng, tables.profile, id)).entries
       decided = entries.filter(entry => entry.cause is not :switch_up(_))
       expect decided.size == 1 and decided[0].cause is :fired(fired, _) and fired == id
     }
@@ -262,8 +262,8 @@ test "another switch in a gesture's last stroke never leaves him with less than 
   var tried = 0
   for seed in 0..700 {
     var rng = random.new(u64(seed))
-    compiled = helpers.compiled(combinations.random_bindings(edit rng, tries: 4 + seed % 12))
-    profile = compiled.profile
+    tables = helpers.compiled(combinations.random_bindings(edit rng, tries: 4 + seed % 12))
+    profile = tables.profile
     steps = profile.modes["one"].flat_map(id => profile.bindings[id].gesture)
     for id in profile.modes["one"] {
       meant = profile.bindings[id]
@@ -277,7 +277,7 @@ test "another switch in a gesture's last stroke never leaves him with less than 
 
       for intruder in profile.switches.filter(name => not last.switches.has(name)) {
         for _ in 0..5 {
-          first = run(compiled, disturbed(edit rng, profile, id, intruder)).entries[0].cause
+          first = run(tables, disturbed(edit rng, profile, id, intruder)).entries[0].cause
           used = if first is :fired(fired, _) {
             presses(profile.bindings[fired].gesture)
           } else {
@@ -300,18 +300,18 @@ test "a gesture that he has finished fires once, whenever another group changes 
   other = "switches a\nmode one\npress a -> mode two\nmode two"
   for seed in 0..300 {
     var rng = random.new(u64(seed))
-    own = helpers.random_bindings(edit rng, tries: 12, max_strokes: 4)
-    compiled = helpers.compiled(groups.side_by_side([own, other]))
-    for id in compiled.profile.modes["one"] {
-      if compiled.profile.bindings[id].action is :mode(_) { continue }
-      events = performance(edit rng, compiled.profile.for_group("g0"), id)
+    bindings = helpers.random_bindings(edit rng, tries: 12, max_strokes: 4)
+    tables = helpers.compiled(groups.side_by_side([bindings, other]))
+    for id in tables.profile.modes["one"] {
+      if tables.profile.bindings[id].action is :mode(_) { continue }
+      events = performance(edit rng, tables.profile.for_group("g0"), id)
       change = Event {
         time: events[events.size - 1].time + rng.below(3),
         switch: "a1",
         direction: :down,
       }
 
-      played = run(compiled, events + [change])
+      played = run(tables, events + [change])
       decided = played.entries.filter(entry => entry.cause is not :switch_up(_))
       expect decided.size == 2 and decided[0].cause is :fired(fired, _) and fired == id
       expect played.last_mode == "two" and played.still_down.is_empty()

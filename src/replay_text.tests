@@ -16,10 +16,9 @@ const bindings = """
 
 // The events are separated by commas.
 fn replayed(events: Str, file: Str = bindings) -> List<Text> {
-  compiled = helpers.compiled(file)
-  played =
-    replay.run(compiled, recording.parse(events.replace(",", "\n"), compiled.profile.switches))
-  render(compiled.profile, played).lines().map(line => line.words().list().join(" "))
+  tables = helpers.compiled(file)
+  played = replay.run(tables, recording.parse(events.replace(",", "\n"), tables.profile.switches))
+  render(tables.profile, played).lines().map(line => line.words().list().join(" "))
 }
 
 test "a timeout comes before an event in the same millisecond" {

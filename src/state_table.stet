@@ -54,7 +54,7 @@ pub type StateTable {
 // The tables are in the order of the groups. With no groups, there's one for all the switches.
 pub type Tables { pub readonly profile: Profile, pub readonly by_group: List<StateTable> }
   claim @by_group.size == max(@profile.groups.size, 1)
-  claim every group, own in @by_group { own.is_for(group, @profile) }
+  claim every group, table in @by_group { table.is_for(group, @profile) }
 
 // A hold that had to wait until its switches were up again is a tap, since nothing would end it.
 fn command_for(binding: Binding, is_still_down: Bool) -> Command {

@@ -136,9 +136,9 @@ pub spec fn is_mode_change_row(row: List<Effect>?, from: Reading, profile: Profi
 pub spec fn StateTable.is_for(self, group: Int, whole: Profile) -> Bool {
   @profile.bindings == whole.bindings
     and identical(@profile.modes, whole.modes)
-    and if whole.groups.values().get(group) is some(own) {
-      @profile.switches == own.switches
-        and @profile.timing == own.timing
+    and if whole.groups.values().get(group) is some(declared) {
+      @profile.switches == declared.switches
+        and @profile.timing == declared.timing
         and @profile.groups.size == 1
     } else {
       identical(@profile, whole)

@@ -56,14 +56,14 @@ fn description(profile: Profile, reading: Reading) -> Text {
 
 pub fn render(tables: Tables) -> Text {
   var blocks = List<Text>()
-  for compiled in tables.by_group {
-    blocks += compiled.profile.groups.map(
+  for table in tables.by_group {
+    blocks += table.profile.groups.map(
       (name, group) => "group {name}: {group.switches.join(" ")}\n"
     )
-    if compiled.profile.timing.bounce is some(time) { blocks.push("bounce {time} ms\n") }
-    for number, state in compiled.states {
-      heading = "state {number}: {description(compiled.profile, state.reading)}\n"
-      blocks.push(heading + unicode.format_table(rows(compiled.profile, state), []))
+    if table.profile.timing.bounce is some(time) { blocks.push("bounce {time} ms\n") }
+    for number, state in table.states {
+      heading = "state {number}: {description(table.profile, state.reading)}\n"
+      blocks.push(heading + unicode.format_table(rows(table.profile, state), []))
     }
   }
 

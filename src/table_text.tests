@@ -166,10 +166,10 @@ fn told_in(rows: [Str]) -> List<Told> {
   log
 }
 
-fn compare_with_device(seed: Int, machine: Tables, events: [Event]) {
-  var gadget = Device(render(machine))
+fn compare_with_device(seed: Int, tables: Tables, events: [Event]) {
+  var gadget = Device(render(tables))
   gadget.play(events)
-  printed = replay_text.render(machine.profile, replay.run(machine, events))
+  printed = replay_text.render(tables.profile, replay.run(tables, events))
   lines = printed.lines()
   expect (seed, gadget.log) == (seed, told_in(lines[..lines.size - 1]))
 
@@ -184,12 +184,12 @@ test "a device that follows the printed table does what the printed replay says"
   pace = each(Pace.all)
   for seed in 0..400 {
     var rng = random.new(u64(seed))
-    machine =
+    tables =
       compiled(helpers.random_bindings(edit rng, tries: 2 + seed % 10, max_strokes: 4, pace: pace))
-    events = helpers.random_events(edit rng, machine.profile, pace)
+    events = helpers.random_events(edit rng, tables.profile, pace)
 
     // Some switches may be left down.
-    compare_with_device(seed, machine, events[..events.size - rng.below(20)])
+    compare_with_device(seed, tables, events[..events.size - rng.below(20)])
   }
 }
 
@@ -200,8 +200,8 @@ test "a device that follows each group's printed table does what the printed rep
     pace = Pace.all[seed % 2]
     files = groups.random_files(edit rng, pace)
     events = groups.random_events(edit rng, files, pace)
-    machine = compiled(groups.side_by_side(files))
-    compare_with_device(seed, machine, events[..events.size - rng.below(20)])
+    tables = compiled(groups.side_by_side(files))
+    compare_with_device(seed, tables, events[..events.size - rng.below(20)])
   }
 }
 

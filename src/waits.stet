@@ -78,11 +78,11 @@ data Spot { id: StateId, ready_in: List<Int> }
 
 // Where an exit leads, or none if its switch isn't ready in time. To stay for as long as possible
 // makes both the longest wait and the readiest switches, so no shorter stay needs to be tried.
-fn Spot.after(self, compiled: StateTable, exit: Exit) -> Spot? {
+fn Spot.after(self, table: StateTable, exit: Exit) -> Spot? {
   id = exit.transition.next
-  bounce = compiled.profile.timing.bounce else return Spot { id, ready_in: [] }
+  bounce = table.profile.timing.bounce else return Spot { id, ready_in: [] }
   var ready_in = List<Int>()
-  for at, name in compiled.profile.switches {
+  for at, name in table.profile.switches {
     var left = if exit.stay is :ms(stay) { max(@ready_in[at] - stay, 0) } else { 0 }
     if exit.input is :down(moved) | :up(moved) and moved == name {
       if left > 0 { return none }
@@ -90,8 +90,8 @@ fn Spot.after(self, compiled: StateTable, exit: Exit) -> Spot? {
     }
 
     // If its stroke is over and it's still down, it has to come up before it can go down again.
-    if exit.input.leaves_down(compiled.states[@id].reading, name)
-        and not compiled.states[id].reading.is_open(name) {
+    if exit.input.leaves_down(table.states[@id].reading, name)
+        and not table.states[id].reading.is_open(name) {
       left += bounce
     }
 
@@ -110,22 +110,22 @@ fn Spot.is_as_ready_as(self, other: Spot) -> Bool {
 }
 
 // The spots that play can reach, leaving out any that can only do what an earlier one can.
-fn reachable(compiled: StateTable, company: Company) -> List<Spot> {
-  if compiled.profile.timing.bounce is none {
-    return List.filled_by(compiled.states.size, at => Spot { id: StateId(at), ready_in: [] })
+fn reachable(table: StateTable, company: Company) -> List<Spot> {
+  if table.profile.timing.bounce is none {
+    return List.filled_by(table.states.size, at => Spot { id: StateId(at), ready_in: [] })
   }
 
-  ready_in = List.filled(compiled.profile.switches.size, 0)
-  var pending = Deque.of(compiled.rest.map((_, id) => Spot { id, ready_in }))
+  ready_in = List.filled(table.profile.switches.size, 0)
+  var pending = Deque.of(table.rest.map((_, id) => Spot { id, ready_in }))
   var by_state = Map<StateId, List<Spot>>()
   while pending.pop_front() is some(spot) {
     edit known = by_state.get_or_insert(spot.id, [])
     if known.any(other => other.is_as_ready_as(spot)) { continue }
     known.push(spot)
-    for exit in exits(compiled.states[spot.id], :worst, []) {
+    for exit in exits(table.states[spot.id], :worst, []) {
       // A gesture isn't alone if its strokes were left over from another.
       if company is :alone and not exit.transition.effects.is_empty() { continue }
-      if spot.after(compiled, exit) is some(next) { pending.push_back(next) }
+      if spot.after(table, exit) is some(next) { pending.push_back(next) }
     }
   }
 
@@ -139,10 +139,10 @@ data Threats {
 }
 
 fn threats_to(tables: Tables, group: Int) -> Threats {
-  own = tables.by_group[group].profile.switches
+  switches = tables.by_group[group].profile.switches
   var threats = Threats {}
   for binding in tables.profile.bindings {
-    if binding.action is :mode(_) and not own.has(binding.last_step().switches[0]) {
+    if binding.action is :mode(_) and not switches.has(binding.last_step().switches[0]) {
       threats.at_any_moment.add(binding.mode)
     }
   }
@@ -161,17 +161,17 @@ fn threats_to(tables: Tables, group: Int) -> Threats {
 
 // The ways to be interrupted in a state, each with the longest stay before it. They decide every
 // press, so it doesn't matter which mode they come to rest in.
-fn Threats.interruptions(self, compiled: StateTable, state: State) -> List<(Wait, Transition)> {
+fn Threats.interruptions(self, table: StateTable, state: State) -> List<(Wait, Transition)> {
   effects = state.on_mode_change else return []
-  mode = state.reading.mode(compiled.profile)
+  mode = state.reading.mode(table.profile)
   if not @at_any_moment.has(mode) { return [] }
-  next = compiled.rest[mode]
+  next = table.rest[mode]
   var found: List<(Wait, Transition)> = [(longest_stay(state), Transition { effects, next })]
 
   // The group runs its own timeout first, which may lead to a mode where nothing else interrupts.
   if @before_a_timeout.has(mode)
       and state.timeout is some(timeout)
-      and compiled.states[timeout.transition.next].on_mode_change is some(later) {
+      and table.states[timeout.transition.next].on_mode_change is some(later) {
     found.push(
       (:ms(timeout.after), Transition { effects: timeout.transition.effects + later, next })
     )
@@ -183,30 +183,30 @@ fn Threats.interruptions(self, compiled: StateTable, state: State) -> List<(Wait
 type Search { company: Company, threats: Threats, known: Map<(Spot, Int), Delays> = Map() }
 
 // Follows one undecided press, whose position counts from the oldest, through an exit.
-fn Search.across(edit self, compiled: StateTable, spot: Spot, exit: Exit, position: Int) -> Delays {
-  next = spot.after(compiled, exit) else return Map()
+fn Search.across(edit self, table: StateTable, spot: Spot, exit: Exit, position: Int) -> Delays {
+  next = spot.after(table, exit) else return Map()
   var used = 0
   for effect in exit.transition.effects {
-    used += if effect is :fire(id, _) { presses(compiled.profile.bindings[id].gesture) } else { 1 }
+    used += if effect is :fire(id, _) { presses(table.profile.bindings[id].gesture) } else { 1 }
     if effect is :fire(id, _) and used == position + 1 { return Map.of_pairs([(id, Delay {})]) }
     if used > position { return Map() }
   }
 
-  @from(compiled, next, position - used)
+  @from(table, next, position - used)
 }
 
 // Returns the delays, from the moment of entering a state, of the bindings that could fire with the
 // press at `position` as their last. The search ends, since each transition either moves an
 // attempt along or uses up strokes.
-fn Search.from(edit self, compiled: StateTable, spot: Spot, position: Int) -> Delays {
+fn Search.from(edit self, table: StateTable, spot: Spot, position: Int) -> Delays {
   if @known.get((spot, position)) is some(delays) { return delays }
 
-  state = compiled.states[spot.id]
-  awaited = state.reading.awaited(compiled.profile)
+  state = table.states[spot.id]
+  awaited = state.reading.awaited(table.profile)
   var delays: Delays = Map()
-  interruptions = @threats.interruptions(compiled, state)
+  interruptions = @threats.interruptions(table, state)
   for exit in exits(state, @company, interruptions) {
-    var later = @across(compiled, spot, exit, position)
+    var later = @across(table, spot, exit, position)
     for binding, edit delay in later {
       delay.extend(exit.stay, awaited)
       delays.get_or_insert(binding, Delay {}).cover(delay)
@@ -238,13 +238,13 @@ fn is_waiting(
   }
 }
 
-fn Search.all(edit self, compiled: StateTable) -> Delays {
+fn Search.all(edit self, table: StateTable) -> Delays {
   var delays: Delays = Map()
-  for spot in reachable(compiled, @company) {
-    state = compiled.states[spot.id]
-    for position in 0..state.reading.undecided_presses(compiled.profile) {
-      for binding, delay in @from(compiled, spot, position) {
-        if is_waiting(compiled.profile, state, position, binding, @company) {
+  for spot in reachable(table, @company) {
+    state = table.states[spot.id]
+    for position in 0..state.reading.undecided_presses(table.profile) {
+      for binding, delay in @from(table, spot, position) {
+        if is_waiting(table.profile, state, position, binding, @company) {
           delays.get_or_insert(binding, Delay {}).cover(delay)
         }
       }
@@ -257,9 +257,9 @@ fn Search.all(edit self, compiled: StateTable) -> Delays {
 // A binding that never waits may be left out.
 pub fn find(tables: Tables, company: Company) -> Delays {
   var delays: Delays = Map()
-  for group, compiled in tables.by_group {
+  for group, table in tables.by_group {
     var search = Search { company, threats: threats_to(tables, group) }
-    for binding, delay in search.all(compiled) { delays[binding] = delay }
+    for binding, delay in search.all(table) { delays[binding] = delay }
   }
 
   delays

@@ -14,9 +14,9 @@ import ./waits_text
 // The waits of the first gesture, alone and at worst.
 fn first_waits(gestures: [Str], setting: Str = "") -> List<Wait> {
   lines = gestures.map(gesture => "{gesture} -> tap a\n").join("")
-  compiled = helpers.compiled("switches sip puff left\n{setting}\nmode walk\n{lines}")
-  first = compiled.profile.modes["walk"][0]
-  Company.all.map(company => find(compiled, company).get(first)?.total else :ms(0))
+  tables = helpers.compiled("switches sip puff left\n{setting}\nmode walk\n{lines}")
+  first = tables.profile.modes["walk"][0]
+  Company.all.map(company => find(tables, company).get(first)?.total else :ms(0))
 }
 
 test "a tap doesn't wait for a hold, or a long gesture for a short one" {
@@ -256,7 +256,7 @@ fn Play.sets_a_record(self, edit records: Records, steps: [Step]) -> Bool {
 }
 
 // The modes that another group can change at any moment, and whether it can also do so by a timeout
-// that runs before this group's own.
+// that runs before this group's profile.
 data Rival { modes: List<Text> = [], times_out_first: Bool = false }
 
 // Nothing is undecided after an interruption, so there's no play to go on with.
@@ -328,10 +328,10 @@ fn read_wait(cell: Str) -> Int {
 }
 
 // Reads the waits from the printed list, and checks how it names each binding.
-fn listed(compiled: Tables) -> Observed {
-  bindings = compiled.profile.bindings
+fn listed(tables: Tables) -> Observed {
+  bindings = tables.profile.bindings
   var waits: Observed = Map(), mode = "", rows = 0
-  for row in waits_text.render(compiled).lines() {
+  for row in waits_text.render(tables).lines() {
     cells = helpers.cells(row)
     (line, cause) = match cells {
       [] => continue
@@ -371,9 +371,9 @@ test "each printed wait is the longest that any input can cause in the model" {
   for seed in 0..120 {
     var rng = random.new(u64(seed))
     bindings = helpers.random_bindings(edit rng, tries: 3 + seed % 5, max_strokes: 3, pace: pace)
-    compiled = helpers.compiled(bindings)
-    observed = observe(compiled.profile, stops_for(compiled.profile, pace))
-    expect (bindings, listed(compiled)) == (bindings, observed)
+    tables = helpers.compiled(bindings)
+    observed = observe(tables.profile, stops_for(tables.profile, pace))
+    expect (bindings, listed(tables)) == (bindings, observed)
   }
 }
 
@@ -382,9 +382,9 @@ test "each printed wait is the longest there can be, as combinations fall throug
   for seed in 0..60 {
     var rng = random.new(u64(seed))
     bindings = combinations.random_bindings(edit rng, tries: 3 + seed % 5, max_strokes: 2)
-    compiled = helpers.compiled(bindings)
-    observed = observe(compiled.profile, stops_for(compiled.profile, :tiny))
-    expect (bindings, listed(compiled)) == (bindings, observed)
+    tables = helpers.compiled(bindings)
+    observed = observe(tables.profile, stops_for(tables.profile, :tiny))
+    expect (bindings, listed(tables)) == (bindings, observed)
   }
 }
 
@@ -441,10 +441,11 @@ test "each printed wait is the longest there can be, as another group interrupts
     modes = ["one", "two"].filter(_ => rng.chance(0.5)).map(mode => "{mode}")
     rival = Rival { modes, times_out_first: rng.chance(0.5) }
     bindings = with_rival(edit rng, rival)
-    compiled = helpers.compiled(bindings)
-    var own = copy compiled.profile
-    own.switches = own.groups["own"].switches
-    expect (bindings, listed(compiled)) == (bindings, observe(own, stops_for(own, :tiny), rival))
+    tables = helpers.compiled(bindings)
+    var profile = copy tables.profile
+    profile.switches = profile.groups["own"].switches
+    expect (bindings, listed(tables))
+      == (bindings, observe(profile, stops_for(profile, :tiny), rival))
   }
 }
 
@@ -483,10 +484,11 @@ test "each printed wait is the longest there can be, with a bounce time" {
 
     setting = "set {if is_grouped { "own " } else { "" }}bounce {rng.between(1, 3)}ms"
     bindings = helpers.with_settings(plain, "{setting}\n")
-    compiled = helpers.compiled(bindings)
-    own = if is_grouped { compiled.profile.for_group("own") } else { compiled.profile }
-    observed = observe(own, stops_for(own, :tiny), if is_grouped { rival } else { Rival {} })
-    expect (bindings, listed(compiled)) == (bindings, observed)
+    tables = helpers.compiled(bindings)
+    profile = if is_grouped { tables.profile.for_group("own") } else { tables.profile }
+    observed =
+      observe(profile, stops_for(profile, :tiny), if is_grouped { rival } else { Rival {} })
+    expect (bindings, listed(tables)) == (bindings, observed)
     without = helpers.compiled(bindings.replace(setting, ""))
     if listed(without) != observed { shortened += 1 }
   }
@@ -495,8 +497,8 @@ test "each printed wait is the longest there can be, with a bounce time" {
 }
 
 // What the printed list says that a bounce time can add to the waits of a table's group.
-fn allowance(printed: Str, own: Profile) -> Int {
-  label = own.groups.keys().map(name => "group {name}: ").join("")
+fn allowance(printed: Str, profile: Profile) -> Int {
+  label = profile.groups.keys().map(name => "group {name}: ").join("")
   note = printed.lines().first_where(line => line.starts_with("{label}a stroke or pause under "))
     else return 0
   read_wait(note.cut_text(" can add up to ").1 else panic("'{note}' adds nothing"))
@@ -504,11 +506,11 @@ fn allowance(printed: Str, own: Profile) -> Int {
 
 // When he really finished a gesture that counts as finished at this time. If several changes of its
 // group counted just then, this goes by the one that he made first.
-fn really_finished(counted: Counted, own: Profile, last: Step, time: Int) -> Int {
+fn really_finished(counted: Counted, profile: Profile, last: Step, time: Int) -> Int {
   held = if last.is_hold() { Int(last.shortest) } else { 0 }
   var made = time - held
   for at, change in counted.changes {
-    if change.time == time - held and own.switches.has(change.switch) {
+    if change.time == time - held and profile.switches.has(change.switch) {
       made = min(made, counted.made_at[at])
     }
   }
@@ -516,18 +518,18 @@ fn really_finished(counted: Counted, own: Profile, last: Step, time: Int) -> Int
   made + held
 }
 
-fn expect_no_longer_waits(compiled: Tables, events: [Event]) {
-  waits = listed(compiled)
-  printed = waits_text.render(compiled)
-  counted = model.without_flutter(compiled.profile, events)
-  for entry in replay.run(compiled, events).entries {
+fn expect_no_longer_waits(tables: Tables, events: [Event]) {
+  waits = listed(tables)
+  printed = waits_text.render(tables)
+  counted = model.without_flutter(tables.profile, events)
+  for entry in replay.run(tables, events).entries {
     :fired(id, waited) = entry.cause else continue
-    binding = compiled.profile.bindings[id]
+    binding = tables.profile.bindings[id]
     worst = waits.get((:worst, binding.line, 0)) else 0
     expect 0 <= waited <= worst
 
     last = binding.last_step()
-    group = compiled.by_group.first_where(each => each.profile.switches.has(last.switches[0]))
+    group = tables.by_group.first_where(each => each.profile.switches.has(last.switches[0]))
       else panic("every switch is in a group")
     finished = really_finished(counted, group.profile, last, entry.time - waited)
     expect entry.time - finished <= worst + allowance(printed, group.profile)
@@ -539,8 +541,8 @@ test "no gesture in a replay waits longer than the printed list says" {
   for seed in 0..400 {
     var rng = random.new(u64(seed))
     bindings = helpers.random_bindings(edit rng, tries: 12, max_strokes: 4, pace: :real)
-    compiled = helpers.compiled(bindings)
-    expect_no_longer_waits(compiled, helpers.random_events(edit rng, compiled.profile, :real))
+    tables = helpers.compiled(bindings)
+    expect_no_longer_waits(tables, helpers.random_events(edit rng, tables.profile, :real))
   }
 }
 
@@ -550,8 +552,8 @@ test "no gesture in a replay of several groups waits longer than the printed lis
     var rng = random.new(u64(seed))
     pace = Pace.all[seed % 2]
     files = groups.random_files(edit rng, pace)
-    compiled = helpers.compiled(groups.side_by_side(files))
-    expect_no_longer_waits(compiled, groups.random_events(edit rng, files, pace))
+    tables = helpers.compiled(groups.side_by_side(files))
+    expect_no_longer_waits(tables, groups.random_events(edit rng, files, pace))
   }
 }
 

@@ -42,24 +42,24 @@ fn delay_row(
 }
 
 // The figures are timed from the changes that count, and one can count up to the bounce time late.
-fn bounce_line(own: Profile) -> Text? {
-  time = try own.timing.bounce
-  label = if own.groups.keys() is [name] { "group {name}: " } else { "" }
+fn bounce_line(profile: Profile) -> Text? {
+  time = try profile.timing.bounce
+  label = if profile.groups.keys() is [name] { "group {name}: " } else { "" }
   "{label}a stroke or pause under {time} ms can add up to {time} ms\n"
 }
 
-pub fn render(compiled: Tables) -> Text {
-  profile = compiled.profile
-  alone = waits.find(compiled, :alone)
-  worst = waits.find(compiled, :worst)
+pub fn render(tables: Tables) -> Text {
+  profile = tables.profile
+  alone = waits.find(tables, :alone)
+  worst = waits.find(tables, :worst)
   delayed = delayed_by_cause(worst)
   var blocks = List<Text>()
   for mode, ids in profile.modes {
     var rows: List<List<Text>> = [["line", "mode {mode}", "alone", "at worst"]]
     for id in ids {
       binding = profile.bindings[id]
-      own = [wait_text(alone.get(id)?.total), wait_text(worst.get(id)?.total)]
-      rows.push(["{binding.line}", binding.summary(), own[0], own[1]])
+      totals = [wait_text(alone.get(id)?.total), wait_text(worst.get(id)?.total)]
+      rows.push(["{binding.line}", binding.summary(), totals[0], totals[1]])
       others = delayed.get(id) else continue
       rows += others.map(other => delay_row(profile, alone, worst, id, other))
     }
@@ -67,7 +67,7 @@ pub fn render(compiled: Tables) -> Text {
     blocks.push(unicode.format_table(rows, [:right, :left, :right, :right]))
   }
 
-  bounce_lines = compiled.by_group.filter_map(own => bounce_line(own.profile))
+  bounce_lines = tables.by_group.filter_map(table => bounce_line(table.profile))
   if not bounce_lines.is_empty() { blocks.push(bounce_lines.join("")) }
   blocks.join("\n")
 }

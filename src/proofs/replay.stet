@@ -12,7 +12,7 @@ spec fn Machine.holds_for(self, name: Text) -> Bool {
 }
 
 spec fn Machine.has_open(self, group: Int, name: Text) -> Bool {
-  state_of(@compiled, @cursors, group) is some(state) and state.reading.is_open(name)
+  state_of(@tables, @cursors, group) is some(state) and state.reading.is_open(name)
 }
 
 // Whether a button is held for this switch, or a table takes it to be part of its open stroke.
@@ -25,5 +25,5 @@ proof fn Machine.sticks_no_button(self, events: [Event]) {
     if @needs_down(name) { is_switch_down(events, name) }
   }
 
-  claim no_button_sticks(@entries, events, @compiled.profile)
+  claim no_button_sticks(@entries, events, @tables.profile)
 }
