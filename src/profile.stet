@@ -63,17 +63,11 @@ pub fn Profile.group_of(self, switch: Str) -> Text? {
   none
 }
 
-// The profile as one group reads it. The other groups' bindings stay, so that ids mean the same in
-// every group, but they never match, since it hasn't got their switches.
+// The profile as one group reads it, with that group's switches and times as the only ones. The
+// other groups' bindings stay, so that ids mean the same in every group, but they never match.
 pub fn Profile.for_group(self, name: Text) -> Profile {
   group = @groups[name]
-  Profile {
-    switches: group.switches,
-    timing: group.timing,
-    groups: Map.of_pairs([(name, group)]),
-    modes: @modes,
-    bindings: @bindings,
-  }
+  Profile { switches: group.switches, timing: group.timing, modes: @modes, bindings: @bindings }
 }
 
 pub fn Action.written(self) -> Text {

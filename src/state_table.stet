@@ -38,11 +38,12 @@ pub data State {
 
 // The states begin with one at rest for each mode, and play starts in the first.
 pub type StateTable {
+  pub readonly group: Text?,      // This is none if the file has no groups.
   pub readonly profile: Profile,  // This is as the table's own group reads it.
   pub readonly states: List<State>,
   pub readonly rest: Map<Text, StateId>,  // Each mode's state at rest.
 }
-  claim every state in @states { state.is_complete(@profile, @states) }
+  claim every state in @states { state.is_complete(@profile, @group, @states) }
   claim if @states.first() is some(start) { start.reading.is_at_rest() }
   claim if @profile.modes.keys().first() is some(mode) {
     @states.first() is some(start) and start.reading == reading.at_rest(mode)
@@ -179,25 +180,26 @@ fn Builder.timeout_row(edit self, profile: Profile, from: Reading) -> Timeout? {
   Timeout { after, transition: @transition(profile, from, :timeout, advance) }
 }
 
-fn mode_change_row(profile: Profile, from: Reading) -> List<Effect>? {
-  claim is_mode_change_row(result, from, profile)
+fn mode_change_row(profile: Profile, group: Text?, from: Reading) -> List<Effect>? {
+  claim is_mode_change_row(result, from, profile, group)
 
-  if profile.groups.is_empty() or from.is_at_rest() { return none }
+  if group is none or from.is_at_rest() { return none }
   effects_of(profile, from, :mode_change, from.at_mode_change(profile))
 }
 
-fn Builder.complete_state(edit self, profile: Profile, from: Reading) -> State {
-  claim result.reading == from and result.is_complete(profile, @states)
+fn Builder.complete_state(edit self, profile: Profile, group: Text?, from: Reading) -> State {
+  claim result.reading == from and result.is_complete(profile, group, @states)
   claim extends(@states, old @states)
 
   on_down = @down_rows(profile, from)
   on_up = @up_rows(profile, from)
   timeout = @timeout_row(profile, from)
-  State { reading: from, on_down, on_up, timeout, on_mode_change: mode_change_row(profile, from) }
+  on_mode_change = mode_change_row(profile, group, from)
+  State { reading: from, on_down, on_up, timeout, on_mode_change }
 }
 
-fn table_for(profile: Profile) -> StateTable {
-  claim identical(result.profile, profile)
+fn table_for(profile: Profile, group: Text?) -> StateTable {
+  claim identical(result.profile, profile) and result.group == group
 
   modes = profile.modes.keys()
   var builder = Builder {}, rest = Map<Text, StateId>(), done = 0
@@ -209,14 +211,16 @@ fn table_for(profile: Profile) -> StateTable {
   }
 
   while done < builder.states.size {
-    invariant every at in 0..done { builder.states[at].is_complete(profile, builder.states) }
+    invariant every at in 0..done {
+      builder.states[at].is_complete(profile, group, builder.states)
+    }
 
-    state = builder.complete_state(profile, builder.states[done].reading)
+    state = builder.complete_state(profile, group, builder.states[done].reading)
     builder.states[done] = state
     done += 1
   }
 
-  StateTable { profile, states: builder.states, rest }
+  StateTable { group, profile, states: builder.states, rest }
 }
 
 pub fn compile(checked: Unambiguous) -> Tables {
@@ -224,7 +228,10 @@ pub fn compile(checked: Unambiguous) -> Tables {
 
   profile = checked.profile
   var by_group = List<StateTable>()
-  if profile.groups.is_empty() { by_group.push(table_for(profile)) }
-  for name, _ in profile.groups { by_group.push(table_for(profile.for_group(name))) }
+  if profile.groups.is_empty() { by_group.push(table_for(profile, group: none)) }
+  for name, _ in profile.groups {
+    by_group.push(table_for(profile.for_group(name), group: name))
+  }
+
   Tables { profile, by_group }
 }

@@ -70,11 +70,11 @@ pub spec fn Transition.makes(
 }
 
 // The state has a row for just the inputs that its reading takes, and each does what that says.
-pub spec fn State.is_complete(self, profile: Profile, states: [State]) -> Bool {
+pub spec fn State.is_complete(self, profile: Profile, group: Text?, states: [State]) -> Bool {
   are_down_rows(@on_down, @reading, profile, states)
     and are_up_rows(@on_up, @reading, profile, states)
     and is_timeout_row(@timeout, @reading, profile, states)
-    and is_mode_change_row(@on_mode_change, @reading, profile)
+    and is_mode_change_row(@on_mode_change, @reading, profile, group)
 }
 
 pub spec fn Transition.is_down_row(
@@ -126,8 +126,13 @@ pub spec fn is_timeout_row(
 }
 
 // A group's state has this row unless it's at rest.
-pub spec fn is_mode_change_row(row: List<Effect>?, from: Reading, profile: Profile) -> Bool {
-  effects = row else return profile.groups.is_empty() or from.is_at_rest()
+pub spec fn is_mode_change_row(
+  row: List<Effect>?,
+  from: Reading,
+  profile: Profile,
+  group: Text?,
+) -> Bool {
+  effects = row else return group is none or from.is_at_rest()
   (from.at_mode_change(profile) returns _)
     and are_effects(effects, from.at_mode_change(profile), from, :mode_change, profile)
 }
@@ -136,10 +141,9 @@ pub spec fn is_mode_change_row(row: List<Effect>?, from: Reading, profile: Profi
 pub spec fn StateTable.is_for(self, group: Int, whole: Profile) -> Bool {
   @profile.bindings == whole.bindings
     and identical(@profile.modes, whole.modes)
+    and @group == whole.groups.keys().get(group)
     and if whole.groups.values().get(group) is some(declared) {
-      @profile.switches == declared.switches
-        and @profile.timing == declared.timing
-        and @profile.groups.size == 1
+      @profile.switches == declared.switches and @profile.timing == declared.timing
     } else {
       identical(@profile, whole)
     }
@@ -203,10 +207,15 @@ pub proof fn Transition.needs_what_it_makes(
   effects_are_bound(@effects, advance.outcomes, from, input, profile)
 }
 
-pub proof fn mode_change_row_is_bound(row: List<Effect>?, from: Reading, profile: Profile) {
-  about is_mode_change_row(row, from, profile)
+pub proof fn mode_change_row_is_bound(
+  row: List<Effect>?,
+  from: Reading,
+  profile: Profile,
+  group: Text?,
+) {
+  about is_mode_change_row(row, from, profile, group)
 
-  require is_mode_change_row(row, from, profile)
+  require is_mode_change_row(row, from, profile, group)
 
   claim if row is some(effects) {
     every effect in effects { effect.is_bound(profile) }

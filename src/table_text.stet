@@ -57,9 +57,10 @@ fn description(profile: Profile, reading: Reading) -> Text {
 pub fn render(tables: Tables) -> Text {
   var blocks = List<Text>()
   for table in tables.by_group {
-    blocks += table.profile.groups.map(
-      (name, group) => "group {name}: {group.switches.join(" ")}\n"
-    )
+    if table.group is some(name) {
+      blocks.push("group {name}: {table.profile.switches.join(" ")}\n")
+    }
+
     if table.profile.timing.bounce is some(time) { blocks.push("bounce {time} ms\n") }
     for number, state in table.states {
       heading = "state {number}: {description(table.profile, state.reading)}\n"

@@ -497,8 +497,8 @@ test "each printed wait is the longest there can be, with a bounce time" {
 }
 
 // What the printed list says that a bounce time can add to the waits of a table's group.
-fn allowance(printed: Str, profile: Profile) -> Int {
-  label = profile.groups.keys().map(name => "group {name}: ").join("")
+fn allowance(printed: Str, table: StateTable) -> Int {
+  label = if table.group is some(name) { "group {name}: " } else { "" }
   note = printed.lines().first_where(line => line.starts_with("{label}a stroke or pause under "))
     else return 0
   read_wait(note.cut_text(" can add up to ").1 else panic("'{note}' adds nothing"))
@@ -529,10 +529,10 @@ fn expect_no_longer_waits(tables: Tables, events: [Event]) {
     expect 0 <= waited <= worst
 
     last = binding.last_step()
-    group = tables.by_group.first_where(each => each.profile.switches.has(last.switches[0]))
+    table = tables.by_group.first_where(each => each.profile.switches.has(last.switches[0]))
       else panic("every switch is in a group")
-    finished = really_finished(counted, group.profile, last, entry.time - waited)
-    expect entry.time - finished <= worst + allowance(printed, group.profile)
+    finished = really_finished(counted, table.profile, last, entry.time - waited)
+    expect entry.time - finished <= worst + allowance(printed, table)
   }
 }
 

@@ -1,7 +1,7 @@
 // Prints each binding's own wait, and the delays that it causes.
 import unicode
 import ./profile { BindingId, Profile }
-import ./state_table { Tables }
+import ./state_table { StateTable, Tables }
 import ./waits { Delays, Wait }
 
 fn wait_text(wait: Wait?) -> Text {
@@ -42,9 +42,9 @@ fn delay_row(
 }
 
 // The figures are timed from the changes that count, and one can count up to the bounce time late.
-fn bounce_line(profile: Profile) -> Text? {
-  time = try profile.timing.bounce
-  label = if profile.groups.keys() is [name] { "group {name}: " } else { "" }
+fn bounce_line(table: StateTable) -> Text? {
+  time = try table.profile.timing.bounce
+  label = if table.group is some(name) { "group {name}: " } else { "" }
   "{label}a stroke or pause under {time} ms can add up to {time} ms\n"
 }
 
@@ -67,7 +67,7 @@ pub fn render(tables: Tables) -> Text {
     blocks.push(unicode.format_table(rows, [:right, :left, :right, :right]))
   }
 
-  bounce_lines = tables.by_group.filter_map(table => bounce_line(table.profile))
+  bounce_lines = tables.by_group.filter_map(bounce_line)
   if not bounce_lines.is_empty() { blocks.push(bounce_lines.join("")) }
   blocks.join("\n")
 }
