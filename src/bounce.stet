@@ -2,8 +2,7 @@
 part bounce_rules, proofs/bounce
 
 import ./profile { Interval }
-import ./recording { Direction, Event }
-import ./replay { is_switch_down }
+import ./recording { Direction, Event, is_switch_down }
 import ./state_table { StateTable, Tables }
 
 // A switch that has a bounce time.

@@ -2,13 +2,6 @@
 // and what the game was told, and not by how a replay keeps track.
 part of replay
 
-// Whether the switch is down after these events.
-pub spec fn is_switch_down(events: [Event], name: Text) -> Bool {
-  last = events.last() else return false
-  if last.switch == name { return last.direction is :down }
-  is_switch_down(events[..events.size - 1], name)
-}
-
 // Whether the game has the button down, once it has been told of these entries.
 pub spec fn game_has_down(entries: [Entry], button: Text) -> Bool {
   last = entries.last() else return false

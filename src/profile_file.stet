@@ -114,9 +114,8 @@ fn refuse_if_too_quick(gesture: Gesture, timing: Timing) {
 }
 
 // The times of the group that a gesture's switches are in.
-fn Parser.timing_for(self, text: Str) -> Timing {
-  steps = parse_gesture(text, @profile.switches, @profile.timing.hold)
-  switches = steps.flat_map(step => step.switches)
+fn Parser.timing_for(self, gesture: Gesture) -> Timing {
+  switches = gesture.flat_map(step => step.switches)
   match Set.of(switches.filter_map(switch => @profile.group_of(switch))).keys() {
     [] => @profile.timing
     [group] => @profile.groups[group].timing
@@ -127,7 +126,10 @@ fn Parser.timing_for(self, text: Str) -> Timing {
 
 fn Parser.add_binding(edit self, line: Int, gesture_text: Str, action_text: Str) {
   mode = @mode else fail Mistake("a binding has to come after a line such as 'mode walk'")
-  timing = @timing_for(gesture_text)
+
+  // A gesture's steps depend on its group's hold time, and only its switches say which group that
+  // is. So it's parsed once to find them, and again with that time.
+  timing = @timing_for(parse_gesture(gesture_text, @profile.switches, @profile.timing.hold))
   gesture = parse_gesture(gesture_text, @profile.switches, timing.hold)
   action = parse_action(action_text, gesture)
   refuse_if_too_quick(gesture, timing)

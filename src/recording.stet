@@ -7,6 +7,13 @@ type Time = Int where 0 <= it <= 999_999_999_999_999
 pub type Direction = down | up
 pub data Event { time: Int, switch: Text, direction: Direction }
 
+// Whether the switch is down after these events.
+pub spec fn is_switch_down(events: [Event], name: Text) -> Bool {
+  last = events.last() else return false
+  if last.switch == name { return last.direction is :down }
+  is_switch_down(events[..events.size - 1], name)
+}
+
 fn parse_event(line: Str, switches: [Text]) -> Event {
   [digits, switch, word] = line.words().list()
     else fail Mistake("expected a time, a switch, and down or up, as in '1200 puff down'")

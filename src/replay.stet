@@ -6,7 +6,7 @@ import ./buttons { Change, Grip, Pad }
 import ./gesture { Step, presses }
 import ./profile { Action, BindingId, Profile }
 import ./reading
-import ./recording { Event }
+import ./recording { Event, is_switch_down }
 import ./state_table { Effect, State, StateId, StateTable, Tables, Transition }
 
 pub type Cause =
@@ -327,6 +327,7 @@ pub fn run(tables: Tables, events: [Event]) -> Replay {
     result.still_down.has(button) == game_has_down(result.entries, button)
   }
 
+  // With no bounce time every change counts, and the filter would only copy the whole recording.
   if tables.by_group.all(table => table.profile.timing.bounce is none) {
     return run_counted(tables, events)
   }
