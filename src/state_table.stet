@@ -3,14 +3,21 @@ part table_meaning
 
 import ./buttons { Command }
 import ./conflicts { Unambiguous }
-import ./gesture { Millis }
+import ./gesture { Millis, presses }
 import ./profile { Binding, BindingId, Profile }
 import ./reading { Advance, Outcome, Reading }
 
 pub type StateId = index of StateTable.states
 
-// Each effect uses up the oldest undecided presses: a binding's own, or one that's discarded.
 pub type Effect = fire(BindingId, Command) | discard
+
+// How many of the oldest undecided presses it uses up. Only a stroke of one switch is discarded.
+pub fn Effect.presses(self, profile: Profile) -> Int {
+  match self {
+    :fire(id, _) => presses(profile.bindings[id].gesture)
+    :discard => 1
+  }
+}
 
 pub fn Effect.changes_mode(self) -> Bool {
   claim every profile: Profile {

@@ -2,9 +2,11 @@
 //
 // These are longest paths through the state table, so they cover all that it does, such as a
 // gesture that's held up in the middle of a longer one.
+part waits/spots, waits/threats
+
 import ./gesture { presses }
 import ./profile { BindingId, Profile }
-import ./state_table { Input, State, StateId, StateTable, Tables, Transition }
+import ./state_table { Effect, Input, State, StateId, StateTable, Tables, Transition }
 
 // A wait has no limit if it lasts for as long as a switch is held.
 pub type Wait = ms(Int) | no_limit
@@ -43,138 +45,36 @@ fn Delay.extend(edit self, wait: Wait, causes: [BindingId]) {
 // and any change of mode that another group could make.
 pub type Company = alone | worst
 
-// A way to leave a state, and the longest that play can stay there first.
-data Exit { stay: Wait, input: Input, transition: read Transition }
+// A way to leave a state, and the longest that play can stay there first. It borrows its effects,
+// since copying them would make the search up to a fifth slower.
+data Exit {
+  stay: Wait,
+  input: Input,
+  effects: [Effect],
+  later_effects: [Effect] = [],  // These are from a second row, in the same millisecond.
+  next: StateId,
+}
+
+fn Exit.new(stay: Wait, take input: Input, transition: Transition) -> Exit {
+  Exit { stay, input, effects: transition.effects, next: transition.next }
+}
 
 // An event has to beat the timeout.
 fn longest_stay(state: State) -> Wait {
   if state.timeout is some(timeout) { :ms(timeout.after - 1) } else { :no_limit }
 }
 
-fn exits(state: State, company: Company, interruptions: [(Wait, Transition)]) -> List<Exit> {
+// The exits that the group's own switches and clock lead to.
+fn exits(state: State, company: Company) -> List<Exit> {
   var found = List<Exit>()
   if state.timeout is some(timeout) {
-    found.push(Exit { stay: :ms(timeout.after), input: :timeout, transition: timeout.transition })
+    found.push(Exit(:ms(timeout.after), :timeout, timeout.transition))
   }
 
   stay = longest_stay(state)
-  for name, transition in state.on_up { found.push(Exit { stay, input: :up(name), transition }) }
+  for name, transition in state.on_up { found.push(Exit(stay, :up(name), transition)) }
   if company is :worst {
-    for name, transition in state.on_down {
-      found.push(Exit { stay, input: :down(name), transition })
-    }
-
-    for (wait, transition) in interruptions {
-      found.push(Exit { stay: wait, input: :mode_change, transition })
-    }
-  }
-
-  found
-}
-
-// A state, and how long it is until each switch can make a change that counts and has a row. With
-// no bounce time, that list is empty.
-data Spot { id: StateId, ready_in: List<Int> }
-
-// Where an exit leads, or none if its switch isn't ready in time. To stay for as long as possible
-// makes both the longest wait and the readiest switches, so no shorter stay needs to be tried.
-fn Spot.after(self, table: StateTable, exit: Exit) -> Spot? {
-  id = exit.transition.next
-  bounce = table.profile.timing.bounce else return Spot { id, ready_in: [] }
-  var ready_in = List<Int>()
-  for at, name in table.profile.switches {
-    var left = if exit.stay is :ms(stay) { max(@ready_in[at] - stay, 0) } else { 0 }
-    if exit.input is :down(moved) | :up(moved) and moved == name {
-      if left > 0 { return none }
-      left = bounce
-    }
-
-    // If its stroke is over and it's still down, it has to come up before it can go down again.
-    if exit.input.leaves_down(table.states[@id].reading, name)
-        and not table.states[id].reading.is_open(name) {
-      left += bounce
-    }
-
-    ready_in.push(left)
-  }
-
-  Spot { id, ready_in }
-}
-
-fn Spot.is_as_ready_as(self, other: Spot) -> Bool {
-  for at, left in @ready_in {
-    if left > other.ready_in[at] { return false }
-  }
-
-  true
-}
-
-// The spots that play can reach, leaving out any that can only do what an earlier one can.
-fn reachable(table: StateTable, company: Company) -> List<Spot> {
-  if table.profile.timing.bounce is none {
-    return List.filled_by(table.states.size, at => Spot { id: StateId(at), ready_in: [] })
-  }
-
-  ready_in = List.filled(table.profile.switches.size, 0)
-  var pending = Deque.of(table.rest.map((_, id) => Spot { id, ready_in }))
-  var by_state = Map<StateId, List<Spot>>()
-  while pending.pop_front() is some(spot) {
-    edit known = by_state.get_or_insert(spot.id, [])
-    if known.any(other => other.is_as_ready_as(spot)) { continue }
-    known.push(spot)
-    for exit in exits(table.states[spot.id], :worst, []) {
-      // A gesture isn't alone if its strokes were left over from another.
-      if company is :alone and not exit.transition.effects.is_empty() { continue }
-      if spot.after(table, exit) is some(next) { pending.push_back(next) }
-    }
-  }
-
-  by_state.values().flat_map(spots => spots)
-}
-
-// The modes in which other groups could interrupt this one.
-data Threats {
-  at_any_moment: Set<Text> = Set(),
-  before_a_timeout: Set<Text> = Set(),  // An earlier group's timeout could change these modes.
-}
-
-fn threats_to(tables: Tables, group: Int) -> Threats {
-  switches = tables.by_group[group].profile.switches
-  var threats = Threats {}
-  for binding in tables.profile.bindings {
-    if binding.action is :mode(_) and not switches.has(binding.last_step().switches[0]) {
-      threats.at_any_moment.add(binding.mode)
-    }
-  }
-
-  for earlier in tables.by_group[..group] {
-    for state in earlier.states {
-      timeout = state.timeout else continue
-      if timeout.transition.effects.any(effect => effect.changes_mode()) {
-        threats.before_a_timeout.add(state.reading.mode(earlier.profile))
-      }
-    }
-  }
-
-  threats
-}
-
-// The ways to be interrupted in a state, each with the longest stay before it. They decide every
-// press, so it doesn't matter which mode they come to rest in.
-fn Threats.interruptions(self, table: StateTable, state: State) -> List<(Wait, Transition)> {
-  effects = state.on_mode_change else return []
-  mode = state.reading.mode(table.profile)
-  if not @at_any_moment.has(mode) { return [] }
-  next = table.rest[mode]
-  var found: List<(Wait, Transition)> = [(longest_stay(state), Transition { effects, next })]
-
-  // The group runs its own timeout first, which may lead to a mode where nothing else interrupts.
-  if @before_a_timeout.has(mode)
-      and state.timeout is some(timeout)
-      and table.states[timeout.transition.next].on_mode_change is some(later) {
-    found.push(
-      (:ms(timeout.after), Transition { effects: timeout.transition.effects + later, next })
-    )
+    for name, transition in state.on_down { found.push(Exit(stay, :down(name), transition)) }
   }
 
   found
@@ -186,10 +86,12 @@ type Search { company: Company, threats: Threats, known: Map<(Spot, Int), Delays
 fn Search.across(edit self, table: StateTable, spot: Spot, exit: Exit, position: Int) -> Delays {
   next = spot.after(table, exit) else return Map()
   var used = 0
-  for effect in exit.transition.effects {
-    used += if effect is :fire(id, _) { presses(table.profile.bindings[id].gesture) } else { 1 }
-    if effect is :fire(id, _) and used == position + 1 { return Map.of_pairs([(id, Delay {})]) }
-    if used > position { return Map() }
+  for effects in [exit.effects, exit.later_effects] {
+    for effect in effects {
+      used += effect.presses(table.profile)
+      if effect is :fire(id, _) and used == position + 1 { return Map.of_pairs([(id, Delay {})]) }
+      if used > position { return Map() }
+    }
   }
 
   @from(table, next, position - used)
@@ -204,8 +106,9 @@ fn Search.from(edit self, table: StateTable, spot: Spot, position: Int) -> Delay
   state = table.states[spot.id]
   awaited = state.reading.awaited(table.profile)
   var delays: Delays = Map()
-  interruptions = @threats.interruptions(table, state)
-  for exit in exits(state, @company, interruptions) {
+  var ways_out = exits(state, @company)
+  if @company is :worst { ways_out += @threats.interruptions(table, state) }
+  for exit in ways_out {
     var later = @across(table, spot, exit, position)
     for binding, edit delay in later {
       delay.extend(exit.stay, awaited)
