@@ -1,17 +1,9 @@
 import random { Rng }
 import ./gesture { Step }
 import ./groups
-import ./helpers { Pace }
+import ./helpers { Pace, replayed }
 import ./profile_file
 import ./replay
-import ./replay_text
-
-// The events are separated by commas.
-fn replayed(bindings: Str, events: Str) -> Text {
-  tables = helpers.compiled(bindings)
-  timings = recording.parse(events.replace(",", "\n"), tables.profile.switches)
-  replay_text.render(tables.profile, replay.run(tables, timings))
-}
 
 const walk = """
   switches sip puff left right

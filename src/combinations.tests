@@ -1,11 +1,8 @@
 // A combination that falls through is read as its parts.
 import random { Rng }
-import ./conflicts
-import ./helpers { pick }
-import ./profile_file
+import ./helpers { pick, replayed }
 import ./recording { Event }
 import ./replay
-import ./replay_text
 import ./waits_text
 
 const start = "switches sip puff left right\nmode walk\n"
@@ -18,17 +15,10 @@ const steering = """
   hold right+puff -> toggle map
   """
 
-// The events are separated by commas.
-fn replayed(bindings: Str, events: Str) -> Text {
-  tables = helpers.compiled(start + bindings)
-  timings = recording.parse(events.replace(",", "\n"), tables.profile.switches)
-  replay_text.render(tables.profile, replay.run(tables, timings))
-}
-
 test "a turn and a puff both count, and a combination that matches fires neither" {
   events = "0 right down, 30 puff down, 150 puff up, 900 right up, "
     + "2000 right down, 2030 puff down, 2500 puff up, 2520 right up"
-  expect replayed(steering, events) == """
+  expect replayed(start + steering, events) == """
      150  press right      turn_right down  waited 150 ms
      400  puff             tap attack       waited 250 ms
      900  (right up)       turn_right up
@@ -40,7 +30,7 @@ test "a turn and a puff both count, and a combination that matches fires neither
 
 test "the parts fire in the order that they went down" {
   events = "0 puff down, 30 right down, 150 puff up, 900 right up"
-  expect replayed(steering, events) == """
+  expect replayed(start + steering, events) == """
     150  puff         tap attack       waited 120 ms
     150  press right  turn_right down  waited 120 ms
     900  (right up)   turn_right up
@@ -51,7 +41,7 @@ test "the parts fire in the order that they went down" {
 
 test "a part whose switch is up again taps its button, and the last part begins a double puff" {
   events = "0 right down, 30 puff down, 100 right up, 160 puff up, 300 puff down, 420 puff up"
-  expect replayed(steering, events) == """
+  expect replayed(start + steering, events) == """
     100  press right  tap turn_right  waited 100 ms
     420  puff, puff   tap jump
     ends in mode walk, with no buttons down
@@ -61,7 +51,7 @@ test "a part whose switch is up again taps its button, and the last part begins 
 
 test "a further switch cuts the last part short" {
   events = "0 right down, 30 puff down, 200 left down, 250 puff up, 500 right up, 700 left up"
-  expect replayed(steering, events) == """
+  expect replayed(start + steering, events) == """
     200  press right  turn_right down  waited 200 ms
     200  puff         tap attack
     200  press left   turn_left down
@@ -78,7 +68,7 @@ test "the last part carries on if time alone made the combination fall through" 
     hold sip 1s -> toggle run
     """
   events = "0 left down, 20 sip down, 600 left up, 1300 sip up"
-  expect replayed(bindings, events) == """
+  expect replayed(start + bindings, events) == """
      420  (left at 0)  no match
     1020  hold sip 1s  run down
     ends in mode walk, with run down
@@ -93,7 +83,7 @@ test "a part's hold is a tap if the combination ended at an earlier event" {
     right+puff, sip -> tap map
     """
   events = "0 right down, 30 puff down, 150 puff up, 900 right up"
-  expect replayed(bindings, events) == """
+  expect replayed(start + bindings, events) == """
     400  press right  tap turn_right  waited 400 ms
     400  puff         tap attack      waited 250 ms
     ends in mode walk, with no buttons down
@@ -111,7 +101,7 @@ test "a part that changes mode leaves the next part to the new mode" {
     puff -> tap select
     """
   events = "0 sip down, 500 sip up, 1000 left down, 1040 puff down, 1200 puff up, 1250 left up"
-  expect replayed(bindings, events) == """
+  expect replayed(start + bindings, events) == """
      400  hold sip  run down
     1200  left      run up; mode menu  waited 160 ms
     1200  puff      tap select
@@ -137,13 +127,13 @@ test "waits lists a part's delays under its combination" {
 
 test "a further switch only joins a part that has carried on" {
   bindings = "left+sip 5ms..20ms -> tap map\nsip+puff -> tap use\nsip -> tap aim"
-  expect replayed(bindings, "0 left down, 10 sip down, 30 puff down, 90 puff up") == """
+  expect replayed(start + bindings, "0 left down, 10 sip down, 30 puff down, 90 puff up") == """
     30  (left at 0)  no match
     90  sip+puff     tap use
     ends in mode walk, with no buttons down
 
     """
-  expect replayed(bindings, "0 left down, 10 sip down, 29 puff down, 80 puff up") == """
+  expect replayed(start + bindings, "0 left down, 10 sip down, 29 puff down, 80 puff up") == """
     29  (left at 0)   no match
     29  sip           tap aim
     80  (puff at 29)  no match
@@ -154,7 +144,7 @@ test "a further switch only joins a part that has carried on" {
 
 test "a change of mode lets go of a button that an earlier part holds" {
   bindings = "press left -> hold turn\nsip -> mode walk\nhold left+sip -> tap map"
-  expect replayed(bindings, "0 left down, 10 sip down, 90 sip up, 500 left up") == """
+  expect replayed(start + bindings, "0 left down, 10 sip down, 90 sip up, 500 left up") == """
     90  press left  turn down           waited 90 ms
     90  sip         turn up; mode walk
     ends in mode walk, with no buttons down
@@ -165,7 +155,7 @@ test "a change of mode lets go of a button that an earlier part holds" {
 test "a turn during a double puff doesn't join its second puff" {
   events = "0 puff down, 100 puff up, 200 puff down, 230 right down, 300 puff up, 900 right up, "
     + "2000 puff down, 2100 puff up, 2200 right down, 2230 puff down, 2800 puff up, 2900 right up"
-  expect replayed(steering, events) == """
+  expect replayed(start + steering, events) == """
      230  puff, puff       tap jump
      290  press right      turn_right down  waited 60 ms
      900  (right up)       turn_right up
@@ -185,7 +175,7 @@ test "a combination in the next mode doesn't join a stroke that would finish a g
     hold puff+left -> tap quit
     """
   events = "0 sip down, 100 sip up, 200 puff down, 230 left down, 300 puff up, 350 left up"
-  expect replayed(bindings, events) == """
+  expect replayed(start + bindings, events) == """
     230  sip, puff      tap jump
     230  (left at 230)  no match
     ends in mode walk, with no buttons down
@@ -203,7 +193,7 @@ test "a gesture stays finished when a switch joins its last stroke" {
     """
   events = "0 puff down, 100 puff up, 200 right down, 230 sip down, 350 sip up, 900 right up, "
     + "2000 puff down, 2100 puff up, 2200 right down, 2230 sip down, 2800 sip up, 2900 right up"
-  expect replayed(bindings, events) == """
+  expect replayed(start + bindings, events) == """
      350  puff, press right     dash down  waited 150 ms
      350  sip                   tap use
      900  (right up)            dash up
@@ -222,7 +212,7 @@ test "a combination or a tap stays finished too" {
     """
   events = "0 left down, 10 right down, 40 puff down, 150 puff up, 900 left up, 950 right up, "
     + "2000 puff down, 2100 puff up, 2200 right down, 2230 sip down, 2300 right up, 2350 sip up"
-  expect replayed(bindings, events) == """
+  expect replayed(start + bindings, events) == """
      150  press left+right  block down  waited 140 ms
      400  (puff at 40)      no match
      900  (left up)         block up
@@ -241,7 +231,7 @@ test "a combination that stays finished wins over a gesture of all the parts" {
     hold left+right+puff -> tap map
     """
   events = "0 left down, 10 right down, 40 puff down, 150 puff up, 900 left up, 950 right up"
-  expect replayed(bindings, events) == """
+  expect replayed(start + bindings, events) == """
     150  press left+right  block down  waited 140 ms
     150  puff              tap attack
     900  (left up)         block up
@@ -260,7 +250,7 @@ test "the most strokes win, and then the most switches in the last" {
     """
   events = "0 puff down, 100 puff up, 200 left down, 210 right down, 220 sip down, 300 sip up, "
     + "800 right up, 900 left up"
-  expect replayed(bindings, events) == """
+  expect replayed(start + bindings, events) == """
     300  puff, press left+right  slide down  waited 90 ms
     300  sip                     tap use
     800  (right up)              slide up
@@ -278,7 +268,7 @@ test "the switches that joined later are parts in the new mode, and the last can
     hold puff 1s -> hold zoom
     """
   events = "0 left down, 10 right down, 20 sip down, 30 puff down, 1500 puff up"
-  expect replayed(bindings, events) == """
+  expect replayed(start + bindings, events) == """
      430  press left+right  mode menu  waited 420 ms
      430  sip               tap back   waited 400 ms
     1030  hold puff 1s      zoom down
@@ -296,7 +286,7 @@ test "a gesture that stays finished taps its button if one of its switches is up
     """
   events = "0 left down, 10 right down, 40 puff down, 150 left up, 160 right up, 170 puff up, "
     + "1000 left down, 1010 right down, 1040 sip down, 1150 sip up"
-  expect replayed(bindings, events) == """
+  expect replayed(start + bindings, events) == """
      150  press left+right  tap block  waited 140 ms
      150  (puff at 40)      no match
     1400  press left+right  tap block  waited 390 ms
@@ -327,9 +317,7 @@ pub fn random_bindings(edit rng: Rng, tries: Int, max_strokes: Int = 3) -> Text 
       can_hold = gesture[gesture.size - 1].cut(' ').0 is "press" | "hold"
       verb = if can_hold { "hold" } else { "tap" }
       action = pick(edit rng, ["{verb} x", "{verb} y", "{verb} z", "mode one", "mode two"])
-      longer = text.replace(mark, "{gesture.join(", ")} -> {action}\n{mark}")
-      _ = conflicts.check(profile_file.parse(longer)) catch _ { continue }
-      text = longer
+      helpers.add_if_it_compiles(edit text, mark, "{gesture.join(", ")} -> {action}")
     }
   }
 
@@ -338,15 +326,9 @@ pub fn random_bindings(edit rng: Rng, tries: Int, max_strokes: Int = 3) -> Text 
 
 // Quick strokes, most of which overlap. Every switch ends up released.
 pub fn random_events(edit rng: Rng) -> List<Event> {
-  var events = List<Event>(), down = Set<Text>(), time = 0
-  for _ in 0..300 {
-    time += [0, 0, 0, 1, 1, 1, 2, 4][rng.below(8)]
-    switch = pick(edit rng, ["a", "b", "c"])
-    events.push(Event { time, switch, direction: if down.has(switch) { :up } else { :down } })
-    if down.has(switch) { _ = down.swap_remove(switch) } else { down.add(switch) }
-  }
-
-  events + down.map(switch => Event { time, switch, direction: :up })
+  var events = List<Event>()
+  helpers.flip_switches(edit rng, edit events, count: 300, pauses: [0, 0, 0, 1, 1, 1, 2, 4])
+  helpers.released(events)
 }
 
 // This knows nothing of how switches join or fall through. A `press` is finished as it begins, so

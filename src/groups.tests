@@ -1,21 +1,13 @@
 // Groups of switches are read side by side, until one of them changes the mode.
 import random { Rng }
 import ./combinations
-import ./helpers { Pace }
+import ./helpers { Pace, replayed }
 import ./profile_file
 import ./recording { Event }
 import ./replay
-import ./replay_text
 import ./state_table { Tables }
 import ./table_text
 import ./waits_text
-
-// The events are separated by commas.
-fn replayed(bindings: Str, events: Str) -> Text {
-  tables = helpers.compiled(bindings)
-  timings = recording.parse(events.replace(",", "\n"), tables.profile.switches)
-  replay_text.render(tables.profile, replay.run(tables, timings))
-}
 
 const head_and_breath = """
   switches sip puff left right

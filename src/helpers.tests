@@ -3,10 +3,26 @@ import ./conflicts
 import ./profile { Profile }
 import ./profile_file
 import ./recording { Event }
+import ./replay
+import ./replay_text
 import ./state_table { Tables }
 
 pub fn compiled(text: Str) -> Tables {
   state_table.compile(conflicts.check(profile_file.parse(text)))
+}
+
+// What `replay` prints. The events are separated by commas.
+pub fn replayed(bindings: Str, events: Str) -> Text {
+  tables = compiled(bindings)
+  timings = recording.parse(events.replace(",", "\n"), tables.profile.switches)
+  replay_text.render(tables.profile, replay.run(tables, timings))
+}
+
+// Puts the line just above a comment that marks its place, unless the file would then be refused.
+pub fn add_if_it_compiles(edit file: Text, mark: Str, line: Str) {
+  longer = file.replace(mark, "{line}\n{mark}")
+  _ = conflicts.check(profile_file.parse(longer)) catch _ { return }
+  file = longer
 }
 
 pub fn pick(edit rng: Rng, choices: [Str]) -> Text { choices[rng.below(choices.size)] }
@@ -59,9 +75,7 @@ pub fn random_bindings(edit rng: Rng, tries: Int, max_strokes: Int, pace: Pace =
       action = pick(edit rng, [
         "tap x", "hold x", "hold y", "toggle x", "toggle y", "mode one", "mode two",
       ])
-      longer = text.replace(mark, "{gesture} -> {action}\n{mark}")
-      _ = conflicts.check(profile_file.parse(longer)) catch _ { continue }
-      text = longer
+      add_if_it_compiles(edit text, mark, "{gesture} -> {action}")
     }
   }
 
@@ -102,6 +116,31 @@ pub fn random_events(edit rng: Rng, profile: Profile, pace: Pace = :tiny) -> Lis
   }
 
   events
+}
+
+// Adds some changes of a, b and c, each after one of these pauses.
+pub fn flip_switches(edit rng: Rng, edit events: List<Event>, count: Int, pauses: [Int]) {
+  for _ in 0..count {
+    time = (events.last()?.time else 0) + pauses[rng.below(pauses.size)]
+    switch = pick(edit rng, ["a", "b", "c"])
+    is_down = events.last_where(each => each.switch == switch)?.direction == :down
+    events.push(Event { time, switch, direction: if is_down { :up } else { :down } })
+  }
+}
+
+// The events, and then each switch that they leave down coming up.
+pub fn released(events: [Event], pause: Int = 0) -> List<Event> {
+  var down = Set<Text>()
+  for event in events {
+    if event.direction is :down {
+      down.add(event.switch)
+    } else {
+      _ = down.swap_remove(event.switch)
+    }
+  }
+
+  time = (events.last()?.time else 0) + pause
+  events + down.map(switch => Event { time, switch, direction: :up })
 }
 
 // The cells of a printed row, which have two or more spaces between them.

@@ -1,9 +1,7 @@
 // A mode's bindings have no say in what another mode makes of a stroke. That's hardest when strokes
 // overlap while a change of mode is waiting, so these tests draw little else.
 import random { Rng }
-import ./conflicts
-import ./helpers { pick }
-import ./profile_file
+import ./helpers
 import ./recording { Direction, Event }
 import ./replay
 import ./state_table { Tables }
@@ -29,16 +27,15 @@ fn random_mode(edit rng: Rng, prefix: Str, combinations: [Str]) -> Text {
     }
   }
 
-  var lines = ""
+  var file = "{start}#one\nmode two"
   for _ in 0..8 {
     gesture = List.filled_by(rng.between(1, 3), _ => strokes[rng.below(strokes.size)])
     can_hold = gesture[gesture.size - 1].cut(' ').0 is "press" | "hold"
-    longer = "{lines}{prefix}{gesture.join(", ")} -> {if can_hold { "hold" } else { "tap" }} x\n"
-    _ = conflicts.check(profile_file.parse("{start}{longer}mode two")) catch _ { continue }
-    lines = longer
+    line = "{prefix}{gesture.join(", ")} -> {if can_hold { "hold" } else { "tap" }} x"
+    helpers.add_if_it_compiles(edit file, "#one", line)
   }
 
-  lines
+  file.trim_prefix(start).cut('#').0
 }
 
 pub fn random_bindings(edit rng: Rng) -> Text {
@@ -49,15 +46,8 @@ pub fn random_bindings(edit rng: Rng) -> Text {
 // A tap of `go`, and then a few quick strokes, most of which overlap.
 pub fn random_events(edit rng: Rng) -> List<Event> {
   var events = [Direction.down, :up].map(direction => Event { time: 0, switch: "go", direction })
-  var down = Set<Text>(), time = 0
-  for _ in 0..8 {
-    time += rng.below(2)
-    switch = pick(edit rng, ["a", "b", "c"])
-    events.push(Event { time, switch, direction: if down.has(switch) { :up } else { :down } })
-    if down.has(switch) { _ = down.swap_remove(switch) } else { down.add(switch) }
-  }
-
-  events + down.map(switch => Event { time, switch, direction: :up })
+  helpers.flip_switches(edit rng, edit events, count: 8, pauses: [0, 1])
+  helpers.released(events)
 }
 
 // What became of the strokes, in order.

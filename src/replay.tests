@@ -243,17 +243,11 @@ test "a gesture fires once, and nothing else does, however its holds overlap its
 // Makes a gesture, but another switch goes down in place of letting go. Then anything may happen.
 fn disturbed(edit rng: Rng, profile: Profile, id: BindingId, intruder: Text) -> List<Event> {
   var events = performance(edit rng, profile, id)
-  var down = Set.of(profile.bindings[id].last_step().switches)
-  var time = events[events.size - 1].time, switch = intruder
-  events.truncate(events.size - down.size)
-  for _ in 0..6 {
-    events.push(Event { time, switch, direction: if down.has(switch) { :up } else { :down } })
-    if down.has(switch) { _ = down.swap_remove(switch) } else { down.add(switch) }
-    time += rng.below(3)
-    switch = helpers.pick(edit rng, ["a", "b", "c"])
-  }
-
-  events + down.map(name => Event { time, switch: name, direction: :up })
+  time = events[events.size - 1].time
+  events.truncate(events.size - profile.bindings[id].last_step().switches.size)
+  events.push(Event { time, switch: intruder, direction: :down })
+  helpers.flip_switches(edit rng, edit events, count: 5, pauses: [0, 1, 2])
+  helpers.released(events, pause: rng.below(3))
 }
 
 // This knows nothing of when switches join.

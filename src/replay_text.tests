@@ -1,5 +1,4 @@
 import ./helpers
-import ./recording
 
 const bindings = """
   switches sip puff left
@@ -14,26 +13,22 @@ const bindings = """
     hold sip        -> mode walk
   """
 
-// The events are separated by commas.
-fn replayed(events: Str, file: Str = bindings) -> List<Text> {
-  tables = helpers.compiled(file)
-  played = replay.run(tables, recording.parse(events.replace(",", "\n"), tables.profile.switches))
-  render(tables.profile, played).lines().map(line => line.words().list().join(" "))
+// The printed lines, without their padding.
+fn rows(events: Str, file: Str = bindings) -> List<Text> {
+  helpers.replayed(file, events).lines().map(line => line.words().list().join(" "))
 }
 
 test "a timeout comes before an event in the same millisecond" {
-  expect replayed("0 puff down, 100 puff up, 349 puff down, 400 puff up")
+  expect rows("0 puff down, 100 puff up, 349 puff down, 400 puff up")
     == ["400 puff, puff tap jump", "ends in mode walk, with no buttons down"]
-  expect replayed("0 puff down, 100 puff up, 350 puff down, 400 puff up")[..2]
+  expect rows("0 puff down, 100 puff up, 350 puff down, 400 puff up")[..2]
     == ["350 puff tap attack waited 250 ms", "650 puff tap attack waited 250 ms"]
-  expect replayed("0 sip down, 399 sip up")[0] == "399 sip tap run"
-  expect replayed("0 sip down, 400 sip up")[0] == "400 hold sip run down"
+  expect rows("0 sip down, 399 sip up")[0] == "399 sip tap run"
+  expect rows("0 sip down, 400 sip up")[0] == "400 hold sip run down"
 }
 
 test "he can jump while he steers" {
-  expect replayed(
-    "0 left down, 100 puff down, 150 puff up, 200 puff down, 230 left up, 250 puff up"
-  )
+  expect rows("0 left down, 100 puff down, 150 puff up, 200 puff down, 230 left up, 250 puff up")
     == [
       "60 press left turn down waited 60 ms",
       "230 (left up) turn up",
@@ -53,7 +48,7 @@ test "a hold or a press counts though the gesture's next stroke overlaps it" {
   events = "0 left down, 600 puff down, 620 left up, 700 puff up, "
     + "2000 right down, 2100 puff down, 2120 right up, 2200 puff up, "
     + "4000 left down, 4399 puff down, 4420 left up, 4500 puff up"
-  expect replayed(events, overlapping) == [
+  expect rows(events, overlapping) == [
     "700 hold left, puff tap dodge",
     "2200 press right, puff tap roll",
     "4399 (left at 4000) no match",
@@ -63,7 +58,7 @@ test "a hold or a press counts though the gesture's next stroke overlaps it" {
 }
 
 test "changing modes releases what the old mode held, and coming back doesn't press it" {
-  expect replayed("0 sip down, 500 sip up, 1000 puff down, 1020 left down, 2000 sip down") == [
+  expect rows("0 sip down, 500 sip up, 1000 puff down, 1020 left down, 2000 sip down") == [
     "400 hold sip run down",
     "1420 hold left+puff run up; mode menu",
     "2400 hold sip mode walk",
@@ -83,7 +78,7 @@ test "a change of mode that waited releases a toggle, and leaves a stroke to the
     sip -> tap back
     """
   events = "0 puff down, 500 puff up, 1000 left down, 1100 left up, 1200 sip down, 1300 sip up"
-  expect replayed(events, waiting) == [
+  expect rows(events, waiting) == [
     "400 hold puff run down",
     "1550 left run up; mode menu waited 450 ms",
     "1550 sip tap back waited 250 ms",
@@ -92,7 +87,7 @@ test "a change of mode that waited releases a toggle, and leaves a stroke to the
 }
 
 test "a stroke or a tap that does nothing is explained" {
-  expect replayed("0 sip down, 500 sip up, 600 sip down, 700 sip up, 800 puff down") == [
+  expect rows("0 sip down, 500 sip up, 600 sip down, 700 sip up, 800 puff down") == [
     "400 hold sip run down",
     "700 sip run stays down",
     "1200 (puff at 800) no match",
@@ -101,5 +96,5 @@ test "a stroke or a tap that does nothing is explained" {
 }
 
 test "the latest time that a recording can have" {
-  expect replayed("999999999999999 sip down")[0] == "1000000000000399 hold sip run down"
+  expect rows("999999999999999 sip down")[0] == "1000000000000399 hold sip run down"
 }

@@ -1,12 +1,10 @@
 import random { Rng }
 import ./bounce
 import ./combinations
-import ./conflicts
 import ./gesture { Step }
 import ./groups
 import ./helpers { Pace }
 import ./model { Counted, Decision, Made, Model }
-import ./profile_file
 import ./recording { Event }
 import ./replay
 import ./waits_text
@@ -425,9 +423,7 @@ fn with_rival(edit rng: Rng, rival: Rival) -> Text {
     action = if rival.modes.has(mode) { "mode one" } else { "tap z" }
     for line in ["{change} -> {action}"]
         + random_lines(edit rng, switches.words().list(), other_mode) {
-      longer = text.replace("#{mode}", "{line}\n#{mode}")
-      _ = conflicts.check(profile_file.parse(longer)) catch _ { continue }
-      text = longer
+      helpers.add_if_it_compiles(edit text, "#{mode}", line)
     }
   }
 
@@ -452,16 +448,14 @@ test "each printed wait is the longest there can be, as another group interrupts
 // Bindings on two switches, with holds that a bounce time can outlast.
 fn with_short_holds(edit rng: Rng) -> Text {
   var text =
-    "switches a b\nset hold 4ms\nset gap {rng.between(1, 3)}ms\nset together 2ms\nmode one\n"
+    "switches a b\nset hold 4ms\nset gap {rng.between(1, 3)}ms\nset together 2ms\nmode one\n#one\n"
   for _ in 0..5 {
     strokes = List.filled_by(rng.between(1, 2), _ => {
       form = helpers.pick(edit rng, ["@", "@", "press @", "hold @ 1ms", "hold @ 2ms"])
       form.replace("@", helpers.pick(edit rng, ["a", "b", "a+b"]))
     })
 
-    longer = "{text}{strokes.join(", ")} -> tap x\n"
-    _ = conflicts.check(profile_file.parse(longer)) catch _ { continue }
-    text = longer
+    helpers.add_if_it_compiles(edit text, "#one", "{strokes.join(", ")} -> tap x")
   }
 
   text
