@@ -1,8 +1,8 @@
 import random { Rng }
 import ./gesture { Step }
-import ./groups
-import ./helpers { Pace, replayed }
-import ./profile_file
+import ./helpers { replayed }
+import ./random_bindings { Pace }
+import ./random_events
 import ./replay
 
 const walk = """
@@ -151,18 +151,6 @@ test "a change can count later than the latest time that a recording can have" {
     """
 }
 
-// Bindings with a bounce time, with or without groups, and a recording that pays no heed to it.
-pub fn random_play(edit rng: Rng, pace: Pace) -> (Text, List<Event>) {
-  files = groups.random_files(edit rng, pace)
-  (bindings, events) = if rng.chance(0.5) {
-    (groups.side_by_side(files), groups.random_events(edit rng, files, pace))
-  } else {
-    (files[0], helpers.random_events(edit rng, profile_file.parse(files[0]), pace))
-  }
-
-  (helpers.with_bounce(edit rng, bindings, pace), events)
-}
-
 fn bounce_time(tables: Tables, name: Str) -> Int {
   table = tables.by_group.filter(each => each.profile.switches.has(name))[0]
   table.profile.timing.bounce else 0
@@ -205,7 +193,7 @@ test "strokes that flutter do just what clean ones do with no bounce setting" {
   set_time_limit(480s)
   for seed in 0..400 {
     var rng = random.new(u64(seed))
-    (bindings, any_events) = random_play(edit rng, Pace.all[seed % 2])
+    (bindings, any_events) = random_events.play_with_bounce(edit rng, Pace.all[seed % 2])
     tables = helpers.compiled(bindings)
     events = clean(tables, any_events)
     noisy = fluttered(edit rng, tables, events)
@@ -240,12 +228,12 @@ test "a binding is accepted just if he can make it, whatever the bounce time" {
   pace = each(Pace.all)
   var rng = random.new(1), refused = 0
   for _ in 0..2000 {
-    times = helpers.random_times(edit rng, pace)
+    times = random_bindings.times_at(edit rng, pace)
     bounce = max((times.strokes + [times.gap])[rng.below(5)] + rng.between(-1, 1), 1)
     (groups, whose) = if rng.chance(0.5) { ("", "") } else { ("group own a b c\n", "own ") }
     start =
       "switches a b c\n{groups}set {whose}hold {times.strokes[2]}ms\nset {whose}gap {times.gap}ms\n"
-    binding = "mode one\n{helpers.random_gesture(edit rng, times, 3)} -> tap x"
+    binding = "mode one\n{random_bindings.any_gesture(edit rng, times, 3)} -> tap x"
     plain = helpers.compiled(start + binding)
     events = quickest(plain.profile.bindings[0].gesture, bounce)
     file = "{start}set {whose}bounce {bounce}ms\n{binding}"

@@ -1,6 +1,9 @@
-// A combination that falls through is read as its parts.
-import random { Rng }
-import ./helpers { pick, replayed }
+// A combination that falls through is read as its parts. A switch doesn't join a stroke at the cost
+// of an earlier gesture, and a gesture stays finished when a switch joins its last stroke.
+import random
+import ./helpers { replayed }
+import ./random_bindings
+import ./random_events
 import ./recording { Event }
 import ./replay
 import ./waits_text
@@ -296,50 +299,15 @@ test "a gesture that stays finished taps its button if one of its switches is up
     """
 }
 
-// Two modes in which many gestures have a combination, and the others can be made of its parts.
-// About half of the switches are only ever tapped, so that they count when they're cut short.
-pub fn random_bindings(edit rng: Rng, tries: Int, max_strokes: Int = 3) -> Text {
-  timing = "set hold 3ms\nset gap {rng.between(1, 3)}ms\nset together {rng.between(2, 3)}ms"
-  var text = "switches a b c\n{timing}\nmode one\n#one\nmode two\n#two\n"
-  for mark in ["#one", "#two"] {
-    var strokes = List<Text>()
-    for switches in ["a", "b", "c", "a+b", pick(edit rng, ["b+c", "a+b+c"])] {
-      strokes += ["{switches}", "{switches} 0ms..{rng.between(1, 4)}ms"]
-      strokes += if rng.chance(0.5) {
-        ["press {switches}", "hold {switches} {rng.between(1, 4)}ms", "{switches} 1ms..4ms"]
-      } else {
-        ["{switches}", "{switches}", "{switches} 0ms..4ms"]
-      }
-    }
-
-    for _ in 0..tries {
-      gesture = List.filled_by(rng.between(1, max_strokes), _ => strokes[rng.below(strokes.size)])
-      can_hold = gesture[gesture.size - 1].cut(' ').0 is "press" | "hold"
-      verb = if can_hold { "hold" } else { "tap" }
-      action = pick(edit rng, ["{verb} x", "{verb} y", "{verb} z", "mode one", "mode two"])
-      helpers.add_if_it_compiles(edit text, mark, "{gesture.join(", ")} -> {action}")
-    }
-  }
-
-  text
-}
-
-// Quick strokes, most of which overlap. Every switch ends up released.
-pub fn random_events(edit rng: Rng) -> List<Event> {
-  var events = List<Event>()
-  helpers.flip_switches(edit rng, edit events, count: 300, pauses: [0, 0, 0, 1, 1, 1, 2, 4])
-  helpers.released(events)
-}
-
 // This knows nothing of how switches join or fall through. A `press` is finished as it begins, so
 // there's never a reason to discard it.
 test "each switch that goes down is used once, in order, and a bound press is never lost" {
   set_time_limit(120s)
   for seed in 0..400 {
     var rng = random.new(u64(seed))
-    tables = helpers.compiled(random_bindings(edit rng, tries: 4 + seed % 12))
+    tables = helpers.compiled(random_bindings.with_combinations(edit rng, tries: 4 + seed % 12))
     profile = tables.profile
-    events = random_events(edit rng)
+    events = random_events.mostly_overlapping(edit rng)
     var unused = events.filter(event => event.direction is :down), mode = "one"
     for entry in replay.run(tables, events).entries {
       match entry.cause {

@@ -1,6 +1,7 @@
 import random
-import ./helpers { Pace }
+import ./helpers
 import ./profile_file
+import ./random_bindings { Pace }
 import ./recording { Event }
 import ./replay
 
@@ -59,9 +60,9 @@ test "a printed example fires either binding, once the other is taken out" {
   pace = each(Pace.all)
   var rng = random.new(1), refused = 0
   for _ in 0..10_000 {
-    times = helpers.random_times(edit rng, pace)
+    times = random_bindings.times_at(edit rng, pace)
     start = "switches a b c\nset hold {times.strokes[2]}ms\nmode one\n"
-    pair = List.filled_by(2, _ => "{helpers.random_gesture(edit rng, times, 3)} -> tap x\n")
+    pair = List.filled_by(2, _ => "{random_bindings.any_gesture(edit rng, times, 3)} -> tap x\n")
     _ = check(profile_file.parse(start + pair.join(""))) catch e {
       refused += 1
       example = e.problems[0].message.cut_text(" both match ").1 else panic("there's no example")

@@ -1,8 +1,8 @@
 // Groups of switches are read side by side, until one of them changes the mode.
-import random { Rng }
-import ./combinations
-import ./helpers { Pace, replayed }
-import ./profile_file
+import random
+import ./helpers { replayed }
+import ./random_bindings { Pace, in_group, side_by_side }
+import ./random_events
 import ./recording { Event }
 import ./replay
 import ./state_table { Tables }
@@ -287,64 +287,6 @@ test "waits allows for an interruption just as a timeout leaves a mode, where th
   expect worst_for_select(late_menu(breath_first, "hold left")) == "548 ms"
 }
 
-// Two or three bindings files with no groups. Each keeps all, some or none of its changes of mode.
-pub fn random_files(edit rng: Rng, pace: Pace) -> List<Text> {
-  List.filled_by(rng.between(2, 3), _ => {
-    tries = rng.between(2, 12)
-    file = if pace is :tiny and rng.chance(0.5) {
-      combinations.random_bindings(edit rng, tries)
-    } else {
-      helpers.random_bindings(edit rng, tries, max_strokes: 3, pace: pace)
-    }
-
-    share = [0.0, 0.3, 1.0][rng.below(3)]
-    file.lines()
-      .map(line => if rng.chance(share) { "{line}" } else { line.replace("-> mode", "-> toggle") })
-      .join("\n")
-  })
-}
-
-// No other word of a gesture has these letters.
-fn in_group(gesture: Str, group: Int) -> Text {
-  gesture.replace("a", "a{group}").replace("b", "b{group}").replace("c", "c{group}")
-}
-
-// Makes a group of each file. The first is g0, whose switches a, b and c become a0, b0 and c0.
-pub fn side_by_side(files: [Text]) -> Text {
-  profiles = files.map(file => profile_file.parse(file))
-  var text = ""
-  for at, profile in profiles {
-    switches = in_group(profile.switches.join(" "), at)
-    timing = profile.timing
-    text += "switches {switches}\ngroup g{at} {switches}\nset g{at} hold {timing.hold}ms\n"
-    text += "set g{at} gap {timing.gap}ms\nset g{at} together {timing.together}ms\n"
-  }
-
-  for mode in ["one", "two"] {
-    text += "mode {mode}\n"
-    for at, profile in profiles {
-      for binding in profile.bindings.filter(each => each.mode == mode) {
-        text += "{in_group(binding.written, at)} -> {binding.action.written()}\n"
-      }
-    }
-  }
-
-  text
-}
-
-// Every group plays at once, and those that act in the same millisecond do so in any order.
-pub fn random_events(edit rng: Rng, files: [Text], pace: Pace) -> List<Event> {
-  var events = List<Event>()
-  for at, file in files {
-    for event in helpers.random_events(edit rng, profile_file.parse(file), pace) {
-      events.push(Event { ..event, switch: in_group(event.switch, at) })
-    }
-  }
-
-  ranks = List.filled_by(97, _ => rng.below(3))
-  events.sorted_by(event => (event.time, ranks[(event.time * Int(event.switch[1])) % ranks.size]))
-}
-
 // What fired before the mode first changed, and the time at which it did.
 fn fired_before_change(tables: Tables, events: [Event]) -> (List<(Int, Text, Int)>, Int) {
   var fired = List<(Int, Text, Int)>()
@@ -367,8 +309,8 @@ test "until the mode changes, a group does what it would in a file by itself" {
   for seed in 0..400 {
     var rng = random.new(u64(seed))
     pace = Pace.all[seed % 2]
-    files = random_files(edit rng, pace)
-    events = random_events(edit rng, files, pace)
+    files = random_bindings.files_for_groups(edit rng, pace)
+    events = random_events.in_every_group(edit rng, files, pace)
     (together, end) = fired_before_change(helpers.compiled(side_by_side(files)), events)
     for at, file in files {
       its_events = events

@@ -1,6 +1,6 @@
 import random
-import ./combinations
 import ./helpers
+import ./random_bindings
 
 // Feeds inputs to a table: "+sip" is a switch going down, "-" ends the stroke, and "." waits for
 // the next timeout. Returns the inputs, each followed by what it decided.
@@ -117,7 +117,7 @@ test "an overlapped stroke stays in doubt for the next mode, while the old one t
 test "being interrupted does what a switch that nothing binds would, without discarding that" {
   for seed in 0..300 {
     var rng = random.new(u64(seed))
-    bindings = combinations.random_bindings(edit rng, tries: 4 + seed % 12)
+    bindings = random_bindings.with_combinations(edit rng, tries: 4 + seed % 12)
     tables = helpers.compiled(
       bindings.replace("switches a b c", "switches a b c unbound\ngroup all a b c unbound")
     )

@@ -1,10 +1,9 @@
-import random { Rng }
-import ./combinations
-import ./groups
-import ./helpers { Pace }
+import random
+import ./helpers
 import ./model { Decision, Player }
-import ./overlaps
 import ./profile { Profile }
+import ./random_bindings { Pace }
+import ./random_events
 
 // What a player would notice: when, what he did, how late it was, and what the game saw.
 data Seen { time: Int, what: Text, waited: Int, changes: Set<Change> }
@@ -90,9 +89,9 @@ fn compare_with_model(seed: Int, tables: Tables, events: [Event]) {
 
 fn compare_at_pace(seed: Int, pace: Pace) {
   var rng = random.new(u64(seed))
-  bindings = helpers.random_bindings(edit rng, tries: 2 + seed % 10, max_strokes: 4, pace: pace)
+  bindings = random_bindings.mixed(edit rng, tries: 2 + seed % 10, max_strokes: 4, pace: pace)
   tables = helpers.compiled(bindings)
-  compare_with_model(seed, tables, helpers.random_events(edit rng, tables.profile, pace))
+  compare_with_model(seed, tables, random_events.mostly_apart(edit rng, tables.profile, pace))
 }
 
 test "the table does what the model does, to the millisecond" {
@@ -109,9 +108,9 @@ test "the table does what the model does, as strokes overlap and a change of mod
   set_time_limit(120s)
   for seed in 0..300 {
     var rng = random.new(u64(seed))
-    tables = helpers.compiled(overlaps.random_bindings(edit rng))
+    tables = helpers.compiled(random_bindings.with_waiting_change(edit rng))
     for _ in 0..20 {
-      compare_with_model(seed, tables, overlaps.random_events(edit rng))
+      compare_with_model(seed, tables, random_events.after_go(edit rng))
     }
   }
 }
@@ -120,8 +119,8 @@ test "the table does what the model does, as combinations fall through" {
   set_time_limit(120s)
   for seed in 0..600 {
     var rng = random.new(u64(seed))
-    tables = helpers.compiled(combinations.random_bindings(edit rng, tries: 4 + seed % 12))
-    compare_with_model(seed, tables, combinations.random_events(edit rng))
+    tables = helpers.compiled(random_bindings.with_combinations(edit rng, tries: 4 + seed % 12))
+    compare_with_model(seed, tables, random_events.mostly_overlapping(edit rng))
   }
 }
 
@@ -130,9 +129,9 @@ test "the tables do what the model does, as groups interrupt each other" {
   for seed in 0..600 {
     var rng = random.new(u64(seed))
     pace: Pace = if seed % 20 == 0 { :real } else { :tiny }
-    files = groups.random_files(edit rng, pace)
-    tables = helpers.compiled(groups.side_by_side(files))
-    compare_with_model(seed, tables, groups.random_events(edit rng, files, pace))
+    files = random_bindings.files_for_groups(edit rng, pace)
+    tables = helpers.compiled(random_bindings.side_by_side(files))
+    compare_with_model(seed, tables, random_events.in_every_group(edit rng, files, pace))
   }
 }
 
@@ -140,7 +139,8 @@ test "the tables do what the model does, with a bounce time" {
   set_time_limit(120s)
   for seed in 0..400 {
     var rng = random.new(u64(seed))
-    (bindings, events) = bounce.random_play(edit rng, if seed % 20 == 0 { :real } else { :tiny })
+    (bindings, events) =
+      random_events.play_with_bounce(edit rng, if seed % 20 == 0 { :real } else { :tiny })
     compare_with_model(seed, helpers.compiled(bindings), events)
   }
 }
@@ -149,8 +149,8 @@ test "the game never sees a button that's left down by a change of mode, or pres
   set_time_limit(120s)
   for seed in 0..300 {
     var rng = random.new(u64(seed)), down = Set<Text>()
-    tables = helpers.compiled(helpers.random_bindings(edit rng, tries: 8, max_strokes: 2))
-    for entry in run(tables, helpers.random_events(edit rng, tables.profile)).entries {
+    tables = helpers.compiled(random_bindings.mixed(edit rng, tries: 8, max_strokes: 2))
+    for entry in run(tables, random_events.mostly_apart(edit rng, tables.profile)).entries {
       for change in entry.changes {
         match change {
           :down(button) => {
@@ -172,82 +172,31 @@ test "the game never sees a button that's left down by a change of mode, or pres
   }
 }
 
-// Makes a gesture with any timings that its steps allow, and the switches in any order.
-fn performance(edit rng: Rng, profile: Profile, id: BindingId) -> List<Event> {
-  var events = List<Event>(), time = 0
-  for step in profile.bindings[id].gesture {
-    var switches = copy step.switches
-    rng.shuffle(edit switches)
-    for at, switch in switches {
-      if at > 0 { time += rng.below(profile.timing.together) }
-      events.push(Event { time, switch, direction: :down })
-    }
-
-    time += rng.between(step.shortest, (step.limit else 10) - 1)
-    rng.shuffle(edit switches)
-    events += switches.map(switch => Event { time, switch, direction: :up })
-    time += rng.below(profile.timing.gap)
-  }
-
-  events
-}
-
 test "a gesture that's made by itself fires once, whatever else is bound, and nothing else does" {
   set_time_limit(120s)
   for seed in 0..300 {
     var rng = random.new(u64(seed))
-    tables = helpers.compiled(helpers.random_bindings(edit rng, tries: 12, max_strokes: 4))
+    tables = helpers.compiled(random_bindings.mixed(edit rng, tries: 12, max_strokes: 4))
     for id in tables.profile.modes["one"] {
-      entries = run(tables, performance(edit rng, tables.profile, id)).entries
+      entries = run(tables, random_events.performance(edit rng, tables.profile, id)).entries
       decided = entries.filter(entry => entry.cause is not :switch_up(_))
       expect decided.size == 1 and decided[0].cause is :fired(fired, _) and fired == id
     }
   }
-}
-
-// Makes a gesture, but only lets go of a hold or a press once the next stroke has begun, where
-// their switches allow that. It has lasted too long by then for a switch to join it.
-fn overlapping(edit rng: Rng, profile: Profile, id: BindingId) -> List<Event> {
-  steps = profile.bindings[id].gesture
-  var events = List<Event>(), lingering = List<Text>(), time = 0
-  for at, step in steps {
-    events += step.switches.map(switch => Event { time, switch, direction: :down })
-    time += rng.between(step.shortest, (step.limit else 10) - 1)
-    events += replace(edit lingering, []).map(switch => Event { time, switch, direction: :up })
-    if step.is_hold()
-        and steps.get(at + 1) is some(next)
-        and not next.switches.any(name => step.switches.has(name)) {
-      time += profile.timing.together
-      lingering = step.switches
-    } else {
-      events += step.switches.map(switch => Event { time, switch, direction: :up })
-    }
-  }
-
-  events
 }
 
 test "a gesture fires once, and nothing else does, however its holds overlap its next strokes" {
   set_time_limit(120s)
   for seed in 0..300 {
     var rng = random.new(u64(seed))
-    tables = helpers.compiled(helpers.random_bindings(edit rng, tries: 12, max_strokes: 4))
+    tables = helpers.compiled(random_bindings.mixed(edit rng, tries: 12, max_strokes: 4))
     for id in tables.profile.modes["one"] {
-      entries = run(tables, overlapping(edit rng, tables.profile, id)).entries
+      entries =
+        run(tables, random_events.with_overlapping_holds(edit rng, tables.profile, id)).entries
       decided = entries.filter(entry => entry.cause is not :switch_up(_))
       expect decided.size == 1 and decided[0].cause is :fired(fired, _) and fired == id
     }
   }
-}
-
-// Makes a gesture, but another switch goes down in place of letting go. Then anything may happen.
-fn disturbed(edit rng: Rng, profile: Profile, id: BindingId, intruder: Text) -> List<Event> {
-  var events = performance(edit rng, profile, id)
-  time = events[events.size - 1].time
-  events.truncate(events.size - profile.bindings[id].last_step().switches.size)
-  events.push(Event { time, switch: intruder, direction: :down })
-  helpers.flip_switches(edit rng, edit events, count: 5, pauses: [0, 1, 2])
-  helpers.released(events, pause: rng.below(3))
 }
 
 // This knows nothing of when switches join.
@@ -256,7 +205,7 @@ test "another switch in a gesture's last stroke never leaves him with less than 
   var tried = 0
   for seed in 0..700 {
     var rng = random.new(u64(seed))
-    tables = helpers.compiled(combinations.random_bindings(edit rng, tries: 4 + seed % 12))
+    tables = helpers.compiled(random_bindings.with_combinations(edit rng, tries: 4 + seed % 12))
     profile = tables.profile
     steps = profile.modes["one"].flat_map(id => profile.bindings[id].gesture)
     for id in profile.modes["one"] {
@@ -271,7 +220,8 @@ test "another switch in a gesture's last stroke never leaves him with less than 
 
       for intruder in profile.switches.filter(name => not last.switches.has(name)) {
         for _ in 0..5 {
-          first = run(tables, disturbed(edit rng, profile, id, intruder)).entries[0].cause
+          first =
+            run(tables, random_events.disturbed(edit rng, profile, id, intruder)).entries[0].cause
           used = if first is :fired(fired, _) {
             presses(profile.bindings[fired].gesture)
           } else {
@@ -294,11 +244,11 @@ test "a gesture that he has finished fires once, whenever another group changes 
   other = "switches a\nmode one\npress a -> mode two\nmode two"
   for seed in 0..300 {
     var rng = random.new(u64(seed))
-    bindings = helpers.random_bindings(edit rng, tries: 12, max_strokes: 4)
-    tables = helpers.compiled(groups.side_by_side([bindings, other]))
+    bindings = random_bindings.mixed(edit rng, tries: 12, max_strokes: 4)
+    tables = helpers.compiled(random_bindings.side_by_side([bindings, other]))
     for id in tables.profile.modes["one"] {
       if tables.profile.bindings[id].action is :mode(_) { continue }
-      events = performance(edit rng, tables.profile.for_group("g0"), id)
+      events = random_events.performance(edit rng, tables.profile.for_group("g0"), id)
       change = Event {
         time: events[events.size - 1].time + rng.below(3),
         switch: "a1",

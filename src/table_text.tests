@@ -1,8 +1,8 @@
 import random
-import ./bounce
 import ./device { Device, Told }
-import ./groups
-import ./helpers { Pace, compiled }
+import ./helpers { compiled }
+import ./random_bindings { Pace }
+import ./random_events
 import ./recording { Event }
 import ./replay
 import ./replay_text
@@ -185,8 +185,8 @@ test "a device that follows the printed table does what the printed replay says"
   for seed in 0..400 {
     var rng = random.new(u64(seed))
     tables =
-      compiled(helpers.random_bindings(edit rng, tries: 2 + seed % 10, max_strokes: 4, pace: pace))
-    events = helpers.random_events(edit rng, tables.profile, pace)
+      compiled(random_bindings.mixed(edit rng, tries: 2 + seed % 10, max_strokes: 4, pace: pace))
+    events = random_events.mostly_apart(edit rng, tables.profile, pace)
 
     // Some switches may be left down.
     compare_with_device(seed, tables, events[..events.size - rng.below(20)])
@@ -198,9 +198,9 @@ test "a device that follows each group's printed table does what the printed rep
   for seed in 0..400 {
     var rng = random.new(u64(seed))
     pace = Pace.all[seed % 2]
-    files = groups.random_files(edit rng, pace)
-    events = groups.random_events(edit rng, files, pace)
-    tables = compiled(groups.side_by_side(files))
+    files = random_bindings.files_for_groups(edit rng, pace)
+    events = random_events.in_every_group(edit rng, files, pace)
+    tables = compiled(random_bindings.side_by_side(files))
     compare_with_device(seed, tables, events[..events.size - rng.below(20)])
   }
 }
@@ -209,7 +209,7 @@ test "a device that keeps to the printed bounce times does what the printed repl
   set_time_limit(120s)
   for seed in 0..400 {
     var rng = random.new(u64(seed))
-    (bindings, events) = bounce.random_play(edit rng, Pace.all[seed % 2])
+    (bindings, events) = random_events.play_with_bounce(edit rng, Pace.all[seed % 2])
     compare_with_device(seed, compiled(bindings), events[..events.size - rng.below(20)])
   }
 }

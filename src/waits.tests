@@ -1,10 +1,9 @@
-import random { Rng }
-import ./bounce
-import ./combinations
+import random
 import ./gesture { Step }
-import ./groups
-import ./helpers { Pace }
+import ./helpers
 import ./model { Counted, Decision, Made, Model }
+import ./random_bindings { Pace, Rival }
+import ./random_events
 import ./recording { Event }
 import ./replay
 import ./waits_text
@@ -253,10 +252,6 @@ fn Play.sets_a_record(self, edit records: Records, steps: [Step]) -> Bool {
   is_record
 }
 
-// The modes that another group can change at any moment, and whether it can also do so by a timeout
-// that runs before this group's profile.
-data Rival { modes: List<Text> = [], times_out_first: Bool = false }
-
 // Nothing is undecided after an interruption, so there's no play to go on with.
 fn Play.interrupt(self, edit observed: Observed, profile: Profile, rival: Rival) {
   if not rival.modes.has(@player.mode) { return }
@@ -368,7 +363,7 @@ test "each printed wait is the longest that any input can cause in the model" {
   pace = each(Pace.all)
   for seed in 0..120 {
     var rng = random.new(u64(seed))
-    bindings = helpers.random_bindings(edit rng, tries: 3 + seed % 5, max_strokes: 3, pace: pace)
+    bindings = random_bindings.mixed(edit rng, tries: 3 + seed % 5, max_strokes: 3, pace: pace)
     tables = helpers.compiled(bindings)
     observed = observe(tables.profile, stops_for(tables.profile, pace))
     expect (bindings, listed(tables)) == (bindings, observed)
@@ -379,55 +374,11 @@ test "each printed wait is the longest there can be, as combinations fall throug
   set_time_limit(480s)
   for seed in 0..60 {
     var rng = random.new(u64(seed))
-    bindings = combinations.random_bindings(edit rng, tries: 3 + seed % 5, max_strokes: 2)
+    bindings = random_bindings.with_combinations(edit rng, tries: 3 + seed % 5, max_strokes: 2)
     tables = helpers.compiled(bindings)
     observed = observe(tables.profile, stops_for(tables.profile, :tiny))
     expect (bindings, listed(tables)) == (bindings, observed)
   }
-}
-
-// Some bindings for one mode. Often they all hold up a change of mode, which leaves strokes over,
-// or else include a tap that only a stroke which is cut short can hold up for long.
-fn random_lines(edit rng: Rng, switches: [Str], other_mode: Str) -> List<Text> {
-  (start, prefix): (List<Text>, Str) = match rng.below(3) {
-    0 => (["a 3ms..4ms -> mode {other_mode}"], "a 3ms..4ms, ")
-    1 => (["a -> tap x", "a, a -> tap x", "a, hold a -> tap x"], "")
-    else => ([], "")
-  }
-
-  start + List.filled_by(rng.between(1, 5), _ => {
-    strokes = List.filled_by(rng.between(1, if prefix.is_empty() { 3 } else { 2 }), _ => {
-      form = helpers.pick(edit rng, ["@", "@", "@", "hold @", "@ 0ms..2ms", "@ 2ms..4ms"])
-      form.replace("@", helpers.pick(edit rng, switches))
-    })
-
-    "{prefix}{strokes.join(", ")} -> {helpers.pick(edit rng, ["tap x", "mode one", "mode two"])}"
-  })
-}
-
-// The player's own group mostly has one switch, so that only an interruption can cut a stroke
-// short. The other group's bindings never wait.
-fn with_rival(edit rng: Rng, rival: Rival) -> Text {
-  switches = helpers.pick(edit rng, ["a", "a", "a", "a b"])
-  (order, change) = if rival.times_out_first {
-    ("group rival z\ngroup own {switches}", "hold z 1ms")
-  } else if rng.chance(0.5) {
-    ("group rival z\ngroup own {switches}", "press z")
-  } else {
-    ("group own {switches}\ngroup rival z", "hold z 1ms")
-  }
-
-  timing = "set hold 3ms\nset gap {rng.between(1, 3)}ms"
-  var text = "switches z {switches}\n{order}\n{timing}\nmode one\n#one\nmode two\n#two\n"
-  for (mode, other_mode) in [("one", "two"), ("two", "one")] {
-    action = if rival.modes.has(mode) { "mode one" } else { "tap z" }
-    for line in ["{change} -> {action}"]
-        + random_lines(edit rng, switches.words().list(), other_mode) {
-      helpers.add_if_it_compiles(edit text, "#{mode}", line)
-    }
-  }
-
-  text
 }
 
 test "each printed wait is the longest there can be, as another group interrupts" {
@@ -436,29 +387,13 @@ test "each printed wait is the longest there can be, as another group interrupts
     var rng = random.new(u64(seed))
     modes = ["one", "two"].filter(_ => rng.chance(0.5)).map(mode => "{mode}")
     rival = Rival { modes, times_out_first: rng.chance(0.5) }
-    bindings = with_rival(edit rng, rival)
+    bindings = random_bindings.with_rival(edit rng, rival)
     tables = helpers.compiled(bindings)
     var profile = copy tables.profile
     profile.switches = profile.groups["own"].switches
     expect (bindings, listed(tables))
       == (bindings, observe(profile, stops_for(profile, :tiny), rival))
   }
-}
-
-// Bindings on two switches, with holds that a bounce time can outlast.
-fn with_short_holds(edit rng: Rng) -> Text {
-  var text =
-    "switches a b\nset hold 4ms\nset gap {rng.between(1, 3)}ms\nset together 2ms\nmode one\n#one\n"
-  for _ in 0..5 {
-    strokes = List.filled_by(rng.between(1, 2), _ => {
-      form = helpers.pick(edit rng, ["@", "@", "press @", "hold @ 1ms", "hold @ 2ms"])
-      form.replace("@", helpers.pick(edit rng, ["a", "b", "a+b"]))
-    })
-
-    helpers.add_if_it_compiles(edit text, "#one", "{strokes.join(", ")} -> tap x")
-  }
-
-  text
 }
 
 test "each printed wait is the longest there can be, with a bounce time" {
@@ -469,15 +404,15 @@ test "each printed wait is the longest there can be, with a bounce time" {
     rival = Rival { modes: ["one"], times_out_first: rng.chance(0.5) }
     is_grouped = seed < 300 and seed % 10 > 0
     plain = if is_grouped {
-      with_rival(edit rng, rival)
+      random_bindings.with_rival(edit rng, rival)
     } else if seed < 300 {
-      combinations.random_bindings(edit rng, tries: 4, max_strokes: 2)
+      random_bindings.with_combinations(edit rng, tries: 4, max_strokes: 2)
     } else {
-      with_short_holds(edit rng)
+      random_bindings.with_short_holds(edit rng)
     }
 
     setting = "set {if is_grouped { "own " } else { "" }}bounce {rng.between(1, 3)}ms"
-    bindings = helpers.with_settings(plain, "{setting}\n")
+    bindings = random_bindings.with_settings(plain, "{setting}\n")
     tables = helpers.compiled(bindings)
     profile = if is_grouped { tables.profile.for_group("own") } else { tables.profile }
     observed =
@@ -534,9 +469,9 @@ test "no gesture in a replay waits longer than the printed list says" {
   set_time_limit(120s)
   for seed in 0..400 {
     var rng = random.new(u64(seed))
-    bindings = helpers.random_bindings(edit rng, tries: 12, max_strokes: 4, pace: :real)
+    bindings = random_bindings.mixed(edit rng, tries: 12, max_strokes: 4, pace: :real)
     tables = helpers.compiled(bindings)
-    expect_no_longer_waits(tables, helpers.random_events(edit rng, tables.profile, :real))
+    expect_no_longer_waits(tables, random_events.mostly_apart(edit rng, tables.profile, :real))
   }
 }
 
@@ -545,9 +480,9 @@ test "no gesture in a replay of several groups waits longer than the printed lis
   for seed in 0..400 {
     var rng = random.new(u64(seed))
     pace = Pace.all[seed % 2]
-    files = groups.random_files(edit rng, pace)
-    tables = helpers.compiled(groups.side_by_side(files))
-    expect_no_longer_waits(tables, groups.random_events(edit rng, files, pace))
+    files = random_bindings.files_for_groups(edit rng, pace)
+    tables = helpers.compiled(random_bindings.side_by_side(files))
+    expect_no_longer_waits(tables, random_events.in_every_group(edit rng, files, pace))
   }
 }
 
@@ -555,7 +490,7 @@ test "from when he really finishes, no gesture waits longer than the list says, 
   set_time_limit(120s)
   for seed in 0..400 {
     var rng = random.new(u64(seed))
-    (bindings, events) = bounce.random_play(edit rng, Pace.all[seed % 2])
+    (bindings, events) = random_events.play_with_bounce(edit rng, Pace.all[seed % 2])
     expect_no_longer_waits(helpers.compiled(bindings), events)
   }
 }
