@@ -1,6 +1,7 @@
-// A slow, plain reading of the rules in README.md, to check the table against. It keeps the real
-// strokes, goes one millisecond at a time, and tries every binding afresh. It shares the profile's
-// types with the program, but none of its logic.
+// A slow, plain reading of the rules in README.md and NOTES.md, to check the table against. It
+// keeps the real strokes, goes one millisecond at a time, and tries every binding afresh. It shares
+// some types with the program, but none of its logic.
+import ./buttons { Change }
 import ./gesture { Step }
 import ./profile { Binding, Profile }
 import ./recording { Event }
@@ -18,7 +19,7 @@ pub data Made {
   has_just_ended: Bool = false,  // It ended at the input that's being read.
 }
 
-pub fn Made.is_still_down(self) -> Bool {
+fn Made.is_still_down(self) -> Bool {
   @pause is none or (@has_just_ended and @switches.all(name => @let_go != name))
 }
 
@@ -242,9 +243,9 @@ pub fn Model.interrupt(edit self, profile: Profile) -> List<Decision> {
 data Reader { profile: Profile, model: Model, due: List<Decision> = [] }
 
 // A model for each group.
-pub type Player { readers: List<Reader> }
+type Player { readers: List<Reader> }
 
-pub fn Player.new(profile: Profile) -> Player {
+fn Player.new(profile: Profile) -> Player {
   model = Model { mode: profile.modes.keys()[0] }
   var readers = profile.groups.map((_, group) => {
     var for_group = profile
@@ -257,7 +258,7 @@ pub fn Player.new(profile: Profile) -> Player {
   Player { readers }
 }
 
-pub fn Player.modes(self) -> List<Text> { @readers.map(reader => reader.model.mode) }
+fn Player.modes(self) -> List<Text> { @readers.map(reader => reader.model.mode) }
 
 fn Player.carry_out(edit self) -> List<Decision> {
   var done = List<Decision>()
@@ -279,12 +280,12 @@ fn Player.carry_out(edit self) -> List<Decision> {
   done
 }
 
-pub fn Player.tick(edit self) -> List<Decision> {
+fn Player.tick(edit self) -> List<Decision> {
   for edit reader in @readers { reader.due = reader.model.tick(reader.profile) }
   @carry_out()
 }
 
-pub fn Player.take_in(edit self, event: Event) -> List<Decision> {
+fn Player.take_in(edit self, event: Event) -> List<Decision> {
   for edit reader in @readers {
     if not reader.profile.switches.has(event.switch) { continue }
     reader.due = match event.direction {
@@ -294,6 +295,75 @@ pub fn Player.take_in(edit self, event: Event) -> List<Decision> {
   }
 
   @carry_out()
+}
+
+// What a player would notice: when, what he did, how late it was, and what the game saw.
+pub data Seen { time: Int, what: Text, waited: Int, changes: Set<Change> }
+
+// The model's buttons.
+pub type Game {
+  pub readonly toggled: Set<Text> = Set(),
+  held: List<(Text, List<Text>)> = [],
+  pub readonly log: List<Seen> = [],
+}
+
+fn Game.down(self) -> Set<Text> { @toggled.union(Set.of(@held.map(each => each.0))) }
+
+fn Game.changes_since(self, before: Set<Text>) -> Set<Change> {
+  var changes = Set<Change>()
+  for button in @down().difference(before) { changes.add(:down(button)) }
+  for button in before.difference(@down()) { changes.add(:up(button)) }
+  changes
+}
+
+fn Game.act(edit self, time: Int, decision: Decision) {
+  last = decision.last
+  binding = decision.binding else {
+    what = "{last.switches.join("+")} at {time - last.length - (last.pause else 0)}"
+    return @log.push(Seen { time, what, waited: 0, changes: Set() })
+  }
+
+  before = @down()
+  var taps = Set<Change>()
+  match binding.action {
+    :hold(button) if last.is_still_down() => @held.push((button, last.switches))
+    :hold(button) | :tap(button) => if not before.has(button) { taps.add(:tap(button)) }
+    :toggle(button) => if @toggled.has(button) {
+      _ = @toggled.swap_remove(button)
+    } else {
+      @toggled.add(button)
+    }
+    :mode(_) => self = Game { log: @log }
+  }
+
+  changes = @changes_since(before).union(taps)
+  @log.push(Seen { time, what: "line {binding.line}", waited: decision.waited, changes })
+}
+
+fn Game.let_go(edit self, time: Int, name: Text) {
+  before = @down()
+  @held.retain(each => not each.1.has(name))
+  changes = @changes_since(before)
+  if not changes.is_empty() {
+    @log.push(Seen { time, what: "{name} up", waited: 0, changes })
+  }
+}
+
+// Plays the changes that count, and returns the game and each group's last mode.
+pub fn play(profile: Profile, events: [Event]) -> (Game, List<Text>) {
+  var player = Player(profile), game = Game {}
+  by_time = events.group_by(event => event.time)
+  gaps = profile.timing.gap + profile.groups.values().sum(group => Int(group.timing.gap))
+  for time in 0..(events.last()?.time else 0) + gaps + 20 {
+    for decision in player.tick() { game.act(time, decision) }
+    simultaneous = by_time.get(time) else continue
+    for event in simultaneous {
+      if event.direction is :up { game.let_go(time, event.switch) }
+      for decision in player.take_in(event) { game.act(time, decision) }
+    }
+  }
+
+  (game, player.modes())
 }
 
 fn bounce_time(profile: Profile, name: Str) -> Int {

@@ -1,12 +1,9 @@
 import random
 import ./helpers
-import ./model { Decision, Player }
+import ./model { Seen }
 import ./profile { Profile }
 import ./random_bindings { Pace }
 import ./random_events
-
-// What a player would notice: when, what he did, how late it was, and what the game saw.
-data Seen { time: Int, what: Text, waited: Int, changes: Set<Change> }
 
 fn seen(profile: Profile, entry: Entry) -> Seen {
   (what, waited): (Text, Int) = match entry.cause {
@@ -18,70 +15,9 @@ fn seen(profile: Profile, entry: Entry) -> Seen {
   Seen { time: entry.time, what, waited, changes: Set.of(entry.changes) }
 }
 
-// The model's buttons.
-type Game { toggled: Set<Text> = Set(), held: List<(Text, List<Text>)> = [], log: List<Seen> = [] }
-
-fn Game.down(self) -> Set<Text> { @toggled.union(Set.of(@held.map(each => each.0))) }
-
-fn Game.changes_since(self, before: Set<Text>) -> Set<Change> {
-  var changes = Set<Change>()
-  for button in @down().difference(before) { changes.add(:down(button)) }
-  for button in before.difference(@down()) { changes.add(:up(button)) }
-  changes
-}
-
-fn Game.act(edit self, time: Int, decision: Decision) {
-  last = decision.last
-  binding = decision.binding else {
-    what = "{last.switches.join("+")} at {time - last.length - (last.pause else 0)}"
-    return @log.push(Seen { time, what, waited: 0, changes: Set() })
-  }
-
-  before = @down()
-  var taps = Set<Change>()
-  match binding.action {
-    :hold(button) if last.is_still_down() => @held.push((button, last.switches))
-    :hold(button) | :tap(button) => if not before.has(button) { taps.add(:tap(button)) }
-    :toggle(button) => if @toggled.has(button) {
-      _ = @toggled.swap_remove(button)
-    } else {
-      @toggled.add(button)
-    }
-    :mode(_) => self = Game { log: @log }
-  }
-
-  changes = @changes_since(before).union(taps)
-  @log.push(Seen { time, what: "line {binding.line}", waited: decision.waited, changes })
-}
-
-fn Game.let_go(edit self, time: Int, name: Text) {
-  before = @down()
-  @held.retain(each => not each.1.has(name))
-  changes = @changes_since(before)
-  if not changes.is_empty() {
-    @log.push(Seen { time, what: "{name} up", waited: 0, changes })
-  }
-}
-
-fn modeled(profile: Profile, events: [Event]) -> (Game, List<Text>) {
-  var player = Player(profile), game = Game {}
-  by_time = events.group_by(event => event.time)
-  gaps = profile.timing.gap + profile.groups.values().sum(group => Int(group.timing.gap))
-  for time in 0..(events.last()?.time else 0) + gaps + 20 {
-    for decision in player.tick() { game.act(time, decision) }
-    simultaneous = by_time.get(time) else continue
-    for event in simultaneous {
-      if event.direction is :up { game.let_go(time, event.switch) }
-      for decision in player.take_in(event) { game.act(time, decision) }
-    }
-  }
-
-  (game, player.modes())
-}
-
 fn compare_with_model(seed: Int, tables: Tables, events: [Event]) {
   played = run(tables, events)
-  (game, modes) = modeled(tables.profile, model.without_flutter(tables.profile, events).changes)
+  (game, modes) = model.play(tables.profile, model.without_flutter(tables.profile, events).changes)
   expect (seed, played.entries.map(entry => seen(tables.profile, entry))) == (seed, game.log)
   expect modes.all(mode => mode == played.last_mode)
   expect Set.of(played.still_down) == game.toggled  // Nothing else outlasts the switches.
