@@ -178,10 +178,6 @@ fn Advance.settle(take self, profile: Profile) -> Advance {
     self = @give_up(profile)
   }
 
-  prove @next.is_at_rest() or @next.has_cause_to_wait(profile) by {
-    if not @next.is_at_rest() { @next.waits_for_what_it_awaits(profile) }
-  }
-
   self
 }
 

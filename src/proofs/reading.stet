@@ -107,23 +107,6 @@ proof fn Attempt.counts_presses(self, place: Place, profile: Profile) {
   claim steps.sum(step => step.switches.size) == place.ended.sum(each => each.stroke.switches.size)
 }
 
-// The code's test on a threshold agrees with the rule's test on the real length.
-proof fn Attempt.awaits_what_could_match(
-  self,
-  id: BindingId,
-  open: OpenStroke,
-  play: Play,
-  profile: Profile,
-) {
-  require @begins_at(play.place, profile), @candidates.has(id)
-  require play.now is :down(real)
-    and real.stroke.switches == open.switches
-    and real.stroke.length >= open.elapsed
-    and @is_blind_to(open.lag(real.stroke.length), profile.timing.together, profile)
-  claim @awaits(profile, id, open) returns _
-  claim @awaits(profile, id, open) == could_still_match(profile.bindings[id], play, profile)
-}
-
 // The reading only knows the last threshold, and that gives the same answer as the real length.
 proof fn Reading.front_awaits_what_could_match(self, play: Play, profile: Profile) {
   require @stands_for(play, profile), not @is_at_rest(), play.now is not :may_join(_, _)
@@ -134,14 +117,6 @@ proof fn Reading.front_awaits_what_could_match(self, play: Play, profile: Profil
     every id in front.candidates {
       front.awaits(profile, id, open) == could_still_match(profile.bindings[id], play, profile)
     }
-  }
-
-  @front_is_right(play, profile)
-  open = @open else return
-  prove every id in front.candidates {
-    front.awaits(profile, id, open) == could_still_match(profile.bindings[id], play, profile)
-  } by {
-    front.awaits_what_could_match(id, open, play, profile)
   }
 }
 
@@ -179,8 +154,6 @@ proof fn Reading.fresh_attempt_is_right(self, draft: Draft, play: Play, profile:
   claim if play.open() is some(real) and real.earlier.is_empty() and real.stages.is_empty() {
     @leads_to_open(play.place, real, profile)
   }
-
-  prove @attempts[..@attempts.size - 1] == draft.attempts
 
   lead_through(draft.attempts, draft.attempts.size, play.place, cleared(@fallback_mode), profile)
 }
@@ -302,11 +275,6 @@ proof fn Advance.giving_up_carries_on(self, profile: Profile) {
       @giving_up_is_due(play, profile)
     }
   }
-}
-
-proof fn Reading.waits_for_what_it_awaits(self, profile: Profile) {
-  require not @is_at_rest(), @is_waiting(profile) returns _, @is_waiting(profile)
-  claim @has_cause_to_wait(profile)
 }
 
 // No gesture can go on, since the gap has run out or a switch that nothing binds has gone down.

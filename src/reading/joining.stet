@@ -117,6 +117,7 @@ fn Reading.joined_by(self, profile: Profile, open: OpenStroke, name: Text) -> Re
   claim result.joins(self, name, profile)
 
   for at, attempt in @attempts {
+    // No older attempt has a gesture that would stay finished.
     invariant @finds_none_in(@attempts[..at], profile)
 
     proof @keeps_what_fits(at, open, profile)
